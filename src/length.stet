@@ -2,7 +2,7 @@
 
 pub type Unit = bytes | chars | utf16
 
-pub type Limit = Int where it >= 16
+pub type Limit = Size where it >= 16
 
 // The most that one Unicode character counts for, in any unit.
 pub const max_char_length = 4

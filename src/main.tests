@@ -20,7 +20,11 @@ fn send(connection: Str, line: Str) -> List<Text> { exchange(connection, "{line}
 fn receive(connection: Str) -> List<Text> { exchange(connection, "") }
 
 fn hello(bridge: Str, limit: Int = 400) -> Text {
-  `{"type":"hello","token":"` + token(bridge) + `","limit":` + "{limit}}"
+  `{"type":"hello","token":"`
+    + token(bridge)
+    + `","limit":`
+    + "{limit}"
+    + `,"label":"<{name}> ","posts_as":"bot"}`
 }
 
 fn welcome(bridge: Str) -> Text { `{"type":"welcome","bridge":"` + bridge + `"}` }
@@ -41,7 +45,7 @@ test "a wrong token closes the connection" {
 
 test "a first line that isn't a usable hello closes the connection" {
   with_hub(() => {
-    reply = write_bytes("irc", "{each("NICK ann", "\{}", hello("irc", limit: 15))}\n", 1s)
+    reply = write_bytes("irc", "{each("NICK ann", "\{}", hello("irc", limit: 21))}\n", 1s)
     expect reply.bytes().starts_with(`{"type":"error","code":"bad_request"`)
     expect reply.is_closed()
   })

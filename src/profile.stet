@@ -1,7 +1,73 @@
-// What a bridge declares about its chat service.
-import ./length { Limit, Unit }
+// What a bridge declares about its chat service, and how a message is worded for it.
+import unicode
+import ./length { Limit, Unit, fitting_size, length, measure }
+import ./split
+
+pub const name_field = `{name}`
+pub const bridge_field = `{bridge}`
+
+// However small the limit is, a label has this much room for its fields.
+const min_field_room = 8
+
+pub type Template = Text
+  where it.size <= 256 and it.count(name_field) <= 1 and it.count(bridge_field) <= 1
 
 pub data Profile {
-  limit: Limit,  // the longest message that the service takes
+  limit: Limit,  // The longest message that the service takes, including its label.
   unit: Unit,
+  label: Template,     // What goes before a relayed text.
+  posts_as: Template,  // The name that the service shows as the author of the bridge's posts.
+}
+
+// Who said something, and on which bridge.
+pub data Author { name: Text, bridge: Text }
+
+// A label takes at most half of the limit, so its fields share what its other text leaves of that.
+fn Profile.field_room(self) -> Int {
+  @limit / 2 - measure(fill(@label, Author { name: "", bridge: "" }), @unit)
+}
+
+pub fn Profile.has_room_for_label(self) -> Bool { @field_room() >= min_field_room }
+
+// Returns the author as a label shows them, which is shortened if the names are too long.
+pub fn Profile.shown(self, author: Author) -> Author {
+  require @has_room_for_label()
+
+  room = @field_room()
+  bridge = if @label.contains(bridge_field) { shorten(author.bridge, room / 2, @unit) } else { "" }
+  Author { name: shorten(author.name, room - measure(bridge, @unit), @unit), bridge }
+}
+
+pub fn Profile.label_for(self, author: Author) -> Text { fill(@label, @shown(author)) }
+
+pub fn Profile.poster_for(self, author: Author) -> Text { fill(@posts_as, author) }
+
+// One post's worth of a message.
+pub data Piece { label: Text, body: Text }
+
+pub fn Piece.text(self) -> Text { @label + @body }
+
+// Returns the piece of `text` that begins at byte `offset`, and moves `offset` to the next one.
+pub fn Profile.next_piece(self, author: Author, text: Str, edit offset: Size) -> Piece {
+  require offset < text.size and text.is_boundary(offset)
+  claim old offset < offset <= text.size and text.is_boundary(offset)
+  claim text.bytes[..old offset] + result.body.bytes == text.bytes[..offset]
+  claim length(result.text(), @unit) <= @limit
+
+  label = @label_for(author)
+  room = @limit - measure(label, @unit)
+  Piece { label, body: split.next_piece(text, edit offset, room, @unit) }
+}
+
+// A name that contains a field isn't filled in again.
+fn fill(template: Str, author: Author) -> Text {
+  template.split_text(name_field)
+    .map(part => part.replace(bridge_field, author.bridge))
+    .join(author.name)
+}
+
+fn shorten(text: Str, room: Size, unit: Unit) -> Str {
+  most = fitting_size(text, room, unit)
+  whole = unicode.grapheme_start(text, most)
+  text[..if whole > 0 { whole } else { most }]
 }

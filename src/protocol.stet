@@ -2,19 +2,27 @@
 // is.
 import json { Json }
 import ./length { Limit, Unit }
-import ./profile { Profile }
+import ./profile { Profile, Template }
 
 pub const max_line_size = 1 << 20
 
 // ## From a bridge
 
-pub data Hello { token: Text, limit: Limit, unit: Unit = :bytes }
+pub data Hello {
+  token: Text,
+  limit: Limit,
+  unit: Unit = :bytes,
+  label: Template,
+  posts_as: Template,
+}
 
 pub type Request = hello(Hello)
 
 pub Request is Json { tag = :member("type") }
 
-pub fn Hello.profile(self) -> Profile { Profile { limit: @limit, unit: @unit } }
+pub fn Hello.profile(self) -> Profile {
+  Profile { limit: @limit, unit: @unit, label: @label, posts_as: @posts_as }
+}
 
 // ## From the hub
 

@@ -59,6 +59,10 @@ fn sign_in(edit connection: listener.Connection, tokens: config.Tokens) -> Sessi
   }
 
   profile = hello.profile()
+  if not profile.has_room_for_label() {
+    fail Problem { code: :bad_request, detail: "the label is too long for the limit" }
+  }
+
   database.change(rules.no_caller(), (state, _) => state.greet(name, profile))
 }
 

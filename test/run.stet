@@ -15,7 +15,9 @@ fn main() {
 
   socket = net.connect("127.0.0.1", port)
   var connection = listener.wrap_outgoing(socket.id(), 60s)
-  connection.send(`{"type":"hello","token":"irc-0123456789abcdef","limit":400}` + "\n")
+  connection.send(
+    `{"type":"hello","token":"irc-0123456789abcdef","limit":400,"label":"","posts_as":"bot"}` + "\n"
+  )
   if connection.read_line(256) != `{"type":"welcome","bridge":"irc"}` { panic("no welcome") }
 
   if exec.stop(hub, :term, 10s) is not :exited(0) { panic("the hub didn't stop cleanly") }

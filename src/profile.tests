@@ -1,0 +1,35 @@
+fn labeled(label: Template, limit: Limit = 400, unit: Unit = :bytes) -> Profile {
+  Profile { limit, unit, label, posts_as: "bot" }
+}
+
+fn posts(profile: Profile, name: Str, text: Str) -> List<Text> {
+  var found = List<Text>(), offset: Size = 0
+  while offset < text.size {
+    found.push(profile.next_piece(Author { name, bridge: "slack" }, text, edit offset).text())
+  }
+
+  found
+}
+
+expect posts(labeled(`<{name}> `), "ann", "hi") == ["<ann> hi"]
+expect posts(labeled(`[{bridge}] {name}：`), "小明", "早安") == ["[slack] 小明：早安"]
+expect posts(labeled(""), "ann", "hi") == ["hi"]
+expect posts(labeled(`<{name}> `), `{bridge}`, `{name}`) == [`<{bridge}> {name}`]
+
+test "every piece has the label" {
+  expect posts(labeled(`<{name}> `, 22, :chars), "ann", "the meeting is at seven tonight")
+    == ["<ann> the meeting is ", "<ann> at seven tonight"]
+}
+
+test "a long name is shortened, so that it leaves half of the limit for the text" {
+  expect posts(labeled(`<{name}> `, 24), "零時政府揪松團", "hi") == ["<零時政> hi"]
+  expect posts(labeled(`<{name}@{bridge}> `, 24), "annabelle", "hi") == ["<anna@slac> hi"]
+}
+
+expect labeled(`<{name}> `, 22).has_room_for_label()
+expect not labeled(`<{name}> `, 21).has_room_for_label()
+
+test "a label never takes more than half of the limit" (author: Author, spare: u8, unit: Unit) {
+  profile = labeled(each(`{name}`, `「{name}@{bridge}」`, `{bridge}: `), 30 + Int(spare), unit)
+  expect measure(profile.label_for(author), unit) <= profile.limit / 2
+}
