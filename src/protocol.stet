@@ -1,9 +1,13 @@
 // The lines that bridges and the hub exchange. Each is one JSON object, whose "type" says what it
 // is.
 import json { Json }
+import ./inbound { Verdict }
 import ./length { Limit, Unit }
+import ./message { Id, Line }
 import ./profile { Profile, Template }
+import ./state { Order }
 
+// The longest text fits even if every byte of it takes a six-byte escape.
 pub const max_line_size = 1 << 20
 
 // ## From a bridge
@@ -16,7 +20,9 @@ pub data Hello {
   posts_as: Template,
 }
 
-pub type Request = hello(Hello)
+pub data Done { order: Int }
+
+pub type Request = hello(Hello) | message(Line) | done(Done)
 
 pub Request is Json { tag = :member("type") }
 
@@ -36,8 +42,17 @@ pub type ErrorCode =
 pub data Welcome { bridge: Text }
 pub data Problem { code: ErrorCode, detail: Text? = none }
 
-pub type Notice = welcome(Welcome) | error(Problem)
+pub data Heard { id: Id, verdict: Verdict }
+pub data Post { order: Int, post_as: Text, text: Text }
+
+pub type Notice = welcome(Welcome) | error(Problem) | heard(Heard) | post(Post)
 
 pub Notice is Json { tag = :member("type") }
 
 pub fn Notice.line(self) -> Text { "{json.encode(self)}\n" }
+
+pub fn Notice.of(order: Order) -> Notice {
+  match order.action {
+    :post(piece, poster) => :post(Post { order: order.number, post_as: poster, text: piece.text() })
+  }
+}

@@ -7,8 +7,10 @@ import server/auth_throttle
 import server/config
 import server/listener
 import server/rules
-import ./protocol { Notice, Problem, Request, Welcome, max_line_size }
-import ./state { Session, database }
+import ./inbound
+import ./outbound
+import ./protocol { Heard, Notice, Problem, Request, Welcome, max_line_size }
+import ./state { Order, Session, State, database }
 
 const max_hello_size = 4_096
 
@@ -36,21 +38,69 @@ fn serve(edit connection: listener.Connection, tokens: config.Tokens) {
   session = sign_in(edit connection, tokens)
   connection.send(Notice.welcome(Welcome { bridge: session.bridge }).line())
   connection.idle_timeout = forever  // A chat may be quiet. TCP keepalive drops a dead bridge.
-  loop {
-    if not database.state().is_current(session) { fail Problem { code: :replaced } }
 
-    news = database.watch(state => not state.is_current(session))
-    connection.mark_idle()
-    line = connection.read_line_or(max_line_size, news.key, () => news.is_due()) else continue
-    match parse(line) {
-      :hello(_) => fail Problem { code: :bad_request, detail: "hello was already said" }
+  var last_sent = 0  // So an order that an earlier connection didn't answer is sent again.
+  loop {
+    match next_duty(database.state(), session, last_sent) {
+      :leave => fail Problem { code: :replaced }
+      :advance => _ = act(session, _ => none)
+      :send(order) => {
+        connection.send(Notice.of(order).line())
+        last_sent = order.number
+      }
+      :listen => {
+        news = database.watch(state => next_duty(state, session, last_sent) is not :listen)
+        connection.mark_idle()
+        line = connection.read_line_or(max_line_size, news.key, () => news.is_due()) else continue
+        if respond(session, line) is some(reply) { connection.send(reply.line()) }
+      }
     }
   }
+}
+
+type Duty = leave | advance | send(Order) | listen
+
+fn next_duty(state: State, session: Session, last_sent: Int) -> Duty {
+  if not state.is_current(session) { return :leave }
+  if state.bridge(session.bridge).pending is some(order) and order.number > last_sent {
+    return :send(order)
+  }
+
+  if outbound.next_step(state, session.bridge) is :rest { :listen } else { :advance }
+}
+
+// A bad line doesn't close the connection of a bridge that has signed in, since it would only
+// reconnect and send the same line again.
+fn respond(session: Session, line: [u8]) -> Notice? {
+  request = parse(line) catch problem { return :error(problem) }
+  act(session, state => apply(edit state, session.bridge, request))
+}
+
+fn apply(edit state: State, bridge: Str, request: Request) -> Notice? {
+  match request {
+    :hello(_) => :error(Problem { code: :bad_request, detail: "hello was already said" })
+    :message(line) => :heard(Heard { id: line.id, verdict: inbound.hear(edit state, bridge, line) })
+    :done(done) => {
+      outbound.confirm(edit state, bridge, done.order)
+      none
+    }
+  }
+}
+
+// Saves a change along with the bridge's next order, unless this connection has been replaced.
+fn act(session: Session, change: pure fn(edit State) -> Notice? uses nothing) -> Notice? {
+  database.change(rules.no_caller(), (state, _) => {
+    if not state.is_current(session) { return none }
+    reply = change(edit state)
+    outbound.advance(edit state, session.bridge)
+    reply
+  })
 }
 
 fn sign_in(edit connection: listener.Connection, tokens: config.Tokens) -> Session {
   connection.mark_idle()
   :hello(hello) = parse(connection.read_line(max_hello_size))
+    else fail Problem { code: :bad_request, detail: "the first line has to be a hello" }
 
   name = match auth_throttle.verify_token_text(connection.socket, hello.token, tokens) {
     :valid(owner) => owner

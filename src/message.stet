@@ -1,0 +1,39 @@
+// What people say, as a bridge reports it and as the hub keeps it.
+import ./profile { Author }
+
+pub const max_text_size = 160_000  // 40,000 characters of any kind, which is Slack's limit.
+
+// A chat service's own name for one of its messages.
+pub type Id = Text where 1 <= it.size <= 256
+
+pub type Speaker = Text where 1 <= it.size <= 256 and not it.has_controls()
+pub type Content = Text where it.size <= max_text_size
+
+// Something that appeared in a bridge's chat. A person may have said it, or it may be an echo.
+pub data Line { id: Id, speaker: Speaker, text: Content }
+
+// The hub numbers the messages that it relays, in the order that it heard them.
+pub type MessageNumber = Int
+
+pub data Message {
+  author: Author,
+  id: Id,  // What the author's own service calls it.
+  text: Content,
+  audience: List<Text>,  // The bridges that get a copy.
+}
+
+pub fn Message.new(origin: Str, line: Line, bridges: [Text]) -> Message {
+  // It goes to every bridge but its own.
+  claim every bridge: Text {
+    result.audience.has(bridge) == (bridges.has(bridge) and bridge != origin)
+  }
+
+  claim result.author.bridge == origin and result.text == line.text
+
+  Message {
+    author: Author { name: line.speaker, bridge: origin },
+    id: line.id,
+    text: line.text,
+    audience: bridges.filter(bridge => bridge != origin),
+  }
+}

@@ -1,0 +1,16 @@
+import ./message { Line }
+import ./profile { Author }
+
+test "a change that would return a message to its own bridge is refused" {
+  var before = State {}
+  profile = Profile { limit: 400, unit: :bytes, label: "", posts_as: "bot" }
+  for name in ["irc", "slack"] { _ = before.greet(name, profile) }
+  before.messages.insert(1, Message("irc", Line { id: "i1", speaker: "ann", text: "hi" }, []))
+
+  target = each("irc", "slack")
+  var after = copy before, tx = saved_state.fake_tx("", Moment.epoch())
+  order = Order { number: 1, message: 1, action: :post(Piece { label: "", body: "hi" }, "bot") }
+  _ = after.bridges.update(target, bridge => { bridge.pending = order })
+  saved_state.run_rules(before, after, edit tx)
+  expect (tx.broken_rule is not none) == (target == "irc")
+}
