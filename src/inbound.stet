@@ -1,13 +1,19 @@
 // Decides what to do with each line that a bridge reports.
 import ./message { Line, Message }
-import ./state { Link, State }
+import ./state { Link, Place, State }
 
 pub type Verdict =
   | relayed    // A person said it, and the other bridges will get it.
+  | echo       // It's the hub's own post.
   | duplicate  // The bridge had already reported it.
 
 pub fn hear(edit state: State, bridge: Str, line: Line) -> Verdict {
-  if state.links.has((bridge, line.id)) { return :duplicate }
+  if state.links.get((bridge, line.id)) is some(link) {
+    return if link.is_copy { :echo } else { :duplicate }
+  }
+
+  // However the service has changed this post, to relay it could start a loop.
+  if state.bridge(bridge).profile.owns(line.speaker) { return :echo }
 
   relay(edit state, bridge, line)
   :relayed
@@ -17,6 +23,10 @@ fn relay(edit state: State, bridge: Str, line: Line) {
   state.last_message += 1
   number = state.last_message
   state.messages.insert(number, Message(bridge, line, state.bridges.all().keys()))
-  state.links.insert((bridge, line.id), Link { message: number })
+  state.links.insert((bridge, line.id), Link {
+    place: Place { message: number, piece: 0 },
+    is_copy: false,
+  })
+
   state.schedule_everywhere(number)
 }

@@ -1,6 +1,7 @@
 // These tests run the real main on a simulated network, disk and clock.
 import json
 import server/scenarios { checkpoint, close, send_sigterm, wait, write_bytes }
+import ./protocol { Done, Request }
 
 with scenarios
 
@@ -20,18 +21,21 @@ fn send(connection: Str, line: Str) -> List<Text> { exchange(connection, "{line}
 
 fn receive(connection: Str) -> List<Text> { exchange(connection, "") }
 
-fn hello(bridge: Str, limit: Int = 400) -> Text {
+// `more` is any other fields, each with a comma before it.
+fn hello(bridge: Str, limit: Int = 400, more: Str = "") -> Text {
   `{"type":"hello","token":"`
     + token(bridge)
-    + `","limit":`
-    + "{limit}"
-    + `,"label":"<{name}> ","posts_as":"bot"}`
+    + `","label":"<{name}> ","posts_as":"bot","limit":`
+    + "{limit}{more}}"
 }
+
+// With this, a person may speak as "bot" too, so the hub has to tell an echo by its text or its id.
+const shared_name = `,"name_is_shared":true`
 
 fn welcome(bridge: Str) -> Text { `{"type":"welcome","bridge":"` + bridge + `"}` }
 
-fn join(bridge: Str, limit: Int = 400) {
-  expect send(bridge, hello(bridge, limit)) == [welcome(bridge)]
+fn join(bridge: Str, limit: Int = 400, more: Str = "") {
+  expect send(bridge, hello(bridge, limit, more)) == [welcome(bridge)]
 }
 
 fn message(id: Str, speaker: Str, text: Str) -> Text {
@@ -56,12 +60,14 @@ fn post(order: Int, text: Str) -> Text {
     .finish()
 }
 
-fn done(order: Int) -> Text {
-  json.object().put("type", "done").put("order", order).finish()
-}
+fn done(order: Int, id: Str? = none) -> Text { json.encode(Request.done(Done { order, id })) }
 
 fn say(bridge: Str, id: Str, speaker: Str, text: Str) {
   expect send(bridge, message(id, speaker, text)) == [heard(id, "relayed")]
+}
+
+fn echo(bridge: Str, id: Str, text: Str) {
+  expect send(bridge, message(id, "bot", text)) == [heard(id, "echo")]
 }
 
 // ## Signing in
@@ -155,5 +161,33 @@ test "a bridge that has signed in is told about a bad line, and stays connected"
     bad = each("nonsense", hello("irc"), message("", "ann", "hi"), message("i0", "a\nb", "hi"))
     expect send("irc", bad) is [reply] and reply.starts_with(`{"type":"error","code":"bad_request"`)
     say("irc", "i1", "ann", "hi")
+  })
+}
+
+// ## Echoes
+
+test "an echo is known by its id, whatever has become of its text" {
+  with_hub(() => {
+    join("irc", more: shared_name)
+    join("slack")
+    say("slack", "s1", "ann", "**hi**")
+    expect receive("irc") == [post(1, "<ann> **hi**")]
+    expect send("irc", done(1, "i1")) == []
+
+    echo("irc", "i1", "something else")
+    echo("irc", "i1", "something else")
+    expect receive("slack") == []
+  })
+}
+
+test "nothing that's said under the bridge's own name is relayed, unless a person shares it" {
+  with_hub(() => {
+    join("irc")
+    join("slack", more: shared_name)
+    echo("irc", "i1", "<ann> from long ago")
+    expect receive("slack") == []
+
+    say("slack", "s1", "bot", "I run this bridge")
+    expect receive("irc") == [post(1, "<bot> I run this bridge")]
   })
 }

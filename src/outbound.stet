@@ -1,8 +1,8 @@
 // Works through each bridge's backlog, one order at a time.
 //
 // An order is only worded when its turn comes, so it follows the bridge's latest declarations.
-import ./message { MessageNumber }
-import ./state { Order, Progress, State }
+import ./message { Id, MessageNumber }
+import ./state { Order, Place, Progress, State }
 
 pub type Step =
   | rest                   // The bridge is busy, or has nothing to do.
@@ -21,11 +21,11 @@ pub fn next_step(state: State, name: Str) -> Step {
   piece = bridge.profile.next_piece(message.author, message.text, edit offset)
   order = Order {
     number: bridge.last_order + 1,
-    message: number,
+    place: Place { message: number, piece: progress.pieces },
     action: :post(piece, bridge.profile.poster_for(message.author)),
   }
 
-  :issue(order, Progress { offset })
+  :issue(order, Progress { pieces: progress.pieces + 1, offset })
 }
 
 // Gives the bridge its next order, if it's ready for one.
@@ -35,7 +35,7 @@ pub fn advance(edit state: State, name: Str) {
       :rest => return
       :finish(number) => state.backlog.remove((name, number))
       :issue(order, progress) => {
-        state.backlog.put((name, order.message), progress)
+        state.backlog.put((name, order.place.message), progress)
         _ = state.bridges.update(name, bridge => {
           bridge.last_order = order.number
           bridge.pending = order
@@ -45,8 +45,16 @@ pub fn advance(edit state: State, name: Str) {
   }
 }
 
-// Records that the bridge has carried out an order. To say so twice does nothing.
-pub fn confirm(edit state: State, name: Str, order_number: Int) {
-  if state.bridge(name).pending?.number != order_number { return }
+// Records that the bridge has carried out an order, and the id of its post if the bridge knows it.
+// To say so twice does nothing.
+pub fn confirm(edit state: State, name: Str, order_number: Int, id: Id?) {
+  order = take_pending(edit state, name, order_number) else return
+  if id is some(given) { state.link_copy(name, given, order.place) }
+}
+
+fn take_pending(edit state: State, name: Str, order_number: Int) -> Order? {
+  order = try state.bridge(name).pending
+  if order.number != order_number { return none }
   _ = state.bridges.update(name, bridge => { bridge.pending = none })
+  order
 }

@@ -15,8 +15,9 @@ pub type Template = Text
 pub data Profile {
   limit: Limit,  // The longest message that the service takes, including its label.
   unit: Unit,
-  label: Template,     // What goes before a relayed text.
-  posts_as: Template,  // The name that the service shows as the author of the bridge's posts.
+  label: Template,          // What goes before a relayed text.
+  posts_as: Template,       // The name that the service shows as the author of the bridge's posts.
+  is_shared: Bool = false,  // Whether a person also speaks under that name.
 }
 
 // Who said something, and on which bridge.
@@ -41,6 +42,12 @@ pub fn Profile.shown(self, author: Author) -> Author {
 pub fn Profile.label_for(self, author: Author) -> Text { fill(@label, @shown(author)) }
 
 pub fn Profile.poster_for(self, author: Author) -> Text { fill(@posts_as, author) }
+
+// Whether only the bridge speaks under this name. That's never so of a name that's filled in for
+// each speaker, since a person could have the same one.
+pub fn Profile.owns(self, speaker: Str) -> Bool {
+  not @is_shared and speaker == @posts_as and not speaker.contains(name_field)
+}
 
 // One post's worth of a message.
 pub data Piece { label: Text, body: Text }

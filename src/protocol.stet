@@ -18,16 +18,23 @@ pub data Hello {
   unit: Unit = :bytes,
   label: Template,
   posts_as: Template,
+  name_is_shared: Bool = false,
 }
 
-pub data Done { order: Int }
+pub data Done { order: Int, id: Id? = none }
 
 pub type Request = hello(Hello) | message(Line) | done(Done)
 
 pub Request is Json { tag = :member("type") }
 
 pub fn Hello.profile(self) -> Profile {
-  Profile { limit: @limit, unit: @unit, label: @label, posts_as: @posts_as }
+  Profile {
+    limit: @limit,
+    unit: @unit,
+    label: @label,
+    posts_as: @posts_as,
+    is_shared: @name_is_shared,
+  }
 }
 
 // ## From the hub

@@ -1,13 +1,16 @@
 // All that the hub remembers, and the rules that every change to it has to follow.
 import server/saved_state
 import server/store
-import ./message { Message, MessageNumber }
+import ./message { Id, Message, MessageNumber }
 import ./profile { Piece, Profile }
 
 pub type Action = post(piece: Piece, poster: Text)
 
+// Which piece of which message something is. An original is all one piece.
+pub data Place { message: MessageNumber, piece: Size }
+
 // One thing for a bridge to do. Each bridge's orders are numbered from 1.
-pub data Order { number: Int, message: MessageNumber, action: Action }
+pub data Order { number: Int, place: Place, action: Action }
 
 pub data Bridge {
   profile: Profile,
@@ -17,17 +20,26 @@ pub data Bridge {
 }
 
 // What one of a service's ids stands for.
-pub data Link { message: MessageNumber }
+// A piece has several if the service split it again, and `rank` keeps those in order.
+pub data Link { place: Place, is_copy: Bool, rank: Int = 0 }
+
+pub data LinkIndexes { place: store.Index<(MessageNumber, Text, Int, Int)> }
+
+pub LinkIndexes is store.Indexes<(Text, Text), Link> {
+  fn add_keys(edit self, key: (Text, Text), link: Link) {
+    @place.add((link.place.message, key.0, link.place.piece, link.rank))
+  }
+}
 
 // How much of a message's text has been ordered.
-pub data Progress { offset: Size = 0 }
+pub data Progress { pieces: Size = 0, offset: Size = 0 }
 
 // The Text in a key is a bridge's name.
 pub data State {
   bridges: store.Table<Text, Bridge> = store.Table(),
   messages: store.Table<MessageNumber, Message> = store.Table(),
   last_message: MessageNumber = 0,
-  links: store.Table<(Text, Text), Link> = store.Table(),
+  links: store.Table<(Text, Text), Link, store.InMemory, LinkIndexes> = store.Table(),
 
   // The messages whose copies on each bridge aren't up to date.
   backlog: store.Table<(Text, MessageNumber), Progress> = store.Table(),
@@ -42,7 +54,7 @@ pub State is saved_state.Stored {
   fn rules(before: State, after: State, edit tx: saved_state.Tx) {
     never_returns = after.bridges.all_changes(before.bridges, (name, _, bridge) => {
       order = bridge?.pending else return true
-      after.messages.get(order.message)?.author.bridge != name
+      after.messages.get(order.place.message)?.author.bridge != name
     })
 
     tx.guard_rule("a message never returns to its own bridge", never_returns)
@@ -80,4 +92,18 @@ pub fn State.message(self, number: MessageNumber) -> Message {
 // Has each bridge in the message's audience bring its copy up to date.
 pub fn State.schedule_everywhere(edit self, number: MessageNumber) {
   for bridge in @message(number).audience { @backlog.put((bridge, number), Progress {}) }
+}
+
+// Returns the ids that a bridge's service has given to one piece, in order.
+pub fn State.ids_at(self, bridge: Str, place: Place) -> List<Id> {
+  @links.all_by(it => it.place).under((place.message, bridge, place.piece)).map(row => row.key().1)
+}
+
+// Records that `id` is the hub's own post. An original is never taken for one.
+pub fn State.link_copy(edit self, bridge: Str, id: Id, place: Place) {
+  if @links.get((bridge, id)) is some(known) and (known.place == place or not known.is_copy) {
+    return
+  }
+
+  @links.put((bridge, id), Link { place, is_copy: true, rank: @ids_at(bridge, place).size })
 }

@@ -9,7 +9,12 @@ test "a change that would return a message to its own bridge is refused" {
 
   target = each("irc", "slack")
   var after = copy before, tx = saved_state.fake_tx("", Moment.epoch())
-  order = Order { number: 1, message: 1, action: :post(Piece { label: "", body: "hi" }, "bot") }
+  order = Order {
+    number: 1,
+    place: Place { message: 1, piece: 0 },
+    action: :post(Piece { label: "", body: "hi" }, "bot"),
+  }
+
   _ = after.bridges.update(target, bridge => { bridge.pending = order })
   saved_state.run_rules(before, after, edit tx)
   expect (tx.broken_rule is not none) == (target == "irc")

@@ -81,7 +81,7 @@ fn apply(edit state: State, bridge: Str, request: Request) -> Notice? {
     :hello(_) => :error(Problem { code: :bad_request, detail: "hello was already said" })
     :message(line) => :heard(Heard { id: line.id, verdict: inbound.hear(edit state, bridge, line) })
     :done(done) => {
-      outbound.confirm(edit state, bridge, done.order)
+      outbound.confirm(edit state, bridge, done.order, done.id)
       none
     }
   }
