@@ -1,0 +1,84 @@
+// What a chat service may do to a text or a name without making it a different one.
+import unicode
+
+// A text with only the differences that a service is trusted to keep.
+pub type Gist = Text
+
+// Drops differences of case, width and spacing, and invisible characters, such as those that keep a
+// name from pinging its owner. It's decomposed, so that a text's parts add up to its whole wherever
+// it's cut.
+pub fn gist(text: Str) -> Gist {
+  var kept = ""
+  for c in unicode.nfkd(text).chars {
+    if not c.is_space() and not unicode.is_default_ignorable(c) {
+      kept.push_char(unicode.fold_char(c))
+    }
+  }
+
+  kept
+}
+
+pub fn is_alphanumeric(c: Char) -> Bool { unicode.is_letter(c) or unicode.is_digit(c) }
+
+// The functions below take gists, in which … is three dots and （ is (.
+
+const brackets: List<(Text, Text)> = [("(", ")"), ("[", "]"), ("<", ">"), ("【", "】")]
+const ellipses: List<Text> = ["...", "......", "⋯", "⋯⋯"]
+const max_tag_size = 32
+
+// What's left of a character that was cut in half.
+const broken_char = "\u{fffd}"
+
+// Whether `seen` is `name` with at most punctuation and tags around it, as in "@ann" or "ann[irc]".
+pub fn is_form_of(seen: Str, name: Str) -> Bool {
+  (before, rest) = seen.cut_text(name)
+  after = rest else return false
+  is_decoration(without_first_tag(before)) and is_decoration(without_last_tag(after))
+}
+
+fn is_decoration(text: Str) -> Bool { not text.char_list().any(is_alphanumeric) }
+
+fn without_first_tag(text: Str) -> Str {
+  for (open, close) in brackets {
+    (inside, rest) = (text.strip_prefix(open) else continue).cut_text(close)
+    if rest is some(after) and inside.size <= max_tag_size { return after }
+  }
+
+  text
+}
+
+fn without_last_tag(text: Str) -> Str {
+  for (open, close) in brackets {
+    (before, inside) = (text.strip_suffix(close) else continue).cut_last_text(open)
+    if inside is some(tag) and tag.size <= max_tag_size { return before }
+  }
+
+  text
+}
+
+// Returns what `text` may have been before a service marked its end as cut, as in "see you..." or
+// "see you(1/2)". The first reading is that it has no mark.
+pub fn readings_of_end(text: Str) -> List<Str> {
+  untagged = without_last_tag(text)
+  undotted = ellipses.filter_map(dots => untagged.strip_suffix(dots))
+  [text, untagged] + undotted + [before_broken_char(undotted.last() else untagged)]
+}
+
+// The same for a text that goes on from a cut.
+pub fn readings_of_start(text: Str) -> List<Str> {
+  untagged = without_first_tag(text)
+  [text, untagged] + ellipses.filter_map(dots => untagged.strip_prefix(dots))
+}
+
+fn before_broken_char(text: Str) -> Str {
+  var rest = text
+  while rest.strip_suffix(broken_char) is some(shorter) { rest = shorter }
+  rest
+}
+
+// If `text` begins with the end of a character that was cut in half, returns what follows that.
+pub fn after_broken_char(text: Str) -> Str? {
+  var rest = try text.strip_prefix(broken_char)
+  while rest.strip_prefix(broken_char) is some(shorter) { rest = shorter }
+  rest
+}

@@ -1,0 +1,17 @@
+expect gist("<A\u{200b}nn>  Hi\n") == "<ann>hi"
+expect gist("小明：好，\u{3000}ＯＫ…") == "小明:好,ok..."
+expect gist("tâi") == gist("ta") + gist("\u{302}i")
+
+expect is_form_of(each("ann", "@ann", "ann_", "ann[irc]", "(irc)ann", "ann|(irc)"), "ann")
+expect not is_form_of(each("anna", "joann", "an", "bob(ann)x", "ann2"), "ann")
+expect not is_form_of("小明(高雄)", "小明(台北)")
+
+expect readings_of_end(
+  each("好", "好...", "好⋯⋯", "好......", "好(1/2)", "好...[clipped]", "好\u{fffd}...")
+).last() == "好"
+
+expect readings_of_end("wait...").first() == "wait..."
+expect readings_of_start(each("好", "...好", "(2/2)好")).last() == "好"
+
+expect after_broken_char("\u{fffd}\u{fffd}好") == "好"
+expect after_broken_char("好") is none
