@@ -4,13 +4,13 @@ import unicode
 // A text with only the differences that a service is trusted to keep.
 pub type Gist = Text
 
-// Drops differences of case, width and spacing, and invisible characters, such as those that keep a
-// name from pinging its owner. It's decomposed, so that a text's parts add up to its whole wherever
-// it's cut.
+// Drops differences of case, width, accents and spacing, and invisible characters, such as those
+// that keep a name from pinging its owner. Wherever a text is cut, its parts add up to its whole.
 pub fn gist(text: Str) -> Gist {
   var kept = ""
   for c in unicode.nfkd(text).chars {
-    if not c.is_space() and not unicode.is_default_ignorable(c) {
+    is_mark = unicode.category(c) is :nonspacing_mark
+    if not (is_mark or c.is_space() or unicode.is_default_ignorable(c)) {
       kept.push_char(unicode.fold_char(c))
     }
   }

@@ -15,3 +15,6 @@ expect readings_of_start(each("好", "...好", "(2/2)好")).last() == "好"
 
 expect after_broken_char("\u{fffd}\u{fffd}好") == "好"
 expect after_broken_char("好") is none
+
+// Unicode reorders these two marks of Taiwanese, but only when they're side by side.
+expect gist("o\u{358}\u{30d}") == gist("o\u{358}") + gist("\u{30d}")

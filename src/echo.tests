@@ -1,0 +1,78 @@
+// A person may also speak as "bot".
+const bot = Profile {
+  limit: 400,
+  unit: :bytes,
+  label: `<{name}> `,
+  posts_as: "bot",
+  is_shared: true,
+}
+
+// Posts appear under their authors' own names.
+const puppet = Profile { limit: 400, unit: :bytes, label: "", posts_as: `{name}` }
+
+// After a post by ann, returns which of a speaker's lines are taken for its echo.
+fn echoes(profile: Profile, body: Str, speaker: Str, lines: [Str]) -> List<Bool> {
+  author = Author { name: "ann", bridge: "slack" }
+  var expected = Expectation(profile, author, Piece { label: profile.label_for(author), body })
+  lines.map(text => {
+    span = expected.span_of(Sighting.of(speaker, text)) else return false
+    expected.absorb(span)
+    true
+  })
+}
+
+fn is_echo(lines: [Str]) -> Bool { not echoes(bot, "大家好 see you", "bot", lines).has(false) }
+
+// Unchanged, and shortened
+expect is_echo(["<ann> 大家好 see you"])
+expect is_echo([each("<ann> 大家", "<ann> 大家…", "<ann> 大家好 s [clipped]", "<ann> 大\u{fffd}")])
+
+// Split
+expect is_echo(["<ann> 大家好", "see", "you"])
+expect is_echo(["<ann> 大家", "<ann> 好 see you"])
+expect is_echo(["<ann> 大家好…", "…see you"])
+expect is_echo(["<ann> 大家好 (1/2)", "<ann> see you (2/2)"])
+expect is_echo(["(1/2) <ann> 大家好", "(2/2) see you"])
+expect is_echo(["<ann> 大\u{fffd}", "\u{fffd}\u{fffd}好 see you"])
+expect is_echo(["<ann> 大家好", "<ann> ", "see you"])
+
+// Relabeled
+expect is_echo([
+  each("[ann] ", "Ann：", "**ann**: ", "[slack] <a\u{200b}nn> ", "<hub> <ann@slack> ")
+    + "大家好 see you",
+])
+
+expect is_echo(["ann: 大家…"])
+expect echoes(bot, "hi", each("Bot", "bot_", "bot [app]"), ["<ann> hi"]) == [true]
+expect echoes(puppet, "hi", each("ann", "Ann (slack)"), [each("hi", "<ann> hi")]) == [true]
+
+// A post with nothing to read, and one that looks like a label or a mark
+expect echoes(bot, " ", "bot", [each("<ann>", "ann:")]) == [true]
+expect echoes(bot, "<ann> ...", "bot", ["<ann> <ann> …", "<ann> ..."]) == [true, false]
+
+// ## People
+
+// Someone else may say the same, answer ann, or paste the whole post.
+expect echoes(bot, "hi", "bob", ["hi", "ann: hi", "<ann> hi"]) == [false, false, false]
+expect echoes(puppet, "hi", each("bob", "anna"), ["hi"]) == [false]
+
+// So may the person who shares the bridge's name.
+expect echoes(bot, "hi", "bot", ["hi", "<bob> hi", "ann?", "<ann> hi all"]).all(taken => not taken)
+expect echoes(bot, "好的", "bot", ["ann你好"]) == [false]
+expect echoes(bot, "hi all", "bot", ["all", "<ann> all"]) == [false, false]
+
+// An echo only comes once.
+expect echoes(puppet, "hi", "ann", ["hi...", "hi", "hi"]) == [false, true, false]
+expect echoes(puppet, "hi all", "ann", ["hi a…", "hi all"]) == [true, false]
+expect echoes(puppet, "哈哈", "ann", ["哈", "哈", "哈"]) == [true, true, false]
+
+test "any post is recognized, wherever it's cut" (body: Text, at: u8, has_second_label: Bool) {
+  first = body.first_bytes(at)
+  second = "{if has_second_label { "[ann] " } else { "" }}{body[first.size..]}"
+  if first.is_blank() or body[first.size..].is_blank() { return }
+  expect echoes(bot, body, "bot", ["<ann> {first}", second]) == [true, true]
+}
+
+test "no line can make the comparison panic" (body: Text, lines: List<Text>) {
+  _ = echoes(each(bot, puppet), body, each("bot", "ann"), lines.map(line => line[..]))
+}
