@@ -23,8 +23,8 @@ pub type Expectation {
   name: Gist,         // The author's, which any other label has to contain.
   needs_label: Bool,  // Without one, the first line would look like a person's own words.
   pub readonly body: Gist,
-  starts: List<Size> = [0],    // Where in the body the next line may begin.
-  pub readonly unheard: Size,  // How many bytes of the body are still to return.
+  starts: Set<Size> = Set.of([0]),  // Where in the body the next line may begin.
+  pub readonly unheard: Size,       // How many bytes of the body are still to return.
 }
 
 pub Expectation is store.Row
@@ -49,14 +49,13 @@ pub data Span { start: Size, end: Size } where start <= end
 
 fn Span.size(self) -> Size { @end - @start }
 
-// Returns the longest part of the body that the line could be the echo of.
-pub fn Expectation.span_of(self, line: Sighting) -> Span? {
+// Returns each part of the body that the line could be the echo of.
+pub fn Expectation.spans_of(self, line: Sighting) -> List<Span> {
   // Nobody else's words are taken for an echo, and nor is more than is still to return.
-  claim if result is some(span) {
-    marks.is_form_of(line.speaker, @poster) and span.size() <= @unheard
-  }
+  claim result.is_empty() or marks.is_form_of(line.speaker, @poster)
+  claim every span in result { span.size() <= @unheard }
 
-  if not marks.is_form_of(line.speaker, @poster) { return none }
+  if not marks.is_form_of(line.speaker, @poster) { return [] }
 
   var spans = List<Span>()
   for label_size in @label_sizes(line.text) {
@@ -65,7 +64,7 @@ pub fn Expectation.span_of(self, line: Sighting) -> Span? {
     }
   }
 
-  spans.filter(span => span.size() <= @unheard).max_by(span => span.size())
+  spans.filter(span => span.size() <= @unheard)
 }
 
 // Returns each length that the line's label could have. Any short start that has the author's name
@@ -118,34 +117,40 @@ fn Expectation.end_of(self, text: Str, start: Size) -> Size? {
   if start > 0 and rest.starts_with(after) { @body.size - rest.size + after.size } else { none }
 }
 
-// Which post a line is the echo of, out of those that it fits. They're listed from the oldest,
-// since posts mostly return in order, but a line that's all of a post is most likely that one.
-pub fn likeliest(fits: [(Expectation, Span)]) -> Size? {
-  claim (result is none) == fits.is_empty()
-  claim if result is some(index) { index < fits.size }
+// Counts a line as part of this echo, given its spans.
+pub fn Expectation.absorb(edit self, spans: [Span]) {
+  require not spans.is_empty() and spans.all(span => span.size() <= @unheard)
 
-  if fits.is_empty() { return none }
-  fits.find_where(((expected, span)) => span.size() == expected.body.size) else 0
+  // A line that's silenced uses up that much of the post.
+  claim every span in spans { @unheard <= old @unheard - span.size() }
+
+  longest = spans.max_by(span => span.size()) else panic("there's a span")
+  @unheard -= longest.size()
+  @starts.swap_remove(longest.start)
+  @allow_after(spans)
 }
 
-// Counts a line as part of this echo.
-pub fn Expectation.absorb(edit self, span: Span) {
-  require span.size() <= @unheard
-
-  // Each part of a post can only silence one line.
-  claim @unheard == old @unheard - span.size()
-
-  @unheard -= span.size()
-  @starts.retain(start => start != span.start)
-  @starts.push_unique(span.end)
-}
-
-// For a line that fits this echo, but was counted as part of another. That may have been the wrong
-// guess, so the next line may go on from it here too.
-pub fn Expectation.allow_after(edit self, span: Span) {
+// Lets the next line go on from any of these spans. That's also done for a line that fits this echo
+// but was counted as part of another, since that may have been the wrong guess.
+pub fn Expectation.allow_after(edit self, spans: [Span]) {
   claim @unheard == old @unheard
 
-  @starts.push_unique(span.end)
+  for span in spans { @starts.add(span.end) }
 }
+
+// Whether what has returned of this post could instead have been all of `other`.
+pub fn Expectation.could_have_taken(self, other: Expectation) -> Bool {
+  other.unheard == other.body.size == @body.size - @unheard
+    and other.starts.has(other.body.size)
+    and (other.poster, other.name) == (@poster, @name)
+    and @body.starts_with(other.body)
+}
+
+// Returns the expectation as it was before any line was counted.
+pub fn Expectation.restarted(self) -> Expectation {
+  Expectation { ..self, starts: Set.of([0]), unheard: @body.size }
+}
+
+pub fn Expectation.has_begun(self) -> Bool { @unheard < @body.size }
 
 pub fn Expectation.is_met(self) -> Bool { @unheard == 0 }

@@ -15,8 +15,9 @@ fn echoes(profile: Profile, body: Str, speaker: Str, lines: [Str]) -> List<Bool>
   author = Author { name: "ann", bridge: "slack" }
   var expected = Expectation(profile, author, Piece { label: profile.label_for(author), body })
   lines.map(text => {
-    span = expected.span_of(Sighting.of(speaker, text)) else return false
-    expected.absorb(span)
+    spans = expected.spans_of(Sighting.of(speaker, text))
+    if spans.is_empty() { return false }
+    expected.absorb(spans)
     true
   })
 }

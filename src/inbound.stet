@@ -1,4 +1,5 @@
 // Decides what to do with each line that a bridge reports.
+import ./awaiting
 import ./message { Line, Message }
 import ./state { Link, Place, State }
 
@@ -9,8 +10,12 @@ pub type Verdict =
 
 pub fn hear(edit state: State, bridge: Str, line: Line) -> Verdict {
   if state.links.get((bridge, line.id)) is some(link) {
-    return if link.is_copy { :echo } else { :duplicate }
+    if not link.is_copy { return :duplicate }
+    awaiting.absorb_by_id(edit state, bridge, line)
+    return :echo
   }
+
+  if awaiting.absorb_by_text(edit state, bridge, line) { return :echo }
 
   // However the service has changed this post, to relay it could start a loop.
   if state.bridge(bridge).profile.owns(line.speaker) { return :echo }

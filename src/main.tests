@@ -1,6 +1,6 @@
 // These tests run the real main on a simulated network, disk and clock.
 import json
-import server/scenarios { checkpoint, close, send_sigterm, wait, write_bytes }
+import server/scenarios { checkpoint, close, power_loss, send_sigterm, start, wait, write_bytes }
 import ./protocol { Done, Request }
 
 with scenarios
@@ -189,5 +189,67 @@ test "nothing that's said under the bridge's own name is relayed, unless a perso
 
     say("slack", "s1", "bot", "I run this bridge")
     expect receive("irc") == [post(1, "<bot> I run this bridge")]
+  })
+}
+
+// Has ann say something on slack, and irc post it as its first order.
+fn relay_to_irc(text: Str, id: Str? = none) {
+  join("irc", more: shared_name)
+  join("slack")
+  say("slack", "s1", "ann", text)
+  expect receive("irc") == [post(1, "<ann> {text}")]
+  expect send("irc", done(1, id)) == []
+}
+
+test "an echo is stopped when it returns shortened, split or relabeled" {
+  with_hub(() => {
+    relay_to_irc("今晚七點開會", each(none, some("i0")))
+    lines =
+      each(["<ann> 今晚七…", ""], ["<ann> 今晚", "七點開會"], ["[slack] ann：今晚七點開會", ""])
+    for index, text in lines {
+      if text != "" { echo("irc", "i{index}", text) }
+    }
+
+    expect receive("slack") == []
+  })
+}
+
+test "a person who repeats a relayed sentence is heard, before its echo and after" {
+  with_hub(() => {
+    relay_to_irc("+1")
+    say("irc", "i1", "bob", "+1")
+    say("irc", "i2", "bob", "<ann> +1")
+    say("irc", "i3", "bot", "+1")
+    echo("irc", "i4", "<ann> +1")
+    say("irc", "i5", "bot", "<ann> +1")
+  })
+}
+
+test "once a post's id is known, a line with another id isn't its echo" {
+  with_hub(() => {
+    relay_to_irc("+1", "i2")
+    say("irc", "i1", "bot", "<ann> +1")
+    echo("irc", "i2", "<ann> +1")
+  })
+}
+
+test "an echo is expected for five minutes" {
+  with_hub(() => {
+    relay_to_irc("hi")
+    (delay, verdict) = each((295s, "echo"), (300s, "relayed"))
+    wait(delay)
+    expect send("irc", message("i1", "bot", "<ann> hi")) == [heard("i1", verdict)]
+  })
+}
+
+test "an echo is still expected after its bridge or the hub has been away" {
+  with_hub(() => {
+    relay_to_irc("hi")
+    close("irc")
+    power_loss()
+    wait(1h, jumps: 5)
+    start([])
+    join("irc", more: shared_name)
+    echo("irc", "i1", "<ann> hi")
   })
 }

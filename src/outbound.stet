@@ -1,6 +1,8 @@
 // Works through each bridge's backlog, one order at a time.
 //
 // An order is only worded when its turn comes, so it follows the bridge's latest declarations.
+import ./awaiting
+import ./echo { Expectation }
 import ./message { Id, MessageNumber }
 import ./state { Order, Place, Progress, State }
 
@@ -34,21 +36,28 @@ pub fn advance(edit state: State, name: Str) {
     match next_step(state, name) {
       :rest => return
       :finish(number) => state.backlog.remove((name, number))
-      :issue(order, progress) => {
-        state.backlog.put((name, order.place.message), progress)
-        _ = state.bridges.update(name, bridge => {
-          bridge.last_order = order.number
-          bridge.pending = order
-        })
-      }
+      :issue(order, progress) => issue(edit state, name, order, progress)
     }
   }
+}
+
+fn issue(edit state: State, name: Str, order: Order, progress: Progress) {
+  state.backlog.put((name, order.place.message), progress)
+  _ = state.bridges.update(name, bridge => {
+    bridge.last_order = order.number
+    bridge.pending = order
+  })
+
+  :post(piece, _) = order.action
+  author = state.message(order.place.message).author
+  awaiting.begin(edit state, name, order, Expectation(state.bridge(name).profile, author, piece))
 }
 
 // Records that the bridge has carried out an order, and the id of its post if the bridge knows it.
 // To say so twice does nothing.
 pub fn confirm(edit state: State, name: Str, order_number: Int, id: Id?) {
   order = take_pending(edit state, name, order_number) else return
+  awaiting.confirm(edit state, name, order, id)
   if id is some(given) { state.link_copy(name, given, order.place) }
 }
 

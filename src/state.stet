@@ -1,7 +1,8 @@
 // All that the hub remembers, and the rules that every change to it has to follow.
 import server/saved_state
 import server/store
-import ./message { Id, Message, MessageNumber }
+import ./echo { Expectation }
+import ./message { Id, Line, Message, MessageNumber }
 import ./profile { Piece, Profile }
 
 pub type Action = post(piece: Piece, poster: Text)
@@ -17,7 +18,14 @@ pub data Bridge {
   session: Int = 1,  // Counts the bridge's hellos. Only its latest connection may act for it.
   last_order: Int = 0,
   pending: Order? = none,  // The order that the bridge has yet to answer.
+
+  // How long it has been connected in all, as of `last_active`.
+  clock: Duration = 0s,
+  last_active: Moment,
 }
+
+// The machine's clock may be set back, but a bridge's never goes back.
+pub fn Bridge.clock_at(self, now: Moment) -> Duration { @clock + max(now - @last_active, 0s) }
 
 // What one of a service's ids stands for.
 // A piece has several if the service split it again, and `rank` keeps those in order.
@@ -28,6 +36,24 @@ pub data LinkIndexes { place: store.Index<(MessageNumber, Text, Int, Int)> }
 pub LinkIndexes is store.Indexes<(Text, Text), Link> {
   fn add_keys(edit self, key: (Text, Text), link: Link) {
     @place.add((link.place.message, key.0, link.place.piece, link.rank))
+  }
+}
+
+// An echo that's expected.
+pub data Awaited {
+  place: Place,
+  expectation: Expectation,
+  lines: List<Line> = [],  // What has been taken for it so far.
+  first_id: Id? = none,  // The id that its first line will have, if that's known and yet to come.
+  expires: Duration? = none,  // By the bridge's clock. It's none until the post has been made.
+}
+
+// An echo that has no `first_id` is listed under "".
+pub data AwaitedIndexes { first_id: store.Index<(Text, Text)> }
+
+pub AwaitedIndexes is store.Indexes<(Text, Int), Awaited> {
+  fn add_keys(edit self, key: (Text, Int), awaited: Awaited) {
+    @first_id.add((key.0, awaited.first_id else ""))
   }
 }
 
@@ -43,6 +69,9 @@ pub data State {
 
   // The messages whose copies on each bridge aren't up to date.
   backlog: store.Table<(Text, MessageNumber), Progress> = store.Table(),
+
+  // By the number of the order that made the post.
+  awaited: store.Table<(Text, Int), Awaited, store.InMemory, AwaitedIndexes> = store.Table(),
 }
 
 pub State is store.Tables
@@ -68,17 +97,25 @@ pub fn State.bridge(self, name: Str) -> Bridge {
   @bridges.get(name) else panic("a bridge that has said hello is never removed")
 }
 
-pub fn State.greet(edit self, name: Str, profile: Profile) -> Session {
+pub fn State.greet(edit self, name: Str, profile: Profile, now: Moment) -> Session {
   if not @bridges.has(name) {
-    @bridges.insert(name, Bridge { profile })
+    @bridges.insert(name, Bridge { profile, last_active: now })
   } else {
     _ = @bridges.update(name, bridge => {
       bridge.profile = profile
       bridge.session += 1
+      bridge.last_active = now
     })
   }
 
   Session { bridge: name, number: @bridge(name).session }
+}
+
+pub fn State.tick(edit self, name: Str, now: Moment) {
+  _ = @bridges.update(name, bridge => {
+    bridge.clock = bridge.clock_at(now)
+    bridge.last_active = now
+  })
 }
 
 pub fn State.is_current(self, session: Session) -> Bool {

@@ -4,7 +4,7 @@ import ./profile { Author }
 test "a change that would return a message to its own bridge is refused" {
   var before = State {}
   profile = Profile { limit: 400, unit: :bytes, label: "", posts_as: "bot" }
-  for name in ["irc", "slack"] { _ = before.greet(name, profile) }
+  for name in ["irc", "slack"] { _ = before.greet(name, profile, Moment.epoch()) }
   before.messages.insert(1, Message("irc", Line { id: "i1", speaker: "ann", text: "hi" }, []))
 
   target = each("irc", "slack")

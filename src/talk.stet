@@ -7,6 +7,7 @@ import server/auth_throttle
 import server/config
 import server/listener
 import server/rules
+import ./awaiting
 import ./inbound
 import ./outbound
 import ./protocol { Heard, Notice, Problem, Request, Welcome, max_line_size }
@@ -89,8 +90,10 @@ fn apply(edit state: State, bridge: Str, request: Request) -> Notice? {
 
 // Saves a change along with the bridge's next order, unless this connection has been replaced.
 fn act(session: Session, change: pure fn(edit State) -> Notice? uses nothing) -> Notice? {
-  database.change(rules.no_caller(), (state, _) => {
+  database.change(rules.no_caller(), (state, tx) => {
     if not state.is_current(session) { return none }
+    state.tick(session.bridge, tx.now)
+    awaiting.expire(edit state, session.bridge)
     reply = change(edit state)
     outbound.advance(edit state, session.bridge)
     reply
@@ -113,7 +116,7 @@ fn sign_in(edit connection: listener.Connection, tokens: config.Tokens) -> Sessi
     fail Problem { code: :bad_request, detail: "the label is too long for the limit" }
   }
 
-  database.change(rules.no_caller(), (state, _) => state.greet(name, profile))
+  database.change(rules.no_caller(), (state, tx) => state.greet(name, profile, tx.now))
 }
 
 fn parse(line: [u8]) -> Request {

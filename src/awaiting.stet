@@ -1,0 +1,112 @@
+// Keeps track of the echoes that each bridge is expected to report.
+import server/store
+import ./echo { Expectation, Sighting, Span }
+import ./message { Id, Line }
+import ./state { Awaited, Order, State }
+
+// How long after a post its echo may come. Time that the bridge spends away doesn't count.
+pub const echo_window = 5m
+
+type Key = (Text, Int)
+
+// This begins with the order, since an echo may arrive before the bridge has answered that.
+pub fn begin(edit state: State, bridge: Str, order: Order, expectation: Expectation) {
+  state.awaited.put((bridge, order.number), Awaited { place: order.place, expectation })
+}
+
+// Starts the wait for a post that has been made. If its id is given, only the line with that id can
+// begin its echo.
+pub fn confirm(edit state: State, bridge: Str, order: Order, id: Id?) {
+  expires = state.bridge(bridge).clock + echo_window
+  unseen_id = if id is some(given) and not state.links.has((bridge, given)) { id } else { none }
+  _ = state.awaited.update((bridge, order.number), awaited => {
+    awaited.expires = expires
+    awaited.first_id = unseen_id
+  })
+}
+
+// Gives up on the echoes that are overdue. Those are always the earliest orders'.
+pub fn expire(edit state: State, bridge: Str) {
+  clock = state.bridge(bridge).clock
+  while state.awaited.all().under(bridge).limit(1).to_list() is [(key, awaited)] {
+    if not (awaited.expires is some(expires) and expires <= clock) { return }
+    state.awaited.remove(key)
+  }
+}
+
+// Takes a line whose id is one of the hub's posts, so that the rest of a split echo can follow it.
+pub fn absorb_by_id(edit state: State, bridge: Str, line: Line) {
+  sighting = Sighting.of(line.speaker, line.text)
+  for (key, awaited) in state.awaited.all_with_key(it => it.first_id, (bridge, line.id)).to_list() {
+    spans = awaited.expectation.spans_of(sighting)
+    if spans.is_empty() { state.awaited.remove(key) } else { absorb(edit state, key, line, spans) }
+  }
+}
+
+// Returns whether the line's text makes it an echo, and if so counts it and links its id.
+//
+// Posts mostly return in order, so a line that fits several counts for the oldest. Then no post is
+// used up by the echo of an earlier one.
+pub fn absorb_by_text(edit state: State, bridge: Str, line: Line) -> Bool {
+  sighting = Sighting.of(line.speaker, line.text)
+  var fits = List<(Key, List<Span>)>()
+  for row in unnamed(state, bridge) {
+    spans = row.read(awaited => awaited.expectation.spans_of(sighting))
+    if not spans.is_empty() { fits.push((row.key(), spans)) }
+  }
+
+  (oldest, spans) = fits.first() else return absorb_out_of_order(edit state, bridge, line, sighting)
+  absorb(edit state, oldest, line, spans)
+  for (key, other_spans) in fits[1..] {
+    _ = state.awaited.update(key, awaited => awaited.expectation.allow_after(other_spans))
+  }
+
+  true
+}
+
+// If "ok later" and "ok" return the other way round, "ok" is first taken for the start of the older
+// post. This puts that right when "ok later" arrives.
+fn absorb_out_of_order(edit state: State, bridge: Str, line: Line, sighting: Sighting) -> Bool {
+  for key in unnamed(state, bridge).keys() {
+    if state.awaited.read(key, awaited => awaited.expectation.has_begun()) != true { continue }
+    older = state.awaited.get(key) else panic("the key was just found")
+    restarted = older.expectation.restarted()
+    spans = restarted.spans_of(sighting)
+    if spans.is_empty() { continue }
+
+    (later_key, later) = unnamed(state, bridge)
+        .after(key)
+        .to_list()
+        .first_where(((_, other)) => older.expectation.could_have_taken(other.expectation))
+      else continue
+
+    for taken in older.lines { state.link_copy(bridge, taken.id, later.place) }
+    state.awaited.remove(later_key)
+    state.awaited.put(key, Awaited { ..older, expectation: restarted, lines: [] })
+    absorb(edit state, key, line, spans)
+    return true
+  }
+
+  false
+}
+
+// The echoes that can only be known by their text, from the oldest.
+fn unnamed(
+  state: State,
+  bridge: Str,
+) -> store.Iter<Key, Awaited, store.InMemory, store.ByIndex<Key>> {
+  state.awaited.all_with_key(it => it.first_id, (bridge, ""))
+}
+
+fn absorb(edit state: State, key: Key, line: Line, spans: [Span]) {
+  var awaited = state.awaited.get(key) else panic("the key was just found")
+  state.link_copy(key.0, line.id, awaited.place)
+  awaited.expectation.absorb(spans)
+  awaited.lines.push(line)
+  awaited.first_id = none
+  if awaited.expectation.is_met() {
+    state.awaited.remove(key)
+  } else {
+    state.awaited.put(key, awaited)
+  }
+}

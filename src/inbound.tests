@@ -1,0 +1,98 @@
+// These drive the rules directly, with a service whose posts appear under their authors' own names
+// and with no label. That's the hardest kind, since an echo looks just like a person's line.
+import ./message { Content, Speaker }
+import ./outbound
+import ./profile { Profile }
+
+fn two_bridges() -> State {
+  var state = State {}
+  profile = Profile { limit: 16, unit: :chars, label: "", posts_as: `{name}` }
+  for name in ["source", "mirror"] { _ = state.greet(name, profile, Moment.epoch()) }
+  state
+}
+
+fn State.report(edit self, bridge: Str, speaker: Speaker, text: Content) -> Verdict {
+  hear(edit self, bridge, Line { id: "{@links.size()}", speaker, text })
+}
+
+// Carries out all of the mirror's orders, and returns what it posted.
+fn State.post_all(edit self) -> List<Text> {
+  var posted = List<Text>()
+  loop {
+    outbound.advance(edit self, "mirror")
+    order = @bridge("mirror").pending else return posted
+    if order.action is :post(piece, _) { posted.push(piece.text()) }
+    outbound.confirm(edit self, "mirror", order.number, none)
+  }
+}
+
+// Returns what becomes of ann's lines on the mirror, after she has said `said` on the source.
+fn verdicts(said: [Str], lines: [Str]) -> List<Verdict> {
+  var state = two_bridges()
+  for text in said { _ = state.report("source", "ann", text) }
+  _ = state.post_all()
+  lines.map(text => state.report("mirror", "ann", text))
+}
+
+expect verdicts(["+1", "+1"], ["+1", "+1", "+1"]) == [:echo, :echo, :relayed]
+
+// One post is the start of another, and they return out of order, or split at just that point.
+expect verdicts(["ok later", "ok"], ["ok", "ok later", "ok"]) == [:echo, :echo, :relayed]
+expect verdicts(["ok later", "ok"], ["ok", "later", "ok", "ok"]) == [:echo, :echo, :echo, :relayed]
+
+// What was cut from one post is the start of the next.
+expect verdicts(["abab", "abc"], ["ab", "ab", "c"]) == [:echo, :echo, :echo]
+
+// The last piece is the same as each line of the first.
+expect verdicts(["aaaaaaaaaaaabaaa", "aa"], ["aa", "aa", "aa", "aa", "aa", "aa", "ba", "aa", "aa"])
+  .all(verdict => verdict == :echo)
+
+// Two split posts that begin alike return mixed together.
+expect verdicts(["ok later", "ok then"], ["ok", "then", "ok", "later", "ok"])
+  == [:echo, :echo, :echo, :echo, :relayed]
+
+test "posts that return out of order each get their own id" {
+  var state = two_bridges()
+  for text in ["ok later", "ok"] { _ = state.report("source", "ann", text) }
+  _ = state.post_all()
+  for text in ["ok", "ok later"] {
+    _ = hear(edit state, "mirror", Line { id: text, speaker: "ann", text })
+  }
+
+  expect state.ids_at("mirror", Place { message: 1, piece: 0 }) == ["ok later"]
+  expect state.ids_at("mirror", Place { message: 2, piece: 0 }) == ["ok"]
+}
+
+// With so few letters, posts are often parts of each other.
+type Letter = a | b
+type Fate = whole | shortened(u8) | split(u8)
+
+test "every echo is stopped, and everyone else is heard" (
+  said: List<List<Letter>>,
+  fates: List<Fate>,
+) {
+  var state = two_bridges()
+  for letters in said {
+    expect state.report("source", "ann", letters.map(letter => letter.name).join("")) == :relayed
+  }
+
+  var is_all_back = true
+  posted = state.post_all()
+  for index, text in posted {
+    expect state.report("mirror", "bob", text) == :relayed
+    lines = match fates.get(index) else :whole {
+      :whole => [copy text]
+      :shortened(size) => {
+        is_all_back = false
+        ["{text.first_bytes(size % 8 + 1)}{if text.size > size % 8 + 1 { "…" } else { "" }}"]
+      }
+      :split(size) => text.bytes.chunks(size % 8 + 1).map(part => part.utf8_lossy())
+    }
+
+    for line in lines { expect state.report("mirror", "ann", line) == :echo }
+  }
+
+  if is_all_back {
+    for text in posted { expect state.report("mirror", "ann", text) == :relayed }
+  }
+}
