@@ -15,14 +15,31 @@ pub fn begin(edit state: State, bridge: Str, order: Order, expectation: Expectat
 }
 
 // Starts the wait for a post that has been made. If its id is given, only the line with that id can
-// begin its echo.
-pub fn confirm(edit state: State, bridge: Str, order: Order, id: Id?) {
-  expires = state.bridge(bridge).clock + echo_window
-  unseen_id = if id is some(given) and not state.links.has((bridge, given)) { id } else { none }
-  _ = state.awaited.update((bridge, order.number), awaited => {
-    awaited.expires = expires
-    awaited.first_id = unseen_id
-  })
+// begin its echo, so this returns any lines that were wrongly taken for it.
+pub fn confirm(edit state: State, bridge: Str, order: Order, id: Id?) -> List<Line> {
+  key: Key = (bridge, order.number)
+  var awaited = state.awaited.get(key) else return []
+  var mistaken = List<Line>()
+  if id is some(given) and not state.links.has((bridge, given)) {
+    mistaken = cancel(edit state, bridge, order)
+    awaited = Awaited {
+      place: awaited.place,
+      expectation: awaited.expectation.restarted(),
+      first_id: given,
+    }
+  }
+
+  awaited.expires = state.bridge(bridge).clock + echo_window
+  save(edit state, key, awaited)
+  mistaken
+}
+
+// Stops expecting an order's echo, and returns the lines that were taken for it.
+pub fn cancel(edit state: State, bridge: Str, order: Order) -> List<Line> {
+  awaited = state.awaited.get((bridge, order.number)) else return []
+  state.awaited.remove((bridge, order.number))
+  for line in awaited.lines { state.links.remove((bridge, line.id)) }
+  awaited.lines
 }
 
 // Gives up on the echoes that are overdue. Those are always the earliest orders'.
@@ -104,9 +121,12 @@ fn absorb(edit state: State, key: Key, line: Line, spans: [Span]) {
   awaited.expectation.absorb(spans)
   awaited.lines.push(line)
   awaited.first_id = none
-  if awaited.expectation.is_met() {
-    state.awaited.remove(key)
-  } else {
-    state.awaited.put(key, awaited)
-  }
+  save(edit state, key, awaited)
+}
+
+// An echo that has all returned is kept until its order is answered, in case it wasn't the echo.
+fn save(edit state: State, key: Key, awaited: Awaited) {
+  is_over =
+    awaited.expectation.is_met() and awaited.expires is not none and awaited.first_id is none
+  if is_over { state.awaited.remove(key) } else { state.awaited.put(key, awaited) }
 }

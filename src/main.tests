@@ -1,7 +1,7 @@
 // These tests run the real main on a simulated network, disk and clock.
 import json
 import server/scenarios { checkpoint, close, power_loss, send_sigterm, start, wait, write_bytes }
-import ./protocol { Done, Request }
+import ./protocol { Done, Failed, Request }
 
 with scenarios
 
@@ -61,6 +61,8 @@ fn post(order: Int, text: Str) -> Text {
 }
 
 fn done(order: Int, id: Str? = none) -> Text { json.encode(Request.done(Done { order, id })) }
+
+fn failed(order: Int) -> Text { json.encode(Request.failed(Failed { order })) }
 
 fn say(bridge: Str, id: Str, speaker: Str, text: Str) {
   expect send(bridge, message(id, speaker, text)) == [heard(id, "relayed")]
@@ -251,5 +253,51 @@ test "an echo is still expected after its bridge or the hub has been away" {
     start([])
     join("irc", more: shared_name)
     echo("irc", "i1", "<ann> hi")
+  })
+}
+
+test "a line that looked like the echo is heard after all, if the post has another id or failed" {
+  with_hub(() => {
+    join("irc", more: shared_name)
+    join("slack")
+    say("slack", "s1", "ann", "+1")
+    expect receive("irc") == [post(1, "<ann> +1")]
+    echo("irc", "i1", "ann: +1")
+    expect receive("slack") == []
+
+    expect send("irc", each(done(1, "i2"), failed(1))) == []
+    expect receive("slack") == [post(1, "<bot> ann: +1")]
+  })
+}
+
+test "an echo that arrives before its order is answered stays an echo" {
+  with_hub(() => {
+    join("irc", more: shared_name)
+    join("slack")
+    say("slack", "s1", "ann", "one two")
+    expect receive("irc") == [post(1, "<ann> one two")]
+    echo("irc", "i1", "<ann> one")
+    expect send("irc", each(done(1), done(1, "i1"))) == []
+    echo("irc", "i2", "two")
+    expect receive("slack") == []
+  })
+}
+
+// ## Failed orders
+
+test "a post that fails is skipped, unless it was over the bridge's new limit" {
+  with_hub(() => {
+    join("irc")
+    join("slack")
+    say("slack", "s1", "ann", "spam")
+    say("slack", "s2", "ann", "the second is longer")
+    expect receive("irc") == [post(1, "<ann> spam")]
+    expect send("irc", failed(1)) == [post(2, "<ann> the second is longer")]
+
+    close("irc")
+    expect send("irc", hello("irc", limit: 22))
+      == [welcome("irc"), post(2, "<ann> the second is longer")]
+    expect send("irc", failed(2)) == [post(3, "<ann> the second is ")]
+    expect send("irc", done(3)) == [post(4, "<ann> longer")]
   })
 }

@@ -17,7 +17,6 @@ pub type MessageNumber = Int
 
 pub data Message {
   author: Author,
-  id: Id,  // What the author's own service calls it.
   text: Content,
   audience: List<Text>,  // The bridges that get a copy.
 }
@@ -32,7 +31,6 @@ pub fn Message.new(origin: Str, line: Line, bridges: [Text]) -> Message {
 
   Message {
     author: Author { name: line.speaker, bridge: origin },
-    id: line.id,
     text: line.text,
     audience: bridges.filter(bridge => bridge != origin),
   }

@@ -3,6 +3,8 @@
 // An order is only worded when its turn comes, so it follows the bridge's latest declarations.
 import ./awaiting
 import ./echo { Expectation }
+import ./inbound
+import ./length { measure }
 import ./message { Id, MessageNumber }
 import ./state { Order, Place, Progress, State }
 
@@ -24,6 +26,7 @@ pub fn next_step(state: State, name: Str) -> Step {
   order = Order {
     number: bridge.last_order + 1,
     place: Place { message: number, piece: progress.pieces },
+    before: progress,
     action: :post(piece, bridge.profile.poster_for(message.author)),
   }
 
@@ -57,8 +60,22 @@ fn issue(edit state: State, name: Str, order: Order, progress: Progress) {
 // To say so twice does nothing.
 pub fn confirm(edit state: State, name: Str, order_number: Int, id: Id?) {
   order = take_pending(edit state, name, order_number) else return
-  awaiting.confirm(edit state, name, order, id)
+  mistaken = awaiting.confirm(edit state, name, order, id)
   if id is some(given) { state.link_copy(name, given, order.place) }
+  for line in mistaken { _ = inbound.hear(edit state, name, line) }
+}
+
+// Records that the service won't take an order. It's skipped, unless it's over a limit that the
+// bridge has lowered since, and then the message is split again.
+pub fn give_up(edit state: State, name: Str, order_number: Int) {
+  order = take_pending(edit state, name, order_number) else return
+  profile = state.bridge(name).profile
+  :post(piece, _) = order.action
+  if measure(piece.text(), profile.unit) > profile.limit {
+    state.backlog.put((name, order.place.message), order.before)
+  }
+
+  for line in awaiting.cancel(edit state, name, order) { _ = inbound.hear(edit state, name, line) }
 }
 
 fn take_pending(edit state: State, name: Str, order_number: Int) -> Order? {

@@ -22,8 +22,9 @@ pub data Hello {
 }
 
 pub data Done { order: Int, id: Id? = none }
+pub data Failed { order: Int }
 
-pub type Request = hello(Hello) | message(Line) | done(Done)
+pub type Request = hello(Hello) | message(Line) | done(Done) | failed(Failed)
 
 pub Request is Json { tag = :member("type") }
 

@@ -11,7 +11,7 @@ pub type Action = post(piece: Piece, poster: Text)
 pub data Place { message: MessageNumber, piece: Size }
 
 // One thing for a bridge to do. Each bridge's orders are numbered from 1.
-pub data Order { number: Int, place: Place, action: Action }
+pub data Order { number: Int, place: Place, action: Action, before: Progress = Progress {} }
 
 pub data Bridge {
   profile: Profile,

@@ -85,6 +85,10 @@ fn apply(edit state: State, bridge: Str, request: Request) -> Notice? {
       outbound.confirm(edit state, bridge, done.order, done.id)
       none
     }
+    :failed(failed) => {
+      outbound.give_up(edit state, bridge, failed.order)
+      none
+    }
   }
 }
 
