@@ -25,9 +25,15 @@ pub fn hear(edit state: State, bridge: Str, line: Line) -> Verdict {
 }
 
 fn relay(edit state: State, bridge: Str, line: Line) {
+  parent = if line.reply_to is some(id) {
+    state.links.get((bridge, id))?.place.message
+  } else {
+    none
+  }
+
   state.last_message += 1
   number = state.last_message
-  state.messages.insert(number, Message(bridge, line, state.bridges.all().keys()))
+  state.messages.insert(number, Message(bridge, line, parent, state.bridges.all().keys()))
   state.links.insert((bridge, line.id), Link {
     place: Place { message: number, piece: 0 },
     is_copy: false,

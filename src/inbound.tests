@@ -21,7 +21,7 @@ fn State.post_all(edit self) -> List<Text> {
   loop {
     outbound.advance(edit self, "mirror")
     order = @bridge("mirror").pending else return posted
-    if order.action is :post(piece, _) { posted.push(piece.text()) }
+    if order.action is :post(piece, _, _) { posted.push(piece.text()) }
     outbound.confirm(edit self, "mirror", order.number, none)
   }
 }

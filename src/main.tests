@@ -1,6 +1,8 @@
 // These tests run the real main on a simulated network, disk and clock.
 import json
-import server/scenarios { checkpoint, close, power_loss, send_sigterm, start, wait, write_bytes }
+import server/scenarios {
+  checkpoint, close, move_clock, power_loss, send_sigterm, start, wait, write_bytes,
+}
 import ./protocol { Done, Failed, Request }
 
 with scenarios
@@ -38,34 +40,45 @@ fn join(bridge: Str, limit: Int = 400, more: Str = "") {
   expect send(bridge, hello(bridge, limit, more)) == [welcome(bridge)]
 }
 
-fn message(id: Str, speaker: Str, text: Str) -> Text {
-  json.object()
-    .put("type", "message")
-    .put("id", id)
-    .put("speaker", speaker)
-    .put("text", text)
-    .finish()
+fn message(id: Str, speaker: Str, text: Str, reply_to: Str? = none) -> Text {
+  replying(
+    json.object()
+      .put("type", "message")
+      .put("id", id)
+      .put("speaker", speaker)
+      .put("text", text)
+      .finish(),
+    reply_to,
+  )
+}
+
+fn replying(object: Str, reply_to: Str?) -> Text {
+  id = reply_to else return object
+  object.trim_suffix("}") + `,"reply_to":` + json.quote(id) + "}"
 }
 
 fn heard(id: Str, verdict: Str) -> Text {
   json.object().put("type", "heard").put("id", id).put("verdict", verdict).finish()
 }
 
-fn post(order: Int, text: Str) -> Text {
-  json.object()
-    .put("type", "post")
-    .put("order", order)
-    .put("post_as", "bot")
-    .put("text", text)
-    .finish()
+fn post(order: Int, text: Str, reply_to: Str? = none) -> Text {
+  replying(
+    json.object()
+      .put("type", "post")
+      .put("order", order)
+      .put("post_as", "bot")
+      .put("text", text)
+      .finish(),
+    reply_to,
+  )
 }
 
 fn done(order: Int, id: Str? = none) -> Text { json.encode(Request.done(Done { order, id })) }
 
 fn failed(order: Int) -> Text { json.encode(Request.failed(Failed { order })) }
 
-fn say(bridge: Str, id: Str, speaker: Str, text: Str) {
-  expect send(bridge, message(id, speaker, text)) == [heard(id, "relayed")]
+fn say(bridge: Str, id: Str, speaker: Str, text: Str, reply_to: Str? = none) {
+  expect send(bridge, message(id, speaker, text, reply_to)) == [heard(id, "relayed")]
 }
 
 fn echo(bridge: Str, id: Str, text: Str) {
@@ -299,5 +312,59 @@ test "a post that fails is skipped, unless it was over the bridge's new limit" {
       == [welcome("irc"), post(2, "<ann> the second is longer")]
     expect send("irc", failed(2)) == [post(3, "<ann> the second is ")]
     expect send("irc", done(3)) == [post(4, "<ann> longer")]
+  })
+}
+
+// ## Replies
+
+test "a reply to any piece of a message lands on that message everywhere" {
+  with_hub(() => {
+    join("irc", limit: 22)
+    join("slack")
+    join("line")
+    say("slack", "s1", "ann", "who can bring the tea?")
+    _ = receive("line")
+    _ = send("line", done(1, "l1"))
+    _ = receive("irc")
+    expect send("irc", done(1, "i1")) == [post(2, "<ann> the tea?")]
+    expect send("irc", done(2, "i2")) == []
+
+    say("irc", "i3", "bob", "me", reply_to: each("i1", "i2"))
+    expect receive("slack") == [post(1, "<bob> me", reply_to: "s1")]
+    expect receive("line") == [post(2, "<bob> me", reply_to: "l1")]
+    _ = send("line", done(2, "l2"))
+
+    say("line", "l3", "cy", "thanks, I'll bring cups", reply_to: "l1")
+    expect receive("irc") == [post(3, "<cy> thanks, I'll ", reply_to: "i1")]
+    expect send("irc", done(3)) == [post(4, "<cy> bring cups")]
+  })
+}
+
+test "a reply waits for the echo that brings its parent's id" {
+  with_hub(() => {
+    relay_to_irc("tea?")
+    say("slack", "s2", "bob", "yes", reply_to: "s1")
+    expect receive("irc") == []
+    expect send("irc", message("i1", "bot", "[ann] te…"))
+      == [heard("i1", "echo"), post(2, "<bob> yes", reply_to: "i1")]
+  })
+}
+
+test "a reply is posted by itself if its parent's id never comes, even if the clock is set back" {
+  with_hub(() => {
+    relay_to_irc("tea?")
+    say("slack", "s2", "bob", "yes", reply_to: "s1")
+    move_clock(each(0s, -1h))
+    wait(10s)
+    expect receive("irc") == [post(2, "<bob> yes")]
+  })
+}
+
+test "an id means nothing on another bridge" {
+  with_hub(() => {
+    relay_to_irc("tea?", "i1")
+    say("irc", "i2", "bob", "what?", reply_to: "s1")
+    expect receive("slack") == [post(1, "<bob> what?")]
+    say("irc", "s1", "bob", "this id is new here")
   })
 }

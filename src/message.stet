@@ -10,7 +10,7 @@ pub type Speaker = Text where 1 <= it.size <= 256 and not it.has_controls()
 pub type Content = Text where it.size <= max_text_size
 
 // Something that appeared in a bridge's chat. A person may have said it, or it may be an echo.
-pub data Line { id: Id, speaker: Speaker, text: Content }
+pub data Line { id: Id, speaker: Speaker, text: Content, reply_to: Id? = none }
 
 // The hub numbers the messages that it relays, in the order that it heard them.
 pub type MessageNumber = Int
@@ -18,10 +18,11 @@ pub type MessageNumber = Int
 pub data Message {
   author: Author,
   text: Content,
-  audience: List<Text>,  // The bridges that get a copy.
+  parent: MessageNumber?,  // The message that it replies to.
+  audience: List<Text>,    // The bridges that get a copy.
 }
 
-pub fn Message.new(origin: Str, line: Line, bridges: [Text]) -> Message {
+pub fn Message.new(origin: Str, line: Line, parent: MessageNumber?, bridges: [Text]) -> Message {
   // It goes to every bridge but its own.
   claim every bridge: Text {
     result.audience.has(bridge) == (bridges.has(bridge) and bridge != origin)
@@ -32,6 +33,7 @@ pub fn Message.new(origin: Str, line: Line, bridges: [Text]) -> Message {
   Message {
     author: Author { name: line.speaker, bridge: origin },
     text: line.text,
+    parent,
     audience: bridges.filter(bridge => bridge != origin),
   }
 }

@@ -51,7 +51,7 @@ pub data Welcome { bridge: Text }
 pub data Problem { code: ErrorCode, detail: Text? = none }
 
 pub data Heard { id: Id, verdict: Verdict }
-pub data Post { order: Int, post_as: Text, text: Text }
+pub data Post { order: Int, post_as: Text, text: Text, reply_to: Id? }
 
 pub type Notice = welcome(Welcome) | error(Problem) | heard(Heard) | post(Post)
 
@@ -61,6 +61,7 @@ pub fn Notice.line(self) -> Text { "{json.encode(self)}\n" }
 
 pub fn Notice.of(order: Order) -> Notice {
   match order.action {
-    :post(piece, poster) => :post(Post { order: order.number, post_as: poster, text: piece.text() })
+    :post(piece, poster, reply_to) =>
+      :post(Post { order: order.number, post_as: poster, text: piece.text(), reply_to })
   }
 }

@@ -5,7 +5,7 @@ import ./echo { Expectation }
 import ./message { Id, Line, Message, MessageNumber }
 import ./profile { Piece, Profile }
 
-pub type Action = post(piece: Piece, poster: Text)
+pub type Action = post(piece: Piece, poster: Text, reply_to: Id?)
 
 // Which piece of which message something is. An original is all one piece.
 pub data Place { message: MessageNumber, piece: Size }
@@ -39,6 +39,9 @@ pub LinkIndexes is store.Indexes<(Text, Text), Link> {
   }
 }
 
+// A piece as it stands on a service, and when it was posted by that bridge's clock.
+pub data Posted { body: Text, at: Duration }
+
 // An echo that's expected.
 pub data Awaited {
   place: Place,
@@ -66,6 +69,7 @@ pub data State {
   messages: store.Table<MessageNumber, Message> = store.Table(),
   last_message: MessageNumber = 0,
   links: store.Table<(Text, Text), Link, store.InMemory, LinkIndexes> = store.Table(),
+  posted: store.Table<(MessageNumber, Text, Int), Posted> = store.Table(),
 
   // The messages whose copies on each bridge aren't up to date.
   backlog: store.Table<(Text, MessageNumber), Progress> = store.Table(),
@@ -134,6 +138,11 @@ pub fn State.schedule_everywhere(edit self, number: MessageNumber) {
 // Returns the ids that a bridge's service has given to one piece, in order.
 pub fn State.ids_at(self, bridge: Str, place: Place) -> List<Id> {
   @links.all_by(it => it.place).under((place.message, bridge, place.piece)).map(row => row.key().1)
+}
+
+// Returns the id that a reply to a message should name on this bridge.
+pub fn State.first_id(self, bridge: Str, number: MessageNumber) -> Id? {
+  @links.all_by(it => it.place).under((number, bridge)).limit(1).map(row => row.key().1).first()
 }
 
 // Records that `id` is the hub's own post. An original is never taken for one.

@@ -5,14 +5,14 @@ test "a change that would return a message to its own bridge is refused" {
   var before = State {}
   profile = Profile { limit: 400, unit: :bytes, label: "", posts_as: "bot" }
   for name in ["irc", "slack"] { _ = before.greet(name, profile, Moment.epoch()) }
-  before.messages.insert(1, Message("irc", Line { id: "i1", speaker: "ann", text: "hi" }, []))
+  before.messages.insert(1, Message("irc", Line { id: "i1", speaker: "ann", text: "hi" }, none, []))
 
   target = each("irc", "slack")
   var after = copy before, tx = saved_state.fake_tx("", Moment.epoch())
   order = Order {
     number: 1,
     place: Place { message: 1, piece: 0 },
-    action: :post(Piece { label: "", body: "hi" }, "bot"),
+    action: :post(Piece { label: "", body: "hi" }, "bot", none),
   }
 
   _ = after.bridges.update(target, bridge => { bridge.pending = order })

@@ -7,6 +7,7 @@ import server/auth_throttle
 import server/config
 import server/listener
 import server/rules
+import server/saved_state
 import ./awaiting
 import ./inbound
 import ./outbound
@@ -42,24 +43,23 @@ fn serve(edit connection: listener.Connection, tokens: config.Tokens) {
 
   var last_sent = 0  // So an order that an earlier connection didn't answer is sent again.
   loop {
-    match next_duty(database.state(), session, last_sent) {
+    duty = next_duty(database.state(), session, last_sent)
+    match duty {
       :leave => fail Problem { code: :replaced }
       :advance => _ = act(session, _ => none)
       :send(order) => {
         connection.send(Notice.of(order).line())
         last_sent = order.number
       }
-      :listen => {
-        news = database.watch(state => next_duty(state, session, last_sent) is not :listen)
-        connection.mark_idle()
-        line = connection.read_line_or(max_line_size, news.key, () => news.is_due()) else continue
-        if respond(session, line) is some(reply) { connection.send(reply.line()) }
+      :listen(patience) => {
+        news = database.watch(state => next_duty(state, session, last_sent) != duty)
+        listen(edit connection, session, news, patience)
       }
     }
   }
 }
 
-type Duty = leave | advance | send(Order) | listen
+type Duty = leave | advance | send(Order) | listen(patience: Duration?)
 
 fn next_duty(state: State, session: Session, last_sent: Int) -> Duty {
   if not state.is_current(session) { return :leave }
@@ -67,7 +67,29 @@ fn next_duty(state: State, session: Session, last_sent: Int) -> Duty {
     return :send(order)
   }
 
-  if outbound.next_step(state, session.bridge) is :rest { :listen } else { :advance }
+  match outbound.next_step(state, session.bridge) {
+    :rest => :listen(none)
+    :wait(time) => :listen(time)
+    :finish(_) | :issue(_, _) => :advance
+  }
+}
+
+// Answers the bridge's next line, unless there's news first or the next order has waited enough.
+fn listen(
+  edit connection: listener.Connection,
+  session: Session,
+  news: saved_state.Watch,
+  patience: Duration?,
+) {
+  connection.mark_idle()
+  if patience is some(time)
+      and connection.wait_for_input_or(news.key, time, () => news.is_due()) is :timed_out {
+    _ = act(session, _ => none)
+    return
+  }
+
+  line = connection.read_line_or(max_line_size, news.key, () => news.is_due()) else return
+  if respond(session, line) is some(reply) { connection.send(reply.line()) }
 }
 
 // A bad line doesn't close the connection of a bridge that has signed in, since it would only
