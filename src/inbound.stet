@@ -1,16 +1,17 @@
 // Decides what to do with each line that a bridge reports.
 import ./awaiting
-import ./message { Line, Message }
+import ./message { Edit, Line, Message }
 import ./state { Link, Place, State }
 
 pub type Verdict =
   | relayed    // A person said it, and the other bridges will get it.
   | echo       // It's the hub's own post.
   | duplicate  // The bridge had already reported it.
+  | unknown    // It's an edit of a message that the hub doesn't remember.
 
 pub fn hear(edit state: State, bridge: Str, line: Line) -> Verdict {
   if state.links.get((bridge, line.id)) is some(link) {
-    if not link.is_copy { return :duplicate }
+    if link.role is :original { return :duplicate }
     awaiting.absorb_by_id(edit state, bridge, line)
     return :echo
   }
@@ -36,8 +37,20 @@ fn relay(edit state: State, bridge: Str, line: Line) {
   state.messages.insert(number, Message(bridge, line, parent, state.bridges.all().keys()))
   state.links.insert((bridge, line.id), Link {
     place: Place { message: number, piece: 0 },
-    is_copy: false,
+    role: :original,
   })
 
   state.schedule_everywhere(number)
+}
+
+// Only an original can be edited. An edit of a copy is the hub's own, returning.
+pub fn hear_edit(edit state: State, bridge: Str, change: Edit) -> Verdict {
+  link = state.links.get((bridge, change.id)) else return :unknown
+  if link.role is not :original { return :echo }
+
+  number = link.place.message
+  if state.message(number).text == change.text { return :duplicate }
+  _ = state.messages.update(number, message => { message.text = change.text })
+  state.schedule_everywhere(number)
+  :relayed
 }

@@ -368,3 +368,82 @@ test "an id means nothing on another bridge" {
     say("irc", "s1", "bob", "this id is new here")
   })
 }
+
+// ## Edits
+
+fn edit_to(id: Str, text: Str) -> Text {
+  json.object().put("type", "edit").put("id", id).put("text", text).finish()
+}
+
+fn revise(bridge: Str, id: Str, text: Str) {
+  expect send(bridge, edit_to(id, text)) == [heard(id, "relayed")]
+}
+
+test "an edit changes just the pieces that differ, and adds or deletes pieces to fit" {
+  with_hub(() => {
+    join("irc", limit: 22)
+    join("slack")
+    say("slack", "s1", "ann", "who can bring the tea?")
+    _ = receive("irc")
+    _ = send("irc", done(1, "i1"))
+    _ = send("irc", done(2, "i2"))
+
+    revise("slack", "s1", "who can bring the cups?")
+    expect receive("irc") == [`{"type":"edit","order":3,"ids":["i2"],"text":"<ann> the cups?"}`]
+    expect send("irc", done(3)) == []
+
+    revise("slack", "s1", "who can bring ")
+    expect receive("irc") == [`{"type":"delete","order":4,"ids":["i2"]}`]
+    expect send("irc", done(4)) == []
+
+    revise("slack", "s1", "who can bring the cups?")
+    expect receive("irc") == [post(5, "<ann> the cups?", reply_to: "i1")]
+    expect receive("slack") == []
+  })
+}
+
+test "an edit waits for the echo that brings its id, and names every line of a split post" {
+  with_hub(() => {
+    relay_to_irc("one two")
+    revise("slack", "s1", "one three")
+    echo("irc", "i9", "<ann> one")
+    expect send("irc", message("i10", "bot", "two")) == [
+      heard("i10", "echo"),
+      `{"type":"edit","order":2,"ids":["i9","i10"],"text":"<ann> one three"}`,
+    ]
+  })
+}
+
+test "an edit of a copy is an echo, and other edits that change nothing go nowhere" {
+  with_hub(() => {
+    relay_to_irc("tea?", "i1")
+    expect send("irc", edit_to("i1", "<ann> coffee?")) == [heard("i1", "echo")]
+    expect send("irc", edit_to("s1", "coffee?")) == [heard("s1", "unknown")]
+    expect send("slack", edit_to("s1", "tea?")) == [heard("s1", "duplicate")]
+    expect receive("irc") == []
+  })
+}
+
+test "a bridge that can't edit posts the new text, whose echo is stopped too" {
+  with_hub(() => {
+    join("irc", more: shared_name + `,"can_edit":false`)
+    join("slack")
+    say("slack", "s1", "ann", "tea?")
+    _ = receive("irc")
+    _ = send("irc", done(1, "i1"))
+
+    revise("slack", "s1", "coffee?")
+    expect receive("irc") == [post(2, "<ann> coffee?", reply_to: "i1")]
+    echo("irc", "i2", "<ann> coffee?")
+    expect receive("slack") == []
+  })
+}
+
+test "a bridge that joined after a message gets none of its edits" {
+  with_hub(() => {
+    relay_to_irc("tea?", "i1")
+    join("line")
+    revise("slack", "s1", "coffee?")
+    expect receive("line") == []
+  })
+}

@@ -12,6 +12,8 @@ pub type Content = Text where it.size <= max_text_size
 // Something that appeared in a bridge's chat. A person may have said it, or it may be an echo.
 pub data Line { id: Id, speaker: Speaker, text: Content, reply_to: Id? = none }
 
+pub data Edit { id: Id, text: Content }
+
 // The hub numbers the messages that it relays, in the order that it heard them.
 pub type MessageNumber = Int
 

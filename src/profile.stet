@@ -18,6 +18,7 @@ pub data Profile {
   label: Template,          // What goes before a relayed text.
   posts_as: Template,       // The name that the service shows as the author of the bridge's posts.
   is_shared: Bool = false,  // Whether a person also speaks under that name.
+  can_edit: Bool = true,    // Whether the bridge can edit and delete its posts.
 }
 
 // Who said something, and on which bridge.

@@ -3,7 +3,7 @@
 import json { Json }
 import ./inbound { Verdict }
 import ./length { Limit, Unit }
-import ./message { Id, Line }
+import ./message { Edit, Id, Line }
 import ./profile { Profile, Template }
 import ./state { Order }
 
@@ -19,14 +19,18 @@ pub data Hello {
   label: Template,
   posts_as: Template,
   name_is_shared: Bool = false,
+  can_edit: Bool = true,
 }
 
 pub data Done { order: Int, id: Id? = none }
 pub data Failed { order: Int }
 
-pub type Request = hello(Hello) | message(Line) | done(Done) | failed(Failed)
+pub type Request = hello(Hello) | message(Line) | revise(Edit) | done(Done) | failed(Failed)
 
-pub Request is Json { tag = :member("type") }
+pub Request is Json {
+  tag = :member("type")
+  revise as "edit"
+}
 
 pub fn Hello.profile(self) -> Profile {
   Profile {
@@ -35,6 +39,7 @@ pub fn Hello.profile(self) -> Profile {
     label: @label,
     posts_as: @posts_as,
     is_shared: @name_is_shared,
+    can_edit: @can_edit,
   }
 }
 
@@ -52,10 +57,21 @@ pub data Problem { code: ErrorCode, detail: Text? = none }
 
 pub data Heard { id: Id, verdict: Verdict }
 pub data Post { order: Int, post_as: Text, text: Text, reply_to: Id? }
+pub data Replace { order: Int, ids: List<Id>, text: Text }
+pub data Delete { order: Int, ids: List<Id> }
 
-pub type Notice = welcome(Welcome) | error(Problem) | heard(Heard) | post(Post)
+pub type Notice =
+  | welcome(Welcome)
+  | error(Problem)
+  | heard(Heard)
+  | post(Post)
+  | replace(Replace)
+  | delete(Delete)
 
-pub Notice is Json { tag = :member("type") }
+pub Notice is Json {
+  tag = :member("type")
+  replace as "edit"
+}
 
 pub fn Notice.line(self) -> Text { "{json.encode(self)}\n" }
 
@@ -63,5 +79,7 @@ pub fn Notice.of(order: Order) -> Notice {
   match order.action {
     :post(piece, poster, reply_to) =>
       :post(Post { order: order.number, post_as: poster, text: piece.text(), reply_to })
+    :replace(piece, ids) => :replace(Replace { order: order.number, ids, text: piece.text() })
+    :delete(ids) => :delete(Delete { order: order.number, ids })
   }
 }

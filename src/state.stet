@@ -5,7 +5,17 @@ import ./echo { Expectation }
 import ./message { Id, Line, Message, MessageNumber }
 import ./profile { Piece, Profile }
 
-pub type Action = post(piece: Piece, poster: Text, reply_to: Id?)
+pub type Action =
+  | post(piece: Piece, poster: Text, reply_to: Id?)
+  | replace(piece: Piece, ids: List<Id>)
+  | delete(ids: List<Id>)
+
+pub fn Action.piece(self) -> Piece? {
+  match self {
+    :post(piece, _, _) | :replace(piece, _) => piece
+    :delete(_) => none
+  }
+}
 
 // Which piece of which message something is. An original is all one piece.
 pub data Place { message: MessageNumber, piece: Size }
@@ -27,9 +37,12 @@ pub data Bridge {
 // The machine's clock may be set back, but a bridge's never goes back.
 pub fn Bridge.clock_at(self, now: Moment) -> Duration { @clock + max(now - @last_active, 0s) }
 
+// The id of a copy that has been deleted is kept, so that a late echo or reply is still understood.
+pub type Role = original | relayed | deleted
+
 // What one of a service's ids stands for.
 // A piece has several if the service split it again, and `rank` keeps those in order.
-pub data Link { place: Place, is_copy: Bool, rank: Int = 0 }
+pub data Link { place: Place, role: Role, rank: Int = 0 }
 
 pub data LinkIndexes { place: store.Index<(MessageNumber, Text, Int, Int)> }
 
@@ -39,8 +52,8 @@ pub LinkIndexes is store.Indexes<(Text, Text), Link> {
   }
 }
 
-// A piece as it stands on a service, and when it was posted by that bridge's clock.
-pub data Posted { body: Text, at: Duration }
+// A piece as it stands on a service, the order that made it so, and when by that bridge's clock.
+pub data Posted { body: Text, order: Int, at: Duration }
 
 // An echo that's expected.
 pub data Awaited {
@@ -61,7 +74,11 @@ pub AwaitedIndexes is store.Indexes<(Text, Int), Awaited> {
 }
 
 // How much of a message's text has been ordered.
-pub data Progress { pieces: Size = 0, offset: Size = 0 }
+pub data Progress {
+  pieces: Size = 0,
+  offset: Size = 0,
+  is_revision: Bool = false,  // Whether the bridge had an earlier text of it.
+}
 
 // The Text in a key is a bridge's name.
 pub data State {
@@ -135,21 +152,30 @@ pub fn State.schedule_everywhere(edit self, number: MessageNumber) {
   for bridge in @message(number).audience { @backlog.put((bridge, number), Progress {}) }
 }
 
-// Returns the ids that a bridge's service has given to one piece, in order.
+// Returns the ids that one piece has on a bridge's service, in order.
 pub fn State.ids_at(self, bridge: Str, place: Place) -> List<Id> {
-  @links.all_by(it => it.place).under((place.message, bridge, place.piece)).map(row => row.key().1)
+  var ids = List<Id>()
+  for row in @links.all_by(it => it.place).under((place.message, bridge, place.piece)) {
+    if row.value().role is not :deleted { ids.push(row.key().1) }
+  }
+
+  ids
 }
 
 // Returns the id that a reply to a message should name on this bridge.
 pub fn State.first_id(self, bridge: Str, number: MessageNumber) -> Id? {
-  @links.all_by(it => it.place).under((number, bridge)).limit(1).map(row => row.key().1).first()
+  for row in @links.all_by(it => it.place).under((number, bridge)) {
+    if row.value().role is not :deleted { return row.key().1 }
+  }
+
+  none
 }
 
 // Records that `id` is the hub's own post. An original is never taken for one.
 pub fn State.link_copy(edit self, bridge: Str, id: Id, place: Place) {
-  if @links.get((bridge, id)) is some(known) and (known.place == place or not known.is_copy) {
+  if @links.get((bridge, id)) is some(known) and (known.place == place or known.role is :original) {
     return
   }
 
-  @links.put((bridge, id), Link { place, is_copy: true, rank: @ids_at(bridge, place).size })
+  @links.put((bridge, id), Link { place, role: :relayed, rank: @ids_at(bridge, place).size })
 }

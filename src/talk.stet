@@ -11,6 +11,7 @@ import server/saved_state
 import ./awaiting
 import ./inbound
 import ./outbound
+import ./plan
 import ./protocol { Heard, Notice, Problem, Request, Welcome, max_line_size }
 import ./state { Order, Session, State, database }
 
@@ -67,7 +68,7 @@ fn next_duty(state: State, session: Session, last_sent: Int) -> Duty {
     return :send(order)
   }
 
-  match outbound.next_step(state, session.bridge) {
+  match plan.next_step(state, session.bridge) {
     :rest => :listen(none)
     :wait(time) => :listen(time)
     :finish(_) | :issue(_, _) => :advance
@@ -103,6 +104,8 @@ fn apply(edit state: State, bridge: Str, request: Request) -> Notice? {
   match request {
     :hello(_) => :error(Problem { code: :bad_request, detail: "hello was already said" })
     :message(line) => :heard(Heard { id: line.id, verdict: inbound.hear(edit state, bridge, line) })
+    :revise(change) =>
+      :heard(Heard { id: change.id, verdict: inbound.hear_edit(edit state, bridge, change) })
     :done(done) => {
       outbound.confirm(edit state, bridge, done.order, done.id)
       none
