@@ -32,6 +32,7 @@ fn relay(edit state: State, bridge: Str, line: Line) {
     none
   }
 
+  state.text_size += line.text.size
   state.last_message += 1
   number = state.last_message
   state.messages.insert(number, Message(bridge, line, parent, state.bridges.all().keys()))
@@ -49,7 +50,10 @@ pub fn hear_edit(edit state: State, bridge: Str, change: Edit) -> Verdict {
   if link.role is not :original { return :echo }
 
   number = link.place.message
-  if state.message(number).text == change.text { return :duplicate }
+  earlier = state.message(number).text
+  if earlier == change.text { return :duplicate }
+
+  state.text_size += change.text.size - earlier.size
   _ = state.messages.update(number, message => { message.text = change.text })
   state.schedule_everywhere(number)
   :relayed

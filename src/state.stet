@@ -85,6 +85,7 @@ pub data State {
   bridges: store.Table<Text, Bridge> = store.Table(),
   messages: store.Table<MessageNumber, Message> = store.Table(),
   last_message: MessageNumber = 0,
+  text_size: Int = 0,  // The total of the messages' texts, in bytes.
   links: store.Table<(Text, Text), Link, store.InMemory, LinkIndexes> = store.Table(),
   posted: store.Table<(MessageNumber, Text, Int), Posted> = store.Table(),
 

@@ -9,6 +9,7 @@ import server/listener
 import server/rules
 import server/saved_state
 import ./awaiting
+import ./history
 import ./inbound
 import ./outbound
 import ./plan
@@ -124,6 +125,7 @@ fn act(session: Session, change: pure fn(edit State) -> Notice? uses nothing) ->
     state.tick(session.bridge, tx.now)
     awaiting.expire(edit state, session.bridge)
     reply = change(edit state)
+    history.trim(edit state)
     outbound.advance(edit state, session.bridge)
     reply
   })
