@@ -1,9 +1,10 @@
 // These tests run the real main on a simulated network, disk and clock.
 import json
+import tasks
 import server/scenarios {
   checkpoint, close, move_clock, power_loss, send_sigterm, start, wait, write_bytes,
 }
-import ./protocol { Done, Failed, Request }
+import ./protocol { Done, Failed, Notice, Request }
 
 with scenarios
 
@@ -445,5 +446,64 @@ test "a bridge that joined after a message gets none of its edits" {
     join("line")
     revise("slack", "s1", "coffee?")
     expect receive("line") == []
+  })
+}
+
+// ## Races and failures
+
+// Signs in again, carries out every order, and returns the posts' texts. Each one echoes.
+fn catch_up(bridge: Str) -> List<Text> {
+  close(bridge)
+  var texts = List<Text>(), lines = send(bridge, hello(bridge, more: shared_name))
+  expect lines.first() == welcome(bridge)
+  while lines.last() is some(line) and json.decode<Notice>(line) is :post(order) {
+    texts.push(order.text)
+    echo(bridge, "echo-{order.order}", order.text)
+    lines = send(bridge, done(order.order))
+  }
+
+  texts
+}
+
+test "when every bridge says the same at once, each hears the other two" {
+  with_hub(() => {
+    bridges = ["irc", "slack", "line"]
+    for bridge in bridges { join(bridge, more: shared_name) }
+    simulate(only: [], () => {
+      _ = tasks.map(bridges, bridge => send(bridge, message("1", "{bridge}-fan", "+1")))
+    })
+
+    for bridge in bridges {
+      others = bridges.filter(other => other != bridge).map(other => "<{other}-fan> +1")
+      expect catch_up(bridge).sorted() == others.sorted()
+    }
+  })
+}
+
+// This runs many times, each with a different fault inside `simulate`: a crash, a power loss, a
+// full disk or a failed sync.
+test "whatever fails, an accepted message is posted once, and a retry doesn't repeat it" {
+  with_hub(() => {
+    join("irc", more: shared_name)
+    join("slack")
+    replies = simulate(() => send("slack", message("s1", "ann", "hi")))
+
+    posted = catch_up("irc")
+    if replies.has(heard("s1", "relayed")) { expect posted == ["<ann> hi"] }
+
+    expect catch_up("slack") == []
+    _ = send("slack", message("s1", "ann", "hi"))
+    expect posted + catch_up("irc") == ["<ann> hi"]
+  })
+}
+
+test "whatever fails, an echo that's reported again isn't broadcast" {
+  with_hub(() => {
+    relay_to_irc("hi")
+    simulate(() => { _ = send("irc", message("i1", "bot", "[ann] hi")) })
+
+    expect catch_up("irc") == []
+    echo("irc", "i1", "[ann] hi")
+    expect catch_up("slack") == []
   })
 }
