@@ -1,24 +1,112 @@
 // Runs the built hub, for what a simulation can't show: real sockets, speed and memory.
 import exec
+import json
 import net
 import settings
 import server/listener
 
+const max_text_size = 160_000
+const max_line_size = 1 << 20
+
+type Bridge { socket: net.Conn, connection: listener.Connection, last_id: Int = 0 }
+
+// A person may share the name "bot", so each echo has to be known by its text.
+fn Bridge.new(port: net.Port, name: Str, limit: Int) -> Bridge {
+  socket = net.connect("127.0.0.1", port)
+  connection = listener.wrap_outgoing(socket.id(), 60s)
+  var bridge = Bridge { socket, connection }
+  bridge.send(
+    json.object()
+      .put("type", "hello")
+      .put("token", token(name))
+      .put("limit", limit)
+      .put("label", `<{name}> `)
+      .put("posts_as", "bot")
+      .put("name_is_shared", true)
+      .finish()
+  )
+  _ = bridge.receive("welcome")
+  bridge
+}
+
+fn token(name: Str) -> Text { "{name}-0123456789abcdef" }
+
+fn Bridge.send(edit self, line: Str) { @connection.send("{line}\n") }
+
+fn Bridge.receive(edit self, kind: Str) -> json.Doc {
+  notice = json.parse(@connection.read_line(2 * max_line_size))
+  if notice.at("type").text() != kind { panic("expected a line of another type") }
+  notice
+}
+
+fn Bridge.report(edit self, speaker: Str, text: Str, verdict: Str) {
+  @last_id += 1
+  @send(
+    json.object()
+      .put("type", "message")
+      .put("id", "{@last_id}")
+      .put("speaker", speaker)
+      .put("text", text)
+      .finish()
+  )
+  if @receive("heard").at("verdict").text() != verdict { panic("wrong verdict") }
+}
+
+// Takes posts until they add up to `text`, and echoes each one relabeled and split in two.
+fn Bridge.expect_text(edit self, text: Str, limit: Int) {
+  var seen = ""
+  while seen.size < text.size {
+    post = @receive("post")
+    labeled = post.at("text").text()
+    if labeled.size > limit { panic("a post is over the limit") }
+    body = labeled.strip_prefix("<ann> ") else panic("a post has no label")
+    seen.add(body)
+
+    half = body.first_bytes(body.size / 2 + 2)
+    @report("bot", "[ann] {half}", "echo")
+    @report("bot", body[half.size..], "echo")
+    @send(json.object().put("type", "done").put("order", post.at("order").int()).finish())
+  }
+
+  if seen != text { panic("the text has changed") }
+}
+
 fn main() {
   program = Env.get("PROGRAM") else panic("PROGRAM isn't set")
   port = settings.port("PORT") else panic("PORT isn't set")
-  tokens = "TOKENS=irc:irc-0123456789abcdef"
-  command = exec.any_program("env", [tokens, copy Str(program), "--listen", "127.0.0.1:{port}"])
+  tokens = ["slack", "irc", "matrix"].map(name => "{name}:{token(name)}").join(",")
+  command =
+    exec.any_program("env", ["TOKENS={tokens}", copy Str(program), "--listen", "127.0.0.1:{port}"])
   :started(hub) = exec.start(command, exec.Start { output: :pipe, error: :inherit })
     else panic("the hub didn't start")
   if Exec.stream(hub, :output)?.next() is none { panic("the hub didn't start") }
 
-  socket = net.connect("127.0.0.1", port)
-  var connection = listener.wrap_outgoing(socket.id(), 60s)
-  connection.send(
-    `{"type":"hello","token":"irc-0123456789abcdef","limit":400,"label":"","posts_as":"bot"}` + "\n"
+  var slack = Bridge(port, "slack", 4_000)
+  var irc = Bridge(port, "irc", 400)
+  var matrix = Bridge(port, "matrix", 200_000)
+
+  // The longest text, the one whose JSON is longest, and then a burst of repeats.
+  var texts: List<Text> = [
+    "沒有人是萬能的，🇹🇼".repeat(max_text_size / 32),
+    "\u{1}".repeat(max_text_size),
+  ]
+  texts.grow_by(200, "+1 +1")
+  for text in texts { slack.report("ann", text, "relayed") }
+  for text in texts {
+    irc.expect_text(text, 400)
+    matrix.expect_text(text, 200_000)
+  }
+
+  slack.send(
+    json.object()
+      .put("type", "edit")
+      .put("id", "1")
+      .put("text", "x".repeat(max_text_size + 1))
+      .finish()
   )
-  if connection.read_line(256) != `{"type":"welcome","bridge":"irc"}` { panic("no welcome") }
+  if slack.receive("error").at("code").text() != "bad_request" { panic("a long text got in") }
+  slack.send("x".repeat(max_line_size + 1))
+  if slack.receive("error").at("code").text() != "too_long" { panic("a long line got in") }
 
   if exec.stop(hub, :term, 10s) is not :exited(0) { panic("the hub didn't stop cleanly") }
 }
