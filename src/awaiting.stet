@@ -1,6 +1,7 @@
 // Keeps track of the echoes that each bridge is expected to report.
 import server/store
 import ./echo { Expectation, Sighting, Span }
+import ./marks
 import ./message { Id, Line }
 import ./state { Awaited, Order, State }
 
@@ -60,18 +61,24 @@ pub fn absorb_by_id(edit state: State, bridge: Str, line: Line) {
   }
 }
 
+// Whether no post that's awaited was made under this name, which is a gist.
+pub spec fn expects_nothing_from(state: State, speaker: Str) -> Bool {
+  every key: Key {
+    if state.awaited.row(key) is some(awaited) {
+      not marks.is_form_of(speaker, awaited.expectation.poster)
+    }
+  }
+}
+
 // Returns whether the line's text makes it an echo, and if so counts it and links its id.
 //
 // Posts mostly return in order, so a line that fits several counts for the oldest. Then no post is
 // used up by the echo of an earlier one.
 pub fn absorb_by_text(edit state: State, bridge: Str, line: Line) -> Bool {
-  sighting = Sighting.of(line.speaker, line.text)
-  var fits = List<(Key, List<Span>)>()
-  for row in unnamed(state, bridge) {
-    spans = row.read(awaited => awaited.expectation.spans_of(sighting))
-    if not spans.is_empty() { fits.push((row.key(), spans)) }
-  }
+  claim if expects_nothing_from(old state, marks.gist(line.speaker)) { not result }
 
+  sighting = Sighting.of(line.speaker, line.text)
+  fits = find_fits(state, bridge, sighting)
   (oldest, spans) = fits.first() else return absorb_out_of_order(edit state, bridge, line, sighting)
   absorb(edit state, oldest, line, spans)
   for (key, other_spans) in fits[1..] {
@@ -81,9 +88,26 @@ pub fn absorb_by_text(edit state: State, bridge: Str, line: Line) -> Bool {
   true
 }
 
+fn find_fits(state: State, bridge: Str, sighting: Sighting) -> List<(Key, List<Span>)> {
+  claim if expects_nothing_from(state, sighting.speaker) { result.is_empty() }
+
+  var fits = List<(Key, List<Span>)>()
+  for key in unnamed(state, bridge).keys() {
+    invariant if expects_nothing_from(state, sighting.speaker) { fits.is_empty() }
+
+    spans = state.awaited.read(key, awaited => awaited.expectation.spans_of(sighting))
+      else panic("the key was just found")
+    if not spans.is_empty() { fits.push((key, spans)) }
+  }
+
+  fits
+}
+
 // If "ok later" and "ok" return the other way round, "ok" is first taken for the start of the older
 // post. This puts that right when "ok later" arrives.
 fn absorb_out_of_order(edit state: State, bridge: Str, line: Line, sighting: Sighting) -> Bool {
+  claim if expects_nothing_from(old state, sighting.speaker) { not result }
+
   for key in unnamed(state, bridge).keys() {
     if state.awaited.read(key, awaited => awaited.expectation.has_begun()) != true { continue }
     older = state.awaited.get(key) else panic("the key was just found")

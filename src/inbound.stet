@@ -1,5 +1,6 @@
 // Decides what to do with each line that a bridge reports.
 import ./awaiting
+import ./marks
 import ./message { Edit, Line, Message }
 import ./state { Link, Place, State }
 
@@ -10,6 +11,20 @@ pub type Verdict =
   | unknown    // It's an edit of a message that the hub doesn't remember.
 
 pub fn hear(edit state: State, bridge: Str, line: Line) -> Verdict {
+  // A line with a known id, or under the bridge's own name, is never relayed.
+  spec is_known = old state.links.row((bridge, line.id)) is not none
+  spec is_own = old state.bridge(bridge).profile.owns(line.speaker)
+  claim if is_known or is_own { result != :relayed }
+
+  // A line that isn't relayed gives no bridge anything to post.
+  claim if result != :relayed {
+    identical(state.messages, old state.messages) and identical(state.backlog, old state.backlog)
+  }
+
+  // Anyone else is heard, whatever they say, unless an echo is expected under their name.
+  spec is_unexpected = awaiting.expects_nothing_from(old state, marks.gist(line.speaker))
+  claim if not is_known and not is_own and is_unexpected { result == :relayed }
+
   if state.links.get((bridge, line.id)) is some(link) {
     if link.role is :original { return :duplicate }
     awaiting.absorb_by_id(edit state, bridge, line)

@@ -96,3 +96,13 @@ test "every echo is stopped, and everyone else is heard" (
     for text in posted { expect state.report("mirror", "ann", text) == :relayed }
   }
 }
+
+test "a speaker whose name has nothing to read is still told from others" {
+  name: Speaker = each(" ", "\u{3164}", "🌻", `{name}`)
+  var state = two_bridges()
+  _ = state.report("source", name, "hi")
+  _ = state.post_all()
+  expect state.report("mirror", "bob", "hi") == :relayed
+  expect state.report("mirror", name, "hi") == :echo
+  expect state.report("mirror", name, "hi") == :relayed
+}
