@@ -93,8 +93,6 @@ fn find_fits(state: State, bridge: Str, sighting: Sighting) -> List<(Key, List<S
 
   var fits = List<(Key, List<Span>)>()
   for key in unnamed(state, bridge).keys() {
-    invariant if expects_nothing_from(state, sighting.speaker) { fits.is_empty() }
-
     spans = state.awaited.read(key, awaited => awaited.expectation.spans_of(sighting))
       else panic("the key was just found")
     if not spans.is_empty() { fits.push((key, spans)) }

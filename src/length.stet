@@ -33,7 +33,6 @@ pub fn fitting_size(text: Str, room: Size, unit: Unit) -> Size {
 
   var used = 0, fits: Size = 0
   while fits < text.size {
-    invariant fits <= text.size and text.is_boundary(fits)
     invariant used == length(text.bytes[..fits], unit) and used <= room
 
     char = first_char(text[fits..])

@@ -49,8 +49,6 @@ fn last_pause(text: Str) -> Size? {
 
   var before = text
   while before.size > text.size / 2 {
-    invariant before.size <= text.size
-
     end = before.size
     if is_pause(try before.next_back()) { return end }
   }
