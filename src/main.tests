@@ -104,6 +104,13 @@ test "a first line that isn't a usable hello closes the connection" {
   })
 }
 
+test "a bridge has to say what name it posts under" {
+  with_hub(() => {
+    expect send("irc", hello("irc").replace(`"bot"`, `""`)) is [reply]
+      and reply.contains("posts_as")
+  })
+}
+
 test "a bridge's new connection replaces its old one" {
   with_hub(() => {
     join("irc")
@@ -139,6 +146,13 @@ test "a message is labeled and split for each other bridge, and doesn't return t
     expect send("irc", done(1)) == [post(2, "<ann> 今晚七點開會")]
     expect send("irc", done(2)) == []
     expect receive("slack") == []
+  })
+}
+
+test "a name may have emoji and invisible marks" {
+  with_hub(() => {
+    join("irc")
+    say("irc", "i1", "👩\u{200d}💻 小明\u{200e}\u{202c}\u{2069}", "hi")
   })
 }
 

@@ -12,12 +12,15 @@ pub const max_line_size = 1 << 20
 
 // ## From a bridge
 
+// With no name to look for, no echo would be recognized.
+pub type Poster = Template where not it.is_blank()
+
 pub data Hello {
   token: Text,
   limit: Limit,
   unit: Unit = :bytes,
   label: Template,
-  posts_as: Template,
+  posts_as: Poster,
   name_is_shared: Bool = false,
   can_edit: Bool = true,
 }
