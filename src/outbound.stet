@@ -48,7 +48,7 @@ pub fn confirm(edit state: State, name: Str, order_number: Int, id: Id?) {
     :replace(piece, _) =>
       state.posted.put(key, Posted { body: piece.body, order: order.number, at })
     :delete(ids) => {
-      state.posted.remove(key)
+      for surplus in state.posted_from(name, order.place) { state.posted.remove(surplus) }
       for gone in ids {
         _ = state.links.update((name, gone), link => { link.role = :deleted })
       }

@@ -119,9 +119,7 @@ fn World.apply(edit self, event: Event) {
   }
 }
 
-test "in the end, every other service shows each message once, as edited, under its parent" (
-  events: List<Event>,
-) {
+fn expect_agreement_after(events: [Event]) {
   var world = World {}
   for service in Service.all {
     profile = Profile {
@@ -155,4 +153,24 @@ test "in the end, every other service shows each message once, as edited, under 
         == said.reply_to.map(parent => world.id_on(service, parent) else "missing")
     }
   }
+}
+
+test "in the end, every other service shows each message once, as edited, under its parent" (
+  events: List<Event>,
+) {
+  expect_agreement_after(events)
+}
+
+test "a message that grows again while its pieces are being deleted stays in order" {
+  obey = Event.obey(:slack)
+  expect_agreement_after([
+    :say(:telegram, :ask, none),
+    obey,
+    obey,
+    obey,
+    :revise(0, :agree),
+    obey,
+    obey,
+    :revise(0, :ask),
+  ])
 }

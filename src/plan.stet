@@ -66,19 +66,21 @@ fn Job.reply_target(self, progress: Progress) -> MessageNumber? {
   if progress.pieces == 0 { @message.parent } else { none }
 }
 
-// Deletes the next piece that an edit has left over, beyond the end of the text.
+// Deletes the pieces that an edit has left over, beyond the end of the text. They go in one order,
+// because another edit between two would find a gap, and post into it out of turn.
 fn Job.delete_surplus(self, state: State, progress: Progress) -> Step {
   if not @bridge.profile.can_edit { return :finish(@number) }
 
-  for row in state.posted.all().under((@number, @name)).from((@number, @name, progress.pieces)) {
-    place = Place { message: @number, piece: row.key().2 }
+  first = Place { message: @number, piece: progress.pieces }
+  var ids = List<Id>(), after = progress
+  for (_, _, piece) in state.posted_from(@name, first) {
+    place = Place { message: @number, piece }
     if @wait_for_every_id(state, place) is some(time) { return :wait(time) }
-    ids = state.ids_at(@name, place)
-    after = Progress { ..progress, pieces: place.piece + 1 }
-    if not ids.is_empty() { return @issue(place, :delete(ids), progress, after) }
+    ids.append(state.ids_at(@name, place))
+    after.pieces = place.piece + 1
   }
 
-  :finish(@number)
+  if ids.is_empty() { :finish(@number) } else { @issue(first, :delete(ids), progress, after) }
 }
 
 // Returns how much longer to wait, if a piece has no id but one may still arrive.

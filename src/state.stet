@@ -153,6 +153,11 @@ pub fn State.schedule_everywhere(edit self, number: MessageNumber) {
   for bridge in @message(number).audience { @backlog.put((bridge, number), Progress {}) }
 }
 
+// Returns the keys in `posted` of one piece and those that follow it in its message.
+pub fn State.posted_from(self, bridge: Str, first: Place) -> List<(MessageNumber, Text, Int)> {
+  @posted.all().under((first.message, bridge)).from((first.message, bridge, first.piece)).keys()
+}
+
 // Returns the ids that one piece has on a bridge's service, in order.
 pub fn State.ids_at(self, bridge: Str, place: Place) -> List<Id> {
   var ids = List<Id>()
