@@ -20,9 +20,11 @@ pub fn Sighting.of(speaker: Str, text: Str) -> Sighting {
 pub type Expectation {
   pub readonly poster: Gist,
   label: Gist,
-  name: Gist,         // The author's, which any other label has to contain.
-  needs_label: Bool,  // Without one, the first line would look like a person's own words.
+  name: Gist,                   // The author's, which any other label has to contain.
+  needs_label: Bool,            // Without one, the first line would look like a person's own words.
+  has_had_label: Bool = false,  // Whether a line has brought the label and nothing else.
   pub readonly body: Gist,
+  ends_with_blank_line: Bool,
   starts: Set<Size> = Set.of([0]),  // Where in the body the next line may begin.
   pub readonly unheard: Size,       // How many bytes of the body are still to return.
 }
@@ -40,6 +42,7 @@ pub fn Expectation.new(profile: Profile, author: Author, piece: Piece) -> Expect
     name: gist(profile.shown(author).name),
     needs_label: profile.is_shared and label != "" and not profile.posts_as.contains(name_field),
     body,
+    ends_with_blank_line: piece.body[piece.body.trim_end().size..].has('\n'),
     unheard: body.size,
   }
 }
@@ -84,7 +87,7 @@ fn Expectation.label_sizes(self, text: Str) -> List<Size> {
 
 // `text` is what follows a label of `label_size` bytes.
 fn Expectation.spans_from(self, start: Size, text: Str, label_size: Size) -> List<Span> {
-  if start == 0 and label_size == 0 and @needs_label { return [] }
+  if start == 0 and label_size == 0 and @needs_label and not @has_had_label { return [] }
 
   // A blank line of the post returns as just its label.
   if text == "" {
@@ -136,6 +139,7 @@ pub fn Expectation.allow_after(edit self, spans: [Span]) {
   claim @unheard == old @unheard
 
   for span in spans { @starts.add(span.end) }
+  if spans.any(span => span.end == 0) { @has_had_label = true }
 }
 
 // Whether what has returned of this post could instead have been all of `other`.
@@ -148,9 +152,10 @@ pub fn Expectation.could_have_taken(self, other: Expectation) -> Bool {
 
 // Returns the expectation as it was before any line was counted.
 pub fn Expectation.restarted(self) -> Expectation {
-  Expectation { ..self, starts: Set.of([0]), unheard: @body.size }
+  Expectation { ..self, has_had_label: false, starts: Set.of([0]), unheard: @body.size }
 }
 
 pub fn Expectation.has_begun(self) -> Bool { @unheard < @body.size }
 
-pub fn Expectation.is_met(self) -> Bool { @unheard == 0 }
+// Blank lines aren't counted, so any at the end of a post may still follow its last word.
+pub fn Expectation.is_met(self) -> Bool { @unheard == 0 and not @ends_with_blank_line }

@@ -62,6 +62,9 @@ expect echoes(bot, "hi", "bot", ["hi", "<bob> hi", "ann?", "<ann> hi all"]).all(
 expect echoes(bot, "好的", "bot", ["ann你好"]) == [false]
 expect echoes(bot, "hi all", "bot", ["all", "<ann> all"]) == [false, false]
 
+// But if the post begins with a blank line, that may be the only one with a label.
+expect echoes(bot, each("\nhi", "\u{202e}hi"), "bot", ["hi", "<ann> ", "hi"]) == [false, true, true]
+
 // An echo only comes once.
 expect echoes(puppet, "hi", "ann", ["hi...", "hi", "hi"]) == [false, true, false]
 expect echoes(puppet, "hi all", "ann", ["hi a…", "hi all"]) == [true, false]
@@ -70,7 +73,6 @@ expect echoes(puppet, "哈哈", "ann", ["哈", "哈", "哈"]) == [true, true, fa
 test "any post is recognized, wherever it's cut" (body: Text, at: u8, has_second_label: Bool) {
   first = body.first_bytes(at)
   second = "{if has_second_label { "[ann] " } else { "" }}{body[first.size..]}"
-  if first.is_blank() or body[first.size..].is_blank() { return }
   expect echoes(bot, body, "bot", ["<ann> {first}", second]) == [true, true]
 }
 

@@ -35,6 +35,7 @@ fn verdicts(said: [Str], lines: [Str]) -> List<Verdict> {
 }
 
 expect verdicts(["+1", "+1"], ["+1", "+1", "+1"]) == [:echo, :echo, :relayed]
+expect verdicts(["+1\n"], ["+1", " ", "+1"]) == [:echo, :echo, :relayed]
 
 // One post is the start of another, and they return out of order, or split at just that point.
 expect verdicts(["ok later", "ok"], ["ok", "ok later", "ok"]) == [:echo, :echo, :relayed]
