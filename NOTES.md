@@ -1,9 +1,30 @@
 # Notes
 
+## Open questions
+- **A person who looks just like the echo.** Say that a bridge posts under its speakers' own names, and gives no ids. If ann says the same on that service while her post's echo is awaited, the first line counts as the echo and the second is relayed. If she says just the start of it, or the part that a shortened echo left out, that counts as the echo too, and the real one may then be relayed. Should such a bridge have to give ids, or use a label?
+- **An echo that can't be recognized.** If a service rewrites the words of a post, as by turning an emoji into `:smile:`, it's only stopped by its id or the bridge's unshared name. A bridge with neither has to undo such changes itself.
+- **Rooms.** SPEC.md has none, so a hub is one conversation. Run a hub for each channel.
+- **Deletions.** SPEC.md has only replies and edits. A bridge can report a deletion as an edit to an empty text, which deletes the copies on bridges that can edit.
+
 ## Rules that must always hold
 1. An echo that the hub expects is never broadcast again, even if it comes back shortened, split or relabeled.
 2. A person who really repeats a sentence is heard both times.
 3. Splitting never cuts a character in half or loses text, and no piece is over a bridge's limit.
 4. A message never returns to its own bridge.
 5. A reply or an edit lands on the right message everywhere.
-6. A message that the hub has accepted reaches every other bridge, even if a bridge or the hub restarts.
+6. A message that the hub has accepted reaches every other bridge, even if a bridge or the hub restarts, for as long as the hub remembers it.
+
+## Other rules
+- An echo is awaited from when its order is made until five minutes after `done`. Time that the bridge is away doesn't count.
+- A line that fits several awaited posts counts for the oldest.
+- A line that was answered `echo` while its order was unanswered is relayed after all, if the order fails or `done` gives an id that the hub hasn't seen.
+- Where a person shares the bridge's fixed name, an echo's first line needs a label, unless the declared one is empty.
+- A bridge gets the messages that were heard after its first hello. They wait for it while it's away.
+- The hub remembers its newest 50,000 messages, or fewer if their texts pass 32 MB. An older one is no longer delivered, edited, replied to or known as a duplicate.
+- A piece ends after a space or Chinese punctuation if there's one in its second half. An emoji or an accented letter is only parted if it's longer than a whole piece.
+- A label takes at most half of the limit, and long names in it are shortened. A hello is refused if that would leave them under 8 units.
+- A speaker's name can't have control characters. A message with no text posts nothing.
+- Only a reply's first piece names its parent. If the parent has no id on that bridge, the reply is posted by itself.
+- An order that needs an id waits for its echo, until five seconds after that post was made.
+- Only a message's own bridge can edit it, and only the pieces that differ are changed. A piece that's new, or can't be edited, is posted as a reply to the message.
+- An order that's sent again is unchanged, even if the bridge has lowered its limit. If it then fails, the rest of its message is split again. Any other order that fails is skipped.
