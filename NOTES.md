@@ -16,7 +16,7 @@
 
 ## Other rules
 - An echo is awaited from when its order is made until five minutes after `done`. Time that the bridge is away doesn't count.
-- A line that fits several awaited posts counts for the oldest.
+- A line that fits several awaited posts counts for the oldest. But a blank line counts for a blank post, rather than for an older one whose words have all returned.
 - A line that was answered `echo` while its order was unanswered is relayed after all, if the order fails or `done` gives an id that the hub hasn't seen.
 - Where a person shares the bridge's fixed name, an echo's first line needs a label, unless the declared one is empty.
 - A bridge gets the messages that were heard after its first hello. They wait for it while it's away.

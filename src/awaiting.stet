@@ -79,23 +79,47 @@ pub fn absorb_by_text(edit state: State, bridge: Str, line: Line) -> Bool {
 
   sighting = Sighting.of(line.speaker, line.text)
   fits = find_fits(state, bridge, sighting)
-  (oldest, spans) = fits.first() else return absorb_out_of_order(edit state, bridge, line, sighting)
-  absorb(edit state, oldest, line, spans)
-  for (key, other_spans) in fits[1..] {
-    _ = state.awaited.update(key, awaited => awaited.expectation.allow_after(other_spans))
+  if fits.is_empty() {
+    return absorb_out_of_order(edit state, bridge, line, sighting)
+  }
+
+  chosen = best_fit(fits)
+  absorb(edit state, chosen.key, line, chosen.spans)
+  for other in fits {
+    if other.key == chosen.key { continue }
+    _ = state.awaited.update(other.key, awaited => awaited.expectation.allow_after(other.spans))
   }
 
   true
 }
 
-fn find_fits(state: State, bridge: Str, sighting: Sighting) -> List<(Key, List<Span>)> {
+// An awaited post that a line could be the echo of.
+data Fit { key: Key, spans: List<Span>, is_back: Bool, awaits_blank_post: Bool }
+
+// A post that has returned only may have a blank line left, but a blank post surely has one.
+fn best_fit(fits: [Fit]) -> Fit {
+  require not fits.is_empty()
+
+  if fits[0].is_back {
+    fits.first_where(fit => fit.awaits_blank_post) else fits[0]
+  } else {
+    fits[0]
+  }
+}
+
+fn find_fits(state: State, bridge: Str, sighting: Sighting) -> List<Fit> {
   claim if expects_nothing_from(state, sighting.speaker) { result.is_empty() }
 
-  var fits = List<(Key, List<Span>)>()
+  var fits = List<Fit>()
   for key in unnamed(state, bridge).keys() {
-    spans = state.awaited.read(key, awaited => awaited.expectation.spans_of(sighting))
-      else panic("the key was just found")
-    if not spans.is_empty() { fits.push((key, spans)) }
+    fit = state.awaited.read(key, awaited => Fit {
+      key,
+      spans: awaited.expectation.spans_of(sighting),
+      is_back: awaited.expectation.is_back(),
+      awaits_blank_post: awaited.expectation.awaits_blank_post(),
+    }) else panic("the key was just found")
+
+    if not fit.spans.is_empty() { fits.push(fit) }
   }
 
   fits

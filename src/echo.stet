@@ -23,6 +23,7 @@ pub type Expectation {
   name: Gist,                   // The author's, which any other label has to contain.
   needs_label: Bool,            // Without one, the first line would look like a person's own words.
   has_had_label: Bool = false,  // Whether a line has brought the label and nothing else.
+  has_had_line: Bool = false,   // Whether any line has been counted for it, even a blank one.
   pub readonly body: Gist,
   ends_with_blank_line: Bool,
   starts: Set<Size> = Set.of([0]),  // Where in the body the next line may begin.
@@ -91,7 +92,7 @@ fn Expectation.spans_from(self, start: Size, text: Str, label_size: Size) -> Lis
 
   // A blank line of the post returns as just its label.
   if text == "" {
-    is_blank = @body == "" or label_size == @label.size or label_size == 0
+    is_blank = @awaits_blank_post() or label_size == @label.size or label_size == 0
     return if is_blank { [Span { start, end: start }] } else { [] }
   }
 
@@ -129,6 +130,7 @@ pub fn Expectation.absorb(edit self, spans: [Span]) {
 
   longest = spans.max_by(span => span.size()) else panic("there's a span")
   @unheard -= longest.size()
+  @has_had_line = true
   @starts.swap_remove(longest.start)
   @allow_after(spans)
 }
@@ -152,10 +154,22 @@ pub fn Expectation.could_have_taken(self, other: Expectation) -> Bool {
 
 // Returns the expectation as it was before any line was counted.
 pub fn Expectation.restarted(self) -> Expectation {
-  Expectation { ..self, has_had_label: false, starts: Set.of([0]), unheard: @body.size }
+  Expectation {
+    ..self,
+    has_had_label: false,
+    has_had_line: false,
+    starts: Set.of([0]),
+    unheard: @body.size,
+  }
 }
 
 pub fn Expectation.has_begun(self) -> Bool { @unheard < @body.size }
 
+// A post with nothing to read has no words to count, but it still returns as a line.
+pub fn Expectation.awaits_blank_post(self) -> Bool { @body == "" and not @has_had_line }
+
+// Whether all of the post has returned, apart from any blank end.
+pub fn Expectation.is_back(self) -> Bool { @unheard == 0 and not @awaits_blank_post() }
+
 // Blank lines aren't counted, so any at the end of a post may still follow its last word.
-pub fn Expectation.is_met(self) -> Bool { @unheard == 0 and not @ends_with_blank_line }
+pub fn Expectation.is_met(self) -> Bool { @is_back() and not @ends_with_blank_line }
