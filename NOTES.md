@@ -2,6 +2,7 @@
 
 ## Open questions
 - **A person who looks just like the echo.** Say that a bridge posts under its speakers' own names, and gives no ids. If ann says the same on that service while her post's echo is awaited, the first line counts as the echo and the second is relayed. If she says just the start of it, or the part that a shortened echo left out, that counts as the echo too, and the real one may then be relayed. Should such a bridge have to give ids, or use a label?
+- **A text that quotes its own label.** If a service splits such a post just before the quote, the line can be read with a label or without. The hub takes it for a label, so no echo gets through, but those few bytes may stay awaited, as what a shortened echo left out does. If it quotes a label that the service adds, that's taken for text, and the end of a split echo may be relayed.
 - **An echo that can't be recognized.** If a service rewrites the words of a post, as by turning an emoji into `:smile:`, it's only stopped by its id or the bridge's unshared name. A bridge with neither has to undo such changes itself.
 - **Rooms.** SPEC.md has none, so a hub is one conversation. Run a hub for each channel.
 - **Deletions.** SPEC.md has only replies and edits. A bridge can report a deletion as an edit to an empty text, which deletes the copies on bridges that can edit.
@@ -16,7 +17,8 @@
 
 ## Other rules
 - An echo is awaited from when its order is made until five minutes after `done`. Time that the bridge is away doesn't count.
-- A line that fits several awaited posts counts for the oldest. But a blank line counts for a blank post, rather than for an older one whose words have all returned.
+- If a post ends with a space or an invisible character, a blank line is taken for that until the next post's words return. If it ends with a line break, that lasts for the whole five minutes.
+- A line that fits several awaited posts counts for the oldest. But a blank line counts for a blank post, if one is awaited.
 - A line that was answered `echo` while its order was unanswered is relayed after all, if the order fails or `done` gives an id that the hub hasn't seen.
 - Where a person shares the bridge's fixed name, an echo's first line needs a label, unless the declared one is empty.
 - A bridge gets the messages that were heard after its first hello. They wait for it while it's away.

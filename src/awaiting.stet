@@ -94,17 +94,15 @@ pub fn absorb_by_text(edit state: State, bridge: Str, line: Line) -> Bool {
 }
 
 // An awaited post that a line could be the echo of.
-data Fit { key: Key, spans: List<Span>, is_back: Bool, awaits_blank_post: Bool }
+data Fit { key: Key, spans: List<Span>, awaits_blank_post: Bool }
 
-// A post that has returned only may have a blank line left, but a blank post surely has one.
+// Words are a surer sign than a blank line. Any post may have one of those, but a blank post must.
 fn best_fit(fits: [Fit]) -> Fit {
   require not fits.is_empty()
 
-  if fits[0].is_back {
-    fits.first_where(fit => fit.awaits_blank_post) else fits[0]
-  } else {
-    fits[0]
-  }
+  fits.first_where(fit => fit.spans.any(span => span.size() > 0))
+    else fits.first_where(fit => fit.awaits_blank_post)
+    else fits[0]
 }
 
 fn find_fits(state: State, bridge: Str, sighting: Sighting) -> List<Fit> {
@@ -115,7 +113,6 @@ fn find_fits(state: State, bridge: Str, sighting: Sighting) -> List<Fit> {
     fit = state.awaited.read(key, awaited => Fit {
       key,
       spans: awaited.expectation.spans_of(sighting),
-      is_back: awaited.expectation.is_back(),
       awaits_blank_post: awaited.expectation.awaits_blank_post(),
     }) else panic("the key was just found")
 
@@ -167,7 +164,18 @@ fn absorb(edit state: State, key: Key, line: Line, spans: [Span]) {
   awaited.expectation.absorb(spans)
   awaited.lines.push(line)
   awaited.first_id = none
+  if awaited.expectation.has_begun() { stop_awaiting_blanks(edit state, (key.0, key.1 - 1)) }
   save(edit state, key, awaited)
+}
+
+// Most pieces end with a space, which a service seldom returns by itself. To await them all for the
+// whole window would slow down every line, so that ends when the next post's words arrive.
+fn stop_awaiting_blanks(edit state: State, key: Key) {
+  is_over = state.awaited.read(key, awaited => {
+    awaited.expectation.is_back() and not awaited.expectation.ends_with_blank_line
+  })
+
+  if is_over == true { state.awaited.remove(key) }
 }
 
 // An echo that has all returned is kept until its order is answered, in case it wasn't the echo.

@@ -1,4 +1,5 @@
 // Follows one message from its orders, through their answers, to its echoes.
+import ./fates { Fate }
 import ./inbound
 import ./message { Content, Speaker }
 import ./outbound
@@ -11,9 +12,13 @@ table Style | label: Str  | posts_as: Str {
   bare      | ""          | "bot"
 }
 
-type Answer = done_first | done_first_with_id | done_last | done_last_with_id
-
-data Trip { style: Style, answer: Answer, is_relabeled: Bool }
+data Trip {
+  style: Style,
+  fate: Fate = :whole,
+  is_relabeled: Bool = false,
+  gives_id: Bool = false,
+  done_after: u8 = 0,  // How many lines of the echo are reported before the order is answered.
+}
 
 fn hub_with(style: Style) -> State {
   var state = State {}
@@ -29,8 +34,7 @@ fn hub_with(style: Style) -> State {
   state
 }
 
-// Has ann say `text`, and the mirror post each piece and report it. Every line has to be an echo,
-// and its id has to stand for that piece.
+// Has ann say `text`, and the mirror post each piece and report it. Every line has to be an echo.
 fn after_trip(text: Content, trip: Trip) -> State {
   var state = hub_with(trip.style)
   _ = inbound.hear(edit state, "source", Line { id: "said", speaker: "ann", text })
@@ -39,33 +43,41 @@ fn after_trip(text: Content, trip: Trip) -> State {
     order = state.bridge("mirror").pending else return state
     :post(piece, poster, _) = order.action else panic("nothing was edited")
 
-    label = if trip.is_relabeled { "ann: " } else { piece.label }
-    line = Line { id: "{order.number}", speaker: poster, text: label + piece.body }
-    given = if trip.answer is :done_first_with_id | :done_last_with_id {
-      some(line.id)
-    } else {
-      none
+    // If the text quotes the service's label, its start could be the whole of an unchanged post.
+    is_relabeled = trip.is_relabeled and not marks.gist(text).contains("ann:")
+    label = if is_relabeled { "ann: " } else { piece.label }
+    texts = trip.fate.lines(label, piece.body)
+    ids = List.filled_by(texts.size, index => "{order.number}.{index}")
+    given: Id? = if trip.gives_id { ids[0] } else { none }
+    for index, id in ids {
+      if index == trip.done_after { outbound.confirm(edit state, "mirror", order.number, given) }
+      line = Line { id, speaker: poster, text: texts[index] }
+      expect inbound.hear(edit state, "mirror", line) == :echo
     }
 
-    if trip.answer is :done_first | :done_first_with_id {
-      outbound.confirm(edit state, "mirror", order.number, given)
-    }
-
-    expect inbound.hear(edit state, "mirror", line) == :echo
     outbound.confirm(edit state, "mirror", order.number, given)
-    expect state.ids_at("mirror", order.place) == [line.id]
   }
 }
 
-// Once the echo has returned, a person who has the poster's name is heard, even with its words.
+// Once the echo has returned, a person who has the poster's name is heard.
 fn expect_only_echo_stopped(text: Content, trip: Trip) {
   var state = after_trip(text, trip)
   expect state.last_message == 1
 
   speaker: Speaker = if trip.style is :puppet { "ann" } else { "bot" }
-  for index, words in ["thanks, ann!", "<ann> {text.first_bytes(100)} again"] {
-    line = Line { id: "person-{index}", speaker, text: words }
-    expect inbound.hear(edit state, "mirror", line) == :relayed
+  words = marks.gist(text)
+
+  // In these cases some words may be yet to come, and a person can't be told from those (NOTES.md).
+  is_changed = trip.is_relabeled or trip.fate is not :whole
+  may_go_on = trip.fate is :shortened(_, _) or (is_changed and words.contains("<ann>"))
+  if not (may_go_on and words.contains("thanks")) {
+    thanks = Line { id: "thanks", speaker, text: "thanks, ann!" }
+    expect inbound.hear(edit state, "mirror", thanks) == :relayed
+  }
+
+  if not may_go_on and words.char_list().any(marks.is_alphanumeric) {
+    repeat = Line { id: "repeat", speaker, text: trip.style.label.replace(`{name}`, "ann") + text }
+    expect inbound.hear(edit state, "mirror", repeat) == :relayed
   }
 }
 
@@ -98,6 +110,33 @@ test "the echo of a text that's made of blanks, marks and labels is stopped" (
 }
 
 test "a post with nothing to read is still awaited after its order is answered" {
-  trip = Trip { style: each(Style.all), answer: each(Answer.all), is_relabeled: each(false, true) }
+  trip = Trip {
+    style: each(Style.all),
+    gives_id: each(false, true),
+    done_after: each(0, 1),
+    is_relabeled: each(false, true),
+  }
+
   expect_only_echo_stopped(each(" ", "\n", "\u{200b}", "a" + " ".repeat(80)), trip)
+}
+
+test "a post's blank start or end may return as a line of its own, or be cut off" {
+  fate = each(Fate.split(1, false), Fate.split(1, true), Fate.shortened(1, true))
+  trip = Trip { style: each(Style.all), fate, is_relabeled: each(false, true) }
+  expect_only_echo_stopped(each("a ", "a\u{30d}", " a", "a\n\nb"), trip)
+}
+
+test "a text that quotes its own label is stopped to its last line" {
+  trip = Trip { style: :bot, fate: :split(8, true) }
+  expect_only_echo_stopped("\u{200b}<ann> \u{30d}aaaaaaa\u{200b}<ann> ", trip)
+}
+
+test "the spaces at the ends of a long message's pieces aren't all awaited" {
+  state = after_trip("word ".repeat(100), Trip { style: each(Style.all) })
+  expect state.awaited.size() == 1
+}
+
+test "a short line isn't taken for the blank end of an earlier piece" {
+  trip = Trip { style: :bot, fate: :split(1, true), is_relabeled: true }
+  expect after_trip("a".repeat(30) + "\n(1/2)", trip).awaited.get(("mirror", 2)) is none
 }

@@ -23,9 +23,14 @@ pub type Expectation {
   name: Gist,                   // The author's, which any other label has to contain.
   needs_label: Bool,            // Without one, the first line would look like a person's own words.
   has_had_label: Bool = false,  // Whether a line has brought the label and nothing else.
-  has_had_line: Bool = false,   // Whether any line has been counted for it, even a blank one.
+  first_label: Gist? = none,    // The label of its first line, once that has been counted.
   pub readonly body: Gist,
-  ends_with_blank_line: Bool,
+  pub readonly ends_with_blank_line: Bool,
+
+  // Whether there's nothing to read in its first and last characters, as in a space or an accent.
+  starts_blank: Bool = false,
+  ends_blank: Bool = false,
+
   starts: Set<Size> = Set.of([0]),  // Where in the body the next line may begin.
   pub readonly unheard: Size,       // How many bytes of the body are still to return.
 }
@@ -44,14 +49,16 @@ pub fn Expectation.new(profile: Profile, author: Author, piece: Piece) -> Expect
     needs_label: profile.is_shared and label != "" and not profile.posts_as.contains(name_field),
     body,
     ends_with_blank_line: piece.body[piece.body.trim_end().size..].has('\n'),
+    starts_blank: marks.starts_blank(piece.body),
+    ends_blank: marks.ends_blank(piece.body),
     unheard: body.size,
   }
 }
 
-// The part of a body that a line repeats.
-pub data Span { start: Size, end: Size } where start <= end
+// The part of a body that a line repeats, and what the line has before that.
+pub data Span { start: Size, end: Size, label: Gist } where start <= end
 
-fn Span.size(self) -> Size { @end - @start }
+pub fn Span.size(self) -> Size { @end - @start }
 
 // Returns each part of the body that the line could be the echo of.
 pub fn Expectation.spans_of(self, line: Sighting) -> List<Span> {
@@ -64,11 +71,25 @@ pub fn Expectation.spans_of(self, line: Sighting) -> List<Span> {
   var spans = List<Span>()
   for label_size in @label_sizes(line.text) {
     for start in @starts {
-      spans.extend(@spans_from(start, line.text[label_size..], label_size))
+      spans.extend(@spans_from(start, line.text[..label_size], line.text[label_size..]))
     }
   }
 
-  spans.filter(span => span.size() <= @unheard)
+  @prefer_own_label(spans.filter(span => span.size() <= @unheard))
+}
+
+// A text may quote its own label, and then a line can be read in two ways. To count the label as
+// text could leave too little for the last line, so that reading only says where the next may
+// begin.
+fn Expectation.prefer_own_label(self, take spans: List<Span>) -> List<Span> {
+  if @label == "" or not spans.any(span => span.label == @label) { return spans }
+  spans.map(span => {
+    Span {
+      start: if span.label == @label { span.start } else { span.end },
+      end: span.end,
+      label: @label,
+    }
+  })
 }
 
 // Returns each length that the line's label could have. Any short start that has the author's name
@@ -86,14 +107,11 @@ fn Expectation.label_sizes(self, text: Str) -> List<Size> {
   sizes
 }
 
-// `text` is what follows a label of `label_size` bytes.
-fn Expectation.spans_from(self, start: Size, text: Str, label_size: Size) -> List<Span> {
-  if start == 0 and label_size == 0 and @needs_label and not @has_had_label { return [] }
-
-  // A blank line of the post returns as just its label.
+// The line is `label` and then `text`.
+fn Expectation.spans_from(self, start: Size, label: Str, text: Str) -> List<Span> {
+  if start == 0 and label == "" and @needs_label and not @has_had_label { return [] }
   if text == "" {
-    is_blank = @awaits_blank_post() or label_size == @label.size or label_size == 0
-    return if is_blank { [Span { start, end: start }] } else { [] }
+    return if @could_be_blank_line(label) { [Span { start, end: start, label }] } else { [] }
   }
 
   var spans = List<Span>()
@@ -102,12 +120,28 @@ fn Expectation.spans_from(self, start: Size, text: Str, label_size: Size) -> Lis
       end = @end_of(reading, start) else continue
 
       // Nothing was cut from a whole post, so "hi..." is a person's own line, and not "hi".
-      is_whole = start == 0 and end == @body.size
-      if not (is_whole and label_size == 0 and reading != text) { spans.push(Span { start, end }) }
+      is_whole = start == 0 and end == @body.size and not @ends_blank
+      if not (is_whole and label == "" and reading != text) {
+        spans.push(Span { start, end, label })
+      }
     }
   }
 
+  // If the post was cut before its first word, a mark is all that the line has.
+  may_be_wordless = spans.is_empty() and start == 0 and @starts_blank and @first_label is none
+  if may_be_wordless and marks.readings_of_end(text).has("") and @could_be_blank_line(label) {
+    spans.push(Span { start, end: start, label })
+  }
+
   spans
+}
+
+// A blank line of the post returns as just its label. But "thanks, ann!" looks like a label too, so
+// an unfamiliar one is only believed where the echo may begin with a blank line.
+fn Expectation.could_be_blank_line(self, label: Str) -> Bool {
+  if label == "" or label.size == @label.size { return true }
+  if @first_label is some(known) { return label == known }
+  (@starts_blank or @body == "") and marks.is_bare_label(label, @name)
 }
 
 // If the body goes on with `text` at `start`, returns where that ends.
@@ -130,7 +164,7 @@ pub fn Expectation.absorb(edit self, spans: [Span]) {
 
   longest = spans.max_by(span => span.size()) else panic("there's a span")
   @unheard -= longest.size()
-  @has_had_line = true
+  if @first_label is none { @first_label = longest.label }
   @starts.swap_remove(longest.start)
   @allow_after(spans)
 }
@@ -157,7 +191,7 @@ pub fn Expectation.restarted(self) -> Expectation {
   Expectation {
     ..self,
     has_had_label: false,
-    has_had_line: false,
+    first_label: none,
     starts: Set.of([0]),
     unheard: @body.size,
   }
@@ -166,10 +200,12 @@ pub fn Expectation.restarted(self) -> Expectation {
 pub fn Expectation.has_begun(self) -> Bool { @unheard < @body.size }
 
 // A post with nothing to read has no words to count, but it still returns as a line.
-pub fn Expectation.awaits_blank_post(self) -> Bool { @body == "" and not @has_had_line }
+pub fn Expectation.awaits_blank_post(self) -> Bool { @body == "" and @first_label is none }
 
 // Whether all of the post has returned, apart from any blank end.
 pub fn Expectation.is_back(self) -> Bool { @unheard == 0 and not @awaits_blank_post() }
 
-// Blank lines aren't counted, so any at the end of a post may still follow its last word.
-pub fn Expectation.is_met(self) -> Bool { @is_back() and not @ends_with_blank_line }
+// Blanks aren't counted, so any at the end of a post may still follow as a line of their own.
+pub fn Expectation.is_met(self) -> Bool {
+  @is_back() and not @ends_blank and not @ends_with_blank_line
+}

@@ -65,6 +65,14 @@ expect echoes(bot, "hi all", "bot", ["all", "<ann> all"]) == [false, false]
 // But if the post begins with a blank line, that may be the only one with a label.
 expect echoes(bot, each("\nhi", "\u{202e}hi"), "bot", ["hi", "<ann> ", "hi"]) == [false, true, true]
 
+// A blank post returns as any label, but a sentence with the author's name in it isn't one.
+expect echoes(bot, " ", "bot", ["thanks, ann!", each("<hub> <ann@slack> ", "ann |")])
+  == [false, true]
+
+// A blank line in the middle has the label that the first line had.
+expect echoes(bot, "a\n\nb", "bot", ["ann: a", "ann?", "ann:", "ann: b"])
+  == [true, false, true, true]
+
 // An echo only comes once.
 expect echoes(puppet, "hi", "ann", ["hi...", "hi", "hi"]) == [false, true, false]
 expect echoes(puppet, "hi all", "ann", ["hi a…", "hi all"]) == [true, false]

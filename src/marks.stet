@@ -18,6 +18,16 @@ pub fn gist(text: Str) -> Gist {
   kept
 }
 
+pub fn starts_blank(text: Str) -> Bool {
+  var rest = text
+  rest.next_char() is some(c) and gist("{c}") == ""
+}
+
+pub fn ends_blank(text: Str) -> Bool {
+  var rest = text
+  rest.next_back() is some(c) and gist("{c}") == ""
+}
+
 pub fn is_alphanumeric(c: Char) -> Bool { unicode.is_letter(c) or unicode.is_digit(c) }
 
 // The functions below take gists, in which … is three dots and （ is (.
@@ -34,6 +44,13 @@ pub fn is_form_of(seen: Str, name: Str) -> Bool {
   (before, rest) = seen.cut_text(name)
   after = rest else return false
   is_decoration(without_first_tag(before)) and is_decoration(without_last_tag(after))
+}
+
+// Whether a line that has `name` in it is more likely a label than a sentence.
+pub fn is_bare_label(line: Str, name: Str) -> Bool {
+  is_form_of(line, name)
+    or line.ends_with(":")
+    or brackets.any(((_, close)) => line.ends_with(close))
 }
 
 fn is_decoration(text: Str) -> Bool { not text.char_list().any(is_alphanumeric) }
