@@ -8,13 +8,10 @@ import server/config
 import server/listener
 import server/rules
 import server/saved_state
-import ./awaiting
-import ./history
-import ./inbound
-import ./outbound
 import ./plan
-import ./protocol { Heard, Notice, Problem, Request, Welcome, max_line_size }
+import ./protocol { Notice, Problem, Request, Welcome, max_line_size }
 import ./state { Order, Session, State, database }
+import ./turn
 
 const max_hello_size = 4_096
 
@@ -48,7 +45,7 @@ fn serve(edit connection: listener.Connection, tokens: config.Tokens) {
     duty = next_duty(database.state(), session, last_sent)
     match duty {
       :leave => fail Problem { code: :replaced }
-      :advance => _ = act(session, _ => none)
+      :advance => _ = act(session, none)
       :send(order) => {
         connection.send(Notice.of(order).line())
         last_sent = order.number
@@ -86,7 +83,7 @@ fn listen(
   connection.mark_idle()
   if patience is some(time)
       and connection.wait_for_input_or(news.key, time, () => news.is_due()) is :timed_out {
-    _ = act(session, _ => none)
+    _ = act(session, none)
     return
   }
 
@@ -98,36 +95,14 @@ fn listen(
 // reconnect and send the same line again.
 fn respond(session: Session, line: [u8]) -> Notice? {
   request = parse(line) catch problem { return :error(problem) }
-  act(session, state => apply(edit state, session.bridge, request))
+  act(session, request)
 }
 
-fn apply(edit state: State, bridge: Str, request: Request) -> Notice? {
-  match request {
-    :hello(_) => :error(Problem { code: :bad_request, detail: "hello was already said" })
-    :message(line) => :heard(Heard { id: line.id, verdict: inbound.hear(edit state, bridge, line) })
-    :revise(change) =>
-      :heard(Heard { id: change.id, verdict: inbound.hear_edit(edit state, bridge, change) })
-    :done(done) => {
-      outbound.confirm(edit state, bridge, done.order, done.id)
-      none
-    }
-    :failed(failed) => {
-      outbound.give_up(edit state, bridge, failed.order)
-      none
-    }
-  }
-}
-
-// Saves a change along with the bridge's next order, unless this connection has been replaced.
-fn act(session: Session, change: pure fn(edit State) -> Notice? uses nothing) -> Notice? {
+// Saves the bridge's turn, unless this connection has been replaced.
+fn act(session: Session, request: Request?) -> Notice? {
   database.change(rules.no_caller(), (state, tx) => {
     if not state.is_current(session) { return none }
-    state.tick(session.bridge, tx.now)
-    awaiting.expire(edit state, session.bridge)
-    reply = change(edit state)
-    history.trim(edit state)
-    outbound.advance(edit state, session.bridge)
-    reply
+    turn.take_turn(edit state, session.bridge, request, tx.now)
   })
 }
 

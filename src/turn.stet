@@ -1,0 +1,40 @@
+// One change to the hub's state, made for one bridge. Apart from a hello, there's no other kind.
+import ./awaiting
+import ./history { Limits }
+import ./inbound
+import ./outbound
+import ./protocol { Heard, Notice, Problem, Request }
+import ./state { State }
+
+// Carries out the bridge's request, if it has one, and then gives it its next order.
+pub fn take_turn(
+  edit state: State,
+  bridge: Str,
+  request: Request?,
+  now: Moment,
+  limits: Limits = Limits {},
+) -> Notice? {
+  state.tick(bridge, now)
+  awaiting.expire(edit state, bridge)
+  reply = if request is some(asked) { apply(edit state, bridge, asked) } else { none }
+  history.trim(edit state, limits)
+  outbound.advance(edit state, bridge)
+  reply
+}
+
+fn apply(edit state: State, bridge: Str, request: Request) -> Notice? {
+  match request {
+    :hello(_) => :error(Problem { code: :bad_request, detail: "hello was already said" })
+    :message(line) => :heard(Heard { id: line.id, verdict: inbound.hear(edit state, bridge, line) })
+    :revise(change) =>
+      :heard(Heard { id: change.id, verdict: inbound.hear_edit(edit state, bridge, change) })
+    :done(done) => {
+      outbound.confirm(edit state, bridge, done.order, done.id)
+      none
+    }
+    :failed(failed) => {
+      outbound.give_up(edit state, bridge, failed.order)
+      none
+    }
+  }
+}
