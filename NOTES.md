@@ -18,7 +18,7 @@
 ## Other rules
 - An echo is awaited from when its order is made until five minutes after `done`. Time that the bridge is away doesn't count.
 - If a post ends with a space or an invisible character, a blank line is taken for that until the next post's words return. If it ends with a line break, that lasts for the whole five minutes.
-- A line that fits several awaited posts counts for the oldest. But a blank line counts for a blank post, if one is awaited.
+- A line that fits several awaited posts counts for the oldest. But a blank line counts for a blank post if one is awaited, and otherwise for the newest that has begun to return.
 - A line that was answered `echo` while its order was unanswered is relayed after all, if the order fails or `done` gives an id that the hub hasn't seen.
 - Where a person shares the bridge's fixed name, an echo's first line needs a label, unless the declared one is empty.
 - A bridge gets the messages that were heard after its first hello. They wait for it while it's away.
@@ -27,6 +27,6 @@
 - A label takes at most half of the limit, and long names in it are shortened. A hello is refused if that would leave them under 8 units.
 - A speaker's name can't have control characters. A message with no text posts nothing.
 - Only a reply's first piece names its parent. If the parent has no id on that bridge, the reply is posted by itself.
-- An order that needs an id waits for its echo, until five seconds after that post was made.
+- An order that needs an id waits for its echo, until five seconds after that post was made. An edit or a deletion waits for all of it, even if `done` gave an id, since the post may have been split.
 - Only a message's own bridge can edit it, and only the pieces that differ are changed. A piece that's new, or can't be edited, is posted as a reply to the message.
 - An order that's sent again is unchanged, even if the bridge has lowered its limit. If it then fails, the rest of its message is split again. Any other order that fails is skipped.

@@ -94,14 +94,16 @@ pub fn absorb_by_text(edit state: State, bridge: Str, line: Line) -> Bool {
 }
 
 // An awaited post that a line could be the echo of.
-data Fit { key: Key, spans: List<Span>, awaits_blank_post: Bool }
+data Fit { key: Key, spans: List<Span>, awaits_blank_post: Bool, has_begun: Bool }
 
-// Words are a surer sign than a blank line. Any post may have one of those, but a blank post must.
+// Words are a surer sign than a blank line. That belongs to a blank post, if one is awaited, and
+// otherwise to the post that's returning.
 fn best_fit(fits: [Fit]) -> Fit {
   require not fits.is_empty()
 
   fits.first_where(fit => fit.spans.any(span => span.size() > 0))
     else fits.first_where(fit => fit.awaits_blank_post)
+    else fits.last_where(fit => fit.has_begun)
     else fits[0]
 }
 
@@ -114,6 +116,7 @@ fn find_fits(state: State, bridge: Str, sighting: Sighting) -> List<Fit> {
       key,
       spans: awaited.expectation.spans_of(sighting),
       awaits_blank_post: awaited.expectation.awaits_blank_post(),
+      has_begun: awaited.expectation.has_begun(),
     }) else panic("the key was just found")
 
     if not fit.spans.is_empty() { fits.push(fit) }
@@ -164,13 +167,14 @@ fn absorb(edit state: State, key: Key, line: Line, spans: [Span]) {
   awaited.expectation.absorb(spans)
   awaited.lines.push(line)
   awaited.first_id = none
-  if awaited.expectation.has_begun() { stop_awaiting_blanks(edit state, (key.0, key.1 - 1)) }
+  if awaited.expectation.has_begun() { stop_awaiting_blanks(edit state, key) }
   save(edit state, key, awaited)
 }
 
 // Most pieces end with a space, which a service seldom returns by itself. To await them all for the
 // whole window would slow down every line, so that ends when the next post's words arrive.
-fn stop_awaiting_blanks(edit state: State, key: Key) {
+fn stop_awaiting_blanks(edit state: State, next: Key) {
+  [key] = state.awaited.all().under(next.0).before(next).reversed().limit(1).keys() else return
   is_over = state.awaited.read(key, awaited => {
     awaited.expectation.is_back() and not awaited.expectation.ends_with_blank_line
   })

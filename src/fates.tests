@@ -26,6 +26,11 @@ pub fn Fate.lines(self, label: Str, body: Str) -> List<Text> {
   }
 }
 
+// Returns the end of a post that the service doesn't show.
+pub fn Fate.left_out(self, body: Str) -> Text {
+  if self is :shortened(size, _) { body[parts(body, size)[0].size..] } else { "" }
+}
+
 fn parts(text: Str, size: Chars) -> List<Text> {
   text.char_list().chunks(size).map(chars => chars.map(c => "{c}").join(""))
 }

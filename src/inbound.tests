@@ -107,3 +107,14 @@ test "a speaker whose name has nothing to read is still told from others" {
   expect state.report("mirror", name, "hi") == :echo
   expect state.report("mirror", name, "hi") == :relayed
 }
+
+test "a blank line belongs to the post that's returning, and not to the blank end of an earlier one" {
+  var state = two_bridges()
+  for text in [each("a ", "a\n"), "b\n\nc"] { _ = state.report("source", "ann", text) }
+  _ = state.post_all()
+  for (id, text) in [("1", "a"), ("2", "b"), ("3", ""), ("4", "c")] {
+    expect hear(edit state, "mirror", Line { id, speaker: "ann", text }) == :echo
+  }
+
+  expect state.ids_at("mirror", Place { message: 2, piece: 0 }) == ["2", "3", "4"]
+}

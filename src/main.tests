@@ -402,6 +402,8 @@ test "an edit changes just the pieces that differ, and adds or deletes pieces to
     _ = receive("irc")
     _ = send("irc", done(1, "i1"))
     _ = send("irc", done(2, "i2"))
+    echo("irc", "i1", "<ann> who can bring ")
+    echo("irc", "i2", "<ann> the tea?")
 
     revise("slack", "s1", "who can bring the cups?")
     expect receive("irc") == [`{"type":"edit","order":3,"ids":["i2"],"text":"<ann> the cups?"}`]
@@ -426,6 +428,16 @@ test "an edit waits for the echo that brings its id, and names every line of a s
       heard("i10", "echo"),
       `{"type":"edit","order":2,"ids":["i9","i10"],"text":"<ann> one three"}`,
     ]
+  })
+}
+
+test "an edit goes ahead with the id from `done` if the echo doesn't come" {
+  with_hub(() => {
+    relay_to_irc("tea?", "i1")
+    revise("slack", "s1", "coffee?")
+    expect receive("irc") == []
+    wait(5s)
+    expect receive("irc") == [`{"type":"edit","order":2,"ids":["i1"],"text":"<ann> coffee?"}`]
   })
 }
 

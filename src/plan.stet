@@ -92,12 +92,15 @@ fn Job.wait_for_id(self, state: State, place: Place) -> Duration? {
   }
 }
 
-// The same, but also waits for the rest of an echo that has partly returned, since the service may
-// have split the piece.
+// The same, but waits for all of its echo. The service may have split the piece, and `done` only
+// gives the first line's id.
 fn Job.wait_for_every_id(self, state: State, place: Place) -> Duration? {
   posted = try @posted(state, place)
-  has_begun = state.awaited.read((@name, posted.order), awaited => awaited.expectation.has_begun())
-  if has_begun == true { @patience_left(posted) } else { @wait_for_id(state, place) }
+  if state.awaited.has((@name, posted.order)) {
+    @patience_left(posted)
+  } else {
+    @wait_for_id(state, place)
+  }
 }
 
 fn Job.posted(self, state: State, place: Place) -> Posted? {
