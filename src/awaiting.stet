@@ -1,6 +1,6 @@
 // Keeps track of the echoes that each bridge is expected to report.
 import server/store
-import ./echo { Expectation, Sighting, Span }
+import ./echo { Expectation, Likeness, Sighting, Span }
 import ./marks
 import ./message { Id, Line }
 import ./state { Awaited, Order, State }
@@ -72,8 +72,8 @@ pub spec fn expects_nothing_from(state: State, speaker: Str) -> Bool {
 
 // Returns whether the line's text makes it an echo, and if so counts it and links its id.
 //
-// Posts mostly return in order, so a line that fits several counts for the oldest. Then no post is
-// used up by the echo of an earlier one.
+// Posts mostly return in order, so a line that fits several as well counts for the oldest. Then no
+// post is used up by the echo of an earlier one.
 pub fn absorb_by_text(edit state: State, bridge: Str, line: Line) -> Bool {
   claim if expects_nothing_from(old state, marks.gist(line.speaker)) { not result }
 
@@ -94,17 +94,16 @@ pub fn absorb_by_text(edit state: State, bridge: Str, line: Line) -> Bool {
 }
 
 // An awaited post that a line could be the echo of.
-data Fit { key: Key, spans: List<Span>, awaits_blank_post: Bool, has_begun: Bool }
+data Fit { key: Key, spans: List<Span>, likeness: Likeness }
 
-// Words are a surer sign than a blank line. That belongs to a blank post, if one is awaited, and
-// otherwise to the post that's returning.
 fn best_fit(fits: [Fit]) -> Fit {
   require not fits.is_empty()
 
-  fits.first_where(fit => fit.spans.any(span => span.size() > 0))
-    else fits.first_where(fit => fit.awaits_blank_post)
-    else fits.last_where(fit => fit.has_begun)
-    else fits[0]
+  best = fits.min_by(fit => Int(fit.likeness)) else panic("there's a fit")
+
+  // A blank line belongs to the post that's returning now.
+  if best.likeness is not :blank_line { return best }
+  fits.last_where(fit => fit.likeness is :blank_line) else panic("there's one")
 }
 
 fn find_fits(state: State, bridge: Str, sighting: Sighting) -> List<Fit> {
@@ -112,11 +111,9 @@ fn find_fits(state: State, bridge: Str, sighting: Sighting) -> List<Fit> {
 
   var fits = List<Fit>()
   for key in unnamed(state, bridge).keys() {
-    fit = state.awaited.read(key, awaited => Fit {
-      key,
-      spans: awaited.expectation.spans_of(sighting),
-      awaits_blank_post: awaited.expectation.awaits_blank_post(),
-      has_begun: awaited.expectation.has_begun(),
+    fit = state.awaited.read(key, awaited => {
+      spans = awaited.expectation.spans_of(sighting)
+      Fit { key, likeness: awaited.expectation.likeness(spans), spans }
     }) else panic("the key was just found")
 
     if not fit.spans.is_empty() { fits.push(fit) }

@@ -58,7 +58,7 @@ pub fn Expectation.new(profile: Profile, author: Author, piece: Piece) -> Expect
 // The part of a body that a line repeats, and what the line has before that.
 pub data Span { start: Size, end: Size, label: Gist } where start <= end
 
-pub fn Span.size(self) -> Size { @end - @start }
+fn Span.size(self) -> Size { @end - @start }
 
 // Returns each part of the body that the line could be the echo of.
 pub fn Expectation.spans_of(self, line: Sighting) -> List<Span> {
@@ -155,6 +155,24 @@ fn Expectation.end_of(self, text: Str, start: Size) -> Size? {
   if start > 0 and rest.starts_with(after) { @body.size - rest.size + after.size } else { none }
 }
 
+// How well a line fits a post, from the surest to the least sure.
+pub type Likeness =
+  | words
+  | words_after_long_label  // Its label has grown since the first line, and may hide other words.
+  | blank_post              // The line and the whole post have nothing to read.
+  | blank_line              // It has nothing to read, and the post has begun to return.
+  | blank_start
+
+pub fn Expectation.likeness(self, spans: [Span]) -> Likeness {
+  if spans.any(span => span.size() > 0) {
+    usual_size = max((@first_label else return :words).size, @label.size)
+    is_usual = spans.any(span => span.size() > 0 and span.label.size <= usual_size)
+    return if is_usual { :words } else { :words_after_long_label }
+  }
+
+  if @awaits_blank_post() { :blank_post } else if @has_begun() { :blank_line } else { :blank_start }
+}
+
 // Counts a line as part of this echo, given its spans.
 pub fn Expectation.absorb(edit self, spans: [Span]) {
   require not spans.is_empty() and spans.all(span => span.size() <= @unheard)
@@ -200,7 +218,7 @@ pub fn Expectation.restarted(self) -> Expectation {
 pub fn Expectation.has_begun(self) -> Bool { @unheard < @body.size }
 
 // A post with nothing to read has no words to count, but it still returns as a line.
-pub fn Expectation.awaits_blank_post(self) -> Bool { @body == "" and @first_label is none }
+fn Expectation.awaits_blank_post(self) -> Bool { @body == "" and @first_label is none }
 
 // Whether all of the post has returned, apart from any blank end.
 pub fn Expectation.is_back(self) -> Bool { @unheard == 0 and not @awaits_blank_post() }

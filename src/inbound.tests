@@ -118,3 +118,14 @@ test "a blank line belongs to the post that's returning, and not to the blank en
 
   expect state.ids_at("mirror", Place { message: 2, piece: 0 }) == ["2", "3", "4"]
 }
+
+test "a post's start isn't taken for a label in front of what a shortened one left out" {
+  var state = two_bridges()
+  for text in ["tea, cups", "yes, cups"] { _ = state.report("source", "ann", text) }
+  _ = state.post_all()
+  for (id, text) in [("1", "ann: tea,"), ("2", "ann: yes, cups")] {
+    expect hear(edit state, "mirror", Line { id, speaker: "ann", text }) == :echo
+  }
+
+  expect state.ids_at("mirror", Place { message: 2, piece: 0 }) == ["2"]
+}

@@ -4,13 +4,14 @@ import ./fates { Fate }
 import ./inbound { Verdict }
 import ./message { Edit, Id, Line }
 import ./profile { Profile }
-import ./protocol { Done }
+import ./protocol { Done, Failed }
 import ./state { Order }
 
-table Service | label: Str  | posts_as: Str | limit: Size | gives_ids: Bool {
-  irc         | `<{name}> ` | "bot"         | 22          | false
-  slack       | ""          | `{name}`      | 16          | true
-  telegram    | `{name}: `  | "bot"         | 40          | true
+table Service | label: Str  | posts_as: Str | limit: Size | gives_ids: Bool | can_edit: Bool {
+  irc         | `<{name}> ` | "bot"         | 22          | false           | true
+  slack       | ""          | `{name}`      | 16          | true            | true
+  telegram    | `{name}: `  | "bot"         | 40          | true            | true
+  line        | `<{name}> ` | "bot"         | 30          | false           | false
 }
 
 // One name is part of another.
@@ -22,6 +23,7 @@ table Phrase | text: Str {
   ask        | "大家好，今晚七點誰能來開會？"
   laugh      | "哈哈哈哈哈哈哈哈哈哈哈哈哈哈哈"
   answer     | "ann can bring the tea and cups"
+  nothing    | ""
 }
 
 type Event =
@@ -29,15 +31,19 @@ type Event =
   | revise(which: u8, Phrase)
   | obey(Service)    // The bridge carries out its order.
   | report(Service)  // The bridge reports the oldest line of an echo.
+  | refuse(Service)  // The service won't take the order.
+  | hello(Service, limit: Limit)
+
+type Limit = Size where 22 <= it <= 48
 
 // `said` and `reply_to` are positions in World.said.
 data Said { service: Service, id: Id, person: Person, text: Text, reply_to: Size? }
 
 // A post, which has an id for each line that the service made of it.
-data Visible { service: Service, ids: List<Id>, body: Text, said: Size, reply_to: Id? }
+data Visible { service: Service, said: Size, piece: Size, ids: List<Id> = [], body: Text }
 
 // What each service does to every post.
-type Fates = [Fate; 3]
+type Fates = [Fate; 4]
 
 data World {
   fates: Fates,
@@ -45,6 +51,8 @@ data World {
   now: Moment = Moment.epoch(),
   said: List<Said> = [],
   shown: List<Visible> = [],
+  refused: List<Visible> = [],  // What a service wouldn't take, though it was within its limit.
+  limits: Map<Service, Size> = Map(),
   echoes: List<(Service, Line)> = [],
   left_out: List<(Service, Text)> = [],  // What was cut from each post that was shortened.
   last_id: Int = 0,
@@ -55,21 +63,40 @@ fn World.new_id(edit self) -> Id {
   "{@last_id}"
 }
 
+fn World.pending(self, service: Service) -> Order? { @state.bridge(service.name).pending }
+
 fn World.send(edit self, service: Service, request: Request?) -> Verdict? {
+  earlier = @pending(service)
   reply = take_turn(edit @state, service.name, request, @now)
+  if @pending(service) != earlier and @pending(service) is some(order) {
+    expect @fits(service, order)
+  }
+
   if reply is some(:heard(heard)) { heard.verdict } else { none }
 }
 
-fn World.hello(edit self, service: Service) {
+fn World.fits(self, service: Service, order: Order) -> Bool {
+  (order.action.piece()?.text().size else 0)
+    <= (@limits.get(service) else panic("it has said hello"))
+}
+
+fn World.hello(edit self, service: Service, limit: Size) {
   profile = Profile {
-    limit: service.limit,
+    limit,
     unit: :bytes,
     label: service.label,
     posts_as: service.posts_as,
     is_shared: true,
+    can_edit: service.can_edit,
   }
 
+  @limits[service] = limit
   _ = @state.greet(service.name, profile, @now)
+}
+
+// Whether a service has all of a message that it should, with nothing that the hub couldn't help.
+fn World.is_intact(self, service: Service, which: Size) -> Bool {
+  not @refused.any(it => it.service == service and it.said == which)
 }
 
 fn World.copies(self, service: Service, which: Size) -> List<Visible> {
@@ -92,6 +119,9 @@ fn World.say(edit self, service: Service, person: Person, text: Str, reply_to: u
   // A service reports its lines in order, so earlier echoes come first.
   while @report(service) {}
 
+  // Under a name that the bridge posts under, this could be a post's blank line (NOTES.md).
+  if text == "" and service.label == "" { return }
+
   var line = Line { id: @new_id(), speaker: person.name, text }
   var parent: Size? = none
   if reply_to is some(choice) and not @said.is_empty() {
@@ -106,9 +136,9 @@ fn World.say(edit self, service: Service, person: Person, text: Str, reply_to: u
   @said.push(Said { service, id: line.id, person, text, reply_to: parent })
 
   // Under their own name, a person may say just what the bridge is about to post for them. They're
-  // heard when it gives that post's id.
+  // heard when it answers that order.
   if verdict != :relayed {
-    expect service.label == "" and @state.bridge(service.name).pending is not none
+    expect service.label == "" and @pending(service) is not none
     _ = @obey(service)
   }
 
@@ -124,22 +154,33 @@ fn World.revise(edit self, which: Size, text: Str) {
 
 // ## What bridges do
 
-fn World.obey(edit self, service: Service) -> Bool {
-  if @state.bridge(service.name).pending is none { _ = @send(service, none) }
-  order = @state.bridge(service.name).pending else return false
+// A service never takes what's over its limit, as an order that was made before a hello may be.
+fn World.obey(edit self, service: Service, refuses: Bool = false) -> Bool {
+  if @pending(service) is none { _ = @send(service, none) }
+  order = @pending(service) else return false
   which: Size = order.place.message - 1
   expect @said[which].service != service
+  expect service.can_edit or order.action is :post(_, _, _)
 
-  var body = ""
+  var post = Visible { service, said: which, piece: order.place.piece, body: "" }
   if order.action.piece() is some(piece) {
-    expect piece.text().size <= service.limit
-    body = piece.text().strip_prefix(@label(service, which)) else panic("a piece has no label")
+    post.body = piece.text().strip_prefix(@label(service, which)) else panic("there's no label")
+  }
+
+  if refuses or not @fits(service, order) {
+    if @fits(service, order) { @refused.push(post) }
+    _ = @send(service, :failed(Failed { order: order.number }))
+    return true
   }
 
   var given: Id? = none
   match order.action {
-    :post(_, poster, reply_to) => given = @post(service, which, poster, body, reply_to)
-    :replace(_, ids) => @replace(service, which, ids, body)
+    :post(_, poster, reply_to) => {
+      expect poster == service.posts_as.replace(`{name}`, @said[which].person.name)
+      @expect_right_parent(post, reply_to)
+      given = @post(post, poster)
+    }
+    :replace(_, ids) => @replace(post, ids)
     :delete(ids) => @delete(service, which, ids)
   }
 
@@ -147,17 +188,25 @@ fn World.obey(edit self, service: Service) -> Bool {
   true
 }
 
-// Returns the id that the bridge gives with its answer.
-fn World.post(
-  edit self,
-  service: Service,
-  which: Size,
-  poster: Str,
-  body: Str,
-  reply_to: Id?,
-) -> Id? {
-  expect poster == service.posts_as.replace(`{name}`, @said[which].person.name)
+// A message's first post points to the start of its parent, and a later one only ever to the
+// message.
+fn World.expect_right_parent(self, post: Visible, reply_to: Id?) {
+  own_ids = @ids_on(post.service, post.said)
+  parent = @said[post.said].reply_to
+  parent_ids = parent.map(which => @ids_on(post.service, which)) else []
+  if reply_to is some(id) { expect own_ids.has(id) or parent_ids.has(id) }
 
+  if not @is_intact(post.service, post.said) { return }
+  if not own_ids.is_empty() {
+    expect reply_to is none or reply_to == own_ids[0]
+  } else if parent is none or @is_intact(post.service, parent else 0) {
+    expect reply_to == parent_ids.first()
+  }
+}
+
+// Returns the id that the bridge gives with its answer.
+fn World.post(edit self, post: Visible, poster: Str) -> Id? {
+  Visible { service, said: which, body, .. } = post
   fate = @fates[Int(service)]
   var ids = List<Id>()
   for text in fate.lines(@label(service, which).replace("<", "[").replace(">", "]"), body) {
@@ -172,23 +221,22 @@ fn World.post(
   cut = fate.left_out(body)
   if not cut.is_blank() { @left_out.push((service, cut.trim_start())) }
 
-  @shown.push(Visible { service, ids, body, said: which, reply_to })
+  @shown.push(Visible { ..post, ids })
   if service.gives_ids or needs_id { ids[0] } else { none }
 }
 
 // An edit has to name every line of one post of its own message, and nothing else.
-fn World.replace(edit self, service: Service, which: Size, ids: [Id], body: Str) {
+fn World.replace(edit self, post: Visible, ids: [Id]) {
   at = @shown.find_where(shown => shown.ids.has(ids[0])) else panic("there's no such post")
-  expect (@shown[at].service, @shown[at].said) == (service, which)
-  expect @shown[at].ids == ids
-  @shown[at].body = body
-  expect @send(service, :revise(Edit { id: ids[0], text: body })) == :echo
+  expect @shown[at] == Visible { ..post, ids, body: @shown[at].body }
+  @shown[at].body = post.body
+  expect @send(post.service, :revise(Edit { id: ids[0], text: post.body })) == :echo
 }
 
 fn World.delete(edit self, service: Service, which: Size, ids: [Id]) {
-  expect @copies(service, which).filter(shown => ids.has(shown.ids[0])).flat_map(it => it.ids)
-    == ids
-  @shown.retain(shown => not ids.has(shown.ids[0]))
+  gone = @copies(service, which).filter(shown => ids.has(shown.ids[0]))
+  expect gone.flat_map(shown => shown.ids).sorted() == ids.sorted()
+  @shown.retain(shown => not gone.has(shown))
 }
 
 fn World.report(edit self, service: Service) -> Bool {
@@ -206,6 +254,8 @@ fn World.apply(edit self, event: Event) {
     :revise(which, phrase) => if not @said.is_empty() { @revise(which % @said.size, phrase.text) }
     :obey(service) => _ = @obey(service)
     :report(service) => _ = @report(service)
+    :refuse(service) => _ = @obey(service, refuses: true)
+    :hello(service, limit) => @hello(service, limit)
   }
 }
 
@@ -219,13 +269,36 @@ fn World.settle(edit self) {
 
     @now += 5s
     for service in Service.all { _ = @send(service, none) }
-    if Service.all.all(service => @state.bridge(service.name).pending is none) { return }
+    if Service.all.all(service => @pending(service) is none) { return }
   }
 }
 
-fn expect_agreement_after(events: [Event], fates: Fates = [Fate.whole; 3]) {
+// Whether a message's whole text can be read from the latest post of each piece, if what the
+// service refused is counted too.
+fn World.was_offered(self, service: Service, which: Size) -> Bool {
+  var rests: List<Text> = [@said[which].text], piece = 0
+  while not (rests.is_empty() or rests.has("")) {
+    var offers = @refused.filter(it => (it.service, it.said, it.piece) == (service, which, piece))
+    if @copies(service, which).last_where(it => it.piece == piece) is some(latest) {
+      offers.push(latest)
+    }
+
+    rests = rests.flat_map(rest => {
+      offers
+        .filter(offer => offer.body != "" and rest.starts_with(offer.body))
+        .map(offer => copy rest[offer.body.size..])
+    })
+
+    rests.dedup()
+    piece += 1
+  }
+
+  rests.has("")
+}
+
+fn expect_agreement_after(events: [Event], fates: Fates = [Fate.whole; 4]) {
   var world = World { fates }
-  for service in Service.all { world.hello(service) }
+  for service in Service.all { world.hello(service, service.limit) }
   for event in events { world.apply(event) }
   world.settle()
 
@@ -238,8 +311,10 @@ fn expect_agreement_after(events: [Event], fates: Fates = [Fate.whole; 3]) {
         continue
       }
 
-      expect copies.map(shown => shown.body).join("") == said.text
-      expect copies[0].reply_to == said.reply_to.map(parent => world.ids_on(service, parent)[0])
+      expect world.was_offered(service, which)
+      if service.can_edit and world.is_intact(service, which) {
+        expect copies.map(shown => shown.body).join("") == said.text
+      }
     }
   }
 }
@@ -268,6 +343,11 @@ test "a message that grows again while its pieces are being deleted stays in ord
 test "an edit names every line of a split post, though `done` gave only the first" {
   expect_agreement_after(
     [:say(:slack, :bob, :greet, none), :obey(:telegram), :revise(0, :answer)],
-    [Fate.split(1, false); 3],
+    [Fate.split(1, false); 4],
   )
+}
+
+test "one person's label isn't taken for a mark on the rest of another's post" {
+  bob = Event.say(:telegram, :bob, :answer, none)
+  expect_agreement_after([bob, :say(:slack, :joann, :answer, none), bob], [Fate.split(1, false); 4])
 }
