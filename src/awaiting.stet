@@ -52,13 +52,19 @@ pub fn expire(edit state: State, bridge: Str) {
   }
 }
 
-// Takes a line whose id is one of the hub's posts, so that the rest of a split echo can follow it.
-pub fn absorb_by_id(edit state: State, bridge: Str, line: Line) {
+// Returns whether a post is awaited under the line's id, and if so counts the line, so that the
+// rest of a split echo can follow it.
+pub fn absorb_by_id(edit state: State, bridge: Str, line: Line) -> Bool {
+  named = state.awaited.all_with_key(it => it.first_id, (bridge, line.id)).to_list()
+  if named.is_empty() { return false }
+
   sighting = Sighting.of(line.speaker, line.text)
-  for (key, awaited) in state.awaited.all_with_key(it => it.first_id, (bridge, line.id)).to_list() {
+  for (key, awaited) in named {
     spans = awaited.expectation.spans_of(sighting)
     if spans.is_empty() { state.awaited.remove(key) } else { absorb(edit state, key, line, spans) }
   }
+
+  true
 }
 
 // Whether no post that's awaited was made under this name, which is a gist.

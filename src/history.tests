@@ -38,3 +38,28 @@ test "a forgotten message's order can be answered, its echo is stopped, and noth
   trim(edit state, Limits { messages: 0 })
   expect [state.links.size(), state.posted.size(), state.backlog.size()] == [0, 0, 0]
 }
+
+test "an echo is stopped if its message is forgotten after `done` has given its id" {
+  var state = hub_after(["one", "two"])
+  outbound.confirm(edit state, "irc", 1, "i1")
+  trim(edit state, Limits { messages: 1 })
+  line = Line { id: "i1", speaker: "ann", text: each("one", "rewritten") }
+  expect inbound.hear(edit state, "irc", line) == :echo
+}
+
+test "a reply doesn't point to a forgotten message, though its late echo has left an id" {
+  var state = hub_after(["one"])
+  outbound.confirm(edit state, "irc", 1, none)
+  _ = inbound.hear(edit state, "slack", Line {
+    id: "s",
+    speaker: "bob",
+    text: "two",
+    reply_to: "0",
+  })
+
+  trim(edit state, Limits { messages: 1 })
+  expect inbound.hear(edit state, "irc", Line { id: "i1", speaker: "ann", text: "one" }) == :echo
+
+  outbound.advance(edit state, "irc")
+  expect state.bridge("irc").pending?.action is some(:post(_, _, none))
+}

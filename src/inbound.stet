@@ -25,12 +25,11 @@ pub fn hear(edit state: State, bridge: Str, line: Line) -> Verdict {
   spec is_unexpected = awaiting.expects_nothing_from(old state, marks.gist(line.speaker))
   claim if not is_known and not is_own and is_unexpected { result == :relayed }
 
-  if state.links.get((bridge, line.id)) is some(link) {
-    if link.role is :original { return :duplicate }
-    awaiting.absorb_by_id(edit state, bridge, line)
-    return :echo
-  }
+  role = state.links.get((bridge, line.id))?.role
+  if role == :original { return :duplicate }
 
+  // An id that's awaited has no link if its message has been forgotten since.
+  if awaiting.absorb_by_id(edit state, bridge, line) or role is not none { return :echo }
   if awaiting.absorb_by_text(edit state, bridge, line) { return :echo }
 
   // However the service has changed this post, to relay it could start a loop.

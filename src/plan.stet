@@ -51,7 +51,9 @@ fn Job.write(self, state: State, piece: Piece, before: Progress, after: Progress
   }
 
   var reply_to: Id? = none
-  if @reply_target(before) is some(target) {
+
+  // A late echo can leave an id for a message that's forgotten, even though that post was deleted.
+  if @reply_target(before) is some(target) and state.messages.has(target) {
     if @wait_for_id(state, Place { message: target, piece: 0 }) is some(time) { return :wait(time) }
     reply_to = state.first_id(@name, target)
   }

@@ -33,6 +33,22 @@ type Event =
   | report(Service)  // The bridge reports the oldest line of an echo.
   | refuse(Service)  // The service won't take the order.
   | hello(Service, limit: Limit)
+  | wait(Delay)
+  | outage  // Every bridge is away for an hour.
+
+// An order waits five seconds for an id, and an echo is awaited for five minutes.
+table Delay | time: Duration {
+  moment    | 2s
+  pause     | 6s
+  lull      | 290s
+}
+
+// How many messages the hub remembers.
+table Memory | messages: Size {
+  ample      | 50_000
+  short      | 3
+  shortest   | 1
+}
 
 type Limit = Size where 22 <= it <= 48
 
@@ -40,20 +56,32 @@ type Limit = Size where 22 <= it <= 48
 data Said { service: Service, id: Id, person: Person, text: Text, reply_to: Size? }
 
 // A post, which has an id for each line that the service made of it.
-data Visible { service: Service, said: Size, piece: Size, ids: List<Id> = [], body: Text }
+data Visible {
+  service: Service,
+  said: Size,
+  piece: Size,
+  order: Int,  // The one that last wrote it.
+  ids: List<Id> = [],
+  body: Text,
+}
+
+// A line of an echo that's yet to be reported. Its age doesn't count an outage.
+data Echo { service: Service, said: Size, line: Line, age: Duration = 0s }
 
 // What each service does to every post.
 type Fates = [Fate; 4]
 
 data World {
   fates: Fates,
+  memory: Memory,
   state: State = State {},
   now: Moment = Moment.epoch(),
   said: List<Said> = [],
   shown: List<Visible> = [],
   refused: List<Visible> = [],  // What a service wouldn't take, though it was within its limit.
   limits: Map<Service, Size> = Map(),
-  echoes: List<(Service, Line)> = [],
+  echoes: List<Echo> = [],
+  late: Set<(Service, Size)> = Set(),    // The messages that have had an echo five seconds late.
   left_out: List<(Service, Text)> = [],  // What was cut from each post that was shortened.
   last_id: Int = 0,
 }
@@ -67,7 +95,7 @@ fn World.pending(self, service: Service) -> Order? { @state.bridge(service.name)
 
 fn World.send(edit self, service: Service, request: Request?) -> Verdict? {
   earlier = @pending(service)
-  reply = take_turn(edit @state, service.name, request, @now)
+  reply = take_turn(edit @state, service.name, request, @now, Limits { messages: @memory.messages })
   if @pending(service) != earlier and @pending(service) is some(order) {
     expect @fits(service, order)
   }
@@ -97,7 +125,11 @@ fn World.hello(edit self, service: Service, limit: Size) {
 // Whether a service has all of a message that it should, with nothing that the hub couldn't help.
 fn World.is_intact(self, service: Service, which: Size) -> Bool {
   not @refused.any(it => it.service == service and it.said == which)
+    and not @late.has((service, which))
+    and @is_remembered(which)
 }
+
+fn World.is_remembered(self, which: Size) -> Bool { which >= @said.size - @memory.messages }
 
 fn World.copies(self, service: Service, which: Size) -> List<Visible> {
   @shown.filter(shown => shown.service == service and shown.said == which)
@@ -148,6 +180,11 @@ fn World.say(edit self, service: Service, person: Person, text: Str, reply_to: u
 fn World.revise(edit self, which: Size, text: Str) {
   said = copy @said[which]
   verdict = @send(said.service, :revise(Edit { id: said.id, text }))
+  if not @is_remembered(which) {
+    expect verdict == :unknown
+    return
+  }
+
   expect verdict == if said.text == text { Verdict.duplicate } else { :relayed }
   @said[which].text = text
 }
@@ -162,7 +199,14 @@ fn World.obey(edit self, service: Service, refuses: Bool = false) -> Bool {
   expect @said[which].service != service
   expect service.can_edit or order.action is :post(_, _, _)
 
-  var post = Visible { service, said: which, piece: order.place.piece, body: "" }
+  var post = Visible {
+    service,
+    said: which,
+    piece: order.place.piece,
+    order: order.number,
+    body: "",
+  }
+
   if order.action.piece() is some(piece) {
     post.body = piece.text().strip_prefix(@label(service, which)) else panic("there's no label")
   }
@@ -212,7 +256,7 @@ fn World.post(edit self, post: Visible, poster: Str) -> Id? {
   for text in fate.lines(@label(service, which).replace("<", "[").replace(">", "]"), body) {
     id = @new_id()
     ids.push(id)
-    @echoes.push((service, Line { id, speaker: poster, text }))
+    @echoes.push(Echo { service, said: which, line: Line { id, speaker: poster, text } })
   }
 
   // Only its id can tell a post from the rest of an earlier one that goes on with the same words.
@@ -225,25 +269,64 @@ fn World.post(edit self, post: Visible, poster: Str) -> Id? {
   if service.gives_ids or needs_id { ids[0] } else { none }
 }
 
-// An edit has to name every line of one post of its own message, and nothing else.
+// An order may only ever name lines of its own message. Unless their ids came too late, it names
+// all of a post's lines, in order. Returns the posts that it names.
+fn World.named_by(self, service: Service, which: Size, ids: [Id]) -> List<Visible> {
+  expect not ids.is_empty() and ids.all(id => @ids_on(service, which).has(id))
+
+  var named = @copies(service, which).filter(shown => shown.ids.any(id => ids.has(id)))
+  named.sort_by(shown => shown.piece)
+  if not @late.has((service, which)) and @is_remembered(which) {
+    expect named.flat_map(shown => shown.ids) == ids
+  }
+
+  named
+}
+
 fn World.replace(edit self, post: Visible, ids: [Id]) {
-  at = @shown.find_where(shown => shown.ids.has(ids[0])) else panic("there's no such post")
-  expect @shown[at] == Visible { ..post, ids, body: @shown[at].body }
-  @shown[at].body = post.body
-  expect @send(post.service, :revise(Edit { id: ids[0], text: post.body })) == :echo
+  named = @named_by(post.service, post.said, ids)
+  if @is_intact(post.service, post.said) { expect named.map(it => it.piece) == [post.piece] }
+  for edit shown in @shown {
+    if named.has(shown) { shown = Visible { ..post, ids: shown.ids } }
+  }
+
+  verdict = @send(post.service, :revise(Edit { id: ids[0], text: post.body }))
+  expect verdict == :echo or (verdict == :unknown and not @is_remembered(post.said))
 }
 
 fn World.delete(edit self, service: Service, which: Size, ids: [Id]) {
-  gone = @copies(service, which).filter(shown => ids.has(shown.ids[0]))
-  expect gone.flat_map(shown => shown.ids).sorted() == ids.sorted()
-  @shown.retain(shown => not gone.has(shown))
+  _ = @named_by(service, which, ids)
+  for edit shown in @shown { shown.ids.retain(id => not ids.has(id)) }
+  @shown.retain(shown => not shown.ids.is_empty())
 }
 
 fn World.report(edit self, service: Service) -> Bool {
-  index = @echoes.find_where(echo => echo.0 == service) else return false
-  line = @echoes.remove(index).1
+  index = @echoes.find_where(echo => echo.service == service) else return false
+  line = @echoes.remove(index).line
   expect @send(service, :message(line)) == :echo
   true
+}
+
+// An echo may be late, but a bridge reports it within the five minutes that it's awaited for.
+fn World.wait(edit self, time: Duration) {
+  while @echoes.first_where(echo => echo.age + time >= 5m)?.service is some(service) {
+    _ = @report(service)
+  }
+
+  @now += time
+  for edit echo in @echoes {
+    echo.age += time
+    if echo.age >= 5s { @late.add((echo.service, echo.said)) }
+  }
+
+  for service in Service.all { _ = @send(service, none) }
+}
+
+fn World.outage(edit self) {
+  @now += 1h
+  for (service, limit) in @limits.map((service, limit) => (service, limit)) {
+    @hello(service, limit)
+  }
 }
 
 // ## Conversations
@@ -256,6 +339,8 @@ fn World.apply(edit self, event: Event) {
     :report(service) => _ = @report(service)
     :refuse(service) => _ = @obey(service, refuses: true)
     :hello(service, limit) => @hello(service, limit)
+    :wait(delay) => @wait(delay.time)
+    :outage => @outage()
   }
 }
 
@@ -267,8 +352,7 @@ fn World.settle(edit self) {
       while @obey(service) or @report(service) {}
     }
 
-    @now += 5s
-    for service in Service.all { _ = @send(service, none) }
+    @wait(5s)
     if Service.all.all(service => @pending(service) is none) { return }
   }
 }
@@ -279,9 +363,8 @@ fn World.was_offered(self, service: Service, which: Size) -> Bool {
   var rests: List<Text> = [@said[which].text], piece = 0
   while not (rests.is_empty() or rests.has("")) {
     var offers = @refused.filter(it => (it.service, it.said, it.piece) == (service, which, piece))
-    if @copies(service, which).last_where(it => it.piece == piece) is some(latest) {
-      offers.push(latest)
-    }
+    posts = @copies(service, which).filter(it => it.piece == piece)
+    if posts.max_by(it => it.order) is some(latest) { offers.push(latest) }
 
     rests = rests.flat_map(rest => {
       offers
@@ -296,8 +379,12 @@ fn World.was_offered(self, service: Service, which: Size) -> Bool {
   rests.has("")
 }
 
-fn expect_agreement_after(events: [Event], fates: Fates = [Fate.whole; 4]) {
-  var world = World { fates }
+fn expect_agreement_after(
+  events: [Event],
+  fates: Fates = [Fate.whole; 4],
+  memory: Memory = :ample,
+) {
+  var world = World { fates, memory }
   for service in Service.all { world.hello(service, service.limit) }
   for event in events { world.apply(event) }
   world.settle()
@@ -311,7 +398,7 @@ fn expect_agreement_after(events: [Event], fates: Fates = [Fate.whole; 4]) {
         continue
       }
 
-      expect world.was_offered(service, which)
+      if world.is_remembered(which) { expect world.was_offered(service, which) }
       if service.can_edit and world.is_intact(service, which) {
         expect copies.map(shown => shown.body).join("") == said.text
       }
@@ -324,6 +411,14 @@ test "in the end, every other service shows each message once, as edited, under 
   fates: Fates,
 ) {
   expect_agreement_after(events, fates)
+}
+
+test "a hub that keeps forgetting stops every echo, and gets the rest right" (
+  events: List<Event>,
+  fates: Fates,
+  is_shortest: Bool,
+) {
+  expect_agreement_after(events, fates, if is_shortest { :shortest } else { :short })
 }
 
 test "a message that grows again while its pieces are being deleted stays in order" {
