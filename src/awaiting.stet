@@ -2,7 +2,7 @@
 import server/store
 import ./echo { Expectation, Likeness, Sighting, Span }
 import ./marks
-import ./message { Id, Line }
+import ./message { Edit, Id, Line }
 import ./state { Awaited, Order, State }
 
 // How long after a post its echo may come. Time that the bridge spends away doesn't count.
@@ -41,6 +41,17 @@ pub fn cancel(edit state: State, bridge: Str, order: Order) -> List<Line> {
   state.awaited.remove((bridge, order.number))
   for line in awaited.lines { state.links.remove((bridge, line.id)) }
   awaited.lines
+}
+
+// A line that was taken for the echo of an unanswered order may yet be relayed, so it's kept up to
+// date.
+pub fn revise_taken_line(edit state: State, bridge: Str, change: Edit) {
+  order = state.bridge(bridge).pending else return
+  _ = state.awaited.update((bridge, order.number), awaited => {
+    for edit line in awaited.lines {
+      if line.id == change.id { line.text = change.text }
+    }
+  })
 }
 
 // Gives up on the echoes that are overdue. Those are always the earliest orders'.
@@ -147,7 +158,12 @@ fn absorb_out_of_order(edit state: State, bridge: Str, line: Line, sighting: Sig
       else continue
 
     for taken in older.lines { state.link_copy(bridge, taken.id, later.place) }
-    state.awaited.remove(later_key)
+    save(edit state, later_key, Awaited {
+      ..later,
+      expectation: later.expectation.all_heard(),
+      lines: later.lines + older.lines,
+    })
+
     state.awaited.put(key, Awaited { ..older, expectation: restarted, lines: [] })
     absorb(edit state, key, line, spans)
     return true

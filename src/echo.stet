@@ -215,6 +215,11 @@ pub fn Expectation.restarted(self) -> Expectation {
   }
 }
 
+// Returns the expectation as it would be after a line with all of its words.
+pub fn Expectation.all_heard(self) -> Expectation {
+  Expectation { ..self, first_label: @label, starts: Set.of([@body.size]), unheard: 0 }
+}
+
 pub fn Expectation.has_begun(self) -> Bool { @unheard < @body.size }
 
 // A post with nothing to read has no words to count, but it still returns as a line.

@@ -61,7 +61,10 @@ fn relay(edit state: State, bridge: Str, line: Line) {
 // Only an original can be edited. An edit of a copy is the hub's own, returning.
 pub fn hear_edit(edit state: State, bridge: Str, change: Edit) -> Verdict {
   link = state.links.get((bridge, change.id)) else return :unknown
-  if link.role is not :original { return :echo }
+  if link.role is not :original {
+    awaiting.revise_taken_line(edit state, bridge, change)
+    return :echo
+  }
 
   number = link.place.message
   earlier = state.message(number).text

@@ -129,3 +129,28 @@ test "a post's start isn't taken for a label in front of what a shortened one le
 
   expect state.ids_at("mirror", Place { message: 2, piece: 0 }) == ["2"]
 }
+
+// ## Lines that were mistaken for an echo
+
+test "a line that was moved to an unanswered post is heard after all, if that post fails" {
+  var state = two_bridges()
+  _ = state.report("source", "ann", "ok later")
+  _ = state.post_all()
+  _ = state.report("source", "ann", "ok")
+  outbound.advance(edit state, "mirror")
+  for text in ["ok", "ok later"] { expect state.report("mirror", "ann", text) == :echo }
+
+  outbound.give_up(edit state, "mirror", 2)
+  expect state.messages.get(3)?.text == "ok"
+}
+
+test "a line that's heard after all has the edits that were made meanwhile" {
+  var state = two_bridges()
+  _ = state.report("source", "ann", "+1")
+  outbound.advance(edit state, "mirror")
+  expect hear(edit state, "mirror", Line { id: "m1", speaker: "ann", text: "+1" }) == :echo
+  expect hear_edit(edit state, "mirror", Edit { id: "m1", text: "+2" }) == :echo
+
+  outbound.confirm(edit state, "mirror", 1, "m2")
+  expect state.messages.get(2)?.text == "+2"
+}
