@@ -1,14 +1,13 @@
 // Keeps track of the echoes that each bridge is expected to report.
 import server/store
 import ./echo { Expectation, Likeness, Sighting, Span }
-import ./marks
 import ./message { Edit, Id, Line }
 import ./state { Awaited, Order, State }
 
 // How long after a post its echo may come. Time that the bridge spends away doesn't count.
 pub const echo_window = 5m
 
-type Key = (Text, Int)
+pub type Key = (Text, Int)
 
 // This begins with the order, since an echo may arrive before the bridge has answered that.
 pub fn begin(edit state: State, bridge: Str, order: Order, expectation: Expectation) {
@@ -66,6 +65,9 @@ pub fn expire(edit state: State, bridge: Str) {
 // Returns whether a post is awaited under the line's id, and if so counts the line, so that the
 // rest of a split echo can follow it.
 pub fn absorb_by_id(edit state: State, bridge: Str, line: Line) -> Bool {
+  claim result == expects_id(old state, bridge, line.id)
+  claim if not result { identical(state, old state) }
+
   named = state.awaited.all_with_key(it => it.first_id, (bridge, line.id)).to_list()
   if named.is_empty() { return false }
 
@@ -78,11 +80,26 @@ pub fn absorb_by_id(edit state: State, bridge: Str, line: Line) -> Bool {
   true
 }
 
-// Whether no post that's awaited was made under this name, which is a gist.
-pub spec fn expects_nothing_from(state: State, speaker: Str) -> Bool {
+// Whether `done` gave this id for a post whose echo is yet to begin.
+pub spec fn expects_id(state: State, bridge: Str, id: Str) -> Bool {
+  any key: Key {
+    key.0 == bridge and state.awaited.row(key) is some(awaited) and awaited.first_id == id
+  }
+}
+
+// Whether the line is all of the post that an order made, or is the part of it at `start`.
+pub spec fn expects_text(state: State, key: Key, start: Size, line: Sighting) -> Bool {
+  state.awaited.row(key) is some(awaited)
+    and awaited.first_id is none
+    and (awaited.expectation.is_fresh_for(line) or awaited.expectation.goes_on_with(start, line))
+}
+
+// Whether each post that this bridge has yet to echo is under another name, is awaited by its id,
+// or has no words left to return. What other bridges owe doesn't matter.
+pub spec fn rules_out(state: State, bridge: Str, line: Sighting) -> Bool {
   every key: Key {
-    if state.awaited.row(key) is some(awaited) {
-      not marks.is_form_of(speaker, awaited.expectation.poster)
+    if key.0 == bridge and state.awaited.row(key) is some(awaited) {
+      awaited.first_id is not none or awaited.expectation.rules_out(line)
     }
   }
 }
@@ -92,7 +109,15 @@ pub spec fn expects_nothing_from(state: State, speaker: Str) -> Bool {
 // Posts mostly return in order, so a line that fits several as well counts for the oldest. Then no
 // post is used up by the echo of an earlier one.
 pub fn absorb_by_text(edit state: State, bridge: Str, line: Line) -> Bool {
-  claim if expects_nothing_from(old state, marks.gist(line.speaker)) { not result }
+  spec seen = Sighting.of(line.speaker, line.text)
+  claim if rules_out(old state, bridge, seen) { not result }
+  claim every key: Key {
+    every start: Size {
+      if key.0 == bridge and expects_text(old state, key, start, seen) { result }
+    }
+  }
+
+  claim if not result { identical(state, old state) }
 
   sighting = Sighting.of(line.speaker, line.text)
   fits = find_fits(state, bridge, sighting)
@@ -124,10 +149,22 @@ fn best_fit(fits: [Fit]) -> Fit {
 }
 
 fn find_fits(state: State, bridge: Str, sighting: Sighting) -> List<Fit> {
-  claim if expects_nothing_from(state, sighting.speaker) { result.is_empty() }
+  claim if rules_out(state, bridge, sighting) { result.is_empty() }
+  claim every key: Key {
+    every start: Size {
+      if key.0 == bridge and expects_text(state, key, start, sighting) { not result.is_empty() }
+    }
+  }
 
   var fits = List<Fit>()
-  for key in unnamed(state, bridge).keys() {
+  keys = unnamed(state, bridge).keys()
+  for at, key in keys {
+    invariant every i in 0..at {
+      every start: Size {
+        if expects_text(state, keys[i], start, sighting) { not fits.is_empty() }
+      }
+    }
+
     fit = state.awaited.read(key, awaited => {
       spans = awaited.expectation.spans_of(sighting)
       Fit { key, likeness: awaited.expectation.likeness(spans), spans }
@@ -142,7 +179,8 @@ fn find_fits(state: State, bridge: Str, sighting: Sighting) -> List<Fit> {
 // If "ok later" and "ok" return the other way round, "ok" is first taken for the start of the older
 // post. This puts that right when "ok later" arrives.
 fn absorb_out_of_order(edit state: State, bridge: Str, line: Line, sighting: Sighting) -> Bool {
-  claim if expects_nothing_from(old state, sighting.speaker) { not result }
+  claim if rules_out(old state, bridge, sighting) { not result }
+  claim if not result { identical(state, old state) }
 
   for key in unnamed(state, bridge).keys() {
     if state.awaited.read(key, awaited => awaited.expectation.has_begun()) != true { continue }
@@ -157,6 +195,9 @@ fn absorb_out_of_order(edit state: State, bridge: Str, line: Line, sighting: Sig
         .first_where(((_, other)) => older.expectation.could_have_taken(other.expectation))
       else continue
 
+    prove later_key.0 == bridge and later.first_id is none
+    prove state.awaited.row(later_key) is some(row) and identical(row, later)
+    prove not later.expectation.rules_out(sighting)
     for taken in older.lines { state.link_copy(bridge, taken.id, later.place) }
     save(edit state, later_key, Awaited {
       ..later,

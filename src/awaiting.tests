@@ -4,6 +4,7 @@ import ./inbound
 import ./message { Content, Speaker }
 import ./outbound
 import ./profile { Profile }
+import ./marks
 
 // A person may speak under each of these names, so only its text or its id can stop an echo.
 table Style | label: Str  | posts_as: Str {

@@ -38,10 +38,14 @@ pub type Expectation {
 pub Expectation is store.Row
 
 pub fn Expectation.new(profile: Profile, author: Author, piece: Piece) -> Expectation {
-  claim result.unheard == result.body.size
+  claim result.is_fresh_for(Sighting.of(profile.poster_for(author), piece.text()))
 
-  label = gist(piece.label)
-  body = gist(piece.body)
+  // The gist is taken of the whole post, as it will be of the echo. Only a few rare marks can be
+  // reordered across the label's end, and then it all counts as the body.
+  whole = gist(piece.text())
+  label_gist = gist(piece.label)
+  body = whole.strip_prefix(label_gist) else whole
+  label = whole[..whole.size - body.size]
   Expectation {
     poster: gist(profile.poster_for(author)),
     label,
@@ -55,6 +59,42 @@ pub fn Expectation.new(profile: Profile, author: Author, piece: Piece) -> Expect
   }
 }
 
+// Whether none of the post has returned, and the line is all of it, under the name that it was made
+// under.
+pub spec fn Expectation.is_fresh_for(self, line: Sighting) -> Bool {
+  line.speaker == @poster
+    and line.text == @label + @body
+    and @starts.has(0)
+    and @unheard == @body.size
+    and @first_label is none
+    and (@label != "" or not @needs_label)
+}
+
+// Whether the line is the post's label and then some of the post from `start`, as the first line of
+// a shortened or split echo is. A later line may do without the label.
+pub spec fn Expectation.goes_on_with(self, start: Size, line: Sighting) -> Bool {
+  marks.is_form_of(line.speaker, @poster)
+    and @starts.has(start)
+    and ((start > 0 and @has_part(start, line.text))
+      or (line.text.starts_with(@label)
+        and (@label != "" or not @needs_label)
+        and @has_part(start, line.text.bytes[@label.size..])))
+}
+
+// Whether the line is under another name, or is more than a label when all of the post has
+// returned.
+pub spec fn Expectation.rules_out(self, line: Sighting) -> Bool {
+  not marks.is_form_of(line.speaker, @poster) or @is_used_up(line.text.size)
+}
+
+spec fn Expectation.is_used_up(self, line_size: Int) -> Bool {
+  @unheard == 0 and @first_label is some(known) and line_size > max(known.size, @label.size)
+}
+
+spec fn Expectation.has_part(self, start: Size, part: [u8]) -> Bool {
+  start <= @body.size and 0 < part.size <= @unheard and @body.bytes[start..].starts_with(part)
+}
+
 // The part of a body that a line repeats, and what the line has before that.
 pub data Span { start: Size, end: Size, label: Gist } where start <= end
 
@@ -63,25 +103,83 @@ fn Span.size(self) -> Size { @end - @start }
 // Returns each part of the body that the line could be the echo of.
 pub fn Expectation.spans_of(self, line: Sighting) -> List<Span> {
   // Nobody else's words are taken for an echo, and nor is more than is still to return.
-  claim result.is_empty() or marks.is_form_of(line.speaker, @poster)
+  claim if @rules_out(line) { result.is_empty() }
   claim every span in result { span.size() <= @unheard }
+
+  // The post is recognized if it's unchanged, and so is each part of it in turn.
+  claim if @is_fresh_for(line) { not result.is_empty() }
+  claim every start: Size {
+    if @goes_on_with(start, line) { not result.is_empty() }
+  }
 
   if not marks.is_form_of(line.speaker, @poster) { return [] }
 
   var spans = List<Span>()
-  for label_size in @label_sizes(line.text) {
-    for start in @starts {
-      spans.extend(@spans_from(start, line.text[..label_size], line.text[label_size..]))
+  sizes = @label_sizes(line.text)
+  for at, size in sizes {
+    invariant every span in spans { span.size() <= @unheard }
+    invariant if @is_used_up(line.text.size) { spans.is_empty() }
+    invariant every i in 0..at {
+      every start: Size {
+        if @fits(start, line.text.bytes[..sizes[i]], line.text.bytes[sizes[i]..]) { spans.size > 0 }
+      }
+    }
+
+    spans.append(@spans_after(line.text[..size], line.text[size..]))
+  }
+
+  prove if line.text.starts_with(@label) { line.text.bytes[..@label.size] == @label.bytes }
+  prove if @is_fresh_for(line) {
+    @fits(0, line.text.bytes[..@label.size], line.text.bytes[@label.size..])
+  }
+
+  prove every start: Size {
+    if @goes_on_with(start, line) {
+      @fits(start, line.text.bytes[..0], line.text.bytes[0..])
+        or (line.text.starts_with(@label)
+          and @fits(start, line.text.bytes[..@label.size], line.text.bytes[@label.size..]))
     }
   }
 
-  @prefer_own_label(spans.filter(span => span.size() <= @unheard))
+  @prefer_own_label(spans)
+}
+
+// Whether a line that's `label` and then `text` is plainly the part of the post at `start`.
+spec fn Expectation.fits(self, start: Size, label: [u8], text: [u8]) -> Bool {
+  @starts.has(start)
+    and (start > 0 or label.size > 0 or not @needs_label)
+    and (@has_part(start, text) or (text.size == 0 and label == @label.bytes))
+}
+
+fn Expectation.spans_after(self, label: Str, text: Str) -> List<Span> {
+  claim every span in result { span.size() <= @unheard }
+  claim every start: Size {
+    if @fits(start, label, text) { result.size > 0 }
+  }
+
+  claim if @is_used_up(label.size + text.size) { result.is_empty() }
+
+  var spans = List<Span>()
+  for start in @starts {
+    invariant if @is_used_up(label.size + text.size) { spans.is_empty() }
+    invariant every span in spans { span.size() <= @unheard }
+    invariant every done: Size {
+      if @fits(done, label, text) and not _rest.has(done) { spans.size > 0 }
+    }
+
+    spans.append(@spans_from(start, label, text).filter(span => span.size() <= @unheard))
+  }
+
+  spans
 }
 
 // A text may quote its own label, and then a line can be read in two ways. To count the label as
 // text could leave too little for the last line, so that reading only says where the next may
 // begin.
 fn Expectation.prefer_own_label(self, take spans: List<Span>) -> List<Span> {
+  claim result.size == (old spans).size
+  claim every i, span in result { span.size() <= (old spans)[i].size() }
+
   if @label == "" or not spans.any(span => span.label == @label) { return spans }
   spans.map(span => {
     Span {
@@ -95,6 +193,9 @@ fn Expectation.prefer_own_label(self, take spans: List<Span>) -> List<Span> {
 // Returns each length that the line's label could have. Any short start that has the author's name
 // and ends with punctuation could be one, as in "[irc] ann:".
 fn Expectation.label_sizes(self, text: Str) -> List<Size> {
+  claim result.has(0) and if text.starts_with(@label) { result.has(@label.size) }
+  claim every size in result { size <= text.size }
+
   var sizes: List<Size> = [0]
   if text.starts_with(@label) { sizes.push_unique(@label.size) }
 
@@ -109,14 +210,30 @@ fn Expectation.label_sizes(self, text: Str) -> List<Size> {
 
 // The line is `label` and then `text`.
 fn Expectation.spans_from(self, start: Size, label: Str, text: Str) -> List<Span> {
+  claim if @fits(start, label, text) { result.size > 0 and result[0].size() == text.size }
+  claim if @is_used_up(label.size + text.size) { result.all(span => span.size() > 0) }
+
   if start == 0 and label == "" and @needs_label and not @has_had_label { return [] }
   if text == "" {
     return if @could_be_blank_line(label) { [Span { start, end: start, label }] } else { [] }
   }
 
   var spans = List<Span>()
-  for opening in if start == 0 { [text] } else { marks.readings_of_start(text) } {
-    for reading in marks.readings_of_end(opening) {
+  openings = if start == 0 { [text] } else { marks.readings_of_start(text) }
+  for i, opening in openings {
+    invariant if i == 0 {
+      spans.size == 0
+    } else if @has_part(start, text) {
+      spans.size > 0 and spans[0].size() == text.size
+    }
+
+    for j, reading in marks.readings_of_end(opening) {
+      invariant if i == 0 and j == 0 {
+        spans.size == 0
+      } else if @has_part(start, text) {
+        spans.size > 0 and spans[0].size() == text.size
+      }
+
       end = @end_of(reading, start) else continue
 
       // Nothing was cut from a whole post, so "hi..." is a person's own line, and not "hi".
@@ -146,6 +263,9 @@ fn Expectation.could_be_blank_line(self, label: Str) -> Bool {
 
 // If the body goes on with `text` at `start`, returns where that ends.
 fn Expectation.end_of(self, text: Str, start: Size) -> Size? {
+  claim if @has_part(start, text) { result == start + text.size }
+  claim if result is some(end) { end > start }
+
   var rest = @body[start..]
   if text != "" and rest.starts_with(text) { return start + text.size }
 
@@ -198,6 +318,8 @@ pub fn Expectation.allow_after(edit self, spans: [Span]) {
 
 // Whether what has returned of this post could instead have been all of `other`.
 pub fn Expectation.could_have_taken(self, other: Expectation) -> Bool {
+  claim if result and @has_begun() { other.poster == @poster and other.unheard > 0 }
+
   other.unheard == other.body.size == @body.size - @unheard
     and other.starts.has(other.body.size)
     and (other.poster, other.name) == (@poster, @name)

@@ -1,6 +1,6 @@
 // Decides what to do with each line that a bridge reports.
 import ./awaiting
-import ./marks
+import ./echo { Sighting }
 import ./message { Edit, Line, Message }
 import ./state { Link, Place, State }
 
@@ -13,16 +13,27 @@ pub type Verdict =
 pub fn hear(edit state: State, bridge: Str, line: Line) -> Verdict {
   // A line with a known id, or under the bridge's own name, is never relayed.
   spec is_known = old state.links.row((bridge, line.id)) is not none
+    or awaiting.expects_id(old state, bridge, line.id)
   spec is_own = old state.bridge(bridge).profile.owns(line.speaker)
   claim if is_known or is_own { result != :relayed }
+
+  // Nor is an awaited post that returns unchanged, or the next part of one.
+  spec seen = Sighting.of(line.speaker, line.text)
+  claim every key: awaiting.Key {
+    every start: Size {
+      if key.0 == bridge and awaiting.expects_text(old state, key, start, seen) {
+        result != :relayed
+      }
+    }
+  }
 
   // A line that isn't relayed gives no bridge anything to post.
   claim if result != :relayed {
     identical(state.messages, old state.messages) and identical(state.backlog, old state.backlog)
   }
 
-  // Anyone else is heard, whatever they say, unless an echo is expected under their name.
-  spec is_unexpected = awaiting.expects_nothing_from(old state, marks.gist(line.speaker))
+  // Anyone else is heard, whatever they say, unless this bridge still owes words under their name.
+  spec is_unexpected = awaiting.rules_out(old state, bridge, seen)
   claim if not is_known and not is_own and is_unexpected { result == :relayed }
 
   role = state.links.get((bridge, line.id))?.role

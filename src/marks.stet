@@ -41,6 +41,9 @@ const broken_char = "\u{fffd}"
 
 // Whether `seen` is `name` with at most punctuation and tags around it, as in "@ann" or "ann[irc]".
 pub fn is_form_of(seen: Str, name: Str) -> Bool {
+  claim if seen == name { result }
+  claim if result { seen.contains(name) }
+
   (before, rest) = seen.cut_text(name)
   after = rest else return false
   is_decoration(without_first_tag(before)) and is_decoration(without_last_tag(after))
@@ -76,6 +79,8 @@ fn without_last_tag(text: Str) -> Str {
 // Returns what `text` may have been before a service marked its end as cut, as in "see you..." or
 // "see you(1/2)". The first reading is that it has no mark.
 pub fn readings_of_end(text: Str) -> List<Str> {
+  claim result.size > 0 and result[0] == text
+
   untagged = without_last_tag(text)
   undotted = ellipses.filter_map(dots => untagged.strip_suffix(dots))
   [text, untagged] + undotted + [before_broken_char(undotted.last() else untagged)]
@@ -83,6 +88,8 @@ pub fn readings_of_end(text: Str) -> List<Str> {
 
 // The same for a text that goes on from a cut.
 pub fn readings_of_start(text: Str) -> List<Str> {
+  claim result.size > 0 and result[0] == text
+
   untagged = without_first_tag(text)
   [text, untagged] + ellipses.filter_map(dots => untagged.strip_prefix(dots))
 }
