@@ -1,6 +1,7 @@
 // Keeps track of the echoes that each bridge is expected to report.
 import server/store
 import ./echo { Expectation, Likeness, Sighting, Span }
+import ./marks
 import ./message { Edit, Id, Line }
 import ./state { Awaited, Order, State }
 
@@ -104,6 +105,15 @@ pub spec fn rules_out(state: State, bridge: Str, line: Sighting) -> Bool {
   }
 }
 
+// Whether `id` has come to stand for an order's post, which was made under the speaker's name. An
+// original stays one.
+pub spec fn is_linked_to(before: State, after: State, key: Key, id: Str, speaker: Str) -> Bool {
+  before.awaited.row(key) is some(awaited)
+    and marks.is_form_of(speaker, awaited.expectation.poster)
+    and after.links.row((key.0, id)) is some(link)
+    and (link.place == awaited.place or link.role is :original)
+}
+
 // Returns whether the line's text makes it an echo, and if so counts it and links its id.
 //
 // Posts mostly return in order, so a line that fits several as well counts for the oldest. Then no
@@ -119,6 +129,13 @@ pub fn absorb_by_text(edit state: State, bridge: Str, line: Line) -> Bool {
 
   claim if not result { identical(state, old state) }
 
+  // Its id then stands for a post that this bridge was to echo under that name.
+  claim if result {
+    any key: Key {
+      key.0 == bridge and is_linked_to(old state, state, key, line.id, seen.speaker)
+    }
+  }
+
   sighting = Sighting.of(line.speaker, line.text)
   fits = find_fits(state, bridge, sighting)
   if fits.is_empty() {
@@ -127,6 +144,7 @@ pub fn absorb_by_text(edit state: State, bridge: Str, line: Line) -> Bool {
 
   chosen = best_fit(fits)
   absorb(edit state, chosen.key, line, chosen.spans)
+  prove is_linked_to(old state, state, chosen.key, line.id, sighting.speaker)
   for other in fits {
     if other.key == chosen.key { continue }
     _ = state.awaited.update(other.key, awaited => awaited.expectation.allow_after(other.spans))
@@ -140,6 +158,7 @@ data Fit { key: Key, spans: List<Span>, likeness: Likeness }
 
 fn best_fit(fits: [Fit]) -> Fit {
   require not fits.is_empty()
+  claim any fit in fits { fit.key == result.key }
 
   best = fits.min_by(fit => Int(fit.likeness)) else panic("there's a fit")
 
@@ -150,6 +169,12 @@ fn best_fit(fits: [Fit]) -> Fit {
 
 fn find_fits(state: State, bridge: Str, sighting: Sighting) -> List<Fit> {
   claim if rules_out(state, bridge, sighting) { result.is_empty() }
+  claim every fit in result {
+    fit.key.0 == bridge
+      and state.awaited.row(fit.key) is some(awaited)
+      and marks.is_form_of(sighting.speaker, awaited.expectation.poster)
+  }
+
   claim every key: Key {
     every start: Size {
       if key.0 == bridge and expects_text(state, key, start, sighting) { not result.is_empty() }
@@ -180,6 +205,12 @@ fn find_fits(state: State, bridge: Str, sighting: Sighting) -> List<Fit> {
 // post. This puts that right when "ok later" arrives.
 fn absorb_out_of_order(edit state: State, bridge: Str, line: Line, sighting: Sighting) -> Bool {
   claim if rules_out(old state, bridge, sighting) { not result }
+  claim if result {
+    any key: Key {
+      key.0 == bridge and is_linked_to(old state, state, key, line.id, sighting.speaker)
+    }
+  }
+
   claim if not result { identical(state, old state) }
 
   for key in unnamed(state, bridge).keys() {
@@ -207,6 +238,7 @@ fn absorb_out_of_order(edit state: State, bridge: Str, line: Line, sighting: Sig
 
     state.awaited.put(key, Awaited { ..older, expectation: restarted, lines: [] })
     absorb(edit state, key, line, spans)
+    prove is_linked_to(old state, state, key, line.id, sighting.speaker)
     return true
   }
 
@@ -222,6 +254,9 @@ fn unnamed(
 }
 
 fn absorb(edit state: State, key: Key, line: Line, spans: [Span]) {
+  claim state.links.row((key.0, line.id)) is some(link)
+    and (link.place == (old state).awaited.row(key)?.place or link.role is :original)
+
   var awaited = state.awaited.get(key) else panic("the key was just found")
   state.link_copy(key.0, line.id, awaited.place)
   awaited.expectation.absorb(spans)

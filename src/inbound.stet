@@ -1,7 +1,7 @@
 // Decides what to do with each line that a bridge reports.
 import ./awaiting
 import ./echo { Sighting }
-import ./message { Edit, Line, Message }
+import ./message { Edit, Line, Message, MessageNumber }
 import ./state { Link, Place, State }
 
 pub type Verdict =
@@ -36,6 +36,9 @@ pub fn hear(edit state: State, bridge: Str, line: Line) -> Verdict {
   spec is_unexpected = awaiting.rules_out(old state, bridge, seen)
   claim if not is_known and not is_own and is_unexpected { result == :relayed }
 
+  // What's relayed is a new message, whose parent is the one that the id it replies to stands for.
+  claim if result == :relayed { is_accepted(old state, state, bridge, line) }
+
   role = state.links.get((bridge, line.id))?.role
   if role == :original { return :duplicate }
 
@@ -50,7 +53,29 @@ pub fn hear(edit state: State, bridge: Str, line: Line) -> Verdict {
   :relayed
 }
 
+// Whether the line has become the newest message, which waits to be posted by every other bridge.
+pub spec fn is_accepted(before: State, after: State, bridge: Str, line: Line) -> Bool {
+  number = after.last_message
+  parent = if line.reply_to is some(id) {
+    before.links.row((bridge, id))?.place.message
+  } else {
+    none
+  }
+
+  number == before.last_message + 1
+    and after.messages.row(number) is some(message)
+    and (message.author.bridge == bridge and message.author.name == line.speaker)
+    and (message.text == line.text and message.parent == parent)
+    and after.links.row((bridge, line.id)) is some(link)
+    and (link.role is :original and link.place.message == number)
+    and every other: Text {
+      if before.bridges.row(other) is not none and other != bridge { after.is_due(other, number) }
+    }
+}
+
 fn relay(edit state: State, bridge: Str, line: Line) {
+  claim is_accepted(old state, state, bridge, line)
+
   parent = if line.reply_to is some(id) {
     state.links.get((bridge, id))?.place.message
   } else {
@@ -71,6 +96,29 @@ fn relay(edit state: State, bridge: Str, line: Line) {
 
 // Only an original can be edited. An edit of a copy is the hub's own, returning.
 pub fn hear_edit(edit state: State, bridge: Str, change: Edit) -> Verdict {
+  spec original = old state.links.row((bridge, change.id))
+  spec target = if original?.role == :original { original?.place.message } else { none }
+
+  // It changes the message that its id is the original of, and no other.
+  claim every number: MessageNumber {
+    if number != target {
+      identical(state.messages.row(number), old state.messages.row(number))
+    }
+  }
+
+  claim if target is some(number) { state.messages.row(number)?.text == change.text }
+
+  // If that's a new text, each bridge that got the message will go through it from its start.
+  claim (result == :relayed)
+    == (target is some(number) and (old state).messages.row(number)?.text != change.text)
+  claim if result == :relayed
+      and target is some(number)
+      and (old state).messages.row(number) is some(message) {
+    every other in message.audience { state.is_due(other, number) }
+  }
+
+  claim if result != :relayed { identical(state.backlog, old state.backlog) }
+
   link = state.links.get((bridge, change.id)) else return :unknown
   if link.role is not :original {
     awaiting.revise_taken_line(edit state, bridge, change)

@@ -18,7 +18,41 @@ pub type Step =
 // One bridge's copy of one message.
 data Job { name: Text, bridge: Bridge, number: MessageNumber, message: Message }
 
+// Whether each id in an order is the right one on that bridge.
+pub spec fn lands_right(state: State, name: Str, order: Order) -> Bool {
+  match order.action {
+    // A reply names the parent, and so does any first post whose parent has an id. What's posted
+    // for an edit names the message itself.
+    :post(_, _, reply_to) => {
+      parent = state.messages.row(order.place.message)?.parent
+      target = if order.before.is_revision { some(order.place.message) } else { parent }
+      match reply_to {
+        some(id) => target is not none and state.place_of(name, id)?.message == target
+        none => (order.place.piece > 0 and not order.before.is_revision)
+          or not has_id(state, name, target)
+      }
+    }
+
+    // An edit names all the lines of its piece, and no others.
+    :replace(_, ids) => every id: Id { ids.has(id) == (state.place_of(name, id) == order.place) }
+
+    :delete(ids) => every id in ids {
+      state.place_of(name, id) is some(place)
+        and place.message == order.place.message
+        and place.piece >= order.place.piece
+    }
+  }
+}
+
+spec fn has_id(state: State, name: Str, number: MessageNumber?) -> Bool {
+  number is some(known)
+    and state.messages.row(known) is not none
+    and any id: Id { state.place_of(name, id)?.message == known }
+}
+
 pub fn next_step(state: State, name: Str) -> Step {
+  claim if result is :issue(order, _) { lands_right(state, name, order) }
+
   bridge = state.bridge(name)
   if bridge.pending is not none { return :rest }
   [((_, number), start)] = state.backlog.all().under(name).limit(1).to_list() else return :rest
@@ -43,6 +77,9 @@ pub fn next_step(state: State, name: Str) -> Step {
 
 // Edits a piece in place if that's possible, and otherwise posts it.
 fn Job.write(self, state: State, piece: Piece, before: Progress, after: Progress) -> Step {
+  proved require state.messages.row(@number)?.parent == @message.parent
+  claim if result is :issue(order, _) { lands_right(state, @name, order) }
+
   place = Place { message: @number, piece: before.pieces }
   if @bridge.profile.can_edit {
     if @wait_for_every_id(state, place) is some(time) { return :wait(time) }
@@ -71,11 +108,19 @@ fn Job.reply_target(self, progress: Progress) -> MessageNumber? {
 // Deletes the pieces that an edit has left over, beyond the end of the text. They go in one order,
 // because another edit between two would find a gap, and post into it out of turn.
 fn Job.delete_surplus(self, state: State, progress: Progress) -> Step {
+  claim if result is :issue(order, _) { lands_right(state, @name, order) }
+
   if not @bridge.profile.can_edit { return :finish(@number) }
 
   first = Place { message: @number, piece: progress.pieces }
   var ids = List<Id>(), after = progress
   for (_, _, piece) in state.posted_from(@name, first) {
+    invariant every id in ids {
+      state.place_of(@name, id) is some(found)
+        and found.message == @number
+        and found.piece >= first.piece
+    }
+
     place = Place { message: @number, piece }
     if @wait_for_every_id(state, place) is some(time) { return :wait(time) }
     ids.append(state.ids_at(@name, place))

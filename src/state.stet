@@ -148,21 +148,50 @@ pub fn State.message(self, number: MessageNumber) -> Message {
   @messages.get(number) else panic("no row refers to a message that's gone")
 }
 
+// Whether a bridge has yet to go through a message, from its start.
+pub spec fn State.is_due(self, bridge: Str, number: MessageNumber) -> Bool {
+  @backlog.row((bridge, number)) == Progress {}
+}
+
 // Has each bridge in the message's audience bring its copy up to date.
 pub fn State.schedule_everywhere(edit self, number: MessageNumber) {
-  for bridge in @message(number).audience { @backlog.put((bridge, number), Progress {}) }
+  claim @messages.row(number) is some(message)
+    and every bridge in message.audience { @is_due(bridge, number) }
+
+  audience = copy @message(number).audience
+  for at, bridge in audience {
+    invariant every i in 0..at { @is_due(audience[i], number) }
+
+    @backlog.put((bridge, number), Progress {})
+  }
 }
 
 // Returns the keys in `posted` of one piece and those that follow it in its message.
 pub fn State.posted_from(self, bridge: Str, first: Place) -> List<(MessageNumber, Text, Int)> {
-  @posted.all().under((first.message, bridge)).from((first.message, bridge, first.piece)).keys()
+  claim every key in result { key.2 >= first.piece }
+
+  @posted.all().under((first.message, bridge)).keys().filter(key => key.2 >= first.piece)
+}
+
+// The piece that an id stands for on a bridge's service, unless that post has been deleted.
+pub spec fn State.place_of(self, bridge: Str, id: Str) -> Place? {
+  link = try @links.row((bridge, id))
+  if link.role is :deleted { none } else { link.place }
 }
 
 // Returns the ids that one piece has on a bridge's service, in order.
 pub fn State.ids_at(self, bridge: Str, place: Place) -> List<Id> {
+  claim every id: Id { result.has(id) == (@place_of(bridge, id) == place) }
+
   var ids = List<Id>()
-  for row in @links.all_by(it => it.place).under((place.message, bridge, place.piece)) {
-    if row.value().role is not :deleted { ids.push(row.key().1) }
+  rows = @links.all_by(it => it.place).under((place.message, bridge, place.piece)).to_list()
+  prove every (key, link) in rows { @links.row(key) is some(found) and identical(found, link) }
+  prove every (key, link) in rows { key.0 == bridge and link.place == place }
+  for at, (key, link) in rows {
+    invariant every id in ids { @place_of(bridge, id) == place }
+    invariant every i in 0..at { rows[i].1.role is :deleted or ids.has(rows[i].0.1) }
+
+    if link.role is not :deleted { ids.push(key.1) }
   }
 
   ids
@@ -170,6 +199,11 @@ pub fn State.ids_at(self, bridge: Str, place: Place) -> List<Id> {
 
 // Returns the id that a reply to a message should name on this bridge.
 pub fn State.first_id(self, bridge: Str, number: MessageNumber) -> Id? {
+  claim if result is some(id) { @place_of(bridge, id)?.message == number }
+  claim if result is none {
+    every id: Id { @place_of(bridge, id)?.message != number }
+  }
+
   for row in @links.all_by(it => it.place).under((number, bridge)) {
     if row.value().role is not :deleted { return row.key().1 }
   }
@@ -179,6 +213,8 @@ pub fn State.first_id(self, bridge: Str, number: MessageNumber) -> Id? {
 
 // Records that `id` is the hub's own post. An original is never taken for one.
 pub fn State.link_copy(edit self, bridge: Str, id: Id, place: Place) {
+  claim @links.row((bridge, id)) is some(link) and (link.place == place or link.role is :original)
+
   if @links.get((bridge, id)) is some(known) and (known.place == place or known.role is :original) {
     return
   }
