@@ -5,6 +5,8 @@ import ./state { State }
 pub data Limits { messages: Size = 50_000, text_size: Size = 32_000_000 }
 
 pub fn trim(edit state: State, limits: Limits = Limits {}) {
+  claim if (old state).never_returns() { state.never_returns() }
+
   while state.messages.size() > limits.messages or state.text_size > limits.text_size {
     oldest = state.messages.all().limit(1).keys().first() else panic("only messages have text")
     forget(edit state, oldest)
@@ -14,10 +16,24 @@ pub fn trim(edit state: State, limits: Limits = Limits {}) {
 // Its echoes are still expected, and its pending orders can still be answered. That adds rows for a
 // message that's gone, so this removes those of earlier messages too.
 fn forget(edit state: State, number: MessageNumber) {
+  claim if (old state).never_returns() { state.never_returns() }
+
   message = state.message(number)
   state.messages.remove(number)
   state.text_size -= message.text.size
-  for bridge in message.audience { state.backlog.remove((bridge, number)) }
+  for at, bridge in message.audience {
+    invariant every key: (Text, MessageNumber) {
+      state.backlog.row(key)
+        == if key.1 == number and message.audience[..at].has(key.0) {
+          none
+        } else {
+          (old state).backlog.row(key)
+        }
+    }
+
+    state.backlog.remove((bridge, number))
+  }
+
   for key in state.posted.all().through(number).keys() { state.posted.remove(key) }
   for key in state.links.all_by(it => it.place).through(number).keys() { state.links.remove(key) }
 }

@@ -11,6 +11,8 @@ pub type Verdict =
   | unknown    // It's an edit of a message that the hub doesn't remember.
 
 pub fn hear(edit state: State, bridge: Str, line: Line) -> Verdict {
+  claim if (old state).never_returns() { state.never_returns() }
+
   // A line with a known id, or under the bridge's own name, is never relayed.
   spec is_known = old state.links.row((bridge, line.id)) is not none
     or awaiting.expects_id(old state, bridge, line.id)
@@ -74,6 +76,7 @@ pub spec fn is_accepted(before: State, after: State, bridge: Str, line: Line) ->
 }
 
 fn relay(edit state: State, bridge: Str, line: Line) {
+  claim if (old state).never_returns() { state.never_returns() }
   claim is_accepted(old state, state, bridge, line)
 
   parent = if line.reply_to is some(id) {
@@ -96,6 +99,8 @@ fn relay(edit state: State, bridge: Str, line: Line) {
 
 // Only an original can be edited. An edit of a copy is the hub's own, returning.
 pub fn hear_edit(edit state: State, bridge: Str, change: Edit) -> Verdict {
+  claim if (old state).never_returns() { state.never_returns() }
+
   spec original = old state.links.row((bridge, change.id))
   spec target = if original?.role == :original { original?.place.message } else { none }
 

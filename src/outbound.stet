@@ -9,6 +9,8 @@ import ./state { Order, Posted, Progress, State }
 
 // Gives the bridge its next order, if it's ready for one.
 pub fn advance(edit state: State, name: Str) {
+  claim if (old state).never_returns() { state.never_returns() }
+
   loop {
     match plan.next_step(state, name) {
       :rest | :wait(_) => return
@@ -19,6 +21,9 @@ pub fn advance(edit state: State, name: Str) {
 }
 
 fn issue(edit state: State, name: Str, order: Order, progress: Progress) {
+  proved require state.backlog.row((name, order.place.message)) is not none
+  claim if (old state).never_returns() { state.never_returns() }
+
   state.backlog.put((name, order.place.message), progress)
   _ = state.bridges.update(name, bridge => {
     bridge.last_order = order.number
@@ -35,6 +40,8 @@ fn issue(edit state: State, name: Str, order: Order, progress: Progress) {
 // Records that the bridge has carried out an order, and the id of its post if the bridge knows it.
 // To say so twice does nothing.
 pub fn confirm(edit state: State, name: Str, order_number: Int, id: Id?) {
+  claim if (old state).never_returns() { state.never_returns() }
+
   order = take_pending(edit state, name, order_number) else return
   key = (order.place.message, copy name, Int(order.place.piece))
   at = state.bridge(name).clock
@@ -59,6 +66,8 @@ pub fn confirm(edit state: State, name: Str, order_number: Int, id: Id?) {
 // Records that the service won't take an order. It's skipped, unless it's over a limit that the
 // bridge has lowered since, and then the rest of the message is split again.
 pub fn give_up(edit state: State, name: Str, order_number: Int) {
+  claim if (old state).never_returns() { state.never_returns() }
+
   order = take_pending(edit state, name, order_number) else return
   profile = state.bridge(name).profile
   if order.action.piece() is some(piece) and measure(piece.text(), profile.unit) > profile.limit {
@@ -72,6 +81,8 @@ pub fn give_up(edit state: State, name: Str, order_number: Int) {
 }
 
 fn take_pending(edit state: State, name: Str, order_number: Int) -> Order? {
+  claim if (old state).never_returns() { state.never_returns() }
+
   order = try state.bridge(name).pending
   if order.number != order_number { return none }
   _ = state.bridges.update(name, bridge => { bridge.pending = none })

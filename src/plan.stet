@@ -51,6 +51,7 @@ spec fn has_id(state: State, name: Str, number: MessageNumber?) -> Bool {
 }
 
 pub fn next_step(state: State, name: Str) -> Step {
+  claim if result is :issue(order, _) { state.backlog.row((name, order.place.message)) is not none }
   claim if result is :issue(order, _) { lands_right(state, name, order) }
 
   bridge = state.bridge(name)
@@ -78,7 +79,9 @@ pub fn next_step(state: State, name: Str) -> Step {
 // Edits a piece in place if that's possible, and otherwise posts it.
 fn Job.write(self, state: State, piece: Piece, before: Progress, after: Progress) -> Step {
   proved require state.messages.row(@number)?.parent == @message.parent
-  claim if result is :issue(order, _) { lands_right(state, @name, order) }
+  claim if result is :issue(order, _) {
+    order.place.message == @number and lands_right(state, @name, order)
+  }
 
   place = Place { message: @number, piece: before.pieces }
   if @bridge.profile.can_edit {
@@ -108,7 +111,9 @@ fn Job.reply_target(self, progress: Progress) -> MessageNumber? {
 // Deletes the pieces that an edit has left over, beyond the end of the text. They go in one order,
 // because another edit between two would find a gap, and post into it out of turn.
 fn Job.delete_surplus(self, state: State, progress: Progress) -> Step {
-  claim if result is :issue(order, _) { lands_right(state, @name, order) }
+  claim if result is :issue(order, _) {
+    order.place.message == @number and lands_right(state, @name, order)
+  }
 
   if not @bridge.profile.can_edit { return :finish(@number) }
 

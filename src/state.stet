@@ -109,8 +109,37 @@ pub State is saved_state.Stored {
     })
 
     tx.guard_rule("a message never returns to its own bridge", never_returns)
+
+    // Only tests skip this, when they break the rule on purpose.
+    if not tx.skips_proof {
+      proved require if before.never_returns() { after.never_returns() }
+      proved require if before.never_returns() { never_returns }
+    }
   }
 }
+
+// Whether no bridge has a message of its own in its audience, its backlog or its order. The rest
+// says that a number is never used for a second message.
+pub spec fn State.never_returns(self) -> Bool {
+  (every number: MessageNumber {
+    if @messages.row(number) is some(message) {
+      number <= @last_message and not message.audience.has(message.author.bridge)
+    }
+  })
+    and (every key: (Text, MessageNumber) {
+      if @backlog.row(key) is not none {
+        @messages.row(key.1) is some(message) and message.audience.has(key.0)
+      }
+    })
+    and every name: Text {
+      if @bridges.row(name) is some(bridge) and bridge.pending is some(order) {
+        order.place.message <= @last_message
+          and @messages.row(order.place.message)?.author.bridge != name
+      }
+    }
+}
+
+pub proof fn nothing_returns_at_first() { claim State {}.never_returns() }
 
 // One connection of a bridge.
 pub data Session { bridge: Text, number: Int }
@@ -120,6 +149,8 @@ pub fn State.bridge(self, name: Str) -> Bridge {
 }
 
 pub fn State.greet(edit self, name: Str, profile: Profile, now: Moment) -> Session {
+  claim if (old self).never_returns() { @never_returns() }
+
   if not @bridges.has(name) {
     @bridges.insert(name, Bridge { profile, last_active: now })
   } else {
@@ -134,6 +165,8 @@ pub fn State.greet(edit self, name: Str, profile: Profile, now: Moment) -> Sessi
 }
 
 pub fn State.tick(edit self, name: Str, now: Moment) {
+  claim if (old self).never_returns() { @never_returns() }
+
   _ = @bridges.update(name, bridge => {
     bridge.clock = bridge.clock_at(now)
     bridge.last_active = now
@@ -155,12 +188,14 @@ pub spec fn State.is_due(self, bridge: Str, number: MessageNumber) -> Bool {
 
 // Has each bridge in the message's audience bring its copy up to date.
 pub fn State.schedule_everywhere(edit self, number: MessageNumber) {
+  claim if (old self).never_returns() { @never_returns() }
   claim @messages.row(number) is some(message)
     and every bridge in message.audience { @is_due(bridge, number) }
 
   audience = copy @message(number).audience
   for at, bridge in audience {
     invariant every i in 0..at { @is_due(audience[i], number) }
+    invariant if (old self).never_returns() { @never_returns() }
 
     @backlog.put((bridge, number), Progress {})
   }

@@ -14,6 +14,8 @@ pub fn take_turn(
   now: Moment,
   limits: Limits = Limits {},
 ) -> Notice? {
+  claim if (old state).never_returns() { state.never_returns() }
+
   state.tick(bridge, now)
   awaiting.expire(edit state, bridge)
   reply = if request is some(asked) { apply(edit state, bridge, asked) } else { none }
@@ -23,6 +25,8 @@ pub fn take_turn(
 }
 
 fn apply(edit state: State, bridge: Str, request: Request) -> Notice? {
+  claim if (old state).never_returns() { state.never_returns() }
+
   match request {
     :hello(_) => :error(Problem { code: :bad_request, detail: "hello was already said" })
     :message(line) => :heard(Heard { id: line.id, verdict: inbound.hear(edit state, bridge, line) })
