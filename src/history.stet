@@ -4,7 +4,22 @@ import ./state { State }
 
 pub data Limits { messages: Size = 50_000, text_size: Size = 32_000_000 }
 
+// Whether each message that's remembered still waits for each bridge that it was waiting for.
+pub spec fn keeps_backlog(before: State, after: State) -> Bool {
+  every key: (Text, MessageNumber) {
+    if after.messages.row(key.1) is not none {
+      before.messages.row(key.1) is not none and after.backlog.row(key) == before.backlog.row(key)
+    }
+  }
+}
+
 pub fn trim(edit state: State, limits: Limits = Limits {}) {
+  // Nothing is forgotten within the limits, and what's remembered still waits for its bridges.
+  spec is_within =
+    old state.messages.size() <= limits.messages and old state.text_size <= limits.text_size
+  claim if is_within { identical(state, old state) }
+  claim keeps_backlog(old state, state)
+
   claim if (old state).never_returns() { state.never_returns() }
 
   while state.messages.size() > limits.messages or state.text_size > limits.text_size {
@@ -16,6 +31,7 @@ pub fn trim(edit state: State, limits: Limits = Limits {}) {
 // Its echoes are still expected, and its pending orders can still be answered. That adds rows for a
 // message that's gone, so this removes those of earlier messages too.
 fn forget(edit state: State, number: MessageNumber) {
+  claim keeps_backlog(old state, state)
   claim if (old state).never_returns() { state.never_returns() }
 
   message = state.message(number)

@@ -2,6 +2,7 @@
 //
 // An order is only worded when its turn comes, so it follows the bridge's latest declarations and
 // the message's latest text.
+import ./length { length }
 import ./message { Id, Message, MessageNumber }
 import ./profile { Piece }
 import ./state { Action, Bridge, Order, Place, Posted, Progress, State }
@@ -50,9 +51,62 @@ spec fn has_id(state: State, name: Str, number: MessageNumber?) -> Bool {
     and any id: Id { state.place_of(name, id)?.message == known }
 }
 
+// The bodies that a bridge has posted for a message's pieces, from `first` up to `end`.
+spec fn posted_text(state: State, name: Str, number: MessageNumber, first: Int, end: Int) -> [u8] {
+  if end <= first or first < 0 or end > Int.max_value() { return [] }
+  body = state.posted.row((number, name, end - 1))?.body else ""
+  posted_text(state, name, number, first, end - 1) + body.bytes
+}
+
+// Whether all of a message's text from where its backlog stands up to `reached` is already posted.
+spec fn skips_nothing(state: State, name: Str, number: MessageNumber, reached: Progress) -> Bool {
+  state.backlog.row((name, number)) is some(start)
+    and state.messages.row(number) is some(message)
+    and start.pieces <= reached.pieces
+    and message.text.bytes.first_items(start.offset)
+        + posted_text(state, name, number, start.pieces, reached.pieces)
+      == message.text.bytes.first_items(reached.offset)
+}
+
+spec fn is_all_posted(state: State, name: Str, number: MessageNumber, reached: Progress) -> Bool {
+  skips_nothing(state, name, number, reached)
+    and state.messages.row(number) is some(message)
+    and reached.offset >= message.text.size
+}
+
+// Whether an order has the next part of the message's text that the bridge lacks, up to the end of
+// a character, and fits its limit. Only pieces beyond the end of the text are deleted.
+pub spec fn goes_on(state: State, name: Str, order: Order, after: Progress) -> Bool {
+  order.place.piece == order.before.pieces and match order.action {
+    :post(piece, _, _) | :replace(piece, _) => skips_nothing(
+      state, name, order.place.message, order.before,
+    )
+      and state.messages.row(order.place.message) is some(message)
+      and order.before.offset < after.offset <= message.text.size
+      and message.text.bytes[..order.before.offset] + piece.body.bytes
+        == message.text.bytes[..after.offset]
+      and message.text.is_boundary(after.offset)
+      and after.pieces == order.before.pieces + 1
+      and state.bridges.row(name) is some(bridge)
+      and length(piece.label.bytes + piece.body.bytes, bridge.profile.unit) <= bridge.profile.limit
+    :delete(_) => is_all_posted(state, name, order.place.message, order.before)
+  }
+}
+
 pub fn next_step(state: State, name: Str) -> Step {
   claim if result is :issue(order, _) { state.backlog.row((name, order.place.message)) is not none }
   claim if result is :issue(order, _) { lands_right(state, name, order) }
+
+  // No text is passed over, and a message only leaves the backlog when none is left to order.
+  claim if result is :issue(order, after) { goes_on(state, name, order, after) }
+  claim if result is :finish(number) {
+    any reached: Progress { is_all_posted(state, name, number, reached) }
+  }
+
+  // A bridge only rests while it has an order to answer, or no message is waiting for it.
+  claim if result is :rest and state.bridges.row(name)?.pending is none {
+    every number: MessageNumber { state.backlog.row((name, number)) is none }
+  }
 
   bridge = state.bridge(name)
   if bridge.pending is not none { return :rest }
@@ -65,6 +119,8 @@ pub fn next_step(state: State, name: Str) -> Step {
   }
 
   while progress.offset < job.message.text.size {
+    invariant skips_nothing(state, name, number, progress)
+
     before = progress
     piece = bridge.profile.next_piece(job.message.author, job.message.text, edit progress.offset)
     progress.pieces += 1
@@ -73,6 +129,7 @@ pub fn next_step(state: State, name: Str) -> Step {
     if posted?.body != piece.body { return job.write(state, piece, before, progress) }
   }
 
+  prove is_all_posted(state, name, number, progress)
   job.delete_surplus(state, progress)
 }
 
@@ -81,6 +138,15 @@ fn Job.write(self, state: State, piece: Piece, before: Progress, after: Progress
   proved require state.messages.row(@number)?.parent == @message.parent
   claim if result is :issue(order, _) {
     order.place.message == @number and lands_right(state, @name, order)
+  }
+
+  claim match result {
+    :issue(order, next) => order.action.piece() == piece
+      and order.before == before
+      and next == after
+      and order.place.piece == before.pieces
+    :wait(_) => true
+    :rest | :finish(_) => false
   }
 
   place = Place { message: @number, piece: before.pieces }
@@ -113,6 +179,15 @@ fn Job.reply_target(self, progress: Progress) -> MessageNumber? {
 fn Job.delete_surplus(self, state: State, progress: Progress) -> Step {
   claim if result is :issue(order, _) {
     order.place.message == @number and lands_right(state, @name, order)
+  }
+
+  claim match result {
+    :issue(order, _) => order.action is :delete(_)
+      and order.before == progress
+      and order.place.piece == progress.pieces
+    :finish(number) => number == @number
+    :wait(_) => true
+    :rest => false
   }
 
   if not @bridge.profile.can_edit { return :finish(@number) }
