@@ -10,6 +10,17 @@ pub const echo_window = 5m
 
 pub type Key = (Text, Int)
 
+// Whether all of an order's post is yet to return, and would return as this line if it's unchanged.
+pub spec fn is_owed(state: State, key: Key, line: Sighting) -> Bool {
+  state.awaited.row(key) is some(awaited)
+    and awaited.first_id is none
+    and awaited.expectation.is_fresh_for(line)
+}
+
+pub spec fn is_overdue(state: State, key: Key, clock: Duration) -> Bool {
+  state.awaited.row(key) is some(awaited) and awaited.expires is some(expires) and expires <= clock
+}
+
 // This begins with the order, since an echo may arrive before the bridge has answered that.
 pub fn begin(edit state: State, bridge: Str, order: Order, expectation: Expectation) {
   state.awaited.put((bridge, order.number), Awaited { place: order.place, expectation })
@@ -56,8 +67,21 @@ pub fn revise_taken_line(edit state: State, bridge: Str, change: Edit) {
 
 // Gives up on the echoes that are overdue. Those are always the earliest orders'.
 pub fn expire(edit state: State, bridge: Str) {
+  claim every key: Key {
+    if key.0 != bridge or not is_overdue(old state, key, old state.bridge(bridge).clock) {
+      identical(state.awaited.row(key), old state.awaited.row(key))
+    }
+  }
+
   clock = state.bridge(bridge).clock
   while state.awaited.all().under(bridge).limit(1).to_list() is [(key, awaited)] {
+    invariant every other: Key {
+      identical(state.awaited.row(other), (old state).awaited.row(other))
+        or (other.0 == bridge
+          and is_overdue(old state, other, clock)
+          and state.awaited.row(other) is none)
+    }
+
     if not (awaited.expires is some(expires) and expires <= clock) { return }
     state.awaited.remove(key)
   }

@@ -1,17 +1,28 @@
 // Works through each bridge's backlog, one order at a time.
 import ./awaiting
-import ./echo { Expectation }
+import ./echo { Expectation, Sighting }
 import ./inbound
 import ./length { measure }
 import ./message { Id }
 import ./plan
 import ./state { Order, Posted, Progress, State }
 
+pub spec fn awaits_pending_post(state: State, name: Str) -> Bool {
+  if state.bridges.row(name)?.pending is some(order) and order.action is :post(piece, poster, _) {
+    awaiting.is_owed(state, (name, order.number), Sighting.of(poster, piece.text()))
+  }
+}
+
 // Gives the bridge its next order, if it's ready for one.
 pub fn advance(edit state: State, name: Str) {
   claim if (old state).never_returns() { state.never_returns() }
 
+  // The echo of a post is awaited from when it's ordered.
+  claim if (old state).bridges.row(name)?.pending is none { awaits_pending_post(state, name) }
+
   loop {
+    invariant if (old state).bridges.row(name)?.pending is none { awaits_pending_post(state, name) }
+
     match plan.next_step(state, name) {
       :rest | :wait(_) => return
       :finish(number) => state.backlog.remove((name, number))
@@ -22,7 +33,13 @@ pub fn advance(edit state: State, name: Str) {
 
 fn issue(edit state: State, name: Str, order: Order, progress: Progress) {
   proved require state.backlog.row((name, order.place.message)) is not none
+  proved require if order.action is :post(_, poster, _) {
+    poster == state.bridge(name).profile.poster_for(state.message(order.place.message).author)
+  }
+
   claim if (old state).never_returns() { state.never_returns() }
+  claim state.backlog.row((name, order.place.message)) == progress
+  claim awaits_pending_post(state, name)
 
   state.backlog.put((name, order.place.message), progress)
   _ = state.bridges.update(name, bridge => {
@@ -41,6 +58,21 @@ fn issue(edit state: State, name: Str, order: Order, progress: Progress) {
 // To say so twice does nothing.
 pub fn confirm(edit state: State, name: Str, order_number: Int, id: Id?) {
   claim if (old state).never_returns() { state.never_returns() }
+
+  // If `done` gives no id, a post whose echo hasn't begun is still awaited, whatever its text is.
+  claim every line: Sighting {
+    if id is none and awaiting.is_owed(old state, (name, order_number), line) {
+      awaiting.is_owed(state, (name, order_number), line)
+    }
+  }
+
+  // It's awaited for five minutes from now.
+  spec is_post = (old state).bridges.row(name)?.pending is some(order)
+    and order.number == order_number
+    and order.action is :post(_, _, _)
+  claim if is_post and id is none and state.awaited.row((name, order_number)) is some(awaited) {
+    awaited.expires == old state.bridge(name).clock + 5m
+  }
 
   order = take_pending(edit state, name, order_number) else return
   key = (order.place.message, copy name, Int(order.place.piece))

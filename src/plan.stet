@@ -97,6 +97,12 @@ pub fn next_step(state: State, name: Str) -> Step {
   claim if result is :issue(order, _) { state.backlog.row((name, order.place.message)) is not none }
   claim if result is :issue(order, _) { lands_right(state, name, order) }
 
+  claim if result is :issue(order, _) and order.action is :post(_, poster, _) {
+    poster == state.bridge(name).profile.poster_for(state.message(order.place.message).author)
+  }
+
+  claim if result is :issue(_, _) { state.bridges.row(name)?.pending is none }
+
   // No text is passed over, and a message only leaves the backlog when none is left to order.
   claim if result is :issue(order, after) { goes_on(state, name, order, after) }
   claim if result is :finish(number) {
@@ -147,6 +153,10 @@ fn Job.write(self, state: State, piece: Piece, before: Progress, after: Progress
       and order.place.piece == before.pieces
     :wait(_) => true
     :rest | :finish(_) => false
+  }
+
+  claim if result is :issue(order, _) and order.action is :post(_, poster, _) {
+    poster == @bridge.profile.poster_for(@message.author)
   }
 
   place = Place { message: @number, piece: before.pieces }

@@ -1,5 +1,6 @@
 // One change to the hub's state, made for one bridge. Apart from a hello, there's no other kind.
 import ./awaiting
+import ./echo { Sighting }
 import ./history { Limits }
 import ./inbound
 import ./outbound
@@ -16,6 +17,20 @@ pub fn take_turn(
 ) -> Notice? {
   claim if (old state).never_returns() { state.never_returns() }
 
+  // What the bridge is told about an awaited post, if that's in time, is never that it was relayed.
+  spec clock = old state.bridge(bridge).clock_at(now)
+  claim if request is some(:message(line)) {
+    every key: awaiting.Key {
+      every start: Size {
+        if key.0 == bridge
+            and awaiting.expects_text(old state, key, start, Sighting.of(line.speaker, line.text))
+            and not awaiting.is_overdue(old state, key, clock) {
+          result is some(:heard(heard)) and heard.verdict != :relayed
+        }
+      }
+    }
+  }
+
   state.tick(bridge, now)
   awaiting.expire(edit state, bridge)
   reply = if request is some(asked) { apply(edit state, bridge, asked) } else { none }
@@ -26,6 +41,16 @@ pub fn take_turn(
 
 fn apply(edit state: State, bridge: Str, request: Request) -> Notice? {
   claim if (old state).never_returns() { state.never_returns() }
+  claim if request is :message(line) {
+    every key: awaiting.Key {
+      every start: Size {
+        if key.0 == bridge
+            and awaiting.expects_text(old state, key, start, Sighting.of(line.speaker, line.text)) {
+          result is some(:heard(heard)) and heard.verdict != :relayed
+        }
+      }
+    }
+  }
 
   match request {
     :hello(_) => :error(Problem { code: :bad_request, detail: "hello was already said" })
