@@ -90,6 +90,7 @@ pub fn expire(edit state: State, bridge: Str) {
 // Returns whether a post is awaited under the line's id, and if so counts the line, so that the
 // rest of a split echo can follow it.
 pub fn absorb_by_id(edit state: State, bridge: Str, line: Line) -> Bool {
+  claim state.spares_others(old state, bridge)
   claim result == expects_id(old state, bridge, line.id)
   claim if not result { identical(state, old state) }
 
@@ -143,6 +144,7 @@ pub spec fn is_linked_to(before: State, after: State, key: Key, id: Str, speaker
 // Posts mostly return in order, so a line that fits several as well counts for the oldest. Then no
 // post is used up by the echo of an earlier one.
 pub fn absorb_by_text(edit state: State, bridge: Str, line: Line) -> Bool {
+  claim state.spares_others(old state, bridge)
   spec seen = Sighting.of(line.speaker, line.text)
   claim if rules_out(old state, bridge, seen) { not result }
   claim every key: Key {
@@ -228,6 +230,7 @@ fn find_fits(state: State, bridge: Str, sighting: Sighting) -> List<Fit> {
 // If "ok later" and "ok" return the other way round, "ok" is first taken for the start of the older
 // post. This puts that right when "ok later" arrives.
 fn absorb_out_of_order(edit state: State, bridge: Str, line: Line, sighting: Sighting) -> Bool {
+  claim state.spares_others(old state, bridge)
   claim if rules_out(old state, bridge, sighting) { not result }
   claim if result {
     any key: Key {
@@ -261,6 +264,9 @@ fn absorb_out_of_order(edit state: State, bridge: Str, line: Line, sighting: Sig
     })
 
     state.awaited.put(key, Awaited { ..older, expectation: restarted, lines: [] })
+
+    // This step only makes the proof quicker.
+    prove key.0 == bridge and state.spares_others(old state, bridge)
     absorb(edit state, key, line, spans)
     prove is_linked_to(old state, state, key, line.id, sighting.speaker)
     return true
@@ -278,6 +284,7 @@ fn unnamed(
 }
 
 fn absorb(edit state: State, key: Key, line: Line, spans: [Span]) {
+  claim state.spares_others(old state, key.0)
   claim state.links.row((key.0, line.id)) is some(link)
     and (link.place == (old state).awaited.row(key)?.place or link.role is :original)
 

@@ -12,6 +12,7 @@ pub type Verdict =
 
 pub fn hear(edit state: State, bridge: Str, line: Line) -> Verdict {
   claim if (old state).never_returns() { state.never_returns() }
+  claim state.spares_others(old state, bridge)
 
   // A line with a known id, or under the bridge's own name, is never relayed.
   spec is_known = old state.links.row((bridge, line.id)) is not none
@@ -77,6 +78,7 @@ pub spec fn is_accepted(before: State, after: State, bridge: Str, line: Line) ->
 
 fn relay(edit state: State, bridge: Str, line: Line) {
   claim if (old state).never_returns() { state.never_returns() }
+  claim state.spares_others(old state, bridge)
   claim is_accepted(old state, state, bridge, line)
 
   parent = if line.reply_to is some(id) {
@@ -100,6 +102,7 @@ fn relay(edit state: State, bridge: Str, line: Line) {
 // Only an original can be edited. An edit of a copy is the hub's own, returning.
 pub fn hear_edit(edit state: State, bridge: Str, change: Edit) -> Verdict {
   claim if (old state).never_returns() { state.never_returns() }
+  claim state.spares_others(old state, bridge)
 
   spec original = old state.links.row((bridge, change.id))
   spec target = if original?.role == :original { original?.place.message } else { none }

@@ -130,6 +130,14 @@ test "a post's start isn't taken for a label in front of what a shortened one le
   expect state.ids_at("mirror", Place { message: 2, piece: 0 }) == ["2"]
 }
 
+test "a person who repeats a sentence is heard, while another bridge still owes its echo" {
+  var state = two_bridges()
+  expect state.report("source", "ann", "+1") == :relayed
+  expect state.post_all() == ["+1"]
+  expect state.report("source", "ann", "+1") == :relayed
+  expect state.post_all() == ["+1"]
+}
+
 // ## Lines that were mistaken for an echo
 
 test "a line that was moved to an unanswered post is heard after all, if that post fails" {

@@ -16,6 +16,7 @@ pub spec fn awaits_pending_post(state: State, name: Str) -> Bool {
 // Gives the bridge its next order, if it's ready for one.
 pub fn advance(edit state: State, name: Str) {
   claim if (old state).never_returns() { state.never_returns() }
+  claim state.spares_others(old state, name)
 
   // The echo of a post is awaited from when it's ordered.
   claim if (old state).bridges.row(name)?.pending is none { awaits_pending_post(state, name) }
@@ -38,6 +39,7 @@ fn issue(edit state: State, name: Str, order: Order, progress: Progress) {
   }
 
   claim if (old state).never_returns() { state.never_returns() }
+  claim state.spares_others(old state, name)
   claim state.backlog.row((name, order.place.message)) == progress
   claim awaits_pending_post(state, name)
 
@@ -58,6 +60,7 @@ fn issue(edit state: State, name: Str, order: Order, progress: Progress) {
 // To say so twice does nothing.
 pub fn confirm(edit state: State, name: Str, order_number: Int, id: Id?) {
   claim if (old state).never_returns() { state.never_returns() }
+  claim state.spares_others(old state, name)
 
   // If `done` gives no id, a post whose echo hasn't begun is still awaited, whatever its text is.
   claim every line: Sighting {
@@ -99,6 +102,7 @@ pub fn confirm(edit state: State, name: Str, order_number: Int, id: Id?) {
 // bridge has lowered since, and then the rest of the message is split again.
 pub fn give_up(edit state: State, name: Str, order_number: Int) {
   claim if (old state).never_returns() { state.never_returns() }
+  claim state.spares_others(old state, name)
 
   order = take_pending(edit state, name, order_number) else return
   profile = state.bridge(name).profile
@@ -114,6 +118,7 @@ pub fn give_up(edit state: State, name: Str, order_number: Int) {
 
 fn take_pending(edit state: State, name: Str, order_number: Int) -> Order? {
   claim if (old state).never_returns() { state.never_returns() }
+  claim state.spares_others(old state, name)
 
   order = try state.bridge(name).pending
   if order.number != order_number { return none }

@@ -186,9 +186,23 @@ pub spec fn State.is_due(self, bridge: Str, number: MessageNumber) -> Bool {
   @backlog.row((bridge, number)) == Progress {}
 }
 
+// Whether the other bridges owe the same echoes as before, and have no less to post.
+pub spec fn State.spares_others(self, before: State, bridge: Str) -> Bool {
+  every key: (Text, Int) {
+    if key.0 != bridge {
+      identical(@awaited.row(key), before.awaited.row(key))
+        and (@backlog.row(key) == before.backlog.row(key) or @is_due(key.0, key.1))
+    }
+  }
+}
+
 // Has each bridge in the message's audience bring its copy up to date.
 pub fn State.schedule_everywhere(edit self, number: MessageNumber) {
   claim if (old self).never_returns() { @never_returns() }
+  claim every key: (Text, Int) {
+    @backlog.row(key) == (old self).backlog.row(key) or @is_due(key.0, key.1)
+  }
+
   claim @messages.row(number) is some(message)
     and every bridge in message.audience { @is_due(bridge, number) }
 
@@ -196,6 +210,9 @@ pub fn State.schedule_everywhere(edit self, number: MessageNumber) {
   for at, bridge in audience {
     invariant every i in 0..at { @is_due(audience[i], number) }
     invariant if (old self).never_returns() { @never_returns() }
+    invariant every key: (Text, Int) {
+      @backlog.row(key) == (old self).backlog.row(key) or @is_due(key.0, key.1)
+    }
 
     @backlog.put((bridge, number), Progress {})
   }

@@ -17,6 +17,17 @@ pub fn take_turn(
 ) -> Notice? {
   claim if (old state).never_returns() { state.never_returns() }
 
+  // Another bridge's echoes stay awaited, and a message waits for it for as long as it's
+  // remembered.
+  claim every key: (Text, Int) {
+    if key.0 != bridge {
+      identical(state.awaited.row(key), (old state).awaited.row(key))
+        and if state.messages.row(key.1) is not none {
+          state.backlog.row(key) == (old state).backlog.row(key) or state.is_due(key.0, key.1)
+        }
+    }
+  }
+
   // What the bridge is told about an awaited post, if that's in time, is never that it was relayed.
   spec clock = old state.bridge(bridge).clock_at(now)
   claim if request is some(:message(line)) {
@@ -41,6 +52,7 @@ pub fn take_turn(
 
 fn apply(edit state: State, bridge: Str, request: Request) -> Notice? {
   claim if (old state).never_returns() { state.never_returns() }
+  claim state.spares_others(old state, bridge)
   claim if request is :message(line) {
     every key: awaiting.Key {
       every start: Size {
