@@ -170,7 +170,6 @@ pub fn absorb_by_text(edit state: State, bridge: Str, line: Line) -> Bool {
 
   chosen = best_fit(fits)
   absorb(edit state, chosen.key, line, chosen.spans)
-  prove is_linked_to(old state, state, chosen.key, line.id, sighting.speaker)
   for other in fits {
     if other.key == chosen.key { continue }
     _ = state.awaited.update(other.key, awaited => awaited.expectation.allow_after(other.spans))

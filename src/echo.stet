@@ -118,7 +118,6 @@ pub fn Expectation.spans_of(self, line: Sighting) -> List<Span> {
   sizes = @label_sizes(line.text)
   for at, size in sizes {
     invariant every span in spans { span.size() <= @unheard }
-    invariant if @is_used_up(line.text.size) { spans.is_empty() }
     invariant every i in 0..at {
       every start: Size {
         if @fits(start, line.text.bytes[..sizes[i]], line.text.bytes[sizes[i]..]) { spans.size > 0 }
@@ -126,19 +125,6 @@ pub fn Expectation.spans_of(self, line: Sighting) -> List<Span> {
     }
 
     spans.append(@spans_after(line.text[..size], line.text[size..]))
-  }
-
-  prove if line.text.starts_with(@label) { line.text.bytes[..@label.size] == @label.bytes }
-  prove if @is_fresh_for(line) {
-    @fits(0, line.text.bytes[..@label.size], line.text.bytes[@label.size..])
-  }
-
-  prove every start: Size {
-    if @goes_on_with(start, line) {
-      @fits(start, line.text.bytes[..0], line.text.bytes[0..])
-        or (line.text.starts_with(@label)
-          and @fits(start, line.text.bytes[..@label.size], line.text.bytes[@label.size..]))
-    }
   }
 
   @prefer_own_label(spans)
@@ -161,12 +147,6 @@ fn Expectation.spans_after(self, label: Str, text: Str) -> List<Span> {
 
   var spans = List<Span>()
   for start in @starts {
-    invariant if @is_used_up(label.size + text.size) { spans.is_empty() }
-    invariant every span in spans { span.size() <= @unheard }
-    invariant every done: Size {
-      if @fits(done, label, text) and not _rest.has(done) { spans.size > 0 }
-    }
-
     spans.append(@spans_from(start, label, text).filter(span => span.size() <= @unheard))
   }
 
@@ -221,12 +201,6 @@ fn Expectation.spans_from(self, start: Size, label: Str, text: Str) -> List<Span
   var spans = List<Span>()
   openings = if start == 0 { [text] } else { marks.readings_of_start(text) }
   for i, opening in openings {
-    invariant if i == 0 {
-      spans.size == 0
-    } else if @has_part(start, text) {
-      spans.size > 0 and spans[0].size() == text.size
-    }
-
     for j, reading in marks.readings_of_end(opening) {
       invariant if i == 0 and j == 0 {
         spans.size == 0

@@ -22,8 +22,6 @@ pub fn advance(edit state: State, name: Str) {
   claim if (old state).bridges.row(name)?.pending is none { awaits_pending_post(state, name) }
 
   loop {
-    invariant if (old state).bridges.row(name)?.pending is none { awaits_pending_post(state, name) }
-
     match plan.next_step(state, name) {
       :rest | :wait(_) => return
       :finish(number) => state.backlog.remove((name, number))

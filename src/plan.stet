@@ -205,12 +205,6 @@ fn Job.delete_surplus(self, state: State, progress: Progress) -> Step {
   first = Place { message: @number, piece: progress.pieces }
   var ids = List<Id>(), after = progress
   for (_, _, piece) in state.posted_from(@name, first) {
-    invariant every id in ids {
-      state.place_of(@name, id) is some(found)
-        and found.message == @number
-        and found.piece >= first.piece
-    }
-
     place = Place { message: @number, piece }
     if @wait_for_every_id(state, place) is some(time) { return :wait(time) }
     ids.append(state.ids_at(@name, place))

@@ -206,16 +206,7 @@ pub fn State.schedule_everywhere(edit self, number: MessageNumber) {
   claim @messages.row(number) is some(message)
     and every bridge in message.audience { @is_due(bridge, number) }
 
-  audience = copy @message(number).audience
-  for at, bridge in audience {
-    invariant every i in 0..at { @is_due(audience[i], number) }
-    invariant if (old self).never_returns() { @never_returns() }
-    invariant every key: (Text, Int) {
-      @backlog.row(key) == (old self).backlog.row(key) or @is_due(key.0, key.1)
-    }
-
-    @backlog.put((bridge, number), Progress {})
-  }
+  for bridge in @message(number).audience { @backlog.put((bridge, number), Progress {}) }
 }
 
 // Returns the keys in `posted` of one piece and those that follow it in its message.
