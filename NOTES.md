@@ -2,6 +2,7 @@
 
 ## Open questions
 - **A person who looks just like the echo.** Say that a bridge posts under its speakers' own names, and gives no ids. If ann says the same on that service while her post's echo is awaited, the first line counts as the echo and the second is relayed. If she says just the start of it, or the part that a shortened echo left out, that counts as the echo too, and the real one may then be relayed. Should such a bridge have to give ids, or use a label?
+- **A post that looks like the rest of another.** If an echo was shortened, and a later post under that name begins with the words that were left out, only an id tells the two apart. Without one, its echo is linked to the earlier post, and a reply or an edit can land there.
 - **A text that quotes its own label.** If a service splits such a post just before the quote, the line can be read with a label or without. The hub takes it for a label, so no echo gets through, but those few bytes may stay awaited, as what a shortened echo left out does. If it quotes a label that the service adds, that's taken for text, and the end of a split echo may be relayed.
 - **An echo that can't be recognized.** If a service rewrites the words of a post, as by turning an emoji into `:smile:`, it's only stopped by its id or the bridge's unshared name. A bridge with neither has to undo such changes itself.
 - **Rooms.** SPEC.md has none, so a hub is one conversation. Run a hub for each channel.
@@ -28,6 +29,6 @@
 - A label takes at most half of the limit, and long names in it are shortened. A hello is refused if that would leave them under 8 units.
 - A speaker's name can't have control characters. A message with no text posts nothing.
 - Only a reply's first piece names its parent. If the parent has no id on that bridge, the reply is posted by itself.
-- An order that needs an id waits for its echo, until five seconds after that post was made. An edit or a deletion waits for all of it, even if `done` gave an id, since the post may have been split.
+- An order that needs an id waits for its echo, until five seconds after that post was made. An edit or a deletion waits for all of it, even if `done` gave an id, since the post may have been split. A line whose echo comes later than that misses the edit.
 - Only a message's own bridge can edit it, and only the pieces that differ are changed. A piece that's new, or can't be edited, is posted as a reply to the message.
 - An order that's sent again is unchanged, even if the bridge has lowered its limit. If it then fails, the rest of its message is split again. Any other order that fails is skipped.
