@@ -240,6 +240,8 @@ fn absorb_out_of_order(edit state: State, bridge: Str, line: Line, sighting: Sig
   claim if not result { identical(state, old state) }
 
   for key in unnamed(state, bridge).keys() {
+    // The prover is slow to find this once the rows have been edited.
+    prove key.0 == bridge
     if state.awaited.read(key, awaited => awaited.expectation.has_begun()) != true { continue }
     older = state.awaited.get(key) else panic("the key was just found")
     restarted = older.expectation.restarted()
@@ -265,7 +267,7 @@ fn absorb_out_of_order(edit state: State, bridge: Str, line: Line, sighting: Sig
     state.awaited.put(key, Awaited { ..older, expectation: restarted, lines: [] })
 
     // This step only makes the proof quicker.
-    prove key.0 == bridge and state.spares_others(old state, bridge)
+    prove state.spares_others(old state, bridge)
     absorb(edit state, key, line, spans)
     prove is_linked_to(old state, state, key, line.id, sighting.speaker)
     return true
