@@ -50,6 +50,9 @@ table Memory | messages: Size {
   shortest   | 1
 }
 
+// Each line is compared with every awaited post, so a long conversation takes too long to test.
+type Events = List<Event> where it.size <= 80
+
 type Limit = Size where 22 <= it <= 48
 
 // `said` and `reply_to` are positions in World.said.
@@ -407,14 +410,14 @@ fn expect_agreement_after(
 }
 
 test "in the end, every other service shows each message once, as edited, under its parent" (
-  events: List<Event>,
+  events: Events,
   fates: Fates,
 ) {
   expect_agreement_after(events, fates)
 }
 
 test "a hub that keeps forgetting stops every echo, and gets the rest right" (
-  events: List<Event>,
+  events: Events,
   fates: Fates,
   is_shortest: Bool,
 ) {
