@@ -451,6 +451,23 @@ test "an edit of a copy is an echo, and other edits that change nothing go nowhe
   })
 }
 
+test "a person who says the same just before the echo is heard, and her line is never deleted" {
+  with_hub(() => {
+    join("irc", more: shared_name)
+    join("slack")
+    say("slack", "s1", "ann", "ok later")
+    expect receive("irc") == [post(1, "<ann> ok later")]
+    said = each("ann: ok later", "ann: ok")
+    echo("irc", "hers", said)
+    echo("irc", "copy", "<ann> ok later")
+    expect send("irc", done(1, "copy")) == []
+    expect receive("slack") == [post(1, "<bot> {said}")]
+
+    revise("slack", "s1", "")
+    expect receive("irc") == [`{"type":"delete","order":2,"ids":["copy"]}`]
+  })
+}
+
 test "a bridge that can't edit posts the new text, whose echo is stopped too" {
   with_hub(() => {
     join("irc", more: shared_name + `,"can_edit":false`)
