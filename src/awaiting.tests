@@ -1,10 +1,11 @@
 // Follows one message from its orders, through their answers, to its echoes.
-import ./fates { Fate }
+import ./fates { Chars, Fate }
 import ./inbound
 import ./message { Content, Speaker }
 import ./outbound
 import ./profile { Profile }
 import ./marks
+import ./state { Place }
 
 // A person may speak under each of these names, so only its text or its id can stop an echo.
 table Style | label: Str  | posts_as: Str {
@@ -140,4 +141,52 @@ test "the spaces at the ends of a long message's pieces aren't all awaited" {
 test "a short line isn't taken for the blank end of an earlier piece" {
   trip = Trip { style: :bot, fate: :split(1, true), is_relabeled: true }
   expect after_trip("a".repeat(30) + "\n(1/2)", trip).awaited.get(("mirror", 2)) is none
+}
+
+// ## A person under the poster's name
+
+// With so few letters, what a person says is often part of the post.
+type Letter = a | b | space
+type Letters = List<Letter> where 1 <= it.size <= 6
+
+fn spell(letters: Letters) -> Text {
+  letters.map(letter => if letter is :space { " " } else { letter.name }).join("")
+}
+
+// The lines that the hub has relayed from the mirror, by their ids and texts.
+fn State.heard_from_mirror(self) -> List<(Id, Content)> {
+  @links.all().under("mirror").to_list().filter_map(((key, link)) => {
+    if link.role is :original { (key.1, @message(link.place.message).text) } else { none }
+  })
+}
+
+test "an id in `done` tells the echo from a person's lines, however late it comes" (
+  post: Letters,
+  before: List<Letters>,
+  after: List<Letters>,
+  size: Chars,
+  done_after: u8,
+) {
+  var state = hub_with(:puppet)
+  _ = inbound.hear(edit state, "source", Line { id: "said", speaker: "ann", text: spell(post) })
+  outbound.advance(edit state, "mirror")
+
+  echo = numbered("echo", Fate.split(size, false).lines("", spell(post)))
+  early = numbered("early", before.first_items(3).map(spell))
+
+  // A blank line that follows the echo could be the end of it (NOTES.md).
+  late = numbered("late", after.first_items(3).map(spell).filter(text => not text.is_blank()))
+  lines = early + echo + late
+  for index, line in lines {
+    if index == done_after % 12 { outbound.confirm(edit state, "mirror", 1, echo[0].id) }
+    _ = inbound.hear(edit state, "mirror", line)
+  }
+
+  outbound.confirm(edit state, "mirror", 1, echo[0].id)
+  expect state.heard_from_mirror() == (early + late).map(line => (copy line.id, line.text))
+  expect state.ids_at("mirror", Place { message: 1, piece: 0 }) == echo.map(line => line.id)
+}
+
+fn numbered(name: Str, texts: [Text]) -> List<Line> {
+  List.filled_by(texts.size, at => Line { id: "{name} {at}", speaker: "ann", text: texts[at] })
 }
