@@ -14,6 +14,7 @@ pub type Key = (Text, Int)
 pub spec fn is_owed(state: State, key: Key, line: Sighting) -> Bool {
   state.awaited.row(key) is some(awaited)
     and awaited.first_id is none
+    and awaited.held.is_empty()
     and awaited.expectation.is_fresh_for(line)
 }
 
@@ -26,24 +27,80 @@ pub fn begin(edit state: State, bridge: Str, order: Order, expectation: Expectat
   state.awaited.put((bridge, order.number), Awaited { place: order.place, expectation })
 }
 
-// Starts the wait for a post that has been made. If its id is given, only the line with that id can
-// begin its echo, so this returns any lines that were wrongly taken for it.
-pub fn confirm(edit state: State, bridge: Str, order: Order, id: Id?) -> List<Line> {
+// Until an order is answered, what was taken for its echo may have been a person's line, and then
+// this one may be the echo. Returns whether that's so, and if it is, holds the line for the answer.
+pub fn hold(edit state: State, bridge: Str, line: Line) -> Bool {
+  claim state.spares_others(old state, bridge)
+  claim if result {
+    is_posting_as(old state, bridge, Sighting.of(line.speaker, line.text).speaker)
+  }
+
+  claim if not result { identical(state, old state) }
+
+  order = state.bridge(bridge).pending else return false
+  key: Key = (bridge, order.number)
+  var awaited = state.awaited.get(key) else return false
+  sighting = Sighting.of(line.speaker, line.text)
+  if not marks.is_form_of(sighting.speaker, awaited.expectation.poster) { return false }
+
+  // Any of the earlier lines may have been the echo's, so none of them uses anything up.
+  var open = awaited.expectation.restarted()
+  for taken in awaited.lines {
+    open.allow_after(open.spans_of(Sighting.of(taken.speaker, taken.text)))
+  }
+
+  if open.spans_of(sighting).is_empty() { return false }
+  state.link_copy(bridge, line.id, awaited.place)
+  awaited.lines.push(line)
+  awaited.held.push(line.id)
+  state.awaited.put(key, awaited)
+  true
+}
+
+// Whether the bridge has yet to answer an order to post under the speaker's name.
+pub spec fn is_posting_as(state: State, bridge: Str, speaker: Str) -> Bool {
+  state.bridges.row(bridge)?.pending is some(order)
+    and state.awaited.row((bridge, order.number)) is some(awaited)
+    and marks.is_form_of(speaker, awaited.expectation.poster)
+}
+
+// Once a post has been made, returns the lines that have to be heard again. Those are the held
+// ones, or all of them if the post's id shows that its echo didn't begin with the first.
+pub fn release(edit state: State, bridge: Str, order: Order, id: Id?) -> List<Line> {
   key: Key = (bridge, order.number)
   var awaited = state.awaited.get(key) else return []
-  var mistaken = List<Line>()
-  if id is some(given) and not state.links.has((bridge, given)) {
-    mistaken = cancel(edit state, bridge, order)
-    awaited = Awaited {
-      place: awaited.place,
-      expectation: awaited.expectation.restarted(),
-      first_id: given,
+  if id is some(given) {
+    is_later = awaited.lines.find_where(line => line.id == given) is some(at) and at > 0
+    if is_later or state.links.get((bridge, given))?.role != :relayed {
+      lines = cancel(edit state, bridge, order)
+      expectation = awaited.expectation.restarted()
+      state.awaited.put(key, Awaited {
+        ..awaited,
+        expectation,
+        lines: [],
+        held: [],
+        first_id: given,
+      })
+
+      return lines
     }
   }
 
+  if awaited.held.is_empty() { return [] }
+  held = awaited.lines.filter(line => awaited.held.has(line.id))
+  for line in held { state.links.remove((bridge, line.id)) }
+  awaited.lines.retain(line => not held.has(line))
+  awaited.held.clear()
+  state.awaited.put(key, awaited)
+  held
+}
+
+// Starts the wait for the rest of the echo of a post that has been made.
+pub fn start_window(edit state: State, bridge: Str, order: Order) {
+  key: Key = (bridge, order.number)
+  var awaited = state.awaited.get(key) else return
   awaited.expires = state.bridge(bridge).clock + echo_window
   save(edit state, key, awaited)
-  mistaken
 }
 
 // Stops expecting an order's echo, and returns the lines that were taken for it.

@@ -35,8 +35,10 @@ pub fn hear(edit state: State, bridge: Str, line: Line) -> Verdict {
     identical(state.messages, old state.messages) and identical(state.backlog, old state.backlog)
   }
 
-  // Anyone else is heard, whatever they say, unless this bridge still owes words under their name.
+  // Anyone else is heard at once, whatever they say, unless this bridge still owes words under
+  // their name, or the answer to an order to post under it.
   spec is_unexpected = awaiting.rules_out(old state, bridge, seen)
+    and not awaiting.is_posting_as(old state, bridge, seen.speaker)
   claim if not is_known and not is_own and is_unexpected { result == :relayed }
 
   // What's relayed is a new message, whose parent is the one that the id it replies to stands for.
@@ -51,6 +53,7 @@ pub fn hear(edit state: State, bridge: Str, line: Line) -> Verdict {
 
   // However the service has changed this post, to relay it could start a loop.
   if state.bridge(bridge).profile.owns(line.speaker) { return :echo }
+  if awaiting.hold(edit state, bridge, line) { return :echo }
 
   relay(edit state, bridge, line)
   :relayed

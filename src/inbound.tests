@@ -162,3 +162,28 @@ test "a line that's heard after all has the edits that were made meanwhile" {
   outbound.confirm(edit state, "mirror", 1, "m2")
   expect state.messages.get(2)?.text == "+2"
 }
+
+test "a line is heard after all if the post's id is on a line that couldn't be recognized" {
+  var state = two_bridges()
+  _ = state.report("source", "ann", "ok 👍")
+  outbound.advance(edit state, "mirror")
+  expect hear(edit state, "mirror", Line { id: "hers", speaker: "ann", text: "ok" }) == :echo
+  _ = hear(edit state, "mirror", Line { id: "copy", speaker: "ann", text: "ok :+1:" })
+
+  outbound.confirm(edit state, "mirror", 1, "copy")
+  expect state.links.get(("mirror", "hers"))?.role == :original
+}
+
+test "a repeat that comes between the echo and `done` is heard, though `done` gives no id" {
+  var state = two_bridges()
+  _ = state.report("source", "ann", "+1")
+  outbound.advance(edit state, "mirror")
+  for id in ["copy", "hers", "hers"] {
+    expect hear(edit state, "mirror", Line { id, speaker: "ann", text: "+1" }) == :echo
+  }
+
+  expect state.report("mirror", "ann", "something else") == :relayed
+  outbound.confirm(edit state, "mirror", 1, none)
+  expect state.last_message == 3 and state.message(3).text == "+1"
+  expect state.ids_at("mirror", Place { message: 1, piece: 0 }) == ["copy"]
+}

@@ -81,9 +81,10 @@ pub fn confirm(edit state: State, name: Str, order_number: Int, id: Id?) {
   match order.action {
     :post(piece, _, _) => {
       state.posted.put(key, Posted { body: piece.body, order: order.number, at })
-      mistaken = awaiting.confirm(edit state, name, order, id)
+      released = awaiting.release(edit state, name, order, id)
       if id is some(given) { state.link_copy(name, given, order.place) }
-      for line in mistaken { _ = inbound.hear(edit state, name, line) }
+      for line in released { _ = inbound.hear(edit state, name, line) }
+      awaiting.start_window(edit state, name, order)
     }
     :replace(piece, _) =>
       state.posted.put(key, Posted { body: piece.body, order: order.number, at })

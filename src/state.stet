@@ -60,6 +60,7 @@ pub data Awaited {
   place: Place,
   expectation: Expectation,
   lines: List<Line> = [],  // What has been taken for it so far.
+  held: List<Id> = [],  // Those that don't count, and are heard again when the order is answered.
   first_id: Id? = none,  // The id that its first line will have, if that's known and yet to come.
   expires: Duration? = none,  // By the bridge's clock. It's none until the post has been made.
 }
@@ -262,5 +263,7 @@ pub fn State.link_copy(edit self, bridge: Str, id: Id, place: Place) {
     return
   }
 
-  @links.put((bridge, id), Link { place, role: :relayed, rank: @ids_at(bridge, place).size })
+  lines = @links.all_by(it => it.place).under((place.message, bridge, place.piece))
+  rank = if lines.reversed().limit(1).values() is [last] { last.rank + 1 } else { 0 }
+  @links.put((bridge, id), Link { place, role: :relayed, rank })
 }
