@@ -37,6 +37,17 @@ expect is_echo(["(1/2) <ann> 大家好", "(2/2) see you"])
 expect is_echo(["<ann> 大\u{fffd}", "\u{fffd}\u{fffd}好 see you"])
 expect is_echo(["<ann> 大家好", "<ann> ", "see you"])
 
+test "a character that's cut in half may count for several letters, or for none" {
+  body = "大{each("한", "…", "\u{3000}", "\u{fe0f}")}"
+  expect echoes(bot, body + "好", "bot", ["<ann> 大\u{fffd}", "\u{fffd}好"]) == [true, true]
+  expect echoes(bot, body, "bot", ["<ann> 大\u{fffd}", "\u{fffd}"]) == [true, true]
+}
+
+test "a text's own broken character doesn't use up more than itself" {
+  lines = ["ann: \u{7f}", "😀", "\u{7f}", "\u{fffd}", "a"]
+  expect not echoes(bot, "\u{7f}😀\u{7f}\u{fffd}a", "bot", lines).has(false)
+}
+
 // Relabeled
 expect is_echo([
   each("[ann] ", "Ann：", "**ann**: ", "[slack] <a\u{200b}nn> ", "<hub> <ann@slack> ")
