@@ -190,3 +190,45 @@ test "an id in `done` tells the echo from a person's lines, however late it come
 fn numbered(name: Str, texts: [Text]) -> List<Line> {
   List.filled_by(texts.size, at => Line { id: "{name} {at}", speaker: "ann", text: texts[at] })
 }
+
+// ## Services that count bytes
+
+// In what the hub compares, these come to one character, several or none.
+table Glyph  | text: Str {
+  letter     | "a"
+  han        | "好"
+  hangul     | "한"
+  dots       | "…"
+  space      | " "
+  wide_space | "\u{3000}"
+  heart      | "❤\u{fe0f}"
+  family     | "👨\u{200d}👧"
+}
+
+type Glyphs = List<Glyph> where 1 <= it.size <= 30
+type Bytes = Size where 4 <= it <= 40
+
+// Has the mirror post `text`, which has to fit in one piece, and report it as `lines`.
+fn expect_stopped(style: Style, text: Content, lines: [Text]) {
+  var state = hub_with(style)
+  _ = inbound.hear(edit state, "source", Line { id: "said", speaker: "ann", text })
+  outbound.advance(edit state, "mirror")
+  outbound.confirm(edit state, "mirror", 1, none)
+
+  speaker: Speaker = if style is :puppet { "ann" } else { "bot" }
+  for line in numbered("echo", lines) {
+    expect inbound.hear(edit state, "mirror", Line { ..line, speaker }) == :echo
+  }
+}
+
+fn Style.label_of_ann(self) -> Text { @label.replace(`{name}`, "ann") }
+
+test "an echo is stopped at whichever bytes it's split" (
+  glyphs: Glyphs,
+  size: Bytes,
+  style: Style,
+) {
+  text = glyphs.map(glyph => glyph.text).join("").first_bytes(34)
+  lines = text.bytes.chunks(size).map(part => style.label_of_ann() + part.utf8_lossy())
+  expect_stopped(style, text, lines)
+}
