@@ -82,9 +82,10 @@ pub spec fn Expectation.goes_on_with(self, start: Size, line: Sighting) -> Bool 
 }
 
 // Whether the line is under another name, or is more than a label when all of the post has
-// returned.
+// returned. Half of a character may still be its blank end.
 pub spec fn Expectation.rules_out(self, line: Sighting) -> Bool {
-  not marks.is_form_of(line.speaker, @poster) or @is_used_up(line.text.size)
+  not marks.is_form_of(line.speaker, @poster)
+    or (@is_used_up(line.text.size) and not marks.ends_broken(line.text))
 }
 
 spec fn Expectation.is_used_up(self, line_size: Int) -> Bool {
@@ -143,7 +144,7 @@ fn Expectation.spans_after(self, label: Str, text: Str) -> List<Span> {
     if @fits(start, label, text) { result.size > 0 }
   }
 
-  claim if @is_used_up(label.size + text.size) { result.is_empty() }
+  claim if @is_used_up(label.size + text.size) and not marks.ends_broken(text) { result.is_empty() }
 
   var spans = List<Span>()
   for start in @starts {
@@ -191,7 +192,9 @@ fn Expectation.label_sizes(self, text: Str) -> List<Size> {
 // The line is `label` and then `text`.
 fn Expectation.spans_from(self, start: Size, label: Str, text: Str) -> List<Span> {
   claim if @fits(start, label, text) { result.size > 0 and result[0].size() == text.size }
-  claim if @is_used_up(label.size + text.size) { result.all(span => span.size() > 0) }
+  claim if @is_used_up(label.size + text.size) and not marks.ends_broken(text) {
+    result.all(span => span.size() > 0)
+  }
 
   if start == 0 and label == "" and @needs_label and not @has_had_label { return [] }
   if text == "" {
@@ -208,14 +211,23 @@ fn Expectation.spans_from(self, start: Size, label: Str, text: Str) -> List<Span
         spans.size > 0 and spans[0].size() == text.size
       }
 
-      end = @end_of(reading, start) else continue
+      if reading == "" or not @body[start..].starts_with(reading) {
+        words = marks.after_broken_char(reading) else ""
+        if words != "" { spans.append(@spans_after_break(start, label, words)) }
+        continue
+      }
 
       // Nothing was cut from a whole post, so "hi..." is a person's own line, and not "hi".
+      end = start + reading.size
       is_whole = start == 0 and end == @body.size and not @ends_blank
       if not (is_whole and label == "" and reading != text) {
         spans.push(Span { start, end, label })
       }
     }
+  }
+
+  if marks.is_all_broken(text) and @could_be_blank_line(label) {
+    spans.append(@spans_after_break(start, label, ""))
   }
 
   // If the post was cut before its first word, a mark is all that the line has.
@@ -235,18 +247,21 @@ fn Expectation.could_be_blank_line(self, label: Str) -> Bool {
   (@starts_blank or @body == "") and marks.is_bare_label(label, @name)
 }
 
-// If the body goes on with `text` at `start`, returns where that ends.
-fn Expectation.end_of(self, text: Str, start: Size) -> Size? {
-  claim if @has_part(start, text) { result == start + text.size }
-  claim if result is some(end) { end > start }
+// A character that the service cut in half is in neither line, and its gist may have had several
+// characters or none. It's only counted if there's no doubt about where it lies.
+fn Expectation.spans_after_break(self, start: Size, label: Str, words: Str) -> List<Span> {
+  claim every span in result { span.size() >= words.size }
 
-  var rest = @body[start..]
-  if text != "" and rest.starts_with(text) { return start + text.size }
+  if start == 0 and @first_label is none { return [] }
 
-  // A character that the service cut in half is in neither line.
-  after = try marks.after_broken_char(text)
-  _ = try rest.next_char()
-  if start > 0 and rest.starts_with(after) { @body.size - rest.size + after.size } else { none }
+  var spans = List<Span>(), rest = @body[start..]
+  for _ in 0..=marks.max_gist_chars {
+    at = @body.size - rest.size
+    if rest.starts_with(words) { spans.push(Span { start: at, end: at + words.size, label }) }
+    if rest.next_char() is none { break }
+  }
+
+  if spans is [only] and @starts.size == 1 { [Span { ..only, start }] } else { spans }
 }
 
 // How well a line fits a post, from the surest to the least sure.

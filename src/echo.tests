@@ -85,6 +85,7 @@ expect echoes(bot, "a\n\nb", "bot", ["ann: a", "ann?", "ann:", "ann: b"])
   == [true, false, true, true]
 
 // An echo only comes once.
+expect echoes(puppet, "<ann> \u{fffd} ", "ann", ["<ann> \u{fffd} "; 2]) == [true, false]
 expect echoes(puppet, "hi", "ann", ["hi...", "hi", "hi"]) == [false, true, false]
 expect echoes(puppet, "hi all", "ann", ["hi a…", "hi all"]) == [true, false]
 expect echoes(puppet, "哈哈", "ann", ["哈", "哈", "哈"]) == [true, true, false]

@@ -4,6 +4,9 @@ import unicode
 // A text with only the differences that a service is trusted to keep.
 pub type Gist = Text
 
+// The most characters that one character's gist can have, as that of ﷺ does before its spaces go.
+pub const max_gist_chars = 18
+
 // Drops differences of case, width, accents and spacing, and invisible characters, such as those
 // that keep a name from pinging its owner. Wherever a text is cut, its parts add up to its whole.
 pub fn gist(text: Str) -> Gist {
@@ -92,6 +95,14 @@ pub fn readings_of_start(text: Str) -> List<Str> {
 
   untagged = without_first_tag(text)
   [text, untagged] + ellipses.filter_map(dots => untagged.strip_prefix(dots))
+}
+
+pub spec fn ends_broken(text: Str) -> Bool { text.ends_with(broken_char) }
+
+pub fn is_all_broken(text: Str) -> Bool {
+  claim if result { ends_broken(text) }
+
+  text.ends_with(broken_char) and before_broken_char(text) == ""
 }
 
 fn before_broken_char(text: Str) -> Str {
