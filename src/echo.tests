@@ -48,6 +48,12 @@ test "a text's own broken character doesn't use up more than itself" {
   expect not echoes(bot, "\u{7f}😀\u{7f}\u{fffd}a", "bot", lines).has(false)
 }
 
+// Split at its line breaks, with the long lines shortened
+expect echoes(bot, "see you at seven\nbring tea", "bot", [
+  "<ann> see you [clipped]",
+  "<ann> bring tea",
+]) == [true, true]
+
 // Relabeled
 expect is_echo([
   each("[ann] ", "Ann：", "**ann**: ", "[slack] <a\u{200b}nn> ", "<hub> <ann@slack> ")
