@@ -1,4 +1,5 @@
 // Follows one message from its orders, through their answers, to its echoes.
+import unicode
 import ./fates { Chars, Fate }
 import ./inbound
 import ./message { Content, Speaker }
@@ -231,4 +232,23 @@ test "an echo is stopped at whichever bytes it's split" (
   text = glyphs.map(glyph => glyph.text).join("").first_bytes(34)
   lines = text.bytes.chunks(size).map(part => style.label_of_ann() + part.utf8_lossy())
   expect_stopped(style, text, lines)
+}
+
+// ## Services that take a line at a time
+
+// Such a service has no blank lines, and drops the blanks around the others.
+fn trimmed(lines: [Text]) -> List<Text> {
+  lines.map(line => copy unicode.trim(line)).filter(line => marks.gist(line) != "")
+}
+
+test "an echo is stopped if each of its lines is shortened or split by itself" (
+  lines: List<(Letters, Fate)>,
+  style: Style,
+) {
+  text = lines.first_items(4).map(((letters, _)) => spell(letters)).join("\n")
+  shown = lines.first_items(4).flat_map(((letters, fate)) => {
+    trimmed([spell(letters)]).flat_map(line => fate.lines(style.label_of_ann(), line))
+  })
+
+  expect_stopped(style, text, shown)
 }
