@@ -18,6 +18,7 @@
 
 ## Other rules
 - An echo is awaited from when its order is made until five minutes after `done`. Time that the bridge is away doesn't count.
+- An echo may go on from where its last line stopped, or from the post's next line break.
 - A line with nothing to read counts as an echo while any post is awaited under its speaker's name.
 - If a post ends with a space or an invisible character, a blank line is taken for that until the next post's words return. If it ends with a line break, that lasts for the whole five minutes.
 - A line that fits several awaited posts counts for the oldest, unless that one would need a longer label than it began with. But a blank line counts for a blank post if one is awaited, and otherwise for the newest that has begun to return.

@@ -26,6 +26,7 @@ pub type Expectation {
   first_label: Gist? = none,    // The label of its first line, once that has been counted.
   pub readonly body: Gist,
   pub readonly ends_with_blank_line: Bool,
+  line_breaks: List<Size> = [],  // Where in the body the post has them, in order.
 
   // Whether there's nothing to read in its first and last characters, as in a space or an accent.
   starts_blank: Bool = false,
@@ -53,10 +54,23 @@ pub fn Expectation.new(profile: Profile, author: Author, piece: Piece) -> Expect
     needs_label: profile.is_shared and label != "" and not profile.posts_as.contains(name_field),
     body,
     ends_with_blank_line: piece.body[piece.body.trim_end().size..].has('\n'),
+    line_breaks: line_breaks(piece.body, body),
     starts_blank: marks.starts_blank(piece.body),
     ends_blank: marks.ends_blank(piece.body),
     unheard: body.size,
   }
+}
+
+// Returns where the line breaks of `text` lie in `body`, which ends with its gist.
+fn line_breaks(text: Str, body: Gist) -> List<Size> {
+  var breaks = List<Size>(), rest = text, at: Size = body.size
+  while rest.cut_last('\n') is (before, some(line)) {
+    at -= gist(line).size
+    breaks.push(at)
+    rest = before
+  }
+
+  breaks.reversed()
 }
 
 // Whether none of the post has returned, and the line is all of it, under the name that it was made
@@ -301,7 +315,14 @@ pub fn Expectation.absorb(edit self, spans: [Span]) {
 pub fn Expectation.allow_after(edit self, spans: [Span]) {
   claim @unheard == old @unheard
 
-  for span in spans { @starts.add(span.end) }
+  for span in spans {
+    @starts.add(span.end)
+
+    // A service that takes a line at a time may have shortened this one, and go on with the next.
+    next_break = @line_breaks.get(@line_breaks.partition_point(at => at < span.end))
+    if span.size() > 0 and next_break is some(at) { @starts.add(at) }
+  }
+
   if spans.any(span => span.end == 0) { @has_had_label = true }
 }
 
