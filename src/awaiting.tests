@@ -252,3 +252,32 @@ test "an echo is stopped if each of its lines is shortened or split by itself" (
 
   expect_stopped(style, text, shown)
 }
+
+// ## Services that number the parts
+
+type Spot = before_label | after_label | at_end
+
+test "a split echo is stopped wherever its parts are numbered" (
+  glyphs: Glyphs,
+  size: Chars,
+  spot: Spot,
+  is_square: Bool,
+  style: Style,
+) {
+  text = glyphs.map(glyph => glyph.text).join("").first_bytes(34)
+  parts = trimmed(Fate.split(size, false).lines("", text))
+  if parts.size < 2 { return }
+
+  label = style.label_of_ann()
+  lines = List.filled_by(parts.size, at => {
+    count = "{at + 1}/{parts.size}"
+    number = if is_square { "[{count}]" } else { "({count})" }
+    match spot {
+      :before_label => "{number} {label}{parts[at]}"
+      :after_label => "{label}{number} {parts[at]}"
+      :at_end => "{label}{parts[at]} {number}"
+    }
+  })
+
+  expect_stopped(style, text, lines)
+}
