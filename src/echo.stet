@@ -216,7 +216,7 @@ fn Expectation.spans_from(self, start: Size, label: Str, text: Str) -> List<Span
   }
 
   var spans = List<Span>()
-  openings = if start == 0 { [text] } else { marks.readings_of_start(text) }
+  openings = if start == 0 { marks.readings_of_first(text) } else { marks.readings_of_start(text) }
   for i, opening in openings {
     for j, reading in marks.readings_of_end(opening) {
       invariant if i == 0 and j == 0 {

@@ -97,6 +97,16 @@ pub fn readings_of_start(text: Str) -> List<Str> {
   [text, untagged] + ellipses.filter_map(dots => untagged.strip_prefix(dots))
 }
 
+// The same for the first part of a text. Nothing was cut before it, so only a number is a mark.
+pub fn readings_of_first(text: Str) -> List<Str> {
+  claim result.size > 0 and result[0] == text
+
+  untagged = without_first_tag(text)
+  tag = text[..text.size - untagged.size]
+  is_number = tag.has('/') and not tag.char_list().any(unicode.is_letter)
+  if is_number { [text, untagged] } else { [text] }
+}
+
 pub spec fn ends_broken(text: Str) -> Bool { text.ends_with(broken_char) }
 
 pub fn is_all_broken(text: Str) -> Bool {

@@ -18,3 +18,6 @@ expect after_broken_char("好") is none
 
 // Unicode reorders these two marks of Taiwanese, but only when they're side by side.
 expect gist("o\u{358}\u{30d}") == gist("o\u{358}") + gist("\u{30d}")
+
+expect readings_of_first(each("好", "(1/2)好", "[1/12]好")).last() == "好"
+expect readings_of_first(each("(笑)好", "(y/n)好", "...好")).size == 1
