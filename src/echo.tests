@@ -61,6 +61,7 @@ expect is_echo([
     + "大家好 see you",
 ])
 
+expect is_echo([each("ann\n", "[slack] ann ", "* ann ", "ann@slack ") + "大家好 see you"])
 expect is_echo(["ann: 大家…"])
 expect echoes(bot, "hi", each("Bot", "bot_", "bot [app]"), ["<ann> hi"]) == [true]
 expect echoes(puppet, "hi", each("ann", "Ann (slack)"), [each("hi", "<ann> hi")]) == [true]
