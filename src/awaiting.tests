@@ -281,3 +281,32 @@ test "a split echo is stopped wherever its parts are numbered" (
 
   expect_stopped(style, text, lines)
 }
+
+// ## Services with labels of their own
+
+table Opening | text: Str {
+  nothing     | ""
+  star        | "* "
+  bracket     | "<"
+  service     | "[slack] "
+}
+
+table Closing | text: Str {
+  space       | " "
+  line_end    | "\n"
+  colon       | "："
+  bracket     | "> "
+  service     | "@slack "
+  verb        | " says: "
+}
+
+test "an echo is stopped under any label that sets the author's name apart from the text" (
+  glyphs: Glyphs,
+  opening: Opening,
+  closing: Closing,
+  fate: Fate,
+  style: Style,
+) {
+  text = trimmed([glyphs.map(glyph => glyph.text).join("").first_bytes(34)]).first() else return
+  expect_stopped(style, text, fate.lines("{opening.text}ann{closing.text}", text))
+}
