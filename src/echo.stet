@@ -9,11 +9,22 @@ import ./profile { Author, Piece, Profile, name_field }
 // How many bytes a service may add to a label.
 const max_label_growth = 64
 
+// A template and two names have at most 256 bytes each.
+const max_label_size = 3 * 256 + max_label_growth
+
 // A line from a chat, ready to be compared.
-pub data Sighting { speaker: Gist, text: Gist }
+pub data Sighting {
+  speaker: Gist,
+  text: Gist,
+  spaces: List<Size>,  // Where the text had them, as far in as a label can reach.
+}
 
 pub fn Sighting.of(speaker: Str, text: Str) -> Sighting {
-  Sighting { speaker: gist(speaker), text: gist(text) }
+  Sighting {
+    speaker: gist(speaker),
+    text: gist(text),
+    spaces: marks.spaces(text.first_bytes(max_label_size)),
+  }
 }
 
 // The echo of one post.
@@ -130,7 +141,7 @@ pub fn Expectation.spans_of(self, line: Sighting) -> List<Span> {
   if not marks.is_form_of(line.speaker, @poster) { return [] }
 
   var spans = List<Span>()
-  sizes = @label_sizes(line.text)
+  sizes = @label_sizes(line.text, line.spaces)
   for at, size in sizes {
     invariant every span in spans { span.size() <= @unheard }
     invariant every i in 0..at {
@@ -186,16 +197,20 @@ fn Expectation.prefer_own_label(self, take spans: List<Span>) -> List<Span> {
 }
 
 // Returns each length that the line's label could have. Any short start that has the author's name
-// and ends with punctuation could be one, as in "[irc] ann:".
-fn Expectation.label_sizes(self, text: Str) -> List<Size> {
+// could be one, if it ends with punctuation, as "[irc] ann:" does, or at the first space after
+// that.
+fn Expectation.label_sizes(self, text: Str, spaces: [Size]) -> List<Size> {
   claim result.has(0) and if text.starts_with(@label) { result.has(@label.size) }
   claim every size in result { size <= text.size }
 
   var sizes: List<Size> = [0]
   if text.starts_with(@label) { sizes.push_unique(@label.size) }
+  if @first_label is some(known) and text.starts_with(known) { sizes.push_unique(known.size) }
 
   head = text.first_bytes(@label.size + @name.size + max_label_growth)
   var rest = head.cut_text(@name).1 else return sizes
+  space = spaces.first_where(at => head.size - rest.size <= at <= head.size)
+  if space is some(at) { sizes.push_unique(at) }
   while rest.next_char() is some(c) {
     if not marks.is_alphanumeric(c) { sizes.push_unique(head.size - rest.size) }
   }

@@ -92,6 +92,9 @@ expect echoes(bot, " ", "bot", ["thanks, ann!", each("<hub> <ann@slack> ", "ann 
 expect echoes(bot, "a\n\nb", "bot", ["ann: a", "ann?", "ann:", "ann: b"])
   == [true, false, true, true]
 
+expect echoes(bot, "a\n\nb", "bot", ["ann a", "hi ann", "ann", "ann b"])
+  == [true, false, true, true]
+
 // An echo only comes once.
 expect echoes(puppet, "<ann> \u{fffd} ", "ann", ["<ann> \u{fffd} "; 2]) == [true, false]
 expect echoes(puppet, "hi", "ann", ["hi...", "hi", "hi"]) == [false, true, false]

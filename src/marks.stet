@@ -21,6 +21,19 @@ pub fn gist(text: Str) -> Gist {
   kept
 }
 
+// Returns where in its gist each word of `text` ends, if there's a space after it.
+pub fn spaces(text: Str) -> List<Size> {
+  var ends = List<Size>(), at: Size = 0
+  for word in unicode.words(text) {
+    at += gist(word).size
+    ends.push(at)
+  }
+
+  var rest = text
+  if rest.next_back() is some(c) and not c.is_space() { _ = ends.pop() }
+  ends
+}
+
 pub fn starts_blank(text: Str) -> Bool {
   var rest = text
   rest.next_char() is some(c) and gist("{c}") == ""

@@ -2,6 +2,9 @@ expect gist("<A\u{200b}nn>  Hi\n") == "<ann>hi"
 expect gist("小明：好，\u{3000}ＯＫ…") == "小明:好,ok..."
 expect gist("tâi") == gist("ta") + gist("\u{302}i")
 
+expect spaces(" 小明\u{3000}say…\nhi") == [6, 12]
+expect spaces("ann ") == [3]
+
 expect is_form_of(each("ann", "@ann", "ann_", "ann[irc]", "(irc)ann", "ann|(irc)"), "ann")
 expect not is_form_of(each("anna", "joann", "an", "bob(ann)x", "ann2"), "ann")
 expect not is_form_of("小明(高雄)", "小明(台北)")
