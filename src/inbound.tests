@@ -130,6 +130,27 @@ test "a post's start isn't taken for a label in front of what a shortened one le
   expect state.ids_at("mirror", Place { message: 2, piece: 0 }) == ["2"]
 }
 
+test "a post isn't taken for an earlier one with a longer label" {
+  var state = two_bridges()
+  profile = Profile {
+    limit: 40,
+    unit: :chars,
+    label: `<{name}> `,
+    posts_as: "bot",
+    is_shared: true,
+  }
+
+  _ = state.greet("mirror", profile, Moment.epoch())
+  (speaker, text) = each(("王小明", "好"), ("bob", "小明：好"), ("小明", "謝謝，好"))
+  _ = state.report("source", "小明", "好")
+  _ = state.report("source", speaker, text)
+  for line in state.post_all().reversed() {
+    expect hear(edit state, "mirror", Line { id: line, speaker: "bot", text: line }) == :echo
+  }
+
+  expect state.ids_at("mirror", Place { message: 1, piece: 0 }) == ["<小明> 好"]
+}
+
 test "a person who repeats a sentence is heard, while another bridge still owes its echo" {
   var state = two_bridges()
   expect state.report("source", "ann", "+1") == :relayed
