@@ -310,3 +310,36 @@ test "an echo is stopped under any label that sets the author's name apart from 
   text = trimmed([glyphs.map(glyph => glyph.text).join("").first_bytes(34)]).first() else return
   expect_stopped(style, text, fate.lines("{opening.text}ann{closing.text}", text))
 }
+
+// ## Echoes in any order
+
+// One name is part of another.
+type Person = ann | joann | bob
+
+data Remark { mention: Person?, words: Letters, turn: u8 }
+
+test "in whatever order three people's posts return, each gets its own id" (
+  remarks: [Remark; 3],
+  opening: Opening,
+  closing: Closing,
+) {
+  var state = hub_with(:bot), echoes = List<(u8, Line)>()
+  for at, remark in remarks {
+    speaker = Person.all[at].name
+    text = "{remark.mention.map(person => "{person.name}: ") else ""}{spell(remark.words)}!"
+    _ = inbound.hear(edit state, "source", Line { id: speaker, speaker, text })
+    outbound.advance(edit state, "mirror")
+    outbound.confirm(edit state, "mirror", at + 1, none)
+
+    label = "{opening.text}{speaker}{closing.text}"
+    echoes.push((remark.turn, Line { id: speaker, speaker: "bot", text: label + text }))
+  }
+
+  for (_, line) in echoes.sorted_by(echo => echo.0) {
+    expect inbound.hear(edit state, "mirror", line) == :echo
+  }
+
+  for at, person in Person.all {
+    expect state.ids_at("mirror", Place { message: at + 1, piece: 0 }) == [person.name]
+  }
+}
