@@ -236,7 +236,7 @@ pub fn absorb_by_text(edit state: State, bridge: Str, line: Line) -> Bool {
 }
 
 // An awaited post that a line could be the echo of.
-data Fit { key: Key, spans: List<Span>, likeness: Likeness }
+data Fit { key: Key, spans: List<Span>, likeness: Likeness, hidden_size: Int? }
 
 fn best_fit(fits: [Fit]) -> Fit {
   require not fits.is_empty()
@@ -245,8 +245,12 @@ fn best_fit(fits: [Fit]) -> Fit {
   best = fits.min_by(fit => Int(fit.likeness)) else panic("there's a fit")
 
   // A blank line belongs to the post that's returning now.
-  if best.likeness is not :blank_line { return best }
-  fits.last_where(fit => fit.likeness is :blank_line) else panic("there's one")
+  if best.likeness is :blank_line {
+    return fits.last_where(fit => fit.likeness is :blank_line) else panic("there's one")
+  }
+
+  most = best.hidden_size else return best
+  fits.min_by(fit => (Int(fit.likeness), fit.hidden_size else most)) else panic("there's a fit")
 }
 
 fn find_fits(state: State, bridge: Str, sighting: Sighting) -> List<Fit> {
@@ -274,7 +278,8 @@ fn find_fits(state: State, bridge: Str, sighting: Sighting) -> List<Fit> {
 
     fit = state.awaited.read(key, awaited => {
       spans = awaited.expectation.spans_of(sighting)
-      Fit { key, likeness: awaited.expectation.likeness(spans), spans }
+      likeness = awaited.expectation.likeness(spans)
+      Fit { key, likeness, hidden_size: awaited.expectation.hidden_size(spans), spans }
     }) else panic("the key was just found")
 
     if not fit.spans.is_empty() { fits.push(fit) }

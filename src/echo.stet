@@ -311,6 +311,18 @@ pub fn Expectation.likeness(self, spans: [Span]) -> Likeness {
   if @awaits_blank_post() { :blank_post } else if @has_begun() { :blank_line } else { :blank_start }
 }
 
+// How much of a line has to pass for an unfamiliar label, apart from the name, for it to have words
+// of this post. A label that hides more may be another author's, or the start of another post.
+// There's no telling for a later line that needs no label, since one may have passed for a mark.
+pub fn Expectation.hidden_size(self, spans: [Span]) -> Int? {
+  span = try spans.filter(span => span.size() > 0).min_by(span => span.label.size)
+  if span.label == "" {
+    return if span.start == 0 { 0 } else { none }
+  }
+
+  if span.label == @label or span.label == @first_label { 0 } else { span.label.size - @name.size }
+}
+
 // Counts a line as part of this echo, given its spans.
 pub fn Expectation.absorb(edit self, spans: [Span]) {
   require not spans.is_empty() and spans.all(span => span.size() <= @unheard)
