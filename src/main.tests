@@ -284,6 +284,16 @@ test "an echo is still expected after its bridge or the hub has been away" {
   })
 }
 
+test "a quiet hour counts towards the five minutes, though the bridge then reconnects" {
+  with_hub(() => {
+    relay_to_irc("hi")
+    wait(1h, jumps: 5)
+    close("irc")
+    join("irc", more: shared_name)
+    say("irc", "i1", "bot", "<ann> hi")
+  })
+}
+
 test "a line that looked like the echo is heard after all, if the post has another id or failed" {
   with_hub(() => {
     join("irc", more: shared_name)
