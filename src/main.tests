@@ -294,6 +294,37 @@ test "a quiet hour counts towards the five minutes, though the bridge then recon
   })
 }
 
+type Gap = unbroken | reconnected | replaced | restarted
+
+test "only the time that its bridge is connected decides whether a post is still awaited" (
+  quiet_minutes: u8,
+  gap: Gap,
+  has_next_order: Bool,
+) {
+  with_hub(() => {
+    relay_to_irc("tea is ok")
+    echo("irc", "i1", "<ann> tea is…")
+    if has_next_order {
+      say("slack", "s2", "bob", "yes")
+      expect receive("irc") == [post(2, "<bob> yes")]
+    }
+
+    quiet = 1m * (quiet_minutes % 10) + 30s
+    wait(quiet, jumps: 5)
+    if gap is :reconnected or gap is :restarted {
+      close("irc")
+      if gap is :restarted { power_loss() }
+      wait(1h, jumps: 5)
+      if gap is :restarted { start([]) }
+    }
+
+    connection = if gap is :unbroken { "irc" } else { "again" }
+    if gap is not :unbroken { _ = send(connection, hello("irc", more: shared_name)) }
+    expect send(connection, message("i2", "bot", "ok"))
+      == [heard("i2", if quiet < 5m { "echo" } else { "relayed" })]
+  })
+}
+
 test "a line that looked like the echo is heard after all, if the post has another id or failed" {
   with_hub(() => {
     join("irc", more: shared_name)
