@@ -17,7 +17,7 @@
 6. A message that the hub has accepted reaches every other bridge, even if a bridge or the hub restarts, for as long as the hub remembers it.
 
 ## Other rules
-- An echo is awaited from when its order is made until five minutes after `done`. Time that the bridge is away doesn't count.
+- An echo is awaited from when its order is made until five minutes after `done`. Time that the bridge is away doesn't count, and nor may the last quiet minutes before it left, up to five.
 - Another label has to end with punctuation, or at the first space after the author's name.
 - An echo may go on from where its last line stopped, or from the post's next line break.
 - A line with nothing to read counts as an echo while any post is awaited under its speaker's name.

@@ -122,6 +122,13 @@ pub fn revise_taken_line(edit state: State, bridge: Str, change: Edit) {
   })
 }
 
+// Returns how long it is from the bridge's last turn until one of its echoes is overdue.
+pub fn time_left(state: State, bridge: Str) -> Duration? {
+  [key] = state.awaited.all().under(bridge).limit(1).keys() else return none
+  expires = try try state.awaited.read(key, awaited => awaited.expires)
+  expires - state.bridge(bridge).clock
+}
+
 // Gives up on the echoes that are overdue. Those are always the earliest orders'.
 pub fn expire(edit state: State, bridge: Str) {
   claim every key: Key {

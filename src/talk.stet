@@ -8,6 +8,7 @@ import server/config
 import server/listener
 import server/rules
 import server/saved_state
+import ./awaiting
 import ./plan
 import ./protocol { Notice, Problem, Request, Welcome, max_line_size }
 import ./state { Order, Session, State, database }
@@ -67,13 +68,14 @@ fn next_duty(state: State, session: Session, last_sent: Int) -> Duty {
   }
 
   match plan.next_step(state, session.bridge) {
-    :rest => :listen(none)
+    // A bridge's clock only moves on its turns, so it takes one when an echo falls due.
+    :rest => :listen(awaiting.time_left(state, session.bridge))
     :wait(time) => :listen(time)
     :finish(_) | :issue(_, _) => :advance
   }
 }
 
-// Answers the bridge's next line, unless there's news first or the next order has waited enough.
+// Answers the bridge's next line, unless there's news first or a wait has run out.
 fn listen(
   edit connection: listener.Connection,
   session: Session,
