@@ -197,8 +197,8 @@ fn Expectation.prefer_own_label(self, take spans: List<Span>) -> List<Span> {
 }
 
 // Returns each length that the line's label could have. Any short start that has the author's name
-// could be one, if it ends with punctuation, as "[irc] ann:" does, or at the first space after
-// that.
+// could be one, if it ends with punctuation, as "[irc] ann:" does, or at the first space after the
+// name.
 fn Expectation.label_sizes(self, text: Str, spaces: [Size]) -> List<Size> {
   claim result.has(0) and if text.starts_with(@label) { result.has(@label.size) }
   claim every size in result { size <= text.size }

@@ -23,10 +23,10 @@ pub fn gist(text: Str) -> Gist {
 
 // Returns where in its gist each word of `text` ends, if there's a space after it.
 pub fn spaces(text: Str) -> List<Size> {
-  var ends = List<Size>(), at: Size = 0
+  var ends = List<Size>(), so_far = ""
   for word in unicode.words(text) {
-    at += gist(word).size
-    ends.push(at)
+    so_far.add(gist(word))
+    ends.push(so_far.size)
   }
 
   var rest = text
