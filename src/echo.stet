@@ -287,7 +287,9 @@ fn Expectation.spans_after_break(self, start: Size, label: Str, words: Str) -> L
   for _ in 0..=marks.max_gist_chars {
     at = @body.size - rest.size
     if rest.starts_with(words) { spans.push(Span { start: at, end: at + words.size, label }) }
-    if rest.next_char() is none { break }
+
+    // Another start looks on from there, and a long run of one character has very many.
+    if rest.next_char() is none or @starts.has(@body.size - rest.size) { break }
   }
 
   if spans is [only] and @starts.size == 1 { [Span { ..only, start }] } else { spans }

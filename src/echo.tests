@@ -44,6 +44,17 @@ test "a character that's cut in half may count for several letters, or for none"
   expect echoes(bot, body, "bot", ["<ann> 大\u{fffd}", "\u{fffd}"]) == [true, true]
 }
 
+test "a long run of one character that's cut by bytes is only read once at each place" {
+  author = Author { name: "ann", bridge: "slack" }
+  body = "哈".repeat(2000)
+  var expected = Expectation(puppet, author, Piece { label: "", body })
+  for part in body.bytes.chunks(400) {
+    spans = expected.spans_of(Sighting.of("ann", part.utf8_lossy()))
+    expect 0 < spans.size <= 2000
+    expected.absorb(spans)
+  }
+}
+
 test "a text's own broken character doesn't use up more than itself" {
   lines = ["ann: \u{7f}", "😀", "\u{7f}", "\u{fffd}", "a"]
   expect not echoes(bot, "\u{7f}😀\u{7f}\u{fffd}a", "bot", lines).has(false)

@@ -99,7 +99,8 @@ pub fn readings_of_end(text: Str) -> List<Str> {
 
   untagged = without_last_tag(text)
   undotted = ellipses.filter_map(dots => untagged.strip_suffix(dots))
-  [text, untagged] + undotted + [before_broken_char(undotted.last() else untagged)]
+  unmarked = [untagged] + undotted + [before_broken_char(undotted.last() else untagged)]
+  [text] + unmarked.filter(reading => reading.size < text.size)
 }
 
 // The same for a text that goes on from a cut.
@@ -107,7 +108,8 @@ pub fn readings_of_start(text: Str) -> List<Str> {
   claim result.size > 0 and result[0] == text
 
   untagged = without_first_tag(text)
-  [text, untagged] + ellipses.filter_map(dots => untagged.strip_prefix(dots))
+  unmarked = [untagged] + ellipses.filter_map(dots => untagged.strip_prefix(dots))
+  [text] + unmarked.filter(reading => reading.size < text.size)
 }
 
 // The same for the first part of a text. Nothing was cut before it, so only a number is a mark.
