@@ -1,10 +1,12 @@
 # Notes
 
 ## Open questions
-- **A person who looks just like the echo.** Say that a bridge posts under its speakers' own names, and gives no ids. If ann says the same on that service while her post's echo is awaited, the first line counts as the echo and the second is relayed. If she says just the start of it, or the part that a shortened echo left out, that counts as the echo too, and the real one may then be relayed. Should such a bridge have to give ids, or use a label?
-- **A post that looks like the rest of another.** If an echo was shortened, and a later post under that name begins with the words that were left out, only an id tells the two apart. Without one, its echo is linked to the earlier post, and a reply or an edit can land there.
+- **A person who looks just like the echo.** Say that a bridge posts under its speakers' own names, and gives no ids. If ann says the same on that service while her post's echo is awaited, the first line counts as the echo and the second is relayed. If she says just the start of it, or the part that a shortened echo left out, that counts as the echo too, and the real one may then be relayed. An edit or a deletion of the post is then ordered on her own line. Should such a bridge have to give ids, or use a label?
+- **Names that look alike.** A service may decorate the name that a post was made under, so `Ann (Tainan)` counts as `ann`, and `bot_` as `bot`, even if the bridge says that nobody shares its name. Without ids, that person's `+1` is taken for the echo of an awaited `+1`, and lost. Should a bridge say whether its service changes names?
+- **A post that looks like the rest of another.** If an echo was shortened, and a later post under that name begins with the words that were left out, or with its next line, only an id tells the two apart. Without one, its echo is linked to the earlier post, and a reply or an edit can land there.
 - **A text that quotes its own label.** If a service splits such a post just before the quote, the line can be read with a label or without. The hub takes it for a label, so no echo gets through, but those few bytes may stay awaited, as what a shortened echo left out does. If it quotes a label that the service adds, that's taken for text, and the end of a split echo may be relayed.
-- **An echo that can't be recognized.** If a service rewrites the words of a post, as by turning an emoji into `:smile:`, it's only stopped by its id or the bridge's unshared name. A bridge with neither has to undo such changes itself.
+- **An echo that can't be recognized.** If a service rewrites the words of a post, as by turning an emoji into `:smile:`, it's only stopped by its id or the bridge's unshared name. A bridge with neither has to undo such changes itself. That includes a label after the text, a cut character that's dropped with no U+FFFD in its place, and a part with only a number such as `(2/3)`. An id only stops the first line of such an echo.
+- **An edit that needs another line.** An `edit` order awaits no echo. If the service splits the new text and the bridge posts the extra line, that's relayed, unless its name is unshared. Should `done` be able to give more ids?
 - **Rooms.** SPEC.md has none, so a hub is one conversation. Run a hub for each channel.
 - **Deletions.** SPEC.md has only replies and edits. A bridge can report a deletion as an edit to an empty text, which deletes the copies on bridges that can edit.
 
