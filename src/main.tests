@@ -509,6 +509,26 @@ test "a person who says the same just before the echo is heard, and her line is 
   })
 }
 
+test "a post isn't taken for the rest of someone else's, so replies and edits keep them apart" {
+  with_hub(() => {
+    join("irc")
+    join("slack")
+    say("slack", "s1", "ann", "今晚七點開會好嗎")
+    expect send("irc", done(1)) == [post(1, "<ann> 今晚七點開會好嗎")]
+    echo("irc", "i1", "<ann> 今晚七點開會…")
+    say("slack", "s2", "bob", "好")
+    expect send("irc", done(2)) == [post(2, "<bob> 好")]
+    echo("irc", "i2", "<bob> 好")
+
+    say("irc", "i3", "cy", "謝謝", reply_to: "i2")
+    expect receive("slack") == [post(1, "<cy> 謝謝", reply_to: "s2")]
+    revise("slack", "s1", "今晚八點開會好嗎")
+    wait(5s)
+    expect receive("irc")
+      == [`{"type":"edit","order":3,"ids":["i1"],"text":"<ann> 今晚八點開會好嗎"}`]
+  })
+}
+
 test "a bridge that can't edit posts the new text, whose echo is stopped too" {
   with_hub(() => {
     join("irc", more: shared_name + `,"can_edit":false`)
