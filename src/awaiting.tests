@@ -343,3 +343,42 @@ test "in whatever order three people's posts return, each gets its own id" (
     expect state.ids_at("mirror", Place { message: at + 1, piece: 0 }) == [person.name]
   }
 }
+
+// ## Several people's posts
+
+// Many labels look like a service's marks, such as [clipped].
+table Frame | label: Str {
+  declared  | `<{name}> `
+  square    | `[{name}] `
+  round     | `({name}) `
+  wide      | `【{name}】`
+  service   | `<{name}@slack> `
+  colon     | `{name}: `
+}
+
+test "whatever is cut from one person's post, another's keeps its own ids" (
+  posts: [(Letters, Fate); 3],
+  frame: Frame,
+  is_reversed: Bool,
+) {
+  var state = hub_with(:bot), shown = List<List<Id>>()
+  for at, (letters, fate) in posts {
+    speaker = Person.all[if is_reversed { 2 - at } else { at }].name
+    text = spell(letters).replace(" ", "c")
+    _ = inbound.hear(edit state, "source", Line { id: speaker, speaker, text })
+    outbound.advance(edit state, "mirror")
+    outbound.confirm(edit state, "mirror", at + 1, none)
+
+    labeled = if fate is :split(size, _) { Fate.split(size, true) } else { fate }
+    lines = numbered(speaker, labeled.lines(frame.label.replace(`{name}`, speaker), text))
+    for line in lines {
+      expect inbound.hear(edit state, "mirror", Line { ..line, speaker: "bot" }) == :echo
+    }
+
+    shown.push(lines.map(line => line.id))
+  }
+
+  for at, ids in shown {
+    expect state.ids_at("mirror", Place { message: at + 1, piece: 0 }) == ids
+  }
+}
