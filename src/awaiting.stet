@@ -285,8 +285,8 @@ fn find_fits(state: State, bridge: Str, sighting: Sighting) -> List<Fit> {
 
     fit = state.awaited.read(key, awaited => {
       spans = awaited.expectation.spans_of(sighting)
-      likeness = awaited.expectation.likeness(spans)
-      Fit { key, likeness, hidden_size: awaited.expectation.hidden_size(spans), spans }
+      likeness = awaited.expectation.likeness(sighting, spans)
+      Fit { key, likeness, hidden_size: awaited.expectation.hidden_size(sighting, spans), spans }
     }) else panic("the key was just found")
 
     if not fit.spans.is_empty() { fits.push(fit) }

@@ -299,25 +299,37 @@ fn Expectation.spans_after_break(self, start: Size, label: Str, words: Str) -> L
 pub type Likeness =
   | words
   | words_after_long_label  // Its label has grown since the first line, and may hide other words.
+  | words_after_tag         // It begins with a mark that may be another author's label.
   | blank_post              // The line and the whole post have nothing to read.
   | blank_line              // It has nothing to read, and the post has begun to return.
   | blank_start
 
-pub fn Expectation.likeness(self, spans: [Span]) -> Likeness {
+pub fn Expectation.likeness(self, line: Sighting, spans: [Span]) -> Likeness {
   if spans.any(span => span.size() > 0) {
+    span = @plainest(line, spans) else return :words_after_tag
     usual_size = max((@first_label else return :words).size, @label.size)
-    is_usual = spans.any(span => span.size() > 0 and span.label.size <= usual_size)
-    return if is_usual { :words } else { :words_after_long_label }
+    return if span.label.size <= usual_size { :words } else { :words_after_long_label }
   }
 
   if @awaits_blank_post() { :blank_post } else if @has_begun() { :blank_line } else { :blank_start }
 }
 
+// Returns the span with the shortest label, of those that have words and don't skip a tag like
+// "<bob>" at the line's start.
+fn Expectation.plainest(self, line: Sighting, spans: [Span]) -> Span? {
+  if spans.is_empty() { return none }  // Most posts have none, so this saves looking for a tag.
+
+  tag = marks.label_like_tag(line.text) else ""
+  spans
+    .filter(span => span.size() > 0 and (span.label != "" or @body[span.start..].starts_with(tag)))
+    .min_by(span => span.label.size)
+}
+
 // How much of a line has to pass for an unfamiliar label, apart from the name, for it to have words
 // of this post. A label that hides more may be another author's, or the start of another post.
-// There's no telling for a later line that needs no label, since one may have passed for a mark.
-pub fn Expectation.hidden_size(self, spans: [Span]) -> Int? {
-  span = try spans.filter(span => span.size() > 0).min_by(span => span.label.size)
+// There's no telling for a later line that has no label.
+pub fn Expectation.hidden_size(self, line: Sighting, spans: [Span]) -> Int? {
+  span = try @plainest(line, spans)
   if span.label == "" {
     return if span.start == 0 { 0 } else { none }
   }

@@ -33,6 +33,7 @@ expect is_echo(["<ann> 大家好", "see", "you"])
 expect is_echo(["<ann> 大家", "<ann> 好 see you"])
 expect is_echo(["<ann> 大家好…", "…see you"])
 expect is_echo(["<ann> 大家好 (1/2)", "<ann> see you (2/2)"])
+expect is_echo(["<ann> 大家好", "[continued] see you"])
 expect is_echo(["(1/2) <ann> 大家好", "(2/2) see you"])
 expect echoes(puppet, "see you", "ann", ["(1/2) see", "(2/2) you"]) == [true, true]
 expect is_echo(["<ann> 大\u{fffd}", "\u{fffd}\u{fffd}好 see you"])

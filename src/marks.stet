@@ -117,9 +117,15 @@ pub fn readings_of_first(text: Str) -> List<Str> {
   claim result.size > 0 and result[0] == text
 
   untagged = without_first_tag(text)
-  tag = text[..text.size - untagged.size]
-  is_number = tag.has('/') and not tag.char_list().any(unicode.is_letter)
-  if is_number { [text, untagged] } else { [text] }
+  if is_number(text[..text.size - untagged.size]) { [text, untagged] } else { [text] }
+}
+
+fn is_number(tag: Str) -> Bool { tag.has('/') and not tag.char_list().any(unicode.is_letter) }
+
+// Returns the tag that `text` begins with, if it could be a label as well as a mark.
+pub fn label_like_tag(text: Str) -> Str? {
+  tag = text[..text.size - without_first_tag(text).size]
+  if tag == "" or is_number(tag) { none } else { tag }
 }
 
 pub spec fn ends_broken(text: Str) -> Bool { text.ends_with(broken_char) }
