@@ -356,6 +356,21 @@ table Frame | label: Str {
   colon     | `{name}: `
 }
 
+test "a line with no label goes on from its own post, and not from someone else's shortened one" {
+  var state = hub_with(:bot)
+  for at, (speaker, text) in [("ann", "開會好嗎"), ("bob", "大家\n好")] {
+    _ = inbound.hear(edit state, "source", Line { id: speaker, speaker, text })
+    outbound.advance(edit state, "mirror")
+    outbound.confirm(edit state, "mirror", at + 1, none)
+  }
+
+  for id in ["<ann> 開會…", "<bob> 大家", "好"] {
+    expect inbound.hear(edit state, "mirror", Line { id, speaker: "bot", text: id }) == :echo
+  }
+
+  expect state.ids_at("mirror", Place { message: 1, piece: 0 }) == ["<ann> 開會…"]
+}
+
 test "whatever is cut from one person's post, another's keeps its own ids" (
   posts: [(Letters, Fate); 3],
   frame: Frame,
