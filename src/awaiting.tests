@@ -384,8 +384,7 @@ test "whatever is cut from one person's post, another's keeps its own ids" (
     outbound.advance(edit state, "mirror")
     outbound.confirm(edit state, "mirror", at + 1, none)
 
-    labeled = if fate is :split(size, _) { Fate.split(size, true) } else { fate }
-    lines = numbered(speaker, labeled.lines(frame.label.replace(`{name}`, speaker), text))
+    lines = numbered(speaker, fate.lines(frame.label.replace(`{name}`, speaker), text))
     for line in lines {
       expect inbound.hear(edit state, "mirror", Line { ..line, speaker: "bot" }) == :echo
     }
