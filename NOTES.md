@@ -24,7 +24,7 @@
 - An echo may go on from where its last line stopped, or from the post's next line break.
 - A line with nothing to read counts as an echo while any post is awaited under its speaker's name.
 - If a post ends with a space or an invisible character, a blank line is taken for that until the next post's words return. If it ends with a line break, that lasts for the whole five minutes.
-- A line that fits several awaited posts counts for the oldest, unless that one would need more of it to be an unfamiliar label than another would, or needs a tag at its start to be a mark when that's another's label. But a blank line counts for a blank post if one is awaited, and otherwise for the newest that has begun to return.
+- A line that fits several awaited posts counts for the oldest, unless that one would need more of it to be an unfamiliar label than another would, or needs a tag at its start to be a mark when that's another's label. A later line with no label counts for the newest that has begun to return, if that has another label than the oldest. And a blank line counts for a blank post if one is awaited, and otherwise for the newest that has begun to return.
 - A line that was answered `echo` while its order was unanswered is relayed after all, as last edited, if the order fails or the id in `done` shows that it came before the post.
 - While an order is unanswered, a second line that could be its echo is answered `echo` too, and waits. The id in `done` says which is the person's. Without one, the first is the echo and the second is relayed.
 - Where a person shares the bridge's fixed name, an echo's first line needs a label, unless the declared one is empty.

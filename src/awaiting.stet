@@ -243,7 +243,14 @@ pub fn absorb_by_text(edit state: State, bridge: Str, line: Line) -> Bool {
 }
 
 // An awaited post that a line could be the echo of.
-data Fit { key: Key, spans: List<Span>, likeness: Likeness, hidden_size: Int? }
+data Fit {
+  key: Key,
+  spans: List<Span>,
+  likeness: Likeness,
+  hidden_size: Int?,
+  label: Text,
+  has_begun: Bool,
+}
 
 fn best_fit(fits: [Fit]) -> Fit {
   require not fits.is_empty()
@@ -256,7 +263,13 @@ fn best_fit(fits: [Fit]) -> Fit {
     return fits.last_where(fit => fit.likeness is :blank_line) else panic("there's one")
   }
 
-  most = best.hidden_size else return best
+  // So does a later line with no label, if the labels show that someone else's post has begun
+  // since.
+  most = best.hidden_size else {
+    newest = fits.last_where(fit => fit.has_begun and fit.likeness == best.likeness) else best
+    return if newest.label == best.label { best } else { newest }
+  }
+
   fits.min_by(fit => (Int(fit.likeness), fit.hidden_size else most)) else panic("there's a fit")
 }
 
@@ -283,13 +296,20 @@ fn find_fits(state: State, bridge: Str, sighting: Sighting) -> List<Fit> {
       }
     }
 
-    fit = state.awaited.read(key, awaited => {
+    fit: Fit? = state.awaited.read(key, awaited => {
       spans = awaited.expectation.spans_of(sighting)
-      likeness = awaited.expectation.likeness(sighting, spans)
-      Fit { key, likeness, hidden_size: awaited.expectation.hidden_size(sighting, spans), spans }
+      if spans.is_empty() { return none }
+      Fit {
+        key,
+        likeness: awaited.expectation.likeness(sighting, spans),
+        hidden_size: awaited.expectation.hidden_size(sighting, spans),
+        label: awaited.expectation.label,
+        has_begun: awaited.expectation.has_begun(),
+        spans,
+      }
     }) else panic("the key was just found")
 
-    if not fit.spans.is_empty() { fits.push(fit) }
+    if fit is some(found) { fits.push(found) }
   }
 
   fits

@@ -30,7 +30,7 @@ pub fn Sighting.of(speaker: Str, text: Str) -> Sighting {
 // The echo of one post.
 pub type Expectation {
   pub readonly poster: Gist,
-  label: Gist,
+  pub readonly label: Gist,
   name: Gist,                   // The author's, which any other label has to contain.
   needs_label: Bool,            // Without one, the first line would look like a person's own words.
   has_had_label: Bool = false,  // Whether a line has brought the label and nothing else.
@@ -317,8 +317,6 @@ pub fn Expectation.likeness(self, line: Sighting, spans: [Span]) -> Likeness {
 // Returns the span with the shortest label, of those that have words and don't skip a tag like
 // "<bob>" at the line's start.
 fn Expectation.plainest(self, line: Sighting, spans: [Span]) -> Span? {
-  if spans.is_empty() { return none }  // Most posts have none, so this saves looking for a tag.
-
   tag = marks.label_like_tag(line.text) else ""
   spans
     .filter(span => span.size() > 0 and (span.label != "" or @body[span.start..].starts_with(tag)))
