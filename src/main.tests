@@ -11,7 +11,7 @@ with scenarios
 fn token(bridge: Str) -> Text { "{bridge}-0123456789abcdef" }
 
 fn with_hub(scenario: fn()) {
-  tokens = ["irc", "slack", "line"].map(bridge => "{bridge}:{token(bridge)}").join(",")
+  tokens = ["irc", "slack", "line", "discord"].map(bridge => "{bridge}:{token(bridge)}").join(",")
   scenarios.run(main, settings: ["--listen", "127.0.0.1:8090", "TOKENS={tokens}"], scenario)
 }
 
@@ -550,6 +550,96 @@ test "a bridge that joined after a message gets none of its edits" {
     join("line")
     revise("slack", "s1", "coffee?")
     expect receive("line") == []
+  })
+}
+
+// ## All of a post's ids
+
+// Its posts have no label, and appear under their authors' own names.
+fn join_discord() {
+  line = hello("discord").replace(`<{name}> `, "").replace(`"bot"`, `"{name}"`)
+  expect send("discord", line) == [welcome("discord")]
+}
+
+// Has ann say something on slack, which is discord's first order.
+fn order_on_discord(text: Str) {
+  join_discord()
+  join("slack")
+  say("slack", "s1", "ann", text)
+  expect receive("discord") == [post(1, text).replace(`"bot"`, `"ann"`)]
+}
+
+fn discord_echo(id: Str, text: Str, speaker: Str = "ann") {
+  expect send("discord", message(id, speaker, text)) == [heard(id, "echo")]
+}
+
+fn done_with(order: Int, ids: [Text]) -> Text {
+  json.object().put("type", "done").put("order", order).put("ids", ids).finish()
+}
+
+fn edit_order(order: Int, ids: [Text], text: Str) -> Text {
+  json.object().put("type", "edit").put("order", order).put("ids", ids).put("text", text).finish()
+}
+
+test "each listed line of a split and rewritten post is an echo, even after a restart" {
+  with_hub(() => {
+    order_on_discord("ok 👍\nsee you 🎉")
+    expect send("discord", done_with(1, ["d1", "d2"])) == []
+    for bridge in ["discord", "slack"] { close(bridge) }
+    power_loss()
+    start([])
+    join_discord()
+    join("slack")
+
+    discord_echo("d1", "ok :+1:")
+    discord_echo("d2", "see you :tada:")
+    expect receive("slack") == []
+    say("discord", "d3", "bob", "bye", reply_to: "d2")
+    expect receive("slack") == [post(1, "<bob> bye", reply_to: "s1")]
+  })
+}
+
+test "a line that an edit adds is an echo if it's listed, and no order waits for an echo" {
+  with_hub(() => {
+    order_on_discord("七點開會")
+    expect send("discord", done_with(1, ["d1"])) == []
+    revise("slack", "s1", "七點開會\n地點在二樓")
+    expect receive("discord") == [edit_order(2, ["d1"], "七點開會\n地點在二樓")]
+    expect send("discord", done_with(2, ["d1", "d2"])) == []
+    discord_echo("d2", "地點在二樓")
+
+    revise("slack", "s1", "")
+    expect receive("discord") == [`{"type":"delete","order":3,"ids":["d1","d2"]}`]
+  })
+}
+
+test "a person who says what was cut from a listed post is heard, and her line isn't edited" {
+  with_hub(() => {
+    order_on_discord("會議改期了各位\n好")
+    expect send("discord", done_with(1, ["d1"])) == []
+    discord_echo("d1", "會議改期…")
+    say("discord", "d2", "ann", "好")
+    expect receive("slack") == [post(1, "<ann> 好")]
+
+    revise("slack", "s1", "取消")
+    expect receive("discord") == [edit_order(2, ["d1"], "取消")]
+  })
+}
+
+test "bad `ids` leave the order unanswered, and good ones free a line that isn't listed" {
+  with_hub(() => {
+    order_on_discord("+1")
+    discord_echo("d1", "+1", speaker: "Ann (Tainan)")
+    with_both = `{"type":"done","order":1,"id":"d2","ids":["d2"]}`
+    for bad in [done_with(1, []), done_with(1, ["d2", "d2"]), with_both] {
+      expect send("discord", bad) is [reply]
+        and reply.starts_with(`{"type":"error","code":"bad_request"`)
+    }
+
+    expect receive("slack") == []
+    expect send("discord", done_with(1, ["d2"])) == []
+    expect receive("slack") == [post(1, "<Ann (Tainan)> +1")]
+    discord_echo("d2", "+1")
   })
 }
 
