@@ -1,0 +1,130 @@
+// Plays a bridge that lists all of a post's ids in `done`. It posts under its speakers' own names
+// and has no label, so only those ids can tell its posts from a person's lines.
+import json
+import ./inbound { Verdict }
+import ./message { Content, Edit, Id, Line }
+import ./profile { Profile }
+import ./protocol { Request }
+import ./state { Order, State }
+import ./turn
+
+type Hub { state: State = State {}, now: Moment = Moment.epoch(), last_id: Int = 0 }
+
+fn Hub.new() -> Hub {
+  var hub = Hub {}
+  for name in ["source", "mirror"] { hub.greet(name) }
+  hub
+}
+
+fn Hub.greet(edit self, name: Str, can_edit: Bool = true) {
+  profile = Profile { limit: 400, unit: :bytes, label: "", posts_as: `{name}`, can_edit }
+  _ = @state.greet(name, profile, @now)
+}
+
+fn Hub.send(edit self, bridge: Str, request: Request?) -> Verdict? {
+  reply = turn.take_turn(edit @state, bridge, request, @now)
+  if reply is some(:heard(heard)) { heard.verdict } else { none }
+}
+
+fn Hub.report(edit self, id: Id, text: Content) -> Verdict? {
+  @send("mirror", :message(Line { id, speaker: "ann", text }))
+}
+
+// Has ann say a message on the source, or edit it, and returns the mirror's order.
+fn Hub.write(edit self, text: Content, id: Id = "said") -> Order? {
+  is_new = not @state.links.has(("source", id))
+  line = Line { id, speaker: "ann", text }
+  _ = @send("source", if is_new { :message(line) } else { :revise(Edit { id, text }) })
+  _ = @send("mirror", none)
+  @state.bridge("mirror").pending
+}
+
+fn Hub.list(edit self, ids: [Text]) {
+  order = @state.bridge("mirror").pending else panic("there's no order")
+  done = json.object().put("type", "done").put("order", order.number).put("ids", ids).finish()
+  _ = @send("mirror", json.decode<Request>(done))
+}
+
+// The ids that an order is to change. A post has none.
+fn named(order: Order?) -> List<Id> {
+  match (order else panic("there's no order")).action {
+    :post(_, _, _) => []
+    :replace(_, ids) | :delete(ids) => ids
+  }
+}
+
+// The texts that the hub has relayed from the mirror.
+fn Hub.heard(self) -> List<Content> {
+  @state.messages.all().values().filter(it => it.author.bridge == "mirror").map(it => it.text)
+}
+
+// With so few letters, any line is often part of the post.
+type Letter = a | b
+type Word = List<Letter> where 1 <= it.size <= 3
+
+fn spell(word: Word) -> Text { word.map(letter => letter.name).join("") }
+
+// A line that appears on the mirror. Whether or not it's the hub's own, it may say anything.
+data Appearance { word: Word, is_own: Bool }
+
+// One text of the message, and what happens once it has been ordered.
+data Round {
+  word: Word,
+  lines: List<Appearance>,
+  done_after: u8,  // How many of the lines are reported before the order is answered.
+  keeps: u8,       // How many of its old posts an edit keeps.
+  adds_in_front: Bool,
+}
+
+fn Hub.new_id(edit self) -> Id {
+  @last_id += 1
+  "{@last_id}"
+}
+
+// Carries out the order. Returns the posts that then show its text, apart from any that were
+// relayed before the hub could know.
+fn Hub.play(edit self, round: Round, shown: [Id]) -> List<Id> {
+  kept = copy shown.first_items(round.keeps % 4)
+  var lines = List<(Id, Appearance)>()
+  for line in round.lines.first_items(5) { lines.push((@new_id(), line)) }
+  if kept.is_empty() {
+    lines.push((@new_id(), Appearance { word: round.word, is_own: true }))
+  }
+
+  added = lines.filter(((_, line)) => line.is_own).map(((id, _)) => id)
+  var ids = if round.adds_in_front { added + kept } else { kept + added }
+  var expected = @heard(), relayed = List<Id>()
+  early = lines.first_items(round.done_after % 7)
+  for (id, line) in early {
+    if @report(id, spell(line.word)) == :relayed { relayed.push(id) }
+    if not line.is_own or relayed.has(id) { expected.push(spell(line.word)) }
+  }
+
+  @list(ids)
+  for (id, line) in lines[early.size..] {
+    expect @report(id, spell(line.word)) == if line.is_own { Verdict.echo } else { :relayed }
+    if not line.is_own { expected.push(spell(line.word)) }
+  }
+
+  expect @heard().sorted() == expected.sorted()
+  ids.retain(id => not relayed.has(id))
+  ids
+}
+
+test "just the listed lines are the hub's, for relaying, replies and the next order" (
+  rounds: [Round; 3],
+) {
+  var hub = Hub(), shown = List<Id>()
+  for at, round in rounds {
+    expect named(hub.write(spell(round.word) + "!".repeat(at))) == shown
+    shown = hub.play(round, shown)
+    for id in shown {
+      reply = Line { id: hub.new_id(), speaker: "bob", text: "yes", reply_to: id }
+      expect hub.send("mirror", :message(reply)) == :relayed
+      expect hub.state.message(hub.state.last_message).parent == 1
+    }
+  }
+
+  deletion = hub.write("")
+  if shown.is_empty() { expect deletion is none } else { expect named(deletion) == shown }
+}
