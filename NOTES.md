@@ -6,7 +6,6 @@
 - **A post that looks like the rest of another.** If an echo was shortened, and a later post under that name begins with the words that were left out, or with its next line, only an id tells the two apart. Without one, its echo is linked to the earlier post, and a reply or an edit can land there.
 - **A text that quotes its own label.** If a service splits such a post just before the quote, the line can be read with a label or without. The hub takes it for a label, so no echo gets through, but those few bytes may stay awaited, as what a shortened echo left out does. If it quotes a label that the service adds, that's taken for text, and the end of a split echo may be relayed.
 - **An echo that can't be recognized.** If a service rewrites the words of a post, as by turning an emoji into `:smile:`, it's only stopped by its id or the bridge's unshared name. A bridge with neither has to undo such changes itself. That includes a label after the text, a cut character that's dropped with no U+FFFD in its place, and a part with only a number such as `(2/3)`. An id only stops the first line of such an echo.
-- **An edit that needs another line.** An `edit` order awaits no echo. If the service splits the new text and the bridge posts the extra line, that's relayed, unless its name is unshared. Should `done` be able to give more ids?
 - **Rooms.** SPEC.md has none, so a hub is one conversation. Run a hub for each channel.
 - **Deletions.** SPEC.md has only replies and edits. A bridge can report a deletion as an edit to an empty text, which deletes the copies on bridges that can edit.
 
@@ -17,6 +16,7 @@
 4. A message never returns to its own bridge.
 5. A reply or an edit lands on the right message everywhere.
 6. A message that the hub has accepted reaches every other bridge, even if a bridge or the hub restarts, for as long as the hub remembers it.
+7. Once its `ids` are given, a post is never broadcast again, and takes nobody's line.
 
 ## Other rules
 - An echo is awaited from when its order is made until five minutes after `done`. Time that the bridge is away doesn't count, and nor may the last quiet minutes before it left, up to five.
@@ -34,6 +34,6 @@
 - A label takes at most half of the limit, and long names in it are shortened. A hello is refused if that would leave them under 8 units.
 - A speaker's name can't have control characters. A message with no text posts nothing.
 - Only a reply's first piece names its parent. If the parent has no id on that bridge, the reply is posted by itself.
-- An order that needs an id waits for its echo, until five seconds after that post was made. An edit or a deletion waits for all of it, even if `done` gave an id, since the post may have been split. A line whose echo comes later than that misses the edit.
+- Unless `done` gave `ids`, an order that needs an id waits for its echo, until five seconds after that post was made. An edit or a deletion waits for all of it, even if `done` gave an id, since the post may have been split. A line whose echo comes later than that misses the edit.
 - Only a message's own bridge can edit it, and only the pieces that differ are changed. A piece that's new, or can't be edited, is posted as a reply to the message.
 - An order that's sent again is unchanged, even if the bridge has lowered its limit. If it then fails, the rest of its message is split again. Any other order that fails is skipped.

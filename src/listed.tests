@@ -2,10 +2,9 @@
 // and has no label, so only those ids can tell its posts from a person's lines.
 import json
 import ./inbound { Verdict }
-import ./message { Content, Edit, Id, Line }
+import ./message { Content, Edit, Id }
 import ./profile { Profile }
-import ./protocol { Request }
-import ./state { Order, State }
+import ./protocol { Done, Request }
 import ./turn
 
 type Hub { state: State = State {}, now: Moment = Moment.epoch(), last_id: Int = 0 }
@@ -127,4 +126,28 @@ test "just the listed lines are the hub's, for relaying, replies and the next or
 
   deletion = hub.write("")
   if shown.is_empty() { expect deletion is none } else { expect named(deletion) == shown }
+}
+
+test "a list is kept through an edit that gives none, and leaves out an older copy" {
+  var hub = Hub()
+  hub.greet("mirror", can_edit: false)
+  for (text, id) in [("tea", "old"), ("coffee", "new")] {
+    expect named(hub.write(text)) == []
+    hub.list([id])
+  }
+
+  hub.greet("mirror")
+  expect named(hub.write("milk")) == ["new"]
+  _ = hub.send("mirror", :done(Done { order: 3 }))
+  expect named(hub.write("")) == ["new"]
+}
+
+test "a list in the answer to a deletion is ignored" {
+  var hub = Hub()
+  _ = hub.write("tea")
+  hub.list(["copy"])
+  expect named(hub.write("")) == ["copy"]
+  hub.list(["copy", "hers"])
+  expect hub.report("hers", "tea") == :relayed
+  expect named(hub.write("coffee")) == []
 }

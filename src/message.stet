@@ -6,6 +6,9 @@ pub const max_text_size = 160_000  // 40,000 characters of any kind, which is Sl
 // A chat service's own name for one of its messages.
 pub type Id = Text where 1 <= it.size <= 256
 
+// All of the posts that show one text, in order.
+pub type Ids = List<Id> where not it.is_empty() and Set.of(it).size == it.size
+
 pub type Speaker = Text where 1 <= it.size <= 256 and not it.has_controls()
 pub type Content = Text where it.size <= max_text_size
 

@@ -3,7 +3,8 @@ import ./awaiting
 import ./echo { Expectation, Sighting }
 import ./inbound
 import ./length { measure }
-import ./message { Id }
+import ./listed
+import ./message { Id, Ids }
 import ./plan
 import ./state { Order, Posted, Progress, State }
 
@@ -54,15 +55,16 @@ fn issue(edit state: State, name: Str, order: Order, progress: Progress) {
   }
 }
 
-// Records that the bridge has carried out an order, and the id of its post if the bridge knows it.
-// To say so twice does nothing.
-pub fn confirm(edit state: State, name: Str, order_number: Int, id: Id?) {
+// Records that the bridge has carried out an order, with its post's first id or all of them if the
+// bridge knows those. To say so twice does nothing.
+pub fn confirm(edit state: State, name: Str, order_number: Int, id: Id?, ids: Ids? = none) {
   claim if (old state).never_returns() { state.never_returns() }
   claim state.spares_others(old state, name)
 
   // If `done` gives no id, a post whose echo hasn't begun is still awaited, whatever its text is.
+  spec has_no_id = id is none and ids is none
   claim every line: Sighting {
-    if id is none and awaiting.is_owed(old state, (name, order_number), line) {
+    if has_no_id and awaiting.is_owed(old state, (name, order_number), line) {
       awaiting.is_owed(state, (name, order_number), line)
     }
   }
@@ -71,13 +73,22 @@ pub fn confirm(edit state: State, name: Str, order_number: Int, id: Id?) {
   spec is_post = (old state).bridges.row(name)?.pending is some(order)
     and order.number == order_number
     and order.action is :post(_, _, _)
-  claim if is_post and id is none and state.awaited.row((name, order_number)) is some(awaited) {
+  claim if is_post and has_no_id and state.awaited.row((name, order_number)) is some(awaited) {
     awaited.expires == old state.bridge(name).clock + 5m
   }
 
   order = take_pending(edit state, name, order_number) else return
   key = (order.place.message, copy name, Int(order.place.piece))
   at = state.bridge(name).clock
+  if ids is some(all) and order.action.piece() is some(piece) {
+    state.posted.put(key, Posted { body: piece.body, order: order.number, at, listed: all })
+    for line in listed.record(edit state, name, order, all) {
+      _ = inbound.hear(edit state, name, line)
+    }
+
+    return
+  }
+
   match order.action {
     :post(piece, _, _) => {
       state.posted.put(key, Posted { body: piece.body, order: order.number, at })
@@ -86,13 +97,13 @@ pub fn confirm(edit state: State, name: Str, order_number: Int, id: Id?) {
       for line in released { _ = inbound.hear(edit state, name, line) }
       awaiting.start_window(edit state, name, order)
     }
-    :replace(piece, _) =>
-      state.posted.put(key, Posted { body: piece.body, order: order.number, at })
-    :delete(ids) => {
+    :replace(piece, _) => {
+      earlier = state.posted.get(key)?.listed
+      state.posted.put(key, Posted { body: piece.body, order: order.number, at, listed: earlier })
+    }
+    :delete(gone) => {
       for surplus in state.posted_from(name, order.place) { state.posted.remove(surplus) }
-      for gone in ids {
-        _ = state.links.update((name, gone), link => { link.role = :deleted })
-      }
+      state.mark_deleted(name, gone)
     }
   }
 }

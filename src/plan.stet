@@ -35,14 +35,21 @@ pub spec fn lands_right(state: State, name: Str, order: Order) -> Bool {
     }
 
     // An edit names all the lines of its piece, and no others.
-    :replace(_, ids) => every id: Id { ids.has(id) == (state.place_of(name, id) == order.place) }
+    :replace(_, ids) => every id: Id { ids.has(id) == shows(state, name, id, order.place) }
 
     :delete(ids) => every id in ids {
       state.place_of(name, id) is some(place)
         and place.message == order.place.message
         and place.piece >= order.place.piece
+        and shows(state, name, id, place)
     }
   }
+}
+
+// Whether an id is one of a piece's lines. If the bridge has listed those, no other is.
+spec fn shows(state: State, name: Str, id: Id, place: Place) -> Bool {
+  state.place_of(name, id) == place
+    and if state.posted.row((place.message, name, place.piece))?.listed is some(ids) { ids.has(id) }
 }
 
 spec fn has_id(state: State, name: Str, number: MessageNumber?) -> Bool {
@@ -162,7 +169,7 @@ fn Job.write(self, state: State, piece: Piece, before: Progress, after: Progress
   place = Place { message: @number, piece: before.pieces }
   if @bridge.profile.can_edit {
     if @wait_for_every_id(state, place) is some(time) { return :wait(time) }
-    ids = state.ids_at(@name, place)
+    ids = @ids_to_change(state, place)
     if not ids.is_empty() { return @issue(place, :replace(piece, ids), before, after) }
   }
 
@@ -207,11 +214,20 @@ fn Job.delete_surplus(self, state: State, progress: Progress) -> Step {
   for (_, _, piece) in state.posted_from(@name, first) {
     place = Place { message: @number, piece }
     if @wait_for_every_id(state, place) is some(time) { return :wait(time) }
-    ids.append(state.ids_at(@name, place))
+    ids.append(@ids_to_change(state, place))
     after.pieces = place.piece + 1
   }
 
   if ids.is_empty() { :finish(@number) } else { @issue(first, :delete(ids), progress, after) }
+}
+
+// A piece that was posted again may have older copies, which a list of its ids leaves out.
+fn Job.ids_to_change(self, state: State, place: Place) -> List<Id> {
+  claim every id: Id { result.has(id) == shows(state, @name, id, place) }
+
+  known = state.ids_at(@name, place)
+  listed = Set.of(@posted(state, place)?.listed else return known)
+  known.filter(id => listed.has(id))
 }
 
 // Returns how much longer to wait, if a piece has no id but one may still arrive.
@@ -240,7 +256,7 @@ fn Job.posted(self, state: State, place: Place) -> Posted? {
 
 fn Job.patience_left(self, posted: Posted) -> Duration? {
   left = posted.at + id_patience - @bridge.clock
-  if left > 0s { left } else { none }
+  if left > 0s and posted.listed is none { left } else { none }
 }
 
 fn Job.issue(self, place: Place, action: Action, before: Progress, after: Progress) -> Step {

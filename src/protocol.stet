@@ -3,7 +3,7 @@
 import json { Json }
 import ./inbound { Verdict }
 import ./length { Limit, Unit }
-import ./message { Edit, Id, Line }
+import ./message { Edit, Id, Ids, Line }
 import ./profile { Profile, Template }
 import ./state { Order }
 
@@ -25,7 +25,7 @@ pub data Hello {
   can_edit: Bool = true,
 }
 
-pub data Done { order: Int, id: Id? = none }
+pub data Done { order: Int, id: Id? = none, ids: Ids? = none } where id is none or ids is none
 pub data Failed { order: Int }
 
 pub type Request = hello(Hello) | message(Line) | revise(Edit) | done(Done) | failed(Failed)

@@ -2,7 +2,7 @@
 import server/saved_state
 import server/store
 import ./echo { Expectation }
-import ./message { Id, Line, Message, MessageNumber }
+import ./message { Id, Ids, Line, Message, MessageNumber }
 import ./profile { Piece, Profile }
 
 pub type Action =
@@ -53,7 +53,12 @@ pub LinkIndexes is store.Indexes<(Text, Text), Link> {
 }
 
 // A piece as it stands on a service, the order that made it so, and when by that bridge's clock.
-pub data Posted { body: Text, order: Int, at: Duration }
+pub data Posted {
+  body: Text,
+  order: Int,
+  at: Duration,
+  listed: Ids? = none,  // All of its ids, if the bridge has given them.
+}
 
 // An echo that's expected.
 pub data Awaited {
@@ -266,4 +271,10 @@ pub fn State.link_copy(edit self, bridge: Str, id: Id, place: Place) {
   lines = @links.all_by(it => it.place).under((place.message, bridge, place.piece))
   rank = if lines.reversed().limit(1).values() is [last] { last.rank + 1 } else { 0 }
   @links.put((bridge, id), Link { place, role: :relayed, rank })
+}
+
+pub fn State.mark_deleted(edit self, bridge: Str, ids: [Id]) {
+  for id in ids {
+    _ = @links.update((bridge, id), link => { link.role = :deleted })
+  }
 }

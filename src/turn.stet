@@ -70,7 +70,7 @@ fn apply(edit state: State, bridge: Str, request: Request) -> Notice? {
     :revise(change) =>
       :heard(Heard { id: change.id, verdict: inbound.hear_edit(edit state, bridge, change) })
     :done(done) => {
-      outbound.confirm(edit state, bridge, done.order, done.id)
+      outbound.confirm(edit state, bridge, done.order, done.id, done.ids)
       none
     }
     :failed(failed) => {
