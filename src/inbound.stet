@@ -17,6 +17,7 @@ pub fn hear(edit state: State, bridge: Str, line: Line) -> Verdict {
   // A line with a known id, or under the bridge's own name, is never relayed.
   spec is_known = old state.links.row((bridge, line.id)) is not none
     or awaiting.expects_id(old state, bridge, line.id)
+    or old state.listings.row((bridge, line.id)) is not none
   spec is_own = old state.bridge(bridge).profile.owns(line.speaker)
   claim if is_known or is_own { result != :relayed }
 
@@ -49,6 +50,7 @@ pub fn hear(edit state: State, bridge: Str, line: Line) -> Verdict {
 
   // An id that's awaited has no link if its message has been forgotten since.
   if awaiting.absorb_by_id(edit state, bridge, line) or role is not none { return :echo }
+  if state.listings.has((bridge, line.id)) { return :echo }
   if awaiting.absorb_by_text(edit state, bridge, line) { return :echo }
 
   // However the service has changed this post, to relay it could start a loop.

@@ -1,6 +1,7 @@
 // Plays a bridge that lists all of a post's ids in `done`. It posts under its speakers' own names
 // and has no label, so only those ids can tell its posts from a person's lines.
 import json
+import ./history { Limits }
 import ./inbound { Verdict }
 import ./message { Content, Edit, Id }
 import ./profile { Profile }
@@ -150,4 +151,17 @@ test "a list in the answer to a deletion is ignored" {
   hub.list(["copy", "hers"])
   expect hub.report("hers", "tea") == :relayed
   expect named(hub.write("coffee")) == []
+}
+
+test "listed lines are awaited for five minutes, even if their message is forgotten" {
+  var hub = Hub()
+  _ = hub.write("ok 👍\nsee you 🎉")
+  hub.list(["1", "2"])
+  history.trim(edit hub.state, Limits { messages: 0 })
+
+  hub.now += 299s
+  for id in ["1", "2", "2"] { expect hub.report(id, "rewritten") == :echo }
+  hub.now += 1s
+  _ = hub.send("mirror", none)
+  expect hub.state.listings.size() == 0
 }

@@ -79,6 +79,17 @@ pub AwaitedIndexes is store.Indexes<(Text, Int), Awaited> {
   }
 }
 
+// An id that `done` has listed, and until when by the bridge's clock its line may come.
+pub data Listing { expires: Duration }
+
+pub data ListingIndexes { expires: store.Index<(Text, Duration)> }
+
+pub ListingIndexes is store.Indexes<(Text, Text), Listing> {
+  fn add_keys(edit self, key: (Text, Text), listing: Listing) {
+    @expires.add((key.0, listing.expires))
+  }
+}
+
 // How much of a message's text has been ordered.
 pub data Progress {
   pieces: Size = 0,
@@ -100,6 +111,9 @@ pub data State {
 
   // By the number of the order that made the post.
   awaited: store.Table<(Text, Int), Awaited, store.InMemory, AwaitedIndexes> = store.Table(),
+
+  // These outlast their links, if a message is forgotten before its echo comes.
+  listings: store.Table<(Text, Text), Listing, store.InMemory, ListingIndexes> = store.Table(),
 }
 
 pub State is store.Tables

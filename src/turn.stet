@@ -3,6 +3,7 @@ import ./awaiting
 import ./echo { Sighting }
 import ./history { Limits }
 import ./inbound
+import ./listed
 import ./outbound
 import ./protocol { Heard, Notice, Problem, Request }
 import ./state { State }
@@ -44,6 +45,7 @@ pub fn take_turn(
 
   state.tick(bridge, now)
   awaiting.expire(edit state, bridge)
+  listed.expire(edit state, bridge)
   reply = if request is some(asked) { apply(edit state, bridge, asked) } else { none }
   history.trim(edit state, limits)
   outbound.advance(edit state, bridge)
