@@ -3,7 +3,7 @@ import server/store
 import ./echo { Expectation, Likeness, Sighting, Span }
 import ./marks
 import ./message { Edit, Id, Line }
-import ./state { Awaited, Order, State }
+import ./state { Awaited, Order, Place, State }
 
 // How long after a post its echo may come. Time that the bridge spends away doesn't count.
 pub const echo_window = 5m
@@ -111,15 +111,57 @@ pub fn cancel(edit state: State, bridge: Str, order: Order) -> List<Line> {
   awaited.lines
 }
 
+// Stops expecting the echo of the post that an edit was ordered on. Returns the lines that have
+// been taken for it since, which the order doesn't name.
+pub fn cancel_edited(edit state: State, bridge: Str, place: Place, named: Set<Id>) -> List<Line> {
+  var taken = List<Line>()
+  for (key, awaited) in having_any(state, bridge, named) {
+    if awaited.place != place { continue }
+    state.awaited.remove(key)
+    taken.append(awaited.lines)
+  }
+
+  unnamed_ids = Set.of(state.ids_at(bridge, place)).difference(named)
+  taken.retain(line => unnamed_ids.has(line.id))
+  for line in taken { state.links.remove((bridge, line.id)) }
+  taken
+}
+
+// Returns the echoes that have one of these ids, including any that have just ended.
+fn having_any(state: State, bridge: Str, ids: Set<Id>) -> List<(Key, Awaited)> {
+  var found = List<(Key, Awaited)>()
+  for rows in take [state.awaited.all().under(bridge), state.ended.all().under(bridge)] {
+    for row in take rows {
+      awaited = row.value()
+      is_first = awaited.first_id is some(id) and ids.has(id)
+      if is_first or awaited.lines.any(line => ids.has(line.id)) {
+        found.push((row.key(), awaited))
+      }
+    }
+  }
+
+  found
+}
+
 // A line that was taken for the echo of an unanswered order may yet be relayed, so it's kept up to
 // date.
 pub fn revise_taken_line(edit state: State, bridge: Str, change: Edit) {
   order = state.bridge(bridge).pending else return
-  _ = state.awaited.update((bridge, order.number), awaited => {
-    for edit line in awaited.lines {
-      if line.id == change.id { line.text = change.text }
+  _ = state.awaited.update((bridge, order.number), awaited => revise(edit awaited.lines, change))
+
+  // An edit's lines are taken for the post that it was ordered on.
+  if order.action is :replace(_, named) and not named.has(change.id) {
+    for (key, _) in having_any(state, bridge, Set.of([change.id])) {
+      _ = state.awaited.update(key, awaited => revise(edit awaited.lines, change))
+      _ = state.ended.update(key, awaited => revise(edit awaited.lines, change))
     }
-  })
+  }
+}
+
+fn revise(edit lines: List<Line>, change: Edit) {
+  for edit line in lines {
+    if line.id == change.id { line.text = change.text }
+  }
 }
 
 // Returns how long it is from the bridge's last turn until one of its echoes is overdue.
@@ -147,7 +189,7 @@ pub fn expire(edit state: State, bridge: Str) {
     }
 
     if not (awaited.expires is some(expires) and expires <= clock) { return }
-    state.awaited.remove(key)
+    end(edit state, key, awaited)
   }
 }
 
@@ -395,12 +437,24 @@ fn stop_awaiting_blanks(edit state: State, next: Key) {
     awaited.expectation.is_back() and not awaited.expectation.ends_with_blank_line
   })
 
-  if is_over == true { state.awaited.remove(key) }
+  if is_over == true and state.awaited.get(key) is some(awaited) { end(edit state, key, awaited) }
 }
 
 // An echo that has all returned is kept until its order is answered, in case it wasn't the echo.
 fn save(edit state: State, key: Key, awaited: Awaited) {
   is_over =
     awaited.expectation.is_met() and awaited.expires is not none and awaited.first_id is none
-  if is_over { state.awaited.remove(key) } else { state.awaited.put(key, awaited) }
+  if is_over { end(edit state, key, awaited) } else { state.awaited.put(key, awaited) }
+}
+
+fn end(edit state: State, key: Key, awaited: Awaited) {
+  state.awaited.remove(key)
+  if state.bridges.read(key.0, bridge => bridge.pending is not none) == true {
+    state.ended.put(key, awaited)
+  }
+}
+
+// Drops the echoes that were only kept for the answer to the bridge's last order.
+pub fn clear_ended(edit state: State, bridge: Str) {
+  for key in state.ended.all().under(bridge).keys() { state.ended.remove(key) }
 }

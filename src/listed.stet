@@ -1,26 +1,34 @@
 // A bridge may list all of a post's ids in `done`. The hub then has nothing to guess about it.
 import ./awaiting
-import ./message { Ids, Line }
+import ./message { Id, Ids, Line }
 import ./state { Listing, Order, State }
 
 // Records that just these posts show the order's text. Returns the lines that were wrongly taken
 // for its echo, which have to be heard again.
 pub fn record(edit state: State, bridge: Str, order: Order, ids: Ids) -> List<Line> {
   listed = Set.of(ids)
-  taken = awaiting.cancel(edit state, bridge, order)
+  var taken = awaiting.cancel(edit state, bridge, order)
+  if order.action is :replace(_, named) {
+    taken.append(awaiting.cancel_edited(edit state, bridge, order.place, Set.of(named)))
 
-  // Whatever an edit named and didn't keep is gone.
-  if order.action is :replace(_, named) { state.mark_deleted(bridge, named) }
-  expires = state.bridge(bridge).clock + awaiting.echo_window
+    // Whatever it named and didn't keep is gone, though it may be yet to be reported.
+    state.mark_deleted(bridge, named)
+    await_all(edit state, bridge, named)
+  }
+
+  await_all(edit state, bridge, ids)
   for id in ids {
-    state.listings.put((bridge, id), Listing { expires })
-
     // A new link goes last, so they end up in the order of the list.
     if state.links.get((bridge, id))?.role != :original { state.links.remove((bridge, id)) }
     state.link_copy(bridge, id, order.place)
   }
 
   taken.filter(line => not listed.has(line.id))
+}
+
+fn await_all(edit state: State, bridge: Str, ids: [Id]) {
+  expires = state.bridge(bridge).clock + awaiting.echo_window
+  for id in ids { state.listings.put((bridge, id), Listing { expires }) }
 }
 
 // Stops waiting for the listed lines that are overdue. Their links still stop them.

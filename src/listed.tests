@@ -3,7 +3,7 @@
 import json
 import ./history { Limits }
 import ./inbound { Verdict }
-import ./message { Content, Edit, Id }
+import ./message { Content, Edit }
 import ./profile { Profile }
 import ./protocol { Done, Request }
 import ./turn
@@ -164,4 +164,56 @@ test "listed lines are awaited for five minutes, even if their message is forgot
   hub.now += 1s
   _ = hub.send("mirror", none)
   expect hub.state.listings.size() == 0
+}
+
+// ## A bridge that only lists some posts
+
+// Has the mirror post `text` without a list, and report `lines` under their own texts as ids.
+fn hub_guessing(text: Content, lines: [Text], id: Id? = none) -> Hub {
+  var hub = Hub()
+  _ = hub.write(text)
+  _ = hub.send("mirror", :done(Done { order: 1, id }))
+  for line in lines { expect hub.report(line, line) == :echo }
+  hub.now += 5s
+  hub
+}
+
+test "an edit's list frees the words that were cut from the post, before `done` or after" {
+  var hub = hub_guessing("tea is ok", ["tea…"], each(none, some("tea…")))
+  expect named(hub.write("no tea")) == ["tea…"]
+  is_early = each(true, false)
+  if not is_early { hub.list(["tea…"]) }
+  _ = hub.report("hers", each("is", "is ok"))
+  _ = hub.send("mirror", :revise(Edit { id: "hers", text: "is it?" }))
+  if is_early { hub.list(["tea…"]) }
+
+  expect hub.heard() == ["is it?"]
+  expect named(hub.write("")) == ["tea…"]
+}
+
+test "a line that an edit named and didn't keep isn't broadcast" {
+  var hub = hub_guessing("tea is ok", ["tea", each("is", "is ok")])
+  expect named(hub.write("no")).size == 2
+  hub.list(["tea"])
+  expect hub.heard() == []
+  expect named(hub.write("")) == ["tea"]
+}
+
+test "nor is one that's yet to be reported, even if its message is forgotten" {
+  var hub = hub_guessing("tea", [], "old")
+  expect named(hub.write("coffee")) == ["old"]
+  hub.list(["new"])
+  history.trim(edit hub.state, Limits { messages: each(0, 1) })
+  expect hub.report("old", "tea") == :echo
+  expect hub.report("hers", "tea") == :relayed
+}
+
+test "an older copy's late echo is stopped, though the piece has been posted again and listed" {
+  var hub = hub_guessing("tea", [])
+  expect named(hub.write("coffee")) == []
+  hub.list(["new"])
+  expect named(hub.write("milk")) == ["new"]
+  hub.list(["new"])
+  expect hub.report("old", "tea") == :echo
+  expect named(hub.write("")) == ["new"]
 }

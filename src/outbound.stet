@@ -42,6 +42,7 @@ fn issue(edit state: State, name: Str, order: Order, progress: Progress) {
   claim state.backlog.row((name, order.place.message)) == progress
   claim awaits_pending_post(state, name)
 
+  awaiting.clear_ended(edit state, name)
   state.backlog.put((name, order.place.message), progress)
   _ = state.bridges.update(name, bridge => {
     bridge.last_order = order.number

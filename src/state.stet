@@ -112,6 +112,10 @@ pub data State {
   // By the number of the order that made the post.
   awaited: store.Table<(Text, Int), Awaited, store.InMemory, AwaitedIndexes> = store.Table(),
 
+  // Those that ended while the bridge's latest order was unanswered. Its `ids` may yet show that
+  // they took the wrong lines.
+  ended: store.Table<(Text, Int), Awaited> = store.Table(),
+
   // These outlast their links, if a message is forgotten before its echo comes.
   listings: store.Table<(Text, Text), Listing, store.InMemory, ListingIndexes> = store.Table(),
 }
