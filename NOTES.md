@@ -27,6 +27,7 @@
 - A line that fits several awaited posts counts for the oldest, unless that one would need more of it to be an unfamiliar label than another would, or needs a tag at its start to be a mark when that's another's label. A later line with no label counts for the newest that has begun to return, if that has another label than the oldest. And a blank line counts for a blank post if one is awaited, and otherwise for the newest that has begun to return.
 - A line that was answered `echo` while its order was unanswered is relayed after all, as last edited, if the order fails or the id in `done` shows that it came before the post.
 - `ids` after an edit ends the wait for the edited post's echo too. A line that the order named and the list leaves out counts as deleted, and isn't relayed. Any other that it leaves out is a person's, even if it's a late line of the old text.
+- If a listed line was taken for an earlier post's echo, that post's words are awaited again.
 - A list still holds after an edit whose `done` has none. If a piece is posted again and listed, edits and deletions leave its older copies alone.
 - While an order is unanswered, a second line that could be its echo is answered `echo` too, and waits. The id in `done` says which is the person's. Without one, the first is the echo and the second is relayed.
 - Where a person shares the bridge's fixed name, an echo's first line needs a label, unless the declared one is empty.

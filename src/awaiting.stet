@@ -118,6 +118,7 @@ pub fn cancel_edited(edit state: State, bridge: Str, place: Place, named: Set<Id
   for (key, awaited) in having_any(state, bridge, named) {
     if awaited.place != place { continue }
     state.awaited.remove(key)
+    state.ended.remove(key)
     taken.append(awaited.lines)
   }
 
@@ -125,6 +126,27 @@ pub fn cancel_edited(edit state: State, bridge: Str, place: Place, named: Set<Id
   taken.retain(line => unnamed_ids.has(line.id))
   for line in taken { state.links.remove((bridge, line.id)) }
   taken
+}
+
+// These ids are a later post's, so whatever they used up of an earlier one is still to return.
+pub fn uncount(edit state: State, bridge: Str, ids: Set<Id>) {
+  for (key, awaited) in having_any(state, bridge, ids) {
+    var expectation = awaited.expectation.restarted()
+    for line in awaited.lines {
+      spans = expectation.spans_of(Sighting.of(line.speaker, line.text))
+
+      // The post's own line with those words may have been taken for the later post in turn.
+      if ids.has(line.id) or spans.is_empty() {
+        expectation.allow_after(spans)
+      } else {
+        expectation.absorb_anywhere(spans)
+      }
+    }
+
+    lines = awaited.lines.filter(line => not ids.has(line.id))
+    first_id = if awaited.first_id is some(id) and ids.has(id) { none } else { awaited.first_id }
+    save(edit state, key, Awaited { ..awaited, expectation, lines, first_id })
+  }
 }
 
 // Returns the echoes that have one of these ids, including any that have just ended.

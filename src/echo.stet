@@ -349,6 +349,12 @@ pub fn Expectation.absorb(edit self, spans: [Span]) {
   @allow_after(spans)
 }
 
+// The same where earlier lines may be missing, so that they can still begin where they could.
+pub fn Expectation.absorb_anywhere(edit self, spans: [Span]) {
+  @absorb(spans)
+  for span in spans { @starts.add(span.start) }
+}
+
 // Lets the next line go on from any of these spans. That's also done for a line that fits this echo
 // but was counted as part of another, since that may have been the wrong guess.
 pub fn Expectation.allow_after(edit self, spans: [Span]) {

@@ -16,6 +16,7 @@ pub fn record(edit state: State, bridge: Str, order: Order, ids: Ids) -> List<Li
     await_all(edit state, bridge, named)
   }
 
+  awaiting.uncount(edit state, bridge, listed)
   await_all(edit state, bridge, ids)
   for id in ids {
     // A new link goes last, so they end up in the order of the list.

@@ -1,11 +1,13 @@
 // Plays a bridge that lists all of a post's ids in `done`. It posts under its speakers' own names
 // and has no label, so only those ids can tell its posts from a person's lines.
 import json
+import ./fates { Chars, Fate }
 import ./history { Limits }
 import ./inbound { Verdict }
 import ./message { Content, Edit }
 import ./profile { Profile }
 import ./protocol { Done, Request }
+import ./state { Place }
 import ./turn
 
 type Hub { state: State = State {}, now: Moment = Moment.epoch(), last_id: Int = 0 }
@@ -216,4 +218,50 @@ test "an older copy's late echo is stopped, though the piece has been posted aga
   hub.list(["new"])
   expect hub.report("old", "tea") == :echo
   expect named(hub.write("")) == ["new"]
+}
+
+test "an earlier post's echo is still stopped, if a listed line was taken for it" (
+  words: (Word, Word),
+  sizes: (Chars, Chars),
+  is_later: [Bool; 6],
+  done_after: u8,
+) {
+  var hub = hub_guessing(spell(words.0), [])
+  _ = hub.write(spell(words.1), "later")
+  var earlier = parts("earlier", words.0, sizes.0), later = parts("later", words.1, sizes.1)
+  ids = (earlier.map(line => line.id), later.map(line => line.id))
+
+  // The two echoes are mixed together, but each is in order.
+  var lines = List<Line>()
+  for turn_of_later in is_later {
+    edit rest = if turn_of_later { later } else { earlier }
+    if not rest.is_empty() { lines.push(rest.remove(0)) }
+  }
+
+  lines.append(earlier + later)
+  early = lines.first_items(done_after % 7)
+  for line in early {
+    // Until the list comes, one post's part can pass for another's, and crowd it out (README.md).
+    if hub.report(line.id, line.text) == :relayed { return }
+  }
+
+  hub.list(ids.1)
+  for line in lines[early.size..] { expect hub.report(line.id, line.text) == :echo }
+
+  expect hub.heard() == []
+  expect hub.state.ids_at("mirror", Place { message: 1, piece: 0 }).sorted() == ids.0
+  expect named(hub.write("", "later")) == ids.1
+}
+
+test "an earlier post's first line is still awaited, if its last could be read as that" {
+  var hub = hub_guessing("bab", [])
+  _ = hub.write("ba", "later")
+  for (id, text) in [("later", "ba"), ("first", "ba"), ("last", "b")] { _ = hub.report(id, text) }
+  hub.list(["later"])
+  expect hub.heard() == []
+}
+
+fn parts(name: Str, word: Word, size: Chars) -> List<Line> {
+  texts = Fate.split(size % 3 + 1, false).lines("", spell(word))
+  List.filled_by(texts.size, at => Line { id: "{name} {at}", speaker: "ann", text: texts[at] })
 }
