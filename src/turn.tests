@@ -33,6 +33,7 @@ type Event =
   | report(Service)  // The bridge reports the oldest line of an echo.
   | refuse(Service)  // The service won't take the order.
   | hello(Service, limit: Limit)
+  | switch(Service)  // The bridge starts or stops listing all of a post's ids in `done`.
   | wait(Delay)
   | outage  // Every bridge is away for an hour.
 
@@ -84,8 +85,9 @@ data World {
   refused: List<Visible> = [],  // What a service wouldn't take, though it was within its limit.
   limits: Map<Service, Size> = Map(),
   echoes: List<Echo> = [],
-  late: Set<(Service, Size)> = Set(),    // The messages that have had an echo five seconds late.
-  left_out: List<(Service, Text)> = [],  // What was cut from each post that was shortened.
+  late: Set<(Service, Size)> = Set(),  // The messages that have had an echo five seconds late.
+  left_out: List<(Service, Person, Text)> = [],  // What was cut from each shortened post.
+  listers: Set<Service> = Set(),
   last_id: Int = 0,
 }
 
@@ -157,6 +159,10 @@ fn World.say(edit self, service: Service, person: Person, text: Str, reply_to: u
   // Under a name that the bridge posts under, this could be a post's blank line (NOTES.md).
   if text == "" and service.label == "" { return }
 
+  // And her name, followed by just what was cut from her post, looks like the rest of its echo.
+  rest = text.strip_prefix("{person.name} ") else ""
+  if service.label == "" and @left_out.has((service, person, copy rest)) { return }
+
   var line = Line { id: @new_id(), speaker: person.name, text }
   var parent: Size? = none
   if reply_to is some(choice) and not @said.is_empty() {
@@ -220,18 +226,25 @@ fn World.obey(edit self, service: Service, refuses: Bool = false) -> Bool {
     return true
   }
 
-  var given: Id? = none
+  var given: Id? = none, showing = List<Id>()
   match order.action {
     :post(_, poster, reply_to) => {
       expect poster == service.posts_as.replace(`{name}`, @said[which].person.name)
       @expect_right_parent(post, reply_to)
       given = @post(post, poster)
+      showing = (@shown.last() else panic("it was just posted")).ids
     }
-    :replace(_, ids) => @replace(post, ids)
+    :replace(_, ids) => showing = @replace(post, ids)
     :delete(ids) => @delete(service, which, ids)
   }
 
-  _ = @send(service, :done(Done { order: order.number, id: given }))
+  done = if @listers.has(service) and not showing.is_empty() {
+    Done { order: order.number, ids: showing }
+  } else {
+    Done { order: order.number, id: given }
+  }
+
+  _ = @send(service, :done(done))
   true
 }
 
@@ -262,11 +275,16 @@ fn World.post(edit self, post: Visible, poster: Str) -> Id? {
     @echoes.push(Echo { service, said: which, line: Line { id, speaker: poster, text } })
   }
 
-  // Only its id can tell a post from the rest of an earlier one that goes on with the same words.
+  // Only its id can tell a post from the rest of an earlier one of hers that goes on the same way.
   start = body.trim_start().char_list().first()
-  needs_id = @left_out.any(((on, rest)) => on == service and rest.char_list().first() == start)
+  person = @said[which].person
+  needs_id = @left_out.any(
+    ((on, author, rest)) => on == service and author == person and rest.char_list().first() == start
+  )
   cut = fate.left_out(body)
-  if not cut.is_blank() { @left_out.push((service, cut.trim_start())) }
+  if not cut.is_blank() and not @listers.has(service) {
+    @left_out.push((service, person, cut.trim_start()))
+  }
 
   @shown.push(Visible { ..post, ids })
   if service.gives_ids or needs_id { ids[0] } else { none }
@@ -286,7 +304,8 @@ fn World.named_by(self, service: Service, which: Size, ids: [Id]) -> List<Visibl
   named
 }
 
-fn World.replace(edit self, post: Visible, ids: [Id]) {
+// Returns the ids of the lines that then show the new text.
+fn World.replace(edit self, post: Visible, ids: [Id]) -> List<Id> {
   named = @named_by(post.service, post.said, ids)
   if @is_intact(post.service, post.said) { expect named.map(it => it.piece) == [post.piece] }
   for edit shown in @shown {
@@ -295,6 +314,7 @@ fn World.replace(edit self, post: Visible, ids: [Id]) {
 
   verdict = @send(post.service, :revise(Edit { id: ids[0], text: post.body }))
   expect verdict == :echo or (verdict == :unknown and not @is_remembered(post.said))
+  named.flat_map(shown => shown.ids)
 }
 
 fn World.delete(edit self, service: Service, which: Size, ids: [Id]) {
@@ -342,6 +362,7 @@ fn World.apply(edit self, event: Event) {
     :report(service) => _ = @report(service)
     :refuse(service) => _ = @obey(service, refuses: true)
     :hello(service, limit) => @hello(service, limit)
+    :switch(service) => if not @listers.add(service) { @listers.swap_remove(service) }
     :wait(delay) => @wait(delay.time)
     :outage => @outage()
   }
