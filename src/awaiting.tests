@@ -188,6 +188,45 @@ test "an id in `done` tells the echo from a person's lines, however late it come
   expect state.ids_at("mirror", Place { message: 1, piece: 0 }) == echo.map(line => line.id)
 }
 
+type Answer = failed | done | first_id(u8) | all_ids(u8, u8)
+
+test "however an order is answered, each line that wasn't its echo is heard, as last edited" (
+  post: Letters,
+  count: Chars,
+  edits: List<u8>,
+  answer: Answer,
+) {
+  var state = hub_with(:puppet)
+  text = spell(post) + "!"
+  _ = inbound.hear(edit state, "source", Line { id: "said", speaker: "ann", text })
+  outbound.advance(edit state, "mirror")
+
+  var lines = numbered("line", List.filled(count, text))
+  for line in lines { expect inbound.hear(edit state, "mirror", line) == :echo }
+  for at, which in edits.first_items(8) {
+    edit line = lines[which % count]
+    line.text = "edit {at}"
+    expect inbound.hear_edit(edit state, "mirror", Edit { id: line.id, text: line.text }) == :echo
+  }
+
+  own: List<Id> = match answer {
+    :failed => []
+    :done => [lines[0].id]
+    :first_id(at) => [lines[at % count].id]
+    :all_ids(at, other) => Set.of([lines[at % count].id, lines[other % count].id]).keys()
+  }
+
+  match answer {
+    :failed => outbound.give_up(edit state, "mirror", 1)
+    :done => outbound.confirm(edit state, "mirror", 1, none)
+    :first_id(_) => outbound.confirm(edit state, "mirror", 1, own[0])
+    :all_ids(_, _) => outbound.confirm(edit state, "mirror", 1, none, own)
+  }
+
+  hers = lines.filter(line => not own.has(line.id))
+  expect state.messages.all().values()[1..].map(it => it.text) == hers.map(line => line.text)
+}
+
 fn numbered(name: Str, texts: [Text]) -> List<Line> {
   List.filled_by(texts.size, at => Line { id: "{name} {at}", speaker: "ann", text: texts[at] })
 }

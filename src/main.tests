@@ -643,6 +643,34 @@ test "bad `ids` leave the order unanswered, and good ones free a line that isn't
   })
 }
 
+// ## Lines that wait for `done`
+
+fn order_and_two_lines() {
+  order_on_discord("+1")
+  for id in ["d1", "d2"] { discord_echo(id, "+1") }
+  expect receive("slack") == []
+}
+
+test "a line that waits for `done` is heard if the order fails" {
+  with_hub(() => {
+    order_and_two_lines()
+    expect send("discord", failed(1)) == []
+    expect receive("slack") == [post(1, "<ann> +1")]
+    expect send("slack", done(1)) == [post(2, "<ann> +1")]
+    expect send("slack", done(2)) == []
+  })
+}
+
+test "a line that waits for `done` is heard as last edited" {
+  with_hub(() => {
+    order_and_two_lines()
+    expect send("discord", edit_to("d2", "+2")) == [heard("d2", "echo")]
+    expect send("discord", done(1, "d1")) == []
+    expect receive("slack") == [post(1, "<ann> +2")]
+    expect send("slack", done(1)) == []
+  })
+}
+
 // ## Races and failures
 
 // Signs in again, carries out every order, and returns the posts' texts. Each one echoes.
