@@ -19,7 +19,9 @@ const max_hello_size = 4_096
 pub const options: listener.Options = listener.Options {
   request_read_timeout: 60s,
   shutdown_timeout: 4s,
-  limits: tasks.Limits { cpu: :per_slice(10s), memory: 64 * max_line_size },
+
+  // The most that a line can need is to replace one list of 170,000 ids with another.
+  limits: tasks.Limits { cpu: :per_slice(10s), memory: 512 * max_line_size },
 }
 
 // A Problem that gets this far is the last thing that the bridge is told.

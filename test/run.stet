@@ -71,6 +71,33 @@ fn Bridge.expect_text(edit self, text: Str, limit: Int) {
   if seen != text { panic("the text has changed") }
 }
 
+// Lists as many ids of three characters as fit in a line, and has slack delete that message.
+fn Bridge.expect_longest_list(edit self, edit slack: Bridge) {
+  letters = "abcdefghijklmnopqrstuvwxyzABCDEFGHIJKLMNOPQRSTUVWXYZ+-*/".char_list()
+  ids = List.filled_by((max_line_size - 100) / 6, n => {
+    [1, 56, 56 * 56].map(step => "{letters[n / step % 56]}").join("")
+  })
+
+  slack.report("ann", "many lines", "relayed")
+  order = @receive("post").at("order").int()
+  @send(json.object().put("type", "done").put("order", order).put("ids", ids).finish())
+  @send(
+    json.object()
+      .put("type", "message")
+      .put("id", ids[ids.size - 1])
+      .put("speaker", "bob")
+      .put("text", "rewritten")
+      .finish()
+  )
+  if @receive("heard").at("verdict").text() != "echo" { panic("a listed line was relayed") }
+
+  slack.send(
+    json.object().put("type", "edit").put("id", "{slack.last_id}").put("text", "").finish()
+  )
+  _ = slack.receive("heard")
+  if @receive("delete").at("ids").decode<List<Text>>() != ids { panic("the list has changed") }
+}
+
 fn main() {
   program = Env.get("PROGRAM") else panic("PROGRAM isn't set")
   port = settings.port("PORT") else panic("PORT isn't set")
@@ -96,6 +123,8 @@ fn main() {
     irc.expect_text(text, 400)
     matrix.expect_text(text, 200_000)
   }
+
+  irc.expect_longest_list(edit slack)
 
   slack.send(
     json.object()
