@@ -107,14 +107,19 @@ pub spec fn Expectation.goes_on_with(self, start: Size, line: Sighting) -> Bool 
 }
 
 // Whether the line is under another name, or is more than a label when all of the post has
-// returned. Half of a character may still be its blank end.
+// returned. A label and just half of a character may still be its blank end.
 pub spec fn Expectation.rules_out(self, line: Sighting) -> Bool {
   not marks.is_form_of(line.speaker, @poster)
-    or (@is_used_up(line.text.size) and not marks.ends_broken(line.text))
+    or (@unheard == 0
+      and @first_label is some(known)
+      and not marks.is_broken_from(line.text, max(known.size, @label.size)))
 }
 
-spec fn Expectation.is_used_up(self, line_size: Int) -> Bool {
-  @unheard == 0 and @first_label is some(known) and line_size > max(known.size, @label.size)
+// The same for a line that's read as `label` and then `text`.
+spec fn Expectation.is_used_up(self, label: Str, text: Str) -> Bool {
+  @unheard == 0
+    and @first_label is some(known)
+    and (label.size > max(known.size, @label.size) or not marks.is_broken_from(text, 0))
 }
 
 spec fn Expectation.has_part(self, start: Size, part: [u8]) -> Bool {
@@ -169,7 +174,7 @@ fn Expectation.spans_after(self, label: Str, text: Str) -> List<Span> {
     if @fits(start, label, text) { result.size > 0 }
   }
 
-  claim if @is_used_up(label.size + text.size) and not marks.ends_broken(text) { result.is_empty() }
+  claim if @is_used_up(label, text) { result.is_empty() }
 
   var spans = List<Span>()
   for start in @starts {
@@ -221,9 +226,7 @@ fn Expectation.label_sizes(self, text: Str, spaces: [Size]) -> List<Size> {
 // The line is `label` and then `text`.
 fn Expectation.spans_from(self, start: Size, label: Str, text: Str) -> List<Span> {
   claim if @fits(start, label, text) { result.size > 0 and result[0].size() == text.size }
-  claim if @is_used_up(label.size + text.size) and not marks.ends_broken(text) {
-    result.all(span => span.size() > 0)
-  }
+  claim if @is_used_up(label, text) { result.all(span => span.size() > 0) }
 
   if start == 0 and label == "" and @needs_label and not @has_had_label { return [] }
   if text == "" {

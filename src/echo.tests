@@ -107,6 +107,9 @@ expect echoes(bot, "a\n\nb", "bot", ["ann: a", "ann?", "ann:", "ann: b"])
 expect echoes(bot, "a\n\nb", "bot", ["ann a", "hi ann", "ann", "ann b"])
   == [true, false, true, true]
 
+// A sentence that ends in half a character isn't a post's blank end.
+expect echoes(puppet, "hi ", "ann", ["hi", "hi\u{fffd}", "\u{fffd}"]) == [true, false, true]
+
 // An echo only comes once.
 expect echoes(puppet, "<ann> \u{fffd} ", "ann", ["<ann> \u{fffd} "; 2]) == [true, false]
 expect echoes(puppet, "hi", "ann", ["hi...", "hi", "hi"]) == [false, true, false]

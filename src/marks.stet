@@ -128,17 +128,28 @@ pub fn label_like_tag(text: Str) -> Str? {
   if tag == "" or is_number(tag) { none } else { tag }
 }
 
-pub spec fn ends_broken(text: Str) -> Bool { text.ends_with(broken_char) }
+// Whether `text` has nothing from `start` on but what's left of characters that were cut in half.
+pub spec fn is_broken_from(text: [u8], start: Size) -> Bool {
+  every at in start..text.size { text[at] == broken_char.bytes[2 - (text.size - 1 - at) % 3] }
+}
 
 pub fn is_all_broken(text: Str) -> Bool {
-  claim if result { ends_broken(text) }
+  claim if result { is_broken_from(text, 0) }
 
   text.ends_with(broken_char) and before_broken_char(text) == ""
 }
 
 fn before_broken_char(text: Str) -> Str {
+  claim is_broken_from(text, result.size)
+
   var rest = text
-  while rest.strip_suffix(broken_char) is some(shorter) { rest = shorter }
+  while rest.strip_suffix(broken_char) is some(shorter) {
+    invariant text.starts_with(rest) and (text.size - rest.size) % 3 == 0
+    invariant is_broken_from(text, rest.size)
+
+    rest = shorter
+  }
+
   rest
 }
 
