@@ -67,6 +67,8 @@ pub spec fn is_posting_as(state: State, bridge: Str, speaker: Str) -> Bool {
 // Once a post has been made, returns the lines that have to be heard again. Those are the held
 // ones, or all of them if the post's id shows that its echo didn't begin with the first.
 pub fn release(edit state: State, bridge: Str, order: Order, id: Id?) -> List<Line> {
+  claim state.spares_others(old state, bridge)
+
   key: Key = (bridge, order.number)
   var awaited = state.awaited.get(key) else return []
   if id is some(given) {
@@ -114,6 +116,8 @@ pub fn cancel(edit state: State, bridge: Str, order: Order) -> List<Line> {
 // Stops expecting the echo of the post that an edit was ordered on. Returns the lines that have
 // been taken for it since, which the order doesn't name.
 pub fn cancel_edited(edit state: State, bridge: Str, place: Place, named: Set<Id>) -> List<Line> {
+  claim state.spares_others(old state, bridge)
+
   var taken = List<Line>()
   for (key, awaited) in having_any(state, bridge, named) {
     if awaited.place != place { continue }
@@ -130,6 +134,8 @@ pub fn cancel_edited(edit state: State, bridge: Str, place: Place, named: Set<Id
 
 // These ids are a later post's, so whatever they used up of an earlier one is still to return.
 pub fn uncount(edit state: State, bridge: Str, ids: Set<Id>) {
+  claim state.spares_others(old state, bridge)
+
   for (key, awaited) in having_any(state, bridge, ids) {
     var expectation = awaited.expectation.restarted()
     for line in awaited.lines {
@@ -151,23 +157,29 @@ pub fn uncount(edit state: State, bridge: Str, ids: Set<Id>) {
 
 // Returns the echoes that have one of these ids, including any that have just ended.
 fn having_any(state: State, bridge: Str, ids: Set<Id>) -> List<(Key, Awaited)> {
+  claim every (key, _) in result { key.0 == bridge }
+
   var found = List<(Key, Awaited)>()
-  for rows in take [state.awaited.all().under(bridge), state.ended.all().under(bridge)] {
-    for row in take rows {
-      awaited = row.value()
-      is_first = awaited.first_id is some(id) and ids.has(id)
-      if is_first or awaited.lines.any(line => ids.has(line.id)) {
-        found.push((row.key(), awaited))
-      }
-    }
+  for row in state.awaited.all().under(bridge) {
+    if has_any(row.value(), ids) { found.push((row.key(), row.value())) }
+  }
+
+  for row in state.ended.all().under(bridge) {
+    if has_any(row.value(), ids) { found.push((row.key(), row.value())) }
   }
 
   found
 }
 
+fn has_any(awaited: Awaited, ids: Set<Id>) -> Bool {
+  (awaited.first_id is some(id) and ids.has(id)) or awaited.lines.any(line => ids.has(line.id))
+}
+
 // A line that was taken for the echo of an unanswered order may yet be relayed, so it's kept up to
 // date.
 pub fn revise_taken_line(edit state: State, bridge: Str, change: Edit) {
+  claim state.spares_others(old state, bridge)
+
   order = state.bridge(bridge).pending else return
   _ = state.awaited.update((bridge, order.number), awaited => revise(edit awaited.lines, change))
 

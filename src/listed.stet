@@ -6,6 +6,8 @@ import ./state { Listing, Order, State }
 // Records that just these posts show the order's text. Returns the lines that were wrongly taken
 // for its echo, which have to be heard again.
 pub fn record(edit state: State, bridge: Str, order: Order, ids: Ids) -> List<Line> {
+  claim state.spares_others(old state, bridge)
+
   listed = Set.of(ids)
   var taken = awaiting.cancel(edit state, bridge, order)
   if order.action is :replace(_, named) {

@@ -4,7 +4,7 @@ import ./echo { Expectation, Sighting }
 import ./inbound
 import ./length { measure }
 import ./listed
-import ./message { Id, Ids }
+import ./message { Id, Ids, Line }
 import ./plan
 import ./state { Order, Posted, Progress, State }
 
@@ -83,10 +83,8 @@ pub fn confirm(edit state: State, name: Str, order_number: Int, id: Id?, ids: Id
   at = state.bridge(name).clock
   if ids is some(all) and order.action.piece() is some(piece) {
     state.posted.put(key, Posted { body: piece.body, order: order.number, at, listed: all })
-    for line in listed.record(edit state, name, order, all) {
-      _ = inbound.hear(edit state, name, line)
-    }
-
+    taken = listed.record(edit state, name, order, all)
+    hear_again(edit state, name, taken)
     return
   }
 
@@ -95,7 +93,7 @@ pub fn confirm(edit state: State, name: Str, order_number: Int, id: Id?, ids: Id
       state.posted.put(key, Posted { body: piece.body, order: order.number, at })
       released = awaiting.release(edit state, name, order, id)
       if id is some(given) { state.link_copy(name, given, order.place) }
-      for line in released { _ = inbound.hear(edit state, name, line) }
+      hear_again(edit state, name, released)
       awaiting.start_window(edit state, name, order)
     }
     :replace(piece, _) => {
@@ -124,7 +122,16 @@ pub fn give_up(edit state: State, name: Str, order_number: Int) {
     })
   }
 
-  for line in awaiting.cancel(edit state, name, order) { _ = inbound.hear(edit state, name, line) }
+  taken = awaiting.cancel(edit state, name, order)
+  hear_again(edit state, name, taken)
+}
+
+fn hear_again(edit state: State, name: Str, lines: [Line]) {
+  claim if (old state).never_returns() { state.never_returns() }
+  claim state.spares_others(old state, name)
+  claim if lines.is_empty() { identical(state, old state) }
+
+  for line in lines { _ = inbound.hear(edit state, name, line) }
 }
 
 fn take_pending(edit state: State, name: Str, order_number: Int) -> Order? {
