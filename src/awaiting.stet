@@ -35,7 +35,7 @@ pub fn hold(edit state: State, bridge: Str, line: Line) -> Bool {
     is_posting_as(old state, bridge, Sighting.of(line.speaker, line.text).speaker)
   }
 
-  claim if not result { identical(state, old state) }
+  claim if result { is_held(state, bridge, line) } else { identical(state, old state) }
 
   order = state.bridge(bridge).pending else return false
   key: Key = (bridge, order.number)
@@ -57,6 +57,20 @@ pub fn hold(edit state: State, bridge: Str, line: Line) -> Bool {
   true
 }
 
+// Whether the line waits for the answer to the bridge's order.
+pub spec fn is_held(state: State, bridge: Str, line: Line) -> Bool {
+  state.bridges.row(bridge)?.pending is some(order) and holds(state, (bridge, order.number), line)
+}
+
+pub spec fn holds(state: State, key: Key, line: Line) -> Bool {
+  state.awaited.row(key) is some(awaited) and awaited.lines.has(line) and awaited.held.has(line.id)
+}
+
+// Whether none of the lines has a link, which would stop it from being relayed.
+pub spec fn are_unlinked(state: State, bridge: Str, lines: [Line]) -> Bool {
+  every line in lines { state.links.row((bridge, line.id)) is none }
+}
+
 // Whether the bridge has yet to answer an order to post under the speaker's name.
 pub spec fn is_posting_as(state: State, bridge: Str, speaker: Str) -> Bool {
   state.bridges.row(bridge)?.pending is some(order)
@@ -68,6 +82,10 @@ pub spec fn is_posting_as(state: State, bridge: Str, speaker: Str) -> Bool {
 // ones, or all of them if the post's id shows that its echo didn't begin with the first.
 pub fn release(edit state: State, bridge: Str, order: Order, id: Id?) -> List<Line> {
   claim state.spares_others(old state, bridge)
+  claim are_unlinked(state, bridge, result)
+  claim every line: Line {
+    if holds(old state, (bridge, order.number), line) { result.has(line) }
+  }
 
   key: Key = (bridge, order.number)
   var awaited = state.awaited.get(key) else return []
@@ -107,6 +125,8 @@ pub fn start_window(edit state: State, bridge: Str, order: Order) {
 
 // Stops expecting an order's echo, and returns the lines that were taken for it.
 pub fn cancel(edit state: State, bridge: Str, order: Order) -> List<Line> {
+  claim are_unlinked(state, bridge, result)
+
   awaited = state.awaited.get((bridge, order.number)) else return []
   state.awaited.remove((bridge, order.number))
   for line in awaited.lines { state.links.remove((bridge, line.id)) }
@@ -117,6 +137,10 @@ pub fn cancel(edit state: State, bridge: Str, order: Order) -> List<Line> {
 // been taken for it since, which the order doesn't name.
 pub fn cancel_edited(edit state: State, bridge: Str, place: Place, named: Set<Id>) -> List<Line> {
   claim state.spares_others(old state, bridge)
+  claim are_unlinked(state, bridge, result)
+  claim every key: (Text, Text) {
+    if (old state).links.row(key) is none { state.links.row(key) is none }
+  }
 
   var taken = List<Line>()
   for (key, awaited) in having_any(state, bridge, named) {
@@ -179,6 +203,7 @@ fn has_any(awaited: Awaited, ids: Set<Id>) -> Bool {
 // date.
 pub fn revise_taken_line(edit state: State, bridge: Str, change: Edit) {
   claim state.spares_others(old state, bridge)
+  claim keeps_held(old state, state, bridge, change)
 
   order = state.bridge(bridge).pending else return
   _ = state.awaited.update((bridge, order.number), awaited => revise(edit awaited.lines, change))
@@ -192,7 +217,21 @@ pub fn revise_taken_line(edit state: State, bridge: Str, change: Edit) {
   }
 }
 
+// Whether each line that waited still does, and has the edit if it's the one that was edited.
+pub spec fn keeps_held(before: State, after: State, bridge: Str, change: Edit) -> Bool {
+  every line: Line {
+    if is_held(before, bridge, line) { is_held(after, bridge, as_edited(line, change)) }
+  }
+}
+
+spec fn as_edited(line: Line, change: Edit) -> Line {
+  if line.id == change.id { Line { ..line, text: change.text } } else { line }
+}
+
 fn revise(edit lines: List<Line>, change: Edit) {
+  claim lines.size == (old lines).size
+  claim every at, line in lines { line == as_edited((old lines)[at], change) }
+
   for edit line in lines {
     if line.id == change.id { line.text = change.text }
   }

@@ -42,6 +42,11 @@ pub fn hear(edit state: State, bridge: Str, line: Line) -> Verdict {
     and not awaiting.is_posting_as(old state, bridge, seen.speaker)
   claim if not is_known and not is_own and is_unexpected { result == :relayed }
 
+  // If it only owes the answer, they're heard at once or wait for that (outbound.stet).
+  claim if not is_known and not is_own and awaiting.rules_out(old state, bridge, seen) {
+    result == :relayed or awaiting.is_held(state, bridge, line)
+  }
+
   // What's relayed is a new message, whose parent is the one that the id it replies to stands for.
   claim if result == :relayed { is_accepted(old state, state, bridge, line) }
 
@@ -131,6 +136,9 @@ pub fn hear_edit(edit state: State, bridge: Str, change: Edit) -> Verdict {
   }
 
   claim if result != :relayed { identical(state.backlog, old state.backlog) }
+
+  // A line that waits for an order's answer takes the edit along.
+  claim if result == :echo { awaiting.keeps_held(old state, state, bridge, change) }
 
   link = state.links.get((bridge, change.id)) else return :unknown
   if link.role is not :original {

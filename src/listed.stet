@@ -7,6 +7,12 @@ import ./state { Listing, Order, State }
 // for its echo, which have to be heard again.
 pub fn record(edit state: State, bridge: Str, order: Order, ids: Ids) -> List<Line> {
   claim state.spares_others(old state, bridge)
+  claim awaiting.are_unlinked(state, bridge, result)
+  claim every line: Line {
+    if awaiting.holds(old state, (bridge, order.number), line) and not ids.has(line.id) {
+      result.has(line)
+    }
+  }
 
   listed = Set.of(ids)
   var taken = awaiting.cancel(edit state, bridge, order)
@@ -20,12 +26,7 @@ pub fn record(edit state: State, bridge: Str, order: Order, ids: Ids) -> List<Li
 
   awaiting.uncount(edit state, bridge, listed)
   await_all(edit state, bridge, ids)
-  for id in ids {
-    // A new link goes last, so they end up in the order of the list.
-    if state.links.get((bridge, id))?.role != :original { state.links.remove((bridge, id)) }
-    state.link_copy(bridge, id, order.place)
-  }
-
+  state.link_all(bridge, ids, order.place)
   taken.filter(line => not listed.has(line.id))
 }
 

@@ -78,6 +78,15 @@ pub fn confirm(edit state: State, name: Str, order_number: Int, id: Id?, ids: Id
     awaited.expires == old state.bridge(name).clock + 5m
   }
 
+  // Each line that waited for this is heard again, unless it's listed.
+  claim every line: Line {
+    if is_post
+        and awaiting.is_held(old state, name, line)
+        and not (ids is some(all) and all.has(line.id)) {
+      inbound.hear(bridge: name, line: line) called
+    }
+  }
+
   order = take_pending(edit state, name, order_number) else return
   key = (order.place.message, copy name, Int(order.place.piece))
   at = state.bridge(name).clock
@@ -93,7 +102,7 @@ pub fn confirm(edit state: State, name: Str, order_number: Int, id: Id?, ids: Id
       state.posted.put(key, Posted { body: piece.body, order: order.number, at })
       released = awaiting.release(edit state, name, order, id)
       if id is some(given) { state.link_copy(name, given, order.place) }
-      hear_again(edit state, name, released)
+      hear_again(edit state, name, released, id)
       awaiting.start_window(edit state, name, order)
     }
     :replace(piece, _) => {
@@ -113,6 +122,14 @@ pub fn give_up(edit state: State, name: Str, order_number: Int) {
   claim if (old state).never_returns() { state.never_returns() }
   claim state.spares_others(old state, name)
 
+  // Each line that waited for this is heard again.
+  spec is_pending = (old state).bridges.row(name)?.pending?.number == order_number
+  claim every line: Line {
+    if is_pending and awaiting.is_held(old state, name, line) {
+      inbound.hear(bridge: name, line: line) called
+    }
+  }
+
   order = take_pending(edit state, name, order_number) else return
   profile = state.bridge(name).profile
   if order.action.piece() is some(piece) and measure(piece.text(), profile.unit) > profile.limit {
@@ -126,7 +143,12 @@ pub fn give_up(edit state: State, name: Str, order_number: Int) {
   hear_again(edit state, name, taken)
 }
 
-fn hear_again(edit state: State, name: Str, lines: [Line]) {
+fn hear_again(edit state: State, name: Str, lines: [Line], given: Id? = none) {
+  proved require every line in lines {
+    line.id == given or state.links.row((name, line.id)) is none
+  }
+
+  claim every line in lines { inbound.hear(bridge: name, line: line) called }
   claim if (old state).never_returns() { state.never_returns() }
   claim state.spares_others(old state, name)
   claim if lines.is_empty() { identical(state, old state) }

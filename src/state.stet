@@ -291,7 +291,26 @@ pub fn State.link_copy(edit self, bridge: Str, id: Id, place: Place) {
   @links.put((bridge, id), Link { place, role: :relayed, rank })
 }
 
+// The same for several ids, which keep their order.
+pub fn State.link_all(edit self, bridge: Str, ids: [Id], place: Place) {
+  claim every id: Id {
+    if not ids.has(id) {
+      @links.row((bridge, id)) == (old self).links.row((bridge, id))
+    }
+  }
+
+  for id in ids {
+    // A new link goes last.
+    if @links.get((bridge, id))?.role != :original { @links.remove((bridge, id)) }
+    @link_copy(bridge, id, place)
+  }
+}
+
 pub fn State.mark_deleted(edit self, bridge: Str, ids: [Id]) {
+  claim every key: (Text, Text) {
+    (@links.row(key) is none) == ((old self).links.row(key) is none)
+  }
+
   for id in ids {
     _ = @links.update((bridge, id), link => { link.role = :deleted })
   }
