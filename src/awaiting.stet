@@ -137,6 +137,10 @@ pub fn cancel(edit state: State, bridge: Str, order: Order) -> List<Line> {
 // been taken for it since, which the order doesn't name.
 pub fn cancel_edited(edit state: State, bridge: Str, place: Place, named: Set<Id>) -> List<Line> {
   claim state.spares_others(old state, bridge)
+  claim every key: Key {
+    if has_row(state, key) { has_row(old state, key) }
+  }
+
   claim are_unlinked(state, bridge, result)
   claim every key: (Text, Text) {
     if (old state).links.row(key) is none { state.links.row(key) is none }
@@ -159,6 +163,9 @@ pub fn cancel_edited(edit state: State, bridge: Str, place: Place, named: Set<Id
 // These ids are a later post's, so whatever they used up of an earlier one is still to return.
 pub fn uncount(edit state: State, bridge: Str, ids: Set<Id>) {
   claim state.spares_others(old state, bridge)
+  claim every key: Key {
+    if has_row(state, key) { has_row(old state, key) }
+  }
 
   for (key, awaited) in having_any(state, bridge, ids) {
     var expectation = awaited.expectation.restarted()
@@ -181,7 +188,7 @@ pub fn uncount(edit state: State, bridge: Str, ids: Set<Id>) {
 
 // Returns the echoes that have one of these ids, including any that have just ended.
 fn having_any(state: State, bridge: Str, ids: Set<Id>) -> List<(Key, Awaited)> {
-  claim every (key, _) in result { key.0 == bridge }
+  claim every (key, _) in result { key.0 == bridge and has_row(state, key) }
 
   var found = List<(Key, Awaited)>()
   for row in state.awaited.all().under(bridge) {
@@ -193,6 +200,10 @@ fn having_any(state: State, bridge: Str, ids: Set<Id>) -> List<(Key, Awaited)> {
   }
 
   found
+}
+
+pub spec fn has_row(state: State, key: Key) -> Bool {
+  state.awaited.row(key) is not none or state.ended.row(key) is not none
 }
 
 fn has_any(awaited: Awaited, ids: Set<Id>) -> Bool {

@@ -61,6 +61,7 @@ fn issue(edit state: State, name: Str, order: Order, progress: Progress) {
 pub fn confirm(edit state: State, name: Str, order_number: Int, id: Id?, ids: Ids? = none) {
   claim if (old state).never_returns() { state.never_returns() }
   claim state.spares_others(old state, name)
+  claim listed.keeps_listings(old state, state)
 
   // If `done` gives no id, a post whose echo hasn't begun is still awaited, whatever its text is.
   spec has_no_id = id is none and ids is none
@@ -76,6 +77,15 @@ pub fn confirm(edit state: State, name: Str, order_number: Int, id: Id?, ids: Id
     and order.action is :post(_, _, _)
   claim if is_post and has_no_id and state.awaited.row((name, order_number)) is some(awaited) {
     awaited.expires == old state.bridge(name).clock + 5m
+  }
+
+  // The ids of a post or an edit are awaited for as long, and are the list for its piece.
+  claim if ids is some(all)
+      and (old state).bridges.row(name)?.pending is some(order)
+      and order.number == order_number
+      and order.action is not :delete(_) {
+    listed.are_awaited(state, name, all, old state.bridge(name).clock + 5m)
+      and state.posted.row((order.place.message, name, order.place.piece))?.listed == all
   }
 
   // Each line that waited for this is heard again, unless it's listed.

@@ -291,10 +291,15 @@ pub fn State.link_copy(edit self, bridge: Str, id: Id, place: Place) {
   @links.put((bridge, id), Link { place, role: :relayed, rank })
 }
 
-// The same for several ids, which keep their order.
+pub spec fn State.is_copy_or_original(self, bridge: Str, id: Str, place: Place) -> Bool {
+  @place_of(bridge, id) == place or @links.row((bridge, id))?.role == :original
+}
+
+// Records that these ids are the hub's own posts, in this order. An original stays one.
 pub fn State.link_all(edit self, bridge: Str, ids: [Id], place: Place) {
+  claim every id in ids { @is_copy_or_original(bridge, id, place) }
   claim every id: Id {
-    if not ids.has(id) {
+    if not ids.has(id) or (old self).links.row((bridge, id))?.role == :original {
       @links.row((bridge, id)) == (old self).links.row((bridge, id))
     }
   }

@@ -43,6 +43,19 @@ pub fn take_turn(
     }
   }
 
+  // The same goes for a listed id, which stays awaited even if its message is forgotten.
+  claim if request is some(:message(line))
+      and listed.is_in_time(old state, (bridge, line.id), clock) {
+    result is some(:heard(heard)) and heard.verdict != :relayed
+  }
+
+  claim every key: (Text, Text) {
+    if (old state).listings.row(key) is not none
+        and (key.0 != bridge or listed.is_in_time(old state, key, clock)) {
+      state.listings.row(key) is not none
+    }
+  }
+
   state.tick(bridge, now)
   awaiting.expire(edit state, bridge)
   listed.expire(edit state, bridge)
@@ -55,6 +68,7 @@ pub fn take_turn(
 fn apply(edit state: State, bridge: Str, request: Request) -> Notice? {
   claim if (old state).never_returns() { state.never_returns() }
   claim state.spares_others(old state, bridge)
+  claim listed.keeps_listings(old state, state)
   claim if request is :message(line) {
     every key: awaiting.Key {
       every start: Size {
