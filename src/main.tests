@@ -556,9 +556,12 @@ test "a bridge that joined after a message gets none of its edits" {
 // ## All of a post's ids
 
 // Its posts have no label, and appear under their authors' own names.
+fn discord_hello() -> Text {
+  hello("discord").replace(`<{name}> `, "").replace(`"bot"`, `"{name}"`)
+}
+
 fn join_discord() {
-  line = hello("discord").replace(`<{name}> `, "").replace(`"bot"`, `"{name}"`)
-  expect send("discord", line) == [welcome("discord")]
+  expect send("discord", discord_hello()) == [welcome("discord")]
 }
 
 // Has ann say something on slack, which is discord's first order.
@@ -640,6 +643,19 @@ test "bad `ids` leave the order unanswered, and good ones free a line that isn't
     expect send("discord", done_with(1, ["d2"])) == []
     expect receive("slack") == [post(1, "<Ann (Tainan)> +1")]
     discord_echo("d2", "+1")
+  })
+}
+
+test "a line under the bridge's unshared name stays an echo, though it isn't listed" {
+  with_hub(() => {
+    join("irc")
+    join("slack")
+    say("slack", "s1", "ann", "+1")
+    _ = receive("irc")
+    echo("irc", "i1", "<ann> +1")
+    expect send("irc", done_with(1, ["i2"])) == []
+    echo("irc", "i3", "<ann> +1")
+    expect receive("slack") == []
   })
 }
 
@@ -727,5 +743,19 @@ test "whatever fails, an echo that's reported again isn't broadcast" {
     expect catch_up("irc") == []
     echo("irc", "i1", "[ann] hi")
     expect catch_up("slack") == []
+  })
+}
+
+test "whatever fails, a list that's sent again frees a line once, and stops its own" {
+  with_hub(() => {
+    order_on_discord("+1")
+    discord_echo("hers", "+1")
+    simulate(() => { _ = send("discord", done_with(1, ["copy"])) })
+
+    close("discord")
+    _ = send("discord", discord_hello())
+    expect send("discord", done_with(1, ["copy"])) == []
+    discord_echo("copy", ":+1:")
+    expect catch_up("slack") == ["<ann> +1"]
   })
 }
