@@ -1,13 +1,7 @@
 # Notes
 
 ## Open questions
-- **A person who looks just like the echo.** Say that a bridge posts under its speakers' own names, and gives no ids. If ann says the same on that service while her post's echo is awaited, the first line counts as the echo and the second is relayed. If she says just the start of it, or the part that a shortened echo left out, that counts as the echo too, and the real one may then be relayed. An edit or a deletion of the post is then ordered on her own line. Should such a bridge have to give ids, or use a label?
-- **Names that look alike.** A service may decorate the name that a post was made under, so `Ann (Tainan)` counts as `ann`, and `bot_` as `bot`, even if the bridge says that nobody shares its name. Without ids, that person's `+1` is taken for the echo of an awaited `+1`, and lost. Should a bridge say whether its service changes names?
-- **A post that looks like the rest of another.** If an echo was shortened, and a later post under that name begins with the words that were left out, or with its next line, only an id tells the two apart. Without one, its echo is linked to the earlier post, and a reply or an edit can land there.
-- **A text that quotes its own label.** If a service splits such a post just before the quote, the line can be read with a label or without. The hub takes it for a label, so no echo gets through, but those few bytes may stay awaited, as what a shortened echo left out does. If it quotes a label that the service adds, that's taken for text, and the end of a split echo may be relayed.
-- **An echo that can't be recognized.** If a service rewrites the words of a post, as by turning an emoji into `:smile:`, it's only stopped by its id or the bridge's unshared name. A bridge with neither has to undo such changes itself. That includes a label after the text, a cut character that's dropped with no U+FFFD in its place, and a part with only a number such as `(2/3)`. An id only stops the first line of such an echo.
-- **Rooms.** SPEC.md has none, so a hub is one conversation. Run a hub for each channel.
-- **Deletions.** SPEC.md has only replies and edits. A bridge can report a deletion as an edit to an empty text, which deletes the copies on bridges that can edit.
+- **A late line that an edit's `ids` leaves out.** Say that a post was split and not listed, and a line of it is reported only after an edit has been ordered. If the edit's `ids` leaves that line out, the hub can't tell it from a person's. It believes the list, and relays the line, so a bridge that lists an edit's ids should list the post's too. Should such a line be dropped instead?
 
 ## Rules that must always hold
 1. An echo that the hub expects is never broadcast again, even if it comes back shortened, split or relabeled.
@@ -24,9 +18,11 @@
 - An echo may go on from where its last line stopped, or from the post's next line break.
 - A line with nothing to read counts as an echo while any post is awaited under its speaker's name.
 - If a post ends with a space or an invisible character, a blank line is taken for that until the next post's words return. If it ends with a line break, that lasts for the whole five minutes.
-- A line that fits several awaited posts counts for the oldest, unless that one would need more of it to be an unfamiliar label than another would, or needs a tag at its start to be a mark when that's another's label. A later line with no label counts for the newest that has begun to return, if that has another label than the oldest. And a blank line counts for a blank post if one is awaited, and otherwise for the newest that has begun to return.
+- A line that fits several awaited posts counts for the oldest, unless that one would need more of it to be an unfamiliar label than another would. But a blank line counts for a blank post if one is awaited, and otherwise for the newest that has begun to return.
+- A tag at a line's start, such as `<bob>`, only passes for a mark like `[continued]` if the line fits no post otherwise. A later line with no label counts for the newest post that has begun to return, if that's labeled as someone else's than the oldest.
 - A line that was answered `echo` while its order was unanswered is relayed after all, as last edited, if the order fails or the id in `done` shows that it came before the post.
-- `ids` after an edit ends the wait for the edited post's echo too. A line that the order named and the list leaves out counts as deleted, and isn't relayed. Any other that it leaves out is a person's, even if it's a late line of the old text.
+- `ids` after an edit ends the wait for the edited post's echo too. A line that the order named and the list leaves out counts as deleted, and isn't relayed.
+- A listed id is still stopped for five minutes if its message is forgotten.
 - If a listed line was taken for an earlier post's echo, that post's words are awaited again.
 - A list still holds after an edit whose `done` has none. If a piece is posted again and listed, edits and deletions leave its older copies alone.
 - While an order is unanswered, a second line that could be its echo is answered `echo` too, and waits. The id in `done` says which is the person's. Without one, the first is the echo and the second is relayed.

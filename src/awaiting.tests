@@ -70,7 +70,8 @@ fn expect_only_echo_stopped(text: Content, trip: Trip) {
   speaker: Speaker = if trip.style is :puppet { "ann" } else { "bot" }
   words = marks.gist(text)
 
-  // In these cases some words may be yet to come, and a person can't be told from those (NOTES.md).
+  // In these cases some words may be yet to come, and a person can't be told from those
+  // (README.md).
   is_changed = trip.is_relabeled or trip.fate is not :whole
   may_go_on = trip.fate is :shortened(_, _) or (is_changed and words.contains("<ann>"))
   if not (may_go_on and words.contains("thanks")) {
