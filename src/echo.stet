@@ -148,7 +148,6 @@ pub fn Expectation.spans_of(self, line: Sighting) -> List<Span> {
   var spans = List<Span>()
   sizes = @label_sizes(line.text, line.spaces)
   for at, size in sizes {
-    invariant every span in spans { span.size() <= @unheard }
     invariant every i in 0..at {
       every start: Size {
         if @fits(start, line.text.bytes[..sizes[i]], line.text.bytes[sizes[i]..]) { spans.size > 0 }

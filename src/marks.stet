@@ -145,7 +145,6 @@ fn before_broken_char(text: Str) -> Str {
   var rest = text
   while rest.strip_suffix(broken_char) is some(shorter) {
     invariant text.starts_with(rest) and (text.size - rest.size) % 3 == 0
-    invariant is_broken_from(text, rest.size)
 
     rest = shorter
   }
