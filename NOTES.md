@@ -1,19 +1,23 @@
 # Notes
 
 ## Open questions
-- **A late line that an edit's `ids` leaves out.** Say that a post was split and not listed, and a line of it is reported only after an edit has been ordered. If the edit's `ids` leaves that line out, the hub can't tell it from a person's. It believes the list, and relays the line, so a bridge that lists an edit's ids should list the post's too. Should such a line be dropped instead?
+None.
 
 ## Rules that must always hold
+Rules 1 to 7 hold in each room.
+
 1. An echo that the hub expects is never broadcast again, even if it comes back shortened, split or relabeled.
 2. A person who really repeats a sentence is heard both times.
 3. Splitting never cuts a character in half or loses text, and no piece is over a bridge's limit.
 4. A message never returns to its own bridge.
 5. A reply or an edit lands on the right message everywhere.
-6. A message that the hub has accepted reaches every other bridge, even if a bridge or the hub restarts, for as long as the hub remembers it.
+6. A message that the hub has accepted reaches every other bridge that was in its room, even if a bridge or the hub restarts or the bridge leaves the room for a while, for as long as the hub remembers it.
 7. Once its `ids` are given, a post is never broadcast again, and takes nobody's line.
+8. A message's words are only ever posted in its own room, by bridges that were in that room when it was first heard.
+9. Short of the memory limits, nothing in one room changes what's relayed, stopped, replied to or edited in another.
 
 ## Other rules
-- An echo is awaited from when its order is made until five minutes after `done`. Time that the bridge is away doesn't count, and nor may the last quiet minutes before it left, up to five.
+- An echo is awaited from when its order is made until five minutes after `done`. Time that the bridge is away or out of the room doesn't count, and nor may the room's last quiet minutes before it left, up to five.
 - Another label has to end with punctuation, or at the first space after the author's name.
 - An echo may go on from where its last line stopped, or from the post's next line break.
 - A line with nothing to read counts as an echo while any post is awaited under its speaker's name.
@@ -22,13 +26,16 @@
 - A tag at a line's start, such as `<bob>`, only passes for a mark like `[continued]` if the line fits no post otherwise. A later line with no label counts for the newest post that has begun to return, if that's labeled as someone else's than the oldest.
 - A line that was answered `echo` while its order was unanswered is relayed after all, as last edited, if the order fails or the id in `done` shows that it came before the post.
 - `ids` after an edit ends the wait for the edited post's echo too. A line that the order named and the list leaves out counts as deleted, and isn't relayed.
+- `ids` may have 10,000 ids. A longer list that was saved before that limit still holds.
 - A listed id is still stopped for five minutes if its message is forgotten.
 - If a listed line was taken for an earlier post's echo, that post's words are awaited again.
 - A list still holds after an edit whose `done` has none. If a piece is posted again and listed, edits and deletions leave its older copies alone.
 - While an order is unanswered, a second line that could be its echo is answered `echo` too, and waits. The id in `done` says which is the person's. Without one, the first is the echo and the second is relayed.
 - Where a person shares the bridge's fixed name, an echo's first line needs a label, unless the declared one is empty.
-- A bridge gets the messages that were heard after its first hello. They wait for it while it's away.
-- The hub remembers its newest 50,000 messages, or fewer if their texts pass 32 MB. An older one is no longer delivered, edited, replied to or known as a duplicate.
+- A message is for the other bridges whose latest hello had its room when it was heard. It waits for them while they're away or out of the room. A line that's relayed after all counts as heard when it was first reported.
+- If a bridge answers an order for a room that it has left, the lines that waited for that answer are relayed at once.
+- `null` for `rooms` or `room` gets `bad_request`. A hello is a line like any other, so it has to fit in 1 MiB, escapes included.
+- The hub remembers 50,000 messages and 32 MB of text in all. While it's over the count, it forgets the oldest message of the room with the most messages. Then, while it's over the size, it forgets the oldest of the room with the most text. In a tie, the older message goes. A forgotten message is no longer delivered, edited, replied to or known as a duplicate.
 - A piece ends after a space or Chinese punctuation if there's one in its second half. An emoji or an accented letter is only parted if it's longer than a whole piece.
 - A label takes at most half of the limit, and long names in it are shortened. A hello is refused if that would leave them under 8 units.
 - A speaker's name can't have control characters. A message with no text posts nothing.
