@@ -86,6 +86,10 @@ fn echo(bridge: Str, id: Str, text: Str) {
   expect send(bridge, message(id, "bot", text)) == [heard(id, "echo")]
 }
 
+fn expect_refused(bridge: Str, line: Str) {
+  expect send(bridge, line) is [reply] and reply.starts_with(`{"type":"error","code":"bad_request"`)
+}
+
 // ## Signing in
 
 test "a wrong token closes the connection" {
@@ -189,7 +193,7 @@ test "a bridge that has signed in is told about a bad line, and stays connected"
   with_hub(() => {
     join("irc")
     bad = each("nonsense", hello("irc"), message("", "ann", "hi"), message("i0", "a\nb", "hi"))
-    expect send("irc", bad) is [reply] and reply.starts_with(`{"type":"error","code":"bad_request"`)
+    expect_refused("irc", bad)
     say("irc", "i1", "ann", "hi")
   })
 }
@@ -635,14 +639,24 @@ test "bad `ids` leave the order unanswered, and good ones free a line that isn't
     discord_echo("d1", "+1", speaker: "Ann (Tainan)")
     with_both = `{"type":"done","order":1,"id":"d2","ids":["d2"]}`
     for bad in [done_with(1, []), done_with(1, ["d2", "d2"]), with_both] {
-      expect send("discord", bad) is [reply]
-        and reply.starts_with(`{"type":"error","code":"bad_request"`)
+      expect_refused("discord", bad)
     }
 
     expect receive("slack") == []
     expect send("discord", done_with(1, ["d2"])) == []
     expect receive("slack") == [post(1, "<Ann (Tainan)> +1")]
     discord_echo("d2", "+1")
+  })
+}
+
+test "a list may have 10,000 ids, and a longer one leaves the order unanswered" {
+  with_hub(() => {
+    order_on_discord("+1")
+    say("slack", "s2", "ann", "next")
+    ids = List.filled_by(10_001, n => "d{n}")
+    expect_refused("discord", done_with(1, ids))
+    expect send("discord", done_with(1, ids[1..])) == [post(2, "next").replace(`"bot"`, `"ann"`)]
+    discord_echo("d10000", "rewritten")
   })
 }
 

@@ -25,7 +25,11 @@ pub data Hello {
   can_edit: Bool = true,
 }
 
-pub data Done { order: Int, id: Id? = none, ids: Ids? = none } where id is none or ids is none
+// A longer list would hold up every room. Saved lists are older than this limit, and may be over
+// it.
+pub type FewIds = Ids where it.size <= 10_000
+
+pub data Done { order: Int, id: Id? = none, ids: FewIds? = none } where id is none or ids is none
 pub data Failed { order: Int }
 
 pub type Request = hello(Hello) | message(Line) | revise(Edit) | done(Done) | failed(Failed)

@@ -20,7 +20,7 @@ pub const options: listener.Options = listener.Options {
   request_read_timeout: 60s,
   shutdown_timeout: 4s,
 
-  // The most that a line can need is to replace one list of 170,000 ids with another.
+  // The most that a line can need is to replace a list of 170,000 ids, which older data may have.
   limits: tasks.Limits { cpu: :per_slice(10s), memory: 512 * max_line_size },
 }
 

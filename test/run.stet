@@ -7,6 +7,7 @@ import server/listener
 
 const max_text_size = 160_000
 const max_line_size = 1 << 20
+const max_ids = 10_000
 
 type Bridge { socket: net.Conn, connection: listener.Connection, last_id: Int = 0 }
 
@@ -71,13 +72,10 @@ fn Bridge.expect_text(edit self, text: Str, limit: Int) {
   if seen != text { panic("the text has changed") }
 }
 
-// Lists as many ids of three characters as fit in a line, and has slack delete that message.
+// Lists the most ids that it may, each as long as the line has room for, and has slack delete that
+// message.
 fn Bridge.expect_longest_list(edit self, edit slack: Bridge) {
-  letters = "abcdefghijklmnopqrstuvwxyzABCDEFGHIJKLMNOPQRSTUVWXYZ+-*/".char_list()
-  ids = List.filled_by((max_line_size - 100) / 6, n => {
-    [1, 56, 56 * 56].map(step => "{letters[n / step % 56]}").join("")
-  })
-
+  ids = List.filled_by(max_ids, n => n.zero_pad((max_line_size - 100) / max_ids - 3))
   slack.report("ann", "many lines", "relayed")
   order = @receive("post").at("order").int()
   @send(json.object().put("type", "done").put("order", order).put("ids", ids).finish())
