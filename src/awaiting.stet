@@ -1,14 +1,15 @@
-// Keeps track of the echoes that each bridge is expected to report.
+// Keeps track of the echoes that each bridge is expected to report in each room.
 import server/store
 import ./echo { Expectation, Likeness, Sighting, Span }
 import ./marks
 import ./message { Edit, Id, Line }
+import ./room { Seat }
 import ./state { Awaited, Order, Place, State }
 
 // How long after a post its echo may come. Time that the bridge spends away doesn't count.
 pub const echo_window = 5m
 
-pub type Key = (Text, Int)
+pub type Key = (Seat, Int)
 
 // Whether all of an order's post is yet to return, and would return as this line if it's unchanged.
 pub spec fn is_owed(state: State, key: Key, line: Sighting) -> Bool {
@@ -23,22 +24,22 @@ pub spec fn is_overdue(state: State, key: Key, clock: Duration) -> Bool {
 }
 
 // This begins with the order, since an echo may arrive before the bridge has answered that.
-pub fn begin(edit state: State, bridge: Str, order: Order, expectation: Expectation) {
-  state.awaited.put((bridge, order.number), Awaited { place: order.place, expectation })
+pub fn begin(edit state: State, seat: Seat, order: Order, expectation: Expectation) {
+  state.awaited.put((seat, order.number), Awaited { place: order.place, expectation })
 }
 
 // Until an order is answered, what was taken for its echo may have been a person's line, and then
 // this one may be the echo. Returns whether that's so, and if it is, holds the line for the answer.
-pub fn hold(edit state: State, bridge: Str, line: Line) -> Bool {
-  claim state.spares_others(old state, bridge)
+pub fn hold(edit state: State, seat: Seat, line: Line) -> Bool {
+  claim state.spares_others(old state, seat)
   claim if result {
-    is_posting_as(old state, bridge, Sighting.of(line.speaker, line.text).speaker)
+    is_posting_as(old state, seat, Sighting.of(line.speaker, line.text).speaker)
   }
 
-  claim if result { is_held(state, bridge, line) } else { identical(state, old state) }
+  claim if result { is_held(state, seat, line) } else { identical(state, old state) }
 
-  order = state.bridge(bridge).pending else return false
-  key: Key = (bridge, order.number)
+  order = state.orders.get(seat) else return false
+  key: Key = (seat, order.number)
   var awaited = state.awaited.get(key) else return false
   sighting = Sighting.of(line.speaker, line.text)
   if not marks.is_form_of(sighting.speaker, awaited.expectation.poster) { return false }
@@ -50,7 +51,7 @@ pub fn hold(edit state: State, bridge: Str, line: Line) -> Bool {
   }
 
   if open.spans_of(sighting).is_empty() { return false }
-  state.link_copy(bridge, line.id, awaited.place)
+  state.link_copy(seat, line.id, awaited.place)
   awaited.lines.push(line)
   awaited.held.push(line.id)
   state.awaited.put(key, awaited)
@@ -58,8 +59,8 @@ pub fn hold(edit state: State, bridge: Str, line: Line) -> Bool {
 }
 
 // Whether the line waits for the answer to the bridge's order.
-pub spec fn is_held(state: State, bridge: Str, line: Line) -> Bool {
-  state.bridges.row(bridge)?.pending is some(order) and holds(state, (bridge, order.number), line)
+pub spec fn is_held(state: State, seat: Seat, line: Line) -> Bool {
+  state.orders.row(seat) is some(order) and holds(state, (seat, order.number), line)
 }
 
 pub spec fn holds(state: State, key: Key, line: Line) -> Bool {
@@ -67,32 +68,32 @@ pub spec fn holds(state: State, key: Key, line: Line) -> Bool {
 }
 
 // Whether none of the lines has a link, which would stop it from being relayed.
-pub spec fn are_unlinked(state: State, bridge: Str, lines: [Line]) -> Bool {
-  every line in lines { state.links.row((bridge, line.id)) is none }
+pub spec fn are_unlinked(state: State, seat: Seat, lines: [Line]) -> Bool {
+  every line in lines { state.links.row((seat, line.id)) is none }
 }
 
 // Whether the bridge has yet to answer an order to post under the speaker's name.
-pub spec fn is_posting_as(state: State, bridge: Str, speaker: Str) -> Bool {
-  state.bridges.row(bridge)?.pending is some(order)
-    and state.awaited.row((bridge, order.number)) is some(awaited)
+pub spec fn is_posting_as(state: State, seat: Seat, speaker: Str) -> Bool {
+  state.orders.row(seat) is some(order)
+    and state.awaited.row((seat, order.number)) is some(awaited)
     and marks.is_form_of(speaker, awaited.expectation.poster)
 }
 
 // Once a post has been made, returns the lines that have to be heard again. Those are the held
 // ones, or all of them if the post's id shows that its echo didn't begin with the first.
-pub fn release(edit state: State, bridge: Str, order: Order, id: Id?) -> List<Line> {
-  claim state.spares_others(old state, bridge)
-  claim are_unlinked(state, bridge, result)
+pub fn release(edit state: State, seat: Seat, order: Order, id: Id?) -> List<Line> {
+  claim state.spares_others(old state, seat)
+  claim are_unlinked(state, seat, result)
   claim every line: Line {
-    if holds(old state, (bridge, order.number), line) { result.has(line) }
+    if holds(old state, (seat, order.number), line) { result.has(line) }
   }
 
-  key: Key = (bridge, order.number)
+  key: Key = (seat, order.number)
   var awaited = state.awaited.get(key) else return []
   if id is some(given) {
     is_later = awaited.lines.find_where(line => line.id == given) is some(at) and at > 0
-    if is_later or state.links.get((bridge, given))?.role != :relayed {
-      lines = cancel(edit state, bridge, order)
+    if is_later or state.links.get((seat, given))?.role != :relayed {
+      lines = cancel(edit state, seat, order)
       expectation = awaited.expectation.restarted()
       state.awaited.put(key, Awaited {
         ..awaited,
@@ -108,7 +109,7 @@ pub fn release(edit state: State, bridge: Str, order: Order, id: Id?) -> List<Li
 
   if awaited.held.is_empty() { return [] }
   held = awaited.lines.filter(line => awaited.held.has(line.id))
-  for line in held { state.links.remove((bridge, line.id)) }
+  for line in held { state.links.remove((seat, line.id)) }
   awaited.lines.retain(line => not held.has(line))
   awaited.held.clear()
   state.awaited.put(key, awaited)
@@ -116,58 +117,58 @@ pub fn release(edit state: State, bridge: Str, order: Order, id: Id?) -> List<Li
 }
 
 // Starts the wait for the rest of the echo of a post that has been made.
-pub fn start_window(edit state: State, bridge: Str, order: Order) {
-  key: Key = (bridge, order.number)
+pub fn start_window(edit state: State, seat: Seat, order: Order) {
+  key: Key = (seat, order.number)
   var awaited = state.awaited.get(key) else return
-  awaited.expires = state.bridge(bridge).clock + echo_window
+  awaited.expires = state.clock(seat) + echo_window
   save(edit state, key, awaited)
 }
 
 // Stops expecting an order's echo, and returns the lines that were taken for it.
-pub fn cancel(edit state: State, bridge: Str, order: Order) -> List<Line> {
-  claim are_unlinked(state, bridge, result)
+pub fn cancel(edit state: State, seat: Seat, order: Order) -> List<Line> {
+  claim are_unlinked(state, seat, result)
 
-  awaited = state.awaited.get((bridge, order.number)) else return []
-  state.awaited.remove((bridge, order.number))
-  for line in awaited.lines { state.links.remove((bridge, line.id)) }
+  awaited = state.awaited.get((seat, order.number)) else return []
+  state.awaited.remove((seat, order.number))
+  for line in awaited.lines { state.links.remove((seat, line.id)) }
   awaited.lines
 }
 
 // Stops expecting the echo of the post that an edit was ordered on. Returns the lines that have
 // been taken for it since, which the order doesn't name.
-pub fn cancel_edited(edit state: State, bridge: Str, place: Place, named: Set<Id>) -> List<Line> {
-  claim state.spares_others(old state, bridge)
+pub fn cancel_edited(edit state: State, seat: Seat, place: Place, named: Set<Id>) -> List<Line> {
+  claim state.spares_others(old state, seat)
   claim every key: Key {
     if has_row(state, key) { has_row(old state, key) }
   }
 
-  claim are_unlinked(state, bridge, result)
-  claim every key: (Text, Text) {
+  claim are_unlinked(state, seat, result)
+  claim every key: (Seat, Text) {
     if (old state).links.row(key) is none { state.links.row(key) is none }
   }
 
   var taken = List<Line>()
-  for (key, awaited) in having_any(state, bridge, named) {
+  for (key, awaited) in having_any(state, seat, named) {
     if awaited.place != place { continue }
     state.awaited.remove(key)
     state.ended.remove(key)
     taken.append(awaited.lines)
   }
 
-  unnamed_ids = Set.of(state.ids_at(bridge, place)).difference(named)
+  unnamed_ids = Set.of(state.ids_at(seat, place)).difference(named)
   taken.retain(line => unnamed_ids.has(line.id))
-  for line in taken { state.links.remove((bridge, line.id)) }
+  for line in taken { state.links.remove((seat, line.id)) }
   taken
 }
 
 // These ids are a later post's, so whatever they used up of an earlier one is still to return.
-pub fn uncount(edit state: State, bridge: Str, ids: Set<Id>) {
-  claim state.spares_others(old state, bridge)
+pub fn uncount(edit state: State, seat: Seat, ids: Set<Id>) {
+  claim state.spares_others(old state, seat)
   claim every key: Key {
     if has_row(state, key) { has_row(old state, key) }
   }
 
-  for (key, awaited) in having_any(state, bridge, ids) {
+  for (key, awaited) in having_any(state, seat, ids) {
     var expectation = awaited.expectation.restarted()
     for line in awaited.lines {
       spans = expectation.spans_of(Sighting.of(line.speaker, line.text))
@@ -187,15 +188,15 @@ pub fn uncount(edit state: State, bridge: Str, ids: Set<Id>) {
 }
 
 // Returns the echoes that have one of these ids, including any that have just ended.
-fn having_any(state: State, bridge: Str, ids: Set<Id>) -> List<(Key, Awaited)> {
-  claim every (key, _) in result { key.0 == bridge and has_row(state, key) }
+fn having_any(state: State, seat: Seat, ids: Set<Id>) -> List<(Key, Awaited)> {
+  claim every (key, _) in result { key.0 == seat and has_row(state, key) }
 
   var found = List<(Key, Awaited)>()
-  for row in state.awaited.all().under(bridge) {
+  for row in state.awaited.all().under(seat) {
     if has_any(row.value(), ids) { found.push((row.key(), row.value())) }
   }
 
-  for row in state.ended.all().under(bridge) {
+  for row in state.ended.all().under(seat) {
     if has_any(row.value(), ids) { found.push((row.key(), row.value())) }
   }
 
@@ -212,16 +213,16 @@ fn has_any(awaited: Awaited, ids: Set<Id>) -> Bool {
 
 // A line that was taken for the echo of an unanswered order may yet be relayed, so it's kept up to
 // date.
-pub fn revise_taken_line(edit state: State, bridge: Str, change: Edit) {
-  claim state.spares_others(old state, bridge)
-  claim keeps_held(old state, state, bridge, change)
+pub fn revise_taken_line(edit state: State, seat: Seat, change: Edit) {
+  claim state.spares_others(old state, seat)
+  claim keeps_held(old state, state, seat, change)
 
-  order = state.bridge(bridge).pending else return
-  _ = state.awaited.update((bridge, order.number), awaited => revise(edit awaited.lines, change))
+  order = state.orders.get(seat) else return
+  _ = state.awaited.update((seat, order.number), awaited => revise(edit awaited.lines, change))
 
   // An edit's lines are taken for the post that it was ordered on.
   if order.action is :replace(_, named) and not named.has(change.id) {
-    for (key, _) in having_any(state, bridge, Set.of([change.id])) {
+    for (key, _) in having_any(state, seat, Set.of([change.id])) {
       _ = state.awaited.update(key, awaited => revise(edit awaited.lines, change))
       _ = state.ended.update(key, awaited => revise(edit awaited.lines, change))
     }
@@ -229,9 +230,9 @@ pub fn revise_taken_line(edit state: State, bridge: Str, change: Edit) {
 }
 
 // Whether each line that waited still does, and has the edit if it's the one that was edited.
-pub spec fn keeps_held(before: State, after: State, bridge: Str, change: Edit) -> Bool {
+pub spec fn keeps_held(before: State, after: State, seat: Seat, change: Edit) -> Bool {
   every line: Line {
-    if is_held(before, bridge, line) { is_held(after, bridge, as_edited(line, change)) }
+    if is_held(before, seat, line) { is_held(after, seat, as_edited(line, change)) }
   }
 }
 
@@ -248,26 +249,26 @@ fn revise(edit lines: List<Line>, change: Edit) {
   }
 }
 
-// Returns how long it is from the bridge's last turn until one of its echoes is overdue.
-pub fn time_left(state: State, bridge: Str) -> Duration? {
-  [key] = state.awaited.all().under(bridge).limit(1).keys() else return none
+// Returns how long it is from the seat's last turn until one of its echoes is overdue.
+pub fn time_left(state: State, seat: Seat) -> Duration? {
+  [key] = state.awaited.all().under(seat).limit(1).keys() else return none
   expires = try try state.awaited.read(key, awaited => awaited.expires)
-  expires - state.bridge(bridge).clock
+  expires - state.clock(seat)
 }
 
 // Gives up on the echoes that are overdue. Those are always the earliest orders'.
-pub fn expire(edit state: State, bridge: Str) {
+pub fn expire(edit state: State, seat: Seat) {
   claim every key: Key {
-    if key.0 != bridge or not is_overdue(old state, key, old state.bridge(bridge).clock) {
+    if key.0 != seat or not is_overdue(old state, key, old state.clock(seat)) {
       identical(state.awaited.row(key), old state.awaited.row(key))
     }
   }
 
-  clock = state.bridge(bridge).clock
-  while state.awaited.all().under(bridge).limit(1).to_list() is [(key, awaited)] {
+  clock = state.clock(seat)
+  while state.awaited.all().under(seat).limit(1).to_list() is [(key, awaited)] {
     invariant every other: Key {
       identical(state.awaited.row(other), (old state).awaited.row(other))
-        or (other.0 == bridge
+        or (other.0 == seat
           and is_overdue(old state, other, clock)
           and state.awaited.row(other) is none)
     }
@@ -279,12 +280,12 @@ pub fn expire(edit state: State, bridge: Str) {
 
 // Returns whether a post is awaited under the line's id, and if so counts the line, so that the
 // rest of a split echo can follow it.
-pub fn absorb_by_id(edit state: State, bridge: Str, line: Line) -> Bool {
-  claim state.spares_others(old state, bridge)
-  claim result == expects_id(old state, bridge, line.id)
+pub fn absorb_by_id(edit state: State, seat: Seat, line: Line) -> Bool {
+  claim state.spares_others(old state, seat)
+  claim result == expects_id(old state, seat, line.id)
   claim if not result { identical(state, old state) }
 
-  named = state.awaited.all_with_key(it => it.first_id, (bridge, line.id)).to_list()
+  named = state.awaited.all_with_key(it => it.first_id, (seat, line.id)).to_list()
   if named.is_empty() { return false }
 
   sighting = Sighting.of(line.speaker, line.text)
@@ -297,9 +298,9 @@ pub fn absorb_by_id(edit state: State, bridge: Str, line: Line) -> Bool {
 }
 
 // Whether `done` gave this id for a post whose echo is yet to begin.
-pub spec fn expects_id(state: State, bridge: Str, id: Str) -> Bool {
+pub spec fn expects_id(state: State, seat: Seat, id: Str) -> Bool {
   any key: Key {
-    key.0 == bridge and state.awaited.row(key) is some(awaited) and awaited.first_id == id
+    key.0 == seat and state.awaited.row(key) is some(awaited) and awaited.first_id == id
   }
 }
 
@@ -311,10 +312,10 @@ pub spec fn expects_text(state: State, key: Key, start: Size, line: Sighting) ->
 }
 
 // Whether each post that this bridge has yet to echo is under another name, is awaited by its id,
-// or has no words left to return. What other bridges owe doesn't matter.
-pub spec fn rules_out(state: State, bridge: Str, line: Sighting) -> Bool {
+// or has no words left to return. What's owed at other seats doesn't matter.
+pub spec fn rules_out(state: State, seat: Seat, line: Sighting) -> Bool {
   every key: Key {
-    if key.0 == bridge and state.awaited.row(key) is some(awaited) {
+    if key.0 == seat and state.awaited.row(key) is some(awaited) {
       awaited.first_id is not none or awaited.expectation.rules_out(line)
     }
   }
@@ -333,13 +334,13 @@ pub spec fn is_linked_to(before: State, after: State, key: Key, id: Str, speaker
 //
 // Posts mostly return in order, so a line that fits several as well counts for the oldest. Then no
 // post is used up by the echo of an earlier one.
-pub fn absorb_by_text(edit state: State, bridge: Str, line: Line) -> Bool {
-  claim state.spares_others(old state, bridge)
+pub fn absorb_by_text(edit state: State, seat: Seat, line: Line) -> Bool {
+  claim state.spares_others(old state, seat)
   spec seen = Sighting.of(line.speaker, line.text)
-  claim if rules_out(old state, bridge, seen) { not result }
+  claim if rules_out(old state, seat, seen) { not result }
   claim every key: Key {
     every start: Size {
-      if key.0 == bridge and expects_text(old state, key, start, seen) { result }
+      if key.0 == seat and expects_text(old state, key, start, seen) { result }
     }
   }
 
@@ -348,15 +349,13 @@ pub fn absorb_by_text(edit state: State, bridge: Str, line: Line) -> Bool {
   // Its id then stands for a post that this bridge was to echo under that name.
   claim if result {
     any key: Key {
-      key.0 == bridge and is_linked_to(old state, state, key, line.id, seen.speaker)
+      key.0 == seat and is_linked_to(old state, state, key, line.id, seen.speaker)
     }
   }
 
   sighting = Sighting.of(line.speaker, line.text)
-  fits = find_fits(state, bridge, sighting)
-  if fits.is_empty() {
-    return absorb_out_of_order(edit state, bridge, line, sighting)
-  }
+  fits = find_fits(state, seat, sighting)
+  if fits.is_empty() { return absorb_out_of_order(edit state, seat, line, sighting) }
 
   chosen = best_fit(fits)
   absorb(edit state, chosen.key, line, chosen.spans)
@@ -399,22 +398,22 @@ fn best_fit(fits: [Fit]) -> Fit {
   fits.min_by(fit => (Int(fit.likeness), fit.hidden_size else most)) else panic("there's a fit")
 }
 
-fn find_fits(state: State, bridge: Str, sighting: Sighting) -> List<Fit> {
-  claim if rules_out(state, bridge, sighting) { result.is_empty() }
+fn find_fits(state: State, seat: Seat, sighting: Sighting) -> List<Fit> {
+  claim if rules_out(state, seat, sighting) { result.is_empty() }
   claim every fit in result {
-    fit.key.0 == bridge
+    fit.key.0 == seat
       and state.awaited.row(fit.key) is some(awaited)
       and marks.is_form_of(sighting.speaker, awaited.expectation.poster)
   }
 
   claim every key: Key {
     every start: Size {
-      if key.0 == bridge and expects_text(state, key, start, sighting) { not result.is_empty() }
+      if key.0 == seat and expects_text(state, key, start, sighting) { not result.is_empty() }
     }
   }
 
   var fits = List<Fit>()
-  keys = unnamed(state, bridge).keys()
+  keys = unnamed(state, seat).keys()
   for at, key in keys {
     invariant every i in 0..at {
       every start: Size {
@@ -443,36 +442,36 @@ fn find_fits(state: State, bridge: Str, sighting: Sighting) -> List<Fit> {
 
 // If "ok later" and "ok" return the other way round, "ok" is first taken for the start of the older
 // post. This puts that right when "ok later" arrives.
-fn absorb_out_of_order(edit state: State, bridge: Str, line: Line, sighting: Sighting) -> Bool {
-  claim state.spares_others(old state, bridge)
-  claim if rules_out(old state, bridge, sighting) { not result }
+fn absorb_out_of_order(edit state: State, seat: Seat, line: Line, sighting: Sighting) -> Bool {
+  claim state.spares_others(old state, seat)
+  claim if rules_out(old state, seat, sighting) { not result }
   claim if result {
     any key: Key {
-      key.0 == bridge and is_linked_to(old state, state, key, line.id, sighting.speaker)
+      key.0 == seat and is_linked_to(old state, state, key, line.id, sighting.speaker)
     }
   }
 
   claim if not result { identical(state, old state) }
 
-  for key in unnamed(state, bridge).keys() {
+  for key in unnamed(state, seat).keys() {
     // The prover is slow to find this once the rows have been edited.
-    prove key.0 == bridge
+    prove key.0 == seat
     if state.awaited.read(key, awaited => awaited.expectation.has_begun()) != true { continue }
     older = state.awaited.get(key) else panic("the key was just found")
     restarted = older.expectation.restarted()
     spans = restarted.spans_of(sighting)
     if spans.is_empty() { continue }
 
-    (later_key, later) = unnamed(state, bridge)
+    (later_key, later) = unnamed(state, seat)
         .after(key)
         .to_list()
         .first_where(((_, other)) => older.expectation.could_have_taken(other.expectation))
       else continue
 
-    prove later_key.0 == bridge and later.first_id is none
+    prove later_key.0 == seat and later.first_id is none
     prove state.awaited.row(later_key) is some(row) and identical(row, later)
     prove not later.expectation.rules_out(sighting)
-    for taken in older.lines { state.link_copy(bridge, taken.id, later.place) }
+    for taken in older.lines { state.link_copy(seat, taken.id, later.place) }
     save(edit state, later_key, Awaited {
       ..later,
       expectation: later.expectation.all_heard(),
@@ -482,7 +481,7 @@ fn absorb_out_of_order(edit state: State, bridge: Str, line: Line, sighting: Sig
     state.awaited.put(key, Awaited { ..older, expectation: restarted, lines: [] })
 
     // This step only makes the proof quicker.
-    prove state.spares_others(old state, bridge)
+    prove state.spares_others(old state, seat)
     absorb(edit state, key, line, spans)
     prove is_linked_to(old state, state, key, line.id, sighting.speaker)
     return true
@@ -494,9 +493,9 @@ fn absorb_out_of_order(edit state: State, bridge: Str, line: Line, sighting: Sig
 // The echoes that can only be known by their text, from the oldest.
 fn unnamed(
   state: State,
-  bridge: Str,
+  seat: Seat,
 ) -> store.Iter<Key, Awaited, store.InMemory, store.ByIndex<Key>> {
-  state.awaited.all_with_key(it => it.first_id, (bridge, ""))
+  state.awaited.all_with_key(it => it.first_id, (seat, ""))
 }
 
 fn absorb(edit state: State, key: Key, line: Line, spans: [Span]) {
@@ -533,12 +532,10 @@ fn save(edit state: State, key: Key, awaited: Awaited) {
 
 fn end(edit state: State, key: Key, awaited: Awaited) {
   state.awaited.remove(key)
-  if state.bridges.read(key.0, bridge => bridge.pending is not none) == true {
-    state.ended.put(key, awaited)
-  }
+  if state.orders.has(key.0) { state.ended.put(key, awaited) }
 }
 
 // Drops the echoes that were only kept for the answer to the bridge's last order.
-pub fn clear_ended(edit state: State, bridge: Str) {
-  for key in state.ended.all().under(bridge).keys() { state.ended.remove(key) }
+pub fn clear_ended(edit state: State, seat: Seat) {
+  for key in state.ended.all().under(seat).keys() { state.ended.remove(key) }
 }

@@ -8,6 +8,9 @@ import ./profile { Profile }
 import ./marks
 import ./state { Place }
 
+const source = Seat.in_main("source")
+const mirror = Seat.in_main("mirror")
+
 // A person may speak under each of these names, so only its text or its id can stop an echo.
 table Style | label: Str  | posts_as: Str {
   bot       | `<{name}> ` | "bot"
@@ -40,10 +43,10 @@ fn hub_with(style: Style) -> State {
 // Has ann say `text`, and the mirror post each piece and report it. Every line has to be an echo.
 fn after_trip(text: Content, trip: Trip) -> State {
   var state = hub_with(trip.style)
-  _ = inbound.hear(edit state, "source", Line { id: "said", speaker: "ann", text })
+  _ = inbound.hear(edit state, source, Line { id: "said", speaker: "ann", text })
   loop {
-    outbound.advance(edit state, "mirror")
-    order = state.bridge("mirror").pending else return state
+    outbound.advance(edit state, mirror)
+    order = state.orders.get(mirror) else return state
     :post(piece, poster, _) = order.action else panic("nothing was edited")
 
     // If the text quotes the service's label, its start could be the whole of an unchanged post.
@@ -53,12 +56,12 @@ fn after_trip(text: Content, trip: Trip) -> State {
     ids = List.filled_by(texts.size, index => "{order.number}.{index}")
     given: Id? = if trip.gives_id { ids[0] } else { none }
     for index, id in ids {
-      if index == trip.done_after { outbound.confirm(edit state, "mirror", order.number, given) }
+      if index == trip.done_after { outbound.confirm(edit state, mirror, order.number, given) }
       line = Line { id, speaker: poster, text: texts[index] }
-      expect inbound.hear(edit state, "mirror", line) == :echo
+      expect inbound.hear(edit state, mirror, line) == :echo
     }
 
-    outbound.confirm(edit state, "mirror", order.number, given)
+    outbound.confirm(edit state, mirror, order.number, given)
   }
 }
 
@@ -76,12 +79,12 @@ fn expect_only_echo_stopped(text: Content, trip: Trip) {
   may_go_on = trip.fate is :shortened(_, _) or (is_changed and words.contains("<ann>"))
   if not (may_go_on and words.contains("thanks")) {
     thanks = Line { id: "thanks", speaker, text: "thanks, ann!" }
-    expect inbound.hear(edit state, "mirror", thanks) == :relayed
+    expect inbound.hear(edit state, mirror, thanks) == :relayed
   }
 
   if not may_go_on and words.char_list().any(marks.is_alphanumeric) {
     repeat = Line { id: "repeat", speaker, text: trip.style.label.replace(`{name}`, "ann") + text }
-    expect inbound.hear(edit state, "mirror", repeat) == :relayed
+    expect inbound.hear(edit state, mirror, repeat) == :relayed
   }
 }
 
@@ -142,7 +145,7 @@ test "the spaces at the ends of a long message's pieces aren't all awaited" {
 
 test "a short line isn't taken for the blank end of an earlier piece" {
   trip = Trip { style: :bot, fate: :split(1, true), is_relabeled: true }
-  expect after_trip("a".repeat(30) + "\n(1/2)", trip).awaited.get(("mirror", 2)) is none
+  expect after_trip("a".repeat(30) + "\n(1/2)", trip).awaited.get((mirror, 2)) is none
 }
 
 // ## A person under the poster's name
@@ -157,7 +160,7 @@ fn spell(letters: Letters) -> Text {
 
 // The lines that the hub has relayed from the mirror, by their ids and texts.
 fn State.heard_from_mirror(self) -> List<(Id, Content)> {
-  @links.all().under("mirror").to_list().filter_map(((key, link)) => {
+  @links.all().under(mirror).to_list().filter_map(((key, link)) => {
     if link.role is :original { (key.1, @message(link.place.message).text) } else { none }
   })
 }
@@ -170,8 +173,8 @@ test "an id in `done` tells the echo from a person's lines, however late it come
   done_after: u8,
 ) {
   var state = hub_with(:puppet)
-  _ = inbound.hear(edit state, "source", Line { id: "said", speaker: "ann", text: spell(post) })
-  outbound.advance(edit state, "mirror")
+  _ = inbound.hear(edit state, source, Line { id: "said", speaker: "ann", text: spell(post) })
+  outbound.advance(edit state, mirror)
 
   echo = numbered("echo", Fate.split(size, false).lines("", spell(post)))
   early = numbered("early", before.first_items(3).map(spell))
@@ -180,13 +183,13 @@ test "an id in `done` tells the echo from a person's lines, however late it come
   late = numbered("late", after.first_items(3).map(spell).filter(text => not text.is_blank()))
   lines = early + echo + late
   for index, line in lines {
-    if index == done_after % 12 { outbound.confirm(edit state, "mirror", 1, echo[0].id) }
-    _ = inbound.hear(edit state, "mirror", line)
+    if index == done_after % 12 { outbound.confirm(edit state, mirror, 1, echo[0].id) }
+    _ = inbound.hear(edit state, mirror, line)
   }
 
-  outbound.confirm(edit state, "mirror", 1, echo[0].id)
+  outbound.confirm(edit state, mirror, 1, echo[0].id)
   expect state.heard_from_mirror() == (early + late).map(line => (copy line.id, line.text))
-  expect state.ids_at("mirror", Place { message: 1, piece: 0 }) == echo.map(line => line.id)
+  expect state.ids_at(mirror, Place { message: 1, piece: 0 }) == echo.map(line => line.id)
 }
 
 type Answer = failed | done | first_id(u8) | all_ids(u8, u8)
@@ -199,15 +202,15 @@ test "however an order is answered, each line that wasn't its echo is heard, as 
 ) {
   var state = hub_with(:puppet)
   text = spell(post) + "!"
-  _ = inbound.hear(edit state, "source", Line { id: "said", speaker: "ann", text })
-  outbound.advance(edit state, "mirror")
+  _ = inbound.hear(edit state, source, Line { id: "said", speaker: "ann", text })
+  outbound.advance(edit state, mirror)
 
   var lines = numbered("line", List.filled(count, text))
-  for line in lines { expect inbound.hear(edit state, "mirror", line) == :echo }
+  for line in lines { expect inbound.hear(edit state, mirror, line) == :echo }
   for at, which in edits.first_items(8) {
     edit line = lines[which % count]
     line.text = "edit {at}"
-    expect inbound.hear_edit(edit state, "mirror", Edit { id: line.id, text: line.text }) == :echo
+    expect inbound.hear_edit(edit state, mirror, Edit { id: line.id, text: line.text }) == :echo
   }
 
   own: List<Id> = match answer {
@@ -218,10 +221,10 @@ test "however an order is answered, each line that wasn't its echo is heard, as 
   }
 
   match answer {
-    :failed => outbound.give_up(edit state, "mirror", 1)
-    :done => outbound.confirm(edit state, "mirror", 1, none)
-    :first_id(_) => outbound.confirm(edit state, "mirror", 1, own[0])
-    :all_ids(_, _) => outbound.confirm(edit state, "mirror", 1, none, own)
+    :failed => outbound.give_up(edit state, mirror, 1)
+    :done => outbound.confirm(edit state, mirror, 1, none)
+    :first_id(_) => outbound.confirm(edit state, mirror, 1, own[0])
+    :all_ids(_, _) => outbound.confirm(edit state, mirror, 1, none, own)
   }
 
   hers = lines.filter(line => not own.has(line.id))
@@ -252,13 +255,13 @@ type Bytes = Size where 4 <= it <= 40
 // Has the mirror post `text`, which has to fit in one piece, and report it as `lines`.
 fn expect_stopped(style: Style, text: Content, lines: [Text]) {
   var state = hub_with(style)
-  _ = inbound.hear(edit state, "source", Line { id: "said", speaker: "ann", text })
-  outbound.advance(edit state, "mirror")
-  outbound.confirm(edit state, "mirror", 1, none)
+  _ = inbound.hear(edit state, source, Line { id: "said", speaker: "ann", text })
+  outbound.advance(edit state, mirror)
+  outbound.confirm(edit state, mirror, 1, none)
 
   speaker: Speaker = if style is :puppet { "ann" } else { "bot" }
   for line in numbered("echo", lines) {
-    expect inbound.hear(edit state, "mirror", Line { ..line, speaker }) == :echo
+    expect inbound.hear(edit state, mirror, Line { ..line, speaker }) == :echo
   }
 }
 
@@ -367,20 +370,20 @@ test "in whatever order three people's posts return, each gets its own id" (
   for at, remark in remarks {
     speaker = Person.all[at].name
     text = "{remark.mention.map(person => "{person.name}: ") else ""}{spell(remark.words)}!"
-    _ = inbound.hear(edit state, "source", Line { id: speaker, speaker, text })
-    outbound.advance(edit state, "mirror")
-    outbound.confirm(edit state, "mirror", at + 1, none)
+    _ = inbound.hear(edit state, source, Line { id: speaker, speaker, text })
+    outbound.advance(edit state, mirror)
+    outbound.confirm(edit state, mirror, at + 1, none)
 
     label = "{opening.text}{speaker}{closing.text}"
     echoes.push((remark.turn, Line { id: speaker, speaker: "bot", text: label + text }))
   }
 
   for (_, line) in echoes.sorted_by(echo => echo.0) {
-    expect inbound.hear(edit state, "mirror", line) == :echo
+    expect inbound.hear(edit state, mirror, line) == :echo
   }
 
   for at, person in Person.all {
-    expect state.ids_at("mirror", Place { message: at + 1, piece: 0 }) == [person.name]
+    expect state.ids_at(mirror, Place { message: at + 1, piece: 0 }) == [person.name]
   }
 }
 
@@ -399,16 +402,16 @@ table Frame | label: Str {
 test "a line with no label goes on from its own post, and not from someone else's shortened one" {
   var state = hub_with(:bot)
   for at, (speaker, text) in [("ann", "開會好嗎"), ("bob", "大家\n好")] {
-    _ = inbound.hear(edit state, "source", Line { id: speaker, speaker, text })
-    outbound.advance(edit state, "mirror")
-    outbound.confirm(edit state, "mirror", at + 1, none)
+    _ = inbound.hear(edit state, source, Line { id: speaker, speaker, text })
+    outbound.advance(edit state, mirror)
+    outbound.confirm(edit state, mirror, at + 1, none)
   }
 
   for id in ["<ann> 開會…", "<bob> 大家", "好"] {
-    expect inbound.hear(edit state, "mirror", Line { id, speaker: "bot", text: id }) == :echo
+    expect inbound.hear(edit state, mirror, Line { id, speaker: "bot", text: id }) == :echo
   }
 
-  expect state.ids_at("mirror", Place { message: 1, piece: 0 }) == ["<ann> 開會…"]
+  expect state.ids_at(mirror, Place { message: 1, piece: 0 }) == ["<ann> 開會…"]
 }
 
 test "whatever is cut from one person's post, another's keeps its own ids" (
@@ -420,19 +423,19 @@ test "whatever is cut from one person's post, another's keeps its own ids" (
   for at, (letters, fate) in posts {
     speaker = Person.all[if is_reversed { 2 - at } else { at }].name
     text = spell(letters).replace(" ", "c")
-    _ = inbound.hear(edit state, "source", Line { id: speaker, speaker, text })
-    outbound.advance(edit state, "mirror")
-    outbound.confirm(edit state, "mirror", at + 1, none)
+    _ = inbound.hear(edit state, source, Line { id: speaker, speaker, text })
+    outbound.advance(edit state, mirror)
+    outbound.confirm(edit state, mirror, at + 1, none)
 
     lines = numbered(speaker, fate.lines(frame.label.replace(`{name}`, speaker), text))
     for line in lines {
-      expect inbound.hear(edit state, "mirror", Line { ..line, speaker: "bot" }) == :echo
+      expect inbound.hear(edit state, mirror, Line { ..line, speaker: "bot" }) == :echo
     }
 
     shown.push(lines.map(line => line.id))
   }
 
   for at, ids in shown {
-    expect state.ids_at("mirror", Place { message: at + 1, piece: 0 }) == ids
+    expect state.ids_at(mirror, Place { message: at + 1, piece: 0 }) == ids
   }
 }

@@ -1,12 +1,13 @@
 // Keeps the hub's memory within bounds, by forgetting its oldest messages.
 import ./message { MessageNumber }
+import ./room { Seat }
 import ./state { State }
 
 pub data Limits { messages: Size = 50_000, text_size: Size = 32_000_000 }
 
 // Whether each message that's remembered still waits for each bridge that it was waiting for.
 pub spec fn keeps_backlog(before: State, after: State) -> Bool {
-  every key: (Text, MessageNumber) {
+  every key: (Seat, MessageNumber) {
     if after.messages.row(key.1) is not none {
       before.messages.row(key.1) is not none and after.backlog.row(key) == before.backlog.row(key)
     }
@@ -29,7 +30,7 @@ pub fn trim(edit state: State, limits: Limits = Limits {}) {
 }
 
 // Its echoes are still expected, and its pending orders can still be answered. That adds rows for a
-// message that's gone, so this removes those of earlier messages too.
+// message that's gone, so this removes those of the room's earlier messages too.
 fn forget(edit state: State, number: MessageNumber) {
   claim keeps_backlog(old state, state)
   claim if (old state).never_returns() { state.never_returns() }
@@ -38,18 +39,25 @@ fn forget(edit state: State, number: MessageNumber) {
   state.messages.remove(number)
   state.text_size -= message.text.size
   for at, bridge in message.audience {
-    invariant every key: (Text, MessageNumber) {
+    invariant every key: (Seat, MessageNumber) {
       state.backlog.row(key)
-        == if key.1 == number and message.audience[..at].has(key.0) {
-          none
-        } else {
-          (old state).backlog.row(key)
-        }
+        == if key.1 == number
+            and key.0.room == message.room
+            and message.audience[..at].has(key.0.bridge) {
+              none
+            } else {
+              (old state).backlog.row(key)
+            }
     }
 
-    state.backlog.remove((bridge, number))
+    state.backlog.remove((Seat { bridge, room: message.room }, number))
   }
 
-  for key in state.posted.all().through(number).keys() { state.posted.remove(key) }
-  for key in state.links.all_by(it => it.place).through(number).keys() { state.links.remove(key) }
+  for bridge in state.bridges.all().keys() {
+    seat = Seat { bridge, room: message.room }
+    posted = state.posted.all().under(seat).through((seat, number)).keys()
+    for key in posted { state.posted.remove(key) }
+    links = state.links.all_by(it => it.place).under(seat).through((seat, number)).keys()
+    for key in links { state.links.remove(key) }
+  }
 }

@@ -2,6 +2,7 @@
 import ./awaiting
 import ./echo { Sighting }
 import ./message { Edit, Line, Message, MessageNumber }
+import ./room { Seat }
 import ./state { Link, Place, State }
 
 pub type Verdict =
@@ -10,24 +11,22 @@ pub type Verdict =
   | duplicate  // The bridge had already reported it.
   | unknown    // It's an edit of a message that the hub doesn't remember.
 
-pub fn hear(edit state: State, bridge: Str, line: Line) -> Verdict {
+pub fn hear(edit state: State, seat: Seat, line: Line) -> Verdict {
   claim if (old state).never_returns() { state.never_returns() }
-  claim state.spares_others(old state, bridge)
+  claim state.spares_others(old state, seat)
 
   // A line with a known id, or under the bridge's own name, is never relayed.
-  spec is_known = old state.links.row((bridge, line.id)) is not none
-    or awaiting.expects_id(old state, bridge, line.id)
-    or old state.listings.row((bridge, line.id)) is not none
-  spec is_own = old state.bridge(bridge).profile.owns(line.speaker)
+  spec is_known = old state.links.row((seat, line.id)) is not none
+    or awaiting.expects_id(old state, seat, line.id)
+    or old state.listings.row((seat, line.id)) is not none
+  spec is_own = old state.profile(seat).owns(line.speaker)
   claim if is_known or is_own { result != :relayed }
 
   // Nor is an awaited post that returns unchanged, or the next part of one.
   spec seen = Sighting.of(line.speaker, line.text)
   claim every key: awaiting.Key {
     every start: Size {
-      if key.0 == bridge and awaiting.expects_text(old state, key, start, seen) {
-        result != :relayed
-      }
+      if key.0 == seat and awaiting.expects_text(old state, key, start, seen) { result != :relayed }
     }
   }
 
@@ -38,70 +37,68 @@ pub fn hear(edit state: State, bridge: Str, line: Line) -> Verdict {
 
   // Anyone else is heard at once, whatever they say, unless this bridge still owes words under
   // their name, or the answer to an order to post under it.
-  spec is_unexpected = awaiting.rules_out(old state, bridge, seen)
-    and not awaiting.is_posting_as(old state, bridge, seen.speaker)
+  spec is_unexpected = awaiting.rules_out(old state, seat, seen)
+    and not awaiting.is_posting_as(old state, seat, seen.speaker)
   claim if not is_known and not is_own and is_unexpected { result == :relayed }
 
   // If it only owes the answer, they're heard at once or wait for that (outbound.stet).
-  claim if not is_known and not is_own and awaiting.rules_out(old state, bridge, seen) {
-    result == :relayed or awaiting.is_held(state, bridge, line)
+  claim if not is_known and not is_own and awaiting.rules_out(old state, seat, seen) {
+    result == :relayed or awaiting.is_held(state, seat, line)
   }
 
   // What's relayed is a new message, whose parent is the one that the id it replies to stands for.
-  claim if result == :relayed { is_accepted(old state, state, bridge, line) }
+  claim if result == :relayed { is_accepted(old state, state, seat, line) }
 
-  role = state.links.get((bridge, line.id))?.role
+  role = state.links.get((seat, line.id))?.role
   if role == :original { return :duplicate }
 
   // An id that's awaited has no link if its message has been forgotten since.
-  if awaiting.absorb_by_id(edit state, bridge, line) or role is not none { return :echo }
-  if state.listings.has((bridge, line.id)) { return :echo }
-  if awaiting.absorb_by_text(edit state, bridge, line) { return :echo }
+  if awaiting.absorb_by_id(edit state, seat, line) or role is not none { return :echo }
+  if state.listings.has((seat, line.id)) { return :echo }
+  if awaiting.absorb_by_text(edit state, seat, line) { return :echo }
 
   // However the service has changed this post, to relay it could start a loop.
-  if state.bridge(bridge).profile.owns(line.speaker) { return :echo }
-  if awaiting.hold(edit state, bridge, line) { return :echo }
+  if state.profile(seat).owns(line.speaker) { return :echo }
+  if awaiting.hold(edit state, seat, line) { return :echo }
 
-  relay(edit state, bridge, line)
+  relay(edit state, seat, line)
   :relayed
 }
 
 // Whether the line has become the newest message, which waits to be posted by every other bridge.
-pub spec fn is_accepted(before: State, after: State, bridge: Str, line: Line) -> Bool {
+pub spec fn is_accepted(before: State, after: State, seat: Seat, line: Line) -> Bool {
   number = after.last_message
   parent = if line.reply_to is some(id) {
-    before.links.row((bridge, id))?.place.message
+    before.links.row((seat, id))?.place.message
   } else {
     none
   }
 
   number == before.last_message + 1
     and after.messages.row(number) is some(message)
-    and (message.author.bridge == bridge and message.author.name == line.speaker)
+    and (message.author.bridge == seat.bridge and message.author.name == line.speaker)
     and (message.text == line.text and message.parent == parent)
-    and after.links.row((bridge, line.id)) is some(link)
+    and after.links.row((seat, line.id)) is some(link)
     and (link.role is :original and link.place.message == number)
     and every other: Text {
-      if before.bridges.row(other) is not none and other != bridge { after.is_due(other, number) }
+      if before.bridges.row(other) is not none and other != seat.bridge {
+        after.is_due(Seat { bridge: other, room: seat.room }, number)
+      }
     }
 }
 
-fn relay(edit state: State, bridge: Str, line: Line) {
+fn relay(edit state: State, seat: Seat, line: Line) {
   claim if (old state).never_returns() { state.never_returns() }
-  claim state.spares_others(old state, bridge)
-  claim is_accepted(old state, state, bridge, line)
+  claim state.spares_others(old state, seat)
+  claim is_accepted(old state, state, seat, line)
 
-  parent = if line.reply_to is some(id) {
-    state.links.get((bridge, id))?.place.message
-  } else {
-    none
-  }
+  parent = if line.reply_to is some(id) { state.links.get((seat, id))?.place.message } else { none }
 
   state.text_size += line.text.size
   state.last_message += 1
   number = state.last_message
-  state.messages.insert(number, Message(bridge, line, parent, state.bridges.all().keys()))
-  state.links.insert((bridge, line.id), Link {
+  state.messages.insert(number, Message(seat, line, parent, state.bridges.all().keys()))
+  state.links.insert((seat, line.id), Link {
     place: Place { message: number, piece: 0 },
     role: :original,
   })
@@ -110,11 +107,11 @@ fn relay(edit state: State, bridge: Str, line: Line) {
 }
 
 // Only an original can be edited. An edit of a copy is the hub's own, returning.
-pub fn hear_edit(edit state: State, bridge: Str, change: Edit) -> Verdict {
+pub fn hear_edit(edit state: State, seat: Seat, change: Edit) -> Verdict {
   claim if (old state).never_returns() { state.never_returns() }
-  claim state.spares_others(old state, bridge)
+  claim state.spares_others(old state, seat)
 
-  spec original = old state.links.row((bridge, change.id))
+  spec original = old state.links.row((seat, change.id))
   spec target = if original?.role == :original { original?.place.message } else { none }
 
   // It changes the message that its id is the original of, and no other.
@@ -132,17 +129,19 @@ pub fn hear_edit(edit state: State, bridge: Str, change: Edit) -> Verdict {
   claim if result == :relayed
       and target is some(number)
       and (old state).messages.row(number) is some(message) {
-    every other in message.audience { state.is_due(other, number) }
+    every other: Seat {
+      if message.is_for(other) { state.is_due(other, number) }
+    }
   }
 
   claim if result != :relayed { identical(state.backlog, old state.backlog) }
 
   // A line that waits for an order's answer takes the edit along.
-  claim if result == :echo { awaiting.keeps_held(old state, state, bridge, change) }
+  claim if result == :echo { awaiting.keeps_held(old state, state, seat, change) }
 
-  link = state.links.get((bridge, change.id)) else return :unknown
+  link = state.links.get((seat, change.id)) else return :unknown
   if link.role is not :original {
-    awaiting.revise_taken_line(edit state, bridge, change)
+    awaiting.revise_taken_line(edit state, seat, change)
     return :echo
   }
 

@@ -10,6 +10,8 @@ import ./protocol { Done, Request }
 import ./state { Place }
 import ./turn
 
+const mirror = Seat.in_main("mirror")
+
 type Hub { state: State = State {}, now: Moment = Moment.epoch(), last_id: Int = 0 }
 
 fn Hub.new() -> Hub {
@@ -34,15 +36,15 @@ fn Hub.report(edit self, id: Id, text: Content) -> Verdict? {
 
 // Has ann say a message on the source, or edit it, and returns the mirror's order.
 fn Hub.write(edit self, text: Content, id: Id = "said") -> Order? {
-  is_new = not @state.links.has(("source", id))
+  is_new = not @state.links.has((Seat.in_main("source"), id))
   line = Line { id, speaker: "ann", text }
   _ = @send("source", if is_new { :message(line) } else { :revise(Edit { id, text }) })
   _ = @send("mirror", none)
-  @state.bridge("mirror").pending
+  @state.orders.get(mirror)
 }
 
 fn Hub.list(edit self, ids: [Text]) {
-  order = @state.bridge("mirror").pending else panic("there's no order")
+  order = @state.orders.get(mirror) else panic("there's no order")
   done = json.object().put("type", "done").put("order", order.number).put("ids", ids).finish()
   _ = @send("mirror", json.decode<Request>(done))
 }
@@ -249,7 +251,7 @@ test "an earlier post's echo is still stopped, if a listed line was taken for it
   for line in lines[early.size..] { expect hub.report(line.id, line.text) == :echo }
 
   expect hub.heard() == []
-  expect hub.state.ids_at("mirror", Place { message: 1, piece: 0 }).sorted() == ids.0
+  expect hub.state.ids_at(mirror, Place { message: 1, piece: 0 }).sorted() == ids.0
   expect named(hub.write("", "later")) == ids.1
 }
 

@@ -8,9 +8,11 @@ import system
 import tasks
 import server/config
 import server/listener
+import server/rules
 import server/saved_state
 import ./state { database }
 import ./talk
+import ./upgrade
 
 data Options is cli.Cli {
   listen: net.Address,  // where bridges connect
@@ -37,6 +39,10 @@ fn main() {
   tokens = config.tokens_from_env("TOKENS")
   folder: Path = options.data?.path() else "data"
   with saved_state.Store = database.open_in(folder, saved_state.Options {}) {
+    if upgrade.is_needed(database.state()) {
+      database.change(rules.no_caller(), (state, _) => upgrade.seat_bridges(edit state))
+    }
+
     database.upkeep().run(() => run_listener(options.listen, tokens))
   }
 }

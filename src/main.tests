@@ -2,7 +2,7 @@
 import json
 import tasks
 import server/scenarios {
-  checkpoint, close, move_clock, power_loss, send_sigterm, start, wait, write_bytes,
+  checkpoint, close, move_clock, power_loss, send_sigterm, start, wait, write_bytes, write_file,
 }
 import ./protocol { Done, Failed, Notice, Request }
 
@@ -10,9 +10,13 @@ with scenarios
 
 fn token(bridge: Str) -> Text { "{bridge}-0123456789abcdef" }
 
-fn with_hub(scenario: fn()) {
+fn hub_settings() -> List<Text> {
   tokens = ["irc", "slack", "line", "discord"].map(bridge => "{bridge}:{token(bridge)}").join(",")
-  scenarios.run(main, settings: ["--listen", "127.0.0.1:8090", "TOKENS={tokens}"], scenario)
+  ["--listen", "127.0.0.1:8090", "TOKENS={tokens}"]
+}
+
+fn with_hub(scenario: fn()) {
+  scenarios.run(main, settings: hub_settings().map(it => it[..]), scenario)
 }
 
 fn exchange(connection: Str, bytes: Str) -> List<Text> {
@@ -698,6 +702,42 @@ test "a line that waits for `done` is heard as last edited" {
     expect send("discord", done(1, "d1")) == []
     expect receive("slack") == [post(1, "<ann> +2")]
     expect send("slack", done(1)) == []
+  })
+}
+
+// ## Data from before there were rooms
+
+// The last build without rooms saved this. slack reported s1, ann, 早, and s2, bob, 安. irc
+// answered s1's order with no id, and discord with the list [d1]. Neither answered s2's, but
+// discord reported bob's 安 twice, as d2 and d3.
+const old_files = embed "before_rooms/"
+
+fn with_old_data(scenario: fn()) {
+  scenarios.run(main, autostart: false, settings: hub_settings().map(it => it[..]), () => {
+    for (name, bytes) in old_files { write_file("data/{name}", bytes) }
+    scenario()
+  })
+}
+
+test "whatever fails as older data is opened, its orders, ids, echoes and waiting lines are kept" {
+  with_old_data(() => {
+    simulate(() => start([]))
+    start([])
+    join("slack")
+    expect send("slack", message("s1", "ann", "早")) == [heard("s1", "duplicate")]
+    expect send("irc", hello("irc", more: shared_name)) == [welcome("irc"), post(2, "<bob> 安")]
+    echo("irc", "i1", "<ann> 早")
+    expect send("irc", done(2)) == []
+
+    expect send("discord", discord_hello())
+      == [welcome("discord"), post(2, "安").replace(`"bot"`, `"bob"`)]
+    discord_echo("d1", "rewritten")
+    expect send("discord", done(2)) == []
+    expect receive("slack") == [post(1, "<bob> 安")]
+    revise("slack", "s1", "早安")
+    expect receive("discord") == [edit_order(3, ["d1"], "早安")]
+    expect receive("irc") == [post(3, "<bob> 安")]
+    expect send("irc", done(3)) == [edit_order(4, ["i1"], "<ann> 早安")]
   })
 }
 

@@ -1,5 +1,6 @@
 // What people say, as a bridge reports it and as the hub keeps it.
 import ./profile { Author }
+import ./room { Room, Seat, main_room }
 
 pub const max_text_size = 160_000  // 40,000 characters of any kind, which is Slack's limit.
 
@@ -25,20 +26,28 @@ pub data Message {
   text: Content,
   parent: MessageNumber?,  // The message that it replies to.
   audience: List<Text>,    // The bridges that get a copy.
+  room: Room = main_room,
 }
 
-pub fn Message.new(origin: Str, line: Line, parent: MessageNumber?, bridges: [Text]) -> Message {
+pub fn Message.is_for(self, seat: Seat) -> Bool {
+  seat.room == @room and @audience.has(seat.bridge)
+}
+
+pub fn Message.new(origin: Seat, line: Line, parent: MessageNumber?, bridges: [Text]) -> Message {
   // It goes to every bridge but its own.
   claim every bridge: Text {
-    result.audience.has(bridge) == (bridges.has(bridge) and bridge != origin)
+    result.audience.has(bridge) == (bridges.has(bridge) and bridge != origin.bridge)
   }
 
-  claim result.author.bridge == origin and result.text == line.text
+  claim result.author.bridge == origin.bridge
+    and result.room == origin.room
+    and result.text == line.text
 
   Message {
-    author: Author { name: line.speaker, bridge: origin },
+    author: Author { name: line.speaker, bridge: origin.bridge },
     text: line.text,
     parent,
-    audience: bridges.filter(bridge => bridge != origin),
+    audience: bridges.filter(bridge => bridge != origin.bridge),
+    room: origin.room,
   }
 }

@@ -1,4 +1,4 @@
-// Works through each bridge's backlog, one order at a time.
+// Works through each seat's backlog, one order at a time.
 import ./awaiting
 import ./echo { Expectation, Sighting }
 import ./inbound
@@ -6,172 +6,171 @@ import ./length { measure }
 import ./listed
 import ./message { Id, Ids, Line }
 import ./plan
+import ./room { Seat }
 import ./state { Order, Posted, Progress, State }
 
-pub spec fn awaits_pending_post(state: State, name: Str) -> Bool {
-  if state.bridges.row(name)?.pending is some(order) and order.action is :post(piece, poster, _) {
-    awaiting.is_owed(state, (name, order.number), Sighting.of(poster, piece.text()))
+pub spec fn awaits_pending_post(state: State, seat: Seat) -> Bool {
+  if state.orders.row(seat) is some(order) and order.action is :post(piece, poster, _) {
+    awaiting.is_owed(state, (seat, order.number), Sighting.of(poster, piece.text()))
   }
 }
 
 // Gives the bridge its next order, if it's ready for one.
-pub fn advance(edit state: State, name: Str) {
+pub fn advance(edit state: State, seat: Seat) {
   claim if (old state).never_returns() { state.never_returns() }
-  claim state.spares_others(old state, name)
+  claim state.spares_others(old state, seat)
 
   // The echo of a post is awaited from when it's ordered.
-  claim if (old state).bridges.row(name)?.pending is none { awaits_pending_post(state, name) }
+  claim if (old state).orders.row(seat) is none { awaits_pending_post(state, seat) }
 
   loop {
-    match plan.next_step(state, name) {
+    match plan.next_step(state, seat) {
       :rest | :wait(_) => return
-      :finish(number) => state.backlog.remove((name, number))
-      :issue(order, progress) => issue(edit state, name, order, progress)
+      :finish(number) => state.backlog.remove((seat, number))
+      :issue(order, progress) => issue(edit state, seat, order, progress)
     }
   }
 }
 
-fn issue(edit state: State, name: Str, order: Order, progress: Progress) {
-  proved require state.backlog.row((name, order.place.message)) is not none
+fn issue(edit state: State, seat: Seat, order: Order, progress: Progress) {
+  proved require state.backlog.row((seat, order.place.message)) is not none
   proved require if order.action is :post(_, poster, _) {
-    poster == state.bridge(name).profile.poster_for(state.message(order.place.message).author)
+    poster == state.profile(seat).poster_for(state.message(order.place.message).author)
   }
 
   claim if (old state).never_returns() { state.never_returns() }
-  claim state.spares_others(old state, name)
-  claim state.backlog.row((name, order.place.message)) == progress
-  claim awaits_pending_post(state, name)
+  claim state.spares_others(old state, seat)
+  claim state.backlog.row((seat, order.place.message)) == progress
+  claim awaits_pending_post(state, seat)
 
-  awaiting.clear_ended(edit state, name)
-  state.backlog.put((name, order.place.message), progress)
-  _ = state.bridges.update(name, bridge => {
-    bridge.last_order = order.number
-    bridge.pending = order
-  })
+  awaiting.clear_ended(edit state, seat)
+  state.backlog.put((seat, order.place.message), progress)
+  state.orders.put(seat, order)
+  _ = state.bridges.update(seat.bridge, bridge => { bridge.last_order = order.number })
 
   // An edit can only return as an edit of a known id.
   if order.action is :post(piece, _, _) {
     author = state.message(order.place.message).author
-    awaiting.begin(edit state, name, order, Expectation(state.bridge(name).profile, author, piece))
+    awaiting.begin(edit state, seat, order, Expectation(state.profile(seat), author, piece))
   }
 }
 
 // Records that the bridge has carried out an order, with its post's first id or all of them if the
 // bridge knows those. To say so twice does nothing.
-pub fn confirm(edit state: State, name: Str, order_number: Int, id: Id?, ids: Ids? = none) {
+pub fn confirm(edit state: State, seat: Seat, order_number: Int, id: Id?, ids: Ids? = none) {
   claim if (old state).never_returns() { state.never_returns() }
-  claim state.spares_others(old state, name)
+  claim state.spares_others(old state, seat)
   claim listed.keeps_listings(old state, state)
 
   // If `done` gives no id, a post whose echo hasn't begun is still awaited, whatever its text is.
   spec has_no_id = id is none and ids is none
   claim every line: Sighting {
-    if has_no_id and awaiting.is_owed(old state, (name, order_number), line) {
-      awaiting.is_owed(state, (name, order_number), line)
+    if has_no_id and awaiting.is_owed(old state, (seat, order_number), line) {
+      awaiting.is_owed(state, (seat, order_number), line)
     }
   }
 
   // It's awaited for five minutes from now.
-  spec is_post = (old state).bridges.row(name)?.pending is some(order)
+  spec is_post = (old state).orders.row(seat) is some(order)
     and order.number == order_number
     and order.action is :post(_, _, _)
-  claim if is_post and has_no_id and state.awaited.row((name, order_number)) is some(awaited) {
-    awaited.expires == old state.bridge(name).clock + 5m
+  claim if is_post and has_no_id and state.awaited.row((seat, order_number)) is some(awaited) {
+    awaited.expires == old state.clock(seat) + 5m
   }
 
   // The ids of a post or an edit are awaited for as long, and are the list for its piece.
   claim if ids is some(all)
-      and (old state).bridges.row(name)?.pending is some(order)
+      and (old state).orders.row(seat) is some(order)
       and order.number == order_number
       and order.action is not :delete(_) {
-    listed.are_awaited(state, name, all, old state.bridge(name).clock + 5m)
-      and state.posted.row((order.place.message, name, order.place.piece))?.listed == all
+    listed.are_awaited(state, seat, all, old state.clock(seat) + 5m)
+      and state.posted.row((seat, order.place.message, order.place.piece))?.listed == all
   }
 
   // Each line that waited for this is heard again, unless it's listed.
   claim every line: Line {
     if is_post
-        and awaiting.is_held(old state, name, line)
+        and awaiting.is_held(old state, seat, line)
         and not (ids is some(all) and all.has(line.id)) {
-      inbound.hear(bridge: name, line: line) called
+      inbound.hear(seat: seat, line: line) called
     }
   }
 
-  order = take_pending(edit state, name, order_number) else return
-  key = (order.place.message, copy name, Int(order.place.piece))
-  at = state.bridge(name).clock
+  order = take_pending(edit state, seat, order_number) else return
+  key = (copy seat, order.place.message, Int(order.place.piece))
+  at = state.clock(seat)
   if ids is some(all) and order.action.piece() is some(piece) {
     state.posted.put(key, Posted { body: piece.body, order: order.number, at, listed: all })
-    taken = listed.record(edit state, name, order, all)
-    hear_again(edit state, name, taken)
+    taken = listed.record(edit state, seat, order, all)
+    hear_again(edit state, seat, taken)
     return
   }
 
   match order.action {
     :post(piece, _, _) => {
       state.posted.put(key, Posted { body: piece.body, order: order.number, at })
-      released = awaiting.release(edit state, name, order, id)
-      if id is some(given) { state.link_copy(name, given, order.place) }
-      hear_again(edit state, name, released, id)
-      awaiting.start_window(edit state, name, order)
+      released = awaiting.release(edit state, seat, order, id)
+      if id is some(given) { state.link_copy(seat, given, order.place) }
+      hear_again(edit state, seat, released, id)
+      awaiting.start_window(edit state, seat, order)
     }
     :replace(piece, _) => {
       earlier = state.posted.get(key)?.listed
       state.posted.put(key, Posted { body: piece.body, order: order.number, at, listed: earlier })
     }
     :delete(gone) => {
-      for surplus in state.posted_from(name, order.place) { state.posted.remove(surplus) }
-      state.mark_deleted(name, gone)
+      for surplus in state.posted_from(seat, order.place) { state.posted.remove(surplus) }
+      state.mark_deleted(seat, gone)
     }
   }
 }
 
 // Records that the service won't take an order. It's skipped, unless it's over a limit that the
 // bridge has lowered since, and then the rest of the message is split again.
-pub fn give_up(edit state: State, name: Str, order_number: Int) {
+pub fn give_up(edit state: State, seat: Seat, order_number: Int) {
   claim if (old state).never_returns() { state.never_returns() }
-  claim state.spares_others(old state, name)
+  claim state.spares_others(old state, seat)
 
   // Each line that waited for this is heard again.
-  spec is_pending = (old state).bridges.row(name)?.pending?.number == order_number
+  spec is_pending = (old state).orders.row(seat)?.number == order_number
   claim every line: Line {
-    if is_pending and awaiting.is_held(old state, name, line) {
-      inbound.hear(bridge: name, line: line) called
+    if is_pending and awaiting.is_held(old state, seat, line) {
+      inbound.hear(seat: seat, line: line) called
     }
   }
 
-  order = take_pending(edit state, name, order_number) else return
-  profile = state.bridge(name).profile
+  order = take_pending(edit state, seat, order_number) else return
+  profile = state.profile(seat)
   if order.action.piece() is some(piece) and measure(piece.text(), profile.unit) > profile.limit {
     // If the message has been edited meanwhile, it's starting over anyway, on another text.
-    _ = state.backlog.update((name, order.place.message), progress => {
+    _ = state.backlog.update((seat, order.place.message), progress => {
       if progress.pieces > 0 { progress = order.before }
     })
   }
 
-  taken = awaiting.cancel(edit state, name, order)
-  hear_again(edit state, name, taken)
+  taken = awaiting.cancel(edit state, seat, order)
+  hear_again(edit state, seat, taken)
 }
 
-fn hear_again(edit state: State, name: Str, lines: [Line], given: Id? = none) {
+fn hear_again(edit state: State, seat: Seat, lines: [Line], given: Id? = none) {
   proved require every line in lines {
-    line.id == given or state.links.row((name, line.id)) is none
+    line.id == given or state.links.row((seat, line.id)) is none
   }
 
-  claim every line in lines { inbound.hear(bridge: name, line: line) called }
+  claim every line in lines { inbound.hear(seat: seat, line: line) called }
   claim if (old state).never_returns() { state.never_returns() }
-  claim state.spares_others(old state, name)
+  claim state.spares_others(old state, seat)
   claim if lines.is_empty() { identical(state, old state) }
 
-  for line in lines { _ = inbound.hear(edit state, name, line) }
+  for line in lines { _ = inbound.hear(edit state, seat, line) }
 }
 
-fn take_pending(edit state: State, name: Str, order_number: Int) -> Order? {
+fn take_pending(edit state: State, seat: Seat, order_number: Int) -> Order? {
   claim if (old state).never_returns() { state.never_returns() }
-  claim state.spares_others(old state, name)
+  claim state.spares_others(old state, seat)
 
-  order = try state.bridge(name).pending
+  order = try state.orders.get(seat)
   if order.number != order_number { return none }
-  _ = state.bridges.update(name, bridge => { bridge.pending = none })
+  state.orders.remove(seat)
   order
 }

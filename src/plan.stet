@@ -1,10 +1,12 @@
-// Decides a bridge's next order, by comparing a message with the pieces of it that the bridge has.
+// Decides a bridge's next order in a room, by comparing a message with the pieces of it that the
+// bridge has.
 //
 // An order is only worded when its turn comes, so it follows the bridge's latest declarations and
 // the message's latest text.
 import ./length { length }
 import ./message { Id, Message, MessageNumber }
 import ./profile { Piece }
+import ./room { Seat }
 import ./state { Action, Bridge, Order, Place, Posted, Progress, State }
 
 // How long an order waits for an id that only an echo can bring, from when that post was made.
@@ -17,10 +19,10 @@ pub type Step =
   | issue(order: Order, after: Progress)
 
 // One bridge's copy of one message.
-data Job { name: Text, bridge: Bridge, number: MessageNumber, message: Message }
+data Job { seat: Seat, bridge: Bridge, number: MessageNumber, message: Message }
 
 // Whether each id in an order is the right one on that bridge.
-pub spec fn lands_right(state: State, name: Str, order: Order) -> Bool {
+pub spec fn lands_right(state: State, seat: Seat, order: Order) -> Bool {
   match order.action {
     // A reply names the parent, and so does any first post whose parent has an id. What's posted
     // for an edit names the message itself.
@@ -28,65 +30,65 @@ pub spec fn lands_right(state: State, name: Str, order: Order) -> Bool {
       parent = state.messages.row(order.place.message)?.parent
       target = if order.before.is_revision { some(order.place.message) } else { parent }
       match reply_to {
-        some(id) => target is not none and state.place_of(name, id)?.message == target
+        some(id) => target is not none and state.place_of(seat, id)?.message == target
         none => (order.place.piece > 0 and not order.before.is_revision)
-          or not has_id(state, name, target)
+          or not has_id(state, seat, target)
       }
     }
 
     // An edit names all the lines of its piece, and no others.
-    :replace(_, ids) => every id: Id { ids.has(id) == shows(state, name, id, order.place) }
+    :replace(_, ids) => every id: Id { ids.has(id) == shows(state, seat, id, order.place) }
 
     :delete(ids) => every id in ids {
-      state.place_of(name, id) is some(place)
+      state.place_of(seat, id) is some(place)
         and place.message == order.place.message
         and place.piece >= order.place.piece
-        and shows(state, name, id, place)
+        and shows(state, seat, id, place)
     }
   }
 }
 
 // Whether an id is one of a piece's lines. If the bridge has listed those, no other is.
-spec fn shows(state: State, name: Str, id: Id, place: Place) -> Bool {
-  state.place_of(name, id) == place
-    and if state.posted.row((place.message, name, place.piece))?.listed is some(ids) { ids.has(id) }
+spec fn shows(state: State, seat: Seat, id: Id, place: Place) -> Bool {
+  state.place_of(seat, id) == place
+    and if state.posted.row((seat, place.message, place.piece))?.listed is some(ids) { ids.has(id) }
 }
 
-spec fn has_id(state: State, name: Str, number: MessageNumber?) -> Bool {
+spec fn has_id(state: State, seat: Seat, number: MessageNumber?) -> Bool {
   number is some(known)
     and state.messages.row(known) is not none
-    and any id: Id { state.place_of(name, id)?.message == known }
+    and any id: Id { state.place_of(seat, id)?.message == known }
 }
 
 // The bodies that a bridge has posted for a message's pieces, from `first` up to `end`.
-spec fn posted_text(state: State, name: Str, number: MessageNumber, first: Int, end: Int) -> [u8] {
+spec fn posted_text(state: State, seat: Seat, number: MessageNumber, first: Int, end: Int) -> [u8] {
   if end <= first or first < 0 or end > Int.max_value() { return [] }
-  body = state.posted.row((number, name, end - 1))?.body else ""
-  posted_text(state, name, number, first, end - 1) + body.bytes
+  body = state.posted.row((seat, number, end - 1))?.body else ""
+  posted_text(state, seat, number, first, end - 1) + body.bytes
 }
 
 // Whether all of a message's text from where its backlog stands up to `reached` is already posted.
-spec fn skips_nothing(state: State, name: Str, number: MessageNumber, reached: Progress) -> Bool {
-  state.backlog.row((name, number)) is some(start)
+spec fn skips_nothing(state: State, seat: Seat, number: MessageNumber, reached: Progress) -> Bool {
+  state.backlog.row((seat, number)) is some(start)
     and state.messages.row(number) is some(message)
     and start.pieces <= reached.pieces
     and message.text.bytes.first_items(start.offset)
-        + posted_text(state, name, number, start.pieces, reached.pieces)
+        + posted_text(state, seat, number, start.pieces, reached.pieces)
       == message.text.bytes.first_items(reached.offset)
 }
 
-spec fn is_all_posted(state: State, name: Str, number: MessageNumber, reached: Progress) -> Bool {
-  skips_nothing(state, name, number, reached)
+spec fn is_all_posted(state: State, seat: Seat, number: MessageNumber, reached: Progress) -> Bool {
+  skips_nothing(state, seat, number, reached)
     and state.messages.row(number) is some(message)
     and reached.offset >= message.text.size
 }
 
 // Whether an order has the next part of the message's text that the bridge lacks, up to the end of
 // a character, and fits its limit. Only pieces beyond the end of the text are deleted.
-pub spec fn goes_on(state: State, name: Str, order: Order, after: Progress) -> Bool {
+pub spec fn goes_on(state: State, seat: Seat, order: Order, after: Progress) -> Bool {
   order.place.piece == order.before.pieces and match order.action {
     :post(piece, _, _) | :replace(piece, _) => skips_nothing(
-      state, name, order.place.message, order.before,
+      state, seat, order.place.message, order.before,
     )
       and state.messages.row(order.place.message) is some(message)
       and order.before.offset < after.offset <= message.text.size
@@ -94,45 +96,45 @@ pub spec fn goes_on(state: State, name: Str, order: Order, after: Progress) -> B
         == message.text.bytes[..after.offset]
       and message.text.is_boundary(after.offset)
       and after.pieces == order.before.pieces + 1
-      and state.bridges.row(name) is some(bridge)
+      and state.bridges.row(seat.bridge) is some(bridge)
       and length(piece.label.bytes + piece.body.bytes, bridge.profile.unit) <= bridge.profile.limit
-    :delete(_) => is_all_posted(state, name, order.place.message, order.before)
+    :delete(_) => is_all_posted(state, seat, order.place.message, order.before)
   }
 }
 
-pub fn next_step(state: State, name: Str) -> Step {
-  claim if result is :issue(order, _) { state.backlog.row((name, order.place.message)) is not none }
-  claim if result is :issue(order, _) { lands_right(state, name, order) }
+pub fn next_step(state: State, seat: Seat) -> Step {
+  claim if result is :issue(order, _) { state.backlog.row((seat, order.place.message)) is not none }
+  claim if result is :issue(order, _) { lands_right(state, seat, order) }
 
   claim if result is :issue(order, _) and order.action is :post(_, poster, _) {
-    poster == state.bridge(name).profile.poster_for(state.message(order.place.message).author)
+    poster == state.profile(seat).poster_for(state.message(order.place.message).author)
   }
 
-  claim if result is :issue(_, _) { state.bridges.row(name)?.pending is none }
+  claim if result is :issue(_, _) { state.orders.row(seat) is none }
 
   // No text is passed over, and a message only leaves the backlog when none is left to order.
-  claim if result is :issue(order, after) { goes_on(state, name, order, after) }
+  claim if result is :issue(order, after) { goes_on(state, seat, order, after) }
   claim if result is :finish(number) {
-    any reached: Progress { is_all_posted(state, name, number, reached) }
+    any reached: Progress { is_all_posted(state, seat, number, reached) }
   }
 
   // A bridge only rests while it has an order to answer, or no message is waiting for it.
-  claim if result is :rest and state.bridges.row(name)?.pending is none {
-    every number: MessageNumber { state.backlog.row((name, number)) is none }
+  claim if result is :rest and state.orders.row(seat) is none {
+    every number: MessageNumber { state.backlog.row((seat, number)) is none }
   }
 
-  bridge = state.bridge(name)
-  if bridge.pending is not none { return :rest }
-  [((_, number), start)] = state.backlog.all().under(name).limit(1).to_list() else return :rest
+  if state.orders.has(seat) { return :rest }
+  [((_, number), start)] = state.backlog.all().under(seat).limit(1).to_list() else return :rest
 
-  job = Job { name, bridge, number, message: state.message(number) }
+  bridge = state.bridge(seat.bridge)
+  job = Job { seat, bridge, number, message: state.message(number) }
   var progress = copy start
   if start.pieces == 0 {
-    progress.is_revision = state.posted.count_under((number, name)) > 0
+    progress.is_revision = state.posted.count_under((seat, number)) > 0
   }
 
   while progress.offset < job.message.text.size {
-    invariant skips_nothing(state, name, number, progress)
+    invariant skips_nothing(state, seat, number, progress)
 
     before = progress
     piece = bridge.profile.next_piece(job.message.author, job.message.text, edit progress.offset)
@@ -142,7 +144,7 @@ pub fn next_step(state: State, name: Str) -> Step {
     if posted?.body != piece.body { return job.write(state, piece, before, progress) }
   }
 
-  prove is_all_posted(state, name, number, progress)
+  prove is_all_posted(state, seat, number, progress)
   job.delete_surplus(state, progress)
 }
 
@@ -150,7 +152,7 @@ pub fn next_step(state: State, name: Str) -> Step {
 fn Job.write(self, state: State, piece: Piece, before: Progress, after: Progress) -> Step {
   proved require state.messages.row(@number)?.parent == @message.parent
   claim if result is :issue(order, _) {
-    order.place.message == @number and lands_right(state, @name, order)
+    order.place.message == @number and lands_right(state, @seat, order)
   }
 
   claim match result {
@@ -178,7 +180,7 @@ fn Job.write(self, state: State, piece: Piece, before: Progress, after: Progress
   // A late echo can leave an id for a message that's forgotten, even though that post was deleted.
   if @reply_target(before) is some(target) and state.messages.has(target) {
     if @wait_for_id(state, Place { message: target, piece: 0 }) is some(time) { return :wait(time) }
-    reply_to = state.first_id(@name, target)
+    reply_to = state.first_id(@seat, target)
   }
 
   poster = @bridge.profile.poster_for(@message.author)
@@ -195,7 +197,7 @@ fn Job.reply_target(self, progress: Progress) -> MessageNumber? {
 // because another edit between two would find a gap, and post into it out of turn.
 fn Job.delete_surplus(self, state: State, progress: Progress) -> Step {
   claim if result is :issue(order, _) {
-    order.place.message == @number and lands_right(state, @name, order)
+    order.place.message == @number and lands_right(state, @seat, order)
   }
 
   claim match result {
@@ -211,7 +213,7 @@ fn Job.delete_surplus(self, state: State, progress: Progress) -> Step {
 
   first = Place { message: @number, piece: progress.pieces }
   var ids = List<Id>(), after = progress
-  for (_, _, piece) in state.posted_from(@name, first) {
+  for (_, _, piece) in state.posted_from(@seat, first) {
     place = Place { message: @number, piece }
     if @wait_for_every_id(state, place) is some(time) { return :wait(time) }
     ids.append(@ids_to_change(state, place))
@@ -223,17 +225,17 @@ fn Job.delete_surplus(self, state: State, progress: Progress) -> Step {
 
 // A piece that was posted again may have older copies, which a list of its ids leaves out.
 fn Job.ids_to_change(self, state: State, place: Place) -> List<Id> {
-  claim every id: Id { result.has(id) == shows(state, @name, id, place) }
+  claim every id: Id { result.has(id) == shows(state, @seat, id, place) }
 
-  known = state.ids_at(@name, place)
+  known = state.ids_at(@seat, place)
   listed = Set.of(@posted(state, place)?.listed else return known)
   known.filter(id => listed.has(id))
 }
 
 // Returns how much longer to wait, if a piece has no id but one may still arrive.
 fn Job.wait_for_id(self, state: State, place: Place) -> Duration? {
-  if state.ids_at(@name, place).is_empty() {
-    @patience_left(try @posted(state, place))
+  if state.ids_at(@seat, place).is_empty() {
+    @patience_left(state, try @posted(state, place))
   } else {
     none
   }
@@ -243,19 +245,19 @@ fn Job.wait_for_id(self, state: State, place: Place) -> Duration? {
 // gives the first line's id.
 fn Job.wait_for_every_id(self, state: State, place: Place) -> Duration? {
   posted = try @posted(state, place)
-  if state.awaited.has((@name, posted.order)) {
-    @patience_left(posted)
+  if state.awaited.has((@seat, posted.order)) {
+    @patience_left(state, posted)
   } else {
     @wait_for_id(state, place)
   }
 }
 
 fn Job.posted(self, state: State, place: Place) -> Posted? {
-  state.posted.get((place.message, @name, place.piece))
+  state.posted.get((@seat, place.message, place.piece))
 }
 
-fn Job.patience_left(self, posted: Posted) -> Duration? {
-  left = posted.at + id_patience - @bridge.clock
+fn Job.patience_left(self, state: State, posted: Posted) -> Duration? {
+  left = posted.at + id_patience - state.clock(@seat)
   if left > 0s and posted.listed is none { left } else { none }
 }
 

@@ -4,6 +4,8 @@ import server/store
 import ./echo { Expectation }
 import ./message { Id, Ids, Line, Message, MessageNumber }
 import ./profile { Piece, Profile }
+import ./room { Seat }
+import ./upgrade
 
 pub type Action =
   | post(piece: Piece, poster: Text, reply_to: Id?)
@@ -27,15 +29,26 @@ pub data Bridge {
   profile: Profile,
   session: Int = 1,  // Counts the bridge's hellos. Only its latest connection may act for it.
   last_order: Int = 0,
-  pending: Order? = none,  // The order that the bridge has yet to answer.
+  old_order: Order? = none,  // Only in data from before rooms, until upgrade.stet has moved it.
 
   // How long it has been connected in all, as of `last_active`.
   clock: Duration = 0s,
   last_active: Moment,
 }
 
+pub Bridge is store.Row { old_order as "pending" }
+
 // The machine's clock may be set back, but a bridge's never goes back.
 pub fn Bridge.clock_at(self, now: Moment) -> Duration { @clock + max(now - @last_active, 0s) }
+
+// A bridge's time in one room.
+pub data Presence {
+  session: Int,  // The last hello that listed the room.
+
+  // How long the bridge has been connected and in the room, as of its last turn there.
+  clock: Duration,
+  lag: Duration = 0s,  // How far that runs behind the bridge's own clock, during this session.
+}
 
 // The id of a copy that has been deleted is kept, so that a late echo or reply is still understood.
 pub type Role = original | relayed | deleted
@@ -44,15 +57,15 @@ pub type Role = original | relayed | deleted
 // A piece has several if the service split it again, and `rank` keeps those in order.
 pub data Link { place: Place, role: Role, rank: Int = 0 }
 
-pub data LinkIndexes { place: store.Index<(MessageNumber, Text, Int, Int)> }
+pub data LinkIndexes { place: store.Index<(Seat, MessageNumber, Int, Int)> }
 
-pub LinkIndexes is store.Indexes<(Text, Text), Link> {
-  fn add_keys(edit self, key: (Text, Text), link: Link) {
-    @place.add((link.place.message, key.0, link.place.piece, link.rank))
+pub LinkIndexes is store.Indexes<(Seat, Text), Link> {
+  fn add_keys(edit self, key: (Seat, Text), link: Link) {
+    @place.add((key.0, link.place.message, link.place.piece, link.rank))
   }
 }
 
-// A piece as it stands on a service, the order that made it so, and when by that bridge's clock.
+// A piece as it stands on a service, the order that made it so, and when by that seat's clock.
 pub data Posted {
   body: Text,
   order: Int,
@@ -67,25 +80,25 @@ pub data Awaited {
   lines: List<Line> = [],  // What has been taken for it so far.
   held: List<Id> = [],  // Those that don't count, and are heard again when the order is answered.
   first_id: Id? = none,  // The id that its first line will have, if that's known and yet to come.
-  expires: Duration? = none,  // By the bridge's clock. It's none until the post has been made.
+  expires: Duration? = none,  // By the seat's clock. It's none until the post has been made.
 }
 
 // An echo that has no `first_id` is listed under "".
-pub data AwaitedIndexes { first_id: store.Index<(Text, Text)> }
+pub data AwaitedIndexes { first_id: store.Index<(Seat, Text)> }
 
-pub AwaitedIndexes is store.Indexes<(Text, Int), Awaited> {
-  fn add_keys(edit self, key: (Text, Int), awaited: Awaited) {
+pub AwaitedIndexes is store.Indexes<(Seat, Int), Awaited> {
+  fn add_keys(edit self, key: (Seat, Int), awaited: Awaited) {
     @first_id.add((key.0, awaited.first_id else ""))
   }
 }
 
-// An id that `done` has listed, and until when by the bridge's clock its line may come.
+// An id that `done` has listed, and until when by the seat's clock its line may come.
 pub data Listing { expires: Duration }
 
-pub data ListingIndexes { expires: store.Index<(Text, Duration)> }
+pub data ListingIndexes { expires: store.Index<(Seat, Duration)> }
 
-pub ListingIndexes is store.Indexes<(Text, Text), Listing> {
-  fn add_keys(edit self, key: (Text, Text), listing: Listing) {
+pub ListingIndexes is store.Indexes<(Seat, Text), Listing> {
+  fn add_keys(edit self, key: (Seat, Text), listing: Listing) {
     @expires.add((key.0, listing.expires))
   }
 }
@@ -97,39 +110,47 @@ pub data Progress {
   is_revision: Bool = false,  // Whether the bridge had an earlier text of it.
 }
 
-// The Text in a key is a bridge's name.
 pub data State {
   bridges: store.Table<Text, Bridge> = store.Table(),
+  seats: store.Table<Seat, Presence> = store.Table(),
+  orders: store.Table<Seat, Order> = store.Table(),  // Those that are yet to be answered.
   messages: store.Table<MessageNumber, Message> = store.Table(),
   last_message: MessageNumber = 0,
   text_size: Int = 0,  // The total of the messages' texts, in bytes.
-  links: store.Table<(Text, Text), Link, store.InMemory, LinkIndexes> = store.Table(),
-  posted: store.Table<(MessageNumber, Text, Int), Posted> = store.Table(),
+  links: store.Table<(Seat, Text), Link, store.InMemory, LinkIndexes> = store.Table(),
+  posted: store.Table<(Seat, MessageNumber, Int), Posted> = store.Table(),
 
-  // The messages whose copies on each bridge aren't up to date.
-  backlog: store.Table<(Text, MessageNumber), Progress> = store.Table(),
+  // The messages whose copies at each seat aren't up to date.
+  backlog: store.Table<(Seat, MessageNumber), Progress> = store.Table(),
 
   // By the number of the order that made the post.
-  awaited: store.Table<(Text, Int), Awaited, store.InMemory, AwaitedIndexes> = store.Table(),
+  awaited: store.Table<(Seat, Int), Awaited, store.InMemory, AwaitedIndexes> = store.Table(),
 
-  // Those that ended while the bridge's latest order was unanswered. Its `ids` may yet show that
+  // Those that ended while the seat's latest order was unanswered. Its `ids` may yet show that
   // they took the wrong lines.
-  ended: store.Table<(Text, Int), Awaited> = store.Table(),
+  ended: store.Table<(Seat, Int), Awaited> = store.Table(),
 
   // These outlast their links, if a message is forgotten before its echo comes.
-  listings: store.Table<(Text, Text), Listing, store.InMemory, ListingIndexes> = store.Table(),
+  listings: store.Table<(Seat, Text), Listing, store.InMemory, ListingIndexes> = store.Table(),
 }
 
-pub State is store.Tables
+pub State is store.Tables {
+  links as store.key_version(2, by: upgrade.id_in_main)
+  posted as store.key_version(2, by: upgrade.piece_in_main)
+  backlog as store.key_version(2, by: upgrade.number_in_main)
+  awaited as store.key_version(2, by: upgrade.number_in_main)
+  ended as store.key_version(2, by: upgrade.number_in_main)
+  listings as store.key_version(2, by: upgrade.id_in_main)
+}
 
 pub const database = saved_state.Database<State>.new()
 
 pub State is saved_state.Stored {
   // This runs after every change, and nothing is saved if a rule is broken.
   fn rules(before: State, after: State, edit tx: saved_state.Tx) {
-    never_returns = after.bridges.all_changes(before.bridges, (name, _, bridge) => {
-      order = bridge?.pending else return true
-      after.messages.get(order.place.message)?.author.bridge != name
+    never_returns = after.orders.all_changes(before.orders, (seat, _, pending) => {
+      order = pending else return true
+      after.messages.get(order.place.message)?.author.bridge != seat.bridge
     })
 
     tx.guard_rule("a message never returns to its own bridge", never_returns)
@@ -150,17 +171,22 @@ pub spec fn State.never_returns(self) -> Bool {
       number <= @last_message and not message.audience.has(message.author.bridge)
     }
   })
-    and (every key: (Text, MessageNumber) {
+    and (every key: (Seat, MessageNumber) {
       if @backlog.row(key) is not none {
-        @messages.row(key.1) is some(message) and message.audience.has(key.0)
+        @messages.row(key.1) is some(message) and message.is_for(key.0)
       }
     })
+    and (every seat: Seat {
+      if @orders.row(seat) is some(order) { @may_have(seat, order) }
+    })
     and every name: Text {
-      if @bridges.row(name) is some(bridge) and bridge.pending is some(order) {
-        order.place.message <= @last_message
-          and @messages.row(order.place.message)?.author.bridge != name
-      }
+      if @bridges.row(name)?.old_order is some(order) { @may_have(Seat.in_main(name), order) }
     }
+}
+
+pub spec fn State.may_have(self, seat: Seat, order: Order) -> Bool {
+  order.place.message <= @last_message
+    and @messages.row(order.place.message)?.author.bridge != seat.bridge
 }
 
 pub proof fn nothing_returns_at_first() { claim State {}.never_returns() }
@@ -171,6 +197,14 @@ pub data Session { bridge: Text, number: Int }
 pub fn State.bridge(self, name: Str) -> Bridge {
   @bridges.get(name) else panic("a bridge that has said hello is never removed")
 }
+
+pub fn State.profile(self, seat: Seat) -> Profile { @bridge(seat.bridge).profile }
+
+pub fn State.presence(self, seat: Seat) -> Presence {
+  @seats.get(seat) else panic("a seat is never removed")
+}
+
+pub fn State.clock(self, seat: Seat) -> Duration { @presence(seat).clock }
 
 pub fn State.greet(edit self, name: Str, profile: Profile, now: Moment) -> Session {
   claim if (old self).never_returns() { @never_returns() }
@@ -185,7 +219,11 @@ pub fn State.greet(edit self, name: Str, profile: Profile, now: Moment) -> Sessi
     })
   }
 
-  Session { bridge: name, number: @bridge(name).session }
+  bridge = @bridge(name)
+  seat = Seat.in_main(name)
+  clock = @seats.get(seat)?.clock else 0s
+  @seats.put(seat, Presence { session: bridge.session, clock, lag: bridge.clock - clock })
+  Session { bridge: name, number: bridge.session }
 }
 
 pub fn State.tick(edit self, name: Str, now: Moment) {
@@ -197,6 +235,12 @@ pub fn State.tick(edit self, name: Str, now: Moment) {
   })
 }
 
+// Brings a seat's clock up to its bridge's.
+pub fn State.tick_seat(edit self, seat: Seat) {
+  clock = @bridge(seat.bridge).clock
+  _ = @seats.update(seat, presence => { presence.clock = clock - presence.lag })
+}
+
 pub fn State.is_current(self, session: Session) -> Bool {
   @bridge(session.bridge).session == session.number
 }
@@ -206,14 +250,14 @@ pub fn State.message(self, number: MessageNumber) -> Message {
 }
 
 // Whether a bridge has yet to go through a message, from its start.
-pub spec fn State.is_due(self, bridge: Str, number: MessageNumber) -> Bool {
-  @backlog.row((bridge, number)) == Progress {}
+pub spec fn State.is_due(self, seat: Seat, number: MessageNumber) -> Bool {
+  @backlog.row((seat, number)) == Progress {}
 }
 
-// Whether the other bridges owe the same echoes as before, and have no less to post.
-pub spec fn State.spares_others(self, before: State, bridge: Str) -> Bool {
-  every key: (Text, Int) {
-    if key.0 != bridge {
+// Whether the other seats owe the same echoes as before, and have no less to post.
+pub spec fn State.spares_others(self, before: State, seat: Seat) -> Bool {
+  every key: (Seat, Int) {
+    if key.0 != seat {
       identical(@awaited.row(key), before.awaited.row(key))
         and (@backlog.row(key) == before.backlog.row(key) or @is_due(key.0, key.1))
     }
@@ -223,39 +267,43 @@ pub spec fn State.spares_others(self, before: State, bridge: Str) -> Bool {
 // Has each bridge in the message's audience bring its copy up to date.
 pub fn State.schedule_everywhere(edit self, number: MessageNumber) {
   claim if (old self).never_returns() { @never_returns() }
-  claim every key: (Text, Int) {
+  claim every key: (Seat, Int) {
     @backlog.row(key) == (old self).backlog.row(key) or @is_due(key.0, key.1)
   }
 
-  claim @messages.row(number) is some(message)
-    and every bridge in message.audience { @is_due(bridge, number) }
+  claim @messages.row(number) is some(message) and every seat: Seat {
+    if message.is_for(seat) { @is_due(seat, number) }
+  }
 
-  for bridge in @message(number).audience { @backlog.put((bridge, number), Progress {}) }
+  message = @message(number)
+  for bridge in message.audience {
+    @backlog.put((Seat { bridge, room: message.room }, number), Progress {})
+  }
 }
 
 // Returns the keys in `posted` of one piece and those that follow it in its message.
-pub fn State.posted_from(self, bridge: Str, first: Place) -> List<(MessageNumber, Text, Int)> {
+pub fn State.posted_from(self, seat: Seat, first: Place) -> List<(Seat, MessageNumber, Int)> {
   claim every key in result { key.2 >= first.piece }
 
-  @posted.all().under((first.message, bridge)).keys().filter(key => key.2 >= first.piece)
+  @posted.all().under((seat, first.message)).keys().filter(key => key.2 >= first.piece)
 }
 
 // The piece that an id stands for on a bridge's service, unless that post has been deleted.
-pub spec fn State.place_of(self, bridge: Str, id: Str) -> Place? {
-  link = try @links.row((bridge, id))
+pub spec fn State.place_of(self, seat: Seat, id: Str) -> Place? {
+  link = try @links.row((seat, id))
   if link.role is :deleted { none } else { link.place }
 }
 
 // Returns the ids that one piece has on a bridge's service, in order.
-pub fn State.ids_at(self, bridge: Str, place: Place) -> List<Id> {
-  claim every id: Id { result.has(id) == (@place_of(bridge, id) == place) }
+pub fn State.ids_at(self, seat: Seat, place: Place) -> List<Id> {
+  claim every id: Id { result.has(id) == (@place_of(seat, id) == place) }
 
   var ids = List<Id>()
-  rows = @links.all_by(it => it.place).under((place.message, bridge, place.piece)).to_list()
+  rows = @links.all_by(it => it.place).under((seat, place.message, place.piece)).to_list()
   prove every (key, link) in rows { @links.row(key) is some(found) and identical(found, link) }
-  prove every (key, link) in rows { key.0 == bridge and link.place == place }
+  prove every (key, link) in rows { key.0 == seat and link.place == place }
   for at, (key, link) in rows {
-    invariant every id in ids { @place_of(bridge, id) == place }
+    invariant every id in ids { @place_of(seat, id) == place }
     invariant every i in 0..at { rows[i].1.role is :deleted or ids.has(rows[i].0.1) }
 
     if link.role is not :deleted { ids.push(key.1) }
@@ -265,13 +313,13 @@ pub fn State.ids_at(self, bridge: Str, place: Place) -> List<Id> {
 }
 
 // Returns the id that a reply to a message should name on this bridge.
-pub fn State.first_id(self, bridge: Str, number: MessageNumber) -> Id? {
-  claim if result is some(id) { @place_of(bridge, id)?.message == number }
+pub fn State.first_id(self, seat: Seat, number: MessageNumber) -> Id? {
+  claim if result is some(id) { @place_of(seat, id)?.message == number }
   claim if result is none {
-    every id: Id { @place_of(bridge, id)?.message != number }
+    every id: Id { @place_of(seat, id)?.message != number }
   }
 
-  for row in @links.all_by(it => it.place).under((number, bridge)) {
+  for row in @links.all_by(it => it.place).under((seat, number)) {
     if row.value().role is not :deleted { return row.key().1 }
   }
 
@@ -279,44 +327,44 @@ pub fn State.first_id(self, bridge: Str, number: MessageNumber) -> Id? {
 }
 
 // Records that `id` is the hub's own post. An original is never taken for one.
-pub fn State.link_copy(edit self, bridge: Str, id: Id, place: Place) {
-  claim @links.row((bridge, id)) is some(link) and (link.place == place or link.role is :original)
+pub fn State.link_copy(edit self, seat: Seat, id: Id, place: Place) {
+  claim @links.row((seat, id)) is some(link) and (link.place == place or link.role is :original)
 
-  if @links.get((bridge, id)) is some(known) and (known.place == place or known.role is :original) {
+  if @links.get((seat, id)) is some(known) and (known.place == place or known.role is :original) {
     return
   }
 
-  lines = @links.all_by(it => it.place).under((place.message, bridge, place.piece))
+  lines = @links.all_by(it => it.place).under((seat, place.message, place.piece))
   rank = if lines.reversed().limit(1).values() is [last] { last.rank + 1 } else { 0 }
-  @links.put((bridge, id), Link { place, role: :relayed, rank })
+  @links.put((seat, id), Link { place, role: :relayed, rank })
 }
 
-pub spec fn State.is_copy_or_original(self, bridge: Str, id: Str, place: Place) -> Bool {
-  @place_of(bridge, id) == place or @links.row((bridge, id))?.role == :original
+pub spec fn State.is_copy_or_original(self, seat: Seat, id: Str, place: Place) -> Bool {
+  @place_of(seat, id) == place or @links.row((seat, id))?.role == :original
 }
 
 // Records that these ids are the hub's own posts, in this order. An original stays one.
-pub fn State.link_all(edit self, bridge: Str, ids: [Id], place: Place) {
-  claim every id in ids { @is_copy_or_original(bridge, id, place) }
+pub fn State.link_all(edit self, seat: Seat, ids: [Id], place: Place) {
+  claim every id in ids { @is_copy_or_original(seat, id, place) }
   claim every id: Id {
-    if not ids.has(id) or (old self).links.row((bridge, id))?.role == :original {
-      @links.row((bridge, id)) == (old self).links.row((bridge, id))
+    if not ids.has(id) or (old self).links.row((seat, id))?.role == :original {
+      @links.row((seat, id)) == (old self).links.row((seat, id))
     }
   }
 
   for id in ids {
     // A new link goes last.
-    if @links.get((bridge, id))?.role != :original { @links.remove((bridge, id)) }
-    @link_copy(bridge, id, place)
+    if @links.get((seat, id))?.role != :original { @links.remove((seat, id)) }
+    @link_copy(seat, id, place)
   }
 }
 
-pub fn State.mark_deleted(edit self, bridge: Str, ids: [Id]) {
-  claim every key: (Text, Text) {
+pub fn State.mark_deleted(edit self, seat: Seat, ids: [Id]) {
+  claim every key: (Seat, Text) {
     (@links.row(key) is none) == ((old self).links.row(key) is none)
   }
 
   for id in ids {
-    _ = @links.update((bridge, id), link => { link.role = :deleted })
+    _ = @links.update((seat, id), link => { link.role = :deleted })
   }
 }

@@ -5,7 +5,8 @@ test "a change that would return a message to its own bridge is refused" {
   var before = State {}
   profile = Profile { limit: 400, unit: :bytes, label: "", posts_as: "bot" }
   for name in ["irc", "slack"] { _ = before.greet(name, profile, Moment.epoch()) }
-  before.messages.insert(1, Message("irc", Line { id: "i1", speaker: "ann", text: "hi" }, none, []))
+  line = Line { id: "i1", speaker: "ann", text: "hi" }
+  before.messages.insert(1, Message(Seat.in_main("irc"), line, none, []))
 
   target = each("irc", "slack")
   var after = copy before, tx = saved_state.fake_tx("", Moment.epoch())
@@ -15,7 +16,7 @@ test "a change that would return a message to its own bridge is refused" {
     action: :post(Piece { label: "", body: "hi" }, "bot", none),
   }
 
-  _ = after.bridges.update(target, bridge => { bridge.pending = order })
+  after.orders.put(Seat.in_main(target), order)
   saved_state.run_rules(before, after, edit tx)
   expect (tx.broken_rule is not none) == (target == "irc")
 }

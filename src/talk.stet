@@ -11,6 +11,7 @@ import server/saved_state
 import ./awaiting
 import ./plan
 import ./protocol { Notice, Problem, Request, Welcome, max_line_size }
+import ./room { Seat }
 import ./state { Order, Session, State, database }
 import ./turn
 
@@ -65,13 +66,12 @@ type Duty = leave | advance | send(Order) | listen(patience: Duration?)
 
 fn next_duty(state: State, session: Session, last_sent: Int) -> Duty {
   if not state.is_current(session) { return :leave }
-  if state.bridge(session.bridge).pending is some(order) and order.number > last_sent {
-    return :send(order)
-  }
+  seat = Seat.in_main(session.bridge)
+  if state.orders.get(seat) is some(order) and order.number > last_sent { return :send(order) }
 
-  match plan.next_step(state, session.bridge) {
+  match plan.next_step(state, seat) {
     // A bridge's clock only moves on its turns, so it takes one when an echo falls due.
-    :rest => :listen(awaiting.time_left(state, session.bridge))
+    :rest => :listen(awaiting.time_left(state, seat))
     :wait(time) => :listen(time)
     :finish(_) | :issue(_, _) => :advance
   }

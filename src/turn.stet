@@ -6,6 +6,7 @@ import ./inbound
 import ./listed
 import ./outbound
 import ./protocol { Heard, Notice, Problem, Request }
+import ./room { Seat }
 import ./state { State }
 
 // Carries out the bridge's request, if it has one, and then gives it its next order.
@@ -18,10 +19,12 @@ pub fn take_turn(
 ) -> Notice? {
   claim if (old state).never_returns() { state.never_returns() }
 
-  // Another bridge's echoes stay awaited, and a message waits for it for as long as it's
+  spec at = Seat.in_main(bridge)
+
+  // Another seat's echoes stay awaited, and a message waits for it for as long as it's
   // remembered.
-  claim every key: (Text, Int) {
-    if key.0 != bridge {
+  claim every key: (Seat, Int) {
+    if key.0 != at {
       identical(state.awaited.row(key), (old state).awaited.row(key))
         and if state.messages.row(key.1) is not none {
           state.backlog.row(key) == (old state).backlog.row(key) or state.is_due(key.0, key.1)
@@ -30,11 +33,11 @@ pub fn take_turn(
   }
 
   // What the bridge is told about an awaited post, if that's in time, is never that it was relayed.
-  spec clock = old state.bridge(bridge).clock_at(now)
+  spec clock = old state.bridge(bridge).clock_at(now) - old state.presence(at).lag
   claim if request is some(:message(line)) {
     every key: awaiting.Key {
       every start: Size {
-        if key.0 == bridge
+        if key.0 == at
             and awaiting.expects_text(old state, key, start, Sighting.of(line.speaker, line.text))
             and not awaiting.is_overdue(old state, key, clock) {
           result is some(:heard(heard)) and heard.verdict != :relayed
@@ -44,35 +47,36 @@ pub fn take_turn(
   }
 
   // The same goes for a listed id, which stays awaited even if its message is forgotten.
-  claim if request is some(:message(line))
-      and listed.is_in_time(old state, (bridge, line.id), clock) {
+  claim if request is some(:message(line)) and listed.is_in_time(old state, (at, line.id), clock) {
     result is some(:heard(heard)) and heard.verdict != :relayed
   }
 
-  claim every key: (Text, Text) {
+  claim every key: (Seat, Text) {
     if (old state).listings.row(key) is not none
-        and (key.0 != bridge or listed.is_in_time(old state, key, clock)) {
+        and (key.0 != at or listed.is_in_time(old state, key, clock)) {
       state.listings.row(key) is not none
     }
   }
 
+  seat = Seat.in_main(bridge)
   state.tick(bridge, now)
-  awaiting.expire(edit state, bridge)
-  listed.expire(edit state, bridge)
-  reply = if request is some(asked) { apply(edit state, bridge, asked) } else { none }
+  state.tick_seat(seat)
+  awaiting.expire(edit state, seat)
+  listed.expire(edit state, seat)
+  reply = if request is some(asked) { apply(edit state, seat, asked) } else { none }
   history.trim(edit state, limits)
-  outbound.advance(edit state, bridge)
+  outbound.advance(edit state, seat)
   reply
 }
 
-fn apply(edit state: State, bridge: Str, request: Request) -> Notice? {
+fn apply(edit state: State, seat: Seat, request: Request) -> Notice? {
   claim if (old state).never_returns() { state.never_returns() }
-  claim state.spares_others(old state, bridge)
+  claim state.spares_others(old state, seat)
   claim listed.keeps_listings(old state, state)
   claim if request is :message(line) {
     every key: awaiting.Key {
       every start: Size {
-        if key.0 == bridge
+        if key.0 == seat
             and awaiting.expects_text(old state, key, start, Sighting.of(line.speaker, line.text)) {
           result is some(:heard(heard)) and heard.verdict != :relayed
         }
@@ -82,15 +86,15 @@ fn apply(edit state: State, bridge: Str, request: Request) -> Notice? {
 
   match request {
     :hello(_) => :error(Problem { code: :bad_request, detail: "hello was already said" })
-    :message(line) => :heard(Heard { id: line.id, verdict: inbound.hear(edit state, bridge, line) })
+    :message(line) => :heard(Heard { id: line.id, verdict: inbound.hear(edit state, seat, line) })
     :revise(change) =>
-      :heard(Heard { id: change.id, verdict: inbound.hear_edit(edit state, bridge, change) })
+      :heard(Heard { id: change.id, verdict: inbound.hear_edit(edit state, seat, change) })
     :done(done) => {
-      outbound.confirm(edit state, bridge, done.order, done.id, done.ids)
+      outbound.confirm(edit state, seat, done.order, done.id, done.ids)
       none
     }
     :failed(failed) => {
-      outbound.give_up(edit state, bridge, failed.order)
+      outbound.give_up(edit state, seat, failed.order)
       none
     }
   }

@@ -96,7 +96,7 @@ fn World.new_id(edit self) -> Id {
   "{@last_id}"
 }
 
-fn World.pending(self, service: Service) -> Order? { @state.bridge(service.name).pending }
+fn World.pending(self, service: Service) -> Order? { @state.orders.get(Seat.in_main(service.name)) }
 
 fn World.send(edit self, service: Service, request: Request?) -> Verdict? {
   earlier = @pending(service)

@@ -1,0 +1,29 @@
+// Opens data that was saved before there were rooms, with everything in `main`.
+import ./message { MessageNumber }
+import ./room { Seat }
+import ./state { Presence, State }
+
+// The store calls these three on its old keys, which had a bridge's name in place of a seat.
+pub fn id_in_main(key: (Text, Text)) -> (Seat, Text)? { (Seat.in_main(key.0), key.1) }
+
+pub fn number_in_main(key: (Text, Int)) -> (Seat, Int)? { (Seat.in_main(key.0), key.1) }
+
+pub fn piece_in_main(key: (MessageNumber, Text, Int)) -> (Seat, MessageNumber, Int)? {
+  (Seat.in_main(key.1), key.0, key.2)
+}
+
+// A hello always gives its bridge a seat, and none is ever removed.
+pub fn is_needed(state: State) -> Bool { state.bridges.size() > 0 and state.seats.size() == 0 }
+
+// Gives each bridge a seat in `main`, with the clock and the unanswered order that it had.
+pub fn seat_bridges(edit state: State) {
+  claim if (old state).never_returns() { state.never_returns() }
+
+  for name in state.bridges.all().keys() {
+    bridge = state.bridge(name)
+    seat = Seat.in_main(name)
+    state.seats.put(seat, Presence { session: bridge.session, clock: bridge.clock })
+    if bridge.old_order is some(order) { state.orders.put(seat, order) }
+    _ = state.bridges.update(name, row => { row.old_order = none })
+  }
+}
