@@ -1,4 +1,5 @@
 // Keeps the hub's memory within bounds, by forgetting its oldest messages.
+import ./agenda
 import ./message { MessageNumber }
 import ./room { Seat }
 import ./state { State }
@@ -60,4 +61,6 @@ fn forget(edit state: State, number: MessageNumber) {
     links = state.links.all_by(it => it.place).under(seat).through((seat, number)).keys()
     for key in links { state.links.remove(key) }
   }
+
+  agenda.review_room(edit state, message.room)
 }

@@ -22,7 +22,7 @@ fn Hub.new() -> Hub {
 
 fn Hub.greet(edit self, name: Str, can_edit: Bool = true) {
   profile = Profile { limit: 400, unit: :bytes, label: "", posts_as: `{name}`, can_edit }
-  _ = @state.greet(name, profile, @now)
+  _ = turn.greet(edit @state, name, profile, @now)
 }
 
 fn Hub.send(edit self, bridge: Str, request: Request?) -> Verdict? {

@@ -424,6 +424,19 @@ test "a reply is posted by itself if its parent's id never comes, even if the cl
   })
 }
 
+test "other messages don't make a reply wait any longer for its parent's id" {
+  with_hub(() => {
+    relay_to_irc("tea?")
+    say("slack", "s2", "bob", "yes", reply_to: "s1")
+    for n in 0..6 {
+      say("slack", "more {n}", "cy", "+1")
+      wait(1s)
+    }
+
+    expect receive("irc") == [post(2, "<bob> yes")]
+  })
+}
+
 test "an id means nothing on another bridge" {
   with_hub(() => {
     relay_to_irc("tea?", "i1")

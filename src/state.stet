@@ -103,6 +103,17 @@ pub ListingIndexes is store.Indexes<(Seat, Text), Listing> {
   }
 }
 
+// When a seat next needs a turn, by its bridge's clock.
+pub data Appointment { due: Duration }
+
+pub data AgendaIndexes { due: store.Index<(Text, Duration)> }
+
+pub AgendaIndexes is store.Indexes<Seat, Appointment> {
+  fn add_keys(edit self, seat: Seat, appointment: Appointment) {
+    @due.add((seat.bridge, appointment.due))
+  }
+}
+
 // How much of a message's text has been ordered.
 pub data Progress {
   pieces: Size = 0,
@@ -114,6 +125,7 @@ pub data State {
   bridges: store.Table<Text, Bridge> = store.Table(),
   seats: store.Table<Seat, Presence> = store.Table(),
   orders: store.Table<Seat, Order> = store.Table(),  // Those that are yet to be answered.
+  agenda: store.Table<Seat, Appointment, store.InMemory, AgendaIndexes> = store.Table(),
   messages: store.Table<MessageNumber, Message> = store.Table(),
   last_message: MessageNumber = 0,
   text_size: Int = 0,  // The total of the messages' texts, in bytes.

@@ -8,8 +8,7 @@ import server/config
 import server/listener
 import server/rules
 import server/saved_state
-import ./awaiting
-import ./plan
+import ./agenda
 import ./protocol { Notice, Problem, Request, Welcome, max_line_size }
 import ./room { Seat }
 import ./state { Order, Session, State, database }
@@ -39,8 +38,12 @@ pub fn handle_connection(edit connection: listener.Connection, tokens: config.To
   }
 }
 
+// A bridge that has signed in.
+type Peer { session: Session, last_turn: MonotonicTime }
+
 fn serve(edit connection: listener.Connection, tokens: config.Tokens) {
   session = sign_in(edit connection, tokens)
+  var peer = Peer { session, last_turn: Clock.monotonic() }
   connection.send(Notice.welcome(Welcome { bridge: session.bridge }).line())
   connection.idle_timeout = forever  // A chat may be quiet. TCP keepalive drops a dead bridge.
 
@@ -49,65 +52,70 @@ fn serve(edit connection: listener.Connection, tokens: config.Tokens) {
     duty = next_duty(database.state(), session, last_sent)
     match duty {
       :leave => fail Problem { code: :replaced }
-      :advance => _ = act(session, none)
+      :advance => _ = peer.act(none)
       :send(order) => {
         connection.send(Notice.of(order).line())
         last_sent = order.number
       }
       :listen(patience) => {
         news = database.watch(state => next_duty(state, session, last_sent) != duty)
-        listen(edit connection, session, news, patience)
+        peer.listen(edit connection, news, patience)
       }
     }
   }
 }
 
+// The patience counts from the bridge's last turn.
 type Duty = leave | advance | send(Order) | listen(patience: Duration?)
 
 fn next_duty(state: State, session: Session, last_sent: Int) -> Duty {
   if not state.is_current(session) { return :leave }
-  seat = Seat.in_main(session.bridge)
-  if state.orders.get(seat) is some(order) and order.number > last_sent { return :send(order) }
-
-  match plan.next_step(state, seat) {
-    // A bridge's clock only moves on its turns, so it takes one when an echo falls due.
-    :rest => :listen(awaiting.time_left(state, seat))
-    :wait(time) => :listen(time)
-    :finish(_) | :issue(_, _) => :advance
+  if state.orders.get(Seat.in_main(session.bridge)) is some(order) and order.number > last_sent {
+    return :send(order)
   }
+
+  (_, left) = agenda.first(state, session.bridge) else return :listen(none)
+  if left > 0s { :listen(left) } else { :advance }
 }
 
 // Answers the bridge's next line, unless there's news first or a wait has run out.
-fn listen(
+fn Peer.listen(
+  edit self,
   edit connection: listener.Connection,
-  session: Session,
   news: saved_state.Watch,
   patience: Duration?,
 ) {
   connection.mark_idle()
-  if patience is some(time)
-      and connection.wait_for_input_or(news.key, time, () => news.is_due()) is :timed_out {
-    _ = act(session, none)
-    return
+  if patience is some(time) {
+    // Any message on the hub may pass for news, and that mustn't start the wait again.
+    left = time - (Clock.monotonic() - @last_turn)
+    if left <= 0s
+        or connection.wait_for_input_or(news.key, left, () => news.is_due()) is :timed_out {
+      _ = @act(none)
+      return
+    }
   }
 
   line = connection.read_line_or(max_line_size, news.key, () => news.is_due()) else return
-  if respond(session, line) is some(reply) { connection.send(reply.line()) }
+  if @respond(line) is some(reply) { connection.send(reply.line()) }
 }
 
 // A bad line doesn't close the connection of a bridge that has signed in, since it would only
 // reconnect and send the same line again.
-fn respond(session: Session, line: [u8]) -> Notice? {
+fn Peer.respond(edit self, line: [u8]) -> Notice? {
   request = parse(line) catch problem { return :error(problem) }
-  act(session, request)
+  @act(request)
 }
 
 // Saves the bridge's turn, unless this connection has been replaced.
-fn act(session: Session, request: Request?) -> Notice? {
-  database.change(rules.no_caller(), (state, tx) => {
-    if not state.is_current(session) { return none }
-    turn.take_turn(edit state, session.bridge, request, tx.now)
+fn Peer.act(edit self, request: Request?) -> Notice? {
+  reply = database.change(rules.no_caller(), (state, tx) => {
+    if not state.is_current(@session) { return none }
+    turn.take_turn(edit state, @session.bridge, request, tx.now)
   })
+
+  @last_turn = Clock.monotonic()
+  reply
 }
 
 fn sign_in(edit connection: listener.Connection, tokens: config.Tokens) -> Session {
@@ -126,7 +134,7 @@ fn sign_in(edit connection: listener.Connection, tokens: config.Tokens) -> Sessi
     fail Problem { code: :bad_request, detail: "the label is too long for the limit" }
   }
 
-  database.change(rules.no_caller(), (state, tx) => state.greet(name, profile, tx.now))
+  database.change(rules.no_caller(), (state, tx) => turn.greet(edit state, name, profile, tx.now))
 }
 
 fn parse(line: [u8]) -> Request {

@@ -1,13 +1,23 @@
-// One change to the hub's state, made for one bridge. Apart from a hello, there's no other kind.
+// One change to the hub's state, made for one bridge. It's either a hello or a turn.
+import ./agenda
 import ./awaiting
 import ./echo { Sighting }
 import ./history { Limits }
 import ./inbound
 import ./listed
 import ./outbound
+import ./profile { Profile }
 import ./protocol { Heard, Notice, Problem, Request }
 import ./room { Seat }
-import ./state { State }
+import ./state { Session, State }
+
+pub fn greet(edit state: State, bridge: Str, profile: Profile, now: Moment) -> Session {
+  claim if (old state).never_returns() { state.never_returns() }
+
+  session = state.greet(bridge, profile, now)
+  agenda.review(edit state, Seat.in_main(bridge))
+  session
+}
 
 // Carries out the bridge's request, if it has one, and then gives it its next order.
 pub fn take_turn(
@@ -66,6 +76,8 @@ pub fn take_turn(
   reply = if request is some(asked) { apply(edit state, seat, asked) } else { none }
   history.trim(edit state, limits)
   outbound.advance(edit state, seat)
+  agenda.review(edit state, seat)
+  agenda.review_room(edit state, seat.room)
   reply
 }
 

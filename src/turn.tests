@@ -124,7 +124,7 @@ fn World.hello(edit self, service: Service, limit: Size) {
   }
 
   @limits[service] = limit
-  _ = @state.greet(service.name, profile, @now)
+  _ = greet(edit @state, service.name, profile, @now)
 }
 
 // Whether a service has all of a message that it should, with nothing that the hub couldn't help.
@@ -202,7 +202,10 @@ fn World.revise(edit self, which: Size, text: Str) {
 
 // A service never takes what's over its limit, as an order that was made before a hello may be.
 fn World.obey(edit self, service: Service, refuses: Bool = false) -> Bool {
-  if @pending(service) is none { _ = @send(service, none) }
+  if agenda.first(@state, service.name) is some((_, left)) and left <= 0s {
+    _ = @send(service, none)
+  }
+
   order = @pending(service) else return false
   which: Size = order.place.message - 1
   expect @said[which].service != service
