@@ -14,6 +14,11 @@ pub fn first(state: State, bridge: Str) -> (Seat, Duration)? {
   (seat, appointment.due - state.bridge(bridge).clock)
 }
 
+// A hello has to be followed by this.
+pub fn review_bridge(edit state: State, bridge: Str, rooms: [Room]) {
+  for room in rooms { review(edit state, Seat { bridge, room }) }
+}
+
 // Any change to a room has to be followed by this.
 pub fn review_room(edit state: State, room: Room) {
   for bridge in state.bridges.all().keys() {

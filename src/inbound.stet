@@ -6,7 +6,7 @@ import ./room { Seat }
 import ./state { Link, Place, State }
 
 pub type Verdict =
-  | relayed    // A person said it, and the other bridges will get it.
+  | relayed    // A person said it, and the room's other bridges will get it.
   | echo       // It's the hub's own post.
   | duplicate  // The bridge had already reported it.
   | unknown    // It's an edit of a message that the hub doesn't remember.
@@ -65,7 +65,8 @@ pub fn hear(edit state: State, seat: Seat, line: Line) -> Verdict {
   :relayed
 }
 
-// Whether the line has become the newest message, which waits to be posted by every other bridge.
+// Whether the line has become the newest message, which waits to be posted by the room's other
+// bridges.
 pub spec fn is_accepted(before: State, after: State, seat: Seat, line: Line) -> Bool {
   number = after.last_message
   parent = if line.reply_to is some(id) {
@@ -80,8 +81,8 @@ pub spec fn is_accepted(before: State, after: State, seat: Seat, line: Line) -> 
     and (message.text == line.text and message.parent == parent)
     and after.links.row((seat, line.id)) is some(link)
     and (link.role is :original and link.place.message == number)
-    and every other: Text {
-      if before.bridges.row(other) is not none and other != seat.bridge {
+    and every other in before.members(seat.room) {
+      if other != seat.bridge {
         after.is_due(Seat { bridge: other, room: seat.room }, number)
       }
     }
@@ -97,7 +98,7 @@ fn relay(edit state: State, seat: Seat, line: Line) {
   state.text_size += line.text.size
   state.last_message += 1
   number = state.last_message
-  state.messages.insert(number, Message(seat, line, parent, state.bridges.all().keys()))
+  state.messages.insert(number, Message(seat, line, parent, state.members(seat.room)))
   state.links.insert((seat, line.id), Link {
     place: Place { message: number, piece: 0 },
     role: :original,

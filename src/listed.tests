@@ -7,6 +7,7 @@ import ./inbound { Verdict }
 import ./message { Content, Edit }
 import ./profile { Profile }
 import ./protocol { Done, Request }
+import ./requests { revising, saying }
 import ./state { Place }
 import ./turn
 
@@ -31,14 +32,14 @@ fn Hub.send(edit self, bridge: Str, request: Request?) -> Verdict? {
 }
 
 fn Hub.report(edit self, id: Id, text: Content) -> Verdict? {
-  @send("mirror", :message(Line { id, speaker: "ann", text }))
+  @send("mirror", saying(Line { id, speaker: "ann", text }))
 }
 
 // Has ann say a message on the source, or edit it, and returns the mirror's order.
 fn Hub.write(edit self, text: Content, id: Id = "said") -> Order? {
   is_new = not @state.links.has((Seat.in_main("source"), id))
   line = Line { id, speaker: "ann", text }
-  _ = @send("source", if is_new { :message(line) } else { :revise(Edit { id, text }) })
+  _ = @send("source", if is_new { saying(line) } else { revising(Edit { id, text }) })
   _ = @send("mirror", none)
   @state.orders.get(mirror)
 }
@@ -124,7 +125,7 @@ test "just the listed lines are the hub's, for relaying, replies and the next or
     shown = hub.play(round, shown)
     for id in shown {
       reply = Line { id: hub.new_id(), speaker: "bob", text: "yes", reply_to: id }
-      expect hub.send("mirror", :message(reply)) == :relayed
+      expect hub.send("mirror", saying(reply)) == :relayed
       expect hub.state.message(hub.state.last_message).parent == 1
     }
   }
@@ -166,7 +167,7 @@ test "listed lines are awaited for five minutes, even if their message is forgot
   hub.now += 299s
   for id in ["1", "2", "2"] { expect hub.report(id, "rewritten") == :echo }
   hub.now += 1s
-  _ = hub.send("mirror", none)
+  expect hub.report("hers", "hi") == :relayed
   expect hub.state.listings.size() == 0
 }
 
@@ -188,7 +189,7 @@ test "an edit's list frees the words that were cut from the post, before `done` 
   is_early = each(true, false)
   if not is_early { hub.list(["tea…"]) }
   _ = hub.report("hers", each("is", "is ok"))
-  _ = hub.send("mirror", :revise(Edit { id: "hers", text: "is it?" }))
+  _ = hub.send("mirror", revising(Edit { id: "hers", text: "is it?" }))
   if is_early { hub.list(["tea…"]) }
 
   expect hub.heard() == ["is it?"]

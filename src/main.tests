@@ -11,7 +11,8 @@ with scenarios
 fn token(bridge: Str) -> Text { "{bridge}-0123456789abcdef" }
 
 fn hub_settings() -> List<Text> {
-  tokens = ["irc", "slack", "line", "discord"].map(bridge => "{bridge}:{token(bridge)}").join(",")
+  tokens =
+    ["irc", "slack", "line", "tg", "discord"].map(bridge => "{bridge}:{token(bridge)}").join(",")
   ["--listen", "127.0.0.1:8090", "TOKENS={tokens}"]
 }
 
@@ -577,12 +578,12 @@ test "a bridge that joined after a message gets none of its edits" {
 // ## All of a post's ids
 
 // Its posts have no label, and appear under their authors' own names.
-fn discord_hello() -> Text {
-  hello("discord").replace(`<{name}> `, "").replace(`"bot"`, `"{name}"`)
+fn discord_hello(more: Str = "") -> Text {
+  hello("discord", more: more).replace(`<{name}> `, "").replace(`"bot"`, `"{name}"`)
 }
 
-fn join_discord() {
-  expect send("discord", discord_hello()) == [welcome("discord")]
+fn join_discord(more: Str = "") {
+  expect send("discord", discord_hello(more)) == [welcome("discord")]
 }
 
 // Has ann say something on slack, which is discord's first order.
@@ -718,6 +719,168 @@ test "a line that waits for `done` is heard as last edited" {
   })
 }
 
+// ## Rooms
+
+fn listing(rooms: [Text]) -> Text { `,"rooms":` + json.encode(rooms) }
+
+const both_rooms = `,"rooms":["general","infra"]`
+
+fn join_both(bridges: [Str]) {
+  for bridge in bridges { join(bridge, more: both_rooms) }
+}
+
+// Adds a room to any line.
+fn at(room: Str, line: Str) -> Text { line.trim_suffix("}") + `,"room":` + json.quote(room) + "}" }
+
+fn say_in(room: Str, bridge: Str, id: Str, speaker: Str, text: Str, reply_to: Str? = none) {
+  expect send(bridge, at(room, message(id, speaker, text, reply_to)))
+    == [at(room, heard(id, "relayed"))]
+}
+
+fn revise_in(room: Str, bridge: Str, id: Str, text: Str, verdict: Str = "relayed") {
+  expect send(bridge, at(room, edit_to(id, text))) == [at(room, heard(id, verdict))]
+}
+
+test "a message only reaches the bridges in its room" {
+  with_hub(() => {
+    join_both(["slack"])
+    join("irc", more: listing(["general"]))
+    join_discord(listing(["infra"]))
+    join("tg")
+    say_in("general", "slack", "s1", "ann", "大家好")
+    say_in("infra", "slack", "s2", "bob", "機器重開了")
+    expect receive("irc") == [at("general", post(1, "<ann> 大家好"))]
+    expect receive("discord") == [at("infra", post(1, "機器重開了").replace(`"bot"`, `"bob"`))]
+
+    say("tg", "t1", "cy", "有人嗎")
+    for bridge in ["slack", "irc", "discord", "tg"] { expect send(bridge, done(1)) == [] }
+  })
+}
+
+test "an id means something only in its room" {
+  with_hub(() => {
+    join_both(["slack", "tg"])
+    say_in("general", "tg", "1", "ann", "早")
+    say_in("infra", "tg", "1", "bob", "安")
+    expect receive("slack")
+      == [at("general", post(1, "<ann> 早")), at("infra", post(2, "<bob> 安"))]
+    for order in [1, 2] { expect send("slack", done_with(order, ["x"])) == [] }
+
+    say_in("infra", "slack", "y", "cy", "好", reply_to: "x")
+    expect receive("tg") == [at("infra", post(1, "<cy> 好", reply_to: "1"))]
+    revise_in("general", "tg", "1", "早安")
+    expect receive("slack") == [at("general", edit_order(3, ["x"], "<ann> 早安"))]
+    revise_in("general", "slack", "y", "不好", verdict: "unknown")
+  })
+}
+
+test "an echo is awaited only in its post's room" {
+  with_hub(() => {
+    join_both(["slack"])
+    join_discord(both_rooms)
+    say_in("general", "slack", "s1", "ann", "+1")
+    expect receive("discord") == [at("general", post(1, "+1").replace(`"bot"`, `"ann"`))]
+    say_in("infra", "discord", "d1", "ann", "+1")
+    expect receive("slack") == [at("infra", post(1, "<ann> +1"))]
+    expect send("slack", done_with(1, ["x"])) == []
+
+    expect send("discord", done(1)) == []
+    expect send("discord", at("general", message("d2", "ann", "+1")))
+      == [at("general", heard("d2", "echo"))]
+    say_in("infra", "discord", "d3", "bob", "why?", reply_to: "d2")
+    expect receive("slack") == [at("infra", post(2, "<bob> why?"))]
+  })
+}
+
+test "a bridge's unshared name stops a line in every room" {
+  with_hub(() => {
+    join_both(["slack", "irc"])
+    room = each("general", "infra")
+    expect send("irc", at(room, message("i1", "bot", "hi"))) == [at(room, heard("i1", "echo"))]
+    expect receive("slack") == []
+  })
+}
+
+test "each room has one order at a time, and each is sent again after a restart" {
+  with_hub(() => {
+    join_both(["slack", "irc"])
+    for id in ["s1", "s2"] { say_in("general", "slack", id, "ann", id) }
+    for id in ["s3", "s4"] { say_in("infra", "slack", id, "ann", id) }
+    first = at("general", post(1, "<ann> s1"))
+    expect receive("irc") == [first, at("infra", post(2, "<ann> s3"))]
+    expect send("irc", done(2)) == [at("infra", post(3, "<ann> s4"))]
+
+    close("irc")
+    power_loss()
+    start([])
+    expect send("irc", hello("irc", more: both_rooms))
+      == [welcome("irc"), first, at("infra", post(3, "<ann> s4"))]
+    expect send("irc", each(done(1), failed(1))) == [at("general", post(4, "<ann> s2"))]
+  })
+}
+
+test "an order that waits for an id holds up no other room, and no other room holds it up" {
+  with_hub(() => {
+    join_both(["slack", "irc"])
+    say_in("general", "slack", "s1", "ann", "tea?")
+    _ = send("irc", done(1))
+    say_in("general", "slack", "s2", "bob", "yes", reply_to: "s1")
+    say_in("infra", "slack", "s3", "cy", "down")
+    expect receive("irc") == [at("infra", post(2, "<cy> down"))]
+
+    var lines = List<Text>()
+    for n in 0..6 {
+      wait(1s)
+      lines.append(send("irc", at("infra", message("i{n}", "cy", "up"))))
+    }
+
+    expect lines.has(at("general", post(3, "<bob> yes")))
+  })
+}
+
+test "a hello lists 1 to 1,000 different rooms, each of 1 to 256 bytes" {
+  with_hub(() => {
+    names = List.filled_by(1_001, n => n.zero_pad(256))
+    bad = [[], ["a", "a"], [""], ["好".repeat(86)], names].map(rooms => listing(rooms))
+    for more in bad + [`,"rooms":null`, `,"rooms":"a"`] {
+      expect_refused("irc", hello("irc", more: more))
+      close("irc")
+    }
+
+    join("irc", more: listing(names[1..]))
+    say_in(names[1_000], "irc", "i1", "ann", "hi")
+  })
+}
+
+test "a line has to be in one of its bridge's rooms" {
+  with_hub(() => {
+    join_both(["slack", "irc"])
+    join("tg")
+    for line in [message("1", "ann", "hi"), edit_to("1", "hi")] {
+      for bad in [line, at("General", line), at("main", line)] { expect_refused("slack", bad) }
+      expect_refused("tg", at("general", line))
+      expect_refused("tg", at("main", line).replace(`"main"`, "null"))
+    }
+
+    expect send("tg", at("main", message("t1", "ann", "hi"))) == [heard("t1", "relayed")]
+    for bridge in ["slack", "irc", "tg"] { expect receive(bridge) == [] }
+
+    close("irc")
+    join("irc", more: listing(["main"]))
+    expect_refused("irc", message("i1", "bob", "hi"))
+    say("tg", "t2", "ann", "again")
+    expect receive("irc") == [at("main", post(1, "<ann> again"))]
+  })
+}
+
+test "a field that may be left out may still be null" {
+  with_hub(() => {
+    join("irc")
+    expect send("irc", message("i1", "ann", "hi", "x").replace(`"x"`, "null"))
+      == [heard("i1", "relayed")]
+  })
+}
+
 // ## Data from before there were rooms
 
 // The last build without rooms saved this. slack reported s1, ann, 早, and s2, bob, 安. irc
@@ -729,6 +892,19 @@ fn with_old_data(scenario: fn()) {
   scenarios.run(main, autostart: false, settings: hub_settings().map(it => it[..]), () => {
     for (name, bytes) in old_files { write_file("data/{name}", bytes) }
     scenario()
+  })
+}
+
+test "older data opens with everything in `main`" {
+  with_old_data(() => {
+    start([])
+    join("slack")
+    expect send("irc", hello("irc", more: listing(["main", "infra"])))
+      == [welcome("irc"), at("main", post(2, "<bob> 安"))]
+    expect send("irc", at("main", message("i1", "bot", "<ann> 早")))
+      == [at("main", heard("i1", "echo"))]
+    say_in("main", "irc", "i2", "cy", "好", reply_to: "i1")
+    expect receive("slack") == [post(1, "<cy> 好", reply_to: "s1")]
   })
 }
 

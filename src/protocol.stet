@@ -1,10 +1,12 @@
 // The lines that bridges and the hub exchange. Each is one JSON object, whose "type" says what it
 // is.
+import format { Flat }
 import json { Json }
 import ./inbound { Verdict }
 import ./length { Limit, Unit }
 import ./message { Edit, Id, Ids, Line }
 import ./profile { Profile, Template }
+import ./room { Room, Rooms }
 import ./state { Order }
 
 // The longest text fits even if every byte of it takes a six-byte escape.
@@ -23,7 +25,17 @@ pub data Hello {
   posts_as: Poster,
   name_is_shared: Bool = false,
   can_edit: Bool = true,
+  rooms: Rooms? = none,
 }
+
+// Go writes an empty list as null, and that mustn't put a bridge in `main`.
+pub Hello is Json { null_is_none = false }
+
+pub data Said { line: Flat<Line>, room: Room? = none }
+pub data Revised { change: Flat<Edit>, room: Room? = none }
+
+pub Said is Json { null_is_none = false }
+pub Revised is Json { null_is_none = false }
 
 // A longer list would hold up every room. Saved lists are older than this limit, and may be over
 // it.
@@ -32,7 +44,7 @@ pub type FewIds = Ids where it.size <= 10_000
 pub data Done { order: Int, id: Id? = none, ids: FewIds? = none } where id is none or ids is none
 pub data Failed { order: Int }
 
-pub type Request = hello(Hello) | message(Line) | revise(Edit) | done(Done) | failed(Failed)
+pub type Request = hello(Hello) | message(Said) | revise(Revised) | done(Done) | failed(Failed)
 
 pub Request is Json {
   tag = :member("type")
@@ -62,10 +74,11 @@ pub type ErrorCode =
 pub data Welcome { bridge: Text }
 pub data Problem { code: ErrorCode, detail: Text? = none }
 
-pub data Heard { id: Id, verdict: Verdict }
-pub data Post { order: Int, post_as: Text, text: Text, reply_to: Id? }
-pub data Replace { order: Int, ids: List<Id>, text: Text }
-pub data Delete { order: Int, ids: List<Id> }
+// Only a bridge that gave `rooms` is told the room.
+pub data Heard { id: Id, verdict: Verdict, room: Room? }
+pub data Post { order: Int, post_as: Text, text: Text, reply_to: Id?, room: Room? }
+pub data Replace { order: Int, ids: List<Id>, text: Text, room: Room? }
+pub data Delete { order: Int, ids: List<Id>, room: Room? }
 
 pub type Notice =
   | welcome(Welcome)
@@ -82,11 +95,11 @@ pub Notice is Json {
 
 pub fn Notice.line(self) -> Text { "{json.encode(self)}\n" }
 
-pub fn Notice.of(order: Order) -> Notice {
+pub fn Notice.of(order: Order, room: Room?) -> Notice {
   match order.action {
     :post(piece, poster, reply_to) =>
-      :post(Post { order: order.number, post_as: poster, text: piece.text(), reply_to })
-    :replace(piece, ids) => :replace(Replace { order: order.number, ids, text: piece.text() })
-    :delete(ids) => :delete(Delete { order: order.number, ids })
+      :post(Post { order: order.number, post_as: poster, text: piece.text(), reply_to, room })
+    :replace(piece, ids) => :replace(Replace { order: order.number, ids, text: piece.text(), room })
+    :delete(ids) => :delete(Delete { order: order.number, ids, room })
   }
 }

@@ -2,6 +2,8 @@
 
 pub type Room = Text where 1 <= it.size <= 256
 
+pub type Rooms = List<Room> where 1 <= it.size <= 1_000 and Set.of(it).size == it.size
+
 // The only room of a bridge that lists none, and of all that was saved before there were rooms.
 pub const main_room: Room = "main"
 

@@ -4,7 +4,7 @@ import server/store
 import ./echo { Expectation }
 import ./message { Id, Ids, Line, Message, MessageNumber }
 import ./profile { Piece, Profile }
-import ./room { Seat }
+import ./room { Room, Rooms, Seat, main_room }
 import ./upgrade
 
 pub type Action =
@@ -22,11 +22,20 @@ pub fn Action.piece(self) -> Piece? {
 // Which piece of which message something is. An original is all one piece.
 pub data Place { message: MessageNumber, piece: Size }
 
-// One thing for a bridge to do. Each bridge's orders are numbered from 1.
+// One thing for a bridge to do. Each bridge's orders are numbered from 1, across its rooms.
 pub data Order { number: Int, place: Place, action: Action, before: Progress = Progress {} }
+
+pub data OrderIndexes { number: store.Index<(Text, Int)> }
+
+pub OrderIndexes is store.Indexes<Seat, Order> {
+  fn add_keys(edit self, seat: Seat, order: Order) {
+    @number.add_unique((seat.bridge, order.number))
+  }
+}
 
 pub data Bridge {
   profile: Profile,
+  names_rooms: Bool = false,  // Whether its latest hello gave `rooms`.
   session: Int = 1,  // Counts the bridge's hellos. Only its latest connection may act for it.
   last_order: Int = 0,
   old_order: Order? = none,  // Only in data from before rooms, until upgrade.stet has moved it.
@@ -124,8 +133,11 @@ pub data Progress {
 pub data State {
   bridges: store.Table<Text, Bridge> = store.Table(),
   seats: store.Table<Seat, Presence> = store.Table(),
-  orders: store.Table<Seat, Order> = store.Table(),  // Those that are yet to be answered.
   agenda: store.Table<Seat, Appointment, store.InMemory, AgendaIndexes> = store.Table(),
+
+  // Those that are yet to be answered.
+  orders: store.Table<Seat, Order, store.InMemory, OrderIndexes> = store.Table(),
+
   messages: store.Table<MessageNumber, Message> = store.Table(),
   last_message: MessageNumber = 0,
   text_size: Int = 0,  // The total of the messages' texts, in bytes.
@@ -218,23 +230,48 @@ pub fn State.presence(self, seat: Seat) -> Presence {
 
 pub fn State.clock(self, seat: Seat) -> Duration { @presence(seat).clock }
 
-pub fn State.greet(edit self, name: Str, profile: Profile, now: Moment) -> Session {
+// Whether the bridge's latest hello had the room.
+pub fn State.is_present(self, seat: Seat) -> Bool {
+  @seats.get(seat) is some(presence) and presence.session == @bridge(seat.bridge).session
+}
+
+// Returns the bridges that are in a room, whether or not they're connected.
+pub fn State.members(self, room: Room) -> List<Text> {
+  @bridges.all().keys().filter(bridge => @is_present(Seat { bridge, room }))
+}
+
+// Returns the room as the seat's bridge is told it.
+pub fn State.shown_room(self, seat: Seat) -> Room? {
+  if @bridge(seat.bridge).names_rooms { seat.room } else { none }
+}
+
+pub fn State.greet(
+  edit self,
+  name: Str,
+  profile: Profile,
+  now: Moment,
+  rooms: Rooms? = none,
+) -> Session {
   claim if (old self).never_returns() { @never_returns() }
 
   if not @bridges.has(name) {
-    @bridges.insert(name, Bridge { profile, last_active: now })
+    @bridges.insert(name, Bridge { profile, names_rooms: rooms is not none, last_active: now })
   } else {
     _ = @bridges.update(name, bridge => {
       bridge.profile = profile
+      bridge.names_rooms = rooms is not none
       bridge.session += 1
       bridge.last_active = now
     })
   }
 
   bridge = @bridge(name)
-  seat = Seat.in_main(name)
-  clock = @seats.get(seat)?.clock else 0s
-  @seats.put(seat, Presence { session: bridge.session, clock, lag: bridge.clock - clock })
+  for room in (rooms else [main_room]) {
+    seat = Seat { bridge: name, room }
+    clock = @seats.get(seat)?.clock else 0s
+    @seats.put(seat, Presence { session: bridge.session, clock, lag: bridge.clock - clock })
+  }
+
   Session { bridge: name, number: bridge.session }
 }
 

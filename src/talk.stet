@@ -10,11 +10,9 @@ import server/rules
 import server/saved_state
 import ./agenda
 import ./protocol { Notice, Problem, Request, Welcome, max_line_size }
-import ./room { Seat }
+import ./room { Room }
 import ./state { Order, Session, State, database }
 import ./turn
-
-const max_hello_size = 4_096
 
 pub const options: listener.Options = listener.Options {
   request_read_timeout: 60s,
@@ -53,8 +51,8 @@ fn serve(edit connection: listener.Connection, tokens: config.Tokens) {
     match duty {
       :leave => fail Problem { code: :replaced }
       :advance => _ = peer.act(none)
-      :send(order) => {
-        connection.send(Notice.of(order).line())
+      :send(order, room) => {
+        connection.send(Notice.of(order, room).line())
         last_sent = order.number
       }
       :listen(patience) => {
@@ -66,12 +64,13 @@ fn serve(edit connection: listener.Connection, tokens: config.Tokens) {
 }
 
 // The patience counts from the bridge's last turn.
-type Duty = leave | advance | send(Order) | listen(patience: Duration?)
+type Duty = leave | advance | send(Order, Room?) | listen(patience: Duration?)
 
 fn next_duty(state: State, session: Session, last_sent: Int) -> Duty {
   if not state.is_current(session) { return :leave }
-  if state.orders.get(Seat.in_main(session.bridge)) is some(order) and order.number > last_sent {
-    return :send(order)
+  orders = state.orders.all_by(it => it.number).under(session.bridge)
+  if orders.after((session.bridge, last_sent)).limit(1).to_list() is [(seat, order)] {
+    return :send(order, state.shown_room(seat))
   }
 
   (_, left) = agenda.first(state, session.bridge) else return :listen(none)
@@ -120,7 +119,7 @@ fn Peer.act(edit self, request: Request?) -> Notice? {
 
 fn sign_in(edit connection: listener.Connection, tokens: config.Tokens) -> Session {
   connection.mark_idle()
-  :hello(hello) = parse(connection.read_line(max_hello_size))
+  :hello(hello) = parse(connection.read_line(max_line_size))
     else fail Problem { code: :bad_request, detail: "the first line has to be a hello" }
 
   name = match auth_throttle.verify_token_text(connection.socket, hello.token, tokens) {
@@ -134,7 +133,10 @@ fn sign_in(edit connection: listener.Connection, tokens: config.Tokens) -> Sessi
     fail Problem { code: :bad_request, detail: "the label is too long for the limit" }
   }
 
-  database.change(rules.no_caller(), (state, tx) => turn.greet(edit state, name, profile, tx.now))
+  database.change(
+    rules.no_caller(),
+    (state, tx) => turn.greet(edit state, name, profile, tx.now, hello.rooms),
+  )
 }
 
 fn parse(line: [u8]) -> Request {

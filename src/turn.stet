@@ -8,18 +8,24 @@ import ./listed
 import ./outbound
 import ./profile { Profile }
 import ./protocol { Heard, Notice, Problem, Request }
-import ./room { Seat }
+import ./room { Room, Rooms, Seat, main_room }
 import ./state { Session, State }
 
-pub fn greet(edit state: State, bridge: Str, profile: Profile, now: Moment) -> Session {
+pub fn greet(
+  edit state: State,
+  bridge: Str,
+  profile: Profile,
+  now: Moment,
+  rooms: Rooms? = none,
+) -> Session {
   claim if (old state).never_returns() { state.never_returns() }
 
-  session = state.greet(bridge, profile, now)
-  agenda.review(edit state, Seat.in_main(bridge))
+  session = state.greet(bridge, profile, now, rooms)
+  agenda.review_bridge(edit state, bridge, rooms else [main_room])
   session
 }
 
-// Carries out the bridge's request, if it has one, and then gives it its next order.
+// Carries out the bridge's request, if it has one, and then gives it its next order in that room.
 pub fn take_turn(
   edit state: State,
   bridge: Str,
@@ -29,10 +35,9 @@ pub fn take_turn(
 ) -> Notice? {
   claim if (old state).never_returns() { state.never_returns() }
 
-  spec at = Seat.in_main(bridge)
+  spec at = seat_for(old state, bridge, request)
 
-  // Another seat's echoes stay awaited, and a message waits for it for as long as it's
-  // remembered.
+  // Another seat's echoes stay awaited, and a message waits for it for as long as it's remembered.
   claim every key: (Seat, Int) {
     if key.0 != at {
       identical(state.awaited.row(key), (old state).awaited.row(key))
@@ -43,13 +48,13 @@ pub fn take_turn(
   }
 
   // What the bridge is told about an awaited post, if that's in time, is never that it was relayed.
-  spec clock = old state.bridge(bridge).clock_at(now) - old state.presence(at).lag
-  claim if request is some(:message(line)) {
+  claim if request is some(:message(said)) and at is some(seat) {
+    line = said.line.value
     every key: awaiting.Key {
       every start: Size {
-        if key.0 == at
+        if key.0 == seat
             and awaiting.expects_text(old state, key, start, Sighting.of(line.speaker, line.text))
-            and not awaiting.is_overdue(old state, key, clock) {
+            and not awaiting.is_overdue(old state, key, clock_at(old state, seat, now)) {
           result is some(:heard(heard)) and heard.verdict != :relayed
         }
       }
@@ -57,19 +62,23 @@ pub fn take_turn(
   }
 
   // The same goes for a listed id, which stays awaited even if its message is forgotten.
-  claim if request is some(:message(line)) and listed.is_in_time(old state, (at, line.id), clock) {
+  claim if request is some(:message(said))
+      and at is some(seat)
+      and listed.is_in_time(old state, (seat, said.line.value.id), clock_at(old state, seat, now)) {
     result is some(:heard(heard)) and heard.verdict != :relayed
   }
 
   claim every key: (Seat, Text) {
     if (old state).listings.row(key) is not none
-        and (key.0 != at or listed.is_in_time(old state, key, clock)) {
+        and (key.0 != at or listed.is_in_time(old state, key, clock_at(old state, key.0, now))) {
       state.listings.row(key) is not none
     }
   }
 
-  seat = Seat.in_main(bridge)
+  chosen = seat_for(state, bridge, request)
   state.tick(bridge, now)
+  seat = chosen else return refusal(try request)
+
   state.tick_seat(seat)
   awaiting.expire(edit state, seat)
   listed.expire(edit state, seat)
@@ -81,11 +90,43 @@ pub fn take_turn(
   reply
 }
 
+spec fn clock_at(state: State, seat: Seat, now: Moment) -> Duration {
+  state.bridge(seat.bridge).clock_at(now) - state.presence(seat).lag
+}
+
+// Returns the seat that a request is about. A turn without one is for the seat that's next due.
+fn seat_for(state: State, bridge: Str, request: Request?) -> Seat? {
+  match (request else return agenda.first(state, bridge)?.0) {
+    :hello(_) => none
+    :message(said) => named_seat(state, bridge, said.room)
+    :revise(revised) => named_seat(state, bridge, revised.room)
+    :done(done) => state.orders.find(it => it.number, (bridge, done.order))?.0
+    :failed(failed) => state.orders.find(it => it.number, (bridge, failed.order))?.0
+  }
+}
+
+fn named_seat(state: State, bridge: Str, room: Room?) -> Seat? {
+  if room is none and state.bridge(bridge).names_rooms { return none }
+  seat = Seat { bridge, room: room else main_room }
+  if state.is_present(seat) { seat } else { none }
+}
+
+// Returns the reply to a request that has no seat. To answer an order twice does nothing.
+fn refusal(request: Request) -> Notice? {
+  match request {
+    :hello(_) => :error(Problem { code: :bad_request, detail: "hello was already said" })
+    :message(_) | :revise(_) =>
+      :error(Problem { code: :bad_request, detail: "room has to be one that the hello had" })
+    :done(_) | :failed(_) => none
+  }
+}
+
 fn apply(edit state: State, seat: Seat, request: Request) -> Notice? {
   claim if (old state).never_returns() { state.never_returns() }
   claim state.spares_others(old state, seat)
   claim listed.keeps_listings(old state, state)
-  claim if request is :message(line) {
+  claim if request is :message(said) {
+    line = said.line.value
     every key: awaiting.Key {
       every start: Size {
         if key.0 == seat
@@ -96,11 +137,17 @@ fn apply(edit state: State, seat: Seat, request: Request) -> Notice? {
     }
   }
 
+  room = state.shown_room(seat)
   match request {
-    :hello(_) => :error(Problem { code: :bad_request, detail: "hello was already said" })
-    :message(line) => :heard(Heard { id: line.id, verdict: inbound.hear(edit state, seat, line) })
-    :revise(change) =>
-      :heard(Heard { id: change.id, verdict: inbound.hear_edit(edit state, seat, change) })
+    :hello(_) => refusal(request)
+    :message(said) => {
+      line = said.line.value
+      :heard(Heard { id: line.id, verdict: inbound.hear(edit state, seat, line), room })
+    }
+    :revise(revised) => {
+      change = revised.change.value
+      :heard(Heard { id: change.id, verdict: inbound.hear_edit(edit state, seat, change), room })
+    }
     :done(done) => {
       outbound.confirm(edit state, seat, done.order, done.id, done.ids)
       none

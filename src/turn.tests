@@ -5,6 +5,7 @@ import ./inbound { Verdict }
 import ./message { Edit, Id, Line }
 import ./profile { Profile }
 import ./protocol { Done, Failed }
+import ./requests { revising, saying }
 import ./state { Order }
 
 table Service | label: Str  | posts_as: Str | limit: Size | gives_ids: Bool | can_edit: Bool {
@@ -173,7 +174,7 @@ fn World.say(edit self, service: Service, person: Person, text: Str, reply_to: u
     }
   }
 
-  verdict = @send(service, :message(line))
+  verdict = @send(service, saying(line))
   @said.push(Said { service, id: line.id, person, text, reply_to: parent })
 
   // Under their own name, a person may say just what the bridge is about to post for them. They're
@@ -188,7 +189,7 @@ fn World.say(edit self, service: Service, person: Person, text: Str, reply_to: u
 
 fn World.revise(edit self, which: Size, text: Str) {
   said = copy @said[which]
-  verdict = @send(said.service, :revise(Edit { id: said.id, text }))
+  verdict = @send(said.service, revising(Edit { id: said.id, text }))
   if not @is_remembered(which) {
     expect verdict == :unknown
     return
@@ -315,7 +316,7 @@ fn World.replace(edit self, post: Visible, ids: [Id]) -> List<Id> {
     if named.has(shown) { shown = Visible { ..post, ids: shown.ids } }
   }
 
-  verdict = @send(post.service, :revise(Edit { id: ids[0], text: post.body }))
+  verdict = @send(post.service, revising(Edit { id: ids[0], text: post.body }))
   expect verdict == :echo or (verdict == :unknown and not @is_remembered(post.said))
   named.flat_map(shown => shown.ids)
 }
@@ -329,7 +330,7 @@ fn World.delete(edit self, service: Service, which: Size, ids: [Id]) {
 fn World.report(edit self, service: Service) -> Bool {
   index = @echoes.find_where(echo => echo.service == service) else return false
   line = @echoes.remove(index).line
-  expect @send(service, :message(line)) == :echo
+  expect @send(service, saying(line)) == :echo
   true
 }
 
