@@ -16,6 +16,7 @@ pub fn first(state: State, bridge: Str) -> (Seat, Duration)? {
 
 // A hello has to be followed by this.
 pub fn review_bridge(edit state: State, bridge: Str, rooms: [Room]) {
+  for seat in state.agenda.all_by(it => it.due).under(bridge).keys() { state.agenda.remove(seat) }
   for room in rooms { review(edit state, Seat { bridge, room }) }
 }
 
@@ -25,7 +26,7 @@ pub fn review_room(edit state: State, room: Room) {
     seat = Seat { bridge, room }
 
     // A seat that's due is reviewed on its own turn, which for a bridge that's away may be far off.
-    if state.seats.has(seat) and state.agenda.get(seat) != at_once { review(edit state, seat) }
+    if state.is_present(seat) and state.agenda.get(seat) != at_once { review(edit state, seat) }
   }
 }
 
@@ -36,6 +37,7 @@ pub fn review(edit state: State, seat: Seat) {
 }
 
 fn needed(state: State, seat: Seat) -> Appointment? {
+  if not state.is_present(seat) { return none }
   left = match plan.next_step(state, seat) {
     // A seat's clock only moves on its turns, so it takes one when an echo falls due.
     :rest => try awaiting.time_left(state, seat)

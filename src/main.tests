@@ -881,6 +881,80 @@ test "a field that may be left out may still be null" {
   })
 }
 
+// ## Leaving a room
+
+// Says hello again, and returns the orders that follow the welcome.
+fn relist(bridge: Str, rooms: [Text], more: Str = "") -> List<Text> {
+  close(bridge)
+  lines = send(bridge, hello(bridge, more: listing(rooms) + more))
+  expect lines.first() == welcome(bridge)
+  lines[1..]
+}
+
+test "a bridge that leaves a room misses what's said meanwhile, and loses nothing older" {
+  with_hub(() => {
+    join_both(["slack", "irc"])
+    say_in("infra", "slack", "s1", "ann", "七點")
+    _ = send("irc", done_with(1, ["i1"]))
+    say_in("infra", "slack", "s2", "bob", "好")
+    expect relist("irc", ["general"]) == []
+    expect_refused("irc", at("infra", message("i2", "cy", "hi")))
+
+    say_in("infra", "slack", "s3", "cy", "密碼")
+    revise_in("infra", "slack", "s3", "新密碼")
+    revise_in("infra", "slack", "s1", "八點")
+    expect receive("irc") == []
+
+    expect relist("irc", ["general", "infra"]) == [at("infra", post(2, "<bob> 好"))]
+    expect send("irc", done(2)) == [at("infra", edit_order(3, ["i1"], "<ann> 八點"))]
+    expect send("irc", done(3)) == []
+    revise_in("infra", "slack", "s3", "更新的密碼")
+    expect receive("irc") == []
+  })
+}
+
+test "an order can be answered from outside its room, and the next one waits for the return" {
+  with_hub(() => {
+    join_both(["slack", "irc"])
+    for id in ["s1", "s2"] { say_in("infra", "slack", id, "ann", id) }
+    expect relist("irc", ["general"]) == []
+    expect send("irc", each(done(1), failed(1))) == []
+    say_in("general", "slack", "s3", "ann", "s3")
+    third = at("general", post(2, "<ann> s3"))
+    expect receive("irc") == [third]
+    expect relist("irc", ["general", "infra"]) == [third, at("infra", post(3, "<ann> s2"))]
+  })
+}
+
+test "the time that a bridge spends out of a room doesn't count against an echo" {
+  with_hub(() => {
+    join_both(["slack", "irc"])
+    say_in("infra", "slack", "s1", "ann", "hi")
+    answers_outside = each(false, true)
+    if not answers_outside { _ = send("irc", done(1)) }
+    _ = relist("irc", ["general"])
+    if answers_outside { expect send("irc", done(1)) == [] }
+    wait(1h, jumps: 5)
+    say_in("general", "irc", "i1", "bob", "still here")
+    expect send("irc", done(1)) == []
+
+    expect relist("irc", ["general", "infra"], shared_name) == []
+    (delay, verdict) = each((290s, "echo"), (300s, "relayed"))
+    wait(delay)
+    expect send("irc", at("infra", message("i1", "bot", "<ann> hi")))
+      == [at("infra", heard("i1", verdict))]
+  })
+}
+
+test "a hello without `rooms` leaves all but `main`, and its orders have no room" {
+  with_hub(() => {
+    for bridge in ["slack", "irc"] { join(bridge, more: listing(["main", "infra"])) }
+    for room in ["infra", "main"] { say_in(room, "slack", "s1", "ann", room) }
+    close("irc")
+    expect send("irc", hello("irc")) == [welcome("irc"), post(2, "<ann> main")]
+  })
+}
+
 // ## Data from before there were rooms
 
 // The last build without rooms saved this. slack reported s1, ann, 早, and s2, bob, 安. irc

@@ -13,7 +13,7 @@ import ./state { Action, Bridge, Order, Place, Posted, Progress, State }
 const id_patience = 5s
 
 pub type Step =
-  | rest                   // The bridge is busy, or has nothing to do.
+  | rest                   // The bridge is busy, is out of the room, or has nothing to do.
   | wait(Duration)         // The next order needs an id that may be on its way.
   | finish(MessageNumber)  // The bridge's copy of this message is up to date.
   | issue(order: Order, after: Progress)
@@ -110,7 +110,7 @@ pub fn next_step(state: State, seat: Seat) -> Step {
     poster == state.profile(seat).poster_for(state.message(order.place.message).author)
   }
 
-  claim if result is :issue(_, _) { state.orders.row(seat) is none }
+  claim if result is :issue(_, _) { state.orders.row(seat) is none and state.is_present(seat) }
 
   // No text is passed over, and a message only leaves the backlog when none is left to order.
   claim if result is :issue(order, after) { goes_on(state, seat, order, after) }
@@ -118,12 +118,12 @@ pub fn next_step(state: State, seat: Seat) -> Step {
     any reached: Progress { is_all_posted(state, seat, number, reached) }
   }
 
-  // A bridge only rests while it has an order to answer, or no message is waiting for it.
-  claim if result is :rest and state.orders.row(seat) is none {
+  // A bridge only rests while it has an order to answer, is out of the room, or has nothing due.
+  claim if result is :rest and state.orders.row(seat) is none and state.is_present(seat) {
     every number: MessageNumber { state.backlog.row((seat, number)) is none }
   }
 
-  if state.orders.has(seat) { return :rest }
+  if state.orders.has(seat) or not state.is_present(seat) { return :rest }
   [((_, number), start)] = state.backlog.all().under(seat).limit(1).to_list() else return :rest
 
   bridge = state.bridge(seat.bridge)

@@ -284,8 +284,9 @@ pub fn State.tick(edit self, name: Str, now: Moment) {
   })
 }
 
-// Brings a seat's clock up to its bridge's.
+// Brings a seat's clock up to its bridge's. It stands still while the bridge is out of the room.
 pub fn State.tick_seat(edit self, seat: Seat) {
+  if not @is_present(seat) { return }
   clock = @bridge(seat.bridge).clock
   _ = @seats.update(seat, presence => { presence.clock = clock - presence.lag })
 }

@@ -55,6 +55,7 @@ fn serve(edit connection: listener.Connection, tokens: config.Tokens) {
         connection.send(Notice.of(order, room).line())
         last_sent = order.number
       }
+      :skip(number) => last_sent = number
       :listen(patience) => {
         news = database.watch(state => next_duty(state, session, last_sent) != duty)
         peer.listen(edit connection, news, patience)
@@ -63,14 +64,22 @@ fn serve(edit connection: listener.Connection, tokens: config.Tokens) {
   }
 }
 
-// The patience counts from the bridge's last turn.
-type Duty = leave | advance | send(Order, Room?) | listen(patience: Duration?)
+type Duty =
+  | leave
+  | advance
+  | send(Order, Room?)
+  | skip(order: Int)             // It's for a room that the bridge has left.
+  | listen(patience: Duration?)  // That counts from the bridge's last turn.
 
 fn next_duty(state: State, session: Session, last_sent: Int) -> Duty {
   if not state.is_current(session) { return :leave }
   orders = state.orders.all_by(it => it.number).under(session.bridge)
   if orders.after((session.bridge, last_sent)).limit(1).to_list() is [(seat, order)] {
-    return :send(order, state.shown_room(seat))
+    return if state.is_present(seat) {
+      :send(order, state.shown_room(seat))
+    } else {
+      :skip(order.number)
+    }
   }
 
   (_, left) = agenda.first(state, session.bridge) else return :listen(none)
