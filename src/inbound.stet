@@ -81,7 +81,7 @@ pub spec fn is_accepted(before: State, after: State, seat: Seat, line: Line) -> 
     and (message.text == line.text and message.parent == parent)
     and after.links.row((seat, line.id)) is some(link)
     and (link.role is :original and link.place.message == number)
-    and every other in before.members(seat.room) {
+    and every other in before.witnesses(seat.room, line) {
       if other != seat.bridge {
         after.is_due(Seat { bridge: other, room: seat.room }, number)
       }
@@ -98,7 +98,7 @@ fn relay(edit state: State, seat: Seat, line: Line) {
   state.text_size += line.text.size
   state.last_message += 1
   number = state.last_message
-  state.messages.insert(number, Message(seat, line, parent, state.members(seat.room)))
+  state.messages.insert(number, Message(seat, line, parent, state.witnesses(seat.room, line)))
   state.links.insert((seat, line.id), Link {
     place: Place { message: number, piece: 0 },
     role: :original,

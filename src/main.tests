@@ -946,6 +946,27 @@ test "the time that a bridge spends out of a room doesn't count against an echo"
   })
 }
 
+test "a line that waited for `done` is for those who were in the room when it was first heard" {
+  with_hub(() => {
+    join_both(["slack", "irc"])
+    join_discord(both_rooms)
+    say_in("infra", "slack", "s1", "ann", "密碼")
+    _ = send("irc", done(1))
+    for id in ["hers", "copy"] {
+      forged = message(id, "ann", "密碼").trim_suffix("}") + `,"witnesses":["tg"]}`
+      expect send("discord", at("infra", forged)).last() == at("infra", heard(id, "echo"))
+    }
+
+    _ = relist("irc", ["general"])
+    join_both(["tg"])
+    if each(false, true) { _ = relist("discord", ["general"]) }
+    expect send("discord", each(done(1), done(1, "copy"), done_with(1, ["copy"]), failed(1))) == []
+    expect receive("slack") == [at("infra", post(1, "<ann> 密碼"))]
+    expect receive("tg") == []
+    expect relist("irc", ["infra"]) == [at("infra", post(2, "<ann> 密碼"))]
+  })
+}
+
 test "a hello without `rooms` leaves all but `main`, and its orders have no room" {
   with_hub(() => {
     for bridge in ["slack", "irc"] { join(bridge, more: listing(["main", "infra"])) }
@@ -995,7 +1016,9 @@ test "whatever fails as older data is opened, its orders, ids, echoes and waitin
     expect send("discord", discord_hello())
       == [welcome("discord"), post(2, "安").replace(`"bot"`, `"bob"`)]
     discord_echo("d1", "rewritten")
+    join("tg")
     expect send("discord", done(2)) == []
+    expect receive("tg") == []
     expect receive("slack") == [post(1, "<bob> 安")]
     revise("slack", "s1", "早安")
     expect receive("discord") == [edit_order(3, ["d1"], "早安")]

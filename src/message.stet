@@ -1,4 +1,6 @@
 // What people say, as a bridge reports it and as the hub keeps it.
+import json { Json }
+import server/store
 import ./profile { Author }
 import ./room { Room, Seat, main_room }
 
@@ -14,7 +16,18 @@ pub type Speaker = Text where 1 <= it.size <= 256 and not it.has_controls()
 pub type Content = Text where it.size <= max_text_size
 
 // Something that appeared in a bridge's chat. A person may have said it, or it may be an echo.
-pub data Line { id: Id, speaker: Speaker, text: Content, reply_to: Id? = none }
+pub data Line {
+  id: Id,
+  speaker: Speaker,
+  text: Content,
+  reply_to: Id? = none,
+
+  // Who was in the room when the hub first heard it, since it may only be relayed later.
+  witnesses: List<Text>? = none,
+}
+
+pub Line is Json { skip witnesses }
+pub Line is store.Row
 
 pub data Edit { id: Id, text: Content }
 

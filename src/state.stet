@@ -240,6 +240,11 @@ pub fn State.members(self, room: Room) -> List<Text> {
   @bridges.all().keys().filter(bridge => @is_present(Seat { bridge, room }))
 }
 
+// Returns the bridges that were in the room when a line was first heard, which may be now.
+pub fn State.witnesses(self, room: Room, line: Line) -> List<Text> {
+  line.witnesses else @members(room)
+}
+
 // Returns the room as the seat's bridge is told it.
 pub fn State.shown_room(self, seat: Seat) -> Room? {
   if @bridge(seat.bridge).names_rooms { seat.room } else { none }

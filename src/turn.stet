@@ -5,6 +5,7 @@ import ./echo { Sighting }
 import ./history { Limits }
 import ./inbound
 import ./listed
+import ./message { Line }
 import ./outbound
 import ./profile { Profile }
 import ./protocol { Heard, Notice, Problem, Request }
@@ -141,7 +142,7 @@ fn apply(edit state: State, seat: Seat, request: Request) -> Notice? {
   match request {
     :hello(_) => refusal(request)
     :message(said) => {
-      line = said.line.value
+      line = Line { ..said.line.value, witnesses: state.members(seat.room) }
       :heard(Heard { id: line.id, verdict: inbound.hear(edit state, seat, line), room })
     }
     :revise(revised) => {

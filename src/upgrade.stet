@@ -1,7 +1,7 @@
 // Opens data that was saved before there were rooms, with everything in `main`.
 import ./message { MessageNumber }
 import ./room { Seat }
-import ./state { Presence, State }
+import ./state { Awaited, Presence, State }
 
 // The store calls these three on its old keys, which had a bridge's name in place of a seat.
 pub fn id_in_main(key: (Text, Text)) -> (Seat, Text)? { (Seat.in_main(key.0), key.1) }
@@ -19,11 +19,25 @@ pub fn is_needed(state: State) -> Bool { state.bridges.size() > 0 and state.seat
 pub fn seat_bridges(edit state: State) {
   claim if (old state).never_returns() { state.never_returns() }
 
-  for name in state.bridges.all().keys() {
+  names = state.bridges.all().keys()
+  for name in names {
     bridge = state.bridge(name)
     seat = Seat.in_main(name)
     state.seats.put(seat, Presence { session: bridge.session, clock: bridge.clock })
     if bridge.old_order is some(order) { state.orders.put(seat, order) }
     _ = state.bridges.update(name, row => { row.old_order = none })
   }
+
+  for key in state.awaited.all().keys() {
+    _ = state.awaited.update(key, awaited => set_witnesses(edit awaited, names))
+  }
+
+  for key in state.ended.all().keys() {
+    _ = state.ended.update(key, awaited => set_witnesses(edit awaited, names))
+  }
+}
+
+// A line that was taken for an echo may yet be relayed, but not to a bridge that joins later.
+fn set_witnesses(edit awaited: Awaited, names: [Text]) {
+  for edit line in awaited.lines { line.witnesses = copy names }
 }
