@@ -1,4 +1,4 @@
-// Keeps the hub's memory within bounds, by forgetting its oldest messages.
+// Keeps the hub's memory within bounds, by forgetting the oldest messages of its fullest rooms.
 import ./agenda
 import ./message { MessageNumber }
 import ./room { Seat }
@@ -24,9 +24,16 @@ pub fn trim(edit state: State, limits: Limits = Limits {}) {
 
   claim if (old state).never_returns() { state.never_returns() }
 
-  while state.messages.size() > limits.messages or state.text_size > limits.text_size {
-    oldest = state.messages.all().limit(1).keys().first() else panic("only messages have text")
-    forget(edit state, oldest)
+  while state.messages.size() > limits.messages {
+    [fullest] =
+      state.usage.all_by(it => it.messages).limit(1).values() else panic("each message is counted")
+    forget(edit state, fullest.oldest)
+  }
+
+  while state.text_size > limits.text_size {
+    [fullest] =
+      state.usage.all_by(it => it.text_size).limit(1).values() else panic("only messages have text")
+    forget(edit state, fullest.oldest)
   }
 }
 
@@ -39,6 +46,7 @@ fn forget(edit state: State, number: MessageNumber) {
   message = state.message(number)
   state.messages.remove(number)
   state.text_size -= message.text.size
+  state.recount(message.room)
   for at, bridge in message.audience {
     invariant every key: (Seat, MessageNumber) {
       state.backlog.row(key)

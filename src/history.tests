@@ -2,6 +2,7 @@ import ./inbound
 import ./message { Edit, Line }
 import ./outbound
 import ./profile { Profile }
+import ./room { Room }
 
 const irc = Seat.in_main("irc")
 const slack = Seat.in_main("slack")
@@ -60,4 +61,103 @@ test "a reply doesn't point to a forgotten message, though its late echo has lef
 
   outbound.advance(edit state, irc)
   expect state.orders.get(irc)?.action is some(:post(_, _, none))
+}
+
+// ## Several rooms
+
+const rooms: List<Room> = ["general", "infra", "random"]
+
+fn hub_with_rooms() -> State {
+  var state = State {}
+  profile = Profile { limit: 400, unit: :bytes, label: "", posts_as: `{name}` }
+  for name in ["irc", "slack"] { _ = state.greet(name, profile, Moment.epoch(), rooms) }
+  state
+}
+
+fn State.say(edit self, room: Room, id: Str, text: Str) {
+  line = Line { id, speaker: "ann", text }
+  expect inbound.hear(edit self, Seat { bridge: "slack", room }, line) == :relayed
+}
+
+test "a quiet room keeps its ids and its posts when a busy one loses a newer message" {
+  var state = hub_with_rooms()
+  quiet = Seat { bridge: "irc", room: "infra" }
+  state.say("infra", "q1", "hi")
+  outbound.advance(edit state, quiet)
+  outbound.confirm(edit state, quiet, 1, none, ["i1"])
+  for id in ["g1", "g2"] { state.say("general", id, "hi") }
+  trim(edit state, each(Limits { messages: 2 }, Limits { text_size: 4 }))
+  expect state.messages.all().keys() == [1, 3]
+
+  change = Edit { id: "q1", text: "bye" }
+  expect inbound.hear_edit(edit state, Seat { bridge: "slack", room: "infra" }, change) == :relayed
+  outbound.advance(edit state, quiet)
+  expect state.orders.get(quiet)?.action is some(:replace(_, ids)) and ids == ["i1"]
+  expect state.posted.has((quiet, 1, 0))
+}
+
+// A message in the slow model. With so few sizes, there are many ties.
+data Kept { number: MessageNumber, room: Room, size: Int }
+type Small = Size where it <= 4
+type Step = say(room: u8, size: Small) | revise(which: u8, size: Small)
+
+// Forgets the oldest message whose room weighs as much as any does.
+fn forget_plainly(edit kept: List<Kept>, weigh: fn(Kept) -> Int) {
+  weights = kept.map(one => kept.filter(other => other.room == one.room).sum(other => weigh(other)))
+  _ = kept.remove(weights.find_where(weight => weight == weights.max()) else panic("there's one"))
+}
+
+test "the fullest room's oldest message goes, by count and then by size, and in a tie the older" (
+  steps: List<Step>,
+  count: u8,
+  size: u8,
+) {
+  limits = Limits { messages: count % 8, text_size: size % 20 }
+  var state = hub_with_rooms(), kept = List<Kept>()
+  for step in steps {
+    match step {
+      :say(which, length) => {
+        room = rooms[which % 3]
+        state.say(room, "{state.last_message + 1}", "a".repeat(length))
+        kept.push(Kept { number: state.last_message, room, size: length })
+      }
+      :revise(which, length) => if not kept.is_empty() {
+        edit one = kept[which % kept.size]
+        one.size = length
+        change = Edit { id: "{one.number}", text: "a".repeat(length) }
+        expect inbound.hear_edit(edit state, Seat { bridge: "slack", room: one.room }, change)
+          != :unknown
+      }
+    }
+
+    trim(edit state, limits)
+    while kept.size > limits.messages { forget_plainly(edit kept, _ => 1) }
+    while kept.sum(one => one.size) > limits.text_size {
+      forget_plainly(edit kept, one => one.size)
+    }
+
+    expect state.messages.all().keys() == kept.map(one => one.number)
+  }
+}
+
+test "a busy room doesn't push out a quiet one at 50,000 messages" {
+  set_time_limit(120s)
+  var state = hub_with_rooms()
+  state.say("infra", "q1", "q1")
+  for n in 1..=50_000 { state.say("general", "g{n}", "g{n}") }
+  trim(edit state)
+
+  for (room, first) in [("infra", "q1"), ("general", "g2")] {
+    seat = Seat { bridge: "irc", room }
+    outbound.advance(edit state, seat)
+    expect state.orders.get(seat)?.action.piece()?.body == first
+  }
+
+  for (room, id, verdict) in [
+    ("general", "g1", inbound.Verdict.unknown),
+    ("infra", "q1", :relayed),
+  ] {
+    change = Edit { id, text: "changed" }
+    expect inbound.hear_edit(edit state, Seat { bridge: "slack", room }, change) == verdict
+  }
 }

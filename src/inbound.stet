@@ -104,6 +104,7 @@ fn relay(edit state: State, seat: Seat, line: Line) {
     role: :original,
   })
 
+  state.recount(seat.room)
   state.schedule_everywhere(number)
 }
 
@@ -152,6 +153,7 @@ pub fn hear_edit(edit state: State, seat: Seat, change: Edit) -> Verdict {
 
   state.text_size += change.text.size - earlier.size
   _ = state.messages.update(number, message => { message.text = change.text })
+  state.recount(seat.room)
   state.schedule_everywhere(number)
   :relayed
 }

@@ -40,7 +40,7 @@ fn main() {
   folder: Path = options.data?.path() else "data"
   with saved_state.Store = database.open_in(folder, saved_state.Options {}) {
     if upgrade.is_needed(database.state()) {
-      database.change(rules.no_caller(), (state, _) => upgrade.seat_bridges(edit state))
+      database.change(rules.no_caller(), (state, _) => upgrade.move_into_main(edit state))
     }
 
     database.upkeep().run(() => run_listener(options.listen, tokens))

@@ -112,6 +112,30 @@ pub ListingIndexes is store.Indexes<(Seat, Text), Listing> {
   }
 }
 
+pub data MessageIndexes { room: store.Index<Room> }
+
+pub MessageIndexes is store.Indexes<MessageNumber, Message> {
+  fn add_keys(edit self, _number: MessageNumber, message: Message) {
+    @room.add_amount(message.room, message.text.size)
+  }
+}
+
+// What the hub remembers of one room.
+pub data Usage { messages: Int, text_size: Size, oldest: MessageNumber }
+
+// The room that's next to lose a message comes first.
+pub data UsageIndexes {
+  messages: store.Index<(Int, MessageNumber)>,
+  text_size: store.Index<(Int, MessageNumber)>,
+}
+
+pub UsageIndexes is store.Indexes<Room, Usage> {
+  fn add_keys(edit self, _room: Room, usage: Usage) {
+    @messages.add((-usage.messages, usage.oldest))
+    @text_size.add((-usage.text_size, usage.oldest))
+  }
+}
+
 // When a seat next needs a turn, by its bridge's clock.
 pub data Appointment { due: Duration }
 
@@ -138,9 +162,10 @@ pub data State {
   // Those that are yet to be answered.
   orders: store.Table<Seat, Order, store.InMemory, OrderIndexes> = store.Table(),
 
-  messages: store.Table<MessageNumber, Message> = store.Table(),
+  messages: store.Table<MessageNumber, Message, store.InMemory, MessageIndexes> = store.Table(),
   last_message: MessageNumber = 0,
   text_size: Int = 0,  // The total of the messages' texts, in bytes.
+  usage: store.Table<Room, Usage, store.InMemory, UsageIndexes> = store.Table(),
   links: store.Table<(Seat, Text), Link, store.InMemory, LinkIndexes> = store.Table(),
   posted: store.Table<(Seat, MessageNumber, Int), Posted> = store.Table(),
 
@@ -302,6 +327,17 @@ pub fn State.is_current(self, session: Session) -> Bool {
 
 pub fn State.message(self, number: MessageNumber) -> Message {
   @messages.get(number) else panic("no row refers to a message that's gone")
+}
+
+// Any change to a room's messages has to be followed by this.
+pub fn State.recount(edit self, room: Room) {
+  [oldest] =
+    @messages.all_with_key(it => it.room, room).limit(1).keys() else return @usage.remove(room)
+  @usage.put(room, Usage {
+    messages: @messages.count_by(it => it.room, room),
+    text_size: @messages.sum_by(it => it.room, room),
+    oldest,
+  })
 }
 
 // Whether a bridge has yet to go through a message, from its start.

@@ -1,6 +1,6 @@
 // Opens data that was saved before there were rooms, with everything in `main`.
 import ./message { MessageNumber }
-import ./room { Seat }
+import ./room { Seat, main_room }
 import ./state { Awaited, Presence, State }
 
 // The store calls these three on its old keys, which had a bridge's name in place of a seat.
@@ -15,10 +15,11 @@ pub fn piece_in_main(key: (MessageNumber, Text, Int)) -> (Seat, MessageNumber, I
 // A hello always gives its bridge a seat, and none is ever removed.
 pub fn is_needed(state: State) -> Bool { state.bridges.size() > 0 and state.seats.size() == 0 }
 
-// Gives each bridge a seat in `main`, with the clock and the unanswered order that it had.
-pub fn seat_bridges(edit state: State) {
+// Gives `main` the messages, and each bridge a seat there with its clock and its unanswered order.
+pub fn move_into_main(edit state: State) {
   claim if (old state).never_returns() { state.never_returns() }
 
+  state.recount(main_room)
   names = state.bridges.all().keys()
   for name in names {
     bridge = state.bridge(name)
