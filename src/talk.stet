@@ -36,13 +36,19 @@ pub fn handle_connection(edit connection: listener.Connection, tokens: config.To
   }
 }
 
+// With an order in each of many rooms, a bridge may report megabytes of echoes before it reads on.
+// This has room for twice the text that the hub remembers.
+fn tell(edit connection: listener.Connection, notice: Notice) {
+  connection.send_while_reading(notice.line(), 64 * max_line_size)
+}
+
 // A bridge that has signed in.
 type Peer { session: Session, last_turn: MonotonicTime }
 
 fn serve(edit connection: listener.Connection, tokens: config.Tokens) {
   session = sign_in(edit connection, tokens)
   var peer = Peer { session, last_turn: Clock.monotonic() }
-  connection.send(Notice.welcome(Welcome { bridge: session.bridge }).line())
+  tell(edit connection, :welcome(Welcome { bridge: session.bridge }))
   connection.idle_timeout = forever  // A chat may be quiet. TCP keepalive drops a dead bridge.
 
   var last_sent = 0  // So an order that an earlier connection didn't answer is sent again.
@@ -52,7 +58,7 @@ fn serve(edit connection: listener.Connection, tokens: config.Tokens) {
       :leave => fail Problem { code: :replaced }
       :advance => _ = peer.act(none)
       :send(order, room) => {
-        connection.send(Notice.of(order, room).line())
+        tell(edit connection, Notice.of(order, room))
         last_sent = order.number
       }
       :skip(number) => last_sent = number
@@ -105,7 +111,7 @@ fn Peer.listen(
   }
 
   line = connection.read_line_or(max_line_size, news.key, () => news.is_due()) else return
-  if @respond(line) is some(reply) { connection.send(reply.line()) }
+  if @respond(line) is some(reply) { tell(edit connection, reply) }
 }
 
 // A bad line doesn't close the connection of a bridge that has signed in, since it would only

@@ -8,24 +8,23 @@ import server/listener
 const max_text_size = 160_000
 const max_line_size = 1 << 20
 const max_ids = 10_000
+const max_rooms = 1_000
 
 type Bridge { socket: net.Conn, connection: listener.Connection, last_id: Int = 0 }
 
 // A person may share the name "bot", so each echo has to be known by its text.
-fn Bridge.new(port: net.Port, name: Str, limit: Int) -> Bridge {
+fn Bridge.new(port: net.Port, name: Str, limit: Int, rooms: [Text] = []) -> Bridge {
   socket = net.connect("127.0.0.1", port)
   connection = listener.wrap_outgoing(socket.id(), 60s)
   var bridge = Bridge { socket, connection }
-  bridge.send(
-    json.object()
-      .put("type", "hello")
-      .put("token", token(name))
-      .put("limit", limit)
-      .put("label", `<{name}> `)
-      .put("posts_as", "bot")
-      .put("name_is_shared", true)
-      .finish()
-  )
+  hello = json.object()
+    .put("type", "hello")
+    .put("token", token(name))
+    .put("limit", limit)
+    .put("label", `<{name}> `)
+    .put("posts_as", "bot")
+    .put("name_is_shared", true)
+  bridge.send(if rooms.is_empty() { hello.finish() } else { hello.put("rooms", rooms).finish() })
   _ = bridge.receive("welcome")
   bridge
 }
@@ -96,10 +95,49 @@ fn Bridge.expect_longest_list(edit self, edit slack: Bridge) {
   if @receive("delete").at("ids").decode<List<Text>>() != ids { panic("the list has changed") }
 }
 
+fn Bridge.say_in(edit self, room: Str, speaker: Str, text: Str) {
+  @send(
+    json.object()
+      .put("type", "message")
+      .put("id", "1")
+      .put("speaker", speaker)
+      .put("text", text)
+      .put("room", room)
+      .finish()
+  )
+}
+
+// Spreads nearly all the text that the hub holds over the most rooms, with the longest names. The
+// bridge that gets it reports each echo before it reads on, so both sides have megabytes to send.
+fn expect_most_rooms(port: net.Port) {
+  rooms = List.filled_by(max_rooms, n => n.zero_pad(256))
+  var slack = Bridge(port, "slack", 4_000, rooms), discord = Bridge(port, "discord", 40_000, rooms)
+  for room in rooms {
+    slack.say_in(room, "ann", room.repeat(120))
+    if slack.receive("heard").at("verdict").text() != "relayed" { panic("wrong verdict") }
+  }
+
+  var posted = Set<Text>(), echoes = 0
+  while echoes < max_rooms {
+    notice = json.parse(discord.connection.read_line(max_line_size))
+    room = notice.at("room").text()
+    if notice.at("type").text() == "heard" {
+      if notice.at("verdict").text() != "echo" { panic("an echo was relayed") }
+      echoes += 1
+      continue
+    }
+
+    text = notice.at("text").text()
+    if text != "<ann> {room.repeat(120)}" or not posted.add(room) { panic("a post is wrong") }
+    discord.say_in(room, "bot", text)
+    discord.send(json.object().put("type", "done").put("order", notice.at("order").int()).finish())
+  }
+}
+
 fn main() {
   program = Env.get("PROGRAM") else panic("PROGRAM isn't set")
   port = settings.port("PORT") else panic("PORT isn't set")
-  tokens = ["slack", "irc", "matrix"].map(name => "{name}:{token(name)}").join(",")
+  tokens = ["slack", "irc", "matrix", "discord"].map(name => "{name}:{token(name)}").join(",")
   command =
     exec.any_program("env", ["TOKENS={tokens}", copy Str(program), "--listen", "127.0.0.1:{port}"])
   :started(hub) = exec.start(command, exec.Start { output: :pipe, error: :inherit })
@@ -134,6 +172,8 @@ fn main() {
   if slack.receive("error").at("code").text() != "bad_request" { panic("a long text got in") }
   slack.send("x".repeat(max_line_size + 1))
   if slack.receive("error").at("code").text() != "too_long" { panic("a long line got in") }
+
+  expect_most_rooms(port)
 
   if exec.stop(hub, :term, 10s) is not :exited(0) { panic("the hub didn't stop cleanly") }
 }
