@@ -74,6 +74,13 @@ pub fn expire(edit state: State, seat: Seat) {
   }
 
   clock = state.clock(seat)
-  overdue = state.listings.all_by(it => it.expires).under(seat).through((seat, clock)).keys()
+  var overdue = List<(Seat, Text)>()
+  for row in state.listings.all_by(it => it.expires).under(seat) {
+    invariant every key in overdue { key.0 == seat and not is_in_time(state, key, clock) }
+
+    if row.value().expires > clock { break }
+    overdue.push(row.key())
+  }
+
   for key in overdue { state.listings.remove(key) }
 }

@@ -92,6 +92,7 @@ pub fn take_turn(
 }
 
 spec fn clock_at(state: State, seat: Seat, now: Moment) -> Duration {
+  if not state.is_present(seat) { return state.clock(seat) }
   state.bridge(seat.bridge).clock_at(now) - state.presence(seat).lag
 }
 
