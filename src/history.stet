@@ -22,7 +22,7 @@ pub fn trim(edit state: State, limits: Limits = Limits {}) {
   claim if is_within { identical(state, old state) }
   claim keeps_backlog(old state, state)
 
-  claim if (old state).never_returns() { state.never_returns() }
+  claim if (old state).keeps_audiences() { state.keeps_audiences() }
 
   while state.messages.size() > limits.messages {
     [fullest] =
@@ -41,7 +41,7 @@ pub fn trim(edit state: State, limits: Limits = Limits {}) {
 // message that's gone, so this removes those of the room's earlier messages too.
 fn forget(edit state: State, number: MessageNumber) {
   claim keeps_backlog(old state, state)
-  claim if (old state).never_returns() { state.never_returns() }
+  claim if (old state).keeps_audiences() { state.keeps_audiences() }
 
   message = state.message(number)
   state.messages.remove(number)

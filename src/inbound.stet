@@ -12,7 +12,7 @@ pub type Verdict =
   | unknown    // It's an edit of a message that the hub doesn't remember.
 
 pub fn hear(edit state: State, seat: Seat, line: Line) -> Verdict {
-  claim if (old state).never_returns() { state.never_returns() }
+  claim if (old state).keeps_audiences() { state.keeps_audiences() }
   claim state.spares_others(old state, seat)
 
   // A line with a known id, or under the bridge's own name, is never relayed.
@@ -89,7 +89,7 @@ pub spec fn is_accepted(before: State, after: State, seat: Seat, line: Line) -> 
 }
 
 fn relay(edit state: State, seat: Seat, line: Line) {
-  claim if (old state).never_returns() { state.never_returns() }
+  claim if (old state).keeps_audiences() { state.keeps_audiences() }
   claim state.spares_others(old state, seat)
   claim is_accepted(old state, state, seat, line)
 
@@ -110,7 +110,7 @@ fn relay(edit state: State, seat: Seat, line: Line) {
 
 // Only an original can be edited. An edit of a copy is the hub's own, returning.
 pub fn hear_edit(edit state: State, seat: Seat, change: Edit) -> Verdict {
-  claim if (old state).never_returns() { state.never_returns() }
+  claim if (old state).keeps_audiences() { state.keeps_audiences() }
   claim state.spares_others(old state, seat)
 
   spec original = old state.links.row((seat, change.id))

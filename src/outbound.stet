@@ -17,7 +17,7 @@ pub spec fn awaits_pending_post(state: State, seat: Seat) -> Bool {
 
 // Gives the bridge its next order, if it's ready for one.
 pub fn advance(edit state: State, seat: Seat) {
-  claim if (old state).never_returns() { state.never_returns() }
+  claim if (old state).keeps_audiences() { state.keeps_audiences() }
   claim state.spares_others(old state, seat)
 
   // The echo of a post is awaited from when it's ordered.
@@ -38,7 +38,7 @@ fn issue(edit state: State, seat: Seat, order: Order, progress: Progress) {
     poster == state.profile(seat).poster_for(state.message(order.place.message).author)
   }
 
-  claim if (old state).never_returns() { state.never_returns() }
+  claim if (old state).keeps_audiences() { state.keeps_audiences() }
   claim state.spares_others(old state, seat)
   claim state.backlog.row((seat, order.place.message)) == progress
   claim awaits_pending_post(state, seat)
@@ -58,7 +58,7 @@ fn issue(edit state: State, seat: Seat, order: Order, progress: Progress) {
 // Records that the bridge has carried out an order, with its post's first id or all of them if the
 // bridge knows those. To say so twice does nothing.
 pub fn confirm(edit state: State, seat: Seat, order_number: Int, id: Id?, ids: Ids? = none) {
-  claim if (old state).never_returns() { state.never_returns() }
+  claim if (old state).keeps_audiences() { state.keeps_audiences() }
   claim state.spares_others(old state, seat)
   claim listed.keeps_listings(old state, state)
 
@@ -128,7 +128,7 @@ pub fn confirm(edit state: State, seat: Seat, order_number: Int, id: Id?, ids: I
 // Records that the service won't take an order. It's skipped, unless it's over a limit that the
 // bridge has lowered since, and then the rest of the message is split again.
 pub fn give_up(edit state: State, seat: Seat, order_number: Int) {
-  claim if (old state).never_returns() { state.never_returns() }
+  claim if (old state).keeps_audiences() { state.keeps_audiences() }
   claim state.spares_others(old state, seat)
 
   // Each line that waited for this is heard again.
@@ -158,7 +158,7 @@ fn hear_again(edit state: State, seat: Seat, lines: [Line], given: Id? = none) {
   }
 
   claim every line in lines { inbound.hear(seat: seat, line: line) called }
-  claim if (old state).never_returns() { state.never_returns() }
+  claim if (old state).keeps_audiences() { state.keeps_audiences() }
   claim state.spares_others(old state, seat)
   claim if lines.is_empty() { identical(state, old state) }
 
@@ -166,7 +166,7 @@ fn hear_again(edit state: State, seat: Seat, lines: [Line], given: Id? = none) {
 }
 
 fn take_pending(edit state: State, seat: Seat, order_number: Int) -> Order? {
-  claim if (old state).never_returns() { state.never_returns() }
+  claim if (old state).keeps_audiences() { state.keeps_audiences() }
   claim state.spares_others(old state, seat)
 
   order = try state.orders.get(seat)

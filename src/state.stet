@@ -206,15 +206,15 @@ pub State is saved_state.Stored {
 
     // Only tests skip this, when they break the rule on purpose.
     if not tx.skips_proof {
-      proved require if before.never_returns() { after.never_returns() }
-      proved require if before.never_returns() { never_returns }
+      proved require if before.keeps_audiences() { after.keeps_audiences() }
+      proved require if before.keeps_audiences() { never_returns }
     }
   }
 }
 
 // Whether no bridge has a message of its own in its audience, its backlog or its order. The rest
 // says that a number is never used for a second message.
-pub spec fn State.never_returns(self) -> Bool {
+pub spec fn State.keeps_audiences(self) -> Bool {
   (every number: MessageNumber {
     if @messages.row(number) is some(message) {
       number <= @last_message and not message.audience.has(message.author.bridge)
@@ -238,7 +238,7 @@ pub spec fn State.may_have(self, seat: Seat, order: Order) -> Bool {
     and @messages.row(order.place.message)?.author.bridge != seat.bridge
 }
 
-pub proof fn nothing_returns_at_first() { claim State {}.never_returns() }
+pub proof fn nothing_returns_at_first() { claim State {}.keeps_audiences() }
 
 // One connection of a bridge.
 pub data Session { bridge: Text, number: Int }
@@ -282,7 +282,7 @@ pub fn State.greet(
   now: Moment,
   rooms: Rooms? = none,
 ) -> Session {
-  claim if (old self).never_returns() { @never_returns() }
+  claim if (old self).keeps_audiences() { @keeps_audiences() }
 
   if not @bridges.has(name) {
     @bridges.insert(name, Bridge { profile, names_rooms: rooms is not none, last_active: now })
@@ -306,7 +306,7 @@ pub fn State.greet(
 }
 
 pub fn State.tick(edit self, name: Str, now: Moment) {
-  claim if (old self).never_returns() { @never_returns() }
+  claim if (old self).keeps_audiences() { @keeps_audiences() }
 
   _ = @bridges.update(name, bridge => {
     bridge.clock = bridge.clock_at(now)
@@ -357,7 +357,7 @@ pub spec fn State.spares_others(self, before: State, seat: Seat) -> Bool {
 
 // Has each bridge in the message's audience bring its copy up to date.
 pub fn State.schedule_everywhere(edit self, number: MessageNumber) {
-  claim if (old self).never_returns() { @never_returns() }
+  claim if (old self).keeps_audiences() { @keeps_audiences() }
   claim every key: (Seat, Int) {
     @backlog.row(key) == (old self).backlog.row(key) or @is_due(key.0, key.1)
   }

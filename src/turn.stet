@@ -19,7 +19,7 @@ pub fn greet(
   now: Moment,
   rooms: Rooms? = none,
 ) -> Session {
-  claim if (old state).never_returns() { state.never_returns() }
+  claim if (old state).keeps_audiences() { state.keeps_audiences() }
 
   session = state.greet(bridge, profile, now, rooms)
   agenda.review_bridge(edit state, bridge, rooms else [main_room])
@@ -34,7 +34,7 @@ pub fn take_turn(
   now: Moment,
   limits: Limits = Limits {},
 ) -> Notice? {
-  claim if (old state).never_returns() { state.never_returns() }
+  claim if (old state).keeps_audiences() { state.keeps_audiences() }
 
   spec at = seat_for(old state, bridge, request)
 
@@ -124,7 +124,7 @@ fn refusal(request: Request) -> Notice? {
 }
 
 fn apply(edit state: State, seat: Seat, request: Request) -> Notice? {
-  claim if (old state).never_returns() { state.never_returns() }
+  claim if (old state).keeps_audiences() { state.keeps_audiences() }
   claim state.spares_others(old state, seat)
   claim listed.keeps_listings(old state, state)
   claim if request is :message(said) {

@@ -17,7 +17,7 @@ pub fn is_needed(state: State) -> Bool { state.bridges.size() > 0 and state.seat
 
 // Gives `main` the messages, and each bridge a seat there with its clock and its unanswered order.
 pub fn move_into_main(edit state: State) {
-  claim if (old state).never_returns() { state.never_returns() }
+  claim if (old state).keeps_audiences() { state.keeps_audiences() }
 
   state.recount(main_room)
   names = state.bridges.all().keys()
