@@ -37,6 +37,11 @@ pub fn review(edit state: State, seat: Seat) {
 }
 
 fn needed(state: State, seat: Seat) -> Appointment? {
+  // A seat that could take an order only goes without a turn if nothing is waiting for it.
+  claim if result is none and state.is_present(seat) and state.orders.row(seat) is none {
+    every number: Int { state.backlog.row((seat, number)) is none }
+  }
+
   if not state.is_present(seat) { return none }
   left = match plan.next_step(state, seat) {
     // A seat's clock only moves on its turns, so it takes one when an echo falls due.

@@ -126,6 +126,7 @@ pub fn start_window(edit state: State, seat: Seat, order: Order) {
 
 // Stops expecting an order's echo, and returns the lines that were taken for it.
 pub fn cancel(edit state: State, seat: Seat, order: Order) -> List<Line> {
+  claim state.spares_others(old state, seat)
   claim are_unlinked(state, seat, result)
 
   awaited = state.awaited.get((seat, order.number)) else return []

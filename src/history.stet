@@ -23,6 +23,7 @@ pub fn trim(edit state: State, limits: Limits = Limits {}) {
   claim keeps_backlog(old state, state)
 
   claim if (old state).keeps_audiences() { state.keeps_audiences() }
+  claim state.has_audiences_of(old state)
 
   while state.messages.size() > limits.messages {
     [fullest] =
@@ -42,6 +43,7 @@ pub fn trim(edit state: State, limits: Limits = Limits {}) {
 fn forget(edit state: State, number: MessageNumber) {
   claim keeps_backlog(old state, state)
   claim if (old state).keeps_audiences() { state.keeps_audiences() }
+  claim state.has_audiences_of(old state)
 
   message = state.message(number)
   state.messages.remove(number)

@@ -13,6 +13,7 @@ pub type Verdict =
 
 pub fn hear(edit state: State, seat: Seat, line: Line) -> Verdict {
   claim if (old state).keeps_audiences() { state.keeps_audiences() }
+  claim state.has_audiences_of(old state)
   claim state.spares_others(old state, seat)
 
   // A line with a known id, or under the bridge's own name, is never relayed.
@@ -65,8 +66,8 @@ pub fn hear(edit state: State, seat: Seat, line: Line) -> Verdict {
   :relayed
 }
 
-// Whether the line has become the newest message, which waits to be posted by the room's other
-// bridges.
+// Whether the line has become the newest message. That's for just the other bridges that were in
+// its room when it was first heard, and waits for each of them.
 pub spec fn is_accepted(before: State, after: State, seat: Seat, line: Line) -> Bool {
   number = after.last_message
   parent = if line.reply_to is some(id) {
@@ -81,15 +82,16 @@ pub spec fn is_accepted(before: State, after: State, seat: Seat, line: Line) -> 
     and (message.text == line.text and message.parent == parent)
     and after.links.row((seat, line.id)) is some(link)
     and (link.role is :original and link.place.message == number)
-    and every other in before.witnesses(seat.room, line) {
-      if other != seat.bridge {
-        after.is_due(Seat { bridge: other, room: seat.room }, number)
-      }
+    and every other: Seat {
+      is_witness = other.room == seat.room and before.witnesses(seat.room, line).has(other.bridge)
+      message.is_for(other) == (is_witness and other != seat)
+        and if message.is_for(other) { after.is_due(other, number) }
     }
 }
 
 fn relay(edit state: State, seat: Seat, line: Line) {
   claim if (old state).keeps_audiences() { state.keeps_audiences() }
+  claim state.has_audiences_of(old state)
   claim state.spares_others(old state, seat)
   claim is_accepted(old state, state, seat, line)
 
@@ -111,6 +113,7 @@ fn relay(edit state: State, seat: Seat, line: Line) {
 // Only an original can be edited. An edit of a copy is the hub's own, returning.
 pub fn hear_edit(edit state: State, seat: Seat, change: Edit) -> Verdict {
   claim if (old state).keeps_audiences() { state.keeps_audiences() }
+  claim state.has_audiences_of(old state)
   claim state.spares_others(old state, seat)
 
   spec original = old state.links.row((seat, change.id))

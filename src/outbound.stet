@@ -18,6 +18,7 @@ pub spec fn awaits_pending_post(state: State, seat: Seat) -> Bool {
 // Gives the bridge its next order, if it's ready for one.
 pub fn advance(edit state: State, seat: Seat) {
   claim if (old state).keeps_audiences() { state.keeps_audiences() }
+  claim state.has_audiences_of(old state)
   claim state.spares_others(old state, seat)
 
   // The echo of a post is awaited from when it's ordered.
@@ -39,6 +40,7 @@ fn issue(edit state: State, seat: Seat, order: Order, progress: Progress) {
   }
 
   claim if (old state).keeps_audiences() { state.keeps_audiences() }
+  claim state.has_audiences_of(old state)
   claim state.spares_others(old state, seat)
   claim state.backlog.row((seat, order.place.message)) == progress
   claim awaits_pending_post(state, seat)
@@ -59,6 +61,7 @@ fn issue(edit state: State, seat: Seat, order: Order, progress: Progress) {
 // bridge knows those. To say so twice does nothing.
 pub fn confirm(edit state: State, seat: Seat, order_number: Int, id: Id?, ids: Ids? = none) {
   claim if (old state).keeps_audiences() { state.keeps_audiences() }
+  claim state.has_audiences_of(old state)
   claim state.spares_others(old state, seat)
   claim listed.keeps_listings(old state, state)
 
@@ -129,6 +132,7 @@ pub fn confirm(edit state: State, seat: Seat, order_number: Int, id: Id?, ids: I
 // bridge has lowered since, and then the rest of the message is split again.
 pub fn give_up(edit state: State, seat: Seat, order_number: Int) {
   claim if (old state).keeps_audiences() { state.keeps_audiences() }
+  claim state.has_audiences_of(old state)
   claim state.spares_others(old state, seat)
 
   // Each line that waited for this is heard again.
@@ -159,6 +163,7 @@ fn hear_again(edit state: State, seat: Seat, lines: [Line], given: Id? = none) {
 
   claim every line in lines { inbound.hear(seat: seat, line: line) called }
   claim if (old state).keeps_audiences() { state.keeps_audiences() }
+  claim state.has_audiences_of(old state)
   claim state.spares_others(old state, seat)
   claim if lines.is_empty() { identical(state, old state) }
 
@@ -167,6 +172,7 @@ fn hear_again(edit state: State, seat: Seat, lines: [Line], given: Id? = none) {
 
 fn take_pending(edit state: State, seat: Seat, order_number: Int) -> Order? {
   claim if (old state).keeps_audiences() { state.keeps_audiences() }
+  claim state.has_audiences_of(old state)
   claim state.spares_others(old state, seat)
 
   order = try state.orders.get(seat)

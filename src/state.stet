@@ -204,16 +204,23 @@ pub State is saved_state.Stored {
 
     tx.guard_rule("a message never returns to its own bridge", never_returns)
 
+    stays_in_room = after.orders.all_changes(before.orders, (seat, _, pending) => {
+      order = pending else return true
+      after.messages.read(order.place.message, message => message.is_for(seat)) != false
+    })
+
+    tx.guard_rule("a message is only posted in its room, by those who were there", stays_in_room)
+
     // Only tests skip this, when they break the rule on purpose.
     if not tx.skips_proof {
       proved require if before.keeps_audiences() { after.keeps_audiences() }
-      proved require if before.keeps_audiences() { never_returns }
+      proved require if before.keeps_audiences() { never_returns and stays_in_room }
     }
   }
 }
 
-// Whether no bridge has a message of its own in its audience, its backlog or its order. The rest
-// says that a number is never used for a second message.
+// Whether each message in a seat's backlog or its order is for that seat, and none is for its own
+// bridge. The rest says that a number is never used for a second message, or a second session.
 pub spec fn State.keeps_audiences(self) -> Bool {
   (every number: MessageNumber {
     if @messages.row(number) is some(message) {
@@ -226,6 +233,11 @@ pub spec fn State.keeps_audiences(self) -> Bool {
       }
     })
     and (every seat: Seat {
+      if @seats.row(seat) is some(presence) {
+        @bridges.row(seat.bridge) is some(bridge) and presence.session <= bridge.session
+      }
+    })
+    and (every seat: Seat {
       if @orders.row(seat) is some(order) { @may_have(seat, order) }
     })
     and every name: Text {
@@ -235,10 +247,20 @@ pub spec fn State.keeps_audiences(self) -> Bool {
 
 pub spec fn State.may_have(self, seat: Seat, order: Order) -> Bool {
   order.place.message <= @last_message
-    and @messages.row(order.place.message)?.author.bridge != seat.bridge
+    and if @messages.row(order.place.message) is some(message) { message.is_for(seat) }
 }
 
-pub proof fn nothing_returns_at_first() { claim State {}.keeps_audiences() }
+// Whether each earlier message that's still remembered is for the same seats as before.
+pub spec fn State.has_audiences_of(self, before: State) -> Bool {
+  before.last_message <= @last_message and every number: MessageNumber {
+    if number <= before.last_message and @messages.row(number) is some(message) {
+      before.messages.row(number) is some(earlier)
+        and (message.room == earlier.room and message.audience == earlier.audience)
+    }
+  }
+}
+
+pub proof fn keeps_audiences_at_first() { claim State {}.keeps_audiences() }
 
 // One connection of a bridge.
 pub data Session { bridge: Text, number: Int }
@@ -262,6 +284,10 @@ pub fn State.is_present(self, seat: Seat) -> Bool {
 
 // Returns the bridges that are in a room, whether or not they're connected.
 pub fn State.members(self, room: Room) -> List<Text> {
+  claim every bridge: Text {
+    result.has(bridge) == (@bridges.row(bridge) is not none and @is_present(Seat { bridge, room }))
+  }
+
   @bridges.all().keys().filter(bridge => @is_present(Seat { bridge, room }))
 }
 
@@ -283,6 +309,14 @@ pub fn State.greet(
   rooms: Rooms? = none,
 ) -> Session {
   claim if (old self).keeps_audiences() { @keeps_audiences() }
+
+  // The bridge is then in just the rooms that it listed.
+  claim if (old self).keeps_audiences() {
+    every room: Room {
+      @is_present(Seat { bridge: name, room })
+        == if rooms is some(listed) { listed.has(room) } else { room == main_room }
+    }
+  }
 
   if not @bridges.has(name) {
     @bridges.insert(name, Bridge { profile, names_rooms: rooms is not none, last_active: now })
@@ -345,14 +379,21 @@ pub spec fn State.is_due(self, seat: Seat, number: MessageNumber) -> Bool {
   @backlog.row((seat, number)) == Progress {}
 }
 
-// Whether the other seats owe the same echoes as before, and have no less to post.
+// Whether the other seats have the same ids and orders as before, owe the same echoes, and have no
+// less to post.
 pub spec fn State.spares_others(self, before: State, seat: Seat) -> Bool {
-  every key: (Seat, Int) {
+  (every key: (Seat, Int) {
     if key.0 != seat {
       identical(@awaited.row(key), before.awaited.row(key))
         and (@backlog.row(key) == before.backlog.row(key) or @is_due(key.0, key.1))
     }
-  }
+  })
+    and (every key: (Seat, Text) {
+      if key.0 != seat { @links.row(key) == before.links.row(key) }
+    })
+    and every other: Seat {
+      if other != seat { @orders.row(other) == before.orders.row(other) }
+    }
 }
 
 // Has each bridge in the message's audience bring its copy up to date.
@@ -436,6 +477,7 @@ pub spec fn State.is_copy_or_original(self, seat: Seat, id: Str, place: Place) -
 
 // Records that these ids are the hub's own posts, in this order. An original stays one.
 pub fn State.link_all(edit self, seat: Seat, ids: [Id], place: Place) {
+  claim @spares_others(old self, seat)
   claim every id in ids { @is_copy_or_original(seat, id, place) }
   claim every id: Id {
     if not ids.has(id) or (old self).links.row((seat, id))?.role == :original {
@@ -451,6 +493,7 @@ pub fn State.link_all(edit self, seat: Seat, ids: [Id], place: Place) {
 }
 
 pub fn State.mark_deleted(edit self, seat: Seat, ids: [Id]) {
+  claim @spares_others(old self, seat)
   claim every key: (Seat, Text) {
     (@links.row(key) is none) == ((old self).links.row(key) is none)
   }

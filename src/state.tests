@@ -1,14 +1,14 @@
 import ./message { Line }
 import ./profile { Author }
 
-test "a change that would return a message to its own bridge is refused" {
+test "a change that would give a message to its own bridge, an outsider or another room is refused" {
   var before = State {}
   profile = Profile { limit: 400, unit: :bytes, label: "", posts_as: "bot" }
-  for name in ["irc", "slack"] { _ = before.greet(name, profile, Moment.epoch()) }
+  for name in ["irc", "slack", "tg"] { _ = before.greet(name, profile, Moment.epoch()) }
   line = Line { id: "i1", speaker: "ann", text: "hi" }
-  before.messages.insert(1, Message(Seat.in_main("irc"), line, none, []))
+  before.messages.insert(1, Message(Seat.in_main("irc"), line, none, ["irc", "slack"]))
 
-  target = each("irc", "slack")
+  target = Seat { bridge: each("irc", "slack", "tg"), room: each("main", "infra") }
   var after = copy before, tx = saved_state.fake_tx("", Moment.epoch())
   order = Order {
     number: 1,
@@ -16,7 +16,7 @@ test "a change that would return a message to its own bridge is refused" {
     action: :post(Piece { label: "", body: "hi" }, "bot", none),
   }
 
-  after.orders.put(Seat.in_main(target), order)
+  after.orders.put(target, order)
   saved_state.run_rules(before, after, edit tx)
-  expect (tx.broken_rule is not none) == (target == "irc")
+  expect (tx.broken_rule is none) == (target == Seat.in_main("slack"))
 }

@@ -36,6 +36,9 @@ pub fn take_turn(
 ) -> Notice? {
   claim if (old state).keeps_audiences() { state.keeps_audiences() }
 
+  // Who a message is for never changes, even if it's edited.
+  claim state.has_audiences_of(old state)
+
   spec at = seat_for(old state, bridge, request)
 
   // Another seat's echoes stay awaited, and a message waits for it for as long as it's remembered.
@@ -46,6 +49,18 @@ pub fn take_turn(
           state.backlog.row(key) == (old state).backlog.row(key) or state.is_due(key.0, key.1)
         }
     }
+  }
+
+  // Its order and its clock are left alone too, and a request that has no seat reaches nobody.
+  claim every other: Seat {
+    if other != at {
+      state.orders.row(other) == (old state).orders.row(other)
+        and state.seats.row(other) == (old state).seats.row(other)
+    }
+  }
+
+  claim if at is none {
+    identical(state.messages, old state.messages) and identical(state.backlog, old state.backlog)
   }
 
   // What the bridge is told about an awaited post, if that's in time, is never that it was relayed.
@@ -98,12 +113,32 @@ spec fn clock_at(state: State, seat: Seat, now: Moment) -> Duration {
 
 // Returns the seat that a request is about. A turn without one is for the seat that's next due.
 fn seat_for(state: State, bridge: Str, request: Request?) -> Seat? {
+  claim if result is some(seat) { seat.bridge == bridge }
+  claim if request is some(:message(said)) { is_named(state, bridge, said.room, result) }
+  claim if request is some(:revise(revised)) { is_named(state, bridge, revised.room, result) }
+  claim if request is some(:done(done)) { is_ordered(state, bridge, done.order, result) }
+  claim if request is some(:failed(failed)) { is_ordered(state, bridge, failed.order, result) }
+
   match (request else return agenda.first(state, bridge)?.0) {
     :hello(_) => none
     :message(said) => named_seat(state, bridge, said.room)
     :revise(revised) => named_seat(state, bridge, revised.room)
     :done(done) => state.orders.find(it => it.number, (bridge, done.order))?.0
     :failed(failed) => state.orders.find(it => it.number, (bridge, failed.order))?.0
+  }
+}
+
+// Whether a line gets the seat that it names, if and only if the bridge is in that room.
+spec fn is_named(state: State, bridge: Str, room: Room?, found: Seat?) -> Bool {
+  seat = Seat { bridge, room: room else main_room }
+  may_speak = state.is_present(seat) and (room is not none or not state.bridge(bridge).names_rooms)
+  if may_speak { found == seat } else { found is none }
+}
+
+// Whether an answer gets the seat that has its order, even if the bridge has left that room.
+spec fn is_ordered(state: State, bridge: Str, number: Int, found: Seat?) -> Bool {
+  every seat: Seat {
+    (found == seat) == (seat.bridge == bridge and state.orders.row(seat)?.number == number)
   }
 }
 
@@ -125,6 +160,7 @@ fn refusal(request: Request) -> Notice? {
 
 fn apply(edit state: State, seat: Seat, request: Request) -> Notice? {
   claim if (old state).keeps_audiences() { state.keeps_audiences() }
+  claim state.has_audiences_of(old state)
   claim state.spares_others(old state, seat)
   claim listed.keeps_listings(old state, state)
   claim if request is :message(said) {
@@ -136,6 +172,16 @@ fn apply(edit state: State, seat: Seat, request: Request) -> Notice? {
           result is some(:heard(heard)) and heard.verdict != :relayed
         }
       }
+    }
+  }
+
+  // A line that's relayed at once is for just the other bridges that are in its room now.
+  claim if request is :message(_) and result is some(:heard(heard)) and heard.verdict == :relayed {
+    state.messages.row(state.last_message) is some(message) and every other: Seat {
+      message.is_for(other)
+        == (other.room == seat.room
+          and other != seat
+          and (old state).members(seat.room).has(other.bridge))
     }
   }
 
