@@ -1058,6 +1058,33 @@ test "when every bridge says the same at once, each hears the other two" {
   })
 }
 
+test "when bridges say the same in two rooms at once, each hears the others in the right one" {
+  with_hub(() => {
+    bridges = ["irc", "slack", "line"]
+    join_both(bridges)
+    simulate(only: [], () => {
+      _ = tasks.map(bridges, bridge => {
+        lines = ["general", "infra"].map(room => at(room, message("1", "{bridge}@{room}", "+1")))
+        send(bridge, lines.join("\n"))
+      })
+    })
+
+    for bridge in bridges {
+      for room in ["general", "infra"] {
+        var texts = List<Text>(), lines = relist(bridge, [room])
+        while lines is [line] and json.decode<Notice>(line) is :post(order) {
+          expect order.room == room
+          texts.push(order.text)
+          lines = send(bridge, done(order.order))
+        }
+
+        others = bridges.filter(other => other != bridge).map(other => "<{other}@{room}> +1")
+        expect texts.sorted() == others.sorted()
+      }
+    }
+  })
+}
+
 // This runs many times, each with a different fault inside `simulate`: a crash, a power loss, a
 // full disk or a failed sync.
 test "whatever fails, an accepted message is posted once, and a retry doesn't repeat it" {
