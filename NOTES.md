@@ -1,7 +1,7 @@
 # Notes
 
 ## Open questions
-None.
+- **A long message on a full hub.** If the 32 MB are spread over many rooms, one long message can make a quiet room the one with the most text. As the ticket's rule has it, that room then loses its older messages, and perhaps the new one before anyone gets it, though that was answered `relayed`. Should the newest message be spared?
 
 ## Rules that must always hold
 Rules 1 to 7 hold in each room.
