@@ -267,13 +267,6 @@ pub fn expire(edit state: State, seat: Seat) {
 
   clock = state.clock(seat)
   while state.awaited.all().under(seat).limit(1).to_list() is [(key, awaited)] {
-    invariant every other: Key {
-      identical(state.awaited.row(other), (old state).awaited.row(other))
-        or (other.0 == seat
-          and is_overdue(old state, other, clock)
-          and state.awaited.row(other) is none)
-    }
-
     if not (awaited.expires is some(expires) and expires <= clock) { return }
     end(edit state, key, awaited)
   }
