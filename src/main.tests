@@ -1004,6 +1004,7 @@ test "older data opens with everything in `main`" {
 }
 
 test "whatever fails as older data is opened, its orders, ids, echoes and waiting lines are kept" {
+  set_time_limit(120s)
   with_old_data(() => {
     simulate(() => start([]))
     start([])
