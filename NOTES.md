@@ -1,19 +1,19 @@
 # Notes
 
 ## Open questions
-- **A long message on a full hub.** If the 32 MB are spread over many rooms, one long message can make a quiet room the one with the most text. As the ticket's rule has it, that room then loses its older messages, and perhaps the new one before anyone gets it, though that was answered `relayed`. Should the newest message be spared?
+- **A parent from before a bridge was in the room.** The ticket lets a quoted parent come from any bridge, with no id on this one. But a quote has the parent's words, so rule 8 forbids it on a bridge that wasn't in the room when the parent was heard. The rule wins, and that bridge gets the reply with no quote. Should a reply be allowed to show it those 20 characters?
 
 ## Rules that must always hold
 Rules 1 to 7 hold in each room.
 
-1. An echo that the hub expects is never broadcast again, even if it comes back shortened, split or relabeled.
+1. An echo that the hub expects is never broadcast again, even if it has a quote, or comes back shortened, split or relabeled.
 2. A person who really repeats a sentence is heard both times.
 3. Splitting never cuts a character in half or loses text, and no piece is over a bridge's limit.
-4. A message never returns to its own bridge.
+4. A message never returns to its own bridge, though a reply may quote it there.
 5. A reply or an edit lands on the right message everywhere.
 6. A message that the hub has accepted reaches every other bridge that was in its room, even if a bridge or the hub restarts or the bridge leaves the room for a while, for as long as the hub remembers it.
 7. Once its `ids` are given, a post is never broadcast again, and takes nobody's line.
-8. A message's words are only ever posted in its own room, by bridges that were in that room when it was first heard.
+8. A message's words are only ever posted in its own room, by bridges that were in that room when it was first heard. That includes a quote of them.
 9. Short of the memory limits, nothing in one room changes what's relayed, stopped, replied to or edited in another.
 
 ## Other rules
@@ -34,12 +34,16 @@ Rules 1 to 7 hold in each room.
 - Where a person shares the bridge's fixed name, an echo's first line needs a label, unless the declared one is empty.
 - A message is for the other bridges whose latest hello had its room when it was heard. It waits for them while they're away or out of the room. A line that's relayed after all counts as heard when it was first reported.
 - If a bridge answers an order for a room that it has left, the lines that waited for that answer are relayed at once.
-- `null` for `rooms` or `room` gets `bad_request`. A hello is a line like any other, so it has to fit in 1 MiB, escapes included.
-- The hub remembers 50,000 messages and 32 MB of text in all. While it's over the count, it forgets the oldest message of the room with the most messages. Then, while it's over the size, it forgets the oldest of the room with the most text. In a tie, the older message goes. A forgotten message is no longer delivered, edited, replied to or known as a duplicate.
+- `null` for `rooms`, `room` or `quote_replies` gets `bad_request`. A hello is a line like any other, so it has to fit in 1 MiB, escapes included.
+- The hub remembers 50,000 messages and 32 MB of text in all. While it's over the count, it forgets the oldest message of the room with the most messages. Then, while it's over the size, it forgets the oldest of the room with the most text. In a tie, the older message goes. A forgotten message is no longer delivered, edited, replied to, quoted or known as a duplicate.
 - A piece ends after a space or Chinese punctuation if there's one in its second half. An emoji or an accented letter is only parted if it's longer than a whole piece.
 - A label takes at most half of the limit, and long names in it are shortened. A hello is refused if that would leave them under 8 units.
 - A speaker's name can't have control characters. A message with no text posts nothing.
 - Only a reply's first piece names its parent. If the parent has no id on that bridge, the reply is posted by itself.
+- In a quote, any Unicode white space counts as a space, such as a tab or a full-width one. The parent's speaker is never shortened.
+- A quote is left out if the reply begins with an emoji or an accented letter that would only stay whole without it (rule 3).
+- In an echo, a quote counts as the start of the post's text, and not as its label.
+- If an edit of a reply doesn't change its first piece, that keeps the quote that it has, or stays without one, whatever has become of the parent.
 - Unless `done` gave `ids`, an order that needs an id waits for its echo, until five seconds after that post was made. An edit or a deletion waits for all of it, even if `done` gave an id, since the post may have been split. A line whose echo comes later than that misses the edit.
 - Only a message's own bridge can edit it, and only the pieces that differ are changed. A piece that's new, or can't be edited, is posted as a reply to the message.
 - An order that's sent again is unchanged, even if the bridge has lowered its limit. If it then fails, the rest of its message is split again. Any other order that fails is skipped.
