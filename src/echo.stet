@@ -58,16 +58,19 @@ pub fn Expectation.new(profile: Profile, author: Author, piece: Piece) -> Expect
   label_gist = gist(piece.label)
   body = whole.strip_prefix(label_gist) else whole
   label = whole[..whole.size - body.size]
+
+  // A service cuts a quote as it does any text, and keeps it when it changes the label.
+  text = piece.quote + piece.body
   Expectation {
     poster: gist(profile.poster_for(author)),
     label,
     name: gist(profile.shown(author).name),
     needs_label: profile.is_shared and label != "" and not profile.posts_as.contains(name_field),
     body,
-    ends_with_blank_line: piece.body[piece.body.trim_end().size..].has('\n'),
-    line_breaks: line_breaks(piece.body, body),
-    starts_blank: marks.starts_blank(piece.body),
-    ends_blank: marks.ends_blank(piece.body),
+    ends_with_blank_line: text[text.trim_end().size..].has('\n'),
+    line_breaks: line_breaks(text, body),
+    starts_blank: marks.starts_blank(text),
+    ends_blank: marks.ends_blank(text),
     unheard: body.size,
   }
 }

@@ -976,6 +976,169 @@ test "a hello without `rooms` leaves all but `main`, and its orders have no room
   })
 }
 
+// ## Quotes
+
+const quoting = `,"quote_replies":true`
+
+fn join_with_quoting_irc(limit: Int = 400, more: Str = "") {
+  join("slack")
+  join("tg")
+  join("irc", limit, shared_name + quoting + more)
+}
+
+// Checks the bridge's only order, and answers it with one id.
+fn expect_post(bridge: Str, order: Int, id: Str, text: Str, reply_to: Str? = none) {
+  expect receive(bridge) == [post(order, text, reply_to)]
+  expect send(bridge, done_with(order, [copy id])) == []
+}
+
+// Has bob answer ann on slack, which leaves irc with his reply as its second order.
+fn ask_and_answer(question: Str = "今晚七點開會", answer: Str = "好") {
+  say("slack", "s1", "ann", question)
+  expect_post("irc", 1, "i1", "<ann> {question}")
+  say("slack", "s2", "bob", answer, reply_to: "s1")
+}
+
+test "a reply quotes its parent's own text, only on a bridge that asks for that" {
+  with_hub(() => {
+    join_with_quoting_irc()
+    ask_and_answer()
+    expect_post("irc", 2, "i2", "<bob> (re ann: 今晚七點開會) 好", reply_to: "i1")
+    expect send("tg", done_with(1, ["t1"]))
+      == [post(1, "<ann> 今晚七點開會"), post(2, "<bob> 好", reply_to: "t1")]
+    expect send("tg", done_with(2, ["t2"])) == []
+
+    say("tg", "t3", "cy", "+1", reply_to: "t2")
+    expect receive("irc") == [post(3, "<cy> (re bob: 好) +1", reply_to: "i2")]
+  })
+}
+
+test "a bridge's own message is quoted to it, and the shortened echo stands for the reply" {
+  with_hub(() => {
+    join_with_quoting_irc()
+    say("irc", "i1", "cy", "誰有延長線？")
+    expect_post("slack", 1, "x", "<cy> 誰有延長線？")
+    say("slack", "s1", "ann", "我有兩條", reply_to: "x")
+    expect receive("irc") == [post(1, "<ann> (re cy: 誰有延長線？) 我有兩條", reply_to: "i1")]
+    expect send("irc", done(1)) == []
+
+    echo("irc", "i2", "<ann> (re cy: 誰有延長線？) 我有…")
+    say("irc", "i3", "cy", "謝謝", reply_to: "i2")
+    expect receive("slack") == [post(2, "<cy> 謝謝", reply_to: "s1")]
+  })
+}
+
+test "a quote has the parent's first 20 characters, on one line" {
+  with_hub(() => {
+    join_with_quoting_irc()
+    thumbs = "👍🏽".repeat(20)
+    (text, words) = each((thumbs, thumbs), (thumbs + "👍🏽", thumbs + "…"), (" a\n\nb ", "a b"))
+    ask_and_answer(text)
+    expect receive("irc") == [post(2, "<bob> (re ann: {words}) 好", reply_to: "i1")]
+  })
+}
+
+test "a quote counts towards the limit, and with the label takes at most half of it" {
+  with_hub(() => {
+    join_with_quoting_irc(limit: 48)
+    ask_and_answer("abcdefg", "x".repeat(30))
+    expect receive("irc") == [post(2, "<bob> (re ann: abcdefg) " + "x".repeat(24), reply_to: "i1")]
+    expect send("irc", done_with(2, ["i2"])) == [post(3, "<bob> xxxxxx")]
+    expect send("irc", done_with(3, ["i3"])) == []
+
+    say("slack", "s3", "ann", "abcdefgh")
+    expect_post("irc", 4, "i4", "<ann> abcdefgh")
+    say("slack", "s4", "bob", "x".repeat(30), reply_to: "s3")
+    expect_post("irc", 5, "i5", "<bob> " + "x".repeat(30), reply_to: "i4")
+  })
+}
+
+test "an unknown or blank parent isn't quoted" {
+  with_hub(() => {
+    join_with_quoting_irc()
+    say("slack", "s0", "bob", "好", reply_to: "unused")
+    expect_post("irc", 1, "i0", "<bob> 好")
+
+    say("slack", "s1", "ann", "密碼")
+    expect_post("irc", 2, "i1", "<ann> 密碼")
+    revise("slack", "s1", "")
+    expect receive("irc") == [`{"type":"delete","order":3,"ids":["i1"]}`]
+    expect send("irc", done(3)) == []
+    say("slack", "s2", "bob", "刪了", reply_to: "s1")
+    expect receive("irc") == [post(4, "<bob> 刪了")]
+  })
+}
+
+test "`quote_replies` has to be true or false" {
+  with_hub(() => {
+    expect_refused(
+      "irc",
+      hello("irc", more: `,"quote_replies":` + each(`"yes"`, `"true"`, "1", "null")),
+    )
+    close("irc")
+    join("irc", more: `,"quote_replies":false`)
+    join("slack")
+    ask_and_answer()
+    expect receive("irc") == [post(2, "<bob> 好", reply_to: "i1")]
+  })
+}
+
+test "an order that's sent again has the same quote, even if the parent has been edited" {
+  with_hub(() => {
+    join_with_quoting_irc()
+    ask_and_answer()
+    order = post(2, "<bob> (re ann: 今晚七點開會) 好", reply_to: "i1")
+    expect receive("irc") == [order]
+    if each(false, true) { revise("slack", "s1", "改成八點") }
+
+    close("irc")
+    power_loss()
+    start([])
+    expect send("irc", hello("irc", more: shared_name + quoting)) == [welcome("irc"), order]
+    echo("irc", "i2", "<bob> (re ann: 今晚七點開會) 好")
+  })
+}
+
+test "a parent that has no id on the bridge is quoted, as it reads when the order is made" {
+  with_hub(() => {
+    join_with_quoting_irc()
+    say("slack", "s1", "ann", "七點")
+    expect send("irc", failed(1)) == [post(1, "<ann> 七點")]
+    say("slack", "s2", "cy", "+1")
+    say("slack", "s3", "bob", "好", reply_to: "s1")
+    revise("slack", "s1", "八點")
+    expect send("irc", done(2)) == [post(2, "<cy> +1"), post(3, "<ann> 八點")]
+    expect send("irc", failed(3)) == [post(4, "<bob> (re ann: 八點) 好")]
+  })
+}
+
+test "a post whose quote puts it over a new limit is made again without it" {
+  with_hub(() => {
+    join_with_quoting_irc()
+    ask_and_answer()
+    close("irc")
+    _ = send("irc", hello("irc", 22, quoting))
+    expect send("irc", failed(2)) == [post(3, "<bob> 好", reply_to: "i1")]
+  })
+}
+
+test "a bridge that wasn't in the room for the parent is never shown its words" {
+  with_hub(() => {
+    join_both(["slack"])
+    join("irc", more: each(listing(["general"]), both_rooms))
+    _ = relist("irc", ["general"], quoting)
+    say_in("infra", "slack", "s1", "ann", "密碼")
+    expect relist("irc", ["general", "infra"], quoting) == []
+    say_in("infra", "slack", "s2", "bob", "好", reply_to: "s1")
+    expect receive("irc") == [at("infra", post(1, "<bob> 好"))]
+    expect send("irc", done_with(1, ["i1"])) == []
+
+    revise_in("infra", "slack", "s1", "新密碼")
+    revise_in("infra", "slack", "s2", "收到")
+    expect receive("irc") == [at("infra", edit_order(2, ["i1"], "<bob> 收到"))]
+  })
+}
+
 // ## Data from before there were rooms
 
 // The last build without rooms saved this. slack reported s1, ann, 早, and s2, bob, 安. irc

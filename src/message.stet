@@ -46,6 +46,11 @@ pub fn Message.is_for(self, seat: Seat) -> Bool {
   seat.room == @room and @audience.has(seat.bridge)
 }
 
+// Whether the bridge was in the message's room when it was first heard, and so may show its words.
+pub fn Message.was_witnessed_by(self, seat: Seat) -> Bool {
+  @is_for(seat) or (seat.room == @room and seat.bridge == @author.bridge)
+}
+
 pub fn Message.new(origin: Seat, line: Line, parent: MessageNumber?, bridges: [Text]) -> Message {
   // It goes to every bridge but its own.
   claim every bridge: Text {

@@ -6,6 +6,7 @@
 import ./length { length }
 import ./message { Id, Message, MessageNumber }
 import ./profile { Piece }
+import ./quote { quote_of }
 import ./room { Seat }
 import ./state { Action, Bridge, Order, Place, Posted, Progress, State }
 
@@ -97,7 +98,8 @@ pub spec fn goes_on(state: State, seat: Seat, order: Order, after: Progress) -> 
       and message.text.is_boundary(after.offset)
       and after.pieces == order.before.pieces + 1
       and state.bridges.row(seat.bridge) is some(bridge)
-      and length(piece.label.bytes + piece.body.bytes, bridge.profile.unit) <= bridge.profile.limit
+      and length(piece.label.bytes + piece.quote.bytes + piece.body.bytes, bridge.profile.unit)
+        <= bridge.profile.limit
     :delete(_) => is_all_posted(state, seat, order.place.message, order.before)
   }
 }
@@ -137,7 +139,9 @@ pub fn next_step(state: State, seat: Seat) -> Step {
     invariant skips_nothing(state, seat, number, progress)
 
     before = progress
-    piece = bridge.profile.next_piece(job.message.author, job.message.text, edit progress.offset)
+    quote = if before.pieces == 0 { job.quote(state) else "" } else { "" }
+    piece =
+      bridge.profile.next_piece(job.message.author, job.message.text, edit progress.offset, quote)
     progress.pieces += 1
 
     posted = job.posted(state, Place { message: number, piece: before.pieces })
@@ -146,6 +150,14 @@ pub fn next_step(state: State, seat: Seat) -> Step {
 
   prove is_all_posted(state, seat, number, progress)
   job.delete_surplus(state, progress)
+}
+
+// Returns the quote of the message's parent as that reads now, if the bridge wants one and may have
+// it.
+fn Job.quote(self, state: State) -> Text? {
+  if not @bridge.profile.quotes_replies { return none }
+  parent = try state.messages.get(try @message.parent)
+  if parent.was_witnessed_by(@seat) { quote_of(parent.author.name, parent.text) } else { none }
 }
 
 // Edits a piece in place if that's possible, and otherwise posts it.

@@ -19,6 +19,7 @@ pub data Profile {
   posts_as: Template,       // The name that the service shows as the author of the bridge's posts.
   is_shared: Bool = false,  // Whether a person also speaks under that name.
   can_edit: Bool = true,    // Whether the bridge can edit and delete its posts.
+  quotes_replies: Bool = false,
 }
 
 // Who said something, and on which bridge.
@@ -50,21 +51,33 @@ pub fn Profile.owns(self, speaker: Str) -> Bool {
   not @is_shared and speaker == @posts_as and not speaker.contains(name_field)
 }
 
-// One post's worth of a message.
-pub data Piece { label: Text, body: Text }
+// One post's worth of a message. Only a reply's first piece may have a quote.
+pub data Piece { label: Text, quote: Text = "", body: Text }
 
-pub fn Piece.text(self) -> Text { @label + @body }
+pub fn Piece.text(self) -> Text { @label + @quote + @body }
 
-// Returns the piece of `text` that begins at byte `offset`, and moves `offset` to the next one.
-pub fn Profile.next_piece(self, author: Author, text: Str, edit offset: Size) -> Piece {
+// Returns the piece of `text` that begins at byte `offset`, and moves `offset` to the next one. It
+// has the quote if there's room for that.
+pub fn Profile.next_piece(
+  self,
+  author: Author,
+  text: Str,
+  edit offset: Size,
+  offered_quote: Str = "",
+) -> Piece {
   require offset < text.size and text.is_boundary(offset)
   claim old offset < offset <= text.size and text.is_boundary(offset)
   claim text.bytes[..old offset] + result.body.bytes == text.bytes[..offset]
   claim length(result.text(), @unit) <= @limit
 
   label = @label_for(author)
-  room = @limit - measure(label, @unit)
-  Piece { label, body: split.next_piece(text, edit offset, room, @unit) }
+  quote = if @has_room_for_quote(label, measure(offered_quote, @unit)) { offered_quote } else { "" }
+  room = @limit - measure(label, @unit) - measure(quote, @unit)
+  Piece { label, quote, body: split.next_piece(text, edit offset, room, @unit) }
+}
+
+fn Profile.has_room_for_quote(self, label: Str, quote_length: Size) -> Bool {
+  measure(label, @unit) + quote_length <= @limit / 2
 }
 
 // A name that contains a field isn't filled in again.

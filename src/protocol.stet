@@ -25,6 +25,7 @@ pub data Hello {
   posts_as: Poster,
   name_is_shared: Bool = false,
   can_edit: Bool = true,
+  quote_replies: Bool = false,
   rooms: Rooms? = none,
 }
 
@@ -59,6 +60,7 @@ pub fn Hello.profile(self) -> Profile {
     posts_as: @posts_as,
     is_shared: @name_is_shared,
     can_edit: @can_edit,
+    quotes_replies: @quote_replies,
   }
 }
 
