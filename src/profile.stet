@@ -71,13 +71,19 @@ pub fn Profile.next_piece(
   claim length(result.text(), @unit) <= @limit
 
   label = @label_for(author)
-  quote = if @has_room_for_quote(label, measure(offered_quote, @unit)) { offered_quote } else { "" }
+  is_quoted = offered_quote != ""
+    and @has_room_for_quote(label, measure(offered_quote, @unit), text[offset..])
+  quote = if is_quoted { offered_quote } else { "" }
   room = @limit - measure(label, @unit) - measure(quote, @unit)
   Piece { label, quote, body: split.next_piece(text, edit offset, room, @unit) }
 }
 
-fn Profile.has_room_for_quote(self, label: Str, quote_length: Size) -> Bool {
-  measure(label, @unit) + quote_length <= @limit / 2
+// A quote shares the label's half of the limit, and is never the reason that an emoji is parted.
+fn Profile.has_room_for_quote(self, label: Str, quote_length: Size, text: Str) -> Bool {
+  label_length = measure(label, @unit)
+  room = @limit - label_length
+  first = measure(unicode.first_graphemes(text, 1), @unit)
+  label_length + quote_length <= @limit / 2 and not (room - quote_length < first <= room)
 }
 
 // A name that contains a field isn't filled in again.

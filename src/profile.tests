@@ -2,10 +2,13 @@ fn labeled(label: Template, limit: Limit = 400, unit: Unit = :bytes) -> Profile 
   Profile { limit, unit, label, posts_as: "bot" }
 }
 
-fn posts(profile: Profile, name: Str, text: Str) -> List<Text> {
+fn posts(profile: Profile, name: Str, text: Str, quote: Str = "") -> List<Text> {
   var found = List<Text>(), offset: Size = 0
   while offset < text.size {
-    found.push(profile.next_piece(Author { name, bridge: "slack" }, text, edit offset).text())
+    offered = if offset == 0 { quote } else { "" }
+    found.push(
+      profile.next_piece(Author { name, bridge: "slack" }, text, edit offset, offered).text()
+    )
   }
 
   found
@@ -32,4 +35,24 @@ expect not labeled(`<{name}> `, 21).has_room_for_label()
 test "a label never takes more than half of the limit" (author: Author, spare: u8, unit: Unit) {
   profile = labeled(each(`{name}`, `「{name}@{bridge}」`, `{bridge}: `), 30 + Int(spare), unit)
   expect measure(profile.label_for(author), unit) <= profile.limit / 2
+}
+
+test "a quote is measured in the bridge's unit" {
+  (unit, least) = each((Unit.bytes, 48), (Unit.chars, 38), (Unit.utf16, 40))
+  quote = "(re ann: 好🎉) "
+  expect posts(labeled(`<{name}> `, least, unit), "bob", "hi", quote) == ["<bob> {quote}hi"]
+  expect posts(labeled(`<{name}> `, least - 1, unit), "bob", "hi", quote) == ["<bob> hi"]
+}
+
+test "a quote is left out if it would part an emoji that fits without it" {
+  family = "👨\u{200d}👩\u{200d}👧\u{200d}👦"  // 25 bytes
+  quote = "(re ann: abcdefg) "
+  expect posts(labeled(`<{name}> `, 48), "bob", family, quote) == ["<bob> {family}"]
+  expect posts(labeled(`<{name}> `, 49), "bob", family, quote) == ["<bob> {quote}{family}"]
+  expect posts(labeled(`<{name}> `, 48), "bob", "a{family}", quote)
+    == ["<bob> {quote}a", "<bob> {family}"]
+
+  // This one has to be parted either way.
+  expect posts(labeled(`<{name}> `, 48), "bob", "a" + "\u{301}".repeat(21), quote)[0]
+    .contains(quote)
 }
