@@ -1112,6 +1112,48 @@ test "a parent that has no id on the bridge is quoted, as it reads when the orde
   })
 }
 
+test "an edit of the parent orders nothing for its reply, and an edit of that quotes it anew" {
+  with_hub(() => {
+    join_with_quoting_irc()
+    ask_and_answer()
+    expect_post("irc", 2, "i2", "<bob> (re ann: 今晚七點開會) 好", reply_to: "i1")
+
+    revise("slack", "s1", "改成八點")
+    expect receive("irc") == [edit_order(3, ["i1"], "<ann> 改成八點")]
+    expect send("irc", done_with(3, ["i1"])) == []
+    revise("slack", "s2", "不行")
+    expect receive("irc") == [edit_order(4, ["i2"], "<bob> (re ann: 改成八點) 不行")]
+    expect send("irc", done_with(4, ["i2"])) == []
+  })
+}
+
+test "an edit of a reply's second piece leaves its first alone, however the parent has changed" {
+  with_hub(() => {
+    join_with_quoting_irc(limit: 48)
+    ask_and_answer("abcdefg", "x".repeat(30))
+    _ = send("irc", done_with(2, ["i2"]))
+    _ = send("irc", done_with(3, ["i3"]))
+    revise("slack", "s1", each("a", "too long to quote", ""))
+    _ = send("irc", done(4))
+
+    revise("slack", "s2", "x".repeat(30) + "!")
+    expect receive("irc") == [edit_order(5, ["i3"], "<bob> xxxxxx!")]
+    expect send("irc", done(5)) == []
+  })
+}
+
+test "a bridge that can't edit posts a reply's new text with the quote, and other new texts without" {
+  with_hub(() => {
+    join_with_quoting_irc(more: `,"can_edit":false`)
+    ask_and_answer("七點")
+    expect_post("irc", 2, "i2", "<bob> (re ann: 七點) 好", reply_to: "i1")
+    revise("slack", "s1", "八點")
+    expect_post("irc", 3, "i3", "<ann> 八點", reply_to: "i1")
+    revise("slack", "s2", "不行")
+    expect_post("irc", 4, "i4", "<bob> (re ann: 八點) 不行", reply_to: "i2")
+  })
+}
+
 test "a post whose quote puts it over a new limit is made again without it" {
   with_hub(() => {
     join_with_quoting_irc()

@@ -6,6 +6,7 @@ import ./length { measure }
 import ./listed
 import ./message { Id, Ids, Line }
 import ./plan
+import ./profile { Piece }
 import ./room { Seat }
 import ./state { Order, Posted, Progress, State }
 
@@ -101,9 +102,8 @@ pub fn confirm(edit state: State, seat: Seat, order_number: Int, id: Id?, ids: I
 
   order = take_pending(edit state, seat, order_number) else return
   key = (copy seat, order.place.message, Int(order.place.piece))
-  at = state.clock(seat)
   if ids is some(all) and order.action.piece() is some(piece) {
-    state.posted.put(key, Posted { body: piece.body, order: order.number, at, listed: all })
+    state.posted.put(key, as_posted(state, seat, order, piece, all))
     taken = listed.record(edit state, seat, order, all)
     hear_again(edit state, seat, taken)
     return
@@ -111,7 +111,7 @@ pub fn confirm(edit state: State, seat: Seat, order_number: Int, id: Id?, ids: I
 
   match order.action {
     :post(piece, _, _) => {
-      state.posted.put(key, Posted { body: piece.body, order: order.number, at })
+      state.posted.put(key, as_posted(state, seat, order, piece, none))
       released = awaiting.release(edit state, seat, order, id)
       if id is some(given) { state.link_copy(seat, given, order.place) }
       hear_again(edit state, seat, released, id)
@@ -119,12 +119,22 @@ pub fn confirm(edit state: State, seat: Seat, order_number: Int, id: Id?, ids: I
     }
     :replace(piece, _) => {
       earlier = state.posted.get(key)?.listed
-      state.posted.put(key, Posted { body: piece.body, order: order.number, at, listed: earlier })
+      state.posted.put(key, as_posted(state, seat, order, piece, earlier))
     }
     :delete(gone) => {
       for surplus in state.posted_from(seat, order.place) { state.posted.remove(surplus) }
       state.mark_deleted(seat, gone)
     }
+  }
+}
+
+fn as_posted(state: State, seat: Seat, order: Order, piece: Piece, take ids: Ids?) -> Posted {
+  Posted {
+    body: piece.body,
+    order: order.number,
+    at: state.clock(seat),
+    listed: ids,
+    quote_length: measure(piece.quote, state.profile(seat).unit),
   }
 }
 

@@ -133,6 +133,10 @@ pub fn next_step(state: State, seat: Seat) -> Step {
   var progress = copy start
   if start.pieces == 0 {
     progress.is_revision = state.posted.count_under((seat, number)) > 0
+    if start.offset == 0 and job.unchanged_first_piece(state) is some(posted) {
+      progress.pieces = 1
+      progress.offset = posted.body.size
+    }
   }
 
   while progress.offset < job.message.text.size {
@@ -150,6 +154,16 @@ pub fn next_step(state: State, seat: Seat) -> Step {
 
   prove is_all_posted(state, seat, number, progress)
   job.delete_surplus(state, progress)
+}
+
+// Returns a reply's first piece, if an edit has left that as it's posted. The parent may read
+// differently by now, and a quote of another length would move the end of every piece.
+fn Job.unchanged_first_piece(self, state: State) -> Posted? {
+  if not @bridge.profile.quotes_replies or @message.parent is none { return none }
+  posted = try @posted(state, Place { message: @number, piece: 0 })
+  is_same =
+    @bridge.profile.is_first_piece(@message.author, @message.text, posted.body, posted.quote_length)
+  if is_same { posted } else { none }
 }
 
 // Returns the quote of the message's parent as that reads now, if the bridge wants one and may have

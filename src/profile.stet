@@ -78,6 +78,22 @@ pub fn Profile.next_piece(
   Piece { label, quote, body: split.next_piece(text, edit offset, room, @unit) }
 }
 
+// Whether `body` is the first piece of `text`, if that follows a quote of this length.
+pub fn Profile.is_first_piece(
+  self,
+  author: Author,
+  text: Str,
+  body: Str,
+  quote_length: Size,
+) -> Bool {
+  claim if result { text.starts_with(body) and text.is_boundary(body.size) }
+
+  label = @label_for(author)
+  if text == "" or not @has_room_for_quote(label, quote_length, text) { return false }
+  var offset: Size = 0
+  split.next_piece(text, edit offset, @limit - measure(label, @unit) - quote_length, @unit) == body
+}
+
 // A quote shares the label's half of the limit, and is never the reason that an emoji is parted.
 fn Profile.has_room_for_quote(self, label: Str, quote_length: Size, text: Str) -> Bool {
   label_length = measure(label, @unit)

@@ -79,7 +79,8 @@ pub data Posted {
   body: Text,
   order: Int,
   at: Duration,
-  listed: Ids? = none,  // All of its ids, if the bridge has given them.
+  listed: Ids? = none,     // All of its ids, if the bridge has given them.
+  quote_length: Size = 0,  // In the bridge's unit. The words themselves are only in the parent.
 }
 
 // An echo that's expected.
