@@ -6,7 +6,7 @@ import ./message { Edit, Id, Line }
 import ./profile { Profile }
 import ./protocol { Done, Failed }
 import ./requests { revising, saying }
-import ./state { Order }
+import ./state { Order, Place }
 
 table Service | label: Str  | posts_as: Str | limit: Size | gives_ids: Bool | can_edit: Bool {
   irc         | `<{name}> ` | "bot"         | 22          | false           | true
@@ -67,6 +67,7 @@ data Visible {
   piece: Size,
   order: Int,  // The one that last wrote it.
   ids: List<Id> = [],
+  quote: Text,
   body: Text,
 }
 
@@ -79,6 +80,8 @@ type Fates = [Fate; 4]
 data World {
   fates: Fates,
   memory: Memory,
+  wants_quotes: Bool,
+  quotes: Map<Service, Text> = Map(),  // What each service's latest order should quote.
   state: State = State {},
   now: Moment = Moment.epoch(),
   said: List<Said> = [],
@@ -104,14 +107,31 @@ fn World.send(edit self, service: Service, request: Request?) -> Verdict? {
   reply = take_turn(edit @state, service.name, request, @now, Limits { messages: @memory.messages })
   if @pending(service) != earlier and @pending(service) is some(order) {
     expect @fits(service, order)
+    @quotes[service] = @quote_for(service, order.place)
   }
 
   if reply is some(:heard(heard)) { heard.verdict } else { none }
 }
 
+fn World.limit(self, service: Service) -> Size {
+  @limits.get(service) else panic("it has said hello")
+}
+
 fn World.fits(self, service: Service, order: Order) -> Bool {
-  (order.action.piece()?.text().size else 0)
-    <= (@limits.get(service) else panic("it has said hello"))
+  (order.action.piece()?.text().size else 0) <= @limit(service)
+}
+
+// No phrase has an emoji or a run of spaces, and every service was there from the start.
+fn World.quote_for(self, service: Service, place: Place) -> Text {
+  which: Size = place.message - 1
+  parent = @said[which].reply_to else return ""
+  is_forgotten = parent < @state.last_message - @memory.messages
+  if not @wants_quotes or place.piece > 0 or is_forgotten or @said[parent].text == "" { return "" }
+
+  chars = @said[parent].text.char_list().map(c => "{c}")
+  words = chars.first_items(20).join("") + if chars.size > 20 { "…" } else { "" }
+  quote = "(re {@said[parent].person.name}: {words}) "
+  if 2 * (@label(service, which) + quote).size > @limit(service) { "" } else { quote }
 }
 
 fn World.hello(edit self, service: Service, limit: Size) {
@@ -122,6 +142,7 @@ fn World.hello(edit self, service: Service, limit: Size) {
     posts_as: service.posts_as,
     is_shared: true,
     can_edit: service.can_edit,
+    quotes_replies: @wants_quotes,
   }
 
   @limits[service] = limit
@@ -189,6 +210,7 @@ fn World.say(edit self, service: Service, person: Person, text: Str, reply_to: u
 
 fn World.revise(edit self, which: Size, text: Str) {
   said = copy @said[which]
+  if @is_remembered(which) { @said[which].text = text }
   verdict = @send(said.service, revising(Edit { id: said.id, text }))
   if not @is_remembered(which) {
     expect verdict == :unknown
@@ -196,7 +218,6 @@ fn World.revise(edit self, which: Size, text: Str) {
   }
 
   expect verdict == if said.text == text { Verdict.duplicate } else { :relayed }
-  @said[which].text = text
 }
 
 // ## What bridges do
@@ -217,11 +238,13 @@ fn World.obey(edit self, service: Service, refuses: Bool = false) -> Bool {
     said: which,
     piece: order.place.piece,
     order: order.number,
+    quote: @quotes.get(service) else panic("it has had an order"),
     body: "",
   }
 
   if order.action.piece() is some(piece) {
-    post.body = piece.text().strip_prefix(@label(service, which)) else panic("there's no label")
+    post.body = piece.text().strip_prefix(@label(service, which) + post.quote)
+      else panic("the label or the quote is wrong")
   }
 
   if refuses or not @fits(service, order) {
@@ -270,7 +293,8 @@ fn World.expect_right_parent(self, post: Visible, reply_to: Id?) {
 
 // Returns the id that the bridge gives with its answer.
 fn World.post(edit self, post: Visible, poster: Str) -> Id? {
-  Visible { service, said: which, body, .. } = post
+  Visible { service, said: which, .. } = post
+  body = post.quote + post.body
   fate = @fates[Int(service)]
   var ids = List<Id>()
   for text in fate.lines(@label(service, which).replace("<", "[").replace(">", "]"), body) {
@@ -365,11 +389,16 @@ fn World.apply(edit self, event: Event) {
     :obey(service) => _ = @obey(service)
     :report(service) => _ = @report(service)
     :refuse(service) => _ = @obey(service, refuses: true)
-    :hello(service, limit) => @hello(service, limit)
+    :hello(service, limit) => @hello(service, limit + @quote_room())
     :switch(service) => if not @listers.add(service) { @listers.swap_remove(service) }
     :wait(delay) => @wait(delay.time)
     :outage => @outage()
   }
+}
+
+// With this added to its limit, a service has room for some phrases' quotes, and splits others.
+fn World.quote_room(self) -> Size {
+  if @wants_quotes { 26 } else { 0 }
 }
 
 // Lets the bridges work until there's nothing left to do. An edit may be waiting for the rest of a
@@ -411,9 +440,10 @@ fn expect_agreement_after(
   events: [Event],
   fates: Fates = [Fate.whole; 4],
   memory: Memory = :ample,
+  wants_quotes: Bool = false,
 ) {
-  var world = World { fates, memory }
-  for service in Service.all { world.hello(service, service.limit) }
+  var world = World { fates, memory, wants_quotes }
+  for service in Service.all { world.hello(service, service.limit + world.quote_room()) }
   for event in events { world.apply(event) }
   world.settle()
 
@@ -447,6 +477,23 @@ test "a hub that keeps forgetting stops every echo, and gets the rest right" (
   is_shortest: Bool,
 ) {
   expect_agreement_after(events, fates, if is_shortest { :shortest } else { :short })
+}
+
+test "with quotes, each reply shows its parent as it read then, and the rest is as right" (
+  events: Events,
+  fates: Fates,
+  memory: Memory,
+) {
+  opening: List<Event> = [:say(:slack, :ann, :agree, none), :say(:slack, :bob, :ask, 0)]
+  expect_agreement_after(opening + events, fates, memory, wants_quotes: true)
+}
+
+test "a parent that's forgotten while its reply waits isn't quoted" {
+  expect_agreement_after(
+    [:say(:slack, :ann, :agree, none), :say(:slack, :bob, :greet, 0)],
+    memory: :shortest,
+    wants_quotes: true,
+  )
 }
 
 test "a message that grows again while its pieces are being deleted stays in order" {
