@@ -4,7 +4,7 @@ import ./fates { Chars, Fate }
 import ./inbound
 import ./message { Content, Speaker }
 import ./outbound
-import ./profile { Profile }
+import ./profile { Piece, Profile }
 import ./marks
 import ./state { Place }
 
@@ -26,14 +26,15 @@ data Trip {
   done_after: u8 = 0,  // How many lines of the echo are reported before the order is answered.
 }
 
-fn hub_with(style: Style) -> State {
+fn hub_with(style: Style, limit: Size = 40) -> State {
   var state = State {}
   profile = Profile {
-    limit: 40,
+    limit,
     unit: :chars,
     label: style.label,
     posts_as: style.posts_as,
     is_shared: true,
+    quotes_replies: true,
   }
 
   for name in ["source", "mirror"] { _ = state.greet(name, profile, Moment.epoch()) }
@@ -438,4 +439,85 @@ test "whatever is cut from one person's post, another's keeps its own ids" (
   for at, ids in shown {
     expect state.ids_at(mirror, Place { message: at + 1, piece: 0 }) == ids
   }
+}
+
+// ## Quotes
+
+// Has ann say `question`, and someone answer it. Returns the mirror's order for the answer.
+fn order_answer(
+  edit state: State,
+  question: Content,
+  answer: Line,
+  is_echoed: Bool,
+) -> (Piece, Text) {
+  _ = inbound.hear(edit state, source, Line { id: "asked", speaker: "ann", text: question })
+  outbound.advance(edit state, mirror)
+  (piece, poster) = pending_post(state)
+  outbound.confirm(edit state, mirror, 1, none)
+  if is_echoed {
+    expect inbound.hear(edit state, mirror, Line {
+      id: "copy",
+      speaker: poster,
+      text: piece.text(),
+    }) == :echo
+  }
+
+  state.tick("mirror", Moment.epoch() + 5s)
+  state.tick_seat(mirror)
+  _ = inbound.hear(edit state, source, Line { ..answer, reply_to: "asked" })
+  outbound.advance(edit state, mirror)
+  pending_post(state)
+}
+
+fn pending_post(state: State) -> (Piece, Text) {
+  some(:post(piece, poster, _)) = state.orders.get(mirror)?.action else panic("no post is ordered")
+  (piece, poster)
+}
+
+test "the echo of a post with a quote is stopped, and stands for the reply and not its parent" (
+  question: Glyphs,
+  answer: Glyphs,
+  person: Person,
+  style: Style,
+  frame: Frame?,
+  fate: Fate,
+  is_question_echoed: Bool,
+) {
+  var state = hub_with(style, 400)
+  line = Line {
+    id: "answered",
+    speaker: person.name,
+    text: answer.map(glyph => glyph.text).join(""),
+  }
+
+  (piece, poster) = order_answer(
+    edit state,
+    question.map(glyph => glyph.text).join("") + "?",
+    line,
+    is_question_echoed,
+  )
+  expect piece.quote.starts_with("(re ann: ")
+  outbound.confirm(edit state, mirror, 2, none)
+
+  label = frame?.label.replace(`{name}`, person.name) else piece.label
+  lines = numbered("echo", fate.lines(label, piece.quote + piece.body))
+  for echo in lines {
+    expect inbound.hear(edit state, mirror, Line { ..echo, speaker: poster }) == :echo
+  }
+
+  // If the quote is split, a line of it may be just what the parent's lost echo would begin with.
+  ids = state.ids_at(mirror, Place { message: 2, piece: 0 })
+  expect ids.first() == lines[0].id
+  if is_question_echoed { expect ids == lines.map(echo => echo.id) }
+}
+
+test "a person who says a reply's words without its quote is heard, and so is one who repeats it" {
+  var state = hub_with(:puppet, 400)
+  (piece, _) =
+    order_answer(edit state, "tea?", Line { id: "answered", speaker: "bob", text: " ok" }, true)
+  outbound.confirm(edit state, mirror, 2, none)
+  texts: List<Text> = [" ok", "ask (bob)", piece.text(), piece.text()]
+  verdicts = numbered("line", texts)
+    .map(line => inbound.hear(edit state, mirror, Line { ..line, speaker: "bob" }))
+  expect verdicts == [:relayed, :relayed, :echo, :relayed]
 }

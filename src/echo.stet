@@ -36,6 +36,7 @@ pub type Expectation {
   has_had_label: Bool = false,  // Whether a line has brought the label and nothing else.
   first_label: Gist? = none,    // The label of its first line, once that has been counted.
   pub readonly body: Gist,
+  quote_size: Size = 0,  // How much of the body's start is a quote of the post's parent.
   pub readonly ends_with_blank_line: Bool,
   line_breaks: List<Size> = [],  // Where in the body the post has them, in order.
 
@@ -67,6 +68,7 @@ pub fn Expectation.new(profile: Profile, author: Author, piece: Piece) -> Expect
     name: gist(profile.shown(author).name),
     needs_label: profile.is_shared and label != "" and not profile.posts_as.contains(name_field),
     body,
+    quote_size: gist(piece.quote).size,
     ends_with_blank_line: text[text.trim_end().size..].has('\n'),
     line_breaks: line_breaks(text, body),
     starts_blank: marks.starts_blank(text),
@@ -193,14 +195,17 @@ fn Expectation.prefer_own_label(self, take spans: List<Span>) -> List<Span> {
   claim result.size == (old spans).size
   claim every i, span in result { span.size() <= (old spans)[i].size() }
 
-  if @label == "" or not spans.any(span => span.label == @label) { return spans }
+  own = spans.first_where(span => @has_own_label(span))?.label else return spans
   spans.map(span => {
-    Span {
-      start: if span.label == @label { span.start } else { span.end },
-      end: span.end,
-      label: @label,
-    }
+    Span { start: if span.label == own { span.start } else { span.end }, end: span.end, label: own }
   })
+}
+
+// Within a quote, the service's label counts too. If ann answers herself, the hub has put "ann:"
+// there.
+fn Expectation.has_own_label(self, span: Span) -> Bool {
+  span.label != ""
+    and (span.label == @label or (span.start < @quote_size and span.label == @first_label))
 }
 
 // Returns each length that the line's label could have. Any short start that has the author's name

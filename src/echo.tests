@@ -125,3 +125,15 @@ test "any post is recognized, wherever it's cut" (body: Text, at: u8, has_second
 test "no line can make the comparison panic" (body: Text, lines: List<Text>) {
   _ = echoes(each(bot, puppet), body, each("bot", "ann"), lines.map(line => line[..]))
 }
+
+test "a service's label isn't taken for the same name in a quote" {
+  piece = Piece { label: "<ann> ", quote: "(re ann: 好) ", body: "好" }
+  var expected = Expectation(bot, Author { name: "ann", bridge: "slack" }, piece)
+  for c in (piece.quote + piece.body).chars {
+    spans = expected.spans_of(Sighting.of("bot", "ann: {c}"))
+    expect not spans.is_empty()
+    expected.absorb(spans)
+  }
+
+  expect expected.is_met()
+}
