@@ -104,12 +104,40 @@ pub spec fn goes_on(state: State, seat: Seat, order: Order, after: Progress) -> 
   }
 }
 
+// Whether any quote in an order is one that its bridge asked for, is in the first piece, leaves
+// half of the limit for the text, and is of the parent as that reads now.
+pub spec fn quotes_right(state: State, seat: Seat, order: Order) -> Bool {
+  if order.action.piece() is some(piece) and piece.quote != "" {
+    state.bridges.row(seat.bridge)?.profile is some(profile)
+      and profile.quotes_replies
+      and order.place.piece == 0
+      and 2 * length(piece.label.bytes + piece.quote.bytes, profile.unit) <= profile.limit
+      and parent_of(state, order.place.message) is some(parent)
+      and quote_of(parent.author.name, parent.text) == piece.quote
+  }
+}
+
+spec fn parent_of(state: State, number: MessageNumber) -> Message? {
+  state.messages.row(try state.messages.row(number)?.parent)
+}
+
 pub fn next_step(state: State, seat: Seat) -> Step {
   claim if result is :issue(order, _) { state.backlog.row((seat, order.place.message)) is not none }
   claim if result is :issue(order, _) { lands_right(state, seat, order) }
 
   claim if result is :issue(order, _) and order.action is :post(_, poster, _) {
     poster == state.profile(seat).poster_for(state.message(order.place.message).author)
+  }
+
+  claim if result is :issue(order, _) { quotes_right(state, seat, order) }
+
+  // A quote never takes a message's words to another room, or to a bridge that wasn't there for it.
+  claim if result is :issue(order, _)
+      and order.action.piece() is some(piece)
+      and piece.quote != "" {
+    parent_of(state, order.place.message) is some(parent)
+      and parent.room == seat.room
+      and (parent.audience.has(seat.bridge) or parent.author.bridge == seat.bridge)
   }
 
   claim if result is :issue(_, _) { state.orders.row(seat) is none and state.is_present(seat) }

@@ -69,6 +69,10 @@ pub fn Profile.next_piece(
   claim old offset < offset <= text.size and text.is_boundary(offset)
   claim text.bytes[..old offset] + result.body.bytes == text.bytes[..offset]
   claim length(result.text(), @unit) <= @limit
+  claim if result.quote != "" {
+    result.quote == offered_quote
+      and 2 * length(result.label.bytes + result.quote.bytes, @unit) <= @limit
+  }
 
   label = @label_for(author)
   is_quoted = offered_quote != ""
