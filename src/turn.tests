@@ -185,6 +185,12 @@ fn World.say(edit self, service: Service, person: Person, text: Str, reply_to: u
   rest = text.strip_prefix("{person.name} ") else ""
   if service.label == "" and @left_out.has((service, person, copy rest)) { return }
 
+  // So does a phrase that's next in a post of hers that was cut within its quote, or just after.
+  is_next = @left_out.any(
+    ((on, author, cut)) => on == service and author == person and cut.starts_with(text)
+  )
+  if @wants_quotes and service.label == "" and is_next { return }
+
   var line = Line { id: @new_id(), speaker: person.name, text }
   var parent: Size? = none
   if reply_to is some(choice) and not @said.is_empty() {
