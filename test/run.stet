@@ -24,6 +24,7 @@ fn Bridge.new(port: net.Port, name: Str, limit: Int, rooms: [Text] = []) -> Brid
     .put("label", `<{name}> `)
     .put("posts_as", "bot")
     .put("name_is_shared", true)
+    .put("quote_replies", true)
   bridge.send(if rooms.is_empty() { hello.finish() } else { hello.put("rooms", rooms).finish() })
   _ = bridge.receive("welcome")
   bridge
@@ -134,6 +135,44 @@ fn expect_most_rooms(port: net.Port) {
   }
 }
 
+// Has slack answer each of the longest parents with the longest text. One has the most words, and
+// the other is a single character, which is quoted whole.
+fn expect_longest_quotes(port: net.Port) {
+  room = "quotes"
+  var slack = Bridge(port, "slack", 4_000, [room]), matrix = Bridge(port, "matrix", 400_000, [room])
+  accented = "e" + "\u{301}".repeat(max_text_size / 2 - 1)
+  answer = "x".repeat(max_text_size)
+  for at, (question, words) in [
+    ("a ".repeat(max_text_size / 2), "a ".repeat(10) + "…"),
+    (copy accented, accented),
+  ] {
+    for (id, text) in [("asked {at}", question), ("answered {at}", answer)] {
+      slack.send(
+        json.object()
+          .put("type", "message")
+          .put("id", id)
+          .put("speaker", "ann")
+          .put("text", text)
+          .put("reply_to", if text == answer { "asked {at}" } else { "nothing" })
+          .put("room", room)
+          .finish()
+      )
+      _ = slack.receive("heard")
+
+      post = matrix.receive("post")
+      quote = if text == answer { "(re ann: {words}) " } else { "" }
+      if post.at("text").text() != "<ann> {quote}{text}" { panic("a quote is wrong") }
+      matrix.send(
+        json.object()
+          .put("type", "done")
+          .put("order", post.at("order").int())
+          .put("ids", [id])
+          .finish()
+      )
+    }
+  }
+}
+
 fn main() {
   program = Env.get("PROGRAM") else panic("PROGRAM isn't set")
   port = settings.port("PORT") else panic("PORT isn't set")
@@ -173,6 +212,7 @@ fn main() {
   slack.send("x".repeat(max_line_size + 1))
   if slack.receive("error").at("code").text() != "too_long" { panic("a long line got in") }
 
+  expect_longest_quotes(port)
   expect_most_rooms(port)
 
   if exec.stop(hub, :term, 10s) is not :exited(0) { panic("the hub didn't stop cleanly") }
