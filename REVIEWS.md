@@ -34,7 +34,7 @@ README.md or NOTES.md names each of these gaps. I tried them, and they could hur
 
 ### Tried, with no bug found
 - Quotes of emoji, flags, joined letters, odd white space, invisible text and odd names.
-- 24,000 generated cases of one or two chat-like posts, with quotes and without, that return whole, shortened, split, numbered or relabeled. I checked their verdicts, where replies landed, and that a repeat was heard. 21 failed, and the ones that I read were the guesses under Limits, or had `(1/2)` in their own text.
+- 24,000 generated cases of one or two chat-like posts, with quotes and without, that return whole, shortened, split, numbered or relabeled. I checked their verdicts, where replies landed, and that a repeat was heard. 22 failed, and the ones that I read were the guesses under Limits, or had `(1/2)` in their own text.
 - 40,000 random steps on four bridges in two rooms, with edits, failed orders, new hellos and kills of the hub. Nothing panicked.
 - A 160,000-byte log that returns a line at a time (5 s). 20,000 lines of `0` are slow: under half were heard in a minute.
 - A wrong token, malformed lines, a repeated token in `TOKENS`, and a second hub on the same folder, which are all refused. So is data that's cut short after a clean stop. After a kill, the hub takes the cut for a torn write, logs it, and goes on without what was cut.
