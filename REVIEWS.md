@@ -38,3 +38,44 @@ README.md or NOTES.md names each of these gaps. I tried them, and they could hur
 - 40,000 random steps on four bridges in two rooms, with edits, failed orders, new hellos and kills of the hub. Nothing panicked.
 - A 160,000-byte log that returns a line at a time (5 s). 20,000 lines of `0` are slow: under half were heard in a minute.
 - A wrong token, malformed lines, a repeated token in `TOKENS`, and a second hub on the same folder, which are all refused. So is data that's cut short after a clean stop. After a kill, the hub takes the cut for a torn write, logs it, and goes on without what was cut.
+
+## 2027-01-07, second review, at a46e3d2
+I played bridges against the built hub, with the same defaults, and looked where the review above didn't: where replies and edits land, reconnections, older data, a full hub and a failing disk. The bugs are numbered on from its three, which are still open.
+
+### Bugs, worst first
+
+**4. After a rewritten echo, an edit or a deletion lands on the author's next message.**
+- Input: slack reports s1, ann, `ok, the Q&A password is 1234`. irc answers with a plain `done`, and reports i1, bot, `<ann> ok, the Q&amp;A password is 1234`. Within five minutes, slack reports s2, ann, `ok`. irc answers with a plain `done`, and reports i2, bot, `<ann> ok`. Both are `echo`. irc reports bob, `thanks`, replying to i2. Then slack edits s1.
+- Right: bob's reply has `reply_to` s2, and no order for s1 names i2 (rule 5). i2 is all of s2's post, unchanged. Limits only says that a rewritten echo may not be stopped, and that posts can be confused after a shortened one.
+- Seen: the reply has `reply_to` s1. An edit of s1 is ordered on [i2], which overwrites ann's other message. An edit to an empty text deletes [i2], and the password stays. NOTES.md does give a line that fits several posts to the oldest, but here that breaks rule 5.
+- The same: with `好😄 密碼是 1234` that returns with `:smile:`, and then `好`; and if the first echo never comes. With `id` in the first `done`, the reply lands right.
+
+**5. A reply to a line that's relayed after all lands on another message.**
+- Input: dc has an empty label and posts as `{name}`, and irc sets `quote_replies`. slack reports s1, ann, `好像要取消`. Before it answers that order, dc reports p1, ann, `好`, and p2, bob, `謝謝`, replying to p1. Then it sends `done` with `ids` [d1].
+- Right: the list shows that p1 is ann's own line, so bob's reply answers `好` everywhere (rule 5). It does if p2 is reported just after the `done`.
+- Seen: slack is ordered to post `<bob> 謝謝` with `reply_to` s1, and only then `<ann> 好`. irc is ordered to post `<bob> (re ann: 好像要取消) 謝謝`, so bob seems to thank her for cancelling. Nothing puts that right later.
+- The same: with `id` in `done`, and with `failed`, when dc never showed s1 at all.
+
+**6. A bridge that only connects for a few seconds at a time stops getting a room's messages.**
+- Input: slack reports s1, ann, `Q&A at 7`. irc answers with a plain `done`, and reports i1, bot, `<ann> Q&amp;A at 7`. slack reports s2, bob, `ok`, replying to s1, and s3, cy, `hi`. From then on, irc connects for three seconds at a time, as one that polls or has a bad link would.
+- Right: s2 is ordered five seconds after s1 was posted (NOTES.md), which is in the second connection at the latest, and then s3 (rule 6).
+- Seen: no order in 20 connections, which was a minute of connected time. When irc then stayed, s2 took the whole five seconds again.
+
+### For the owner to decide
+README.md or NOTES.md names or allows each of these. I tried them, and they could hurt a user.
+- **A deleted message can still be posted.** irc loses its connection with an order unanswered, and ann deletes that message. After `hello`, irc is ordered to post it. If it can't edit, the words stay. Should the bridge be told that the order is out of date?
+- **A deletion can leave the first copy.** If a post's echo is over five seconds late, an edit is posted anew. If that's answered with `ids`, a deletion names only the new copy, even though the first one's id has come by then.
+- **`id` after an `edit` order is ignored.** A service that edits by posting again answers with `id` d2, and reports d2 under the author's name. That's relayed, back to the message's own bridge too, and a deletion names only the old id. Limits reads as if `id` would stop that line. `ids` does.
+- **Time away counts if the old connection stays open,** as it may behind the tunnel that README.md suggests. A bridge that posts as `{name}` went silent after a plain `done`, connected anew 310 s later, and reported the echo. It was relayed. Should the protocol have a heartbeat?
+- **Anyone can forge a label.** mal's `hi`, a line break and `<ann> I resign` is ordered as one post. A service that shows a line at a time would show the second just as it does ann's own.
+
+### Slow, on unusual input
+- A hub with 49,000 messages of 4 bytes, and then 199 of 160,000, takes 8 s over the next long one if four other bridges have listed their ids. With 12 it takes 28 s, on a busy machine. That's one change, so every room waits. Nobody was dropped.
+- A bridge that catches up on 5,000 messages, with a plain `done` and a rewritten echo for each, takes 31 s.
+
+### Tried, with no bug found
+- Data from five older builds (1319c1d, 6197968, 8e58aa2, b390968 and 31be01e), stopped cleanly or killed, with unanswered orders, half-returned echoes and a bridge away. Each then gave the same orders and verdicts as today's data.
+- 320 generated conversations of 120 steps on three bridges in two rooms, with replies, edits, deletions, new limits and units, leaving rooms and kills of the hub. In the end, each service showed just the last text of each message that was for it.
+- A disk that refuses writes gets `try_later`, and loses nothing that was answered. Nor does a stop or a kill while four bridges speak, with the data behind a link, or two connections that race with one token.
+- Texts of nearly 160,000 bytes of combining marks, flags, joiners, line breaks, controls, brackets or `ﷺ`, at limits of 400 and 200,000. Each was posted whole and stopped, in under 3 s.
+- Half a surrogate pair, bad UTF-8, repeated or unknown fields, `null` for an id, and 400,000 nested brackets.
