@@ -10,17 +10,25 @@ const max_line_size = 1 << 20
 const max_ids = 10_000
 const max_rooms = 1_000
 
-type Bridge { socket: net.Conn, connection: listener.Connection, last_id: Int = 0 }
+// `room` is the one that it reports its lines in.
+type Bridge { socket: net.Conn, connection: listener.Connection, room: Text, last_id: Int = 0 }
 
 // A person may share the name "bot", so each echo has to be known by its text.
-fn Bridge.new(port: net.Port, name: Str, limit: Int, rooms: [Text] = []) -> Bridge {
+fn Bridge.new(
+  port: net.Port,
+  name: Str,
+  limit: Int,
+  rooms: [Text] = [],
+  unit: Str = "bytes",
+) -> Bridge {
   socket = net.connect("127.0.0.1", port)
   connection = listener.wrap_outgoing(socket.id(), 60s)
-  var bridge = Bridge { socket, connection }
+  var bridge = Bridge { socket, connection, room: rooms.first() else "main" }
   hello = json.object()
     .put("type", "hello")
     .put("token", token(name))
     .put("limit", limit)
+    .put("unit", unit)
     .put("label", `<{name}> `)
     .put("posts_as", "bot")
     .put("name_is_shared", true)
@@ -48,6 +56,7 @@ fn Bridge.report(edit self, speaker: Str, text: Str, verdict: Str) {
       .put("id", "{@last_id}")
       .put("speaker", speaker)
       .put("text", text)
+      .put("room", @room)
       .finish()
   )
   if @receive("heard").at("verdict").text() != verdict { panic("wrong verdict") }
@@ -173,6 +182,26 @@ fn expect_longest_quotes(port: net.Port) {
   }
 }
 
+// Has ann say `count` times the same line, in a room of its own. irc answers all of the posts, and
+// then reports a line at a time.
+fn expect_run_stopped(port: net.Port, limit: Int, unit: Str, line: Str, gap: Str, count: Size) {
+  room = "{count} lines"
+  var slack = Bridge(port, "slack", 4_000, [room]), irc = Bridge(port, "irc", limit, [room], unit)
+  text = List.filled(count, copy line).join(gap)
+  slack.report("ann", text, "relayed")
+
+  var posted = 0
+  while posted < text.size {
+    post = irc.receive("post")
+    posted += post.at("text").text().size - "<ann> ".size
+    irc.send(json.object().put("type", "done").put("order", post.at("order").int()).finish())
+  }
+
+  began = Clock.monotonic()
+  for _ in 0..count { irc.report("bot", "<ann> {line}", "echo") }
+  if Clock.monotonic() - began > 10s { panic("a run of one character is slow to hear") }
+}
+
 fn main() {
   program = Env.get("PROGRAM") else panic("PROGRAM isn't set")
   port = settings.port("PORT") else panic("PORT isn't set")
@@ -212,6 +241,9 @@ fn main() {
   slack.send("x".repeat(max_line_size + 1))
   if slack.receive("error").at("code").text() != "too_long" { panic("a long line got in") }
 
+  expect_run_stopped(port, 4_096, "bytes", ".".repeat(79), "\n", 50)
+  expect_run_stopped(port, 400, "bytes", ".".repeat(79), "\n", 200)
+  expect_run_stopped(port, 40_000, "chars", "😂".repeat(100), "", 390)
   expect_longest_quotes(port)
   expect_most_rooms(port)
 
