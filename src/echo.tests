@@ -137,3 +137,63 @@ test "a service's label isn't taken for the same name in a quote" {
 
   expect expected.is_met()
 }
+
+// ## Posts that repeat themselves
+
+// Any of these but a letter may end a label, and dots may be a mark of a cut.
+table Stroke | text: Str {
+  letter     | "x"
+  han        | "哈"
+  dot        | "."
+  dots       | "…"
+  dash       | "-"
+  bracket    | ">"
+  emoji      | "😂"
+}
+
+table Label | text: Str {
+  declared  | "<ann> "
+  colon     | "ann: "
+  spaced    | "[slack] ann "
+  unspaced  | "【ann】"
+}
+
+type Pattern = List<Stroke> where 1 <= it.size <= 3
+type Width = Size where 1 <= it <= 100
+type Widths = List<Width> where 1 <= it.size <= 5
+
+// What a service does with each line of a post.
+type Handling = whole | shortened | split_by_bytes
+
+// The time and the memory that a line takes go by how many ways it's read, and from how many
+// places. Neither may grow with the post, or with how much of it has returned.
+test "however a post repeats itself, each line of its echo is recognized with little work" (
+  pattern: Pattern,
+  widths: Widths,
+  is_numbered: Bool,
+  label: Label,
+  handling: Handling,
+) {
+  unit = pattern.map(stroke => stroke.text).join("")
+  var rows = List.filled_by(150, at => {
+    "{if is_numbered { "{at} " } else { "" }}{unit.repeat(widths[at % widths.size])}"
+  })
+
+  rows.push("the end")
+  piece = Piece { label: "<ann> ", body: rows.join("\n") }
+  var expected = Expectation(bot, Author { name: "ann", bridge: "slack" }, piece)
+  lines = match handling {
+    :whole => rows
+    :shortened => rows.map(row => row.first_bytes(20) + if row.size > 20 { " [cut]" } else { "" })
+    :split_by_bytes => piece.body.bytes.chunks(200).map(part => part.utf8_lossy())
+  }
+
+  for line in lines {
+    spans = expected.spans_of(Sighting.of("bot", label.text + line))
+    expect 0 < spans.size <= 500
+    expected.absorb(spans)
+    expect expected.starts.size <= 100
+  }
+
+  if handling is :whole { expect expected.is_met() }
+}
