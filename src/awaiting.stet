@@ -1,6 +1,6 @@
 // Keeps track of the echoes that each bridge is expected to report in each room.
 import server/store
-import ./echo { Expectation, Likeness, Sighting, Span }
+import ./echo { Expectation, Likeness, Sighting }
 import ./marks
 import ./message { Edit, Id, Line }
 import ./room { Seat }
@@ -285,7 +285,11 @@ pub fn absorb_by_id(edit state: State, seat: Seat, line: Line) -> Bool {
   sighting = Sighting.of(line.speaker, line.text)
   for (key, awaited) in named {
     spans = awaited.expectation.spans_of(sighting)
-    if spans.is_empty() { state.awaited.remove(key) } else { absorb(edit state, key, line, spans) }
+    if spans.is_empty() {
+      state.awaited.remove(key)
+    } else {
+      absorb(edit state, key, line, sighting)
+    }
   }
 
   true
@@ -352,23 +356,26 @@ pub fn absorb_by_text(edit state: State, seat: Seat, line: Line) -> Bool {
   if fits.is_empty() { return absorb_out_of_order(edit state, seat, line, sighting) }
 
   chosen = best_fit(fits)
-  absorb(edit state, chosen.key, line, chosen.spans)
+  absorb(edit state, chosen.key, line, sighting)
   for other in fits {
-    if other.key == chosen.key { continue }
-    _ = state.awaited.update(other.key, awaited => awaited.expectation.allow_after(other.spans))
+    if other.key == chosen.key or not other.adds_starts { continue }
+    _ = state.awaited.update(other.key, awaited => {
+      awaited.expectation.allow_after(awaited.expectation.spans_of(sighting))
+    })
   }
 
   true
 }
 
-// An awaited post that a line could be the echo of.
+// An awaited post that a line could be the echo of. There may be tens of thousands, so this leaves
+// out its spans.
 data Fit {
   key: Key,
-  spans: List<Span>,
   likeness: Likeness,
   hidden_size: Int?,
   label: Text,
   has_begun: Bool,
+  adds_starts: Bool,
 }
 
 fn best_fit(fits: [Fit]) -> Fit {
@@ -424,7 +431,7 @@ fn find_fits(state: State, seat: Seat, sighting: Sighting) -> List<Fit> {
         hidden_size: awaited.expectation.hidden_size(sighting, spans),
         label: awaited.expectation.label,
         has_begun: awaited.expectation.has_begun(),
-        spans,
+        adds_starts: not awaited.expectation.allows_after(spans),
       }
     }) else panic("the key was just found")
 
@@ -453,8 +460,7 @@ fn absorb_out_of_order(edit state: State, seat: Seat, line: Line, sighting: Sigh
     if state.awaited.read(key, awaited => awaited.expectation.has_begun()) != true { continue }
     older = state.awaited.get(key) else panic("the key was just found")
     restarted = older.expectation.restarted()
-    spans = restarted.spans_of(sighting)
-    if spans.is_empty() { continue }
+    if restarted.spans_of(sighting).is_empty() { continue }
 
     (later_key, later) = unnamed(state, seat)
         .after(key)
@@ -476,7 +482,7 @@ fn absorb_out_of_order(edit state: State, seat: Seat, line: Line, sighting: Sigh
 
     // This step only makes the proof quicker.
     prove state.spares_others(old state, seat)
-    absorb(edit state, key, line, spans)
+    absorb(edit state, key, line, sighting)
     prove is_linked_to(old state, state, key, line.id, sighting.speaker)
     return true
   }
@@ -492,14 +498,14 @@ fn unnamed(
   state.awaited.all_with_key(it => it.first_id, (seat, ""))
 }
 
-fn absorb(edit state: State, key: Key, line: Line, spans: [Span]) {
+fn absorb(edit state: State, key: Key, line: Line, sighting: Sighting) {
   claim state.spares_others(old state, key.0)
   claim state.links.row((key.0, line.id)) is some(link)
     and (link.place == (old state).awaited.row(key)?.place or link.role is :original)
 
   var awaited = state.awaited.get(key) else panic("the key was just found")
   state.link_copy(key.0, line.id, awaited.place)
-  awaited.expectation.absorb(spans)
+  awaited.expectation.absorb(awaited.expectation.spans_of(sighting))
   awaited.lines.push(line)
   awaited.first_id = none
   if awaited.expectation.has_begun() { stop_awaiting_blanks(edit state, key) }

@@ -12,6 +12,15 @@ const max_label_growth = 64
 // A template and two names have at most 256 bytes each.
 const max_label_size = 3 * 256 + max_label_growth
 
+// A line that can be read in more ways than this is in a run, such as a row of dots.
+const many_spans = 16
+
+// Each line is compared with the post at each of its starts, so only the latest are kept.
+const max_starts = 64
+
+// To search a run takes as long as the run is, so that's only done for a line's likeliest labels.
+const max_searched_labels = 8
+
 // A line from a chat, ready to be compared.
 pub data Sighting {
   speaker: Gist,
@@ -26,6 +35,9 @@ pub fn Sighting.of(speaker: Str, text: Str) -> Sighting {
     spaces: marks.spaces(text.first_bytes(max_label_size)),
   }
 }
+
+// A stretch of a body that repeats itself so much that the echo may have got to anywhere in it.
+data Run { first: Size, last: Size }
 
 // The echo of one post.
 pub type Expectation {
@@ -45,6 +57,7 @@ pub type Expectation {
   ends_blank: Bool = false,
 
   starts: Set<Size> = Set.of([0]),  // Where in the body the next line may begin.
+  run: Run? = none,                 // It may also begin anywhere in this.
   pub readonly unheard: Size,       // How many bytes of the body are still to return.
 }
 
@@ -104,7 +117,7 @@ pub spec fn Expectation.is_fresh_for(self, line: Sighting) -> Bool {
 // a shortened or split echo is. A later line may do without the label.
 pub spec fn Expectation.goes_on_with(self, start: Size, line: Sighting) -> Bool {
   marks.is_form_of(line.speaker, @poster)
-    and @starts.has(start)
+    and @may_start_at(start)
     and ((start > 0 and @has_part(start, line.text))
       or (line.text.starts_with(@label)
         and (@label != "" or not @needs_label)
@@ -127,12 +140,26 @@ spec fn Expectation.is_used_up(self, label: Str, text: Str) -> Bool {
     and (label.size > max(known.size, @label.size) or not marks.is_broken_from(text, 0))
 }
 
+spec fn Expectation.may_start_at(self, start: Size) -> Bool {
+  @starts.has(start) or @is_in_run(start)
+}
+
+// Only a first line begins at 0, and that has rules of its own.
+fn Expectation.is_in_run(self, start: Size) -> Bool {
+  start > 0 and @run is some(run) and run.first <= start <= run.last
+}
+
 spec fn Expectation.has_part(self, start: Size, part: [u8]) -> Bool {
   start <= @body.size and 0 < part.size <= @unheard and @body.bytes[start..].starts_with(part)
 }
 
 // The part of a body that a line repeats, and what the line has before that.
-pub data Span { start: Size, end: Size, label: Gist } where start <= end
+pub data Span {
+  start: Size,
+  end: Size,
+  label: Gist,
+  slack: Size = 0,  // In a run, how much further on it could lie instead.
+} where start <= end
 
 fn Span.size(self) -> Size { @end - @start }
 
@@ -153,13 +180,18 @@ pub fn Expectation.spans_of(self, line: Sighting) -> List<Span> {
   var spans = List<Span>()
   sizes = @label_sizes(line.text, line.spaces)
   for at, size in sizes {
-    invariant every i in 0..at {
+    invariant every i in 0..min(at, 2) {
       every start: Size {
         if @fits(start, line.text.bytes[..sizes[i]], line.text.bytes[sizes[i]..]) { spans.size > 0 }
       }
     }
 
-    spans.append(@spans_after(line.text[..size], line.text[size..]))
+    // A longer label would only find the same run again, or nothing if the post has returned.
+    if size > @usual_label_size() and (spans.size > many_spans or @is_back()) { break }
+
+    // If marks were counted as text, only a longer label may leave room for the last line.
+    searches_run = at < max_searched_labels or line.text.size > @unheard
+    spans.append(@spans_after(line.text[..size], line.text[size..], searches_run))
   }
 
   @prefer_own_label(spans)
@@ -167,25 +199,50 @@ pub fn Expectation.spans_of(self, line: Sighting) -> List<Span> {
 
 // Whether a line that's `label` and then `text` is plainly the part of the post at `start`.
 spec fn Expectation.fits(self, start: Size, label: [u8], text: [u8]) -> Bool {
-  @starts.has(start)
+  @may_start_at(start)
     and (start > 0 or label.size > 0 or not @needs_label)
-    and (@has_part(start, text) or (text.size == 0 and label == @label.bytes))
+    and (@has_part(start, text)
+      or (@starts.has(start) and text.size == 0 and label == @label.bytes))
 }
 
-fn Expectation.spans_after(self, label: Str, text: Str) -> List<Span> {
+fn Expectation.usual_label_size(self) -> Size { max(@first_label?.size else 0, @label.size) }
+
+fn Expectation.spans_after(self, label: Str, text: Str, searches_run: Bool) -> List<Span> {
   claim every span in result { span.size() <= @unheard }
   claim every start: Size {
-    if @fits(start, label, text) { result.size > 0 }
+    if searches_run and @fits(start, label, text) { result.size > 0 }
   }
 
   claim if @is_used_up(label, text) { result.is_empty() }
 
   var spans = List<Span>()
+  readings = marks.readings_of_later(text)
   for start in @starts {
-    spans.append(@spans_from(start, label, text).filter(span => span.size() <= @unheard))
+    found = if start == 0 {
+      @spans_from(start, label, text, marks.readings_of_first(text))
+    } else {
+      @spans_from(start, label, text, readings)
+    }
+
+    spans.append(found.filter(span => span.size() <= @unheard))
   }
 
-  spans
+  if not searches_run or @run is none { return spans }
+  spans + readings.filter_map(reading => {
+    @span_in_run(label, reading) else @span_in_run(label, try marks.after_broken_char(reading))
+  })
+}
+
+// Returns the first place in the run that has these words, with slack up to the last.
+fn Expectation.span_in_run(self, label: Str, words: Str) -> Span? {
+  run = try @run
+  if words == "" or words.size > @unheard { return none }
+
+  first = max(run.first, 1)
+  stretch = @body.bytes[first..].first_items(run.last - first + words.size)
+  start = first + try stretch.find_bytes(words)
+  last = first + try stretch.find_last_bytes(words)
+  Span { start, end: start + words.size, label, slack: last - start }
 }
 
 // A text may quote its own label, and then a line can be read in two ways. To count the label as
@@ -197,7 +254,7 @@ fn Expectation.prefer_own_label(self, take spans: List<Span>) -> List<Span> {
 
   own = spans.first_where(span => @has_own_label(span))?.label else return spans
   spans.map(span => {
-    Span { start: if span.label == own { span.start } else { span.end }, end: span.end, label: own }
+    Span { ..span, start: if span.label == own { span.start } else { span.end }, label: own }
   })
 }
 
@@ -208,11 +265,12 @@ fn Expectation.has_own_label(self, span: Span) -> Bool {
     and (span.label == @label or (span.start < @quote_size and span.label == @first_label))
 }
 
-// Returns each length that the line's label could have. Any short start that has the author's name
-// could be one, if it ends with punctuation, as "[irc] ann:" does, or at the first space after the
-// name.
+// Returns each length that the line's label could have, with the familiar ones first and then from
+// the shortest. Any short start that has the author's name could be one, if it ends with
+// punctuation, as "[irc] ann:" does, or at the first space after the name.
 fn Expectation.label_sizes(self, text: Str, spaces: [Size]) -> List<Size> {
-  claim result.has(0) and if text.starts_with(@label) { result.has(@label.size) }
+  claim result.get(0) == 0
+  claim if text.starts_with(@label) and @label != "" { result.get(1) == @label.size }
   claim every size in result { size <= text.size }
 
   var sizes: List<Size> = [0]
@@ -222,16 +280,18 @@ fn Expectation.label_sizes(self, text: Str, spaces: [Size]) -> List<Size> {
   head = text.first_bytes(@label.size + @name.size + max_label_growth)
   var rest = head.cut_text(@name).1 else return sizes
   space = spaces.first_where(at => head.size - rest.size <= at <= head.size)
-  if space is some(at) { sizes.push_unique(at) }
+  if space == head.size - rest.size { sizes.push_unique(head.size - rest.size) }
   while rest.next_char() is some(c) {
-    if not marks.is_alphanumeric(c) { sizes.push_unique(head.size - rest.size) }
+    size = head.size - rest.size
+    if size == space or not marks.is_alphanumeric(c) { sizes.push_unique(size) }
   }
 
   sizes
 }
 
-// The line is `label` and then `text`.
-fn Expectation.spans_from(self, start: Size, label: Str, text: Str) -> List<Span> {
+// The line is `label` and then `text`, which without its marks is one of `readings`.
+fn Expectation.spans_from(self, start: Size, label: Str, text: Str, readings: [Str]) -> List<Span> {
+  proved require readings.size > 0 and readings[0] == text
   claim if @fits(start, label, text) { result.size > 0 and result[0].size() == text.size }
   claim if @is_used_up(label, text) { result.all(span => span.size() > 0) }
 
@@ -241,28 +301,23 @@ fn Expectation.spans_from(self, start: Size, label: Str, text: Str) -> List<Span
   }
 
   var spans = List<Span>()
-  openings = if start == 0 { marks.readings_of_first(text) } else { marks.readings_of_start(text) }
-  for i, opening in openings {
-    for j, reading in marks.readings_of_end(opening) {
-      invariant if i == 0 and j == 0 {
-        spans.size == 0
-      } else if @has_part(start, text) {
-        spans.size > 0 and spans[0].size() == text.size
-      }
-
-      if reading == "" or not @body[start..].starts_with(reading) {
-        words = marks.after_broken_char(reading) else ""
-        if words != "" { spans.append(@spans_after_break(start, label, words)) }
-        continue
-      }
-
-      // Nothing was cut from a whole post, so "hi..." is a person's own line, and not "hi".
-      end = start + reading.size
-      is_whole = start == 0 and end == @body.size and not @ends_blank
-      if not (is_whole and label == "" and reading != text) {
-        spans.push(Span { start, end, label })
-      }
+  for at, reading in readings {
+    invariant if at == 0 {
+      spans.size == 0
+    } else if @has_part(start, text) {
+      spans.size > 0 and spans[0].size() == text.size
     }
+
+    if reading == "" or not @body[start..].starts_with(reading) {
+      words = marks.after_broken_char(reading) else ""
+      if words != "" { spans.append(@spans_after_break(start, label, words)) }
+      continue
+    }
+
+    // Nothing was cut from a whole post, so "hi..." is a person's own line, and not "hi".
+    end = start + reading.size
+    is_whole = start == 0 and end == @body.size and not @ends_blank
+    if not (is_whole and label == "" and reading != text) { spans.push(Span { start, end, label }) }
   }
 
   if marks.is_all_broken(text) and @could_be_blank_line(label) {
@@ -302,7 +357,11 @@ fn Expectation.spans_after_break(self, start: Size, label: Str, words: Str) -> L
     if rest.next_char() is none or @starts.has(@body.size - rest.size) { break }
   }
 
-  if spans is [only] and @starts.size == 1 { [Span { ..only, start }] } else { spans }
+  if spans is [only] and @starts.size == 1 and @run is none {
+    [Span { ..only, start }]
+  } else {
+    spans
+  }
 }
 
 // How well a line fits a post, from the surest to the least sure.
@@ -317,8 +376,8 @@ pub type Likeness =
 pub fn Expectation.likeness(self, line: Sighting, spans: [Span]) -> Likeness {
   if spans.any(span => span.size() > 0) {
     span = @plainest(line, spans) else return :words_after_tag
-    usual_size = max((@first_label else return :words).size, @label.size)
-    return if span.label.size <= usual_size { :words } else { :words_after_long_label }
+    is_usual = @first_label is none or span.label.size <= @usual_label_size()
+    return if is_usual { :words } else { :words_after_long_label }
   }
 
   if @awaits_blank_post() { :blank_post } else if @has_begun() { :blank_line } else { :blank_start }
@@ -369,16 +428,44 @@ pub fn Expectation.absorb_anywhere(edit self, spans: [Span]) {
 // but was counted as part of another, since that may have been the wrong guess.
 pub fn Expectation.allow_after(edit self, spans: [Span]) {
   claim @unheard == old @unheard
+  claim @starts.size <= max_starts
 
-  for span in spans {
-    @starts.add(span.end)
+  moves = spans.filter(span => span.size() > 0 or span.slack > 0 or not @starts.has(span.end))
+  var next = Set<Size>()
+  for span in moves {
+    end = span.end + span.slack
+    next.add(end)
+    if span.slack > 0 or moves.size > many_spans {
+      @run = Run {
+        first: min(@run?.first else span.start, span.start),
+        last: max(@run?.last else end, end),
+      }
+    }
 
     // A service that takes a line at a time may have shortened this one, and go on with the next.
-    next_break = @line_breaks.get(@line_breaks.partition_point(at => at < span.end))
-    if span.size() > 0 and next_break is some(at) { @starts.add(at) }
+    next_break = @line_breaks.get(@line_breaks.partition_point(at => at < end))
+    if span.size() > 0 and next_break is some(at) { next.add(at) }
   }
 
+  @starts.add_all(next)
+  @prune_starts(next)
   if spans.any(span => span.end == 0) { @has_had_label = true }
+}
+
+// Whether the next line can already go on from all of these spans.
+pub fn Expectation.allows_after(self, spans: [Span]) -> Bool {
+  var after = copy self
+  after.allow_after(spans)
+  after == self
+}
+
+// Drops the starts that the run stands for, and then the oldest. The run's end is kept for a blank
+// line to fit at, and the post's start for an echo that's yet to begin.
+fn Expectation.prune_starts(edit self, newest: Set<Size>) {
+  var kept = @starts.keys().filter(at => not @is_in_run(at) or at == @run?.last)
+  if kept.size > max_starts { kept.sort_by(at => at == 0 or newest.has(at)) }
+
+  @starts = Set.of(kept.last_items(max_starts))
 }
 
 // Whether what has returned of this post could instead have been all of `other`.
@@ -398,13 +485,14 @@ pub fn Expectation.restarted(self) -> Expectation {
     has_had_label: false,
     first_label: none,
     starts: Set.of([0]),
+    run: none,
     unheard: @body.size,
   }
 }
 
 // Returns the expectation as it would be after a line with all of its words.
 pub fn Expectation.all_heard(self) -> Expectation {
-  Expectation { ..self, first_label: @label, starts: Set.of([@body.size]), unheard: 0 }
+  Expectation { ..self, first_label: @label, starts: Set.of([@body.size]), run: none, unheard: 0 }
 }
 
 pub fn Expectation.has_begun(self) -> Bool { @unheard < @body.size }

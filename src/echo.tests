@@ -190,7 +190,7 @@ test "however a post repeats itself, each line of its echo is recognized with li
 
   for line in lines {
     spans = expected.spans_of(Sighting.of("bot", label.text + line))
-    expect 0 < spans.size <= 500
+    expect 0 < spans.size <= 2_000
     expected.absorb(spans)
     expect expected.starts.size <= 100
   }

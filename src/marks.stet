@@ -103,13 +103,14 @@ pub fn readings_of_end(text: Str) -> List<Str> {
   [text] + unmarked.filter(reading => reading.size < text.size)
 }
 
-// The same for a text that goes on from a cut.
-pub fn readings_of_start(text: Str) -> List<Str> {
+// The same for a text that goes on from a cut, and may have a mark at each end.
+pub fn readings_of_later(text: Str) -> List<Str> {
   claim result.size > 0 and result[0] == text
 
   untagged = without_first_tag(text)
   unmarked = [untagged] + ellipses.filter_map(dots => untagged.strip_prefix(dots))
-  [text] + unmarked.filter(reading => reading.size < text.size)
+  readings_of_end(text)
+    + unmarked.filter(rest => rest.size < text.size).flat_map(rest => readings_of_end(rest))
 }
 
 // The same for the first part of a text. Nothing was cut before it, so only a number is a mark.
@@ -117,7 +118,8 @@ pub fn readings_of_first(text: Str) -> List<Str> {
   claim result.size > 0 and result[0] == text
 
   untagged = without_first_tag(text)
-  if is_number(text[..text.size - untagged.size]) { [text, untagged] } else { [text] }
+  if not is_number(text[..text.size - untagged.size]) { return readings_of_end(text) }
+  readings_of_end(text) + readings_of_end(untagged)
 }
 
 fn is_number(tag: Str) -> Bool { tag.has('/') and not tag.char_list().any(unicode.is_letter) }

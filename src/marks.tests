@@ -14,7 +14,7 @@ expect readings_of_end(
 ).last() == "好"
 
 expect readings_of_end("wait...").first() == "wait..."
-expect readings_of_start(each("好", "...好", "(2/2)好")).last() == "好"
+expect readings_of_later(each("好", "...好", "(2/2)好")).last() == "好"
 
 expect after_broken_char("\u{fffd}\u{fffd}好") == "好"
 expect after_broken_char("好") is none
