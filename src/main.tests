@@ -575,6 +575,83 @@ test "a bridge that joined after a message gets none of its edits" {
   })
 }
 
+// ## One post that's the start of another
+
+// Has ann say `text` on slack as s1, s2 and so on, and irc answer its order with a plain `done`.
+fn post_on_irc(number: Int, text: Str) {
+  say("slack", "s{number}", "ann", text)
+  expect receive("irc") == [post(number, "<ann> {text}")]
+  expect send("irc", done(number)) == []
+}
+
+// Has bob answer each of irc's lines, and checks which of slack's messages that lands on.
+fn expect_replies_to_land(landings: [(Str, Str)]) {
+  for at, (line, original) in landings {
+    say("irc", "reply {at}", "bob", "thanks", reply_to: line)
+    expect_post("slack", at + 1, "copy {at}", "<bob> thanks", reply_to: original)
+  }
+}
+
+test "a post that returns unchanged isn't taken for the start of an older one that didn't" {
+  with_hub(() => {
+    for bridge in ["irc", "slack"] { join(bridge) }
+    post_on_irc(1, "ok, the Q&A password is 1234")
+    if each(true, false) { echo("irc", "i1", "<ann> ok, the Q&amp;A password is 1234") }
+    post_on_irc(2, "ok")
+    echo("irc", "i2", "<ann> ok")
+    expect_replies_to_land([("i2", "s2")])
+
+    revise("slack", "s1", "")
+    wait(5s)
+    expect receive("irc") == []
+    revise("slack", "s2", "no")
+    expect receive("irc") == [edit_order(3, ["i2"], "<ann> no")]
+  })
+}
+
+test "a line that's all of one post is an older one's start after all, if the rest follows" {
+  with_hub(() => {
+    for bridge in ["irc", "slack"] { join(bridge) }
+    post_on_irc(1, "ok\nsee you at 7")
+    post_on_irc(2, "ok")
+    for at, text in ["ok", "see you at 7", "ok"] { echo("irc", "i{at + 1}", "<ann> {text}") }
+    expect_replies_to_land([("i1", "s1"), ("i2", "s1"), ("i3", "s2")])
+  })
+}
+
+test "a reply or an edit waits to see whether an older post's rest follows" {
+  with_hub(() => {
+    for bridge in ["irc", "slack"] { join(bridge) }
+    post_on_irc(1, "ok\nsee you at 7")
+    post_on_irc(2, "ok")
+    is_edit = each(true, false)
+    if is_edit {
+      revise("slack", "s2", "no")
+    } else {
+      say("slack", "s3", "bob", "no", reply_to: "s2")
+    }
+
+    echo("irc", "i1", "<ann> ok")
+    echo("irc", "i2", "<ann> see you at 7")
+    expect send("irc", message("i3", "bot", "<ann> ok")) == [
+      heard("i3", "echo"),
+      if is_edit { edit_order(3, ["i3"], "<ann> no") } else { post(3, "<bob> no", reply_to: "i3") },
+    ]
+  })
+}
+
+test "a text that starts with a space and is shortened twice keeps each echo's id" {
+  with_hub(() => {
+    for bridge in ["irc", "slack"] { join(bridge) }
+    for at, cut in [" [clipped]", "開會…"] {
+      post_on_irc(at + 1, " 今晚七點開會，請記得帶筆電和延長線")
+      echo("irc", "i{at + 1}", "<ann>  今晚七點{cut}")
+    }
+
+    expect_replies_to_land([("i1", "s1"), ("i2", "s2")])
+  })
+}
+
 // ## All of a post's ids
 
 // Its posts have no label, and appear under their authors' own names.
