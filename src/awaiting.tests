@@ -521,3 +521,81 @@ test "a person who says a reply's words without its quote is heard, and so is on
     .map(line => inbound.hear(edit state, mirror, Line { ..line, speaker: "bob" }))
   expect verdicts == [:relayed, :relayed, :echo, :relayed]
 }
+
+// ## One person's posts that begin alike
+
+// Has ann say each text, and the mirror answer each order, before any of them returns.
+fn hub_awaiting(style: Style, texts: [Text]) -> State {
+  var state = hub_with(style, 400)
+  for at, text in texts {
+    _ = inbound.hear(edit state, source, Line { id: "{at}", speaker: "ann", text })
+    outbound.advance(edit state, mirror)
+    outbound.confirm(edit state, mirror, at + 1, none)
+  }
+
+  state
+}
+
+fn Style.poster(self) -> Speaker { @posts_as.replace(`{name}`, "ann") }
+
+// Has the mirror report each post's lines in turn, which have to end up as that post's ids.
+fn expect_own_ids(style: Style, texts: [Text], echoes: [List<Text>]) {
+  var state = hub_awaiting(style, texts), ids = List<List<Id>>()
+  for at, shown in echoes {
+    lines = numbered("post {at}", shown.map(text => style.label_of_ann() + text))
+    for line in lines {
+      expect inbound.hear(edit state, mirror, Line { ..line, speaker: style.poster() }) == :echo
+    }
+
+    ids.push(lines.map(line => line.id))
+  }
+
+  expect List.filled_by(ids.size, at => state.ids_at(mirror, Place { message: at + 1, piece: 0 }))
+    == ids
+}
+
+type Word = a | b | ab
+type Words = List<Word> where 1 <= it.size <= 3
+
+test "a post that returns unchanged has its own id, whichever older ones never return" (
+  posts: [(Words, Bool); 5],
+  style: Style,
+) {
+  texts = posts.map(
+    ((words, is_lost)) => words.map(word => word.name).join(" ") + if is_lost { " Q&A" } else { "" }
+  )
+  expect_own_ids(style, texts, texts.map(text => if text.has('&') {
+    List<Text>()
+  } else {
+    [copy text]
+  }))
+}
+
+test "posts that return in order, a line at a time, each have their own ids" (
+  posts: [Words; 4],
+  has_blank_lines: Bool,
+  style: Style,
+) {
+  texts = posts.map(
+    words => words.map(word => word.name).join(if has_blank_lines { "\n\n" } else { "\n" })
+  )
+  expect_own_ids(style, texts, texts.map(text => text.lines().map(line => copy line)))
+}
+
+table Mark | text: Str {
+  nothing  | ""
+  dots     | "…"
+  square   | " [clipped]"
+  round    | "... (1/2)"
+}
+
+test "a text that's said again has its own id each time, however it starts and is shortened" (
+  start: Glyph?,
+  cuts: [(Chars, Mark); 3],
+  style: Style,
+) {
+  text = "{start?.text else ""}請:(今晚)七點開會，記得帶筆電"
+  echoes: List<List<Text>> =
+    cuts.map(((size, mark)) => [Fate.shortened(max(size, 2), false).lines("", text)[0] + mark.text])
+  expect_own_ids(style, List.filled(3, text), echoes)
+}
