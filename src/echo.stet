@@ -189,9 +189,14 @@ pub fn Expectation.spans_of(self, line: Sighting) -> List<Span> {
     // A longer label would only find the same run again, or nothing if the post has returned.
     if size > @usual_label_size() and (spans.size > many_spans or @is_back()) { break }
 
+    // "<ann> see you [clipped]" could pass for a label, but not if the post has those words.
+    label = line.text[..size]
+    hides_words = spans.any(span => span.size() > 0 and span.label.size + span.size() <= size)
+    if hides_words and label != @label and label != @first_label { continue }
+
     // If marks were counted as text, only a longer label may leave room for the last line.
     searches_run = at < max_searched_labels or line.text.size > @unheard
-    spans.append(@spans_after(line.text[..size], line.text[size..], searches_run))
+    spans.append(@spans_after(label, line.text[size..], searches_run))
   }
 
   @prefer_own_label(spans)
