@@ -1,6 +1,6 @@
 // Keeps track of the echoes that each bridge is expected to report in each room.
 import server/store
-import ./echo { Expectation, Likeness, Sighting }
+import ./echo { Expectation, Likeness, Share, Sighting }
 import ./marks
 import ./message { Edit, Id, Line }
 import ./room { Seat }
@@ -105,6 +105,9 @@ pub fn release(edit state: State, seat: Seat, order: Order, id: Id?) -> List<Lin
 
       return lines
     }
+
+    awaited.disputed = none
+    state.awaited.put(key, awaited)
   }
 
   if awaited.held.is_empty() { return [] }
@@ -331,7 +334,8 @@ pub spec fn is_linked_to(before: State, after: State, key: Key, id: Str, speaker
 // Returns whether the line's text makes it an echo, and if so counts it and links its id.
 //
 // Posts mostly return in order, so a line that fits several as well counts for the oldest. Then no
-// post is used up by the echo of an earlier one.
+// post is used up by the echo of an earlier one. But an older post may have been rewritten or lost,
+// so its start doesn't take a line that's all of another, until its rest follows.
 pub fn absorb_by_text(edit state: State, seat: Seat, line: Line) -> Bool {
   claim state.spares_others(old state, seat)
   spec seen = Sighting.of(line.speaker, line.text)
@@ -355,7 +359,20 @@ pub fn absorb_by_text(edit state: State, seat: Seat, line: Line) -> Bool {
   fits = find_fits(state, seat, sighting)
   if fits.is_empty() { return absorb_out_of_order(edit state, seat, line, sighting) }
 
-  chosen = best_fit(fits)
+  likeliest = best_fit(fits)
+  gives_way = likeliest.share is :opening and fits.any(fit => fit.share is :whole)
+  chosen = if gives_way {
+    best_fit(fits.filter(fit => fit.share is :whole or fit.has_begun))
+  } else {
+    likeliest
+  }
+
+  if gives_way and chosen.share is :whole {
+    _ = state.awaited.update(chosen.key, awaited => { awaited.disputed = line.id })
+  } else if not chosen.has_begun and chosen.likeness.has_words() {
+    settle_disputes(edit state, chosen.key, sighting)
+  }
+
   absorb(edit state, chosen.key, line, sighting)
   for other in fits {
     if other.key == chosen.key or not other.adds_starts { continue }
@@ -372,6 +389,7 @@ pub fn absorb_by_text(edit state: State, seat: Seat, line: Line) -> Bool {
 data Fit {
   key: Key,
   likeness: Likeness,
+  share: Share,
   hidden_size: Int?,
   label: Text,
   has_begun: Bool,
@@ -428,6 +446,7 @@ fn find_fits(state: State, seat: Seat, sighting: Sighting) -> List<Fit> {
       Fit {
         key,
         likeness: awaited.expectation.likeness(sighting, spans),
+        share: awaited.expectation.share(sighting, spans),
         hidden_size: awaited.expectation.hidden_size(sighting, spans),
         label: awaited.expectation.label,
         has_begun: awaited.expectation.has_begun(),
@@ -441,8 +460,55 @@ fn find_fits(state: State, seat: Seat, sighting: Sighting) -> List<Fit> {
   fits
 }
 
-// If "ok later" and "ok" return the other way round, "ok" is first taken for the start of the older
-// post. This puts that right when "ok later" arrives.
+// The first words are about to be counted for a post. If they go on from lines that later posts
+// took, those were its own, and those posts are yet to return.
+fn settle_disputes(edit state: State, key: Key, next: Sighting) {
+  claim state.spares_others(old state, key.0)
+  claim state.awaited.row(key)?.place == (old state).awaited.row(key)?.place
+
+  var older = state.awaited.get(key) else panic("the key was just found")
+  var regained = List<Line>()
+  for (later_key, line) in disputes_after(state, key) {
+    seen = Sighting.of(line.speaker, line.text)
+    spans = older.expectation.spans_of(seen)
+    if spans.is_empty() or not older.expectation.likeness(seen, spans).has_words() { continue }
+
+    var later = state.awaited.get(later_key) else panic("the key was just found")
+    var counted = copy older.expectation
+    counted.absorb(spans)
+    if counted.is_continued_by(next) {
+      older.expectation = counted
+      regained.append(later.lines.filter(taken => not later.held.has(taken.id)))
+      later.lines.retain(taken => later.held.has(taken.id))
+      later.expectation = later.expectation.restarted()
+    }
+
+    later.disputed = none
+    save(edit state, later_key, later)
+  }
+
+  if regained.is_empty() { return }
+  older.lines = (older.lines + regained).sorted_by(line => line.arrival)
+  state.link_all(key.0, older.lines.map(line => line.id), older.place)
+  state.awaited.put(key, older)
+}
+
+// Returns the later posts' disputed lines, in the order that they came.
+fn disputes_after(state: State, key: Key) -> List<(Key, Line)> {
+  claim every (later, _) in result { later.0 == key.0 and later != key }
+
+  var found = List<(Key, Line)>()
+  for later in unnamed(state, key.0).after(key).keys() {
+    if state.awaited.read(later, awaited => awaited.disputed_line()) is some(some(line)) {
+      found.push((later, line))
+    }
+  }
+
+  found.sorted_by(((_, line)) => line.arrival)
+}
+
+// If "ok later" and "ok" return relabeled and the other way round, "ok" is first taken for the
+// start of the older post. This puts that right when "ok later" arrives.
 fn absorb_out_of_order(edit state: State, seat: Seat, line: Line, sighting: Sighting) -> Bool {
   claim state.spares_others(old state, seat)
   claim if rules_out(old state, seat, sighting) { not result }
@@ -517,16 +583,21 @@ fn absorb(edit state: State, key: Key, line: Line, sighting: Sighting) {
 fn stop_awaiting_blanks(edit state: State, next: Key) {
   [key] = state.awaited.all().under(next.0).before(next).reversed().limit(1).keys() else return
   is_over = state.awaited.read(key, awaited => {
-    awaited.expectation.is_back() and not awaited.expectation.ends_with_blank_line
+    awaited.expectation.is_back()
+      and not awaited.expectation.ends_with_blank_line
+      and awaited.disputed_line() is none
   })
 
   if is_over == true and state.awaited.get(key) is some(awaited) { end(edit state, key, awaited) }
 }
 
-// An echo that has all returned is kept until its order is answered, in case it wasn't the echo.
+// An echo that has all returned is kept until its order is answered, and while its line is
+// disputed, in case it wasn't the echo.
 fn save(edit state: State, key: Key, awaited: Awaited) {
-  is_over =
-    awaited.expectation.is_met() and awaited.expires is not none and awaited.first_id is none
+  is_over = awaited.expectation.is_met()
+    and awaited.expires is not none
+    and awaited.first_id is none
+    and awaited.disputed_line() is none
   if is_over { end(edit state, key, awaited) } else { state.awaited.put(key, awaited) }
 }
 

@@ -233,7 +233,12 @@ test "however an order is answered, each line that wasn't its echo is heard, as 
 }
 
 fn numbered(name: Str, texts: [Text]) -> List<Line> {
-  List.filled_by(texts.size, at => Line { id: "{name} {at}", speaker: "ann", text: texts[at] })
+  List.filled_by(texts.size, at => Line {
+    id: "{name} {at}",
+    speaker: "ann",
+    text: texts[at],
+    arrival: at,
+  })
 }
 
 // ## Services that count bytes
@@ -580,6 +585,11 @@ test "posts that return in order, a line at a time, each have their own ids" (
     words => words.map(word => word.name).join(if has_blank_lines { "\n\n" } else { "\n" })
   )
   expect_own_ids(style, texts, texts.map(text => text.lines().map(line => copy line)))
+}
+
+test "the lines that an older post gets back are counted in the order that they came" {
+  texts: List<Text> = ["ab\na\nab", "a", "b", "ab"]
+  expect_own_ids(:bot, texts, texts.map(text => text.lines().map(line => copy line)))
 }
 
 table Mark | text: Str {

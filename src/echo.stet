@@ -189,9 +189,10 @@ pub fn Expectation.spans_of(self, line: Sighting) -> List<Span> {
     // A longer label would only find the same run again, or nothing if the post has returned.
     if size > @usual_label_size() and (spans.size > many_spans or @is_back()) { break }
 
-    // "<ann> see you [clipped]" could pass for a label, but not if the post has those words.
+    // "<ann> see you [clipped]" could pass for a label, but not if the post begins with those
+    // words.
     label = line.text[..size]
-    hides_words = spans.any(span => span.size() > 0 and span.label.size + span.size() <= size)
+    hides_words = spans.any(span => span.start == 0 and 0 < span.end <= size - span.label.size)
     if hides_words and label != @label and label != @first_label { continue }
 
     // If marks were counted as text, only a longer label may leave room for the last line.
@@ -378,6 +379,10 @@ pub type Likeness =
   | blank_line              // It has nothing to read, and the post has begun to return.
   | blank_start
 
+pub fn Likeness.has_words(self) -> Bool {
+  self is :words | :words_after_long_label | :words_after_tag
+}
+
 pub fn Expectation.likeness(self, line: Sighting, spans: [Span]) -> Likeness {
   if spans.any(span => span.size() > 0) {
     span = @plainest(line, spans) else return :words_after_tag
@@ -407,6 +412,27 @@ pub fn Expectation.hidden_size(self, line: Sighting, spans: [Span]) -> Int? {
   }
 
   if span.label == @label or span.label == @first_label { 0 } else { span.label.size - @name.size }
+}
+
+// How much of a post a line could be.
+pub type Share =
+  | whole    // All of it, unchanged.
+  | opening  // Not its end, and none of its words have been counted yet.
+  | other
+
+pub fn Expectation.share(self, line: Sighting, spans: [Span]) -> Share {
+  if @has_begun() or @body == "" { return :other }
+  if line.text.strip_prefix(@label) == @body { return :whole }
+  if spans.any(span => span.size() > 0 and span.end + span.slack == @body.size) {
+    :other
+  } else {
+    :opening
+  }
+}
+
+// Whether a line could have words of the post that come after other words.
+pub fn Expectation.is_continued_by(self, line: Sighting) -> Bool {
+  @spans_of(line).any(span => span.size() > 0 and span.start > 0)
 }
 
 // Counts a line as part of this echo, given its spans.
@@ -484,7 +510,7 @@ pub fn Expectation.could_have_taken(self, other: Expectation) -> Bool {
 }
 
 // Returns the expectation as it was before any line was counted.
-pub fn Expectation.restarted(self) -> Expectation {
+pub fn Expectation.restarted(take self) -> Expectation {
   Expectation {
     ..self,
     has_had_label: false,

@@ -138,6 +138,15 @@ test "a service's label isn't taken for the same name in a quote" {
   expect expected.is_met()
 }
 
+test "a label that could be a mark on a later line is still a label on the first" {
+  piece = Piece { label: "<ann> ", body: "哈哈" }
+  var expected = Expectation(bot, Author { name: "ann", bridge: "slack" }, piece)
+  first = Sighting.of("bot", "[ann] 哈")
+  expected.allow_after(expected.spans_of(first))
+  for line in [first, Sighting.of("bot", "哈")] { expected.absorb(expected.spans_of(line)) }
+  expect expected.is_met()
+}
+
 // ## Posts that repeat themselves
 
 // Any of these but a letter may end a label, and dots may be a mark of a cut.

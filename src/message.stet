@@ -24,9 +24,10 @@ pub data Line {
 
   // Who was in the room when the hub first heard it, since it may only be relayed later.
   witnesses: List<Text>? = none,
+  arrival: Int = 0,  // Its place among all the lines that the hub has heard.
 }
 
-pub Line is Json { skip witnesses }
+pub Line is Json { skip witnesses, arrival }
 pub Line is store.Row
 
 pub data Edit { id: Id, text: Content }

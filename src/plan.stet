@@ -286,10 +286,13 @@ fn Job.ids_to_change(self, state: State, place: Place) -> List<Id> {
   known.filter(id => listed.has(id))
 }
 
-// Returns how much longer to wait, if a piece has no id but one may still arrive.
+// Returns how much longer to wait, if a piece has no sure id but one may still arrive.
 fn Job.wait_for_id(self, state: State, place: Place) -> Duration? {
-  if state.ids_at(@seat, place).is_empty() {
-    @patience_left(state, try @posted(state, place))
+  posted = try @posted(state, place)
+  is_disputed =
+    state.awaited.read((@seat, posted.order), awaited => awaited.disputed_line() is not none)
+  if is_disputed == true or state.ids_at(@seat, place).is_empty() {
+    @patience_left(state, posted)
   } else {
     none
   }

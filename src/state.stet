@@ -91,6 +91,12 @@ pub data Awaited {
   held: List<Id> = [],  // Those that don't count, and are heard again when the order is answered.
   first_id: Id? = none,  // The id that its first line will have, if that's known and yet to come.
   expires: Duration? = none,  // By the seat's clock. It's none until the post has been made.
+  disputed: Id? = none,  // A line that's all of this post, but may yet be an older one's start.
+}
+
+pub fn Awaited.disputed_line(self) -> Line? {
+  id = try @disputed
+  @lines.first_where(line => line.id == id)
 }
 
 // An echo that has no `first_id` is listed under "".
@@ -165,6 +171,7 @@ pub data State {
 
   messages: store.Table<MessageNumber, Message, store.InMemory, MessageIndexes> = store.Table(),
   last_message: MessageNumber = 0,
+  last_arrival: Int = 0,
   text_size: Int = 0,  // The total of the messages' texts, in bytes.
   usage: store.Table<Room, Usage, store.InMemory, UsageIndexes> = store.Table(),
   links: store.Table<(Seat, Text), Link, store.InMemory, LinkIndexes> = store.Table(),

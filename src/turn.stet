@@ -189,7 +189,13 @@ fn apply(edit state: State, seat: Seat, request: Request) -> Notice? {
   match request {
     :hello(_) => refusal(request)
     :message(said) => {
-      line = Line { ..said.line.value, witnesses: state.members(seat.room) }
+      state.last_arrival += 1
+      line = Line {
+        ..said.line.value,
+        witnesses: state.members(seat.room),
+        arrival: state.last_arrival,
+      }
+
       :heard(Heard { id: line.id, verdict: inbound.hear(edit state, seat, line), room })
     }
     :revise(revised) => {
