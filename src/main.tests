@@ -652,6 +652,61 @@ test "a text that starts with a space and is shortened twice keeps each echo's i
   })
 }
 
+// ## A person's line after a post has returned
+
+fn join_irc_with_label(label: Str) {
+  line = hello("irc", more: shared_name).replace(`<{name}> `, label)
+  expect send("irc", line) == [welcome("irc")]
+  join("slack")
+}
+
+test "a line with the author's name isn't a blank one just because it's as long as the label" {
+  with_hub(() => {
+    join_irc_with_label(`[{bridge}] <{name}> `)
+    say("slack", "s1", "ann", "slides are up ❤️")
+    expect send("irc", done(1)) == [post(1, "[slack] <ann> slides are up ❤️")]
+    is_early = each(false, true)
+    if is_early { say("irc", "i2", "bot", "Thank you Ann!") }
+    echo("irc", "i1", each("[slack] <ann> slides are up ❤️", "[slack] <ann> slides…"))
+    if not is_early { say("irc", "i2", "bot", "Thank you Ann!") }
+    expect receive("slack") == [post(1, "<bot> Thank you Ann!")]
+
+    revise("slack", "s1", "")
+    wait(5s)
+    expect receive("irc") == [`{"type":"delete","order":2,"ids":["i1"]}`]
+  })
+}
+
+test "nor is a line in Chinese, or one that's just a mention" {
+  with_hub(() => {
+    (label, author, text, line) = each(
+      (`[{bridge}] <{name}> `, "小明", "投影片上傳了❤️", "謝謝小明！！！"),
+      (`<{name}> `, "ann", "謝謝大家❤️", "@ann?"),
+    )
+    join_irc_with_label(label)
+    say("slack", "s1", author, text)
+    posted = label.replace(`{bridge}`, "slack").replace(`{name}`, author) + text
+    expect send("irc", done(1)) == [post(1, posted)]
+    echo("irc", "i1", posted)
+    say("irc", "i2", "bot", line)
+  })
+}
+
+test "a photo is heard once its author's post has returned with its blank end" {
+  with_hub(() => {
+    order_on_discord("thanks ❤️")
+    expect send("discord", done(1)) == []
+    discord_echo("d1", "thanks ❤️")
+    say("discord", "d2", "ann", "")
+    expect receive("slack") == []
+    revise("discord", "d2", "my cat")
+    expect receive("slack") == [post(1, "<ann> my cat")]
+
+    revise("slack", "s1", "")
+    expect receive("discord") == [`{"type":"delete","order":2,"ids":["d1"]}`]
+  })
+}
+
 // ## All of a post's ids
 
 // Its posts have no label, and appear under their authors' own names.
