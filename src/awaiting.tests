@@ -609,3 +609,75 @@ test "a text that's said again has its own id each time, however it starts and i
     cuts.map(((size, mark)) => [Fate.shortened(max(size, 2), false).lines("", text)[0] + mark.text])
   expect_own_ids(style, List.filled(3, text), echoes)
 }
+
+// ## What a post may take
+
+type Scraps = List<Scrap> where it.size <= 6
+
+fn join(scraps: [Scrap]) -> Text { scraps.map(scrap => scrap.text).join("") }
+
+test "once a post is answered and has returned unchanged, it takes nobody's line" (
+  post: Scraps,
+  said: Scraps,
+  style: Style,
+  gives_id: Bool,
+  done_after: u8,
+) {
+  if post.is_empty() { return }
+  var state = hub_with(style, 400)
+  _ = inbound.hear(edit state, source, Line { id: "said", speaker: "ann", text: join(post) })
+  outbound.advance(edit state, mirror)
+
+  given: Id? = if gives_id { "copy" } else { none }
+  lines = [
+    Line { id: "copy", speaker: style.poster(), text: pending_post(state).0.text() },
+    Line { id: "hers", speaker: style.poster(), text: join(said) },
+  ]
+
+  for at, line in lines {
+    if at == done_after % 3 { outbound.confirm(edit state, mirror, 1, given) }
+    _ = inbound.hear(edit state, mirror, line)
+  }
+
+  outbound.confirm(edit state, mirror, 1, given)
+  expect state.heard_from_mirror() == [("hers", join(said))]
+}
+
+// None of these has a word of the post below.
+table Chatter | text: Str {
+  nothing     | ""
+  at          | "@"
+  thanks      | "thanks "
+  han         | "謝"
+  ask         | "?"
+  cheer       | "!"
+  smile       | " :)"
+}
+
+test "a line that only mentions the author is heard, however long the label is" (
+  before: [Chatter; 2],
+  after: [Chatter; 2],
+  fate: Fate?,
+  ending: Glyph,
+) {
+  text = "{before.map(it => it.text).join("")}ann{after.map(it => it.text).join("")}"
+  for padding in 0..20 {
+    label = "{"~".repeat(padding)}<\{name}> "
+    var state = hub_with(:bot, 400)
+    _ = state.greet("mirror", Profile { ..state.profile(mirror), label }, Moment.epoch())
+    _ = inbound.hear(edit state, source, Line {
+      id: "said",
+      speaker: "ann",
+      text: "slides{ending.text}",
+    })
+
+    outbound.advance(edit state, mirror)
+    (piece, _) = pending_post(state)
+    outbound.confirm(edit state, mirror, 1, none)
+    for line in numbered("echo", fate?.lines(piece.label, piece.body) else []) {
+      expect inbound.hear(edit state, mirror, Line { ..line, speaker: "bot" }) == :echo
+    }
+
+    expect inbound.hear(edit state, mirror, Line { id: "hers", speaker: "bot", text }) == :relayed
+  }
+}
