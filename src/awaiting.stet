@@ -175,13 +175,14 @@ pub fn uncount(edit state: State, seat: Seat, ids: Set<Id>) {
   for (key, awaited) in having_any(state, seat, ids) {
     var expectation = awaited.expectation.restarted()
     for line in awaited.lines {
-      spans = expectation.spans_of(Sighting.of(line.speaker, line.text))
+      sighting = Sighting.of(line.speaker, line.text)
+      spans = expectation.spans_of(sighting)
 
       // The post's own line with those words may have been taken for the later post in turn.
       if ids.has(line.id) or spans.is_empty() {
         expectation.allow_after(spans)
       } else {
-        expectation.absorb_anywhere(spans)
+        expectation.absorb_anywhere(sighting, spans)
       }
     }
 
@@ -475,7 +476,7 @@ fn settle_disputes(edit state: State, key: Key, next: Sighting) {
 
     var later = state.awaited.get(later_key) else panic("the key was just found")
     var counted = copy older.expectation
-    counted.absorb(spans)
+    counted.absorb(seen, spans)
     if counted.is_continued_by(next) {
       older.expectation = counted
       regained.append(later.lines.filter(taken => not later.held.has(taken.id)))
@@ -571,7 +572,7 @@ fn absorb(edit state: State, key: Key, line: Line, sighting: Sighting) {
 
   var awaited = state.awaited.get(key) else panic("the key was just found")
   state.link_copy(key.0, line.id, awaited.place)
-  awaited.expectation.absorb(awaited.expectation.spans_of(sighting))
+  awaited.expectation.absorb(sighting, awaited.expectation.spans_of(sighting))
   awaited.lines.push(line)
   awaited.first_id = none
   if awaited.expectation.has_begun() { stop_awaiting_blanks(edit state, key) }

@@ -140,8 +140,9 @@ test "a text that quotes its own label is stopped to its last line" {
 }
 
 test "the spaces at the ends of a long message's pieces aren't all awaited" {
-  state = after_trip("word ".repeat(100), Trip { style: each(Style.all) })
-  expect state.awaited.size() == 1
+  (fate, awaited) = each((Fate.whole, 0), (Fate.split(1, true), 1))
+  state = after_trip("word ".repeat(100), Trip { style: each(Style.all), fate })
+  expect state.awaited.size() == awaited
 }
 
 test "a short line isn't taken for the blank end of an earlier piece" {

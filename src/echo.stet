@@ -26,6 +26,7 @@ pub data Sighting {
   speaker: Gist,
   text: Gist,
   spaces: List<Size>,  // Where the text had them, as far in as a label can reach.
+  blank_end: Size,
 }
 
 pub fn Sighting.of(speaker: Str, text: Str) -> Sighting {
@@ -33,6 +34,7 @@ pub fn Sighting.of(speaker: Str, text: Str) -> Sighting {
     speaker: gist(speaker),
     text: gist(text),
     spaces: marks.spaces(text.first_bytes(max_label_size)),
+    blank_end: marks.blank_end(text),
   }
 }
 
@@ -55,6 +57,8 @@ pub type Expectation {
   // Whether there's nothing to read in its first and last characters, as in a space or an accent.
   starts_blank: Bool = false,
   ends_blank: Bool = false,
+  blank_end: Size = 0,        // How many such bytes the post ends with. Older data doesn't say.
+  has_had_end: Bool = false,  // Whether those have returned with its last words.
 
   starts: Set<Size> = Set.of([0]),  // Where in the body the next line may begin.
   run: Run? = none,                 // It may also begin anywhere in this.
@@ -85,7 +89,8 @@ pub fn Expectation.new(profile: Profile, author: Author, piece: Piece) -> Expect
     ends_with_blank_line: text[text.trim_end().size..].has('\n'),
     line_breaks: line_breaks(text, body),
     starts_blank: marks.starts_blank(text),
-    ends_blank: marks.ends_blank(text),
+    ends_blank: marks.blank_end(text) > 0,
+    blank_end: marks.blank_end(piece.text()),
     unheard: body.size,
   }
 }
@@ -124,10 +129,11 @@ pub spec fn Expectation.goes_on_with(self, start: Size, line: Sighting) -> Bool 
         and @has_part(start, line.text.bytes[@label.size..])))
 }
 
-// Whether the line is under another name, or is more than a label when all of the post has
-// returned. A label and just half of a character may still be its blank end.
+// Whether the line is under another name, or all of the post has returned. If only its words have,
+// a label and just half of a character may still be its blank end.
 pub spec fn Expectation.rules_out(self, line: Sighting) -> Bool {
   not marks.is_form_of(line.speaker, @poster)
+    or @is_met()
     or (@unheard == 0
       and @first_label is some(known)
       and not marks.is_broken_from(line.text, max(known.size, @label.size)))
@@ -175,7 +181,7 @@ pub fn Expectation.spans_of(self, line: Sighting) -> List<Span> {
     if @goes_on_with(start, line) { not result.is_empty() }
   }
 
-  if not marks.is_form_of(line.speaker, @poster) { return [] }
+  if @is_met() or not marks.is_form_of(line.speaker, @poster) { return [] }
 
   var spans = List<Span>()
   sizes = @label_sizes(line.text, line.spaces)
@@ -342,7 +348,8 @@ fn Expectation.spans_from(self, start: Size, label: Str, text: Str, readings: [S
 // A blank line of the post returns as just its label. But "thanks, ann!" looks like a label too, so
 // an unfamiliar one is only believed where the echo may begin with a blank line.
 fn Expectation.could_be_blank_line(self, label: Str) -> Bool {
-  if label == "" or label.size == @label.size { return true }
+  if label == "" { return true }
+  if label.size == @label.size and marks.differ_only_in_brackets(label, @label) { return true }
   if @first_label is some(known) { return label == known }
   (@starts_blank or @body == "") and marks.is_bare_label(label, @name)
 }
@@ -423,11 +430,7 @@ pub type Share =
 pub fn Expectation.share(self, line: Sighting, spans: [Span]) -> Share {
   if @has_begun() or @body == "" { return :other }
   if line.text.strip_prefix(@label) == @body { return :whole }
-  if spans.any(span => span.size() > 0 and span.end + span.slack == @body.size) {
-    :other
-  } else {
-    :opening
-  }
+  if @has_last_words(spans) { :other } else { :opening }
 }
 
 // Whether a line could have words of the post that come after other words.
@@ -436,7 +439,7 @@ pub fn Expectation.is_continued_by(self, line: Sighting) -> Bool {
 }
 
 // Counts a line as part of this echo, given its spans.
-pub fn Expectation.absorb(edit self, spans: [Span]) {
+pub fn Expectation.absorb(edit self, line: Sighting, spans: [Span]) {
   require not spans.is_empty() and spans.all(span => span.size() <= @unheard)
 
   // A line that's silenced uses up that much of the post.
@@ -445,13 +448,24 @@ pub fn Expectation.absorb(edit self, spans: [Span]) {
   longest = spans.max_by(span => span.size()) else panic("there's a span")
   @unheard -= longest.size()
   if @first_label is none { @first_label = longest.label }
+  if @unheard == 0 and @ends_with_line(line, spans) { @has_had_end = true }
   @starts.swap_remove(longest.start)
   @allow_after(spans)
 }
 
+// Whether the line has the post's last words, if there are any, and the blanks that follow them.
+fn Expectation.ends_with_line(self, line: Sighting, spans: [Span]) -> Bool {
+  has_last_words = if @body == "" { line.text == @label } else { @has_last_words(spans) }
+  has_last_words and line.blank_end >= max(@blank_end, 1)
+}
+
+fn Expectation.has_last_words(self, spans: [Span]) -> Bool {
+  spans.any(span => span.size() > 0 and span.end + span.slack == @body.size)
+}
+
 // The same where earlier lines may be missing, so that they can still begin where they could.
-pub fn Expectation.absorb_anywhere(edit self, spans: [Span]) {
-  @absorb(spans)
+pub fn Expectation.absorb_anywhere(edit self, line: Sighting, spans: [Span]) {
+  @absorb(line, spans)
   for span in spans { @starts.add(span.start) }
 }
 
@@ -514,6 +528,7 @@ pub fn Expectation.restarted(take self) -> Expectation {
   Expectation {
     ..self,
     has_had_label: false,
+    has_had_end: false,
     first_label: none,
     starts: Set.of([0]),
     run: none,
@@ -534,7 +549,8 @@ fn Expectation.awaits_blank_post(self) -> Bool { @body == "" and @first_label is
 // Whether all of the post has returned, apart from any blank end.
 pub fn Expectation.is_back(self) -> Bool { @unheard == 0 and not @awaits_blank_post() }
 
-// Blanks aren't counted, so any at the end of a post may still follow as a line of their own.
+// Blanks aren't counted, so any at the end of a post may still follow as a line of their own,
+// unless they came with its last words.
 pub fn Expectation.is_met(self) -> Bool {
-  @is_back() and not @ends_blank and not @ends_with_blank_line
+  @is_back() and (@has_had_end or not (@ends_blank or @ends_with_blank_line))
 }

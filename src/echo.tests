@@ -15,9 +15,10 @@ fn echoes(profile: Profile, body: Str, speaker: Str, lines: [Str]) -> List<Bool>
   author = Author { name: "ann", bridge: "slack" }
   var expected = Expectation(profile, author, Piece { label: profile.label_for(author), body })
   lines.map(text => {
-    spans = expected.spans_of(Sighting.of(speaker, text))
+    seen = Sighting.of(speaker, text)
+    spans = expected.spans_of(seen)
     if spans.is_empty() { return false }
-    expected.absorb(spans)
+    expected.absorb(seen, spans)
     true
   })
 }
@@ -50,9 +51,10 @@ test "a long run of one character that's cut by bytes is only read once at each 
   body = "哈".repeat(2000)
   var expected = Expectation(puppet, author, Piece { label: "", body })
   for part in body.bytes.chunks(400) {
-    spans = expected.spans_of(Sighting.of("ann", part.utf8_lossy()))
+    seen = Sighting.of("ann", part.utf8_lossy())
+    spans = expected.spans_of(seen)
     expect 0 < spans.size <= 2000
-    expected.absorb(spans)
+    expected.absorb(seen, spans)
   }
 }
 
@@ -119,7 +121,7 @@ expect echoes(puppet, "哈哈", "ann", ["哈", "哈", "哈"]) == [true, true, fa
 test "any post is recognized, wherever it's cut" (body: Text, at: u8, has_second_label: Bool) {
   first = body.first_bytes(at)
   second = "{if has_second_label { "[ann] " } else { "" }}{body[first.size..]}"
-  expect echoes(bot, body, "bot", ["<ann> {first}", second]) == [true, true]
+  expect echoes(bot, body, "bot", ["<ann> {first}", second]) == [true, first != body]
 }
 
 test "no line can make the comparison panic" (body: Text, lines: List<Text>) {
@@ -130,9 +132,10 @@ test "a service's label isn't taken for the same name in a quote" {
   piece = Piece { label: "<ann> ", quote: "(re ann: 好) ", body: "好" }
   var expected = Expectation(bot, Author { name: "ann", bridge: "slack" }, piece)
   for c in (piece.quote + piece.body).chars {
-    spans = expected.spans_of(Sighting.of("bot", "ann: {c}"))
+    seen = Sighting.of("bot", "ann: {c}")
+    spans = expected.spans_of(seen)
     expect not spans.is_empty()
-    expected.absorb(spans)
+    expected.absorb(seen, spans)
   }
 
   expect expected.is_met()
@@ -143,7 +146,7 @@ test "a label that could be a mark on a later line is still a label on the first
   var expected = Expectation(bot, Author { name: "ann", bridge: "slack" }, piece)
   first = Sighting.of("bot", "[ann] 哈")
   expected.allow_after(expected.spans_of(first))
-  for line in [first, Sighting.of("bot", "哈")] { expected.absorb(expected.spans_of(line)) }
+  for line in [first, Sighting.of("bot", "哈")] { expected.absorb(line, expected.spans_of(line)) }
   expect expected.is_met()
 }
 
@@ -198,9 +201,10 @@ test "however a post repeats itself, each line of its echo is recognized with li
   }
 
   for line in lines {
-    spans = expected.spans_of(Sighting.of("bot", label.text + line))
+    seen = Sighting.of("bot", label.text + line)
+    spans = expected.spans_of(seen)
     expect 0 < spans.size <= 2_000
-    expected.absorb(spans)
+    expected.absorb(seen, spans)
     expect expected.starts.size <= 100
   }
 

@@ -39,9 +39,11 @@ pub fn starts_blank(text: Str) -> Bool {
   rest.next_char() is some(c) and gist("{c}") == ""
 }
 
-pub fn ends_blank(text: Str) -> Bool {
-  var rest = text
-  rest.next_back() is some(c) and gist("{c}") == ""
+// Returns how many bytes at the end of `text` have nothing to read.
+pub fn blank_end(text: Str) -> Size {
+  var rest = text, size: Size = 0
+  while rest.next_back() is some(c) and gist("{c}") == "" { size = text.size - rest.size }
+  size
 }
 
 pub fn is_alphanumeric(c: Char) -> Bool { unicode.is_letter(c) or unicode.is_digit(c) }
@@ -70,6 +72,16 @@ pub fn is_bare_label(line: Str, name: Str) -> Bool {
   is_form_of(line, name)
     or line.ends_with(":")
     or brackets.any(((_, close)) => line.ends_with(close))
+}
+
+pub fn differ_only_in_brackets(one: Str, other: Str) -> Bool {
+  with_round_brackets(one) == with_round_brackets(other)
+}
+
+fn with_round_brackets(text: Str) -> Text {
+  var plain: Text = text
+  for (open, close) in brackets { plain = plain.replace(open, "(").replace(close, ")") }
+  plain
 }
 
 fn is_decoration(text: Str) -> Bool { not text.char_list().any(is_alphanumeric) }
