@@ -471,8 +471,8 @@ fn settle_disputes(edit state: State, key: Key, next: Sighting) {
   var regained = List<Line>()
   for (later_key, line) in disputes_after(state, key) {
     seen = Sighting.of(line.speaker, line.text)
-    spans = older.expectation.spans_of(seen)
-    if spans.is_empty() or not older.expectation.likeness(seen, spans).has_words() { continue }
+    spans = echo.earliest_words(older.expectation.spans_of(seen))
+    if spans.is_empty() { continue }
 
     var later = state.awaited.get(later_key) else panic("the key was just found")
     var counted = copy older.expectation

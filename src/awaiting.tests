@@ -588,8 +588,8 @@ test "posts that return in order, a line at a time, each have their own ids" (
   expect_own_ids(style, texts, texts.map(text => text.lines().map(line => copy line)))
 }
 
-test "the lines that an older post gets back are counted in the order that they came" {
-  texts: List<Text> = ["ab\na\nab", "a", "b", "ab"]
+test "the lines that an older post gets back are counted in order, from its start" {
+  texts: List<Text> = [each("ab\na\nab", "a\n\nb\n\nab"), "a", "ab", "b"]
   expect_own_ids(:bot, texts, texts.map(text => text.lines().map(line => copy line)))
 }
 

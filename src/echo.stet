@@ -169,6 +169,13 @@ pub data Span {
 
 fn Span.size(self) -> Size { @end - @start }
 
+// Returns the spans that have words from the earliest start that any has.
+pub fn earliest_words(spans: [Span]) -> List<Span> {
+  with_words = spans.filter(span => span.size() > 0)
+  first = with_words.map(span => span.start).min()
+  with_words.filter(span => span.start == first)
+}
+
 // Returns each part of the body that the line could be the echo of.
 pub fn Expectation.spans_of(self, line: Sighting) -> List<Span> {
   // Nobody else's words are taken for an echo, and nor is more than is still to return.
