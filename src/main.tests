@@ -707,6 +707,24 @@ test "a photo is heard once its author's post has returned with its blank end" {
   })
 }
 
+// ## A tag that has the author's name in it
+
+test "an echo is stopped though its tag has the author's name in it" {
+  with_hub(() => {
+    (author, speaker, text) = each(
+      ("Mat", "Mat", "[matrix] Mat hello"),
+      ("Mat", "[matrix] Mat", "hello"),
+      ("Al", "Al", "[general] Al hello"),
+    )
+    join_discord()
+    join("slack")
+    say("slack", "s1", author, "hello")
+    expect send("discord", done(1)) == [post(1, "hello").replace("bot", author)]
+    discord_echo("d1", text, speaker)
+    expect receive("slack") == []
+  })
+}
+
 // ## All of a post's ids
 
 // Its posts have no label, and appear under their authors' own names.
