@@ -682,3 +682,41 @@ test "a line that only mentions the author is heard, however long the label is" 
     expect inbound.hear(edit state, mirror, Line { id: "hers", speaker: "bot", text }) == :relayed
   }
 }
+
+// ## Names that are part of a tag
+
+table Tag | text: Str {
+  square  | "[matrix]"
+  round   | "(general)"
+  angle   | "<g0v-banana>"
+  wide    | "【小明的群組】"
+}
+
+type Home = in_label | in_bare_label | in_speaker | after_speaker
+
+test "an echo is stopped under a service's tag, whichever part of that the author's name is" (
+  tag: Tag,
+  first: u8,
+  count: Chars,
+  closing: Closing,
+  home: Home,
+) {
+  letters = tag.text.char_list().map(c => "{c}")
+  name: Speaker =
+    letters[1..letters.size - 1][first % (letters.size - 2)..].first_items(count).join("")
+  var state = hub_with(:puppet)
+  _ = inbound.hear(edit state, source, Line { id: "said", speaker: name, text: "hello" })
+  outbound.advance(edit state, mirror)
+  outbound.confirm(edit state, mirror, 1, none)
+
+  var line = Line { id: "copy", speaker: name, text: "hello" }
+  match home {
+    :in_label => line.text = "{tag.text} {name}{closing.text}hello"
+    :in_bare_label =>
+      line.text = "#{letters[1..letters.size - 1].join("")} {name}{closing.text}hello"
+    :in_speaker => line.speaker = "{tag.text} {name}"
+    :after_speaker => line.speaker = "{name} {tag.text}"
+  }
+
+  expect inbound.hear(edit state, mirror, line) == :echo
+}
