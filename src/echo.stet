@@ -298,14 +298,17 @@ fn Expectation.label_sizes(self, text: Str, spaces: [Size]) -> List<Size> {
 
   head = text.first_bytes(@label.size + @name.size + max_label_growth)
   var rest = head.cut_text(@name).1 else return sizes
-  space = spaces.first_where(at => head.size - rest.size <= at <= head.size)
-  if space == head.size - rest.size { sizes.push_unique(head.size - rest.size) }
-  while rest.next_char() is some(c) {
+  var awaits_space = true, is_after_punctuation = false
+  loop {
     size = head.size - rest.size
-    if size == space or not marks.is_alphanumeric(c) { sizes.push_unique(size) }
-  }
 
-  sizes
+    // What was found first may have been part of a tag, as in "[matrix] mat".
+    if marks.has_word_before(text, size, @name, spaces) { awaits_space = true }
+    is_at_space = awaits_space and spaces.has(size)
+    if is_at_space { awaits_space = false }
+    if is_at_space or is_after_punctuation { sizes.push_unique(size) }
+    is_after_punctuation = not marks.is_alphanumeric(rest.next_char() else return sizes)
+  }
 }
 
 // The line is `label` and then `text`, which without its marks is one of `readings`.

@@ -62,9 +62,24 @@ pub fn is_form_of(seen: Str, name: Str) -> Bool {
   claim if seen == name { result }
   claim if result { seen.contains(name) }
 
+  // The tag may have the name in it too, as in "[matrix]mat".
   (before, rest) = seen.cut_text(name)
   after = rest else return false
-  is_decoration(without_first_tag(before)) and is_decoration(without_last_tag(after))
+  if is_decoration(without_first_tag(before)) and is_decoration(without_last_tag(after)) {
+    return true
+  }
+
+  without_first_tag(seen).cut_text(name) is (front, some(back))
+    and is_decoration(front)
+    and is_decoration(without_last_tag(back))
+}
+
+// Whether `text` has `word` just before `end`, and a space or punctuation on each side of that.
+pub fn has_word_before(text: Str, end: Size, word: Str, spaces: [Size]) -> Bool {
+  var before = text[..end].strip_suffix(word) else return false
+  var after = text[end..]
+  (spaces.has(before.size) or before.next_back().map(is_alphanumeric) != true)
+    and (spaces.has(end) or after.next_char().map(is_alphanumeric) != true)
 }
 
 // Whether a line that has `name` in it is more likely a label than a sentence.
