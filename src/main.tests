@@ -869,6 +869,60 @@ test "a line that waits for `done` is heard as last edited" {
   })
 }
 
+// ## Replies to a line that waits for `done`
+
+fn restart_hub(bridges: [Str]) {
+  for bridge in bridges { close(bridge) }
+  power_loss()
+  start([])
+}
+
+test "a reply to a line that's relayed after all follows that line, and answers it" {
+  with_hub(() => {
+    join("irc", more: quoting)
+    order_on_discord("好像要取消")
+    expect_post("irc", 1, "i1", "<ann> 好像要取消")
+    discord_echo("p1", "好")
+    say("discord", "p2", "bob", "謝謝", reply_to: "p1")
+    say("discord", "p3", "cy", "+1", reply_to: "p2")
+    if each(false, true) {
+      restart_hub(["irc", "slack", "discord"])
+      join("irc", more: quoting)
+      join("slack")
+      _ = send("discord", discord_hello())
+      expect send("discord", message("p3", "cy", "+1", "p2")) == [heard("p3", "duplicate")]
+    }
+
+    expect send("discord", each(done_with(1, ["d1"]), done(1, "d1"), failed(1))) == []
+    expect send("slack", done_with(1, ["x1"])) == [post(1, "<ann> 好"), post(2, "<bob> 謝謝", "x1")]
+    expect send("slack", done_with(2, ["x2"])) == [post(3, "<cy> +1", "x2")]
+    expect send("irc", done_with(2, ["i2"]))
+      == [post(2, "<ann> 好"), post(3, "<bob> (re ann: 好) 謝謝", "i2")]
+    expect send("irc", done_with(3, ["i3"])) == [post(4, "<cy> (re bob: 謝謝) +1", "i3")]
+  })
+}
+
+test "a reply to a line that was the echo after all answers the hub's post" {
+  with_hub(() => {
+    order_on_discord("好像要取消")
+    discord_echo("p1", "好像要取消")
+    say("discord", "p2", "bob", "謝謝", reply_to: "p1")
+    expect send("discord", each(done_with(1, ["p1"]), done(1))) == []
+    expect_post("slack", 1, "x1", "<bob> 謝謝", reply_to: "s1")
+  })
+}
+
+test "a reply to a line under the bridge's unshared name has nothing to wait for" {
+  with_hub(() => {
+    for bridge in ["irc", "slack"] { join(bridge) }
+    say("slack", "s1", "ann", "好")
+    expect receive("irc") == [post(1, "<ann> 好")]
+    echo("irc", "i1", "<ann> 好")
+    say("irc", "i2", "bob", "謝謝", reply_to: "i1")
+    expect receive("slack") == [post(1, "<bob> 謝謝", reply_to: "s1")]
+  })
+}
+
 // ## Rooms
 
 fn listing(rooms: [Text]) -> Text { `,"rooms":` + json.encode(rooms) }
