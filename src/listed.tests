@@ -6,7 +6,7 @@ import ./history { Limits }
 import ./inbound { Verdict }
 import ./message { Content, Edit }
 import ./profile { Profile }
-import ./protocol { Done, Request }
+import ./protocol { Done, Failed, Request }
 import ./requests { revising, saying }
 import ./state { Place }
 import ./turn
@@ -267,4 +267,81 @@ test "an earlier post's first line is still awaited, if its last could be read a
 fn parts(name: Str, word: Word, size: Chars) -> List<Line> {
   texts = Fate.split(size % 3 + 1, false).lines("", spell(word))
   List.filled_by(texts.size, at => Line { id: "{name} {at}", speaker: "ann", text: texts[at] })
+}
+
+// ## Replies before the answer
+
+// ann's line is just what the hub awaits, and bob's is nothing like it. `reply_to` picks an earlier
+// line.
+data Remark { is_by_ann: Bool, reply_to: u8?, is_edited: Bool }
+
+type Answer = failed | done | first_id(u8) | all_ids(u8)
+
+test "however an order is answered, each reply follows the line that it answers, as last edited" (
+  remarks: [Remark; 6],
+  answer: Answer,
+  is_edit_ordered: Bool,
+) {
+  // After an edit is ordered, her lines pass for what was cut from the post.
+  var hub = if is_edit_ordered { hub_guessing("tea" + " ok".repeat(6), ["tea…"]) } else { Hub() }
+  order = hub.write("ok") else panic("there's no order")
+
+  var lines = List<Line>()
+  for at, remark in remarks {
+    reply_to: Id? = if at > 0 and remark.reply_to is some(which) {
+      lines[which % at].id
+    } else {
+      none
+    }
+
+    (speaker, text) = if remark.is_by_ann { ("ann", "ok") } else { ("bob", "thanks") }
+    lines.push(Line { id: "{at}", speaker, text, reply_to })
+    verdict: Verdict = if remark.is_by_ann { :echo } else { :relayed }
+    expect hub.send("mirror", saying(lines[at])) == verdict
+  }
+
+  for at, remark in remarks {
+    if not remark.is_edited { continue }
+    lines[at].text = "edit {at}"
+    verdict: Verdict = if remark.is_by_ann { :echo } else { :relayed }
+    expect hub.send("mirror", revising(Edit { id: lines[at].id, text: lines[at].text })) == verdict
+  }
+
+  hers = lines.filter(line => line.speaker == "ann").map(line => line.id)
+  choices: List<Id> = hers + ["unreported"]
+  var done = Done { order: order.number }
+  own: List<Id> = match answer {
+    :all_ids(which) => {
+      done.ids = [choices[which % choices.size]]
+      [choices[which % choices.size]]
+    }
+    _ if is_edit_ordered => hers
+    :first_id(which) => {
+      done.id = choices[which % choices.size]
+      [choices[which % choices.size]]
+    }
+    :done => hers.first_items(1)
+    :failed => []
+  }
+
+  _ = hub.send(
+    "mirror",
+    if answer is :failed { :failed(Failed { order: order.number }) } else { :done(done) },
+  )
+  said = lines.filter(line => not own.has(line.id))
+  expect hub.state.last_message == 1 + said.size
+  for line in said {
+    number = hub.number_of(line.id)
+    message = hub.state.message(number)
+    expect (message.author.name, message.text) == (line.speaker, line.text)
+    expect message.parent
+      == line.reply_to.map(id => if own.has(id) { 1 } else { hub.number_of(id) })
+    expect (message.parent else 0) < number
+  }
+}
+
+fn Hub.number_of(self, id: Id) -> Int {
+  link = @state.links.get((mirror, id)) else panic("the line has no link")
+  expect link.role is :original
+  link.place.message
 }
