@@ -79,6 +79,24 @@ pub spec fn is_posting_as(state: State, seat: Seat, speaker: Str) -> Bool {
     and marks.is_form_of(speaker, awaited.expectation.poster)
 }
 
+// Whether a line was taken for an echo, but may be relayed after all when the bridge answers its
+// order.
+pub fn is_in_doubt(state: State, seat: Seat, id: Id) -> Bool {
+  claim if result { state.orders.row(seat) is not none }
+
+  order = state.orders.get(seat) else return false
+  pending = state.awaited.get((seat, order.number))?.expectation
+  having_any(state, seat, Set.of([id])).any(((key, awaited)) => {
+    line = awaited.lines.first_where(taken => taken.id == id) else return false
+    if state.profile(seat).owns(line.speaker) { return false }
+    if order.action is :replace(_, named) {
+      return awaited.place == order.place and not named.has(id)
+    }
+
+    key.1 == order.number or (pending is some(post) and awaited.expectation.may_have_taken(post))
+  })
+}
+
 // Once a post has been made, returns the lines that have to be heard again. Those are the held
 // ones, or all of them if the post's id shows that its echo didn't begin with the first.
 pub fn release(edit state: State, seat: Seat, order: Order, id: Id?) -> List<Line> {

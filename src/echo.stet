@@ -533,6 +533,14 @@ pub fn Expectation.could_have_taken(self, other: Expectation) -> Bool {
     and @body.starts_with(other.body)
 }
 
+// Whether that may come to be so, when more lines have been counted.
+pub fn Expectation.may_have_taken(self, other: Expectation) -> Bool {
+  @has_begun()
+    and not other.has_begun()
+    and @body.size - @unheard <= other.body.size < @body.size
+    and @body.starts_with(other.body)
+}
+
 // Returns the expectation as it was before any line was counted.
 pub fn Expectation.restarted(take self) -> Expectation {
   Expectation {

@@ -1,7 +1,7 @@
 // Decides what to do with each line that a bridge reports.
 import ./awaiting
 import ./echo { Sighting }
-import ./message { Edit, Line, Message, MessageNumber }
+import ./message { Edit, Id, Line, Message, MessageNumber }
 import ./room { Seat }
 import ./state { Link, Place, State }
 
@@ -20,6 +20,7 @@ pub fn hear(edit state: State, seat: Seat, line: Line) -> Verdict {
   spec is_known = old state.links.row((seat, line.id)) is not none
     or awaiting.expects_id(old state, seat, line.id)
     or old state.listings.row((seat, line.id)) is not none
+    or old state.deferred.row((seat, line.id)) is not none
   spec is_own = old state.profile(seat).owns(line.speaker)
   claim if is_known or is_own { result != :relayed }
 
@@ -48,10 +49,13 @@ pub fn hear(edit state: State, seat: Seat, line: Line) -> Verdict {
   }
 
   // What's relayed is a new message, whose parent is the one that the id it replies to stands for.
-  claim if result == :relayed { is_accepted(old state, state, seat, line) }
+  // A reply that has to wait for an order's answer is only kept for now.
+  claim if result == :relayed {
+    is_accepted(old state, state, seat, line) or is_deferred(old state, state, seat, line)
+  }
 
   role = state.links.get((seat, line.id))?.role
-  if role == :original { return :duplicate }
+  if role == :original or state.deferred.has((seat, line.id)) { return :duplicate }
 
   // An id that's awaited has no link if its message has been forgotten since.
   if awaiting.absorb_by_id(edit state, seat, line) or role is not none { return :echo }
@@ -62,8 +66,42 @@ pub fn hear(edit state: State, seat: Seat, line: Line) -> Verdict {
   if state.profile(seat).owns(line.speaker) { return :echo }
   if awaiting.hold(edit state, seat, line) { return :echo }
 
-  relay(edit state, seat, line)
+  if line.reply_to is some(parent) and is_unsettled(state, seat, parent) {
+    state.deferred.put((seat, line.id), line)
+  } else {
+    relay(edit state, seat, line)
+  }
+
   :relayed
+}
+
+// Whether the answer to the bridge's order will decide which message an id stands for.
+fn is_unsettled(state: State, seat: Seat, id: Id) -> Bool {
+  if state.links.get((seat, id))?.role == :original { return false }
+  state.deferred.has((seat, id)) or awaiting.is_in_doubt(state, seat, id)
+}
+
+// Whether the line is kept as it came. That's only done with a reply, while its bridge has an order
+// to answer or if its parent is kept too.
+pub spec fn is_deferred(before: State, after: State, seat: Seat, line: Line) -> Bool {
+  after.deferred.row((seat, line.id)) == line
+    and line.reply_to is some(parent)
+    and (before.orders.row(seat) is not none or before.deferred.row((seat, parent)) is not none)
+}
+
+// Relays the replies that waited for the order that has just been answered, or just those that came
+// before a line. They're people's, even if the answer has listed them.
+pub fn relay_deferred(edit state: State, seat: Seat, next: Line? = none) {
+  claim if (old state).keeps_audiences() { state.keeps_audiences() }
+  claim state.has_audiences_of(old state)
+  claim state.spares_others(old state, seat)
+  claim identical(state.awaited, old state.awaited)
+
+  while state.deferred.all_by(it => it.arrival).under(seat).limit(1).to_list() is [(key, reply)] {
+    if next is some(line) and line.arrival <= reply.arrival { return }
+    state.deferred.remove(key)
+    relay(edit state, seat, reply)
+  }
 }
 
 // Whether the line has become the newest message. That's for just the other bridges that were in
@@ -101,7 +139,7 @@ fn relay(edit state: State, seat: Seat, line: Line) {
   state.last_message += 1
   number = state.last_message
   state.messages.insert(number, Message(seat, line, parent, state.witnesses(seat.room, line)))
-  state.links.insert((seat, line.id), Link {
+  state.links.put((seat, line.id), Link {
     place: Place { message: number, piece: 0 },
     role: :original,
   })
@@ -129,8 +167,10 @@ pub fn hear_edit(edit state: State, seat: Seat, change: Edit) -> Verdict {
   claim if target is some(number) { state.messages.row(number)?.text == change.text }
 
   // If that's a new text, each bridge that got the message will go through it from its start.
+  spec deferred = if original is none { old state.deferred.row((seat, change.id)) } else { none }
   claim (result == :relayed)
-    == (target is some(number) and (old state).messages.row(number)?.text != change.text)
+    == ((target is some(number) and (old state).messages.row(number)?.text != change.text)
+      or (deferred is some(reply) and reply.text != change.text))
   claim if result == :relayed
       and target is some(number)
       and (old state).messages.row(number) is some(message) {
@@ -143,8 +183,11 @@ pub fn hear_edit(edit state: State, seat: Seat, change: Edit) -> Verdict {
 
   // A line that waits for an order's answer takes the edit along.
   claim if result == :echo { awaiting.keeps_held(old state, state, seat, change) }
+  claim if deferred is some(reply) {
+    state.deferred.row((seat, change.id)) == Line { ..reply, text: change.text }
+  }
 
-  link = state.links.get((seat, change.id)) else return :unknown
+  link = state.links.get((seat, change.id)) else return revise_deferred(edit state, seat, change)
   if link.role is not :original {
     awaiting.revise_taken_line(edit state, seat, change)
     return :echo
@@ -158,5 +201,12 @@ pub fn hear_edit(edit state: State, seat: Seat, change: Edit) -> Verdict {
   _ = state.messages.update(number, message => { message.text = change.text })
   state.recount(seat.room)
   state.schedule_everywhere(number)
+  :relayed
+}
+
+fn revise_deferred(edit state: State, seat: Seat, change: Edit) -> Verdict {
+  reply = state.deferred.get((seat, change.id)) else return :unknown
+  if reply.text == change.text { return :duplicate }
+  state.deferred.put((seat, change.id), Line { ..reply, text: change.text })
   :relayed
 }

@@ -345,3 +345,26 @@ fn Hub.number_of(self, id: Id) -> Int {
   expect link.role is :original
   link.place.message
 }
+
+test "a reply that was answered `relayed` stays a person's, even if it's then listed" {
+  var hub = Hub()
+  _ = hub.write("ok")
+  expect hub.report("copy", "ok") == :echo
+  reply = Line { id: "reply", speaker: "bob", text: "thanks", reply_to: "copy" }
+  expect hub.send("mirror", saying(reply)) == :relayed
+  expect hub.send("mirror", revising(Edit { id: "reply", text: "thanks" })) == :duplicate
+  hub.list(["copy", "reply"])
+  expect hub.heard() == ["thanks"]
+  expect named(hub.write("")) == ["copy"]
+}
+
+test "a reply waits if its line may yet be moved from an older post to the unanswered one" {
+  var hub = hub_guessing("ok later", [])
+  _ = hub.write("ok", "later")
+  expect hub.report("hers", "ann: ok") == :echo
+  reply = Line { id: "reply", speaker: "bob", text: "thanks", reply_to: "hers" }
+  expect hub.send("mirror", saying(reply)) == :relayed
+  expect hub.report("copy", "ok later") == :echo
+  hub.list(["unreported"])
+  expect hub.state.message(hub.number_of("reply")).parent == hub.number_of("hers")
+}

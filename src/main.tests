@@ -1523,6 +1523,20 @@ test "whatever fails, an echo that's reported again isn't broadcast" {
   })
 }
 
+test "whatever fails, a reply that waited for a list is posted once, after its line" {
+  with_hub(() => {
+    order_on_discord("+1")
+    discord_echo("hers", "+1")
+    say("discord", "reply", "bob", "thanks", reply_to: "hers")
+    simulate(() => { _ = send("discord", done_with(1, ["copy"])) })
+
+    close("discord")
+    _ = send("discord", discord_hello())
+    expect send("discord", done_with(1, ["copy"])) == []
+    expect catch_up("slack") == ["<ann> +1", "<bob> thanks"]
+  })
+}
+
 test "whatever fails, a list that's sent again frees a line once, and stops its own" {
   with_hub(() => {
     order_on_discord("+1")

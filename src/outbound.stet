@@ -120,6 +120,7 @@ pub fn confirm(edit state: State, seat: Seat, order_number: Int, id: Id?, ids: I
     :replace(piece, _) => {
       earlier = state.posted.get(key)?.listed
       state.posted.put(key, as_posted(state, seat, order, piece, earlier))
+      inbound.relay_deferred(edit state, seat)
     }
     :delete(gone) => {
       for surplus in state.posted_from(seat, order.place) { state.posted.remove(surplus) }
@@ -166,6 +167,7 @@ pub fn give_up(edit state: State, seat: Seat, order_number: Int) {
   hear_again(edit state, seat, taken)
 }
 
+// The replies that waited are relayed among these lines, so that each follows what it answers.
 fn hear_again(edit state: State, seat: Seat, lines: [Line], given: Id? = none) {
   proved require every line in lines {
     line.id == given or state.links.row((seat, line.id)) is none
@@ -175,9 +177,14 @@ fn hear_again(edit state: State, seat: Seat, lines: [Line], given: Id? = none) {
   claim if (old state).keeps_audiences() { state.keeps_audiences() }
   claim state.has_audiences_of(old state)
   claim state.spares_others(old state, seat)
-  claim if lines.is_empty() { identical(state, old state) }
+  claim if lines.is_empty() { identical(state.awaited, old state.awaited) }
 
-  for line in lines { _ = inbound.hear(edit state, seat, line) }
+  for line in lines {
+    inbound.relay_deferred(edit state, seat, line)
+    _ = inbound.hear(edit state, seat, line)
+  }
+
+  inbound.relay_deferred(edit state, seat)
 }
 
 fn take_pending(edit state: State, seat: Seat, order_number: Int) -> Order? {

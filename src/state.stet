@@ -119,6 +119,12 @@ pub ListingIndexes is store.Indexes<(Seat, Text), Listing> {
   }
 }
 
+pub data DeferredIndexes { arrival: store.Index<(Seat, Int)> }
+
+pub DeferredIndexes is store.Indexes<(Seat, Text), Line> {
+  fn add_keys(edit self, key: (Seat, Text), line: Line) { @arrival.add((key.0, line.arrival)) }
+}
+
 pub data MessageIndexes { room: store.Index<Room> }
 
 pub MessageIndexes is store.Indexes<MessageNumber, Message> {
@@ -189,6 +195,10 @@ pub data State {
 
   // These outlast their links, if a message is forgotten before its echo comes.
   listings: store.Table<(Seat, Text), Listing, store.InMemory, ListingIndexes> = store.Table(),
+
+  // People's replies, by id, that only become messages once the seat's order is answered. Until
+  // then there's no telling whether what they answer is the hub's post or a person's line.
+  deferred: store.Table<(Seat, Text), Line, store.InMemory, DeferredIndexes> = store.Table(),
 }
 
 pub State is store.Tables {

@@ -155,6 +155,7 @@ fn sign_in(edit connection: listener.Connection, tokens: config.Tokens) -> Sessi
 }
 
 fn parse(line: [u8]) -> Request {
+  // allow(mass-assignment): a Line's own fields are skipped, and turn.stet fills them in.
   json.decode<Request>(line) catch e { fail Problem { code: :bad_request, detail: "{e}" } }
 }
 

@@ -176,7 +176,10 @@ fn apply(edit state: State, seat: Seat, request: Request) -> Notice? {
   }
 
   // A line that's relayed at once is for just the other bridges that are in its room now.
-  claim if request is :message(_) and result is some(:heard(heard)) and heard.verdict == :relayed {
+  claim if request is :message(said)
+      and result is some(:heard(heard))
+      and heard.verdict == :relayed
+      and state.deferred.row((seat, said.line.value.id)) is none {
     state.messages.row(state.last_message) is some(message) and every other: Seat {
       message.is_for(other)
         == (other.room == seat.room
