@@ -517,7 +517,9 @@ fn disputes_after(state: State, key: Key) -> List<(Key, Line)> {
   claim every (later, _) in result { later.0 == key.0 and later != key }
 
   var found = List<(Key, Line)>()
-  for later in unnamed(state, key.0).after(key).keys() {
+  for later in state.awaited.all().under(key.0).after(key).keys() {
+    invariant every (other, _) in found { other.0 == key.0 and other != key }
+
     if state.awaited.read(later, awaited => awaited.disputed_line()) is some(some(line)) {
       found.push((later, line))
     }

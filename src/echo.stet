@@ -237,6 +237,10 @@ fn Expectation.spans_after(self, label: Str, text: Str, searches_run: Bool) -> L
   var spans = List<Span>()
   readings = marks.readings_of_later(text)
   for start in @starts {
+    invariant every done in @starts {
+      if not _rest.has(done) and @fits(done, label, text) { spans.size > 0 }
+    }
+
     found = if start == 0 {
       @spans_from(start, label, text, marks.readings_of_first(text))
     } else {
@@ -246,19 +250,47 @@ fn Expectation.spans_after(self, label: Str, text: Str, searches_run: Bool) -> L
     spans.append(found.filter(span => span.size() <= @unheard))
   }
 
-  if not searches_run or @run is none { return spans }
-  spans + readings.filter_map(reading => {
-    @span_in_run(label, reading) else @span_in_run(label, try marks.after_broken_char(reading))
-  })
+  if searches_run and @run is not none { spans.append(@spans_in_run(label, readings)) }
+  spans
+}
+
+fn Expectation.spans_in_run(self, label: Str, readings: [Str]) -> List<Span> {
+  proved require readings.size > 0
+  claim every span in result { 0 < span.size() <= @unheard }
+  claim every start: Size {
+    if @is_in_run(start) and @has_part(start, readings[0]) { result.size > 0 }
+  }
+
+  var spans = List<Span>()
+  for at, reading in readings {
+    invariant every start: Size {
+      if at > 0 and @is_in_run(start) and @has_part(start, readings[0]) { spans.size > 0 }
+    }
+
+    found = @span_in_run(label, reading)
+      else @span_in_run(label, marks.after_broken_char(reading) else "")
+    if found is some(span) { spans.push(span) }
+  }
+
+  spans
 }
 
 // Returns the first place in the run that has these words, with slack up to the last.
 fn Expectation.span_in_run(self, label: Str, words: Str) -> Span? {
+  claim if result is some(span) { 0 < span.size() <= @unheard }
+  claim every start: Size {
+    if @is_in_run(start) and @has_part(start, words) { result is not none }
+  }
+
   run = try @run
   if words == "" or words.size > @unheard { return none }
 
   first = max(run.first, 1)
   stretch = @body.bytes[first..].first_items(run.last - first + words.size)
+  prove every at: Size {
+    if @is_in_run(at) and @has_part(at, words) { appears_at(stretch, words, at - first) }
+  }
+
   start = first + try stretch.find_bytes(words)
   last = first + try stretch.find_last_bytes(words)
   Span { start, end: start + words.size, label, slack: last - start }
