@@ -361,6 +361,26 @@ test "an echo that arrives before its order is answered stays an echo" {
   })
 }
 
+test "an echo that's too long to read doesn't cost its bridge the connection" {
+  with_hub(() => {
+    for bridge in ["irc", "slack"] { join(bridge, 40_000) }
+    say("slack", "s1", "ann", "🤣")
+    expect receive("irc") == [post(1, "<ann> 🤣")]
+    answer = each(none, some(done(1)), some(done_with(1, ["i1"])))
+    if answer is some(line) { expect send("irc", line) == [] }
+
+    too_long = `{"type":"error","code":"too_long"}`
+    rewritten = message("i1", "bot", ":rolling_on_the_floor_laughing:".repeat(39_000))
+    expect send("irc", rewritten) == [too_long]
+    say("irc", "i2", "bob", "ha")
+
+    // The hub has to await something from a bridge for its line to be an echo.
+    join("tg")
+    reply = write_bytes("tg", "{rewritten}\n", 1s)
+    expect reply.bytes() == "{too_long}\n" and reply.is_closed()
+  })
+}
+
 // ## Failed orders
 
 test "a post that fails is skipped, unless it was over the bridge's new limit" {
