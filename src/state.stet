@@ -377,6 +377,14 @@ pub fn State.is_current(self, session: Session) -> Bool {
   @bridge(session.bridge).session == session.number
 }
 
+// Whether a post or an edit may yet return from the bridge, in any room.
+pub fn State.awaits_echo_from(self, bridge: Str) -> Bool {
+  @seats.all().keys().any(seat => {
+    seat.bridge == bridge
+      and (@orders.has(seat) or @awaited.count_under(seat) > 0 or @listings.count_under(seat) > 0)
+  })
+}
+
 pub fn State.message(self, number: MessageNumber) -> Message {
   @messages.get(number) else panic("no row refers to a message that's gone")
 }

@@ -110,8 +110,15 @@ fn Peer.listen(
     }
   }
 
-  line = connection.read_line_or(max_line_size, news.key, () => news.is_due()) else return
-  if @respond(line) is some(reply) { tell(edit connection, reply) }
+  next = connection.read_line_or(max_line_size, news.key, () => news.is_due()) catch :too_long {
+    // A service can make an echo any length, and the bridge would only send it again.
+    if not database.state().awaits_echo_from(@session.bridge) { fail listener.EndReason.too_long }
+    connection.skip_line()
+    tell(edit connection, :error(Problem { code: :too_long }))
+    return
+  }
+
+  if @respond(next else return) is some(reply) { tell(edit connection, reply) }
 }
 
 // A bad line doesn't close the connection of a bridge that has signed in, since it would only
