@@ -1,4 +1,5 @@
 # Reviews
+Bugs 1 to 5 below, and the photo after a post that has returned, have since been fixed. The rest are under Limits in README.md.
 
 ## 2027-01-07, at 7893bc5
 I played bridges against the built hub over TCP. Unless a case says otherwise, a bridge has a limit of 400 bytes and the label `<{name}> `, and posts as `bot`.
