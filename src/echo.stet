@@ -486,6 +486,7 @@ pub fn Expectation.absorb(edit self, line: Sighting, spans: [Span]) {
 
   // A line that's silenced uses up that much of the post.
   claim every span in spans { @unheard <= old @unheard - span.size() }
+  claim @starts.size <= max_starts
 
   longest = spans.max_by(span => span.size()) else panic("there's a span")
   @unheard -= longest.size()
@@ -507,8 +508,11 @@ fn Expectation.has_last_words(self, spans: [Span]) -> Bool {
 
 // The same where earlier lines may be missing, so that they can still begin where they could.
 pub fn Expectation.absorb_anywhere(edit self, line: Sighting, spans: [Span]) {
+  claim @starts.size <= max_starts
+
   @absorb(line, spans)
   for span in spans { @starts.add(span.start) }
+  @prune_starts(Set.of(spans.map(span => span.end + span.slack)))
 }
 
 // Lets the next line go on from any of these spans. That's also done for a line that fits this echo

@@ -1191,6 +1191,27 @@ test "a line that waited for `done` is for those who were in the room when it wa
   })
 }
 
+test "so is a reply that waited, and its parent's id in another room doesn't hold one up" {
+  with_hub(() => {
+    join_both(["slack"])
+    join_discord(both_rooms)
+    say_in("infra", "slack", "s1", "ann", "密碼")
+    expect send("discord", at("infra", message("hers", "ann", "密碼"))).last()
+      == at("infra", heard("hers", "echo"))
+    for room in ["infra", "general"] {
+      say_in(room, "discord", "reply", "bob", room, reply_to: "hers")
+    }
+
+    expect receive("slack") == [at("general", post(1, "<bob> general"))]
+
+    join_both(["tg"])
+    _ = relist("discord", ["general"])
+    expect send("discord", done(1)) == []
+    expect receive("slack") == [at("infra", post(2, "<bob> infra", reply_to: "s1"))]
+    expect receive("tg") == []
+  })
+}
+
 test "a hello without `rooms` leaves all but `main`, and its orders have no room" {
   with_hub(() => {
     for bridge in ["slack", "irc"] { join(bridge, more: listing(["main", "infra"])) }
