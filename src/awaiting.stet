@@ -379,17 +379,16 @@ pub fn absorb_by_text(edit state: State, seat: Seat, line: Line) -> Bool {
   if fits.is_empty() { return absorb_out_of_order(edit state, seat, line, sighting) }
 
   likeliest = best_fit(fits)
-  gives_way = likeliest.share is :opening and fits.any(fit => fit.share is :whole)
-  chosen = if gives_way {
-    best_fit(fits.filter(fit => fit.share is :whole or fit.has_begun))
-  } else {
-    likeliest
-  }
-
-  if gives_way and chosen.share is :whole {
+  chosen = preferred_to(likeliest, fits) else likeliest
+  if chosen.key != likeliest.key and chosen.share is :whole {
     _ = state.awaited.update(chosen.key, awaited => { awaited.disputed = line.id })
-  } else if not chosen.has_begun and chosen.likeness.has_words() {
-    settle_disputes(edit state, chosen.key, sighting)
+  } else if chosen.likeness.has_words() {
+    // The rest of a post may follow though it's counted for an older one.
+    for fit in fits {
+      if not fit.has_begun {
+        settle_disputes(edit state, fit.key, sighting, fit.key == chosen.key)
+      }
+    }
   }
 
   absorb(edit state, chosen.key, line, sighting)
@@ -436,6 +435,18 @@ fn best_fit(fits: [Fit]) -> Fit {
   fits.min_by(fit => (Int(fit.likeness), fit.hidden_size else most)) else panic("there's a fit")
 }
 
+// Returns the post that takes a line that's all of one and just the start of the likeliest. If the
+// line could end a post that hasn't begun, no rest would follow to show that, so there's none.
+fn preferred_to(likeliest: Fit, fits: [Fit]) -> Fit? {
+  claim if result is some(chosen) {
+    any fit in fits { fit.key == chosen.key }
+  }
+
+  if likeliest.share is not :opening or not fits.any(fit => fit.share is :whole) { return none }
+  other = best_fit(fits.filter(fit => fit.share is not :opening))
+  if other.share is :whole or other.has_begun { other } else { none }
+}
+
 fn find_fits(state: State, seat: Seat, sighting: Sighting) -> List<Fit> {
   claim if rules_out(state, seat, sighting) { result.is_empty() }
   claim every fit in result {
@@ -479,15 +490,19 @@ fn find_fits(state: State, seat: Seat, sighting: Sighting) -> List<Fit> {
   fits
 }
 
-// The first words are about to be counted for a post. If they go on from lines that later posts
-// took, those were its own, and those posts are yet to return.
-fn settle_disputes(edit state: State, key: Key, next: Sighting) {
+// The next line fits a post that hasn't begun. If it goes on from lines that later posts took,
+// those were this one's, and those posts are yet to return. If it begins the post afresh, they
+// weren't.
+fn settle_disputes(edit state: State, key: Key, next: Sighting, is_counted: Bool) {
   claim state.spares_others(old state, key.0)
   claim state.awaited.row(key)?.place == (old state).awaited.row(key)?.place
 
+  disputes = disputes_after(state, key)
+  if disputes.is_empty() { return }
+
   var older = state.awaited.get(key) else panic("the key was just found")
   var regained = List<Line>()
-  for (later_key, line) in disputes_after(state, key) {
+  for (later_key, line) in disputes {
     seen = Sighting.of(line.speaker, line.text)
     spans = echo.earliest_words(older.expectation.spans_of(seen))
     if spans.is_empty() { continue }
@@ -500,6 +515,8 @@ fn settle_disputes(edit state: State, key: Key, next: Sighting) {
       regained.append(later.lines.filter(taken => not later.held.has(taken.id)))
       later.lines.retain(taken => later.held.has(taken.id))
       later.expectation = later.expectation.restarted()
+    } else if not is_counted {
+      continue
     }
 
     later.disputed = none
@@ -517,7 +534,7 @@ fn disputes_after(state: State, key: Key) -> List<(Key, Line)> {
   claim every (later, _) in result { later.0 == key.0 and later != key }
 
   var found = List<(Key, Line)>()
-  for later in state.awaited.all().under(key.0).after(key).keys() {
+  for later in state.awaited.all_with_key(it => it.disputed, key.0).after(key).keys() {
     invariant every (other, _) in found { other.0 == key.0 and other != key }
 
     if state.awaited.read(later, awaited => awaited.disputed_line()) is some(some(line)) {

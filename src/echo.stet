@@ -574,6 +574,7 @@ pub fn Expectation.may_have_taken(self, other: Expectation) -> Bool {
   @has_begun()
     and not other.has_begun()
     and @body.size - @unheard <= other.body.size < @body.size
+    and (other.poster, other.name) == (@poster, @name)
     and @body.starts_with(other.body)
 }
 

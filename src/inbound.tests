@@ -51,6 +51,12 @@ expect verdicts(["abab", "abc"], ["ab", "ab", "c"]) == [:echo, :echo, :echo]
 expect verdicts(["aaaaaaaaaaaabaaa", "aa"], ["aa", "aa", "aa", "aa", "aa", "aa", "ba", "aa", "aa"])
   .all(verdict => verdict == :echo)
 
+// A post's line is all of a later post, and an older one that was shortened takes those around it.
+expect verdicts(
+  ["aaaaaaaaaaaaaaaa", "aaaaaaaabbabaaaa", "aaaaaaaabaabbabb", "aabaaabaaa", "aab"],
+  "a… a a a a a a a a b b a b a a a a aaa aaa aab aab bab b aabaaa baaa aab".words().list(),
+).all(verdict => verdict == :echo)
+
 // Two split posts that begin alike return mixed together.
 expect verdicts(["ok later", "ok then"], ["ok", "then", "ok", "later", "ok"])
   == [:echo, :echo, :echo, :echo, :relayed]

@@ -100,11 +100,12 @@ pub fn Awaited.disputed_line(self) -> Line? {
 }
 
 // An echo that has no `first_id` is listed under "".
-pub data AwaitedIndexes { first_id: store.Index<(Seat, Text)> }
+pub data AwaitedIndexes { first_id: store.Index<(Seat, Text)>, disputed: store.Index<Seat> }
 
 pub AwaitedIndexes is store.Indexes<(Seat, Int), Awaited> {
   fn add_keys(edit self, key: (Seat, Int), awaited: Awaited) {
     @first_id.add((key.0, awaited.first_id else ""))
+    if awaited.disputed is not none { @disputed.add(key.0) }
   }
 }
 

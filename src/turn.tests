@@ -211,6 +211,11 @@ fn World.say(edit self, service: Service, person: Person, text: Str, reply_to: u
     _ = @obey(service)
   }
 
+  // A reply waits for that answer too, if it could show that its parent was a person's line.
+  if @state.deferred.size() > 0 {
+    expect parent is some(which) and @said[which].service != service and @obey(service)
+  }
+
   expect @state.last_message == @said.size
 }
 
