@@ -383,12 +383,7 @@ pub fn absorb_by_text(edit state: State, seat: Seat, line: Line) -> Bool {
   if chosen.key != likeliest.key and chosen.share is :whole {
     _ = state.awaited.update(chosen.key, awaited => { awaited.disputed = line.id })
   } else if chosen.likeness.has_words() {
-    // The rest of a post may follow though it's counted for an older one.
-    for fit in fits {
-      if not fit.has_begun {
-        settle_disputes(edit state, fit.key, sighting, fit.key == chosen.key)
-      }
-    }
+    settle_disputes(edit state, seat, fits, chosen.key, sighting)
   }
 
   absorb(edit state, chosen.key, line, sighting)
@@ -490,12 +485,28 @@ fn find_fits(state: State, seat: Seat, sighting: Sighting) -> List<Fit> {
   fits
 }
 
+spec fn keeps_places(before: State, after: State) -> Bool {
+  every key: Key {
+    if after.awaited.row(key) is some(awaited) { before.awaited.row(key)?.place == awaited.place }
+  }
+}
+
+// The rest of a post may follow though it's counted for an older one, so this tries each that fits.
+fn settle_disputes(edit state: State, seat: Seat, fits: [Fit], chosen: Key, next: Sighting) {
+  proved require every fit in fits { fit.key.0 == seat }
+  claim state.spares_others(old state, seat) and keeps_places(old state, state)
+
+  for fit in fits {
+    if not fit.has_begun { settle_with(edit state, fit.key, next, fit.key == chosen) }
+  }
+}
+
 // The next line fits a post that hasn't begun. If it goes on from lines that later posts took,
 // those were this one's, and those posts are yet to return. If it begins the post afresh, they
 // weren't.
-fn settle_disputes(edit state: State, key: Key, next: Sighting, is_counted: Bool) {
+fn settle_with(edit state: State, key: Key, next: Sighting, is_counted: Bool) {
   claim state.spares_others(old state, key.0)
-  claim state.awaited.row(key)?.place == (old state).awaited.row(key)?.place
+  claim keeps_places(old state, state)
 
   disputes = disputes_after(state, key)
   if disputes.is_empty() { return }
@@ -534,10 +545,11 @@ fn disputes_after(state: State, key: Key) -> List<(Key, Line)> {
   claim every (later, _) in result { later.0 == key.0 and later != key }
 
   var found = List<(Key, Line)>()
-  for later in state.awaited.all_with_key(it => it.disputed, key.0).after(key).keys() {
+  for later in state.awaited.all_with_key(it => it.disputed, key.0).keys() {
     invariant every (other, _) in found { other.0 == key.0 and other != key }
 
-    if state.awaited.read(later, awaited => awaited.disputed_line()) is some(some(line)) {
+    if later.1 > key.1
+        and state.awaited.read(later, awaited => awaited.disputed_line()) is some(some(line)) {
       found.push((later, line))
     }
   }
