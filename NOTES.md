@@ -1,8 +1,5 @@
 # Notes
 
-## Open questions
-- **A line over 1 MiB.** It used to close any connection, but an echo mustn't cost a bridge its own (rule 10). So it's now only refused while the hub awaits an answer or an echo from that bridge, and closes the connection otherwise. Should it never close one after the `welcome`? That would also cover an echo that's over five minutes late, or an edit's that comes after `done`.
-
 ## Rules that must always hold
 Rules 1 to 7, 11 and 12 hold in each room.
 
@@ -15,7 +12,7 @@ Rules 1 to 7, 11 and 12 hold in each room.
 7. Once its `ids` are given, a post is never broadcast again, and takes nobody's line.
 8. A message's words are only ever posted in its own room, by bridges that were in that room when it was first heard. That includes a quote of them.
 9. Short of the memory limits, nothing in one room changes what's relayed, stopped, replied to or edited in another.
-10. However a post returns, hearing it never costs a bridge its connection.
+10. However a post returns, hearing it never costs a bridge its connection, with one exception. A line over 1 MiB closes the connection unless the hub awaits an answer or an echo from that bridge. So an edit's echo of that size after `done`, or an overdue echo, can close it.
 11. Once a post is answered and has returned unchanged, it takes nobody's line.
 12. A reply to a line that's relayed after all answers that line everywhere.
 
