@@ -33,7 +33,7 @@ fn run_listener(address: net.Address, tokens: config.Tokens) {
 
 // The exit code is 2 for a bad setting, 3 if the data is in use, 4 if it's damaged, and 1 for any
 // other failure.
-fn main() {
+pub fn main() {
   system.private_file_modes()  // so that this machine's other users can't read the chat
   options = cli.read<Options>("hub")
   tokens = config.tokens_from_env("TOKENS")

@@ -1,106 +1,26 @@
 // These tests run the real main on a simulated network, disk and clock.
 import json
 import tasks
-import server/scenarios {
-  checkpoint, close, move_clock, power_loss, send_sigterm, start, wait, write_bytes, write_file,
+import server/scenarios { checkpoint, close, move_clock, send_sigterm, start, wait, write_bytes }
+import ./protocol { Notice }
+import ./scenes/play {
+  discord_echo, echo, expect_post, expect_refused, join, join_both_rooms, join_discord,
+  order_on_discord, receive, relay_to_irc, relist, restart_hub, revise, revise_in, say, say_in,
+  send, with_hub, with_saved_data,
 }
-import ./protocol { Done, Failed, Notice, Request }
+import ./scenes/wire {
+  at, both_rooms, delete_order, discord_hello, done, done_with, edit_order, edit_to, failed, heard,
+  hello, listing, message, post, problem, quoting, shared_name, welcome,
+}
 
 with scenarios
-
-fn token(bridge: Str) -> Text { "{bridge}-0123456789abcdef" }
-
-fn hub_settings() -> List<Text> {
-  tokens =
-    ["irc", "slack", "line", "tg", "discord"].map(bridge => "{bridge}:{token(bridge)}").join(",")
-  ["--listen", "127.0.0.1:8090", "TOKENS={tokens}"]
-}
-
-fn with_hub(scenario: fn()) {
-  scenarios.run(main, settings: hub_settings().map(it => it[..]), scenario)
-}
-
-fn exchange(connection: Str, bytes: Str) -> List<Text> {
-  write_bytes(connection, bytes, 1s).bytes().utf8_lossy().lines().map(line => copy line)
-}
-
-// Sends a line on the named connection, which stays open, and returns the lines that arrive.
-fn send(connection: Str, line: Str) -> List<Text> { exchange(connection, "{line}\n") }
-
-fn receive(connection: Str) -> List<Text> { exchange(connection, "") }
-
-// `more` is any other fields, each with a comma before it.
-fn hello(bridge: Str, limit: Int = 400, more: Str = "") -> Text {
-  `{"type":"hello","token":"`
-    + token(bridge)
-    + `","label":"<{name}> ","posts_as":"bot","limit":`
-    + "{limit}{more}}"
-}
-
-// With this, a person may speak as "bot" too, so the hub has to tell an echo by its text or its id.
-const shared_name = `,"name_is_shared":true`
-
-fn welcome(bridge: Str) -> Text { `{"type":"welcome","bridge":"` + bridge + `"}` }
-
-fn join(bridge: Str, limit: Int = 400, more: Str = "") {
-  expect send(bridge, hello(bridge, limit, more)) == [welcome(bridge)]
-}
-
-fn message(id: Str, speaker: Str, text: Str, reply_to: Str? = none) -> Text {
-  replying(
-    json.object()
-      .put("type", "message")
-      .put("id", id)
-      .put("speaker", speaker)
-      .put("text", text)
-      .finish(),
-    reply_to,
-  )
-}
-
-fn replying(object: Str, reply_to: Str?) -> Text {
-  id = reply_to else return object
-  object.trim_suffix("}") + `,"reply_to":` + json.quote(id) + "}"
-}
-
-fn heard(id: Str, verdict: Str) -> Text {
-  json.object().put("type", "heard").put("id", id).put("verdict", verdict).finish()
-}
-
-fn post(order: Int, text: Str, reply_to: Str? = none) -> Text {
-  replying(
-    json.object()
-      .put("type", "post")
-      .put("order", order)
-      .put("post_as", "bot")
-      .put("text", text)
-      .finish(),
-    reply_to,
-  )
-}
-
-fn done(order: Int, id: Str? = none) -> Text { json.encode(Request.done(Done { order, id })) }
-
-fn failed(order: Int) -> Text { json.encode(Request.failed(Failed { order })) }
-
-fn say(bridge: Str, id: Str, speaker: Str, text: Str, reply_to: Str? = none) {
-  expect send(bridge, message(id, speaker, text, reply_to)) == [heard(id, "relayed")]
-}
-
-fn echo(bridge: Str, id: Str, text: Str) {
-  expect send(bridge, message(id, "bot", text)) == [heard(id, "echo")]
-}
-
-fn expect_refused(bridge: Str, line: Str) {
-  expect send(bridge, line) is [reply] and reply.starts_with(`{"type":"error","code":"bad_request"`)
-}
 
 // ## Signing in
 
 test "a wrong token closes the connection" {
   with_hub(() => {
     reply = write_bytes("stranger", "{hello("nobody")}\n{hello("irc")}\n", 1s)
-    expect reply.bytes() == `{"type":"error","code":"bad_token"}` + "\n"
+    expect reply.bytes() == problem("bad_token") + "\n"
     expect reply.is_closed()
   })
 }
@@ -115,8 +35,7 @@ test "a first line that isn't a usable hello closes the connection" {
 
 test "a bridge has to say what name it posts under" {
   with_hub(() => {
-    expect send("irc", hello("irc").replace(`"bot"`, `""`)) is [reply]
-      and reply.contains("posts_as")
+    expect send("irc", hello("irc", posts_as: "")) is [reply] and reply.contains("posts_as")
   })
 }
 
@@ -124,7 +43,7 @@ test "a bridge's new connection replaces its old one" {
   with_hub(() => {
     join("irc")
     expect send("again", hello("irc")) == [welcome("irc")]
-    expect receive("irc") == [`{"type":"error","code":"replaced"}`]
+    expect receive("irc") == [problem("replaced")]
   })
 }
 
@@ -231,15 +150,6 @@ test "nothing that's said under the bridge's own name is relayed, unless a perso
   })
 }
 
-// Has ann say something on slack, and irc post it as its first order.
-fn relay_to_irc(text: Str, id: Str? = none) {
-  join("irc", more: shared_name)
-  join("slack")
-  say("slack", "s1", "ann", text)
-  expect receive("irc") == [post(1, "<ann> {text}")]
-  expect send("irc", done(1, id)) == []
-}
-
 test "an echo is stopped when it returns shortened, split or relabeled" {
   with_hub(() => {
     relay_to_irc("今晚七點開會", each(none, some("i0")))
@@ -284,10 +194,7 @@ test "an echo is expected for five minutes" {
 test "an echo is still expected after its bridge or the hub has been away" {
   with_hub(() => {
     relay_to_irc("hi")
-    close("irc")
-    power_loss()
-    wait(1h, jumps: 5)
-    start([])
+    restart_hub(["irc"], after: 1h)
     join("irc", more: shared_name)
     echo("irc", "i1", "<ann> hi")
   })
@@ -320,11 +227,13 @@ test "only the time that its bridge is connected decides whether a post is still
 
     quiet = 1m * (quiet_minutes % 10) + 30s
     wait(quiet, jumps: 5)
-    if gap is :reconnected or gap is :restarted {
-      close("irc")
-      if gap is :restarted { power_loss() }
-      wait(1h, jumps: 5)
-      if gap is :restarted { start([]) }
+    match gap {
+      :unbroken | :replaced => {}
+      :reconnected => {
+        close("irc")
+        wait(1h, jumps: 5)
+      }
+      :restarted => restart_hub(["irc"], after: 1h)
     }
 
     connection = if gap is :unbroken { "irc" } else { "again" }
@@ -369,7 +278,7 @@ test "an echo that's too long to read doesn't cost its bridge the connection" {
     answer = each(none, some(done(1)), some(done_with(1, ["i1"])))
     if answer is some(line) { expect send("irc", line) == [] }
 
-    too_long = `{"type":"error","code":"too_long"}`
+    too_long = problem("too_long")
     rewritten = message("i1", "bot", ":rolling_on_the_floor_laughing:".repeat(39_000))
     expect send("irc", rewritten) == [too_long]
     say("irc", "i2", "bob", "ha")
@@ -469,14 +378,6 @@ test "an id means nothing on another bridge" {
 
 // ## Edits
 
-fn edit_to(id: Str, text: Str) -> Text {
-  json.object().put("type", "edit").put("id", id).put("text", text).finish()
-}
-
-fn revise(bridge: Str, id: Str, text: Str) {
-  expect send(bridge, edit_to(id, text)) == [heard(id, "relayed")]
-}
-
 test "an edit changes just the pieces that differ, and adds or deletes pieces to fit" {
   with_hub(() => {
     join("irc", limit: 22)
@@ -489,11 +390,11 @@ test "an edit changes just the pieces that differ, and adds or deletes pieces to
     echo("irc", "i2", "<ann> the tea?")
 
     revise("slack", "s1", "who can bring the cups?")
-    expect receive("irc") == [`{"type":"edit","order":3,"ids":["i2"],"text":"<ann> the cups?"}`]
+    expect receive("irc") == [edit_order(3, ["i2"], "<ann> the cups?")]
     expect send("irc", done(3)) == []
 
     revise("slack", "s1", "who can bring ")
-    expect receive("irc") == [`{"type":"delete","order":4,"ids":["i2"]}`]
+    expect receive("irc") == [delete_order(4, ["i2"])]
     expect send("irc", done(4)) == []
 
     revise("slack", "s1", "who can bring the cups?")
@@ -507,10 +408,8 @@ test "an edit waits for the echo that brings its id, and names every line of a s
     relay_to_irc("one two")
     revise("slack", "s1", "one three")
     echo("irc", "i9", "<ann> one")
-    expect send("irc", message("i10", "bot", "two")) == [
-      heard("i10", "echo"),
-      `{"type":"edit","order":2,"ids":["i9","i10"],"text":"<ann> one three"}`,
-    ]
+    expect send("irc", message("i10", "bot", "two"))
+      == [heard("i10", "echo"), edit_order(2, ["i9", "i10"], "<ann> one three")]
   })
 }
 
@@ -520,7 +419,7 @@ test "an edit goes ahead with the id from `done` if the echo doesn't come" {
     revise("slack", "s1", "coffee?")
     expect receive("irc") == []
     wait(5s)
-    expect receive("irc") == [`{"type":"edit","order":2,"ids":["i1"],"text":"<ann> coffee?"}`]
+    expect receive("irc") == [edit_order(2, ["i1"], "<ann> coffee?")]
   })
 }
 
@@ -547,7 +446,7 @@ test "a person who says the same just before the echo is heard, and her line is 
     expect receive("slack") == [post(1, "<bot> {said}")]
 
     revise("slack", "s1", "")
-    expect receive("irc") == [`{"type":"delete","order":2,"ids":["copy"]}`]
+    expect receive("irc") == [delete_order(2, ["copy"])]
   })
 }
 
@@ -566,8 +465,7 @@ test "a post isn't taken for the rest of someone else's, so replies and edits ke
     expect receive("slack") == [post(1, "<cy> 謝謝", reply_to: "s2")]
     revise("slack", "s1", "今晚八點開會好嗎")
     wait(5s)
-    expect receive("irc")
-      == [`{"type":"edit","order":3,"ids":["i1"],"text":"<ann> 今晚八點開會好嗎"}`]
+    expect receive("irc") == [edit_order(3, ["i1"], "<ann> 今晚八點開會好嗎")]
   })
 }
 
@@ -675,8 +573,7 @@ test "a text that starts with a space and is shortened twice keeps each echo's i
 // ## A person's line after a post has returned
 
 fn join_irc_with_label(label: Str) {
-  line = hello("irc", more: shared_name).replace(`<{name}> `, label)
-  expect send("irc", line) == [welcome("irc")]
+  expect send("irc", hello("irc", more: shared_name, label: label)) == [welcome("irc")]
   join("slack")
 }
 
@@ -693,7 +590,7 @@ test "a line with the author's name isn't a blank one just because it's as long 
 
     revise("slack", "s1", "")
     wait(5s)
-    expect receive("irc") == [`{"type":"delete","order":2,"ids":["i1"]}`]
+    expect receive("irc") == [delete_order(2, ["i1"])]
   })
 }
 
@@ -723,7 +620,7 @@ test "a photo is heard once its author's post has returned with its blank end" {
     expect receive("slack") == [post(1, "<ann> my cat")]
 
     revise("slack", "s1", "")
-    expect receive("discord") == [`{"type":"delete","order":2,"ids":["d1"]}`]
+    expect receive("discord") == [delete_order(2, ["d1"])]
   })
 }
 
@@ -739,7 +636,7 @@ test "an echo is stopped though its tag has the author's name in it" {
     join_discord()
     join("slack")
     say("slack", "s1", author, "hello")
-    expect send("discord", done(1)) == [post(1, "hello").replace("bot", author)]
+    expect send("discord", done(1)) == [post(1, "hello", post_as: author)]
     discord_echo("d1", text, speaker)
     expect receive("slack") == []
   })
@@ -747,42 +644,11 @@ test "an echo is stopped though its tag has the author's name in it" {
 
 // ## All of a post's ids
 
-// Its posts have no label, and appear under their authors' own names.
-fn discord_hello(more: Str = "") -> Text {
-  hello("discord", more: more).replace(`<{name}> `, "").replace(`"bot"`, `"{name}"`)
-}
-
-fn join_discord(more: Str = "") {
-  expect send("discord", discord_hello(more)) == [welcome("discord")]
-}
-
-// Has ann say something on slack, which is discord's first order.
-fn order_on_discord(text: Str) {
-  join_discord()
-  join("slack")
-  say("slack", "s1", "ann", text)
-  expect receive("discord") == [post(1, text).replace(`"bot"`, `"ann"`)]
-}
-
-fn discord_echo(id: Str, text: Str, speaker: Str = "ann") {
-  expect send("discord", message(id, speaker, text)) == [heard(id, "echo")]
-}
-
-fn done_with(order: Int, ids: [Text]) -> Text {
-  json.object().put("type", "done").put("order", order).put("ids", ids).finish()
-}
-
-fn edit_order(order: Int, ids: [Text], text: Str) -> Text {
-  json.object().put("type", "edit").put("order", order).put("ids", ids).put("text", text).finish()
-}
-
 test "each listed line of a split and rewritten post is an echo, even after a restart" {
   with_hub(() => {
     order_on_discord("ok 👍\nsee you 🎉")
     expect send("discord", done_with(1, ["d1", "d2"])) == []
-    for bridge in ["discord", "slack"] { close(bridge) }
-    power_loss()
-    start([])
+    restart_hub(["discord", "slack"])
     join_discord()
     join("slack")
 
@@ -804,7 +670,7 @@ test "a line that an edit adds is an echo if it's listed, and no order waits for
     discord_echo("d2", "地點在二樓")
 
     revise("slack", "s1", "")
-    expect receive("discord") == [`{"type":"delete","order":3,"ids":["d1","d2"]}`]
+    expect receive("discord") == [delete_order(3, ["d1", "d2"])]
   })
 }
 
@@ -843,7 +709,7 @@ test "a list may have 10,000 ids, and a longer one leaves the order unanswered" 
     say("slack", "s2", "ann", "next")
     ids = List.filled_by(10_001, n => "d{n}")
     expect_refused("discord", done_with(1, ids))
-    expect send("discord", done_with(1, ids[1..])) == [post(2, "next").replace(`"bot"`, `"ann"`)]
+    expect send("discord", done_with(1, ids[1..])) == [post(2, "next", post_as: "ann")]
     discord_echo("d10000", "rewritten")
   })
 }
@@ -890,12 +756,6 @@ test "a line that waits for `done` is heard as last edited" {
 }
 
 // ## Replies to a line that waits for `done`
-
-fn restart_hub(bridges: [Str]) {
-  for bridge in bridges { close(bridge) }
-  power_loss()
-  start([])
-}
 
 test "a reply to a line that's relayed after all follows that line, and answers it" {
   with_hub(() => {
@@ -945,36 +805,16 @@ test "a reply to a line under the bridge's unshared name has nothing to wait for
 
 // ## Rooms
 
-fn listing(rooms: [Text]) -> Text { `,"rooms":` + json.encode(rooms) }
-
-const both_rooms = `,"rooms":["general","infra"]`
-
-fn join_both(bridges: [Str]) {
-  for bridge in bridges { join(bridge, more: both_rooms) }
-}
-
-// Adds a room to any line.
-fn at(room: Str, line: Str) -> Text { line.trim_suffix("}") + `,"room":` + json.quote(room) + "}" }
-
-fn say_in(room: Str, bridge: Str, id: Str, speaker: Str, text: Str, reply_to: Str? = none) {
-  expect send(bridge, at(room, message(id, speaker, text, reply_to)))
-    == [at(room, heard(id, "relayed"))]
-}
-
-fn revise_in(room: Str, bridge: Str, id: Str, text: Str, verdict: Str = "relayed") {
-  expect send(bridge, at(room, edit_to(id, text))) == [at(room, heard(id, verdict))]
-}
-
 test "a message only reaches the bridges in its room" {
   with_hub(() => {
-    join_both(["slack"])
+    join_both_rooms(["slack"])
     join("irc", more: listing(["general"]))
     join_discord(listing(["infra"]))
     join("tg")
     say_in("general", "slack", "s1", "ann", "大家好")
     say_in("infra", "slack", "s2", "bob", "機器重開了")
     expect receive("irc") == [at("general", post(1, "<ann> 大家好"))]
-    expect receive("discord") == [at("infra", post(1, "機器重開了").replace(`"bot"`, `"bob"`))]
+    expect receive("discord") == [at("infra", post(1, "機器重開了", post_as: "bob"))]
 
     say("tg", "t1", "cy", "有人嗎")
     for bridge in ["slack", "irc", "discord", "tg"] { expect send(bridge, done(1)) == [] }
@@ -983,7 +823,7 @@ test "a message only reaches the bridges in its room" {
 
 test "an id means something only in its room" {
   with_hub(() => {
-    join_both(["slack", "tg"])
+    join_both_rooms(["slack", "tg"])
     say_in("general", "tg", "1", "ann", "早")
     say_in("infra", "tg", "1", "bob", "安")
     expect receive("slack")
@@ -1000,10 +840,10 @@ test "an id means something only in its room" {
 
 test "an echo is awaited only in its post's room" {
   with_hub(() => {
-    join_both(["slack"])
+    join_both_rooms(["slack"])
     join_discord(both_rooms)
     say_in("general", "slack", "s1", "ann", "+1")
-    expect receive("discord") == [at("general", post(1, "+1").replace(`"bot"`, `"ann"`))]
+    expect receive("discord") == [at("general", post(1, "+1", post_as: "ann"))]
     say_in("infra", "discord", "d1", "ann", "+1")
     expect receive("slack") == [at("infra", post(1, "<ann> +1"))]
     expect send("slack", done_with(1, ["x"])) == []
@@ -1018,7 +858,7 @@ test "an echo is awaited only in its post's room" {
 
 test "a bridge's unshared name stops a line in every room" {
   with_hub(() => {
-    join_both(["slack", "irc"])
+    join_both_rooms(["slack", "irc"])
     room = each("general", "infra")
     expect send("irc", at(room, message("i1", "bot", "hi"))) == [at(room, heard("i1", "echo"))]
     expect receive("slack") == []
@@ -1027,16 +867,14 @@ test "a bridge's unshared name stops a line in every room" {
 
 test "each room has one order at a time, and each is sent again after a restart" {
   with_hub(() => {
-    join_both(["slack", "irc"])
+    join_both_rooms(["slack", "irc"])
     for id in ["s1", "s2"] { say_in("general", "slack", id, "ann", id) }
     for id in ["s3", "s4"] { say_in("infra", "slack", id, "ann", id) }
     first = at("general", post(1, "<ann> s1"))
     expect receive("irc") == [first, at("infra", post(2, "<ann> s3"))]
     expect send("irc", done(2)) == [at("infra", post(3, "<ann> s4"))]
 
-    close("irc")
-    power_loss()
-    start([])
+    restart_hub(["irc"])
     expect send("irc", hello("irc", more: both_rooms))
       == [welcome("irc"), first, at("infra", post(3, "<ann> s4"))]
     expect send("irc", each(done(1), failed(1))) == [at("general", post(4, "<ann> s2"))]
@@ -1045,7 +883,7 @@ test "each room has one order at a time, and each is sent again after a restart"
 
 test "an order that waits for an id holds up no other room, and no other room holds it up" {
   with_hub(() => {
-    join_both(["slack", "irc"])
+    join_both_rooms(["slack", "irc"])
     say_in("general", "slack", "s1", "ann", "tea?")
     _ = send("irc", done(1))
     say_in("general", "slack", "s2", "bob", "yes", reply_to: "s1")
@@ -1078,7 +916,7 @@ test "a hello lists 1 to 1,000 different rooms, each of 1 to 256 bytes" {
 
 test "a line has to be in one of its bridge's rooms" {
   with_hub(() => {
-    join_both(["slack", "irc"])
+    join_both_rooms(["slack", "irc"])
     join("tg")
     for line in [message("1", "ann", "hi"), edit_to("1", "hi")] {
       for bad in [line, at("General", line), at("main", line)] { expect_refused("slack", bad) }
@@ -1107,17 +945,9 @@ test "a field that may be left out may still be null" {
 
 // ## Leaving a room
 
-// Says hello again, and returns the orders that follow the welcome.
-fn relist(bridge: Str, rooms: [Text], more: Str = "") -> List<Text> {
-  close(bridge)
-  lines = send(bridge, hello(bridge, more: listing(rooms) + more))
-  expect lines.first() == welcome(bridge)
-  lines[1..]
-}
-
 test "a bridge that leaves a room misses what's said meanwhile, and loses nothing older" {
   with_hub(() => {
-    join_both(["slack", "irc"])
+    join_both_rooms(["slack", "irc"])
     say_in("infra", "slack", "s1", "ann", "七點")
     _ = send("irc", done_with(1, ["i1"]))
     say_in("infra", "slack", "s2", "bob", "好")
@@ -1139,7 +969,7 @@ test "a bridge that leaves a room misses what's said meanwhile, and loses nothin
 
 test "an order can be answered from outside its room, and the next one waits for the return" {
   with_hub(() => {
-    join_both(["slack", "irc"])
+    join_both_rooms(["slack", "irc"])
     for id in ["s1", "s2"] { say_in("infra", "slack", id, "ann", id) }
     expect relist("irc", ["general"]) == []
     expect send("irc", each(done(1), failed(1))) == []
@@ -1152,7 +982,7 @@ test "an order can be answered from outside its room, and the next one waits for
 
 test "the time that a bridge spends out of a room doesn't count against an echo" {
   with_hub(() => {
-    join_both(["slack", "irc"])
+    join_both_rooms(["slack", "irc"])
     say_in("infra", "slack", "s1", "ann", "hi")
     answers_outside = each(false, true)
     if not answers_outside { _ = send("irc", done(1)) }
@@ -1172,7 +1002,7 @@ test "the time that a bridge spends out of a room doesn't count against an echo"
 
 test "a line that waited for `done` is for those who were in the room when it was first heard" {
   with_hub(() => {
-    join_both(["slack", "irc"])
+    join_both_rooms(["slack", "irc"])
     join_discord(both_rooms)
     say_in("infra", "slack", "s1", "ann", "密碼")
     _ = send("irc", done(1))
@@ -1182,7 +1012,7 @@ test "a line that waited for `done` is for those who were in the room when it wa
     }
 
     _ = relist("irc", ["general"])
-    join_both(["tg"])
+    join_both_rooms(["tg"])
     if each(false, true) { _ = relist("discord", ["general"]) }
     expect send("discord", each(done(1), done(1, "copy"), done_with(1, ["copy"]), failed(1))) == []
     expect receive("slack") == [at("infra", post(1, "<ann> 密碼"))]
@@ -1193,7 +1023,7 @@ test "a line that waited for `done` is for those who were in the room when it wa
 
 test "so is a reply that waited, and its parent's id in another room doesn't hold one up" {
   with_hub(() => {
-    join_both(["slack"])
+    join_both_rooms(["slack"])
     join_discord(both_rooms)
     say_in("infra", "slack", "s1", "ann", "密碼")
     expect send("discord", at("infra", message("hers", "ann", "密碼"))).last()
@@ -1204,7 +1034,7 @@ test "so is a reply that waited, and its parent's id in another room doesn't hol
 
     expect receive("slack") == [at("general", post(1, "<bob> general"))]
 
-    join_both(["tg"])
+    join_both_rooms(["tg"])
     _ = relist("discord", ["general"])
     expect send("discord", done(1)) == []
     expect receive("slack") == [at("infra", post(2, "<bob> infra", reply_to: "s1"))]
@@ -1223,18 +1053,10 @@ test "a hello without `rooms` leaves all but `main`, and its orders have no room
 
 // ## Quotes
 
-const quoting = `,"quote_replies":true`
-
 fn join_with_quoting_irc(limit: Int = 400, more: Str = "") {
   join("slack")
   join("tg")
   join("irc", limit, shared_name + quoting + more)
-}
-
-// Checks the bridge's only order, and answers it with one id.
-fn expect_post(bridge: Str, order: Int, id: Str, text: Str, reply_to: Str? = none) {
-  expect receive(bridge) == [post(order, text, reply_to)]
-  expect send(bridge, done_with(order, [copy id])) == []
 }
 
 // Has bob answer ann on slack, which leaves irc with his reply as its second order.
@@ -1307,7 +1129,7 @@ test "an unknown or blank parent isn't quoted" {
     say("slack", "s1", "ann", "密碼")
     expect_post("irc", 2, "i1", "<ann> 密碼")
     revise("slack", "s1", "")
-    expect receive("irc") == [`{"type":"delete","order":3,"ids":["i1"]}`]
+    expect receive("irc") == [delete_order(3, ["i1"])]
     expect send("irc", done(3)) == []
     say("slack", "s2", "bob", "刪了", reply_to: "s1")
     expect receive("irc") == [post(4, "<bob> 刪了")]
@@ -1336,9 +1158,7 @@ test "an order that's sent again has the same quote, even if the parent has been
     expect receive("irc") == [order]
     if each(false, true) { revise("slack", "s1", "改成八點") }
 
-    close("irc")
-    power_loss()
-    start([])
+    restart_hub(["irc"])
     expect send("irc", hello("irc", more: shared_name + quoting)) == [welcome("irc"), order]
     echo("irc", "i2", "<bob> (re ann: 今晚七點開會) 好")
   })
@@ -1411,7 +1231,7 @@ test "a post whose quote puts it over a new limit is made again without it" {
 
 test "a bridge that wasn't in the room for the parent is never shown its words" {
   with_hub(() => {
-    join_both(["slack"])
+    join_both_rooms(["slack"])
     join("irc", more: each(listing(["general"]), both_rooms))
     _ = relist("irc", ["general"], quoting)
     say_in("infra", "slack", "s1", "ann", "密碼")
@@ -1433,15 +1253,8 @@ test "a bridge that wasn't in the room for the parent is never shown its words" 
 // discord reported bob's 安 twice, as d2 and d3.
 const old_files = embed "before_rooms/"
 
-fn with_old_data(scenario: fn()) {
-  scenarios.run(main, autostart: false, settings: hub_settings().map(it => it[..]), () => {
-    for (name, bytes) in old_files { write_file("data/{name}", bytes) }
-    scenario()
-  })
-}
-
 test "older data opens with everything in `main`" {
-  with_old_data(() => {
+  with_saved_data(old_files, () => {
     start([])
     join("slack")
     expect send("irc", hello("irc", more: listing(["main", "infra"])))
@@ -1455,7 +1268,7 @@ test "older data opens with everything in `main`" {
 
 test "whatever fails as older data is opened, its orders, ids, echoes and waiting lines are kept" {
   set_time_limit(120s)
-  with_old_data(() => {
+  with_saved_data(old_files, () => {
     simulate(() => start([]))
     start([])
     join("slack")
@@ -1464,8 +1277,7 @@ test "whatever fails as older data is opened, its orders, ids, echoes and waitin
     echo("irc", "i1", "<ann> 早")
     expect send("irc", done(2)) == []
 
-    expect send("discord", discord_hello())
-      == [welcome("discord"), post(2, "安").replace(`"bot"`, `"bob"`)]
+    expect send("discord", discord_hello()) == [welcome("discord"), post(2, "安", post_as: "bob")]
     discord_echo("d1", "rewritten")
     join("tg")
     expect send("discord", done(2)) == []
@@ -1512,7 +1324,7 @@ test "when every bridge says the same at once, each hears the other two" {
 test "when bridges say the same in two rooms at once, each hears the others in the right one" {
   with_hub(() => {
     bridges = ["irc", "slack", "line"]
-    join_both(bridges)
+    join_both_rooms(bridges)
     simulate(only: [], () => {
       _ = tasks.map(bridges, bridge => {
         lines = ["general", "infra"].map(room => at(room, message("1", "{bridge}@{room}", "+1")))
