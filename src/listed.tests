@@ -204,7 +204,7 @@ test "a line that an edit named and didn't keep isn't broadcast" {
   expect named(hub.write("")) == ["tea"]
 }
 
-test "nor is one that's yet to be reported, even if its message is forgotten" {
+test "a line that an edit dropped is an echo if it's reported late, even if its message is gone" {
   var hub = hub_guessing("tea", [], "old")
   expect named(hub.write("coffee")) == ["old"]
   hub.list(["new"])

@@ -594,7 +594,7 @@ test "a line with the author's name isn't a blank one just because it's as long 
   })
 }
 
-test "nor is a line in Chinese, or one that's just a mention" {
+test "a line that thanks the author in Chinese, or just mentions her, isn't a post's blank end" {
   with_hub(() => {
     (label, author, text, line) = each(
       (`[{bridge}] <{name}> `, "小明", "投影片上傳了❤️", "謝謝小明！！！"),
@@ -1021,7 +1021,7 @@ test "a line that waited for `done` is for those who were in the room when it wa
   })
 }
 
-test "so is a reply that waited, and its parent's id in another room doesn't hold one up" {
+test "a reply only waits in its parent's room, and is for those who were there when it came" {
   with_hub(() => {
     join_both_rooms(["slack"])
     join_discord(both_rooms)
