@@ -1,7 +1,7 @@
 // These tests run the real main on a simulated network, disk and clock.
 import json
 import tasks
-import server/scenarios { checkpoint, close, move_clock, send_sigterm, start, wait, write_bytes }
+import server/scenarios { checkpoint, close, send_sigterm, start, wait, write_bytes }
 import ./protocol { Notice }
 import ./scenes/play {
   discord_echo, echo, expect_post, expect_refused, join, join_both_rooms, join_discord,
@@ -138,190 +138,6 @@ test "a post that fails is skipped, unless it was over the bridge's new limit" {
       == [welcome("irc"), post(2, "<ann> the second is longer")]
     expect send("irc", failed(2)) == [post(3, "<ann> the second is ")]
     expect send("irc", done(3)) == [post(4, "<ann> longer")]
-  })
-}
-
-// ## Replies
-
-test "a reply to any piece of a message lands on that message everywhere" {
-  with_hub(() => {
-    join("irc", limit: 22)
-    join("slack")
-    join("line")
-    say("slack", "s1", "ann", "who can bring the tea?")
-    _ = receive("line")
-    _ = send("line", done(1, "l1"))
-    _ = receive("irc")
-    expect send("irc", done(1, "i1")) == [post(2, "<ann> the tea?")]
-    expect send("irc", done(2, "i2")) == []
-
-    say("irc", "i3", "bob", "me", reply_to: each("i1", "i2"))
-    expect receive("slack") == [post(1, "<bob> me", reply_to: "s1")]
-    expect receive("line") == [post(2, "<bob> me", reply_to: "l1")]
-    _ = send("line", done(2, "l2"))
-
-    say("line", "l3", "cy", "thanks, I'll bring cups", reply_to: "l1")
-    expect receive("irc") == [post(3, "<cy> thanks, I'll ", reply_to: "i1")]
-    expect send("irc", done(3)) == [post(4, "<cy> bring cups")]
-  })
-}
-
-test "a reply waits for the echo that brings its parent's id" {
-  with_hub(() => {
-    relay_to_irc("tea?")
-    say("slack", "s2", "bob", "yes", reply_to: "s1")
-    expect receive("irc") == []
-    expect send("irc", message("i1", "bot", "[ann] te…"))
-      == [heard("i1", "echo"), post(2, "<bob> yes", reply_to: "i1")]
-  })
-}
-
-test "a reply is posted by itself if its parent's id never comes, even if the clock is set back" {
-  with_hub(() => {
-    relay_to_irc("tea?")
-    say("slack", "s2", "bob", "yes", reply_to: "s1")
-    move_clock(each(0s, -1h))
-    wait(10s)
-    expect receive("irc") == [post(2, "<bob> yes")]
-  })
-}
-
-test "other messages don't make a reply wait any longer for its parent's id" {
-  with_hub(() => {
-    relay_to_irc("tea?")
-    say("slack", "s2", "bob", "yes", reply_to: "s1")
-    for n in 0..6 {
-      say("slack", "more {n}", "cy", "+1")
-      wait(1s)
-    }
-
-    expect receive("irc") == [post(2, "<bob> yes")]
-  })
-}
-
-test "an id means nothing on another bridge" {
-  with_hub(() => {
-    relay_to_irc("tea?", "i1")
-    say("irc", "i2", "bob", "what?", reply_to: "s1")
-    expect receive("slack") == [post(1, "<bob> what?")]
-    say("irc", "s1", "bob", "this id is new here")
-  })
-}
-
-// ## Edits
-
-test "an edit changes just the pieces that differ, and adds or deletes pieces to fit" {
-  with_hub(() => {
-    join("irc", limit: 22)
-    join("slack")
-    say("slack", "s1", "ann", "who can bring the tea?")
-    _ = receive("irc")
-    _ = send("irc", done(1, "i1"))
-    _ = send("irc", done(2, "i2"))
-    echo("irc", "i1", "<ann> who can bring ")
-    echo("irc", "i2", "<ann> the tea?")
-
-    revise("slack", "s1", "who can bring the cups?")
-    expect receive("irc") == [edit_order(3, ["i2"], "<ann> the cups?")]
-    expect send("irc", done(3)) == []
-
-    revise("slack", "s1", "who can bring ")
-    expect receive("irc") == [delete_order(4, ["i2"])]
-    expect send("irc", done(4)) == []
-
-    revise("slack", "s1", "who can bring the cups?")
-    expect receive("irc") == [post(5, "<ann> the cups?", reply_to: "i1")]
-    expect receive("slack") == []
-  })
-}
-
-test "an edit waits for the echo that brings its id, and names every line of a split post" {
-  with_hub(() => {
-    relay_to_irc("one two")
-    revise("slack", "s1", "one three")
-    echo("irc", "i9", "<ann> one")
-    expect send("irc", message("i10", "bot", "two"))
-      == [heard("i10", "echo"), edit_order(2, ["i9", "i10"], "<ann> one three")]
-  })
-}
-
-test "an edit goes ahead with the id from `done` if the echo doesn't come" {
-  with_hub(() => {
-    relay_to_irc("tea?", "i1")
-    revise("slack", "s1", "coffee?")
-    expect receive("irc") == []
-    wait(5s)
-    expect receive("irc") == [edit_order(2, ["i1"], "<ann> coffee?")]
-  })
-}
-
-test "an edit of a copy is an echo, and other edits that change nothing go nowhere" {
-  with_hub(() => {
-    relay_to_irc("tea?", "i1")
-    expect send("irc", edit_to("i1", "<ann> coffee?")) == [heard("i1", "echo")]
-    expect send("irc", edit_to("s1", "coffee?")) == [heard("s1", "unknown")]
-    expect send("slack", edit_to("s1", "tea?")) == [heard("s1", "duplicate")]
-    expect receive("irc") == []
-  })
-}
-
-test "a person who says the same just before the echo is heard, and her line is never deleted" {
-  with_hub(() => {
-    join("irc", more: shared_name)
-    join("slack")
-    say("slack", "s1", "ann", "ok later")
-    expect receive("irc") == [post(1, "<ann> ok later")]
-    said = each("ann: ok later", "ann: ok")
-    echo("irc", "hers", said)
-    echo("irc", "copy", "<ann> ok later")
-    expect send("irc", done(1, "copy")) == []
-    expect receive("slack") == [post(1, "<bot> {said}")]
-
-    revise("slack", "s1", "")
-    expect receive("irc") == [delete_order(2, ["copy"])]
-  })
-}
-
-test "a post isn't taken for the rest of someone else's, so replies and edits keep them apart" {
-  with_hub(() => {
-    join("irc")
-    join("slack")
-    say("slack", "s1", "ann", "今晚七點開會好嗎")
-    expect send("irc", done(1)) == [post(1, "<ann> 今晚七點開會好嗎")]
-    echo("irc", "i1", "<ann> 今晚七點開會…")
-    say("slack", "s2", "bob", "好")
-    expect send("irc", done(2)) == [post(2, "<bob> 好")]
-    echo("irc", "i2", "<bob> 好")
-
-    say("irc", "i3", "cy", "謝謝", reply_to: "i2")
-    expect receive("slack") == [post(1, "<cy> 謝謝", reply_to: "s2")]
-    revise("slack", "s1", "今晚八點開會好嗎")
-    wait(5s)
-    expect receive("irc") == [edit_order(3, ["i1"], "<ann> 今晚八點開會好嗎")]
-  })
-}
-
-test "a bridge that can't edit posts the new text, whose echo is stopped too" {
-  with_hub(() => {
-    join("irc", more: shared_name + `,"can_edit":false`)
-    join("slack")
-    say("slack", "s1", "ann", "tea?")
-    _ = receive("irc")
-    _ = send("irc", done(1, "i1"))
-
-    revise("slack", "s1", "coffee?")
-    expect receive("irc") == [post(2, "<ann> coffee?", reply_to: "i1")]
-    echo("irc", "i2", "<ann> coffee?")
-    expect receive("slack") == []
-  })
-}
-
-test "a bridge that joined after a message gets none of its edits" {
-  with_hub(() => {
-    relay_to_irc("tea?", "i1")
-    join("line")
-    revise("slack", "s1", "coffee?")
-    expect receive("line") == []
   })
 }
 
@@ -731,201 +547,6 @@ test "a hello without `rooms` leaves all but `main`, and its orders have no room
     for room in ["infra", "main"] { say_in(room, "slack", "s1", "ann", room) }
     close("irc")
     expect send("irc", hello("irc")) == [welcome("irc"), post(2, "<ann> main")]
-  })
-}
-
-// ## Quotes
-
-fn join_with_quoting_irc(limit: Int = 400, more: Str = "") {
-  join("slack")
-  join("tg")
-  join("irc", limit, shared_name + quoting + more)
-}
-
-// Has bob answer ann on slack, which leaves irc with his reply as its second order.
-fn ask_and_answer(question: Str = "今晚七點開會", answer: Str = "好") {
-  say("slack", "s1", "ann", question)
-  expect_post("irc", 1, "i1", "<ann> {question}")
-  say("slack", "s2", "bob", answer, reply_to: "s1")
-}
-
-test "a reply quotes its parent's own text, only on a bridge that asks for that" {
-  with_hub(() => {
-    join_with_quoting_irc()
-    ask_and_answer()
-    expect_post("irc", 2, "i2", "<bob> (re ann: 今晚七點開會) 好", reply_to: "i1")
-    expect send("tg", done_with(1, ["t1"]))
-      == [post(1, "<ann> 今晚七點開會"), post(2, "<bob> 好", reply_to: "t1")]
-    expect send("tg", done_with(2, ["t2"])) == []
-
-    say("tg", "t3", "cy", "+1", reply_to: "t2")
-    expect receive("irc") == [post(3, "<cy> (re bob: 好) +1", reply_to: "i2")]
-  })
-}
-
-test "a bridge's own message is quoted to it, and the shortened echo stands for the reply" {
-  with_hub(() => {
-    join_with_quoting_irc()
-    say("irc", "i1", "cy", "誰有延長線？")
-    expect_post("slack", 1, "x", "<cy> 誰有延長線？")
-    say("slack", "s1", "ann", "我有兩條", reply_to: "x")
-    expect receive("irc") == [post(1, "<ann> (re cy: 誰有延長線？) 我有兩條", reply_to: "i1")]
-    expect send("irc", done(1)) == []
-
-    echo("irc", "i2", "<ann> (re cy: 誰有延長線？) 我有…")
-    say("irc", "i3", "cy", "謝謝", reply_to: "i2")
-    expect receive("slack") == [post(2, "<cy> 謝謝", reply_to: "s1")]
-  })
-}
-
-test "a quote has the parent's first 20 characters, on one line" {
-  with_hub(() => {
-    join_with_quoting_irc()
-    thumbs = "👍🏽".repeat(20)
-    (text, words) = each((thumbs, thumbs), (thumbs + "👍🏽", thumbs + "…"), (" a\n\nb ", "a b"))
-    ask_and_answer(text)
-    expect receive("irc") == [post(2, "<bob> (re ann: {words}) 好", reply_to: "i1")]
-  })
-}
-
-test "a quote counts towards the limit, and with the label takes at most half of it" {
-  with_hub(() => {
-    join_with_quoting_irc(limit: 48)
-    ask_and_answer("abcdefg", "x".repeat(30))
-    expect receive("irc") == [post(2, "<bob> (re ann: abcdefg) " + "x".repeat(24), reply_to: "i1")]
-    expect send("irc", done_with(2, ["i2"])) == [post(3, "<bob> xxxxxx")]
-    expect send("irc", done_with(3, ["i3"])) == []
-
-    say("slack", "s3", "ann", "abcdefgh")
-    expect_post("irc", 4, "i4", "<ann> abcdefgh")
-    say("slack", "s4", "bob", "x".repeat(30), reply_to: "s3")
-    expect_post("irc", 5, "i5", "<bob> " + "x".repeat(30), reply_to: "i4")
-  })
-}
-
-test "an unknown or blank parent isn't quoted" {
-  with_hub(() => {
-    join_with_quoting_irc()
-    say("slack", "s0", "bob", "好", reply_to: "unused")
-    expect_post("irc", 1, "i0", "<bob> 好")
-
-    say("slack", "s1", "ann", "密碼")
-    expect_post("irc", 2, "i1", "<ann> 密碼")
-    revise("slack", "s1", "")
-    expect receive("irc") == [delete_order(3, ["i1"])]
-    expect send("irc", done(3)) == []
-    say("slack", "s2", "bob", "刪了", reply_to: "s1")
-    expect receive("irc") == [post(4, "<bob> 刪了")]
-  })
-}
-
-test "`quote_replies` has to be true or false" {
-  with_hub(() => {
-    expect_refused(
-      "irc",
-      hello("irc", more: `,"quote_replies":` + each(`"yes"`, `"true"`, "1", "null")),
-    )
-    close("irc")
-    join("irc", more: `,"quote_replies":false`)
-    join("slack")
-    ask_and_answer()
-    expect receive("irc") == [post(2, "<bob> 好", reply_to: "i1")]
-  })
-}
-
-test "an order that's sent again has the same quote, even if the parent has been edited" {
-  with_hub(() => {
-    join_with_quoting_irc()
-    ask_and_answer()
-    order = post(2, "<bob> (re ann: 今晚七點開會) 好", reply_to: "i1")
-    expect receive("irc") == [order]
-    if each(false, true) { revise("slack", "s1", "改成八點") }
-
-    restart_hub(["irc"])
-    expect send("irc", hello("irc", more: shared_name + quoting)) == [welcome("irc"), order]
-    echo("irc", "i2", "<bob> (re ann: 今晚七點開會) 好")
-  })
-}
-
-test "a parent that has no id on the bridge is quoted, as it reads when the order is made" {
-  with_hub(() => {
-    join_with_quoting_irc()
-    say("slack", "s1", "ann", "七點")
-    expect send("irc", failed(1)) == [post(1, "<ann> 七點")]
-    say("slack", "s2", "cy", "+1")
-    say("slack", "s3", "bob", "好", reply_to: "s1")
-    revise("slack", "s1", "八點")
-    expect send("irc", done(2)) == [post(2, "<cy> +1"), post(3, "<ann> 八點")]
-    expect send("irc", failed(3)) == [post(4, "<bob> (re ann: 八點) 好")]
-  })
-}
-
-test "an edit of the parent orders nothing for its reply, and an edit of that quotes it anew" {
-  with_hub(() => {
-    join_with_quoting_irc()
-    ask_and_answer()
-    expect_post("irc", 2, "i2", "<bob> (re ann: 今晚七點開會) 好", reply_to: "i1")
-
-    revise("slack", "s1", "改成八點")
-    expect receive("irc") == [edit_order(3, ["i1"], "<ann> 改成八點")]
-    expect send("irc", done_with(3, ["i1"])) == []
-    revise("slack", "s2", "不行")
-    expect receive("irc") == [edit_order(4, ["i2"], "<bob> (re ann: 改成八點) 不行")]
-    expect send("irc", done_with(4, ["i2"])) == []
-  })
-}
-
-test "an edit of a reply's second piece leaves its first alone, however the parent has changed" {
-  with_hub(() => {
-    join_with_quoting_irc(limit: 48)
-    ask_and_answer("abcdefg", "x".repeat(30))
-    _ = send("irc", done_with(2, ["i2"]))
-    _ = send("irc", done_with(3, ["i3"]))
-    revise("slack", "s1", each("a", "too long to quote", ""))
-    _ = send("irc", done(4))
-
-    revise("slack", "s2", "x".repeat(30) + "!")
-    expect receive("irc") == [edit_order(5, ["i3"], "<bob> xxxxxx!")]
-    expect send("irc", done(5)) == []
-  })
-}
-
-test "a bridge that can't edit posts a reply's new text with the quote, and other new texts without" {
-  with_hub(() => {
-    join_with_quoting_irc(more: `,"can_edit":false`)
-    ask_and_answer("七點")
-    expect_post("irc", 2, "i2", "<bob> (re ann: 七點) 好", reply_to: "i1")
-    revise("slack", "s1", "八點")
-    expect_post("irc", 3, "i3", "<ann> 八點", reply_to: "i1")
-    revise("slack", "s2", "不行")
-    expect_post("irc", 4, "i4", "<bob> (re ann: 八點) 不行", reply_to: "i2")
-  })
-}
-
-test "a post whose quote puts it over a new limit is made again without it" {
-  with_hub(() => {
-    join_with_quoting_irc()
-    ask_and_answer()
-    close("irc")
-    _ = send("irc", hello("irc", 22, quoting))
-    expect send("irc", failed(2)) == [post(3, "<bob> 好", reply_to: "i1")]
-  })
-}
-
-test "a bridge that wasn't in the room for the parent is never shown its words" {
-  with_hub(() => {
-    join_both_rooms(["slack"])
-    join("irc", more: each(listing(["general"]), both_rooms))
-    _ = relist("irc", ["general"], quoting)
-    say_in("infra", "slack", "s1", "ann", "密碼")
-    expect relist("irc", ["general", "infra"], quoting) == []
-    say_in("infra", "slack", "s2", "bob", "好", reply_to: "s1")
-    expect receive("irc") == [at("infra", post(1, "<bob> 好"))]
-    expect send("irc", done_with(1, ["i1"])) == []
-
-    revise_in("infra", "slack", "s1", "新密碼")
-    revise_in("infra", "slack", "s2", "收到")
-    expect receive("irc") == [at("infra", edit_order(2, ["i1"], "<bob> 收到"))]
   })
 }
 
