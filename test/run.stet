@@ -202,15 +202,29 @@ fn expect_run_stopped(port: net.Port, limit: Int, unit: Str, line: Str, gap: Str
   if Clock.monotonic() - began > 10s { panic("a run of one character is slow to hear") }
 }
 
+fn start_hub(program: Str, port: net.Port, tokens: Str?) -> exec.Child {
+  setting = if tokens is some(list) { "TOKENS={list}" } else { "-uTOKENS" }
+  command = exec.any_program("env", [setting, copy program, "--listen", "127.0.0.1:{port}"])
+  :started(hub) = exec.start(command, exec.Start { output: :pipe, error: :inherit })
+    else panic("the hub didn't start")
+  hub
+}
+
 fn main() {
   program = Env.get("PROGRAM") else panic("PROGRAM isn't set")
   port = settings.port("PORT") else panic("PORT isn't set")
   tokens = ["slack", "irc", "matrix", "discord"].map(name => "{name}:{token(name)}").join(",")
-  command =
-    exec.any_program("env", ["TOKENS={tokens}", copy Str(program), "--listen", "127.0.0.1:{port}"])
-  :started(hub) = exec.start(command, exec.Start { output: :pipe, error: :inherit })
-    else panic("the hub didn't start")
+  without_tokens = start_hub(Str(program), port, none)
+  if Exec.wait(without_tokens) is not :exited(2) {
+    panic("a hub without TOKENS didn't exit with 2")
+  }
+
+  hub = start_hub(Str(program), port, tokens)
   if Exec.stream(hub, :output)?.next() is none { panic("the hub didn't start") }
+
+  // The rest of this script shows that the first one still relays.
+  second = start_hub(Str(program), port + 1, tokens)
+  if Exec.wait(second) is not :exited(3) { panic("a second hub on the data didn't exit with 3") }
 
   var slack = Bridge(port, "slack", 4_000)
   var irc = Bridge(port, "irc", 400)

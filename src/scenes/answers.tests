@@ -68,6 +68,22 @@ test "a line that an edit adds is an echo if it's listed, and no order waits for
   })
 }
 
+test "`id` after an edit is ignored, so that line is relayed and later orders name the old one" {
+  with_hub(() => {
+    order_on_discord("at 7")
+    expect send("discord", done(1, "d1")) == []
+    discord_echo("d1", "at 7")
+    revise("slack", "s1", "at 8")
+    expect receive("discord") == [edit_order(2, ["d1"], "at 8")]
+    expect send("discord", done(2, "d2")) == []
+    say("discord", "d2", "ann", "at 8")
+    expect_post("slack", 1, "x1", "<ann> at 8")
+
+    revise("slack", "s1", "")
+    expect receive("discord") == [delete_order(3, ["d1"])]
+  })
+}
+
 test "a person who says what was cut from a listed post is heard, and her line isn't edited" {
   with_hub(() => {
     order_on_discord("會議改期了各位\n好")
@@ -167,6 +183,22 @@ test "a reply to a line that's relayed after all follows that line, and answers 
     expect send("irc", done_with(2, ["i2"]))
       == [post(2, "<ann> 好"), post(3, "<bob> (re ann: 好) 謝謝", "i2")]
     expect send("irc", done_with(3, ["i3"])) == [post(4, "<cy> (re bob: 謝謝) +1", "i3")]
+  })
+}
+
+test "a deferred reply that's emptied posts nothing, and a later edit still answers its line" {
+  with_hub(() => {
+    order_on_discord("+1")
+    discord_echo("p1", "+1")
+    say("discord", "p2", "bob", "thanks", reply_to: "p1")
+    say("discord", "p3", "cy", "hi")
+    expect_post("slack", 1, "x1", "<cy> hi")
+
+    revise("discord", "p2", "")
+    expect send("discord", failed(1)) == []
+    expect_post("slack", 2, "x2", "<ann> +1")
+    revise("discord", "p2", "ty")
+    expect_post("slack", 3, "x3", "<bob> ty", reply_to: "x2")
   })
 }
 

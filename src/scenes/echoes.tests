@@ -1,11 +1,11 @@
 // Which lines are stopped as echoes, and which post each one stands for.
 import server/scenarios { close, wait, write_bytes }
 import ./play {
-  discord_echo, echo, expect_post, join, join_discord, order_on_discord, receive, relay_to_irc,
-  restart_hub, revise, say, send, with_hub,
+  discord_echo, echo, expect_post, join, join_both_rooms, join_discord, order_on_discord, receive,
+  relay_to_irc, restart_hub, revise, say, say_in, send, with_hub,
 }
 import ./wire {
-  delete_order, done, done_with, edit_order, failed, heard, hello, message, post, problem,
+  at, delete_order, done, done_with, edit_order, failed, heard, hello, message, post, problem,
   shared_name, welcome,
 }
 
@@ -22,9 +22,9 @@ fn post_on_irc(number: Int, text: Str) {
 
 // Has bob answer each of irc's lines, and checks which of slack's messages that lands on.
 fn expect_replies_to_land(landings: [(Str, Str)]) {
-  for at, (line, original) in landings {
-    say("irc", "reply {at}", "bob", "thanks", reply_to: line)
-    expect_post("slack", at + 1, "copy {at}", "<bob> thanks", reply_to: original)
+  for index, (line, original) in landings {
+    say("irc", "reply {index}", "bob", "thanks", reply_to: line)
+    expect_post("slack", index + 1, "copy {index}", "<bob> thanks", reply_to: original)
   }
 }
 
@@ -82,6 +82,19 @@ test "a person who repeats a relayed sentence is heard, before its echo and afte
     say("irc", "i3", "bot", "+1")
     echo("irc", "i4", "<ann> +1")
     say("irc", "i5", "bot", "<ann> +1")
+  })
+}
+
+test "an echo has to come from the name that its post was made under, with the bridge's in it" {
+  with_hub(() => {
+    greeting = hello("discord", label: "", posts_as: `{name} ({bridge})`)
+    expect send("discord", greeting) == [welcome("discord")]
+    join("slack")
+    say("slack", "s1", "ann", "hi")
+    expect send("discord", done(1)) == [post(1, "hi", post_as: "ann (slack)")]
+    say("discord", "d1", "ann", "hi")
+    discord_echo("d2", "hi", "ann (slack)")
+    say("discord", "d3", "ann (slack)", "hi")
   })
 }
 
@@ -199,6 +212,21 @@ test "an echo that's too long to read doesn't cost its bridge the connection" {
   })
 }
 
+test "a line over 1 MiB is only survived while an answer or an echo is awaited, in any room" {
+  with_hub(() => {
+    join_both_rooms(["slack", "irc"])
+    say_in("infra", "slack", "s1", "ann", "hi")
+    expect receive("irc") == [at("infra", post(1, "<ann> hi"))]
+    long = at("general", message("i1", "bob", "x".repeat(1 << 20)))
+    expect send("irc", long) == [problem("too_long")]
+    say_in("general", "irc", "i2", "bob", "hi")
+
+    expect send("irc", failed(1)) == []
+    reply = write_bytes("irc", "{long}\n", 1s)
+    expect reply.bytes() == "{problem("too_long")}\n" and reply.is_closed()
+  })
+}
+
 // ## One post that's the start of another
 
 test "a post that returns unchanged isn't taken for the start of an older one that didn't" {
@@ -223,8 +251,22 @@ test "a line that's all of one post is an older one's start after all, if the re
     for bridge in ["irc", "slack"] { join(bridge) }
     post_on_irc(1, "ok\nsee you at 7")
     post_on_irc(2, "ok")
-    for at, text in ["ok", "see you at 7", "ok"] { echo("irc", "i{at + 1}", "<ann> {text}") }
+    for index, text in ["ok", "see you at 7", "ok"] { echo("irc", "i{index + 1}", "<ann> {text}") }
     expect_replies_to_land([("i1", "s1"), ("i2", "s1"), ("i3", "s2")])
+  })
+}
+
+test "a reply to a disputed line lands on the later post, until the older one's rest follows" {
+  with_hub(() => {
+    for bridge in ["irc", "slack"] { join(bridge) }
+    post_on_irc(1, "ok\nsee you at 7")
+    post_on_irc(2, "ok")
+    echo("irc", "i1", "<ann> ok")
+    say("irc", "i2", "bob", "early", reply_to: "i1")
+    expect_post("slack", 1, "x1", "<bob> early", reply_to: "s2")
+    echo("irc", "i3", "<ann> see you at 7")
+    say("irc", "i4", "bob", "late", reply_to: "i1")
+    expect_post("slack", 2, "x2", "<bob> late", reply_to: "s1")
   })
 }
 
@@ -252,9 +294,9 @@ test "a reply or an edit waits to see whether an older post's rest follows" {
 test "a text that starts with a space and is shortened twice keeps each echo's id" {
   with_hub(() => {
     for bridge in ["irc", "slack"] { join(bridge) }
-    for at, cut in [" [clipped]", "開會…"] {
-      post_on_irc(at + 1, " 今晚七點開會，請記得帶筆電和延長線")
-      echo("irc", "i{at + 1}", "<ann>  今晚七點{cut}")
+    for index, cut in [" [clipped]", "開會…"] {
+      post_on_irc(index + 1, " 今晚七點開會，請記得帶筆電和延長線")
+      echo("irc", "i{index + 1}", "<ann>  今晚七點{cut}")
     }
 
     expect_replies_to_land([("i1", "s1"), ("i2", "s2")])

@@ -1,0 +1,2 @@
+
+1406590384 9640 16 2 5185
