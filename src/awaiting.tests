@@ -1,15 +1,13 @@
 // Follows one message from its orders, through their answers, to its echoes.
 import unicode
 import ./fates { Chars, Fate }
+import ./hubs { PostOrder, bot, hub_with, mirror, next_post, say, say_and_order, say_and_post }
 import ./inbound
 import ./message { Content, Speaker }
 import ./outbound
-import ./profile { Piece, Profile }
+import ./profile { Profile }
 import ./marks
 import ./state { Place }
-
-const source = Seat.in_main("source")
-const mirror = Seat.in_main("mirror")
 
 // A person may speak under each of these names, so only its text or its id can stop an echo.
 table Style | label: Str  | posts_as: Str {
@@ -26,39 +24,46 @@ data Trip {
   done_after: u8 = 0,  // How many lines of the echo are reported before the order is answered.
 }
 
-fn hub_with(style: Style, limit: Size = 40) -> State {
-  var state = State {}
-  profile = Profile {
-    limit,
-    unit: :chars,
-    label: style.label,
-    posts_as: style.posts_as,
-    is_shared: true,
-    quotes_replies: true,
-  }
+fn Style.profile(self, limit: Size = 40) -> Profile {
+  Profile { ..bot, limit, unit: :chars, label: @label, posts_as: @posts_as, quotes_replies: true }
+}
 
-  for name in ["source", "mirror"] { _ = state.greet(name, profile, Moment.epoch()) }
-  state
+fn Style.label_of_ann(self) -> Text { @label.replace(`{name}`, "ann") }
+
+fn Style.poster(self) -> Speaker { @posts_as.replace(`{name}`, "ann") }
+
+fn numbered(name: Str, texts: [Text]) -> List<Line> {
+  List.filled_by(texts.size, at => Line {
+    id: "{name} {at}",
+    speaker: "ann",
+    text: texts[at],
+    arrival: at,
+  })
+}
+
+// Has the mirror report each line under this name. They all have to be echoes.
+fn expect_echoes(edit state: State, speaker: Speaker, lines: [Line]) {
+  for line in lines {
+    expect inbound.hear(edit state, mirror, Line { ..line, speaker }) == :echo
+  }
 }
 
 // Has ann say `text`, and the mirror post each piece and report it. Every line has to be an echo.
 fn after_trip(text: Content, trip: Trip) -> State {
-  var state = hub_with(trip.style)
-  _ = inbound.hear(edit state, source, Line { id: "said", speaker: "ann", text })
+  var state = hub_with(trip.style.profile())
+  say(edit state, text)
   loop {
-    outbound.advance(edit state, mirror)
-    order = state.orders.get(mirror) else return state
-    :post(piece, poster, _) = order.action else panic("nothing was edited")
+    order = next_post(edit state) else return state
 
     // If the text quotes the service's label, its start could be the whole of an unchanged post.
     is_relabeled = trip.is_relabeled and not marks.gist(text).contains("ann:")
-    label = if is_relabeled { "ann: " } else { piece.label }
-    texts = trip.fate.lines(label, piece.body)
+    label = if is_relabeled { "ann: " } else { order.piece.label }
+    texts = trip.fate.lines(label, order.piece.body)
     ids = List.filled_by(texts.size, index => "{order.number}.{index}")
     given: Id? = if trip.gives_id { ids[0] } else { none }
     for index, id in ids {
       if index == trip.done_after { outbound.confirm(edit state, mirror, order.number, given) }
-      line = Line { id, speaker: poster, text: texts[index] }
+      line = Line { id, speaker: order.poster, text: texts[index] }
       expect inbound.hear(edit state, mirror, line) == :echo
     }
 
@@ -71,7 +76,7 @@ fn expect_only_echo_stopped(text: Content, trip: Trip) {
   var state = after_trip(text, trip)
   expect state.last_message == 1
 
-  speaker: Speaker = if trip.style is :puppet { "ann" } else { "bot" }
+  speaker = trip.style.poster()
   words = marks.gist(text)
 
   // In these cases some words may be yet to come, and a person can't be told from those
@@ -84,7 +89,7 @@ fn expect_only_echo_stopped(text: Content, trip: Trip) {
   }
 
   if not may_go_on and words.char_list().any(marks.is_alphanumeric) {
-    repeat = Line { id: "repeat", speaker, text: trip.style.label.replace(`{name}`, "ann") + text }
+    repeat = Line { id: "repeat", speaker, text: trip.style.label_of_ann() + text }
     expect inbound.hear(edit state, mirror, repeat) == :relayed
   }
 }
@@ -174,9 +179,8 @@ test "an id in `done` tells the echo from a person's lines, however late it come
   size: Chars,
   done_after: u8,
 ) {
-  var state = hub_with(:puppet)
-  _ = inbound.hear(edit state, source, Line { id: "said", speaker: "ann", text: spell(post) })
-  outbound.advance(edit state, mirror)
+  var state = hub_with(Style.puppet.profile())
+  _ = say_and_order(edit state, spell(post))
 
   echo = numbered("echo", Fate.split(size, false).lines("", spell(post)))
   early = numbered("early", before.first_items(3).map(spell))
@@ -202,10 +206,9 @@ test "however an order is answered, each line that wasn't its echo is heard, as 
   edits: List<u8>,
   answer: Answer,
 ) {
-  var state = hub_with(:puppet)
+  var state = hub_with(Style.puppet.profile())
   text = spell(post) + "!"
-  _ = inbound.hear(edit state, source, Line { id: "said", speaker: "ann", text })
-  outbound.advance(edit state, mirror)
+  _ = say_and_order(edit state, text)
 
   var lines = numbered("line", List.filled(count, text))
   for line in lines { expect inbound.hear(edit state, mirror, line) == :echo }
@@ -233,15 +236,6 @@ test "however an order is answered, each line that wasn't its echo is heard, as 
   expect state.messages.all().values()[1..].map(it => it.text) == hers.map(line => line.text)
 }
 
-fn numbered(name: Str, texts: [Text]) -> List<Line> {
-  List.filled_by(texts.size, at => Line {
-    id: "{name} {at}",
-    speaker: "ann",
-    text: texts[at],
-    arrival: at,
-  })
-}
-
 // ## Services that count bytes
 
 // In what the hub compares, these come to one character, several or none.
@@ -259,27 +253,21 @@ table Glyph  | text: Str {
 type Glyphs = List<Glyph> where 1 <= it.size <= 30
 type Bytes = Size where 4 <= it <= 40
 
+fn written(glyphs: [Glyph]) -> Text { glyphs.map(glyph => glyph.text).join("") }
+
 // Has the mirror post `text`, which has to fit in one piece, and report it as `lines`.
 fn expect_stopped(style: Style, text: Content, lines: [Text]) {
-  var state = hub_with(style)
-  _ = inbound.hear(edit state, source, Line { id: "said", speaker: "ann", text })
-  outbound.advance(edit state, mirror)
-  outbound.confirm(edit state, mirror, 1, none)
-
-  speaker: Speaker = if style is :puppet { "ann" } else { "bot" }
-  for line in numbered("echo", lines) {
-    expect inbound.hear(edit state, mirror, Line { ..line, speaker }) == :echo
-  }
+  var state = hub_with(style.profile())
+  say_and_post(edit state, text)
+  expect_echoes(edit state, style.poster(), numbered("echo", lines))
 }
-
-fn Style.label_of_ann(self) -> Text { @label.replace(`{name}`, "ann") }
 
 test "an echo is stopped at whichever bytes it's split" (
   glyphs: Glyphs,
   size: Bytes,
   style: Style,
 ) {
-  text = glyphs.map(glyph => glyph.text).join("").first_bytes(34)
+  text = written(glyphs).first_bytes(34)
   lines = text.bytes.chunks(size).map(part => style.label_of_ann() + part.utf8_lossy())
   expect_stopped(style, text, lines)
 }
@@ -314,7 +302,7 @@ test "a split echo is stopped wherever its parts are numbered" (
   is_square: Bool,
   style: Style,
 ) {
-  text = glyphs.map(glyph => glyph.text).join("").first_bytes(34)
+  text = written(glyphs).first_bytes(34)
   parts = trimmed(Fate.split(size, false).lines("", text))
   if parts.size < 2 { return }
 
@@ -357,7 +345,7 @@ test "an echo is stopped under any label that sets the author's name apart from 
   fate: Fate,
   style: Style,
 ) {
-  text = trimmed([glyphs.map(glyph => glyph.text).join("").first_bytes(34)]).first() else return
+  text = trimmed([written(glyphs).first_bytes(34)]).first() else return
   expect_stopped(style, text, fate.lines("{opening.text}ann{closing.text}", text))
 }
 
@@ -373,13 +361,11 @@ test "in whatever order three people's posts return, each gets its own id" (
   opening: Opening,
   closing: Closing,
 ) {
-  var state = hub_with(:bot), echoes = List<(u8, Line)>()
+  var state = hub_with(Style.bot.profile()), echoes = List<(u8, Line)>()
   for at, remark in remarks {
     speaker = Person.all[at].name
     text = "{remark.mention.map(person => "{person.name}: ") else ""}{spell(remark.words)}!"
-    _ = inbound.hear(edit state, source, Line { id: speaker, speaker, text })
-    outbound.advance(edit state, mirror)
-    outbound.confirm(edit state, mirror, at + 1, none)
+    say_and_post(edit state, text, speaker)
 
     label = "{opening.text}{speaker}{closing.text}"
     echoes.push((remark.turn, Line { id: speaker, speaker: "bot", text: label + text }))
@@ -407,11 +393,9 @@ table Frame | label: Str {
 }
 
 test "a line with no label goes on from its own post, and not from someone else's shortened one" {
-  var state = hub_with(:bot)
-  for at, (speaker, text) in [("ann", "開會好嗎"), ("bob", "大家\n好")] {
-    _ = inbound.hear(edit state, source, Line { id: speaker, speaker, text })
-    outbound.advance(edit state, mirror)
-    outbound.confirm(edit state, mirror, at + 1, none)
+  var state = hub_with(Style.bot.profile())
+  for (speaker, text) in [("ann", "開會好嗎"), ("bob", "大家\n好")] {
+    say_and_post(edit state, text, speaker)
   }
 
   for id in ["<ann> 開會…", "<bob> 大家", "好"] {
@@ -426,19 +410,14 @@ test "whatever is cut from one person's post, another's keeps its own ids" (
   frame: Frame,
   is_reversed: Bool,
 ) {
-  var state = hub_with(:bot), shown = List<List<Id>>()
+  var state = hub_with(Style.bot.profile()), shown = List<List<Id>>()
   for at, (letters, fate) in posts {
     speaker = Person.all[if is_reversed { 2 - at } else { at }].name
     text = spell(letters).replace(" ", "c")
-    _ = inbound.hear(edit state, source, Line { id: speaker, speaker, text })
-    outbound.advance(edit state, mirror)
-    outbound.confirm(edit state, mirror, at + 1, none)
+    say_and_post(edit state, text, speaker)
 
     lines = numbered(speaker, fate.lines(frame.label.replace(`{name}`, speaker), text))
-    for line in lines {
-      expect inbound.hear(edit state, mirror, Line { ..line, speaker: "bot" }) == :echo
-    }
-
+    expect_echoes(edit state, "bot", lines)
     shown.push(lines.map(line => line.id))
   }
 
@@ -453,31 +432,19 @@ test "whatever is cut from one person's post, another's keeps its own ids" (
 fn order_answer(
   edit state: State,
   question: Content,
-  answer: Line,
+  answer: Content,
+  speaker: Speaker,
   is_echoed: Bool,
-) -> (Piece, Text) {
-  _ = inbound.hear(edit state, source, Line { id: "asked", speaker: "ann", text: question })
-  outbound.advance(edit state, mirror)
-  (piece, poster) = pending_post(state)
-  outbound.confirm(edit state, mirror, 1, none)
+) -> PostOrder {
+  order = say_and_order(edit state, question)
+  outbound.confirm(edit state, mirror, order.number, none)
   if is_echoed {
-    expect inbound.hear(edit state, mirror, Line {
-      id: "copy",
-      speaker: poster,
-      text: piece.text(),
-    }) == :echo
+    expect_echoes(edit state, order.poster, numbered("copy", [order.piece.text()]))
   }
 
-  state.tick("mirror", Moment.epoch() + 5s)
+  state.tick(mirror.bridge, Moment.epoch() + 5s)
   state.tick_seat(mirror)
-  _ = inbound.hear(edit state, source, Line { ..answer, reply_to: "asked" })
-  outbound.advance(edit state, mirror)
-  pending_post(state)
-}
-
-fn pending_post(state: State) -> (Piece, Text) {
-  some(:post(piece, poster, _)) = state.orders.get(mirror)?.action else panic("no post is ordered")
-  (piece, poster)
+  say_and_order(edit state, answer, speaker, reply_to: "1")
 }
 
 test "the echo of a post with a quote is stopped, and stands for the reply and not its parent" (
@@ -489,17 +456,12 @@ test "the echo of a post with a quote is stopped, and stands for the reply and n
   fate: Fate,
   is_question_echoed: Bool,
 ) {
-  var state = hub_with(style, 400)
-  line = Line {
-    id: "answered",
-    speaker: person.name,
-    text: answer.map(glyph => glyph.text).join(""),
-  }
-
-  (piece, poster) = order_answer(
+  var state = hub_with(style.profile(400))
+  PostOrder { piece, poster, .. } = order_answer(
     edit state,
-    question.map(glyph => glyph.text).join("") + "?",
-    line,
+    written(question) + "?",
+    written(answer),
+    person.name,
     is_question_echoed,
   )
   expect piece.quote.starts_with("(re ann: ")
@@ -507,9 +469,7 @@ test "the echo of a post with a quote is stopped, and stands for the reply and n
 
   label = frame?.label.replace(`{name}`, person.name) else piece.label
   lines = numbered("echo", fate.lines(label, piece.quote + piece.body))
-  for echo in lines {
-    expect inbound.hear(edit state, mirror, Line { ..echo, speaker: poster }) == :echo
-  }
+  expect_echoes(edit state, poster, lines)
 
   // If the quote is split, a line of it may be just what the parent's lost echo would begin with.
   ids = state.ids_at(mirror, Place { message: 2, piece: 0 })
@@ -518,9 +478,8 @@ test "the echo of a post with a quote is stopped, and stands for the reply and n
 }
 
 test "a person who says a reply's words without its quote is heard, and so is one who repeats it" {
-  var state = hub_with(:puppet, 400)
-  (piece, _) =
-    order_answer(edit state, "tea?", Line { id: "answered", speaker: "bob", text: " ok" }, true)
+  var state = hub_with(Style.puppet.profile(400))
+  piece = order_answer(edit state, "tea?", " ok", "bob", true).piece
   outbound.confirm(edit state, mirror, 2, none)
   texts: List<Text> = [" ok", "ask (bob)", piece.text(), piece.text()]
   verdicts = numbered("line", texts)
@@ -530,29 +489,14 @@ test "a person who says a reply's words without its quote is heard, and so is on
 
 // ## One person's posts that begin alike
 
-// Has ann say each text, and the mirror answer each order, before any of them returns.
-fn hub_awaiting(style: Style, texts: [Text]) -> State {
-  var state = hub_with(style, 400)
-  for at, text in texts {
-    _ = inbound.hear(edit state, source, Line { id: "{at}", speaker: "ann", text })
-    outbound.advance(edit state, mirror)
-    outbound.confirm(edit state, mirror, at + 1, none)
-  }
-
-  state
-}
-
-fn Style.poster(self) -> Speaker { @posts_as.replace(`{name}`, "ann") }
-
-// Has the mirror report each post's lines in turn, which have to end up as that post's ids.
+// Has the mirror post each of ann's texts, and only then report each post's lines in turn. Those
+// have to end up as that post's ids.
 fn expect_own_ids(style: Style, texts: [Text], echoes: [List<Text>]) {
-  var state = hub_awaiting(style, texts), ids = List<List<Id>>()
+  var state = hub_with(style.profile(400)), ids = List<List<Id>>()
+  for text in texts { say_and_post(edit state, text) }
   for at, shown in echoes {
     lines = numbered("post {at}", shown.map(text => style.label_of_ann() + text))
-    for line in lines {
-      expect inbound.hear(edit state, mirror, Line { ..line, speaker: style.poster() }) == :echo
-    }
-
+    expect_echoes(edit state, style.poster(), lines)
     ids.push(lines.map(line => line.id))
   }
 
@@ -625,13 +569,12 @@ test "once a post is answered and has returned unchanged, it takes nobody's line
   done_after: u8,
 ) {
   if post.is_empty() { return }
-  var state = hub_with(style, 400)
-  _ = inbound.hear(edit state, source, Line { id: "said", speaker: "ann", text: join(post) })
-  outbound.advance(edit state, mirror)
+  var state = hub_with(style.profile(400))
+  order = say_and_order(edit state, join(post))
 
   given: Id? = if gives_id { "copy" } else { none }
   lines = [
-    Line { id: "copy", speaker: style.poster(), text: pending_post(state).0.text() },
+    Line { id: "copy", speaker: style.poster(), text: order.piece.text() },
     Line { id: "hers", speaker: style.poster(), text: join(said) },
   ]
 
@@ -664,21 +607,10 @@ test "a line that only mentions the author is heard, however long the label is" 
   text = "{before.map(it => it.text).join("")}ann{after.map(it => it.text).join("")}"
   for padding in 0..20 {
     label = "{"~".repeat(padding)}<\{name}> "
-    var state = hub_with(:bot, 400)
-    _ = state.greet("mirror", Profile { ..state.profile(mirror), label }, Moment.epoch())
-    _ = inbound.hear(edit state, source, Line {
-      id: "said",
-      speaker: "ann",
-      text: "slides{ending.text}",
-    })
-
-    outbound.advance(edit state, mirror)
-    (piece, _) = pending_post(state)
+    var state = hub_with(Profile { ..Style.bot.profile(400), label })
+    piece = say_and_order(edit state, "slides{ending.text}").piece
     outbound.confirm(edit state, mirror, 1, none)
-    for line in numbered("echo", fate?.lines(piece.label, piece.body) else []) {
-      expect inbound.hear(edit state, mirror, Line { ..line, speaker: "bot" }) == :echo
-    }
-
+    expect_echoes(edit state, "bot", numbered("echo", fate?.lines(piece.label, piece.body) else []))
     expect inbound.hear(edit state, mirror, Line { id: "hers", speaker: "bot", text }) == :relayed
   }
 }
@@ -704,10 +636,8 @@ test "an echo is stopped under a service's tag, whichever part of that the autho
   letters = tag.text.char_list().map(c => "{c}")
   name: Speaker =
     letters[1..letters.size - 1][first % (letters.size - 2)..].first_items(count).join("")
-  var state = hub_with(:puppet)
-  _ = inbound.hear(edit state, source, Line { id: "said", speaker: name, text: "hello" })
-  outbound.advance(edit state, mirror)
-  outbound.confirm(edit state, mirror, 1, none)
+  var state = hub_with(Style.puppet.profile())
+  say_and_post(edit state, "hello", name)
 
   var line = Line { id: "copy", speaker: name, text: "hello" }
   match home {
