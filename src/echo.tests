@@ -1,19 +1,10 @@
-// A person may also speak as "bot".
-const bot = Profile {
-  limit: 400,
-  unit: :bytes,
-  label: `<{name}> `,
-  posts_as: "bot",
-  is_shared: true,
-}
+import ./hubs { bot, puppet }
 
-// Posts appear under their authors' own names.
-const puppet = Profile { limit: 400, unit: :bytes, label: "", posts_as: `{name}` }
+const ann = Author { name: "ann", bridge: "slack" }
 
 // After a post by ann, returns which of a speaker's lines are taken for its echo.
 fn echoes(profile: Profile, body: Str, speaker: Str, lines: [Str]) -> List<Bool> {
-  author = Author { name: "ann", bridge: "slack" }
-  var expected = Expectation(profile, author, Piece { label: profile.label_for(author), body })
+  var expected = Expectation(profile, ann, Piece { label: profile.label_for(ann), body })
   lines.map(text => {
     seen = Sighting.of(speaker, text)
     spans = expected.spans_of(seen)
@@ -47,9 +38,8 @@ test "a character that's cut in half may count for several letters, or for none"
 }
 
 test "a long run of one character that's cut by bytes is only read once at each place" {
-  author = Author { name: "ann", bridge: "slack" }
   body = "哈".repeat(2000)
-  var expected = Expectation(puppet, author, Piece { label: "", body })
+  var expected = Expectation(puppet, ann, Piece { label: "", body })
   for part in body.bytes.chunks(400) {
     seen = Sighting.of("ann", part.utf8_lossy())
     spans = expected.spans_of(seen)
@@ -130,7 +120,7 @@ test "no line can make the comparison panic" (body: Text, lines: List<Text>) {
 
 test "a service's label isn't taken for the same name in a quote" {
   piece = Piece { label: "<ann> ", quote: "(re ann: 好) ", body: "好" }
-  var expected = Expectation(bot, Author { name: "ann", bridge: "slack" }, piece)
+  var expected = Expectation(bot, ann, piece)
   for c in (piece.quote + piece.body).chars {
     seen = Sighting.of("bot", "ann: {c}")
     spans = expected.spans_of(seen)
@@ -143,7 +133,7 @@ test "a service's label isn't taken for the same name in a quote" {
 
 test "a label that could be a mark on a later line is still a label on the first" {
   piece = Piece { label: "<ann> ", body: "哈哈" }
-  var expected = Expectation(bot, Author { name: "ann", bridge: "slack" }, piece)
+  var expected = Expectation(bot, ann, piece)
   first = Sighting.of("bot", "[ann] 哈")
   expected.allow_after(expected.spans_of(first))
   for line in [first, Sighting.of("bot", "哈")] { expected.absorb(line, expected.spans_of(line)) }
@@ -193,7 +183,7 @@ test "however a post repeats itself, each line of its echo is recognized with li
 
   rows.push("the end")
   piece = Piece { label: "<ann> ", body: rows.join("\n") }
-  var expected = Expectation(bot, Author { name: "ann", bridge: "slack" }, piece)
+  var expected = Expectation(bot, ann, piece)
   lines = match handling {
     :whole => rows
     :shortened => rows.map(row => row.first_bytes(20) + if row.size > 20 { " [cut]" } else { "" })

@@ -1,96 +1,74 @@
+import ./hubs { hub_with, mirror, puppet, say, say_and_order, say_and_post, source }
 import ./inbound
 import ./message { Edit, Line }
 import ./outbound
-import ./profile { Profile }
 import ./room { Room }
 
-const irc = Seat.in_main("irc")
-const slack = Seat.in_main("slack")
-
-// Slack says each text, under the ids "0", "1" and so on, and irc is ordered to post the first.
-fn hub_after(texts: [Str]) -> State {
-  var state = State {}
-  profile = Profile { limit: 400, unit: :bytes, label: "", posts_as: `{name}` }
-  for name in ["irc", "slack"] { _ = state.greet(name, profile, Moment.epoch()) }
-  for index, text in texts {
-    _ = inbound.hear(edit state, slack, Line { id: "{index}", speaker: "ann", text })
-  }
-
-  outbound.advance(edit state, irc)
-  state
-}
-
 test "the oldest messages are forgotten, by their count or their size after edits" {
-  var state = hub_after(["one", "two", "three"])
-  _ = inbound.hear_edit(edit state, slack, Edit { id: "1", text: "second" })
+  var state = hub_with(puppet)
+  _ = say_and_order(edit state, "one")
+  for text in ["two", "three"] { say(edit state, text) }
+  _ = inbound.hear_edit(edit state, source, Edit { id: "2", text: "second" })
   trim(edit state, each(Limits { messages: 2 }, Limits { text_size: 11 }))
 
   expect state.messages.all().keys() == [2, 3]
   expect state.text_size == 11
-  expect inbound.hear_edit(edit state, slack, Edit { id: "0", text: "first" }) == :unknown
+  expect inbound.hear_edit(edit state, source, Edit { id: "1", text: "first" }) == :unknown
 }
 
 test "a forgotten message's order can be answered, its echo is stopped, and nothing is left of it" {
-  var state = hub_after(["one", "two"])
+  var state = hub_with(puppet)
+  _ = say_and_order(edit state, "one")
+  say(edit state, "two")
   trim(edit state, Limits { messages: 1 })
-  outbound.confirm(edit state, irc, 1, none)
-  expect inbound.hear(edit state, irc, Line { id: "i1", speaker: "ann", text: "one" }) == :echo
+  outbound.confirm(edit state, mirror, 1, none)
+  expect inbound.hear(edit state, mirror, Line { id: "i1", speaker: "ann", text: "one" }) == :echo
 
-  outbound.advance(edit state, irc)
-  expect state.orders.get(irc)?.place.message == 2
+  outbound.advance(edit state, mirror)
+  expect state.orders.get(mirror)?.place.message == 2
 
   trim(edit state, Limits { messages: 0 })
   expect [state.links.size(), state.posted.size(), state.backlog.size()] == [0, 0, 0]
 }
 
 test "an echo is stopped if its message is forgotten after `done` has given its id" {
-  var state = hub_after(["one", "two"])
-  outbound.confirm(edit state, irc, 1, "i1")
+  var state = hub_with(puppet)
+  _ = say_and_order(edit state, "one")
+  say(edit state, "two")
+  outbound.confirm(edit state, mirror, 1, "i1")
   trim(edit state, Limits { messages: 1 })
   line = Line { id: "i1", speaker: "ann", text: each("one", "rewritten") }
-  expect inbound.hear(edit state, irc, line) == :echo
+  expect inbound.hear(edit state, mirror, line) == :echo
 }
 
 test "a reply doesn't point to a forgotten message, though its late echo has left an id" {
-  var state = hub_after(["one"])
-  outbound.confirm(edit state, irc, 1, none)
-  _ = inbound.hear(edit state, slack, Line { id: "s", speaker: "bob", text: "two", reply_to: "0" })
+  var state = hub_with(puppet)
+  say_and_post(edit state, "one")
+  say(edit state, "two", "bob", reply_to: "1")
 
   trim(edit state, Limits { messages: 1 })
-  expect inbound.hear(edit state, irc, Line { id: "i1", speaker: "ann", text: "one" }) == :echo
+  expect inbound.hear(edit state, mirror, Line { id: "i1", speaker: "ann", text: "one" }) == :echo
 
-  outbound.advance(edit state, irc)
-  expect state.orders.get(irc)?.action is some(:post(_, _, none))
+  outbound.advance(edit state, mirror)
+  expect state.orders.get(mirror)?.action is some(:post(_, _, none))
 }
 
 // ## Several rooms
 
 const rooms: List<Room> = ["general", "infra", "random"]
 
-fn hub_with_rooms() -> State {
-  var state = State {}
-  profile = Profile { limit: 400, unit: :bytes, label: "", posts_as: `{name}` }
-  for name in ["irc", "slack"] { _ = state.greet(name, profile, Moment.epoch(), rooms) }
-  state
-}
-
-fn State.say(edit self, room: Room, id: Str, text: Str) {
-  line = Line { id, speaker: "ann", text }
-  expect inbound.hear(edit self, Seat { bridge: "slack", room }, line) == :relayed
-}
-
 test "a quiet room keeps its ids and its posts when a busy one loses a newer message" {
-  var state = hub_with_rooms()
-  quiet = Seat { bridge: "irc", room: "infra" }
-  state.say("infra", "q1", "hi")
+  var state = hub_with(puppet, rooms)
+  quiet = Seat { ..mirror, room: "infra" }
+  say(edit state, "hi", room: "infra")
   outbound.advance(edit state, quiet)
   outbound.confirm(edit state, quiet, 1, none, ["i1"])
-  for id in ["g1", "g2"] { state.say("general", id, "hi") }
+  for _ in 0..2 { say(edit state, "hi", room: "general") }
   trim(edit state, each(Limits { messages: 2 }, Limits { text_size: 4 }))
   expect state.messages.all().keys() == [1, 3]
 
-  change = Edit { id: "q1", text: "bye" }
-  expect inbound.hear_edit(edit state, Seat { bridge: "slack", room: "infra" }, change) == :relayed
+  change = Edit { id: "1", text: "bye" }
+  expect inbound.hear_edit(edit state, Seat { ..source, room: "infra" }, change) == :relayed
   outbound.advance(edit state, quiet)
   expect state.orders.get(quiet)?.action is some(:replace(_, ids)) and ids == ["i1"]
   expect state.posted.has((quiet, 1, 0))
@@ -113,20 +91,19 @@ test "the fullest room's oldest message goes, by count and then by size, and in 
   size: u8,
 ) {
   limits = Limits { messages: count % 8, text_size: size % 20 }
-  var state = hub_with_rooms(), kept = List<Kept>()
+  var state = hub_with(puppet, rooms), kept = List<Kept>()
   for step in steps {
     match step {
       :say(which, length) => {
         room = rooms[which % 3]
-        state.say(room, "{state.last_message + 1}", "a".repeat(length))
+        say(edit state, "a".repeat(length), room: room)
         kept.push(Kept { number: state.last_message, room, size: length })
       }
       :revise(which, length) => if not kept.is_empty() {
         edit one = kept[which % kept.size]
         one.size = length
         change = Edit { id: "{one.number}", text: "a".repeat(length) }
-        expect inbound.hear_edit(edit state, Seat { bridge: "slack", room: one.room }, change)
-          != :unknown
+        expect inbound.hear_edit(edit state, Seat { ..source, room: one.room }, change) != :unknown
       }
     }
 
@@ -142,22 +119,19 @@ test "the fullest room's oldest message goes, by count and then by size, and in 
 
 test "a busy room doesn't push out a quiet one at 50,000 messages" {
   set_time_limit(120s)
-  var state = hub_with_rooms()
-  state.say("infra", "q1", "q1")
-  for n in 1..=50_000 { state.say("general", "g{n}", "g{n}") }
+  var state = hub_with(puppet, rooms)
+  say(edit state, "q1", room: "infra")
+  for n in 1..=50_000 { say(edit state, "g{n}", room: "general") }
   trim(edit state)
 
   for (room, first) in [("infra", "q1"), ("general", "g2")] {
-    seat = Seat { bridge: "irc", room }
+    seat = Seat { ..mirror, room }
     outbound.advance(edit state, seat)
     expect state.orders.get(seat)?.action.piece()?.body == first
   }
 
-  for (room, id, verdict) in [
-    ("general", "g1", inbound.Verdict.unknown),
-    ("infra", "q1", :relayed),
-  ] {
+  for (room, id, verdict) in [("general", "2", inbound.Verdict.unknown), ("infra", "1", :relayed)] {
     change = Edit { id, text: "changed" }
-    expect inbound.hear_edit(edit state, Seat { bridge: "slack", room }, change) == verdict
+    expect inbound.hear_edit(edit state, Seat { ..source, room }, change) == verdict
   }
 }

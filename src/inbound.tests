@@ -1,39 +1,21 @@
 // These drive the rules directly, with a service whose posts appear under their authors' own names
 // and with no label. That's the hardest kind, since an echo looks just like a person's line.
+import ./hubs { bot, hub_with, mirror, post_all, puppet, say, say_and_order, say_and_post, source }
 import ./message { Content, Speaker }
 import ./outbound
 import ./profile { Profile }
 
-const source = Seat.in_main("source")
-const mirror = Seat.in_main("mirror")
-
-fn two_bridges() -> State {
-  var state = State {}
-  profile = Profile { limit: 16, unit: :chars, label: "", posts_as: `{name}` }
-  for name in ["source", "mirror"] { _ = state.greet(name, profile, Moment.epoch()) }
-  state
-}
+const short_puppet = Profile { ..puppet, limit: 16, unit: :chars }
 
 fn State.report(edit self, seat: Seat, speaker: Speaker, text: Content) -> Verdict {
   hear(edit self, seat, Line { id: "{@links.size()}", speaker, text })
 }
 
-// Carries out all of the mirror's orders, and returns what it posted.
-fn State.post_all(edit self) -> List<Text> {
-  var posted = List<Text>()
-  loop {
-    outbound.advance(edit self, mirror)
-    order = @orders.get(mirror) else return posted
-    if order.action is :post(piece, _, _) { posted.push(piece.text()) }
-    outbound.confirm(edit self, mirror, order.number, none)
-  }
-}
-
 // Returns what becomes of ann's lines on the mirror, after she has said `said` on the source.
 fn verdicts(said: [Str], lines: [Str]) -> List<Verdict> {
-  var state = two_bridges()
-  for text in said { _ = state.report(source, "ann", text) }
-  _ = state.post_all()
+  var state = hub_with(short_puppet)
+  for text in said { say(edit state, text) }
+  _ = post_all(edit state)
   lines.map(text => state.report(mirror, "ann", text))
 }
 
@@ -62,9 +44,9 @@ expect verdicts(["ok later", "ok then"], ["ok", "then", "ok", "later", "ok"])
   == [:echo, :echo, :echo, :echo, :relayed]
 
 test "posts that return out of order each get their own id" {
-  var state = two_bridges()
-  for text in ["ok later", "ok"] { _ = state.report(source, "ann", text) }
-  _ = state.post_all()
+  var state = hub_with(short_puppet)
+  for text in ["ok later", "ok"] { say(edit state, text) }
+  _ = post_all(edit state)
   for text in ["ok", "ok later"] {
     _ = hear(edit state, mirror, Line { id: text, speaker: "ann", text })
   }
@@ -81,13 +63,13 @@ test "every echo is stopped, and everyone else is heard" (
   said: List<List<Letter>>,
   fates: List<Fate>,
 ) {
-  var state = two_bridges()
+  var state = hub_with(short_puppet)
   for letters in said {
     expect state.report(source, "ann", letters.map(letter => letter.name).join("")) == :relayed
   }
 
   var is_all_back = true
-  posted = state.post_all()
+  posted = post_all(edit state)
   for index, text in posted {
     expect state.report(mirror, "bob", text) == :relayed
     lines = match fates.get(index) else :whole {
@@ -109,18 +91,17 @@ test "every echo is stopped, and everyone else is heard" (
 
 test "a speaker whose name has nothing to read is still told from others" {
   name: Speaker = each(" ", "\u{3164}", "🌻", `{name}`)
-  var state = two_bridges()
-  _ = state.report(source, name, "hi")
-  _ = state.post_all()
+  var state = hub_with(short_puppet)
+  say_and_post(edit state, "hi", name)
   expect state.report(mirror, "bob", "hi") == :relayed
   expect state.report(mirror, name, "hi") == :echo
   expect state.report(mirror, name, "hi") == :relayed
 }
 
 test "a blank line belongs to the post that's returning, and not to the blank end of an earlier one" {
-  var state = two_bridges()
-  for text in [each("a ", "a\n"), "b\n\nc"] { _ = state.report(source, "ann", text) }
-  _ = state.post_all()
+  var state = hub_with(short_puppet)
+  for text in [each("a ", "a\n"), "b\n\nc"] { say(edit state, text) }
+  _ = post_all(edit state)
   for (id, text) in [("1", "a"), ("2", "b"), ("3", ""), ("4", "c")] {
     expect hear(edit state, mirror, Line { id, speaker: "ann", text }) == :echo
   }
@@ -129,9 +110,9 @@ test "a blank line belongs to the post that's returning, and not to the blank en
 }
 
 test "a post's start isn't taken for a label in front of what a shortened one left out" {
-  var state = two_bridges()
-  for text in ["tea, cups", "yes, cups"] { _ = state.report(source, "ann", text) }
-  _ = state.post_all()
+  var state = hub_with(short_puppet)
+  for text in ["tea, cups", "yes, cups"] { say(edit state, text) }
+  _ = post_all(edit state)
   for (id, text) in [("1", "ann: tea,"), ("2", "ann: yes, cups")] {
     expect hear(edit state, mirror, Line { id, speaker: "ann", text }) == :echo
   }
@@ -140,20 +121,11 @@ test "a post's start isn't taken for a label in front of what a shortened one le
 }
 
 test "a post isn't taken for an earlier one with a longer label" {
-  var state = two_bridges()
-  profile = Profile {
-    limit: 40,
-    unit: :chars,
-    label: `<{name}> `,
-    posts_as: "bot",
-    is_shared: true,
-  }
-
-  _ = state.greet("mirror", profile, Moment.epoch())
+  var state = hub_with(Profile { ..bot, limit: 40, unit: :chars })
   (speaker, text) = each(("王小明", "好"), ("bob", "小明：好"), ("小明", "謝謝，好"))
-  _ = state.report(source, "小明", "好")
-  _ = state.report(source, speaker, text)
-  for line in state.post_all().reversed() {
+  say(edit state, "好", "小明")
+  say(edit state, text, speaker)
+  for line in post_all(edit state).reversed() {
     expect hear(edit state, mirror, Line { id: line, speaker: "bot", text: line }) == :echo
   }
 
@@ -161,21 +133,19 @@ test "a post isn't taken for an earlier one with a longer label" {
 }
 
 test "a person who repeats a sentence is heard, while another bridge still owes its echo" {
-  var state = two_bridges()
+  var state = hub_with(short_puppet)
   expect state.report(source, "ann", "+1") == :relayed
-  expect state.post_all() == ["+1"]
+  expect post_all(edit state) == ["+1"]
   expect state.report(source, "ann", "+1") == :relayed
-  expect state.post_all() == ["+1"]
+  expect post_all(edit state) == ["+1"]
 }
 
 // ## Lines that were mistaken for an echo
 
 test "a line that was moved to an unanswered post is heard after all, if that post fails" {
-  var state = two_bridges()
-  _ = state.report(source, "ann", "ok later")
-  _ = state.post_all()
-  _ = state.report(source, "ann", "ok")
-  outbound.advance(edit state, mirror)
+  var state = hub_with(short_puppet)
+  say_and_post(edit state, "ok later")
+  _ = say_and_order(edit state, "ok")
   for text in ["ok", "ok later"] { expect state.report(mirror, "ann", text) == :echo }
 
   outbound.give_up(edit state, mirror, 2)
@@ -183,9 +153,8 @@ test "a line that was moved to an unanswered post is heard after all, if that po
 }
 
 test "a line that's heard after all has the edits that were made meanwhile" {
-  var state = two_bridges()
-  _ = state.report(source, "ann", "+1")
-  outbound.advance(edit state, mirror)
+  var state = hub_with(short_puppet)
+  _ = say_and_order(edit state, "+1")
   expect hear(edit state, mirror, Line { id: "m1", speaker: "ann", text: "+1" }) == :echo
   expect hear_edit(edit state, mirror, Edit { id: "m1", text: "+2" }) == :echo
 
@@ -194,9 +163,8 @@ test "a line that's heard after all has the edits that were made meanwhile" {
 }
 
 test "a line is heard after all if the post's id is on a line that couldn't be recognized" {
-  var state = two_bridges()
-  _ = state.report(source, "ann", "ok 👍")
-  outbound.advance(edit state, mirror)
+  var state = hub_with(short_puppet)
+  _ = say_and_order(edit state, "ok 👍")
   expect hear(edit state, mirror, Line { id: "hers", speaker: "ann", text: "ok" }) == :echo
   _ = hear(edit state, mirror, Line { id: "copy", speaker: "ann", text: "ok :+1:" })
 
@@ -205,9 +173,8 @@ test "a line is heard after all if the post's id is on a line that couldn't be r
 }
 
 test "a repeat that comes between the echo and `done` is heard, though `done` gives no id" {
-  var state = two_bridges()
-  _ = state.report(source, "ann", "+1")
-  outbound.advance(edit state, mirror)
+  var state = hub_with(short_puppet)
+  _ = say_and_order(edit state, "+1")
   for id in ["copy", "hers", "hers"] {
     expect hear(edit state, mirror, Line { id, speaker: "ann", text: "+1" }) == :echo
   }

@@ -3,6 +3,7 @@
 import json
 import ./fates { Chars, Fate }
 import ./history { Limits }
+import ./hubs { hub_with, mirror, puppet, source }
 import ./inbound { Verdict }
 import ./message { Content, Edit }
 import ./profile { Profile }
@@ -11,19 +12,10 @@ import ./requests { revising, saying }
 import ./state { Place }
 import ./turn
 
-const mirror = Seat.in_main("mirror")
+type Hub { state: State = hub_with(puppet), now: Moment = Moment.epoch(), last_id: Int = 0 }
 
-type Hub { state: State = State {}, now: Moment = Moment.epoch(), last_id: Int = 0 }
-
-fn Hub.new() -> Hub {
-  var hub = Hub {}
-  for name in ["source", "mirror"] { hub.greet(name) }
-  hub
-}
-
-fn Hub.greet(edit self, name: Str, can_edit: Bool = true) {
-  profile = Profile { limit: 400, unit: :bytes, label: "", posts_as: `{name}`, can_edit }
-  _ = turn.greet(edit @state, name, profile, @now)
+fn Hub.greet_mirror(edit self, can_edit: Bool) {
+  _ = turn.greet(edit @state, mirror.bridge, Profile { ..puppet, can_edit }, @now)
 }
 
 fn Hub.send(edit self, bridge: Str, request: Request?) -> Verdict? {
@@ -37,7 +29,7 @@ fn Hub.report(edit self, id: Id, text: Content) -> Verdict? {
 
 // Has ann say a message on the source, or edit it, and returns the mirror's order.
 fn Hub.write(edit self, text: Content, id: Id = "said") -> Order? {
-  is_new = not @state.links.has((Seat.in_main("source"), id))
+  is_new = not @state.links.has((source, id))
   line = Line { id, speaker: "ann", text }
   _ = @send("source", if is_new { saying(line) } else { revising(Edit { id, text }) })
   _ = @send("mirror", none)
@@ -119,7 +111,7 @@ fn Hub.play(edit self, round: Round, shown: [Id]) -> List<Id> {
 test "just the listed lines are the hub's, for relaying, replies and the next order" (
   rounds: [Round; 3],
 ) {
-  var hub = Hub(), shown = List<Id>()
+  var hub = Hub {}, shown = List<Id>()
   for at, round in rounds {
     expect named(hub.write(spell(round.word) + "!".repeat(at))) == shown
     shown = hub.play(round, shown)
@@ -135,21 +127,21 @@ test "just the listed lines are the hub's, for relaying, replies and the next or
 }
 
 test "a list is kept through an edit that gives none, and leaves out an older copy" {
-  var hub = Hub()
-  hub.greet("mirror", can_edit: false)
+  var hub = Hub {}
+  hub.greet_mirror(can_edit: false)
   for (text, id) in [("tea", "old"), ("coffee", "new")] {
     expect named(hub.write(text)) == []
     hub.list([id])
   }
 
-  hub.greet("mirror")
+  hub.greet_mirror(can_edit: true)
   expect named(hub.write("milk")) == ["new"]
   _ = hub.send("mirror", :done(Done { order: 3 }))
   expect named(hub.write("")) == ["new"]
 }
 
 test "a list in the answer to a deletion is ignored" {
-  var hub = Hub()
+  var hub = Hub {}
   _ = hub.write("tea")
   hub.list(["copy"])
   expect named(hub.write("")) == ["copy"]
@@ -159,7 +151,7 @@ test "a list in the answer to a deletion is ignored" {
 }
 
 test "listed lines are awaited for five minutes, even if their message is forgotten" {
-  var hub = Hub()
+  var hub = Hub {}
   _ = hub.write("ok 👍\nsee you 🎉")
   hub.list(["1", "2"])
   history.trim(edit hub.state, Limits { messages: 0 })
@@ -175,7 +167,7 @@ test "listed lines are awaited for five minutes, even if their message is forgot
 
 // Has the mirror post `text` without a list, and report `lines` under their own texts as ids.
 fn hub_guessing(text: Content, lines: [Text], id: Id? = none) -> Hub {
-  var hub = Hub()
+  var hub = Hub {}
   _ = hub.write(text)
   _ = hub.send("mirror", :done(Done { order: 1, id }))
   for line in lines { expect hub.report(line, line) == :echo }
@@ -283,7 +275,7 @@ test "however an order is answered, each reply follows the line that it answers,
   is_edit_ordered: Bool,
 ) {
   // After an edit is ordered, her lines pass for what was cut from the post.
-  var hub = if is_edit_ordered { hub_guessing("tea" + " ok".repeat(6), ["tea…"]) } else { Hub() }
+  var hub = if is_edit_ordered { hub_guessing("tea" + " ok".repeat(6), ["tea…"]) } else { Hub {} }
   order = hub.write("ok") else panic("there's no order")
 
   var lines = List<Line>()
@@ -347,7 +339,7 @@ fn Hub.number_of(self, id: Id) -> Int {
 }
 
 test "a reply that was answered `relayed` stays a person's, even if it's then listed" {
-  var hub = Hub()
+  var hub = Hub {}
   _ = hub.write("ok")
   expect hub.report("copy", "ok") == :echo
   reply = Line { id: "reply", speaker: "bob", text: "thanks", reply_to: "copy" }

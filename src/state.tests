@@ -1,10 +1,10 @@
+import ./hubs { bot }
 import ./message { Line }
 import ./profile { Author }
 
 test "a change that would give a message to its own bridge, an outsider or another room is refused" {
   var before = State {}
-  profile = Profile { limit: 400, unit: :bytes, label: "", posts_as: "bot" }
-  for name in ["irc", "slack", "tg"] { _ = before.greet(name, profile, Moment.epoch()) }
+  for name in ["irc", "slack", "tg"] { _ = before.greet(name, bot, Moment.epoch()) }
   line = Line { id: "i1", speaker: "ann", text: "hi" }
   before.messages.insert(1, Message(Seat.in_main("irc"), line, none, ["irc", "slack"]))
 

@@ -1,12 +1,11 @@
 import ./history { Limits }
+import ./hubs { bot }
 import ./message { Line, Message }
-import ./profile { Profile }
 import ./state { Bridge }
 
 test "older messages count as `main`'s, and can be forgotten" {
   var state = State {}
-  profile = Profile { limit: 400, unit: :bytes, label: "", posts_as: "bot" }
-  state.bridges.put("irc", Bridge { profile, last_active: Moment.epoch() })
+  state.bridges.put("irc", Bridge { profile: bot, last_active: Moment.epoch() })
   for number in 1..=2 {
     line = Line { id: "{number}", speaker: "ann", text: "hi" }
     state.messages.put(number, Message(Seat.in_main("irc"), line, none, []))
