@@ -3,11 +3,14 @@ import unicode
 import ./fates { Chars, Fate }
 import ./hubs { PostOrder, bot, hub_with, mirror, next_post, say, say_and_order, say_and_post }
 import ./inbound
+import ./letters { Letters, spell }
 import ./message { Content, Speaker }
 import ./outbound
 import ./profile { Profile }
 import ./marks
+import ./requests { Answer }
 import ./state { Place }
+import ./turn
 
 // A person may speak under each of these names, so only its text or its id can stop an echo.
 table Style | label: Str  | posts_as: Str {
@@ -157,14 +160,6 @@ test "a short line isn't taken for the blank end of an earlier piece" {
 
 // ## A person under the poster's name
 
-// With so few letters, what a person says is often part of the post.
-type Letter = a | b | space
-type Letters = List<Letter> where 1 <= it.size <= 6
-
-fn spell(letters: Letters) -> Text {
-  letters.map(letter => if letter is :space { " " } else { letter.name }).join("")
-}
-
 // The lines that the hub has relayed from the mirror, by their ids and texts.
 fn State.heard_from_mirror(self) -> List<(Id, Content)> {
   @links.all().under(mirror).to_list().filter_map(((key, link)) => {
@@ -198,8 +193,6 @@ test "an id in `done` tells the echo from a person's lines, however late it come
   expect state.ids_at(mirror, Place { message: 1, piece: 0 }) == echo.map(line => line.id)
 }
 
-type Answer = failed | done | first_id(u8) | all_ids(u8, u8)
-
 test "however an order is answered, each line that wasn't its echo is heard, as last edited" (
   post: Letters,
   count: Chars,
@@ -218,20 +211,9 @@ test "however an order is answered, each line that wasn't its echo is heard, as 
     expect inbound.hear_edit(edit state, mirror, Edit { id: line.id, text: line.text }) == :echo
   }
 
-  own: List<Id> = match answer {
-    :failed => []
-    :done => [lines[0].id]
-    :first_id(at) => [lines[at % count].id]
-    :all_ids(at, other) => Set.of([lines[at % count].id, lines[other % count].id]).keys()
-  }
-
-  match answer {
-    :failed => outbound.give_up(edit state, mirror, 1)
-    :done => outbound.confirm(edit state, mirror, 1, none)
-    :first_id(_) => outbound.confirm(edit state, mirror, 1, own[0])
-    :all_ids(_, _) => outbound.confirm(edit state, mirror, 1, none, own)
-  }
-
+  ids = lines.map(line => line.id)
+  _ = turn.take_turn(edit state, mirror.bridge, answer.request(1, ids), Moment.epoch())
+  own: List<Id> = if answer is :done { [ids[0]] } else { answer.ids(ids) }
   hers = lines.filter(line => not own.has(line.id))
   expect state.messages.all().values()[1..].map(it => it.text) == hers.map(line => line.text)
 }
@@ -504,11 +486,11 @@ fn expect_own_ids(style: Style, texts: [Text], echoes: [List<Text>]) {
     == ids
 }
 
-type Word = a | b | ab
-type Words = List<Word> where 1 <= it.size <= 3
+type Syllable = a | b | ab
+type Phrase = List<Syllable> where 1 <= it.size <= 3
 
 test "a post that returns unchanged has its own id, whichever older ones never return" (
-  posts: [(Words, Bool); 5],
+  posts: [(Phrase, Bool); 5],
   style: Style,
 ) {
   texts = posts.map(
@@ -522,7 +504,7 @@ test "a post that returns unchanged has its own id, whichever older ones never r
 }
 
 test "posts that return in order, a line at a time, each have their own ids" (
-  posts: [Words; 4],
+  posts: [Phrase; 4],
   has_blank_lines: Bool,
   style: Style,
 ) {

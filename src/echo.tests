@@ -195,7 +195,7 @@ test "however a post repeats itself, each line of its echo is recognized with li
     spans = expected.spans_of(seen)
     expect 0 < spans.size <= 2_000
     expected.absorb(seen, spans)
-    expect expected.starts.size <= 100
+    expect expected.starts.size <= 64
   }
 
   if handling is :whole { expect expected.is_met() }

@@ -1,6 +1,8 @@
 // These drive the rules directly, with a service whose posts appear under their authors' own names
 // and with no label. That's the hardest kind, since an echo looks just like a person's line.
+import ./fates { Fate }
 import ./hubs { bot, hub_with, mirror, post_all, puppet, say, say_and_order, say_and_post, source }
+import ./letters { Nonblank, spell }
 import ./message { Content, Speaker }
 import ./outbound
 import ./profile { Profile }
@@ -55,33 +57,22 @@ test "posts that return out of order each get their own id" {
   expect state.ids_at(mirror, Place { message: 2, piece: 0 }) == ["ok"]
 }
 
-// With so few letters, posts are often parts of each other.
-type Letter = a | b
-type Fate = whole | shortened(u8) | split(u8)
-
 test "every echo is stopped, and everyone else is heard" (
-  said: List<List<Letter>>,
+  said: List<List<Nonblank>>,
   fates: List<Fate>,
 ) {
   var state = hub_with(short_puppet)
   for letters in said {
-    expect state.report(source, "ann", letters.map(letter => letter.name).join("")) == :relayed
+    expect state.report(source, "ann", spell(letters)) == :relayed
   }
 
   var is_all_back = true
   posted = post_all(edit state)
   for index, text in posted {
     expect state.report(mirror, "bob", text) == :relayed
-    lines = match fates.get(index) else :whole {
-      :whole => [copy text]
-      :shortened(size) => {
-        is_all_back = false
-        ["{text.first_bytes(size % 8 + 1)}{if text.size > size % 8 + 1 { "…" } else { "" }}"]
-      }
-      :split(size) => text.bytes.chunks(size % 8 + 1).map(part => part.utf8_lossy())
-    }
-
-    for line in lines { expect state.report(mirror, "ann", line) == :echo }
+    fate = fates.get(index) else :whole
+    if fate is :shortened(_, _) { is_all_back = false }
+    for line in fate.lines("", text) { expect state.report(mirror, "ann", line) == :echo }
   }
 
   if is_all_back {

@@ -5,10 +5,11 @@ import ./fates { Chars, Fate }
 import ./history { Limits }
 import ./hubs { hub_with, mirror, puppet, source }
 import ./inbound { Verdict }
+import ./letters { Word, spell }
 import ./message { Content, Edit }
 import ./profile { Profile }
-import ./protocol { Done, Failed, Request }
-import ./requests { revising, saying }
+import ./protocol { Done, Request }
+import ./requests { Answer, revising, saying }
 import ./state { Place }
 import ./turn
 
@@ -54,12 +55,6 @@ fn named(order: Order?) -> List<Id> {
 fn Hub.heard(self) -> List<Content> {
   @state.messages.all().values().filter(it => it.author.bridge == "mirror").map(it => it.text)
 }
-
-// With so few letters, any line is often part of the post.
-type Letter = a | b
-type Word = List<Letter> where 1 <= it.size <= 3
-
-fn spell(word: Word) -> Text { word.map(letter => letter.name).join("") }
 
 // A line that appears on the mirror. Whether or not it's the hub's own, it may say anything.
 data Appearance { word: Word, is_own: Bool }
@@ -267,8 +262,6 @@ fn parts(name: Str, word: Word, size: Chars) -> List<Line> {
 // line.
 data Remark { is_by_ann: Bool, reply_to: u8?, is_edited: Bool }
 
-type Answer = failed | done | first_id(u8) | all_ids(u8)
-
 test "however an order is answered, each reply follows the line that it answers, as last edited" (
   remarks: [Remark; 6],
   answer: Answer,
@@ -301,25 +294,13 @@ test "however an order is answered, each reply follows the line that it answers,
 
   hers = lines.filter(line => line.speaker == "ann").map(line => line.id)
   choices: List<Id> = hers + ["unreported"]
-  var done = Done { order: order.number }
+  _ = hub.send("mirror", answer.request(order.number, choices))
   own: List<Id> = match answer {
-    :all_ids(which) => {
-      done.ids = [choices[which % choices.size]]
-      [choices[which % choices.size]]
-    }
-    _ if is_edit_ordered => hers
-    :first_id(which) => {
-      done.id = choices[which % choices.size]
-      [choices[which % choices.size]]
-    }
+    :failed | :done | :first_id(_) if is_edit_ordered => hers
     :done => hers.first_items(1)
-    :failed => []
+    :failed | :first_id(_) | :all_ids(_, _) => answer.ids(choices)
   }
 
-  _ = hub.send(
-    "mirror",
-    if answer is :failed { :failed(Failed { order: order.number }) } else { :done(done) },
-  )
   said = lines.filter(line => not own.has(line.id))
   expect hub.state.last_message == 1 + said.size
   for line in said {
