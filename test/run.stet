@@ -48,18 +48,48 @@ fn Bridge.receive(edit self, kind: Str) -> json.Doc {
   notice
 }
 
+// Without a room, the message is in the bridge's own.
+fn Bridge.send_message(
+  edit self,
+  id: Str,
+  speaker: Str,
+  text: Str,
+  reply_to: Str? = none,
+  room: Str? = none,
+) {
+  message = json.object()
+    .put("type", "message")
+    .put("id", id)
+    .put("speaker", speaker)
+    .put("text", text)
+    .put("room", room else @room)
+  @send(
+    if reply_to is some(parent) {
+      message.put("reply_to", parent).finish()
+    } else {
+      message.finish()
+    }
+  )
+}
+
+fn Bridge.send_edit(edit self, id: Str, text: Str) {
+  @send(json.object().put("type", "edit").put("id", id).put("text", text).finish())
+}
+
+fn Bridge.send_done(edit self, order: json.Doc, ids: [Text] = []) {
+  done = json.object().put("type", "done").put("order", order.at("order").int())
+  @send(if ids.is_empty() { done.finish() } else { done.put("ids", ids).finish() })
+}
+
+fn Bridge.expect_verdict(edit self, verdict: Str) {
+  if @receive("heard").at("verdict").text() != verdict { panic("wrong verdict") }
+}
+
+// Reports a line under the next id.
 fn Bridge.report(edit self, speaker: Str, text: Str, verdict: Str) {
   @last_id += 1
-  @send(
-    json.object()
-      .put("type", "message")
-      .put("id", "{@last_id}")
-      .put("speaker", speaker)
-      .put("text", text)
-      .put("room", @room)
-      .finish()
-  )
-  if @receive("heard").at("verdict").text() != verdict { panic("wrong verdict") }
+  @send_message("{@last_id}", speaker, text)
+  @expect_verdict(verdict)
 }
 
 // Takes posts until they add up to `text`, and echoes each one relabeled and split in two.
@@ -75,7 +105,7 @@ fn Bridge.expect_text(edit self, text: Str, limit: Int) {
     half = body.first_bytes(body.size / 2 + 2)
     @report("bot", "[ann] {half}", "echo")
     @report("bot", body[half.size..], "echo")
-    @send(json.object().put("type", "done").put("order", post.at("order").int()).finish())
+    @send_done(post)
   }
 
   if seen != text { panic("the text has changed") }
@@ -86,35 +116,14 @@ fn Bridge.expect_text(edit self, text: Str, limit: Int) {
 fn Bridge.expect_longest_list(edit self, edit slack: Bridge) {
   ids = List.filled_by(max_ids, n => n.zero_pad((max_line_size - 100) / max_ids - 3))
   slack.report("ann", "many lines", "relayed")
-  order = @receive("post").at("order").int()
-  @send(json.object().put("type", "done").put("order", order).put("ids", ids).finish())
-  @send(
-    json.object()
-      .put("type", "message")
-      .put("id", ids[ids.size - 1])
-      .put("speaker", "bob")
-      .put("text", "rewritten")
-      .finish()
-  )
-  if @receive("heard").at("verdict").text() != "echo" { panic("a listed line was relayed") }
+  post = @receive("post")
+  @send_done(post, ids)
+  @send_message(ids[ids.size - 1], "bob", "rewritten")
+  @expect_verdict("echo")
 
-  slack.send(
-    json.object().put("type", "edit").put("id", "{slack.last_id}").put("text", "").finish()
-  )
+  slack.send_edit("{slack.last_id}", "")
   _ = slack.receive("heard")
   if @receive("delete").at("ids").decode<List<Text>>() != ids { panic("the list has changed") }
-}
-
-fn Bridge.say_in(edit self, room: Str, speaker: Str, text: Str) {
-  @send(
-    json.object()
-      .put("type", "message")
-      .put("id", "1")
-      .put("speaker", speaker)
-      .put("text", text)
-      .put("room", room)
-      .finish()
-  )
 }
 
 // Spreads nearly all the text that the hub holds over the most rooms, with the longest names. The
@@ -123,8 +132,8 @@ fn expect_most_rooms(port: net.Port) {
   rooms = List.filled_by(max_rooms, n => n.zero_pad(256))
   var slack = Bridge(port, "slack", 4_000, rooms), discord = Bridge(port, "discord", 40_000, rooms)
   for room in rooms {
-    slack.say_in(room, "ann", room.repeat(120))
-    if slack.receive("heard").at("verdict").text() != "relayed" { panic("wrong verdict") }
+    slack.send_message("1", "ann", room.repeat(120), room: room)
+    slack.expect_verdict("relayed")
   }
 
   var posted = Set<Text>(), echoes = 0
@@ -139,8 +148,8 @@ fn expect_most_rooms(port: net.Port) {
 
     text = notice.at("text").text()
     if text != "<ann> {room.repeat(120)}" or not posted.add(room) { panic("a post is wrong") }
-    discord.say_in(room, "bot", text)
-    discord.send(json.object().put("type", "done").put("order", notice.at("order").int()).finish())
+    discord.send_message("1", "bot", text, room: room)
+    discord.send_done(notice)
   }
 }
 
@@ -156,28 +165,13 @@ fn expect_longest_quotes(port: net.Port) {
     (copy accented, accented),
   ] {
     for (id, text) in [("asked {at}", question), ("answered {at}", answer)] {
-      slack.send(
-        json.object()
-          .put("type", "message")
-          .put("id", id)
-          .put("speaker", "ann")
-          .put("text", text)
-          .put("reply_to", if text == answer { "asked {at}" } else { "nothing" })
-          .put("room", room)
-          .finish()
-      )
+      slack.send_message(id, "ann", text, if text == answer { "asked {at}" } else { "nothing" })
       _ = slack.receive("heard")
 
       post = matrix.receive("post")
       quote = if text == answer { "(re ann: {words}) " } else { "" }
       if post.at("text").text() != "<ann> {quote}{text}" { panic("a quote is wrong") }
-      matrix.send(
-        json.object()
-          .put("type", "done")
-          .put("order", post.at("order").int())
-          .put("ids", [id])
-          .finish()
-      )
+      matrix.send_done(post, [id])
     }
   }
 }
@@ -194,7 +188,7 @@ fn expect_run_stopped(port: net.Port, limit: Int, unit: Str, line: Str, gap: Str
   while posted < text.size {
     post = irc.receive("post")
     posted += post.at("text").text().size - "<ann> ".size
-    irc.send(json.object().put("type", "done").put("order", post.at("order").int()).finish())
+    irc.send_done(post)
   }
 
   began = Clock.monotonic()
@@ -244,13 +238,7 @@ fn main() {
 
   irc.expect_longest_list(edit slack)
 
-  slack.send(
-    json.object()
-      .put("type", "edit")
-      .put("id", "1")
-      .put("text", "x".repeat(max_text_size + 1))
-      .finish()
-  )
+  slack.send_edit("1", "x".repeat(max_text_size + 1))
   if slack.receive("error").at("code").text() != "bad_request" { panic("a long text got in") }
   slack.send("x".repeat(max_line_size + 1))
   if slack.receive("error").at("code").text() != "too_long" { panic("a long line got in") }
