@@ -14,7 +14,7 @@ pub type Key = (Seat, Int)
 // Whether all of an order's post is yet to return, and would return as this line if it's unchanged.
 pub spec fn is_owed(state: State, key: Key, line: Sighting) -> Bool {
   state.awaited.row(key) is some(awaited)
-    and awaited.first_id is none
+    and awaited.given_id is none
     and awaited.held.is_empty()
     and awaited.expectation.is_fresh_for(line)
 }
@@ -110,7 +110,7 @@ pub fn release(edit state: State, seat: Seat, order: Order, id: Id?) -> List<Lin
   var awaited = state.awaited.get(key) else return []
   if id is some(given) {
     is_later = awaited.lines.find_where(line => line.id == given) is some(at) and at > 0
-    if is_later or state.links.get((seat, given))?.role != :relayed {
+    if is_later or state.links.get((seat, given))?.role != :hub_copy {
       lines = cancel(edit state, seat, order)
       expectation = awaited.expectation.restarted()
       state.awaited.put(key, Awaited {
@@ -118,7 +118,7 @@ pub fn release(edit state: State, seat: Seat, order: Order, id: Id?) -> List<Lin
         expectation,
         lines: [],
         held: [],
-        first_id: given,
+        given_id: given,
       })
 
       return lines
@@ -205,8 +205,8 @@ pub fn uncount(edit state: State, seat: Seat, ids: Set<Id>) {
     }
 
     lines = awaited.lines.filter(line => not ids.has(line.id))
-    first_id = if awaited.first_id is some(id) and ids.has(id) { none } else { awaited.first_id }
-    save(edit state, key, Awaited { ..awaited, expectation, lines, first_id })
+    given_id = if awaited.given_id is some(id) and ids.has(id) { none } else { awaited.given_id }
+    save(edit state, key, Awaited { ..awaited, expectation, lines, given_id })
   }
 }
 
@@ -231,7 +231,7 @@ pub spec fn has_row(state: State, key: Key) -> Bool {
 }
 
 fn has_any(awaited: Awaited, ids: Set<Id>) -> Bool {
-  (awaited.first_id is some(id) and ids.has(id)) or awaited.lines.any(line => ids.has(line.id))
+  (awaited.given_id is some(id) and ids.has(id)) or awaited.lines.any(line => ids.has(line.id))
 }
 
 // A line that was taken for the echo of an unanswered order may yet be relayed, so it's kept up to
@@ -301,7 +301,7 @@ pub fn absorb_by_id(edit state: State, seat: Seat, line: Line) -> Bool {
   claim result == expects_id(old state, seat, line.id)
   claim if not result { identical(state, old state) }
 
-  named = state.awaited.all_with_key(it => it.first_id, (seat, line.id)).to_list()
+  named = state.awaited.all_with_key(it => it.given_id, (seat, line.id)).to_list()
   if named.is_empty() { return false }
 
   sighting = Sighting.of(line.speaker, line.text)
@@ -320,14 +320,14 @@ pub fn absorb_by_id(edit state: State, seat: Seat, line: Line) -> Bool {
 // Whether `done` gave this id for a post whose echo is yet to begin.
 pub spec fn expects_id(state: State, seat: Seat, id: Str) -> Bool {
   any key: Key {
-    key.0 == seat and state.awaited.row(key) is some(awaited) and awaited.first_id == id
+    key.0 == seat and state.awaited.row(key) is some(awaited) and awaited.given_id == id
   }
 }
 
 // Whether the line is all of the post that an order made, or is the part of it at `start`.
 pub spec fn expects_text(state: State, key: Key, start: Size, line: Sighting) -> Bool {
   state.awaited.row(key) is some(awaited)
-    and awaited.first_id is none
+    and awaited.given_id is none
     and (awaited.expectation.is_fresh_for(line) or awaited.expectation.goes_on_with(start, line))
 }
 
@@ -336,7 +336,7 @@ pub spec fn expects_text(state: State, key: Key, start: Size, line: Sighting) ->
 pub spec fn rules_out(state: State, seat: Seat, line: Sighting) -> Bool {
   every key: Key {
     if key.0 == seat and state.awaited.row(key) is some(awaited) {
-      awaited.first_id is not none or awaited.expectation.rules_out(line)
+      awaited.given_id is not none or awaited.expectation.rules_out(line)
     }
   }
 }
@@ -584,7 +584,7 @@ fn absorb_out_of_order(edit state: State, seat: Seat, line: Line, sighting: Sigh
         .first_where(((_, other)) => older.expectation.could_have_taken(other.expectation))
       else continue
 
-    prove later_key.0 == seat and later.first_id is none
+    prove later_key.0 == seat and later.given_id is none
     prove state.awaited.row(later_key) is some(row) and identical(row, later)
     prove not later.expectation.rules_out(sighting)
     for taken in older.lines { state.link_copy(seat, taken.id, later.place) }
@@ -611,7 +611,7 @@ fn unnamed(
   state: State,
   seat: Seat,
 ) -> store.Iter<Key, Awaited, store.InMemory, store.ByIndex<Key>> {
-  state.awaited.all_with_key(it => it.first_id, (seat, ""))
+  state.awaited.all_with_key(it => it.given_id, (seat, ""))
 }
 
 fn absorb(edit state: State, key: Key, line: Line, sighting: Sighting) {
@@ -623,7 +623,7 @@ fn absorb(edit state: State, key: Key, line: Line, sighting: Sighting) {
   state.link_copy(key.0, line.id, awaited.place)
   awaited.expectation.absorb(sighting, awaited.expectation.spans_of(sighting))
   awaited.lines.push(line)
-  awaited.first_id = none
+  awaited.given_id = none
   if awaited.expectation.has_begun() { stop_awaiting_blanks(edit state, key) }
   save(edit state, key, awaited)
 }
@@ -646,7 +646,7 @@ fn stop_awaiting_blanks(edit state: State, next: Key) {
 fn save(edit state: State, key: Key, awaited: Awaited) {
   is_over = awaited.expectation.is_met()
     and awaited.expires is not none
-    and awaited.first_id is none
+    and awaited.given_id is none
     and awaited.disputed_line() is none
   if is_over { end(edit state, key, awaited) } else { state.awaited.put(key, awaited) }
 }

@@ -24,20 +24,20 @@ pub fn measure(text: Str, unit: Unit) -> Int {
   text.bytes.sum(byte => weight(unit, byte))
 }
 
-// Returns the size in bytes of the longest start of `text` that fits in `room`.
-pub fn fitting_size(text: Str, room: Size, unit: Unit) -> Size {
+// Returns the size in bytes of the longest start of `text` that fits in `capacity`.
+pub fn fitting_size(text: Str, capacity: Size, unit: Unit) -> Size {
   claim result <= text.size and text.is_boundary(result)
-  claim length(text.bytes[..result], unit) <= room
-  claim if length(text, unit) <= room { result == text.size }
-  claim if room >= max_char_length and text.size > 0 { result > 0 }
+  claim length(text.bytes[..result], unit) <= capacity
+  claim if length(text, unit) <= capacity { result == text.size }
+  claim if capacity >= max_char_length and text.size > 0 { result > 0 }
 
   var used = 0, fits: Size = 0
   while fits < text.size {
-    invariant used == length(text.bytes[..fits], unit) and used <= room
+    invariant used == length(text.bytes[..fits], unit) and used <= capacity
 
     char = first_char(text[fits..])
     used += measure(char, unit)
-    if used > room { break }
+    if used > capacity { break }
     fits += char.size
   }
 

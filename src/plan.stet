@@ -234,7 +234,7 @@ fn Job.write(self, state: State, piece: Piece, before: Progress, after: Progress
   // A late echo can leave an id for a message that's forgotten, even though that post was deleted.
   if @reply_target(before) is some(target) and state.messages.has(target) {
     if @wait_for_id(state, Place { message: target, piece: 0 }) is some(time) { return :wait(time) }
-    reply_to = state.first_id(@seat, target)
+    reply_to = state.id_to_reply_to(@seat, target)
   }
 
   poster = @bridge.profile.poster_for(@message.author)

@@ -6,8 +6,8 @@ import ./split
 pub const name_field = `{name}`
 pub const bridge_field = `{bridge}`
 
-// However small the limit is, a label has this much room for its fields.
-const min_field_room = 8
+// However small the limit is, a label has this capacity for its fields.
+const min_field_capacity = 8
 
 pub type Template = Text
   where it.size <= 256 and it.count(name_field) <= 1 and it.count(bridge_field) <= 1
@@ -26,19 +26,24 @@ pub data Profile {
 pub data Author { name: Text, bridge: Text }
 
 // A label takes at most half of the limit, so its fields share what its other text leaves of that.
-fn Profile.field_room(self) -> Int {
+fn Profile.field_capacity(self) -> Int {
   @limit / 2 - measure(fill(@label, Author { name: "", bridge: "" }), @unit)
 }
 
-pub fn Profile.has_room_for_label(self) -> Bool { @field_room() >= min_field_room }
+pub fn Profile.label_fits(self) -> Bool { @field_capacity() >= min_field_capacity }
 
 // Returns the author as a label shows them, which is shortened if the names are too long.
 pub fn Profile.shown(self, author: Author) -> Author {
-  require @has_room_for_label()
+  require @label_fits()
 
-  room = @field_room()
-  bridge = if @label.contains(bridge_field) { shorten(author.bridge, room / 2, @unit) } else { "" }
-  Author { name: shorten(author.name, room - measure(bridge, @unit), @unit), bridge }
+  capacity = @field_capacity()
+  bridge = if @label.contains(bridge_field) {
+    shorten(author.bridge, capacity / 2, @unit)
+  } else {
+    ""
+  }
+
+  Author { name: shorten(author.name, capacity - measure(bridge, @unit), @unit), bridge }
 }
 
 pub fn Profile.label_for(self, author: Author) -> Text { fill(@label, @shown(author)) }
@@ -57,7 +62,7 @@ pub data Piece { label: Text, quote: Text = "", body: Text }
 pub fn Piece.text(self) -> Text { @label + @quote + @body }
 
 // Returns the piece of `text` that begins at byte `offset`, and moves `offset` to the next one. It
-// has the quote if there's room for that.
+// has the quote if that fits.
 pub fn Profile.next_piece(
   self,
   author: Author,
@@ -75,11 +80,11 @@ pub fn Profile.next_piece(
   }
 
   label = @label_for(author)
-  is_quoted = offered_quote != ""
-    and @has_room_for_quote(label, measure(offered_quote, @unit), text[offset..])
+  is_quoted =
+    offered_quote != "" and @quote_fits(label, measure(offered_quote, @unit), text[offset..])
   quote = if is_quoted { offered_quote } else { "" }
-  room = @limit - measure(label, @unit) - measure(quote, @unit)
-  Piece { label, quote, body: split.next_piece(text, edit offset, room, @unit) }
+  capacity = @limit - measure(label, @unit) - measure(quote, @unit)
+  Piece { label, quote, body: split.next_piece(text, edit offset, capacity, @unit) }
 }
 
 // Whether `body` is the first piece of `text`, if that follows a quote of this length.
@@ -93,17 +98,17 @@ pub fn Profile.is_first_piece(
   claim if result { text.starts_with(body) and text.is_boundary(body.size) }
 
   label = @label_for(author)
-  if text == "" or not @has_room_for_quote(label, quote_length, text) { return false }
+  if text == "" or not @quote_fits(label, quote_length, text) { return false }
   var offset: Size = 0
   split.next_piece(text, edit offset, @limit - measure(label, @unit) - quote_length, @unit) == body
 }
 
 // A quote shares the label's half of the limit, and is never the reason that an emoji is parted.
-fn Profile.has_room_for_quote(self, label: Str, quote_length: Size, text: Str) -> Bool {
+fn Profile.quote_fits(self, label: Str, quote_length: Size, text: Str) -> Bool {
   label_length = measure(label, @unit)
-  room = @limit - label_length
+  capacity = @limit - label_length
   first = measure(unicode.first_graphemes(text, 1), @unit)
-  label_length + quote_length <= @limit / 2 and not (room - quote_length < first <= room)
+  label_length + quote_length <= @limit / 2 and not (capacity - quote_length < first <= capacity)
 }
 
 // A name that contains a field isn't filled in again.
@@ -113,8 +118,8 @@ fn fill(template: Str, author: Author) -> Text {
     .join(author.name)
 }
 
-fn shorten(text: Str, room: Size, unit: Unit) -> Str {
-  most = fitting_size(text, room, unit)
+fn shorten(text: Str, capacity: Size, unit: Unit) -> Str {
+  most = fitting_size(text, capacity, unit)
   whole = unicode.grapheme_start(text, most)
   text[..if whole > 0 { whole } else { most }]
 }

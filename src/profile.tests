@@ -29,8 +29,8 @@ test "a long name is shortened, so that it leaves half of the limit for the text
   expect posts(labeled(`<{name}@{bridge}> `, 24), "annabelle", "hi") == ["<anna@slac> hi"]
 }
 
-expect labeled(`<{name}> `, 22).has_room_for_label()
-expect not labeled(`<{name}> `, 21).has_room_for_label()
+expect labeled(`<{name}> `, 22).label_fits()
+expect not labeled(`<{name}> `, 21).label_fits()
 
 test "a label never takes more than half of the limit" (author: Author, spare: u8, unit: Unit) {
   profile = labeled(each(`{name}`, `「{name}@{bridge}」`, `{bridge}: `), 30 + Int(spare), unit)

@@ -3,10 +3,10 @@ import unicode
 import ./length { Unit, fitting_size, length, max_char_length }
 
 // How much of a piece is left for the text, once it has its label.
-pub type Room = Size where it >= max_char_length
+pub type Capacity = Size where it >= max_char_length
 
 // Returns the piece of `text` that begins at byte `offset`, and moves `offset` to the next one.
-pub fn next_piece(text: Str, edit offset: Size, room: Room, unit: Unit) -> Text {
+pub fn next_piece(text: Str, edit offset: Size, capacity: Capacity, unit: Unit) -> Text {
   require offset < text.size and text.is_boundary(offset)
 
   // Nothing is lost, added or reordered, and the end of the text is always reached.
@@ -17,22 +17,22 @@ pub fn next_piece(text: Str, edit offset: Size, room: Room, unit: Unit) -> Text 
   claim text.is_boundary(offset)
 
   // The piece fits, and what fits isn't split.
-  claim length(result, unit) <= room
-  claim if length(text.bytes[old offset..], unit) <= room { offset == text.size }
+  claim length(result, unit) <= capacity
+  claim if length(text.bytes[old offset..], unit) <= capacity { offset == text.size }
 
   rest = text[offset..]
-  size = piece_size(rest, room, unit)
+  size = piece_size(rest, capacity, unit)
   offset += size
   rest[..size]
 }
 
-fn piece_size(text: Str, room: Room, unit: Unit) -> Size {
+fn piece_size(text: Str, capacity: Capacity, unit: Unit) -> Size {
   require not text.is_empty()
   claim 0 < result <= text.size and text.is_boundary(result)
-  claim length(text.bytes[..result], unit) <= room
-  claim if length(text, unit) <= room { result == text.size }
+  claim length(text.bytes[..result], unit) <= capacity
+  claim if length(text, unit) <= capacity { result == text.size }
 
-  most = fitting_size(text, room, unit)
+  most = fitting_size(text, capacity, unit)
   if most == text.size { return most }
 
   // What a reader sees as one character, such as a family emoji, may be several of Unicode's. Those

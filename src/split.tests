@@ -1,6 +1,6 @@
-fn pieces(text: Str, room: Room, unit: Unit = :bytes) -> List<Text> {
+fn pieces(text: Str, capacity: Capacity, unit: Unit = :bytes) -> List<Text> {
   var found = List<Text>(), offset: Size = 0
-  while offset < text.size { found.push(next_piece(text, edit offset, room, unit)) }
+  while offset < text.size { found.push(next_piece(text, edit offset, capacity, unit)) }
   found
 }
 
@@ -43,8 +43,8 @@ test "what a reader sees as one character stays whole" (
 }
 
 test "any text's pieces fit, and add up to it" (text: Text, spare: u8, unit: Unit) {
-  room = 4 + spare % 16
-  found = pieces(text, room, unit)
+  capacity = 4 + spare % 16
+  found = pieces(text, capacity, unit)
   expect found.join("") == text
   for piece in found {
     measured = match unit {
@@ -53,6 +53,6 @@ test "any text's pieces fit, and add up to it" (text: Text, spare: u8, unit: Uni
       :utf16 => piece.utf16_size()
     }
 
-    expect 0 < measured <= room
+    expect 0 < measured <= capacity
   }
 }

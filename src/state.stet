@@ -60,7 +60,8 @@ pub data Presence {
 }
 
 // The id of a copy that has been deleted is kept, so that a late echo or reply is still understood.
-pub type Role = original | relayed | deleted
+pub type Role = original | hub_copy | deleted
+pub Role is store.Row { hub_copy as "relayed" }
 
 // What one of a service's ids stands for.
 // A piece has several if the service split it again, and `rank` keeps those in order.
@@ -89,22 +90,24 @@ pub data Awaited {
   expectation: Expectation,
   lines: List<Line> = [],  // What has been taken for it so far.
   held: List<Id> = [],  // Those that don't count, and are heard again when the order is answered.
-  first_id: Id? = none,  // The id that its first line will have, if that's known and yet to come.
+  given_id: Id? = none,  // Its first line's, from `done`, until that line comes.
   expires: Duration? = none,  // By the seat's clock. It's none until the post has been made.
   disputed: Id? = none,  // A line that's all of this post, but may yet be an older one's start.
 }
+
+pub Awaited is store.Row { given_id as "first_id" }
 
 pub fn Awaited.disputed_line(self) -> Line? {
   id = try @disputed
   @lines.first_where(line => line.id == id)
 }
 
-// An echo that has no `first_id` is listed under "".
-pub data AwaitedIndexes { first_id: store.Index<(Seat, Text)>, disputed: store.Index<Seat> }
+// An echo that has no `given_id` is listed under "".
+pub data AwaitedIndexes { given_id: store.Index<(Seat, Text)>, disputed: store.Index<Seat> }
 
 pub AwaitedIndexes is store.Indexes<(Seat, Int), Awaited> {
   fn add_keys(edit self, key: (Seat, Int), awaited: Awaited) {
-    @first_id.add((key.0, awaited.first_id else ""))
+    @given_id.add((key.0, awaited.given_id else ""))
     if awaited.disputed is not none { @disputed.add(key.0) }
   }
 }
@@ -472,7 +475,7 @@ pub fn State.ids_at(self, seat: Seat, place: Place) -> List<Id> {
 }
 
 // Returns the id that a reply to a message should name on this bridge.
-pub fn State.first_id(self, seat: Seat, number: MessageNumber) -> Id? {
+pub fn State.id_to_reply_to(self, seat: Seat, number: MessageNumber) -> Id? {
   claim if result is some(id) { @place_of(seat, id)?.message == number }
   claim if result is none {
     every id: Id { @place_of(seat, id)?.message != number }
@@ -495,7 +498,7 @@ pub fn State.link_copy(edit self, seat: Seat, id: Id, place: Place) {
 
   lines = @links.all_by(it => it.place).under((seat, place.message, place.piece))
   rank = if lines.reversed().limit(1).values() is [last] { last.rank + 1 } else { 0 }
-  @links.put((seat, id), Link { place, role: :relayed, rank })
+  @links.put((seat, id), Link { place, role: :hub_copy, rank })
 }
 
 pub spec fn State.is_copy_or_original(self, seat: Seat, id: Str, place: Place) -> Bool {

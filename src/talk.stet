@@ -151,7 +151,7 @@ fn sign_in(edit connection: listener.Connection, tokens: config.Tokens) -> Sessi
   }
 
   profile = hello.profile()
-  if not profile.has_room_for_label() {
+  if not profile.label_fits() {
     fail Problem { code: :bad_request, detail: "the label is too long for the limit" }
   }
 

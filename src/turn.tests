@@ -400,7 +400,7 @@ fn World.apply(edit self, event: Event) {
     :obey(service) => _ = @obey(service)
     :report(service) => _ = @report(service)
     :refuse(service) => _ = @obey(service, refuses: true)
-    :hello(service, limit) => @hello(service, limit + @quote_room())
+    :hello(service, limit) => @hello(service, limit + @quote_allowance())
     :switch(service) => if not @listers.add(service) { @listers.swap_remove(service) }
     :wait(delay) => @wait(delay.time)
     :outage => @outage()
@@ -408,7 +408,7 @@ fn World.apply(edit self, event: Event) {
 }
 
 // With this added to its limit, a service has room for some phrases' quotes, and splits others.
-fn World.quote_room(self) -> Size {
+fn World.quote_allowance(self) -> Size {
   if @wants_quotes { 26 } else { 0 }
 }
 
@@ -454,7 +454,10 @@ fn expect_agreement_after(
   wants_quotes: Bool = false,
 ) {
   var world = World { fates, memory, wants_quotes }
-  for service in Service.all { world.hello(service, service.limit + world.quote_room()) }
+  for service in Service.all {
+    world.hello(service, service.limit + world.quote_allowance())
+  }
+
   for event in events { world.apply(event) }
   world.settle()
 
