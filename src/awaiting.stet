@@ -272,6 +272,16 @@ fn revise(edit lines: List<Line>, change: Edit) {
   }
 }
 
+// Whether a post or an edit may yet return from the bridge, in any room.
+pub fn expects_any_from(state: State, bridge: Str) -> Bool {
+  state.seats.all().keys().any(seat => {
+    seat.bridge == bridge
+      and (state.orders.has(seat)
+        or state.awaited.count_under(seat) > 0
+        or state.listings.count_under(seat) > 0)
+  })
+}
+
 // Returns how long it is from the seat's last turn until one of its echoes is overdue.
 pub fn time_left(state: State, seat: Seat) -> Duration? {
   [key] = state.awaited.all().under(seat).limit(1).keys() else return none

@@ -1,4 +1,7 @@
-// All that the hub remembers, and the rules that every change to it has to follow.
+// The tables that the hub saves, and the rules that every change to them has to follow. The parts
+// have the ways to read and change them.
+part state/clocks, state/links, state/messages, state/seats
+
 import server/saved_state
 import server/store
 import ./echo { Expectation }
@@ -46,9 +49,6 @@ pub data Bridge {
 }
 
 pub Bridge is store.Row { old_order as "pending" }
-
-// The machine's clock may be set back, but a bridge's never goes back.
-pub fn Bridge.clock_at(self, now: Moment) -> Duration { @clock + max(now - @last_active, 0s) }
 
 // A bridge's time in one room.
 pub data Presence {
@@ -284,131 +284,6 @@ pub spec fn State.has_audiences_of(self, before: State) -> Bool {
 
 pub proof fn keeps_audiences_at_first() { claim State {}.keeps_audiences() }
 
-// One connection of a bridge.
-pub data Session { bridge: Text, number: Int }
-
-pub fn State.bridge(self, name: Str) -> Bridge {
-  @bridges.get(name) else panic("a bridge that has said hello is never removed")
-}
-
-pub fn State.profile(self, seat: Seat) -> Profile { @bridge(seat.bridge).profile }
-
-pub fn State.presence(self, seat: Seat) -> Presence {
-  @seats.get(seat) else panic("a seat is never removed")
-}
-
-pub fn State.clock(self, seat: Seat) -> Duration { @presence(seat).clock }
-
-// Whether the bridge's latest hello had the room.
-pub fn State.is_present(self, seat: Seat) -> Bool {
-  @seats.get(seat) is some(presence) and presence.session == @bridge(seat.bridge).session
-}
-
-// Returns the bridges that are in a room, whether or not they're connected.
-pub fn State.members(self, room: Room) -> List<Text> {
-  claim every bridge: Text {
-    result.has(bridge) == (@bridges.row(bridge) is not none and @is_present(Seat { bridge, room }))
-  }
-
-  @bridges.all().keys().filter(bridge => @is_present(Seat { bridge, room }))
-}
-
-// Returns the bridges that were in the room when a line was first heard, which may be now.
-pub fn State.witnesses(self, room: Room, line: Line) -> List<Text> {
-  line.witnesses else @members(room)
-}
-
-// Returns the room as the seat's bridge is told it.
-pub fn State.shown_room(self, seat: Seat) -> Room? {
-  if @bridge(seat.bridge).names_rooms { seat.room } else { none }
-}
-
-pub fn State.greet(
-  edit self,
-  name: Str,
-  profile: Profile,
-  now: Moment,
-  rooms: Rooms? = none,
-) -> Session {
-  claim if (old self).keeps_audiences() { @keeps_audiences() }
-
-  // The bridge is then in just the rooms that it listed.
-  claim if (old self).keeps_audiences() {
-    every room: Room {
-      @is_present(Seat { bridge: name, room })
-        == if rooms is some(listed) { listed.has(room) } else { room == main_room }
-    }
-  }
-
-  if not @bridges.has(name) {
-    @bridges.insert(name, Bridge { profile, names_rooms: rooms is not none, last_active: now })
-  } else {
-    _ = @bridges.update(name, bridge => {
-      bridge.profile = profile
-      bridge.names_rooms = rooms is not none
-      bridge.session += 1
-      bridge.last_active = now
-    })
-  }
-
-  bridge = @bridge(name)
-  for room in (rooms else [main_room]) {
-    seat = Seat { bridge: name, room }
-    clock = @seats.get(seat)?.clock else 0s
-    @seats.put(seat, Presence { session: bridge.session, clock, lag: bridge.clock - clock })
-  }
-
-  Session { bridge: name, number: bridge.session }
-}
-
-pub fn State.tick(edit self, name: Str, now: Moment) {
-  claim if (old self).keeps_audiences() { @keeps_audiences() }
-
-  _ = @bridges.update(name, bridge => {
-    bridge.clock = bridge.clock_at(now)
-    bridge.last_active = now
-  })
-}
-
-// Brings a seat's clock up to its bridge's. It stands still while the bridge is out of the room.
-pub fn State.tick_seat(edit self, seat: Seat) {
-  if not @is_present(seat) { return }
-  clock = @bridge(seat.bridge).clock
-  _ = @seats.update(seat, presence => { presence.clock = clock - presence.lag })
-}
-
-pub fn State.is_current(self, session: Session) -> Bool {
-  @bridge(session.bridge).session == session.number
-}
-
-// Whether a post or an edit may yet return from the bridge, in any room.
-pub fn State.awaits_echo_from(self, bridge: Str) -> Bool {
-  @seats.all().keys().any(seat => {
-    seat.bridge == bridge
-      and (@orders.has(seat) or @awaited.count_under(seat) > 0 or @listings.count_under(seat) > 0)
-  })
-}
-
-pub fn State.message(self, number: MessageNumber) -> Message {
-  @messages.get(number) else panic("no row refers to a message that's gone")
-}
-
-// Any change to a room's messages has to be followed by this.
-pub fn State.recount(edit self, room: Room) {
-  [oldest] =
-    @messages.all_with_key(it => it.room, room).limit(1).keys() else return @usage.remove(room)
-  @usage.put(room, Usage {
-    messages: @messages.count_by(it => it.room, room),
-    text_size: @messages.sum_by(it => it.room, room),
-    oldest,
-  })
-}
-
-// Whether a bridge has yet to go through a message, from its start.
-pub spec fn State.is_due(self, seat: Seat, number: MessageNumber) -> Bool {
-  @backlog.row((seat, number)) == Progress {}
-}
-
 // Whether the other seats have the same ids and orders as before, owe the same echoes, and have no
 // less to post.
 pub spec fn State.spares_others(self, before: State, seat: Seat) -> Bool {
@@ -424,111 +299,4 @@ pub spec fn State.spares_others(self, before: State, seat: Seat) -> Bool {
     and every other: Seat {
       if other != seat { @orders.row(other) == before.orders.row(other) }
     }
-}
-
-// Has each bridge in the message's audience bring its copy up to date.
-pub fn State.schedule_everywhere(edit self, number: MessageNumber) {
-  claim if (old self).keeps_audiences() { @keeps_audiences() }
-  claim every key: (Seat, Int) {
-    @backlog.row(key) == (old self).backlog.row(key) or @is_due(key.0, key.1)
-  }
-
-  claim @messages.row(number) is some(message) and every seat: Seat {
-    if message.is_for(seat) { @is_due(seat, number) }
-  }
-
-  message = @message(number)
-  for bridge in message.audience {
-    @backlog.put((Seat { bridge, room: message.room }, number), Progress {})
-  }
-}
-
-// Returns the keys in `posted` of one piece and those that follow it in its message.
-pub fn State.posted_from(self, seat: Seat, first: Place) -> List<(Seat, MessageNumber, Int)> {
-  claim every key in result { key.2 >= first.piece }
-
-  @posted.all().under((seat, first.message)).keys().filter(key => key.2 >= first.piece)
-}
-
-// The piece that an id stands for on a bridge's service, unless that post has been deleted.
-pub spec fn State.place_of(self, seat: Seat, id: Str) -> Place? {
-  link = try @links.row((seat, id))
-  if link.role is :deleted { none } else { link.place }
-}
-
-// Returns the ids that one piece has on a bridge's service, in order.
-pub fn State.ids_at(self, seat: Seat, place: Place) -> List<Id> {
-  claim every id: Id { result.has(id) == (@place_of(seat, id) == place) }
-
-  var ids = List<Id>()
-  rows = @links.all_by(it => it.place).under((seat, place.message, place.piece)).to_list()
-  prove every (key, link) in rows { @links.row(key) is some(found) and identical(found, link) }
-  prove every (key, link) in rows { key.0 == seat and link.place == place }
-  for at, (key, link) in rows {
-    invariant every id in ids { @place_of(seat, id) == place }
-    invariant every i in 0..at { rows[i].1.role is :deleted or ids.has(rows[i].0.1) }
-
-    if link.role is not :deleted { ids.push(key.1) }
-  }
-
-  ids
-}
-
-// Returns the id that a reply to a message should name on this bridge.
-pub fn State.id_to_reply_to(self, seat: Seat, number: MessageNumber) -> Id? {
-  claim if result is some(id) { @place_of(seat, id)?.message == number }
-  claim if result is none {
-    every id: Id { @place_of(seat, id)?.message != number }
-  }
-
-  for row in @links.all_by(it => it.place).under((seat, number)) {
-    if row.value().role is not :deleted { return row.key().1 }
-  }
-
-  none
-}
-
-// Records that `id` is the hub's own post. An original is never taken for one.
-pub fn State.link_copy(edit self, seat: Seat, id: Id, place: Place) {
-  claim @links.row((seat, id)) is some(link) and (link.place == place or link.role is :original)
-
-  if @links.get((seat, id)) is some(known) and (known.place == place or known.role is :original) {
-    return
-  }
-
-  lines = @links.all_by(it => it.place).under((seat, place.message, place.piece))
-  rank = if lines.reversed().limit(1).values() is [last] { last.rank + 1 } else { 0 }
-  @links.put((seat, id), Link { place, role: :hub_copy, rank })
-}
-
-pub spec fn State.is_copy_or_original(self, seat: Seat, id: Str, place: Place) -> Bool {
-  @place_of(seat, id) == place or @links.row((seat, id))?.role == :original
-}
-
-// Records that these ids are the hub's own posts, in this order. An original stays one.
-pub fn State.link_all(edit self, seat: Seat, ids: [Id], place: Place) {
-  claim @spares_others(old self, seat)
-  claim every id in ids { @is_copy_or_original(seat, id, place) }
-  claim every id: Id {
-    if not ids.has(id) or (old self).links.row((seat, id))?.role == :original {
-      @links.row((seat, id)) == (old self).links.row((seat, id))
-    }
-  }
-
-  for id in ids {
-    // A new link goes last.
-    if @links.get((seat, id))?.role != :original { @links.remove((seat, id)) }
-    @link_copy(seat, id, place)
-  }
-}
-
-pub fn State.mark_deleted(edit self, seat: Seat, ids: [Id]) {
-  claim @spares_others(old self, seat)
-  claim every key: (Seat, Text) {
-    (@links.row(key) is none) == ((old self).links.row(key) is none)
-  }
-
-  for id in ids {
-    _ = @links.update((seat, id), link => { link.role = :deleted })
-  }
 }

@@ -9,6 +9,7 @@ import server/listener
 import server/rules
 import server/saved_state
 import ./agenda
+import ./awaiting
 import ./protocol { Notice, Problem, Request, Welcome, max_line_size }
 import ./room { Room }
 import ./state { Order, Session, State, database }
@@ -112,7 +113,10 @@ fn Peer.listen(
 
   next = connection.read_line_or(max_line_size, news.key, () => news.is_due()) catch :too_long {
     // A service can make an echo any length, and the bridge would only send it again.
-    if not database.state().awaits_echo_from(@session.bridge) { fail listener.EndReason.too_long }
+    if not awaiting.expects_any_from(database.state(), @session.bridge) {
+      fail listener.EndReason.too_long
+    }
+
     connection.skip_line()
     tell(edit connection, :error(Problem { code: :too_long }))
     return
