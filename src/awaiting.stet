@@ -42,7 +42,7 @@ pub fn hold(edit state: State, seat: Seat, line: Line) -> Bool {
   key: Key = (seat, order.number)
   var awaited = state.awaited.get(key) else return false
   sighting = Sighting.of(line.speaker, line.text)
-  if not marks.is_form_of(sighting.speaker, awaited.expectation.poster) { return false }
+  if not marks.is_form_of(sighting.speaker, awaited.expectation.post.poster) { return false }
 
   // Any of the earlier lines may have been the echo's, so none of them uses anything up.
   var open = awaited.expectation.restarted()
@@ -76,7 +76,7 @@ pub spec fn are_unlinked(state: State, seat: Seat, lines: [Line]) -> Bool {
 pub spec fn is_posting_as(state: State, seat: Seat, speaker: Str) -> Bool {
   state.orders.row(seat) is some(order)
     and state.awaited.row((seat, order.number)) is some(awaited)
-    and marks.is_form_of(speaker, awaited.expectation.poster)
+    and marks.is_form_of(speaker, awaited.expectation.post.poster)
 }
 
 // Whether a line was taken for an echo, but may be relayed after all when the bridge answers its
@@ -355,7 +355,7 @@ pub spec fn rules_out(state: State, seat: Seat, line: Sighting) -> Bool {
 // original stays one.
 pub spec fn is_linked_to(before: State, after: State, key: Key, id: Str, speaker: Str) -> Bool {
   before.awaited.row(key) is some(awaited)
-    and marks.is_form_of(speaker, awaited.expectation.poster)
+    and marks.is_form_of(speaker, awaited.expectation.post.poster)
     and after.links.row((key.0, id)) is some(link)
     and (link.place == awaited.place or link.role is :original)
 }
@@ -457,7 +457,7 @@ fn find_fits(state: State, seat: Seat, sighting: Sighting) -> List<Fit> {
   claim every fit in result {
     fit.key.0 == seat
       and state.awaited.row(fit.key) is some(awaited)
-      and marks.is_form_of(sighting.speaker, awaited.expectation.poster)
+      and marks.is_form_of(sighting.speaker, awaited.expectation.post.poster)
   }
 
   claim every key: Key {
@@ -483,7 +483,7 @@ fn find_fits(state: State, seat: Seat, sighting: Sighting) -> List<Fit> {
         likeness: awaited.expectation.likeness(sighting, spans),
         share: awaited.expectation.share(sighting, spans),
         hidden_size: awaited.expectation.hidden_size(sighting, spans),
-        label: awaited.expectation.label,
+        label: awaited.expectation.post.label,
         has_begun: awaited.expectation.has_begun(),
         adds_starts: not awaited.expectation.allows_after(spans),
       }
@@ -644,7 +644,7 @@ fn stop_awaiting_blanks(edit state: State, next: Key) {
   [key] = state.awaited.all().under(next.0).before(next).reversed().limit(1).keys() else return
   is_over = state.awaited.read(key, awaited => {
     awaited.expectation.is_back()
-      and not awaited.expectation.ends_with_blank_line
+      and not awaited.expectation.post.blank_end.has_line_break
       and awaited.disputed_line() is none
   })
 

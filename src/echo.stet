@@ -2,6 +2,8 @@
 //
 // An echo is one or more lines from the name that the post was made under. Each line may have a
 // label and marks of a cut, and the rest of it is the next part of the post.
+part echo/saved
+
 import server/store
 import ./marks { Gist, gist }
 import ./profile { Author, Piece, Profile, name_field }
@@ -38,34 +40,42 @@ pub fn Sighting.of(speaker: Str, text: Str) -> Sighting {
   }
 }
 
-// A stretch of a body that repeats itself so much that the echo may have got to anywhere in it.
-data Run { first: Size, last: Size }
-
 // The echo of one post.
-pub type Expectation {
-  pub readonly poster: Gist,
-  pub readonly label: Gist,
-  name: Gist,                   // The author's, which any other label has to contain.
-  needs_label: Bool,            // Without one, the first line would look like a person's own words.
-  has_had_label: Bool = false,  // Whether a line has brought the label and nothing else.
-  first_label: Gist? = none,    // The label of its first line, once that has been counted.
-  pub readonly body: Gist,
-  quote_size: Size = 0,  // How much of the body's start is a quote of the post's parent.
-  pub readonly ends_with_blank_line: Bool,
-  line_breaks: List<Size> = [],  // Where in the body the post has them, in order.
+pub type Expectation { pub readonly post: PostGist, progress: EchoProgress }
 
-  // Whether there's nothing to read in its first and last characters, as in a space or an accent.
-  starts_blank: Bool = false,
-  ends_blank: Bool = false,
-  blank_end: Size = 0,        // How many such bytes the post ends with. Older data doesn't say.
-  has_had_end: Bool = false,  // Whether those have returned with its last words.
-
-  starts: Set<Size> = Set.of([0]),  // Where in the body the next line may begin.
-  run: Run? = none,                 // It may also begin anywhere in this.
-  pub readonly unheard: Size,       // How many bytes of the body are still to return.
+// A post, ready to be compared. It stays the same while its echo returns.
+pub data PostGist {
+  poster: Gist,
+  label: Gist,
+  name: Gist,         // The author's, which any other label has to contain.
+  needs_label: Bool,  // Without one, the first line would look like a person's own words.
+  body: Gist,
+  quote_size: Size,         // How much of the body's start is a quote of the post's parent.
+  line_breaks: List<Size>,  // Where in the body the post has them, in order.
+  // Whether its first character has nothing to read, like a space or an accent.
+  starts_blank: Bool,
+  blank_end: BlankEnd,
 }
 
-pub Expectation is store.Row
+// The characters with nothing to read that end a post. They aren't in its body, but a service may
+// return them as a line of their own.
+pub data BlankEnd { size: Size, has_line_break: Bool }
+
+// The oldest data has line breaks with no size.
+fn BlankEnd.exists(self) -> Bool { @size > 0 or @has_line_break }
+
+// How far an echo has got. The defaults are those of one that hasn't begun.
+data EchoProgress {
+  unheard: Size,                    // How many bytes of the body are still to return.
+  starts: Set<Size> = Set.of([0]),  // Where in the body the next line may begin.
+  run: Run? = none,                 // It may also begin anywhere in this.
+  first_label: Gist? = none,        // The label of its first line, once that has been counted.
+  has_had_label: Bool = false,      // Whether a line has brought the label and nothing else.
+  has_had_blank_end: Bool = false,  // Whether that has returned with the post's last words.
+}
+
+// A stretch of a body that repeats itself so much that the echo may have got to anywhere in it.
+data Run { first: Size, last: Size }
 
 pub fn Expectation.new(profile: Profile, author: Author, piece: Piece) -> Expectation {
   claim result.is_fresh_for(Sighting.of(profile.poster_for(author), piece.text()))
@@ -79,20 +89,22 @@ pub fn Expectation.new(profile: Profile, author: Author, piece: Piece) -> Expect
 
   // A service cuts a quote as it does any text, and keeps it when it changes the label.
   text = piece.quote + piece.body
-  Expectation {
+  post = PostGist {
     poster: gist(profile.poster_for(author)),
     label,
     name: gist(profile.shown(author).name),
     needs_label: profile.is_shared and label != "" and not profile.posts_as.contains(name_field),
     body,
     quote_size: gist(piece.quote).size,
-    ends_with_blank_line: text[text.trim_end().size..].has('\n'),
     line_breaks: line_breaks(text, body),
     starts_blank: marks.starts_blank(text),
-    ends_blank: marks.blank_end(text) > 0,
-    blank_end: marks.blank_end(piece.text()),
-    unheard: body.size,
+    blank_end: BlankEnd {
+      size: marks.blank_end(piece.text()),
+      has_line_break: text[text.trim_end().size..].has('\n'),
+    },
   }
+
+  Expectation { post, progress: EchoProgress { unheard: body.size } }
 }
 
 // Returns where the line breaks of `text` lie in `body`, which ends with its gist.
@@ -110,53 +122,55 @@ fn line_breaks(text: Str, body: Gist) -> List<Size> {
 // Whether none of the post has returned, and the line is all of it, under the name that it was made
 // under.
 pub spec fn Expectation.is_fresh_for(self, line: Sighting) -> Bool {
-  line.speaker == @poster
-    and line.text == @label + @body
-    and @starts.has(0)
-    and @unheard == @body.size
-    and @first_label is none
-    and (@label != "" or not @needs_label)
+  line.speaker == @post.poster
+    and line.text == @post.label + @post.body
+    and @progress.starts.has(0)
+    and @progress.unheard == @post.body.size
+    and @progress.first_label is none
+    and (@post.label != "" or not @post.needs_label)
 }
 
 // Whether the line is the post's label and then some of the post from `start`, as the first line of
 // a shortened or split echo is. A later line may do without the label.
 pub spec fn Expectation.goes_on_with(self, start: Size, line: Sighting) -> Bool {
-  marks.is_form_of(line.speaker, @poster)
+  marks.is_form_of(line.speaker, @post.poster)
     and @may_start_at(start)
     and ((start > 0 and @has_part(start, line.text))
-      or (line.text.starts_with(@label)
-        and (@label != "" or not @needs_label)
-        and @has_part(start, line.text.bytes[@label.size..])))
+      or (line.text.starts_with(@post.label)
+        and (@post.label != "" or not @post.needs_label)
+        and @has_part(start, line.text.bytes[@post.label.size..])))
 }
 
 // Whether the line is under another name, or all of the post has returned. If only its words have,
 // a label and just half of a character may still be its blank end.
 pub spec fn Expectation.rules_out(self, line: Sighting) -> Bool {
-  not marks.is_form_of(line.speaker, @poster)
+  not marks.is_form_of(line.speaker, @post.poster)
     or @is_met()
-    or (@unheard == 0
-      and @first_label is some(known)
-      and not marks.is_broken_from(line.text, max(known.size, @label.size)))
+    or (@progress.unheard == 0
+      and @progress.first_label is some(known)
+      and not marks.is_broken_from(line.text, max(known.size, @post.label.size)))
 }
 
 // The same for a line that's read as `label` and then `text`.
 spec fn Expectation.is_used_up(self, label: Str, text: Str) -> Bool {
-  @unheard == 0
-    and @first_label is some(known)
-    and (label.size > max(known.size, @label.size) or not marks.is_broken_from(text, 0))
+  @progress.unheard == 0
+    and @progress.first_label is some(known)
+    and (label.size > max(known.size, @post.label.size) or not marks.is_broken_from(text, 0))
 }
 
 spec fn Expectation.may_start_at(self, start: Size) -> Bool {
-  @starts.has(start) or @is_in_run(start)
+  @progress.starts.has(start) or @is_in_run(start)
 }
 
 // Only a first line begins at 0, and that has rules of its own.
 fn Expectation.is_in_run(self, start: Size) -> Bool {
-  start > 0 and @run is some(run) and run.first <= start <= run.last
+  start > 0 and @progress.run is some(run) and run.first <= start <= run.last
 }
 
 spec fn Expectation.has_part(self, start: Size, part: [u8]) -> Bool {
-  start <= @body.size and 0 < part.size <= @unheard and @body.bytes[start..].starts_with(part)
+  start <= @post.body.size
+    and 0 < part.size <= @progress.unheard
+    and @post.body.bytes[start..].starts_with(part)
 }
 
 // The part of a body that a line repeats, and what the line has before that.
@@ -180,7 +194,7 @@ pub fn earliest_words(spans: [Span]) -> List<Span> {
 pub fn Expectation.spans_of(self, line: Sighting) -> List<Span> {
   // Nobody else's words are taken for an echo, and nor is more than is still to return.
   claim if @rules_out(line) { result.is_empty() }
-  claim every span in result { span.size() <= @unheard }
+  claim every span in result { span.size() <= @progress.unheard }
 
   // The post is recognized if it's unchanged, and so is each part of it in turn.
   claim if @is_fresh_for(line) { not result.is_empty() }
@@ -188,7 +202,7 @@ pub fn Expectation.spans_of(self, line: Sighting) -> List<Span> {
     if @goes_on_with(start, line) { not result.is_empty() }
   }
 
-  if @is_met() or not marks.is_form_of(line.speaker, @poster) { return [] }
+  if @is_met() or not marks.is_form_of(line.speaker, @post.poster) { return [] }
 
   var spans = List<Span>()
   sizes = @label_sizes(line.text, line.spaces)
@@ -206,10 +220,10 @@ pub fn Expectation.spans_of(self, line: Sighting) -> List<Span> {
     // words.
     label = line.text[..size]
     hides_words = spans.any(span => span.start == 0 and 0 < span.end <= size - span.label.size)
-    if hides_words and label != @label and label != @first_label { continue }
+    if hides_words and label != @post.label and label != @progress.first_label { continue }
 
     // If marks were counted as text, only a longer label may leave room for the last line.
-    searches_run = at < max_searched_labels or line.text.size > @unheard
+    searches_run = at < max_searched_labels or line.text.size > @progress.unheard
     spans.append(@spans_after(label, line.text[size..], searches_run))
   }
 
@@ -219,15 +233,17 @@ pub fn Expectation.spans_of(self, line: Sighting) -> List<Span> {
 // Whether a line that's `label` and then `text` is plainly the part of the post at `start`.
 spec fn Expectation.fits(self, start: Size, label: [u8], text: [u8]) -> Bool {
   @may_start_at(start)
-    and (start > 0 or label.size > 0 or not @needs_label)
+    and (start > 0 or label.size > 0 or not @post.needs_label)
     and (@has_part(start, text)
-      or (@starts.has(start) and text.size == 0 and label == @label.bytes))
+      or (@progress.starts.has(start) and text.size == 0 and label == @post.label.bytes))
 }
 
-fn Expectation.usual_label_size(self) -> Size { max(@first_label?.size else 0, @label.size) }
+fn Expectation.usual_label_size(self) -> Size {
+  max(@progress.first_label?.size else 0, @post.label.size)
+}
 
 fn Expectation.spans_after(self, label: Str, text: Str, searches_run: Bool) -> List<Span> {
-  claim every span in result { span.size() <= @unheard }
+  claim every span in result { span.size() <= @progress.unheard }
   claim every start: Size {
     if searches_run and @fits(start, label, text) { result.size > 0 }
   }
@@ -236,8 +252,8 @@ fn Expectation.spans_after(self, label: Str, text: Str, searches_run: Bool) -> L
 
   var spans = List<Span>()
   readings = marks.readings_of_later(text)
-  for start in @starts {
-    invariant every done in @starts {
+  for start in @progress.starts {
+    invariant every done in @progress.starts {
       if not _rest.has(done) and @fits(done, label, text) { spans.size > 0 }
     }
 
@@ -247,16 +263,16 @@ fn Expectation.spans_after(self, label: Str, text: Str, searches_run: Bool) -> L
       @spans_from(start, label, text, readings)
     }
 
-    spans.append(found.filter(span => span.size() <= @unheard))
+    spans.append(found.filter(span => span.size() <= @progress.unheard))
   }
 
-  if searches_run and @run is not none { spans.append(@spans_in_run(label, readings)) }
+  if searches_run and @progress.run is not none { spans.append(@spans_in_run(label, readings)) }
   spans
 }
 
 fn Expectation.spans_in_run(self, label: Str, readings: [Str]) -> List<Span> {
   proved require readings.size > 0
-  claim every span in result { 0 < span.size() <= @unheard }
+  claim every span in result { 0 < span.size() <= @progress.unheard }
   claim every start: Size {
     if @is_in_run(start) and @has_part(start, readings[0]) { result.size > 0 }
   }
@@ -277,16 +293,16 @@ fn Expectation.spans_in_run(self, label: Str, readings: [Str]) -> List<Span> {
 
 // Returns the first place in the run that has these words, with slack up to the last.
 fn Expectation.span_in_run(self, label: Str, words: Str) -> Span? {
-  claim if result is some(span) { 0 < span.size() <= @unheard }
+  claim if result is some(span) { 0 < span.size() <= @progress.unheard }
   claim every start: Size {
     if @is_in_run(start) and @has_part(start, words) { result is not none }
   }
 
-  run = try @run
-  if words == "" or words.size > @unheard { return none }
+  run = try @progress.run
+  if words == "" or words.size > @progress.unheard { return none }
 
   first = max(run.first, 1)
-  stretch = @body.bytes[first..].first_items(run.last - first + words.size)
+  stretch = @post.body.bytes[first..].first_items(run.last - first + words.size)
   prove every at: Size {
     if @is_in_run(at) and @has_part(at, words) { appears_at(stretch, words, at - first) }
   }
@@ -313,7 +329,8 @@ fn Expectation.prefer_own_label(self, take spans: List<Span>) -> List<Span> {
 // there.
 fn Expectation.has_own_label(self, span: Span) -> Bool {
   span.label != ""
-    and (span.label == @label or (span.start < @quote_size and span.label == @first_label))
+    and (span.label == @post.label
+      or (span.start < @post.quote_size and span.label == @progress.first_label))
 }
 
 // Returns each length that the line's label could have, with the familiar ones first and then from
@@ -321,21 +338,23 @@ fn Expectation.has_own_label(self, span: Span) -> Bool {
 // punctuation, as "[irc] ann:" does, or at the first space after the name.
 fn Expectation.label_sizes(self, text: Str, spaces: [Size]) -> List<Size> {
   claim result.get(0) == 0
-  claim if text.starts_with(@label) and @label != "" { result.get(1) == @label.size }
+  claim if text.starts_with(@post.label) and @post.label != "" { result.get(1) == @post.label.size }
   claim every size in result { size <= text.size }
 
   var sizes: List<Size> = [0]
-  if text.starts_with(@label) { sizes.push_unique(@label.size) }
-  if @first_label is some(known) and text.starts_with(known) { sizes.push_unique(known.size) }
+  if text.starts_with(@post.label) { sizes.push_unique(@post.label.size) }
+  if @progress.first_label is some(known) and text.starts_with(known) {
+    sizes.push_unique(known.size)
+  }
 
-  head = text.first_bytes(@label.size + @name.size + max_label_growth)
-  var rest = head.cut_text(@name).1 else return sizes
+  head = text.first_bytes(@post.label.size + @post.name.size + max_label_growth)
+  var rest = head.cut_text(@post.name).1 else return sizes
   var awaits_space = true, is_after_punctuation = false
   loop {
     size = head.size - rest.size
 
     // What was found first may have been part of a tag, as in "[matrix] mat".
-    if marks.has_word_before(text, size, @name, spaces) { awaits_space = true }
+    if marks.has_word_before(text, size, @post.name, spaces) { awaits_space = true }
     is_at_space = awaits_space and spaces.has(size)
     if is_at_space { awaits_space = false }
     if is_at_space or is_after_punctuation { sizes.push_unique(size) }
@@ -349,7 +368,7 @@ fn Expectation.spans_from(self, start: Size, label: Str, text: Str, readings: [S
   claim if @fits(start, label, text) { result.size > 0 and result[0].size() == text.size }
   claim if @is_used_up(label, text) { result.all(span => span.size() > 0) }
 
-  if start == 0 and label == "" and @needs_label and not @has_had_label { return [] }
+  if start == 0 and label == "" and @post.needs_label and not @progress.has_had_label { return [] }
   if text == "" {
     return if @could_be_blank_line(label) { [Span { start, end: start, label }] } else { [] }
   }
@@ -362,7 +381,7 @@ fn Expectation.spans_from(self, start: Size, label: Str, text: Str, readings: [S
       spans.size > 0 and spans[0].size() == text.size
     }
 
-    if reading == "" or not @body[start..].starts_with(reading) {
+    if reading == "" or not @post.body[start..].starts_with(reading) {
       words = marks.after_broken_char(reading) else ""
       if words != "" { spans.append(@spans_after_break(start, label, words)) }
       continue
@@ -370,7 +389,7 @@ fn Expectation.spans_from(self, start: Size, label: Str, text: Str, readings: [S
 
     // Nothing was cut from a whole post, so "hi..." is a person's own line, and not "hi".
     end = start + reading.size
-    is_whole = start == 0 and end == @body.size and not @ends_blank
+    is_whole = start == 0 and end == @post.body.size and @post.blank_end.size == 0
     if not (is_whole and label == "" and reading != text) { spans.push(Span { start, end, label }) }
   }
 
@@ -379,7 +398,8 @@ fn Expectation.spans_from(self, start: Size, label: Str, text: Str, readings: [S
   }
 
   // If the post was cut before its first word, a mark is all that the line has.
-  may_be_wordless = spans.is_empty() and start == 0 and @starts_blank and @first_label is none
+  may_be_wordless =
+    spans.is_empty() and start == 0 and @post.starts_blank and @progress.first_label is none
   if may_be_wordless and marks.readings_of_end(text).has("") and @could_be_blank_line(label) {
     spans.push(Span { start, end: start, label })
   }
@@ -391,9 +411,12 @@ fn Expectation.spans_from(self, start: Size, label: Str, text: Str, readings: [S
 // an unfamiliar one is only believed where the echo may begin with a blank line.
 fn Expectation.could_be_blank_line(self, label: Str) -> Bool {
   if label == "" { return true }
-  if label.size == @label.size and marks.differ_only_in_brackets(label, @label) { return true }
-  if @first_label is some(known) { return label == known }
-  (@starts_blank or @body == "") and marks.is_bare_label(label, @name)
+  if label.size == @post.label.size and marks.differ_only_in_brackets(label, @post.label) {
+    return true
+  }
+
+  if @progress.first_label is some(known) { return label == known }
+  (@post.starts_blank or @post.body == "") and marks.is_bare_label(label, @post.name)
 }
 
 // A character that the service cut in half is in neither line, and its gist may have had several
@@ -401,18 +424,18 @@ fn Expectation.could_be_blank_line(self, label: Str) -> Bool {
 fn Expectation.spans_after_break(self, start: Size, label: Str, words: Str) -> List<Span> {
   claim every span in result { span.size() >= words.size }
 
-  if start == 0 and @first_label is none { return [] }
+  if start == 0 and @progress.first_label is none { return [] }
 
-  var spans = List<Span>(), rest = @body[start..]
+  var spans = List<Span>(), rest = @post.body[start..]
   for _ in 0..=marks.max_gist_chars {
-    at = @body.size - rest.size
+    at = @post.body.size - rest.size
     if rest.starts_with(words) { spans.push(Span { start: at, end: at + words.size, label }) }
 
     // Another start looks on from there, and a long run of one character has very many.
-    if rest.next_char() is none or @starts.has(@body.size - rest.size) { break }
+    if rest.next_char() is none or @progress.starts.has(@post.body.size - rest.size) { break }
   }
 
-  if spans is [only] and @starts.size == 1 and @run is none {
+  if spans is [only] and @progress.starts.size == 1 and @progress.run is none {
     [Span { ..only, start }]
   } else {
     spans
@@ -435,7 +458,7 @@ pub fn Likeness.has_words(self) -> Bool {
 pub fn Expectation.likeness(self, line: Sighting, spans: [Span]) -> Likeness {
   if spans.any(span => span.size() > 0) {
     span = @plainest(line, spans) else return :words_after_tag
-    is_usual = @first_label is none or span.label.size <= @usual_label_size()
+    is_usual = @progress.first_label is none or span.label.size <= @usual_label_size()
     return if is_usual { :words } else { :words_after_long_label }
   }
 
@@ -447,7 +470,9 @@ pub fn Expectation.likeness(self, line: Sighting, spans: [Span]) -> Likeness {
 fn Expectation.plainest(self, line: Sighting, spans: [Span]) -> Span? {
   tag = marks.label_like_tag(line.text) else ""
   spans
-    .filter(span => span.size() > 0 and (span.label != "" or @body[span.start..].starts_with(tag)))
+    .filter(
+      span => span.size() > 0 and (span.label != "" or @post.body[span.start..].starts_with(tag))
+    )
     .min_by(span => span.label.size)
 }
 
@@ -460,7 +485,11 @@ pub fn Expectation.hidden_size(self, line: Sighting, spans: [Span]) -> Int? {
     return if span.start == 0 { 0 } else { none }
   }
 
-  if span.label == @label or span.label == @first_label { 0 } else { span.label.size - @name.size }
+  if span.label == @post.label or span.label == @progress.first_label {
+    0
+  } else {
+    span.label.size - @post.name.size
+  }
 }
 
 // How much of a post a line could be.
@@ -470,8 +499,8 @@ pub type Share =
   | other
 
 pub fn Expectation.share(self, line: Sighting, spans: [Span]) -> Share {
-  if @has_begun() or @body == "" { return :other }
-  if line.text.strip_prefix(@label) == @body { return :whole }
+  if @has_begun() or @post.body == "" { return :other }
+  if line.text.strip_prefix(@post.label) == @post.body { return :whole }
   if @has_last_words(spans) { :other } else { :opening }
 }
 
@@ -482,65 +511,66 @@ pub fn Expectation.is_continued_by(self, line: Sighting) -> Bool {
 
 // Counts a line as part of this echo, given its spans.
 pub fn Expectation.absorb(edit self, line: Sighting, spans: [Span]) {
-  require not spans.is_empty() and spans.all(span => span.size() <= @unheard)
+  require not spans.is_empty() and spans.all(span => span.size() <= @progress.unheard)
 
   // A line that's silenced uses up that much of the post.
-  claim every span in spans { @unheard <= old @unheard - span.size() }
-  claim @starts.size <= max_starts
+  claim every span in spans { @progress.unheard <= old @progress.unheard - span.size() }
+  claim @progress.starts.size <= max_starts
 
   longest = spans.max_by(span => span.size()) else panic("there's a span")
-  @unheard -= longest.size()
-  if @first_label is none { @first_label = longest.label }
-  if @unheard == 0 and @ends_with_line(line, spans) { @has_had_end = true }
-  @starts.swap_remove(longest.start)
+  @progress.unheard -= longest.size()
+  if @progress.first_label is none { @progress.first_label = longest.label }
+  if @progress.unheard == 0 and @ends_with_line(line, spans) { @progress.has_had_blank_end = true }
+  @progress.starts.swap_remove(longest.start)
   @allow_after(spans)
 }
 
 // Whether the line has the post's last words, if there are any, and the blanks that follow them.
 fn Expectation.ends_with_line(self, line: Sighting, spans: [Span]) -> Bool {
-  has_last_words = if @body == "" { line.text == @label } else { @has_last_words(spans) }
-  has_last_words and line.blank_end >= max(@blank_end, 1)
+  has_last_words = if @post.body == "" { line.text == @post.label } else { @has_last_words(spans) }
+  has_last_words and line.blank_end >= max(@post.blank_end.size, 1)
 }
 
 fn Expectation.has_last_words(self, spans: [Span]) -> Bool {
-  spans.any(span => span.size() > 0 and span.end + span.slack == @body.size)
+  spans.any(span => span.size() > 0 and span.end + span.slack == @post.body.size)
 }
 
 // The same where earlier lines may be missing, so that they can still begin where they could.
 pub fn Expectation.absorb_anywhere(edit self, line: Sighting, spans: [Span]) {
-  claim @starts.size <= max_starts
+  claim @progress.starts.size <= max_starts
 
   @absorb(line, spans)
-  for span in spans { @starts.add(span.start) }
+  for span in spans { @progress.starts.add(span.start) }
   @prune_starts(Set.of(spans.map(span => span.end + span.slack)))
 }
 
 // Lets the next line go on from any of these spans. That's also done for a line that fits this echo
 // but was counted as part of another, since that may have been the wrong guess.
 pub fn Expectation.allow_after(edit self, spans: [Span]) {
-  claim @unheard == old @unheard
-  claim @starts.size <= max_starts
+  claim @progress.unheard == old @progress.unheard
+  claim @progress.starts.size <= max_starts
 
-  moves = spans.filter(span => span.size() > 0 or span.slack > 0 or not @starts.has(span.end))
+  moves =
+    spans.filter(span => span.size() > 0 or span.slack > 0 or not @progress.starts.has(span.end))
   var next = Set<Size>()
   for span in moves {
     end = span.end + span.slack
     next.add(end)
     if span.slack > 0 or moves.size > many_spans {
-      @run = Run {
-        first: min(@run?.first else span.start, span.start),
-        last: max(@run?.last else end, end),
+      @progress.run = Run {
+        first: min(@progress.run?.first else span.start, span.start),
+        last: max(@progress.run?.last else end, end),
       }
     }
 
     // A service that takes a line at a time may have shortened this one, and go on with the next.
-    next_break = @line_breaks.get(@line_breaks.partition_point(at => at < end))
+    next_break = @post.line_breaks.get(@post.line_breaks.partition_point(at => at < end))
     if span.size() > 0 and next_break is some(at) { next.add(at) }
   }
 
-  @starts.add_all(next)
+  @progress.starts.add_all(next)
   @prune_starts(next)
-  if spans.any(span => span.end == 0) { @has_had_label = true }
+  if spans.any(span => span.end == 0) { @progress.has_had_label = true }
 }
 
 // Whether the next line can already go on from all of these spans.
@@ -553,59 +583,61 @@ pub fn Expectation.allows_after(self, spans: [Span]) -> Bool {
 // Drops the starts that the run stands for, and then the oldest. The run's end is kept for a blank
 // line to fit at, and the post's start for an echo that's yet to begin.
 fn Expectation.prune_starts(edit self, newest: Set<Size>) {
-  var kept = @starts.keys().filter(at => not @is_in_run(at) or at == @run?.last)
+  var kept = @progress.starts.keys().filter(at => not @is_in_run(at) or at == @progress.run?.last)
   if kept.size > max_starts { kept.sort_by(at => at == 0 or newest.has(at)) }
 
-  @starts = Set.of(kept.last_items(max_starts))
+  @progress.starts = Set.of(kept.last_items(max_starts))
 }
 
 // Whether what has returned of this post could instead have been all of `other`.
 pub fn Expectation.could_have_taken(self, other: Expectation) -> Bool {
-  claim if result and @has_begun() { other.poster == @poster and other.unheard > 0 }
+  claim if result and @has_begun() {
+    other.post.poster == @post.poster and other.progress.unheard > 0
+  }
 
-  other.unheard == other.body.size == @body.size - @unheard
-    and other.starts.has(other.body.size)
-    and (other.poster, other.name) == (@poster, @name)
-    and @body.starts_with(other.body)
+  other.progress.unheard == other.post.body.size == @post.body.size - @progress.unheard
+    and other.progress.starts.has(other.post.body.size)
+    and (other.post.poster, other.post.name) == (@post.poster, @post.name)
+    and @post.body.starts_with(other.post.body)
 }
 
 // Whether that may come to be so, when more lines have been counted.
 pub fn Expectation.may_have_taken(self, other: Expectation) -> Bool {
   @has_begun()
     and not other.has_begun()
-    and @body.size - @unheard <= other.body.size < @body.size
-    and (other.poster, other.name) == (@poster, @name)
-    and @body.starts_with(other.body)
+    and @post.body.size - @progress.unheard <= other.post.body.size < @post.body.size
+    and (other.post.poster, other.post.name) == (@post.poster, @post.name)
+    and @post.body.starts_with(other.post.body)
 }
 
 // Returns the expectation as it was before any line was counted.
 pub fn Expectation.restarted(take self) -> Expectation {
-  Expectation {
-    ..self,
-    has_had_label: false,
-    has_had_end: false,
-    first_label: none,
-    starts: Set.of([0]),
-    run: none,
-    unheard: @body.size,
-  }
+  Expectation { ..self, progress: EchoProgress { unheard: @post.body.size } }
 }
 
 // Returns the expectation as it would be after a line with all of its words.
 pub fn Expectation.all_heard(self) -> Expectation {
-  Expectation { ..self, first_label: @label, starts: Set.of([@body.size]), run: none, unheard: 0 }
+  progress = EchoProgress {
+    unheard: 0,
+    starts: Set.of([@post.body.size]),
+    first_label: @post.label,
+  }
+
+  Expectation { post: @post, progress }
 }
 
-pub fn Expectation.has_begun(self) -> Bool { @unheard < @body.size }
+pub fn Expectation.has_begun(self) -> Bool { @progress.unheard < @post.body.size }
 
 // A post with nothing to read has no words to count, but it still returns as a line.
-fn Expectation.awaits_blank_post(self) -> Bool { @body == "" and @first_label is none }
+fn Expectation.awaits_blank_post(self) -> Bool {
+  @post.body == "" and @progress.first_label is none
+}
 
 // Whether all of the post has returned, apart from any blank end.
-pub fn Expectation.is_back(self) -> Bool { @unheard == 0 and not @awaits_blank_post() }
+pub fn Expectation.is_back(self) -> Bool { @progress.unheard == 0 and not @awaits_blank_post() }
 
 // Blanks aren't counted, so any at the end of a post may still follow as a line of their own,
 // unless they came with its last words.
 pub fn Expectation.is_met(self) -> Bool {
-  @is_back() and (@has_had_end or not (@ends_blank or @ends_with_blank_line))
+  @is_back() and (@progress.has_had_blank_end or not @post.blank_end.exists())
 }

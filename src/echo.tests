@@ -195,8 +195,32 @@ test "however a post repeats itself, each line of its echo is recognized with li
     spans = expected.spans_of(seen)
     expect 0 < spans.size <= 2_000
     expected.absorb(seen, spans)
-    expect expected.starts.size <= 64
+    expect expected.progress.starts.size <= 64
   }
 
   if handling is :whole { expect expected.is_met() }
+}
+
+// ## Older data
+
+test "a blank end that any older build saved is awaited until a line brings it" {
+  (ends_blank, blank_end, ends_with_blank_line) =
+    each((false, 0, true), (true, 0, false), (true, 2, false))
+  saved = ExpectationV1 {
+    poster: "ann",
+    label: "",
+    name: "ann",
+    needs_label: false,
+    body: "hi",
+    ends_with_blank_line,
+    ends_blank,
+    blank_end,
+    unheard: 2,
+  }
+
+  blanks = each(0..3)
+  var expected = Expectation.upgrade(saved)
+  seen = Sighting.of("ann", "hi" + " ".repeat(blanks))
+  expected.absorb(seen, expected.spans_of(seen))
+  expect expected.is_met() == (blanks > 0 and blanks >= blank_end)
 }
