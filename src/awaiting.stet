@@ -47,7 +47,7 @@ pub fn hold(edit state: State, seat: Seat, line: Line) -> Bool {
   // Any of the earlier lines may have been the echo's, so none of them uses anything up.
   var open = awaited.expectation.restarted()
   for taken in awaited.lines {
-    open.allow_after(open.spans_of(Sighting.of(taken.speaker, taken.text)))
+    open.add_starts_after(open.spans_of(Sighting.of(taken.speaker, taken.text)))
   }
 
   if open.spans_of(sighting).is_empty() { return false }
@@ -93,7 +93,8 @@ pub fn is_in_doubt(state: State, seat: Seat, id: Id) -> Bool {
       return awaited.place == order.place and not named.has(id)
     }
 
-    key.1 == order.number or (pending is some(post) and awaited.expectation.may_have_taken(post))
+    key.1 == order.number
+      or (pending is some(post) and awaited.expectation.may_yet_take_all_of(post))
   })
 }
 
@@ -198,7 +199,7 @@ pub fn uncount(edit state: State, seat: Seat, ids: Set<Id>) {
 
       // The post's own line with those words may have been taken for the later post in turn.
       if ids.has(line.id) or spans.is_empty() {
-        expectation.allow_after(spans)
+        expectation.add_starts_after(spans)
       } else {
         expectation.absorb_anywhere(sighting, spans)
       }
@@ -400,7 +401,7 @@ pub fn absorb_by_text(edit state: State, seat: Seat, line: Line) -> Bool {
   for other in fits {
     if other.key == chosen.key or not other.adds_starts { continue }
     _ = state.awaited.update(other.key, awaited => {
-      awaited.expectation.allow_after(awaited.expectation.spans_of(sighting))
+      awaited.expectation.add_starts_after(awaited.expectation.spans_of(sighting))
     })
   }
 
@@ -485,7 +486,7 @@ fn find_fits(state: State, seat: Seat, sighting: Sighting) -> List<Fit> {
         hidden_size: awaited.expectation.hidden_size(sighting, spans),
         label: awaited.expectation.post.label,
         has_begun: awaited.expectation.has_begun(),
-        adds_starts: not awaited.expectation.allows_after(spans),
+        adds_starts: awaited.expectation.would_gain_starts(spans),
       }
     }) else panic("the key was just found")
 
@@ -591,7 +592,7 @@ fn absorb_out_of_order(edit state: State, seat: Seat, line: Line, sighting: Sigh
     (later_key, later) = unnamed(state, seat)
         .after(key)
         .to_list()
-        .first_where(((_, other)) => older.expectation.could_have_taken(other.expectation))
+        .first_where(((_, other)) => older.expectation.has_taken_all_of(other.expectation))
       else continue
 
     prove later_key.0 == seat and later.given_id is none
@@ -643,7 +644,7 @@ fn absorb(edit state: State, key: Key, line: Line, sighting: Sighting) {
 fn stop_awaiting_blanks(edit state: State, next: Key) {
   [key] = state.awaited.all().under(next.0).before(next).reversed().limit(1).keys() else return
   is_over = state.awaited.read(key, awaited => {
-    awaited.expectation.is_back()
+    awaited.expectation.has_all_words()
       and not awaited.expectation.post.blank_end.has_line_break
       and awaited.disputed_line() is none
   })
@@ -654,7 +655,7 @@ fn stop_awaiting_blanks(edit state: State, next: Key) {
 // An echo that has all returned is kept until its order is answered, and while its line is
 // disputed, in case it wasn't the echo.
 fn save(edit state: State, key: Key, awaited: Awaited) {
-  is_over = awaited.expectation.is_met()
+  is_over = awaited.expectation.is_complete()
     and awaited.expires is not none
     and awaited.given_id is none
     and awaited.disputed_line() is none

@@ -145,7 +145,7 @@ pub spec fn Expectation.goes_on_with(self, start: Size, line: Sighting) -> Bool 
 // a label and just half of a character may still be its blank end.
 pub spec fn Expectation.rules_out(self, line: Sighting) -> Bool {
   not marks.is_form_of(line.speaker, @post.poster)
-    or @is_met()
+    or @is_complete()
     or (@progress.unheard == 0
       and @progress.first_label is some(known)
       and not marks.is_broken_from(line.text, max(known.size, @post.label.size)))
@@ -185,6 +185,8 @@ fn Span.size(self) -> Size { @end - @start }
 
 // Returns the spans that have words from the earliest start that any has.
 pub fn earliest_words(spans: [Span]) -> List<Span> {
+  claim every span in result { spans.has(span) }
+
   with_words = spans.filter(span => span.size() > 0)
   first = with_words.map(span => span.start).min()
   with_words.filter(span => span.start == first)
@@ -202,7 +204,7 @@ pub fn Expectation.spans_of(self, line: Sighting) -> List<Span> {
     if @goes_on_with(start, line) { not result.is_empty() }
   }
 
-  if @is_met() or not marks.is_form_of(line.speaker, @post.poster) { return [] }
+  if @is_complete() or not marks.is_form_of(line.speaker, @post.poster) { return [] }
 
   var spans = List<Span>()
   sizes = @label_sizes(line.text, line.spaces)
@@ -214,7 +216,7 @@ pub fn Expectation.spans_of(self, line: Sighting) -> List<Span> {
     }
 
     // A longer label would only find the same run again, or nothing if the post has returned.
-    if size > @usual_label_size() and (spans.size > many_spans or @is_back()) { break }
+    if size > @usual_label_size() and (spans.size > many_spans or @has_all_words()) { break }
 
     // "<ann> see you [clipped]" could pass for a label, but not if the post begins with those
     // words.
@@ -509,9 +511,15 @@ pub fn Expectation.is_continued_by(self, line: Sighting) -> Bool {
   @spans_of(line).any(span => span.size() > 0 and span.start > 0)
 }
 
+// Whether none of the spans is more than is still to return, as none from `spans_of` is.
+pub spec fn Expectation.has_words_left_for(self, spans: [Span]) -> Bool {
+  every span in spans { span.size() <= @progress.unheard }
+}
+
 // Counts a line as part of this echo, given its spans.
 pub fn Expectation.absorb(edit self, line: Sighting, spans: [Span]) {
-  require not spans.is_empty() and spans.all(span => span.size() <= @progress.unheard)
+  require not spans.is_empty()
+  proved require @has_words_left_for(spans)
 
   // A line that's silenced uses up that much of the post.
   claim every span in spans { @progress.unheard <= old @progress.unheard - span.size() }
@@ -522,7 +530,7 @@ pub fn Expectation.absorb(edit self, line: Sighting, spans: [Span]) {
   if @progress.first_label is none { @progress.first_label = longest.label }
   if @progress.unheard == 0 and @ends_with_line(line, spans) { @progress.has_had_blank_end = true }
   @progress.starts.swap_remove(longest.start)
-  @allow_after(spans)
+  @add_starts_after(spans)
 }
 
 // Whether the line has the post's last words, if there are any, and the blanks that follow them.
@@ -537,6 +545,7 @@ fn Expectation.has_last_words(self, spans: [Span]) -> Bool {
 
 // The same where earlier lines may be missing, so that they can still begin where they could.
 pub fn Expectation.absorb_anywhere(edit self, line: Sighting, spans: [Span]) {
+  proved require @has_words_left_for(spans)
   claim @progress.starts.size <= max_starts
 
   @absorb(line, spans)
@@ -546,7 +555,7 @@ pub fn Expectation.absorb_anywhere(edit self, line: Sighting, spans: [Span]) {
 
 // Lets the next line go on from any of these spans. That's also done for a line that fits this echo
 // but was counted as part of another, since that may have been the wrong guess.
-pub fn Expectation.allow_after(edit self, spans: [Span]) {
+pub fn Expectation.add_starts_after(edit self, spans: [Span]) {
   claim @progress.unheard == old @progress.unheard
   claim @progress.starts.size <= max_starts
 
@@ -573,11 +582,11 @@ pub fn Expectation.allow_after(edit self, spans: [Span]) {
   if spans.any(span => span.end == 0) { @progress.has_had_label = true }
 }
 
-// Whether the next line can already go on from all of these spans.
-pub fn Expectation.allows_after(self, spans: [Span]) -> Bool {
+// Whether `add_starts_after` would change anything.
+pub fn Expectation.would_gain_starts(self, spans: [Span]) -> Bool {
   var after = copy self
-  after.allow_after(spans)
-  after == self
+  after.add_starts_after(spans)
+  after.progress != @progress
 }
 
 // Drops the starts that the run stands for, and then the oldest. The run's end is kept for a blank
@@ -589,8 +598,9 @@ fn Expectation.prune_starts(edit self, newest: Set<Size>) {
   @progress.starts = Set.of(kept.last_items(max_starts))
 }
 
-// Whether what has returned of this post could instead have been all of `other`.
-pub fn Expectation.could_have_taken(self, other: Expectation) -> Bool {
+// Whether the words that have been counted for this post are just those of `other`, which has had
+// none counted.
+pub fn Expectation.has_taken_all_of(self, other: Expectation) -> Bool {
   claim if result and @has_begun() {
     other.post.poster == @post.poster and other.progress.unheard > 0
   }
@@ -601,8 +611,8 @@ pub fn Expectation.could_have_taken(self, other: Expectation) -> Bool {
     and @post.body.starts_with(other.post.body)
 }
 
-// Whether that may come to be so, when more lines have been counted.
-pub fn Expectation.may_have_taken(self, other: Expectation) -> Bool {
+// Whether this post has begun, and could get as far as just the words of `other`.
+pub fn Expectation.may_yet_take_all_of(self, other: Expectation) -> Bool {
   @has_begun()
     and not other.has_begun()
     and @post.body.size - @progress.unheard <= other.post.body.size < @post.body.size
@@ -634,10 +644,12 @@ fn Expectation.awaits_blank_post(self) -> Bool {
 }
 
 // Whether all of the post has returned, apart from any blank end.
-pub fn Expectation.is_back(self) -> Bool { @progress.unheard == 0 and not @awaits_blank_post() }
+pub fn Expectation.has_all_words(self) -> Bool {
+  @progress.unheard == 0 and not @awaits_blank_post()
+}
 
 // Blanks aren't counted, so any at the end of a post may still follow as a line of their own,
 // unless they came with its last words.
-pub fn Expectation.is_met(self) -> Bool {
-  @is_back() and (@progress.has_had_blank_end or not @post.blank_end.exists())
+pub fn Expectation.is_complete(self) -> Bool {
+  @has_all_words() and (@progress.has_had_blank_end or not @post.blank_end.exists())
 }

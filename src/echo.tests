@@ -128,16 +128,16 @@ test "a service's label isn't taken for the same name in a quote" {
     expected.absorb(seen, spans)
   }
 
-  expect expected.is_met()
+  expect expected.is_complete()
 }
 
 test "a label that could be a mark on a later line is still a label on the first" {
   piece = Piece { label: "<ann> ", body: "哈哈" }
   var expected = Expectation(bot, ann, piece)
   first = Sighting.of("bot", "[ann] 哈")
-  expected.allow_after(expected.spans_of(first))
+  expected.add_starts_after(expected.spans_of(first))
   for line in [first, Sighting.of("bot", "哈")] { expected.absorb(line, expected.spans_of(line)) }
-  expect expected.is_met()
+  expect expected.is_complete()
 }
 
 // ## Posts that repeat themselves
@@ -198,7 +198,7 @@ test "however a post repeats itself, each line of its echo is recognized with li
     expect expected.progress.starts.size <= 64
   }
 
-  if handling is :whole { expect expected.is_met() }
+  if handling is :whole { expect expected.is_complete() }
 }
 
 // ## Older data
@@ -222,5 +222,5 @@ test "a blank end that any older build saved is awaited until a line brings it" 
   var expected = Expectation.upgrade(saved)
   seen = Sighting.of("ann", "hi" + " ".repeat(blanks))
   expected.absorb(seen, expected.spans_of(seen))
-  expect expected.is_met() == (blanks > 0 and blanks >= blank_end)
+  expect expected.is_complete() == (blanks > 0 and blanks >= blank_end)
 }
