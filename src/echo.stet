@@ -192,7 +192,8 @@ pub fn earliest_words(spans: [Span]) -> List<Span> {
   with_words.filter(span => span.start == first)
 }
 
-// Returns each part of the body that the line could be the echo of.
+// Returns each part of the body that the line could be the echo of, under each label that it could
+// have.
 pub fn Expectation.spans_of(self, line: Sighting) -> List<Span> {
   // Nobody else's words are taken for an echo, and nor is more than is still to return.
   claim if @rules_out(line) { result.is_empty() }
@@ -215,21 +216,36 @@ pub fn Expectation.spans_of(self, line: Sighting) -> List<Span> {
       }
     }
 
-    // A longer label would only find the same run again, or nothing if the post has returned.
-    if size > @usual_label_size() and (spans.size > many_spans or @has_all_words()) { break }
-
-    // "<ann> see you [clipped]" could pass for a label, but not if the post begins with those
-    // words.
+    if @can_skip_longer_labels(size, spans) { break }
     label = line.text[..size]
-    hides_words = spans.any(span => span.start == 0 and 0 < span.end <= size - span.label.size)
-    if hides_words and label != @post.label and label != @progress.first_label { continue }
+    if @hides_first_words(label, spans) { continue }
 
-    // If marks were counted as text, only a longer label may leave room for the last line.
-    searches_run = at < max_searched_labels or line.text.size > @progress.unheard
+    searches_run = @is_worth_searching_run(at, line)
     spans.append(@spans_after(label, line.text[size..], searches_run))
   }
 
   @prefer_own_label(spans)
+}
+
+// A longer label would only find the same run again, or nothing if the post has returned.
+fn Expectation.can_skip_longer_labels(self, size: Size, found: [Span]) -> Bool {
+  size > @usual_label_size() and (found.size > many_spans or @has_all_words())
+}
+
+// "<ann> see you [clipped]" could pass for a label, but not if the post begins with those words.
+fn Expectation.hides_first_words(self, label: Str, found: [Span]) -> Bool {
+  not @is_familiar(label)
+    and found.any(span => span.start == 0 and 0 < span.end <= label.size - span.label.size)
+}
+
+fn Expectation.is_familiar(self, label: Str) -> Bool {
+  label == @post.label or label == @progress.first_label
+}
+
+// If marks were counted as text, only a longer label may leave enough of the post for the last
+// line.
+fn Expectation.is_worth_searching_run(self, labels_tried: Size, line: Sighting) -> Bool {
+  labels_tried < max_searched_labels or line.text.size > @progress.unheard
 }
 
 // Whether a line that's `label` and then `text` is plainly the part of the post at `start`.
@@ -244,6 +260,7 @@ fn Expectation.usual_label_size(self) -> Size {
   max(@progress.first_label?.size else 0, @post.label.size)
 }
 
+// Tries a line that's `label` and then `text` at each place where the echo may go on.
 fn Expectation.spans_after(self, label: Str, text: Str, searches_run: Bool) -> List<Span> {
   claim every span in result { span.size() <= @progress.unheard }
   claim every start: Size {
@@ -370,10 +387,8 @@ fn Expectation.spans_from(self, start: Size, label: Str, text: Str, readings: [S
   claim if @fits(start, label, text) { result.size > 0 and result[0].size() == text.size }
   claim if @is_used_up(label, text) { result.all(span => span.size() > 0) }
 
-  if start == 0 and label == "" and @post.needs_label and not @progress.has_had_label { return [] }
-  if text == "" {
-    return if @could_be_blank_line(label) { [Span { start, end: start, label }] } else { [] }
-  }
+  if start == 0 and label == "" and @awaits_label() { return [] }
+  if text == "" { return @spans_of_blank_line(start, label) }
 
   var spans = List<Span>()
   for at, reading in readings {
@@ -383,30 +398,47 @@ fn Expectation.spans_from(self, start: Size, label: Str, text: Str, readings: [S
       spans.size > 0 and spans[0].size() == text.size
     }
 
-    if reading == "" or not @post.body[start..].starts_with(reading) {
-      words = marks.after_broken_char(reading) else ""
-      if words != "" { spans.append(@spans_after_break(start, label, words)) }
-      continue
+    if @plain_span(start, label, reading) is some(span) {
+      if reading == text or @may_have_marks(span) { spans.push(span) }
+    } else if marks.after_broken_char(reading) is some(words) and words != "" {
+      spans.append(@spans_after_break(start, label, words))
     }
-
-    // Nothing was cut from a whole post, so "hi..." is a person's own line, and not "hi".
-    end = start + reading.size
-    is_whole = start == 0 and end == @post.body.size and @post.blank_end.size == 0
-    if not (is_whole and label == "" and reading != text) { spans.push(Span { start, end, label }) }
   }
 
   if marks.is_all_broken(text) and @could_be_blank_line(label) {
     spans.append(@spans_after_break(start, label, ""))
   }
 
-  // If the post was cut before its first word, a mark is all that the line has.
-  may_be_wordless =
-    spans.is_empty() and start == 0 and @post.starts_blank and @progress.first_label is none
-  if may_be_wordless and marks.readings_of_end(text).has("") and @could_be_blank_line(label) {
-    spans.push(Span { start, end: start, label })
+  if spans.is_empty() and start == 0 and @may_be_cut_before_words(text) {
+    return @spans_of_blank_line(start, label)
   }
 
   spans
+}
+
+// The plain match: the post goes on from `start` with these words.
+fn Expectation.plain_span(self, start: Size, label: Str, words: Str) -> Span? {
+  if words == "" or not @post.body[start..].starts_with(words) { return none }
+  Span { start, end: start + words.size, label }
+}
+
+// ## Special cases
+
+fn Expectation.awaits_label(self) -> Bool { @post.needs_label and not @progress.has_had_label }
+
+// Nothing was cut from a whole post, so with no label, "hi..." is a person's own line and not "hi".
+fn Expectation.may_have_marks(self, span: Span) -> Bool {
+  is_whole = span.start == 0 and span.end == @post.body.size and @post.blank_end.size == 0
+  not is_whole or span.label != ""
+}
+
+// If the post was cut before its first word, a mark is all that the line has.
+fn Expectation.may_be_cut_before_words(self, text: Str) -> Bool {
+  @post.starts_blank and @progress.first_label is none and marks.readings_of_end(text).has("")
+}
+
+fn Expectation.spans_of_blank_line(self, start: Size, label: Str) -> List<Span> {
+  if @could_be_blank_line(label) { [Span { start, end: start, label }] } else { [] }
 }
 
 // A blank line of the post returns as just its label. But "thanks, ann!" looks like a label too, so
@@ -487,11 +519,7 @@ pub fn Expectation.hidden_size(self, line: Sighting, spans: [Span]) -> Int? {
     return if span.start == 0 { 0 } else { none }
   }
 
-  if span.label == @post.label or span.label == @progress.first_label {
-    0
-  } else {
-    span.label.size - @post.name.size
-  }
+  if @is_familiar(span.label) { 0 } else { span.label.size - @post.name.size }
 }
 
 // How much of a post a line could be.
