@@ -234,7 +234,7 @@ spec fn Expectation.fits(self, start: Size, label: [u8], text: [u8]) -> Bool {
       or (@progress.starts.has(start) and text.size == 0 and label == @post.label.bytes))
 }
 
-// The same for a line that's read as `label` and then `text`.
+// Like `rules_out`, for a line that's read as `label` and then `text`.
 spec fn Expectation.is_used_up(self, label: Str, text: Str) -> Bool {
   @progress.unheard == 0
     and @progress.first_label is some(known)
