@@ -1,8 +1,20 @@
-// Keeps track of the echoes that each bridge is expected to report in each room.
+// Starts and ends the wait for each echo that a bridge is expected to report in a room.
+//
+// The hub often has to guess about a line, and these are the words for where one stands.
+// - Taken: it passed for an awaited post's echo, and is in that post's `lines`. It's counted too,
+//   which uses up its part of the post, unless it's held.
+// - Held: it's taken but not counted. The post's order is unanswered, and an earlier line has used
+//   up the same part. It's heard again after the answer (`holding.hold`).
+// - Disputed: it's counted for a post that it's all of, but it's also an older post's start. It
+//   goes to that one if the rest follows (`settle_with`).
+// - In doubt: the answer to the bridge's order will decide which message it stands for. That's so
+//   of a taken line that may yet be relayed, and of a deferred one (`holding.is_in_doubt`).
+// - Deferred: it's a person's reply to a line that's in doubt, so it isn't taken. It's kept in
+//   `State.deferred`, and becomes a message after the answer (`inbound.hear`).
 import server/store
 import ./echo { Expectation, Likeness, Share, Sighting }
 import ./marks
-import ./message { Edit, Id, Line }
+import ./message { Id, Line }
 import ./room { Seat }
 import ./state { Awaited, Order, Place, State }
 
@@ -28,114 +40,9 @@ pub fn begin(edit state: State, seat: Seat, order: Order, expectation: Expectati
   state.awaited.put((seat, order.number), Awaited { place: order.place, expectation })
 }
 
-// Until an order is answered, what was taken for its echo may have been a person's line, and then
-// this one may be the echo. Returns whether that's so, and if it is, holds the line for the answer.
-pub fn hold(edit state: State, seat: Seat, line: Line) -> Bool {
-  claim state.spares_others(old state, seat)
-  claim if result {
-    is_posting_as(old state, seat, Sighting.of(line.speaker, line.text).speaker)
-  }
-
-  claim if result { is_held(state, seat, line) } else { identical(state, old state) }
-
-  order = state.orders.get(seat) else return false
-  key: Key = (seat, order.number)
-  var awaited = state.awaited.get(key) else return false
-  sighting = Sighting.of(line.speaker, line.text)
-  if not marks.is_form_of(sighting.speaker, awaited.expectation.post.poster) { return false }
-
-  // Any of the earlier lines may have been the echo's, so none of them uses anything up.
-  var open = awaited.expectation.restarted()
-  for taken in awaited.lines {
-    open.add_starts_after(open.spans_of(Sighting.of(taken.speaker, taken.text)))
-  }
-
-  if open.spans_of(sighting).is_empty() { return false }
-  state.link_copy(seat, line.id, awaited.place)
-  awaited.lines.push(line)
-  awaited.held.push(line.id)
-  state.awaited.put(key, awaited)
-  true
-}
-
-// Whether the line waits for the answer to the bridge's order.
-pub spec fn is_held(state: State, seat: Seat, line: Line) -> Bool {
-  state.orders.row(seat) is some(order) and holds(state, (seat, order.number), line)
-}
-
-pub spec fn holds(state: State, key: Key, line: Line) -> Bool {
-  state.awaited.row(key) is some(awaited) and awaited.lines.has(line) and awaited.held.has(line.id)
-}
-
 // Whether none of the lines has a link, which would stop it from being relayed.
 pub spec fn are_unlinked(state: State, seat: Seat, lines: [Line]) -> Bool {
   every line in lines { state.links.row((seat, line.id)) is none }
-}
-
-// Whether the bridge has yet to answer an order to post under the speaker's name.
-pub spec fn is_posting_as(state: State, seat: Seat, speaker: Str) -> Bool {
-  state.orders.row(seat) is some(order)
-    and state.awaited.row((seat, order.number)) is some(awaited)
-    and marks.is_form_of(speaker, awaited.expectation.post.poster)
-}
-
-// Whether a line was taken for an echo, but may be relayed after all when the bridge answers its
-// order.
-pub fn is_in_doubt(state: State, seat: Seat, id: Id) -> Bool {
-  claim if result { state.orders.row(seat) is not none }
-
-  order = state.orders.get(seat) else return false
-  pending = state.awaited.get((seat, order.number))?.expectation
-  having_any(state, seat, Set.of([id])).any(((key, awaited)) => {
-    line = awaited.lines.first_where(taken => taken.id == id) else return false
-    if state.profile(seat).owns(line.speaker) { return false }
-    if order.action is :replace(_, named) {
-      return awaited.place == order.place and not named.has(id)
-    }
-
-    key.1 == order.number
-      or (pending is some(post) and awaited.expectation.may_yet_take_all_of(post))
-  })
-}
-
-// Once a post has been made, returns the lines that have to be heard again. Those are the held
-// ones, or all of them if the post's id shows that its echo didn't begin with the first.
-pub fn release(edit state: State, seat: Seat, order: Order, id: Id?) -> List<Line> {
-  claim state.spares_others(old state, seat)
-  claim are_unlinked(state, seat, result)
-  claim every line: Line {
-    if holds(old state, (seat, order.number), line) { result.has(line) }
-  }
-
-  key: Key = (seat, order.number)
-  var awaited = state.awaited.get(key) else return []
-  if id is some(given) {
-    is_later = awaited.lines.find_where(line => line.id == given) is some(at) and at > 0
-    if is_later or state.links.get((seat, given))?.role != :hub_copy {
-      lines = cancel(edit state, seat, order)
-      expectation = awaited.expectation.restarted()
-      state.awaited.put(key, Awaited {
-        ..awaited,
-        expectation,
-        lines: [],
-        held: [],
-        given_id: given,
-      })
-
-      return lines
-    }
-
-    awaited.disputed = none
-    state.awaited.put(key, awaited)
-  }
-
-  if awaited.held.is_empty() { return [] }
-  held = awaited.lines.filter(line => awaited.held.has(line.id))
-  for line in held { state.links.remove((seat, line.id)) }
-  awaited.lines.retain(line => not held.has(line))
-  awaited.held.clear()
-  state.awaited.put(key, awaited)
-  held
 }
 
 // Starts the wait for the rest of the echo of a post that has been made.
@@ -212,7 +119,7 @@ pub fn uncount(edit state: State, seat: Seat, ids: Set<Id>) {
 }
 
 // Returns the echoes that have one of these ids, including any that have just ended.
-fn having_any(state: State, seat: Seat, ids: Set<Id>) -> List<(Key, Awaited)> {
+pub fn having_any(state: State, seat: Seat, ids: Set<Id>) -> List<(Key, Awaited)> {
   claim every (key, _) in result { key.0 == seat and has_row(state, key) }
 
   var found = List<(Key, Awaited)>()
@@ -233,44 +140,6 @@ pub spec fn has_row(state: State, key: Key) -> Bool {
 
 fn has_any(awaited: Awaited, ids: Set<Id>) -> Bool {
   (awaited.given_id is some(id) and ids.has(id)) or awaited.lines.any(line => ids.has(line.id))
-}
-
-// A line that was taken for the echo of an unanswered order may yet be relayed, so it's kept up to
-// date.
-pub fn revise_taken_line(edit state: State, seat: Seat, change: Edit) {
-  claim state.spares_others(old state, seat)
-  claim keeps_held(old state, state, seat, change)
-
-  order = state.orders.get(seat) else return
-  _ = state.awaited.update((seat, order.number), awaited => revise(edit awaited.lines, change))
-
-  // An edit's lines are taken for the post that it was ordered on.
-  if order.action is :replace(_, named) and not named.has(change.id) {
-    for (key, _) in having_any(state, seat, Set.of([change.id])) {
-      _ = state.awaited.update(key, awaited => revise(edit awaited.lines, change))
-      _ = state.ended.update(key, awaited => revise(edit awaited.lines, change))
-    }
-  }
-}
-
-// Whether each line that waited still does, and has the edit if it's the one that was edited.
-pub spec fn keeps_held(before: State, after: State, seat: Seat, change: Edit) -> Bool {
-  every line: Line {
-    if is_held(before, seat, line) { is_held(after, seat, as_edited(line, change)) }
-  }
-}
-
-spec fn as_edited(line: Line, change: Edit) -> Line {
-  if line.id == change.id { Line { ..line, text: change.text } } else { line }
-}
-
-fn revise(edit lines: List<Line>, change: Edit) {
-  claim lines.size == (old lines).size
-  claim every at, line in lines { line == as_edited((old lines)[at], change) }
-
-  for edit line in lines {
-    if line.id == change.id { line.text = change.text }
-  }
 }
 
 // Whether a post or an edit may yet return from the bridge, in any room.

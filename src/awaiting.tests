@@ -4,7 +4,7 @@ import ./fates { Chars, Fate }
 import ./hubs { PostOrder, bot, hub_with, mirror, next_post, say, say_and_order, say_and_post }
 import ./inbound
 import ./letters { Letters, spell }
-import ./message { Content, Speaker }
+import ./message { Content, Edit, Speaker }
 import ./outbound
 import ./profile { Profile }
 import ./marks

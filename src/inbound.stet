@@ -1,6 +1,7 @@
 // Decides what to do with each line that a bridge reports.
 import ./awaiting
 import ./echo { Sighting }
+import ./holding
 import ./message { Edit, Id, Line, Message, MessageNumber }
 import ./room { Seat }
 import ./state { Link, Place, State }
@@ -40,12 +41,12 @@ pub fn hear(edit state: State, seat: Seat, line: Line) -> Verdict {
   // Anyone else is heard at once, whatever they say, unless this bridge still owes words under
   // their name, or the answer to an order to post under it.
   spec is_unexpected = awaiting.rules_out(old state, seat, seen)
-    and not awaiting.is_posting_as(old state, seat, seen.speaker)
+    and not holding.is_posting_as(old state, seat, seen.speaker)
   claim if not is_known and not is_own and is_unexpected { result == :relayed }
 
   // If it only owes the answer, they're heard at once or wait for that (outbound.stet).
   claim if not is_known and not is_own and awaiting.rules_out(old state, seat, seen) {
-    result == :relayed or awaiting.is_held(state, seat, line)
+    result == :relayed or holding.is_held(state, seat, line)
   }
 
   // What's relayed is a new message, whose parent is the one that the id it replies to stands for.
@@ -64,21 +65,15 @@ pub fn hear(edit state: State, seat: Seat, line: Line) -> Verdict {
 
   // However the service has changed this post, to relay it could start a loop.
   if state.profile(seat).owns(line.speaker) { return :echo }
-  if awaiting.hold(edit state, seat, line) { return :echo }
+  if holding.hold(edit state, seat, line) { return :echo }
 
-  if line.reply_to is some(parent) and is_unsettled(state, seat, parent) {
+  if line.reply_to is some(parent) and holding.is_in_doubt(state, seat, parent) {
     state.deferred.put((seat, line.id), line)
   } else {
     relay(edit state, seat, line)
   }
 
   :relayed
-}
-
-// Whether the answer to the bridge's order will decide which message an id stands for.
-fn is_unsettled(state: State, seat: Seat, id: Id) -> Bool {
-  if state.links.get((seat, id))?.role == :original { return false }
-  state.deferred.has((seat, id)) or awaiting.is_in_doubt(state, seat, id)
 }
 
 // Whether the line is kept as it came. That's only done with a reply, while its bridge has an order
@@ -182,14 +177,14 @@ pub fn hear_edit(edit state: State, seat: Seat, change: Edit) -> Verdict {
   claim if result != :relayed { identical(state.backlog, old state.backlog) }
 
   // A line that waits for an order's answer takes the edit along.
-  claim if result == :echo { awaiting.keeps_held(old state, state, seat, change) }
+  claim if result == :echo { holding.keeps_held(old state, state, seat, change) }
   claim if deferred is some(reply) {
     state.deferred.row((seat, change.id)) == Line { ..reply, text: change.text }
   }
 
   link = state.links.get((seat, change.id)) else return revise_deferred(edit state, seat, change)
   if link.role is not :original {
-    awaiting.revise_taken_line(edit state, seat, change)
+    holding.revise_taken_line(edit state, seat, change)
     return :echo
   }
 

@@ -1,5 +1,6 @@
 // A bridge may list all of a post's ids in `done`. The hub then has nothing to guess about it.
 import ./awaiting
+import ./holding
 import ./message { Id, Ids, Line }
 import ./room { Seat }
 import ./state { Listing, Order, State }
@@ -36,7 +37,7 @@ pub fn record(edit state: State, seat: Seat, order: Order, ids: Ids) -> List<Lin
 
   claim awaiting.are_unlinked(state, seat, result)
   claim every line: Line {
-    if awaiting.holds(old state, (seat, order.number), line) and not ids.has(line.id) {
+    if holding.holds(old state, (seat, order.number), line) and not ids.has(line.id) {
       result.has(line)
     }
   }

@@ -1,6 +1,7 @@
 // Works through each seat's backlog, one order at a time.
 import ./awaiting
 import ./echo { Expectation, Sighting }
+import ./holding
 import ./inbound
 import ./length { measure }
 import ./listed
@@ -94,7 +95,7 @@ pub fn confirm(edit state: State, seat: Seat, order_number: Int, id: Id?, ids: I
   // Each line that waited for this is heard again, unless it's listed.
   claim every line: Line {
     if is_post
-        and awaiting.is_held(old state, seat, line)
+        and holding.is_held(old state, seat, line)
         and not (ids is some(all) and all.has(line.id)) {
       inbound.hear(seat: seat, line: line) called
     }
@@ -112,7 +113,7 @@ pub fn confirm(edit state: State, seat: Seat, order_number: Int, id: Id?, ids: I
   match order.action {
     :post(piece, _, _) => {
       state.posted.put(key, as_posted(state, seat, order, piece, none))
-      released = awaiting.release(edit state, seat, order, id)
+      released = holding.release(edit state, seat, order, id)
       if id is some(given) { state.link_copy(seat, given, order.place) }
       hear_again(edit state, seat, released, id)
       awaiting.start_window(edit state, seat, order)
@@ -149,7 +150,7 @@ pub fn give_up(edit state: State, seat: Seat, order_number: Int) {
   // Each line that waited for this is heard again.
   spec is_pending = (old state).orders.row(seat)?.number == order_number
   claim every line: Line {
-    if is_pending and awaiting.is_held(old state, seat, line) {
+    if is_pending and holding.is_held(old state, seat, line) {
       inbound.hear(seat: seat, line: line) called
     }
   }
