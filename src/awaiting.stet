@@ -6,12 +6,13 @@
 // - Held: it's taken but not counted. The post's order is unanswered, and an earlier line has used
 //   up the same part. It's heard again after the answer (`holding.hold`).
 // - Disputed: it's counted for a post that it's all of, but it's also an older post's start. It
-//   goes to that one if the rest follows (`settle_with`).
+//   goes to that one if the rest follows (`corrections.return_to_older`).
 // - In doubt: the answer to the bridge's order will decide which message it stands for. That's so
 //   of a taken line that may yet be relayed, and of a deferred one (`holding.is_in_doubt`).
 // - Deferred: it's a person's reply to a line that's in doubt, so it isn't taken. It's kept in
 //   `State.deferred`, and becomes a message after the answer (`inbound.hear`).
 import server/store
+import ./corrections
 import ./echo { Expectation, Likeness, Share, Sighting }
 import ./marks
 import ./message { Id, Line }
@@ -85,37 +86,10 @@ pub fn cancel_edited(edit state: State, seat: Seat, place: Place, named: Set<Id>
     taken.append(awaited.lines)
   }
 
-  unnamed_ids = Set.of(state.ids_at(seat, place)).difference(named)
-  taken.retain(line => unnamed_ids.has(line.id))
+  left_out = Set.of(state.ids_at(seat, place)).difference(named)
+  taken.retain(line => left_out.has(line.id))
   for line in taken { state.links.remove((seat, line.id)) }
   taken
-}
-
-// These ids are a later post's, so whatever they used up of an earlier one is still to return.
-pub fn uncount(edit state: State, seat: Seat, ids: Set<Id>) {
-  claim state.spares_others(old state, seat)
-  claim every key: Key {
-    if has_row(state, key) { has_row(old state, key) }
-  }
-
-  for (key, awaited) in having_any(state, seat, ids) {
-    var expectation = awaited.expectation.restarted()
-    for line in awaited.lines {
-      sighting = Sighting.of(line.speaker, line.text)
-      spans = expectation.spans_of(sighting)
-
-      // The post's own line with those words may have been taken for the later post in turn.
-      if ids.has(line.id) or spans.is_empty() {
-        expectation.add_starts_after(spans)
-      } else {
-        expectation.absorb_anywhere(sighting, spans)
-      }
-    }
-
-    lines = awaited.lines.filter(line => not ids.has(line.id))
-    given_id = if awaited.given_id is some(id) and ids.has(id) { none } else { awaited.given_id }
-    save(edit state, key, Awaited { ..awaited, expectation, lines, given_id })
-  }
 }
 
 // Returns the echoes that have one of these ids, including any that have just ended.
@@ -181,11 +155,11 @@ pub fn absorb_by_id(edit state: State, seat: Seat, line: Line) -> Bool {
   claim result == expects_id(old state, seat, line.id)
   claim if not result { identical(state, old state) }
 
-  named = state.awaited.all_with_key(it => it.given_id, (seat, line.id)).to_list()
-  if named.is_empty() { return false }
+  posts = state.awaited.all_with_key(it => it.given_id, (seat, line.id)).to_list()
+  if posts.is_empty() { return false }
 
   sighting = Sighting.of(line.speaker, line.text)
-  for (key, awaited) in named {
+  for (key, awaited) in posts {
     spans = awaited.expectation.spans_of(sighting)
     if spans.is_empty() {
       state.awaited.remove(key)
@@ -256,7 +230,9 @@ pub fn absorb_by_text(edit state: State, seat: Seat, line: Line) -> Bool {
 
   sighting = Sighting.of(line.speaker, line.text)
   fits = find_fits(state, seat, sighting)
-  if fits.is_empty() { return absorb_out_of_order(edit state, seat, line, sighting) }
+  if fits.is_empty() {
+    return corrections.pass_to_later(edit state, seat, line, sighting)
+  }
 
   likeliest = best_fit(fits)
   chosen = preferred_to(likeliest, fits) else likeliest
@@ -337,7 +313,7 @@ fn find_fits(state: State, seat: Seat, sighting: Sighting) -> List<Fit> {
   }
 
   var fits = List<Fit>()
-  keys = unnamed(state, seat).keys()
+  keys = awaited_by_text(state, seat).keys()
   for at, key in keys {
     invariant every i in 0..at {
       every start: Size {
@@ -365,136 +341,28 @@ fn find_fits(state: State, seat: Seat, sighting: Sighting) -> List<Fit> {
   fits
 }
 
-spec fn keeps_places(before: State, after: State) -> Bool {
-  every key: Key {
-    if after.awaited.row(key) is some(awaited) { before.awaited.row(key)?.place == awaited.place }
-  }
-}
-
 // The rest of a post may follow though it's counted for an older one, so this tries each that fits.
 fn settle_disputes(edit state: State, seat: Seat, fits: [Fit], chosen: Key, next: Sighting) {
   proved require every fit in fits { fit.key.0 == seat }
-  claim state.spares_others(old state, seat) and keeps_places(old state, state)
+  claim state.spares_others(old state, seat) and corrections.keeps_places(old state, state)
 
   for fit in fits {
-    if not fit.has_begun { settle_with(edit state, fit.key, next, fit.key == chosen) }
-  }
-}
-
-// The next line fits a post that hasn't begun. If it goes on from lines that later posts took,
-// those were this one's, and those posts are yet to return. If it begins the post afresh, they
-// weren't.
-fn settle_with(edit state: State, key: Key, next: Sighting, is_counted: Bool) {
-  claim state.spares_others(old state, key.0)
-  claim keeps_places(old state, state)
-
-  disputes = disputes_after(state, key)
-  if disputes.is_empty() { return }
-
-  var older = state.awaited.get(key) else panic("the key was just found")
-  var regained = List<Line>()
-  for (later_key, line) in disputes {
-    seen = Sighting.of(line.speaker, line.text)
-    spans = echo.earliest_words(older.expectation.spans_of(seen))
-    if spans.is_empty() { continue }
-
-    var later = state.awaited.get(later_key) else panic("the key was just found")
-    var counted = copy older.expectation
-    counted.absorb(seen, spans)
-    if counted.is_continued_by(next) {
-      older.expectation = counted
-      regained.append(later.lines.filter(taken => not later.held.has(taken.id)))
-      later.lines.retain(taken => later.held.has(taken.id))
-      later.expectation = later.expectation.restarted()
-    } else if not is_counted {
-      continue
-    }
-
-    later.disputed = none
-    save(edit state, later_key, later)
-  }
-
-  if regained.is_empty() { return }
-  older.lines = (older.lines + regained).sorted_by(line => line.arrival)
-  state.link_all(key.0, older.lines.map(line => line.id), older.place)
-  state.awaited.put(key, older)
-}
-
-// Returns the later posts' disputed lines, in the order that they came.
-fn disputes_after(state: State, key: Key) -> List<(Key, Line)> {
-  claim every (later, _) in result { later.0 == key.0 and later != key }
-
-  var found = List<(Key, Line)>()
-  for later in state.awaited.all_with_key(it => it.disputed, key.0).keys() {
-    invariant every (other, _) in found { other.0 == key.0 and other != key }
-
-    if later.1 > key.1
-        and state.awaited.read(later, awaited => awaited.disputed_line()) is some(some(line)) {
-      found.push((later, line))
+    if not fit.has_begun {
+      corrections.return_to_older(edit state, fit.key, next, fit.key == chosen)
     }
   }
-
-  found.sorted_by(((_, line)) => line.arrival)
-}
-
-// If "ok later" and "ok" return relabeled and the other way round, "ok" is first taken for the
-// start of the older post. This puts that right when "ok later" arrives.
-fn absorb_out_of_order(edit state: State, seat: Seat, line: Line, sighting: Sighting) -> Bool {
-  claim state.spares_others(old state, seat)
-  claim if rules_out(old state, seat, sighting) { not result }
-  claim if result {
-    any key: Key {
-      key.0 == seat and is_linked_to(old state, state, key, line.id, sighting.speaker)
-    }
-  }
-
-  claim if not result { identical(state, old state) }
-
-  for key in unnamed(state, seat).keys() {
-    // The prover is slow to find this once the rows have been edited.
-    prove key.0 == seat
-    if state.awaited.read(key, awaited => awaited.expectation.has_begun()) != true { continue }
-    older = state.awaited.get(key) else panic("the key was just found")
-    restarted = older.expectation.restarted()
-    if restarted.spans_of(sighting).is_empty() { continue }
-
-    (later_key, later) = unnamed(state, seat)
-        .after(key)
-        .to_list()
-        .first_where(((_, other)) => older.expectation.has_taken_all_of(other.expectation))
-      else continue
-
-    prove later_key.0 == seat and later.given_id is none
-    prove state.awaited.row(later_key) is some(row) and identical(row, later)
-    prove not later.expectation.rules_out(sighting)
-    for taken in older.lines { state.link_copy(seat, taken.id, later.place) }
-    save(edit state, later_key, Awaited {
-      ..later,
-      expectation: later.expectation.all_heard(),
-      lines: later.lines + older.lines,
-    })
-
-    state.awaited.put(key, Awaited { ..older, expectation: restarted, lines: [] })
-
-    // This step only makes the proof quicker.
-    prove state.spares_others(old state, seat)
-    absorb(edit state, key, line, sighting)
-    prove is_linked_to(old state, state, key, line.id, sighting.speaker)
-    return true
-  }
-
-  false
 }
 
 // The echoes that can only be known by their text, from the oldest.
-fn unnamed(
+pub fn awaited_by_text(
   state: State,
   seat: Seat,
 ) -> store.Iter<Key, Awaited, store.InMemory, store.ByIndex<Key>> {
   state.awaited.all_with_key(it => it.given_id, (seat, ""))
 }
 
-fn absorb(edit state: State, key: Key, line: Line, sighting: Sighting) {
+// Counts a line for an awaited post, and links its id to that.
+pub fn absorb(edit state: State, key: Key, line: Line, sighting: Sighting) {
   claim state.spares_others(old state, key.0)
   claim state.links.row((key.0, line.id)) is some(link)
     and (link.place == (old state).awaited.row(key)?.place or link.role is :original)
@@ -523,7 +391,7 @@ fn stop_awaiting_blanks(edit state: State, next: Key) {
 
 // An echo that has all returned is kept until its order is answered, and while its line is
 // disputed, in case it wasn't the echo.
-fn save(edit state: State, key: Key, awaited: Awaited) {
+pub fn save(edit state: State, key: Key, awaited: Awaited) {
   is_over = awaited.expectation.is_complete()
     and awaited.expires is not none
     and awaited.given_id is none

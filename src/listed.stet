@@ -1,5 +1,6 @@
 // A bridge may list all of a post's ids in `done`. The hub then has nothing to guess about it.
 import ./awaiting
+import ./corrections
 import ./holding
 import ./message { Id, Ids, Line }
 import ./room { Seat }
@@ -52,7 +53,7 @@ pub fn record(edit state: State, seat: Seat, order: Order, ids: Ids) -> List<Lin
     await_all(edit state, seat, named)
   }
 
-  awaiting.uncount(edit state, seat, listed)
+  corrections.uncount(edit state, seat, listed)
   await_all(edit state, seat, ids)
   state.link_all(seat, ids, order.place)
   taken.filter(line => not listed.has(line.id))
