@@ -25,7 +25,7 @@ pub fn return_to_older(edit state: State, key: Key, next: Sighting, is_counted: 
   if disputes.is_empty() { return }
 
   var older = state.awaited.get(key) else panic("the key was just found")
-  var regained = List<Line>()
+  lines_before = older.lines.size
   for (later_key, line) in disputes {
     seen = Sighting.of(line.speaker, line.text)
     spans = echo.earliest_words(older.expectation.spans_of(seen))
@@ -35,10 +35,7 @@ pub fn return_to_older(edit state: State, key: Key, next: Sighting, is_counted: 
     var counted = copy older.expectation
     counted.absorb(seen, spans)
     if counted.is_continued_by(next) {
-      older.expectation = counted
-      regained.append(later.lines.filter(taken => not later.held.has(taken.id)))
-      later.lines.retain(taken => later.held.has(taken.id))
-      later.expectation = later.expectation.restarted()
+      move_lines(edit state, key.0, edit later, edit older, counted)
     } else if not is_counted {
       continue
     }
@@ -47,8 +44,10 @@ pub fn return_to_older(edit state: State, key: Key, next: Sighting, is_counted: 
     awaiting.save(edit state, later_key, later)
   }
 
-  if regained.is_empty() { return }
-  older.lines = (older.lines + regained).sorted_by(line => line.arrival)
+  if older.lines.size == lines_before { return }
+
+  // Any blank lines of its own may have come among those.
+  older.lines.sort_by(line => line.arrival)
   state.link_all(key.0, older.lines.map(line => line.id), older.place)
   state.awaited.put(key, older)
 }
@@ -70,8 +69,9 @@ fn disputes_after(state: State, key: Key) -> List<(Key, Line)> {
   found.sorted_by(((_, line)) => line.arrival)
 }
 
-// If "ok later" and "ok" return relabeled and the other way round, "ok" is first taken for the
-// start of the older post. This puts that right when "ok later" arrives.
+// The line fits no post as things stand. If it would begin one afresh, and what that has had so far
+// is all of a later post, this passes those lines on and counts this one in their place. Returns
+// whether it did.
 pub fn pass_to_later(edit state: State, seat: Seat, line: Line, sighting: Sighting) -> Bool {
   claim state.spares_others(old state, seat)
   claim if awaiting.rules_out(old state, seat, sighting) { not result }
@@ -87,27 +87,22 @@ pub fn pass_to_later(edit state: State, seat: Seat, line: Line, sighting: Sighti
     // The prover is slow to find this once the rows have been edited.
     prove key.0 == seat
     if state.awaited.read(key, awaited => awaited.expectation.has_begun()) != true { continue }
-    older = state.awaited.get(key) else panic("the key was just found")
-    restarted = older.expectation.restarted()
-    if restarted.spans_of(sighting).is_empty() { continue }
+    var older = state.awaited.get(key) else panic("the key was just found")
+    if older.expectation.restarted().spans_of(sighting).is_empty() { continue }
 
-    (later_key, later) = awaiting.awaited_by_text(state, seat)
+    (later_key, found) = awaiting.awaited_by_text(state, seat)
         .after(key)
         .to_list()
         .first_where(((_, other)) => older.expectation.has_taken_all_of(other.expectation))
       else continue
 
-    prove later_key.0 == seat and later.given_id is none
-    prove state.awaited.row(later_key) is some(row) and identical(row, later)
-    prove not later.expectation.rules_out(sighting)
-    for taken in older.lines { state.link_copy(seat, taken.id, later.place) }
-    awaiting.save(edit state, later_key, Awaited {
-      ..later,
-      expectation: later.expectation.all_heard(),
-      lines: later.lines + older.lines,
-    })
-
-    state.awaited.put(key, Awaited { ..older, expectation: restarted, lines: [] })
+    prove later_key.0 == seat and found.given_id is none
+    prove state.awaited.row(later_key) is some(row) and identical(row, found)
+    prove not found.expectation.rules_out(sighting)
+    var later = copy found
+    move_lines(edit state, seat, edit older, edit later, found.expectation.all_heard())
+    awaiting.save(edit state, later_key, later)
+    state.awaited.put(key, older)
 
     // This step only makes the proof quicker.
     prove state.spares_others(old state, seat)
@@ -126,24 +121,51 @@ pub fn uncount(edit state: State, seat: Seat, ids: Set<Id>) {
     if awaiting.has_row(state, key) { awaiting.has_row(old state, key) }
   }
 
-  for (key, awaited) in awaiting.having_any(state, seat, ids) {
-    var expectation = awaited.expectation.restarted()
-    for line in awaited.lines {
+  for (key, found) in awaiting.having_any(state, seat, ids) {
+    var awaited = copy found
+    for line in restart(edit awaited) {
+      is_listed = ids.has(line.id)
       sighting = Sighting.of(line.speaker, line.text)
-      spans = expectation.spans_of(sighting)
+      spans = awaited.expectation.spans_of(sighting)
 
       // The post's own line with those words may have been taken for the later post in turn.
-      if ids.has(line.id) or spans.is_empty() {
-        expectation.add_starts_after(spans)
+      if is_listed or spans.is_empty() {
+        awaited.expectation.add_starts_after(spans)
       } else {
-        expectation.absorb_anywhere(sighting, spans)
+        awaited.expectation.absorb_anywhere(sighting, spans)
       }
+
+      if not is_listed { awaited.lines.push(line) }
     }
 
-    lines = awaited.lines.filter(line => not ids.has(line.id))
-    given_id = if awaited.given_id is some(id) and ids.has(id) { none } else { awaited.given_id }
-    awaiting.save(edit state, key, Awaited { ..awaited, expectation, lines, given_id })
+    if awaited.given_id is some(id) and ids.has(id) { awaited.given_id = none }
+    awaiting.save(edit state, key, awaited)
   }
+}
+
+// Takes an echo back to its start, and returns the lines that had been counted for it. Any that are
+// held stay.
+fn restart(edit awaited: Awaited) -> List<Line> {
+  counted = awaited.lines.filter(line => not awaited.held.has(line.id))
+  awaited.lines.retain(line => awaited.held.has(line.id))
+  awaited.expectation = awaited.expectation.restarted()
+  counted
+}
+
+// Restarts one echo and gives its lines to another, which has then got as far as `counted`.
+fn move_lines(
+  edit state: State,
+  seat: Seat,
+  edit from: Awaited,
+  edit to: Awaited,
+  take counted: Expectation,
+) {
+  claim state.spares_others(old state, seat)
+
+  lines = restart(edit from)
+  for line in lines { state.link_copy(seat, line.id, to.place) }
+  to.lines.append(lines)
+  to.expectation = counted
 }
 
 pub spec fn keeps_places(before: State, after: State) -> Bool {
