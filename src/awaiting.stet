@@ -12,8 +12,7 @@
 // - Deferred: it's a person's reply to a line that's in doubt, so it isn't taken. It's kept in
 //   `State.deferred`, and becomes a message after the answer (`inbound.hear`).
 import server/store
-import ./corrections
-import ./echo { Expectation, Likeness, Share, Sighting }
+import ./echo { Expectation, Sighting }
 import ./marks
 import ./message { Id, Line }
 import ./room { Seat }
@@ -24,26 +23,11 @@ pub const echo_window = 5m
 
 pub type Key = (Seat, Int)
 
-// Whether all of an order's post is yet to return, and would return as this line if it's unchanged.
-pub spec fn is_owed(state: State, key: Key, line: Sighting) -> Bool {
-  state.awaited.row(key) is some(awaited)
-    and awaited.given_id is none
-    and awaited.held.is_empty()
-    and awaited.expectation.is_fresh_for(line)
-}
-
-pub spec fn is_overdue(state: State, key: Key, clock: Duration) -> Bool {
-  state.awaited.row(key) is some(awaited) and awaited.expires is some(expires) and expires <= clock
-}
+// ## Starting
 
 // This begins with the order, since an echo may arrive before the bridge has answered that.
 pub fn begin(edit state: State, seat: Seat, order: Order, expectation: Expectation) {
   state.awaited.put((seat, order.number), Awaited { place: order.place, expectation })
-}
-
-// Whether none of the lines has a link, which would stop it from being relayed.
-pub spec fn are_unlinked(state: State, seat: Seat, lines: [Line]) -> Bool {
-  every line in lines { state.links.row((seat, line.id)) is none }
 }
 
 // Starts the wait for the rest of the echo of a post that has been made.
@@ -52,6 +36,108 @@ pub fn start_window(edit state: State, seat: Seat, order: Order) {
   var awaited = state.awaited.get(key) else return
   awaited.expires = state.clock(seat) + echo_window
   save(edit state, key, awaited)
+}
+
+// ## While it lasts
+
+// Counts a line for an awaited post, and links its id to that.
+pub fn absorb(edit state: State, key: Key, line: Line, sighting: Sighting) {
+  claim state.spares_others(old state, key.0)
+  claim state.links.row((key.0, line.id)) is some(link)
+    and (link.place == (old state).awaited.row(key)?.place or link.role is :original)
+
+  var awaited = state.awaited.get(key) else panic("the key was just found")
+  state.link_copy(key.0, line.id, awaited.place)
+  awaited.expectation.absorb(sighting, awaited.expectation.spans_of(sighting))
+  awaited.lines.push(line)
+  awaited.given_id = none
+  if awaited.expectation.has_begun() { stop_awaiting_blanks(edit state, key) }
+  save(edit state, key, awaited)
+}
+
+// An echo that has all returned is kept until its order is answered, and while its line is
+// disputed, in case it wasn't the echo.
+pub fn save(edit state: State, key: Key, awaited: Awaited) {
+  is_over = awaited.expectation.is_complete()
+    and awaited.expires is not none
+    and awaited.given_id is none
+    and awaited.disputed_line() is none
+  if is_over { end(edit state, key, awaited) } else { state.awaited.put(key, awaited) }
+}
+
+// Returns how long it is from the seat's last turn until one of its echoes is overdue.
+pub fn time_left(state: State, seat: Seat) -> Duration? {
+  [key] = state.awaited.all().under(seat).limit(1).keys() else return none
+  expires = try try state.awaited.read(key, awaited => awaited.expires)
+  expires - state.clock(seat)
+}
+
+// Whether a post or an edit may yet return from the bridge, in any room.
+pub fn expects_any_from(state: State, bridge: Str) -> Bool {
+  state.seats.all().keys().any(seat => {
+    seat.bridge == bridge
+      and (state.orders.has(seat)
+        or state.awaited.count_under(seat) > 0
+        or state.listings.count_under(seat) > 0)
+  })
+}
+
+// The echoes that can only be known by their text, from the oldest.
+pub fn awaited_by_text(
+  state: State,
+  seat: Seat,
+) -> store.Iter<Key, Awaited, store.InMemory, store.ByIndex<Key>> {
+  state.awaited.all_with_key(it => it.given_id, (seat, ""))
+}
+
+// Returns the echoes that have one of these ids, including any that have just ended.
+pub fn having_any(state: State, seat: Seat, ids: Set<Id>) -> List<(Key, Awaited)> {
+  claim every (key, _) in result { key.0 == seat and has_row(state, key) }
+
+  var found = List<(Key, Awaited)>()
+  for row in state.awaited.all().under(seat) {
+    if has_any(row.value(), ids) { found.push((row.key(), row.value())) }
+  }
+
+  for row in state.ended.all().under(seat) {
+    if has_any(row.value(), ids) { found.push((row.key(), row.value())) }
+  }
+
+  found
+}
+
+fn has_any(awaited: Awaited, ids: Set<Id>) -> Bool {
+  (awaited.given_id is some(id) and ids.has(id)) or awaited.lines.any(line => ids.has(line.id))
+}
+
+// ## Ending
+
+// Gives up on the echoes that are overdue. Those are always the earliest orders'.
+pub fn expire(edit state: State, seat: Seat) {
+  claim every key: Key {
+    if key.0 != seat or not is_overdue(old state, key, old state.clock(seat)) {
+      identical(state.awaited.row(key), old state.awaited.row(key))
+    }
+  }
+
+  clock = state.clock(seat)
+  while state.awaited.all().under(seat).limit(1).to_list() is [(key, awaited)] {
+    if not (awaited.expires is some(expires) and expires <= clock) { return }
+    end(edit state, key, awaited)
+  }
+}
+
+// Most pieces end with a space, which a service seldom returns by itself. To await them all for the
+// whole window would slow down every line, so that ends when the next post's words arrive.
+fn stop_awaiting_blanks(edit state: State, next: Key) {
+  [key] = state.awaited.all().under(next.0).before(next).reversed().limit(1).keys() else return
+  is_over = state.awaited.read(key, awaited => {
+    awaited.expectation.has_all_words()
+      and not awaited.expectation.post.blank_end.has_line_break
+      and awaited.disputed_line() is none
+  })
+
+  if is_over == true and state.awaited.get(key) is some(awaited) { end(edit state, key, awaited) }
 }
 
 // Stops expecting an order's echo, and returns the lines that were taken for it.
@@ -92,83 +178,37 @@ pub fn cancel_edited(edit state: State, seat: Seat, place: Place, named: Set<Id>
   taken
 }
 
-// Returns the echoes that have one of these ids, including any that have just ended.
-pub fn having_any(state: State, seat: Seat, ids: Set<Id>) -> List<(Key, Awaited)> {
-  claim every (key, _) in result { key.0 == seat and has_row(state, key) }
+fn end(edit state: State, key: Key, awaited: Awaited) {
+  state.awaited.remove(key)
+  if state.orders.has(key.0) { state.ended.put(key, awaited) }
+}
 
-  var found = List<(Key, Awaited)>()
-  for row in state.awaited.all().under(seat) {
-    if has_any(row.value(), ids) { found.push((row.key(), row.value())) }
-  }
+// Drops the echoes that were only kept for the answer to the bridge's last order.
+pub fn clear_ended(edit state: State, seat: Seat) {
+  for key in state.ended.all().under(seat).keys() { state.ended.remove(key) }
+}
 
-  for row in state.ended.all().under(seat) {
-    if has_any(row.value(), ids) { found.push((row.key(), row.value())) }
-  }
+// ## Terms for claims
 
-  found
+// Whether all of an order's post is yet to return, and would return as this line if it's unchanged.
+pub spec fn is_owed(state: State, key: Key, line: Sighting) -> Bool {
+  state.awaited.row(key) is some(awaited)
+    and awaited.given_id is none
+    and awaited.held.is_empty()
+    and awaited.expectation.is_fresh_for(line)
+}
+
+pub spec fn is_overdue(state: State, key: Key, clock: Duration) -> Bool {
+  state.awaited.row(key) is some(awaited) and awaited.expires is some(expires) and expires <= clock
+}
+
+// Whether none of the lines has a link, which would stop it from being relayed.
+pub spec fn are_unlinked(state: State, seat: Seat, lines: [Line]) -> Bool {
+  every line in lines { state.links.row((seat, line.id)) is none }
 }
 
 pub spec fn has_row(state: State, key: Key) -> Bool {
   state.awaited.row(key) is not none or state.ended.row(key) is not none
-}
-
-fn has_any(awaited: Awaited, ids: Set<Id>) -> Bool {
-  (awaited.given_id is some(id) and ids.has(id)) or awaited.lines.any(line => ids.has(line.id))
-}
-
-// Whether a post or an edit may yet return from the bridge, in any room.
-pub fn expects_any_from(state: State, bridge: Str) -> Bool {
-  state.seats.all().keys().any(seat => {
-    seat.bridge == bridge
-      and (state.orders.has(seat)
-        or state.awaited.count_under(seat) > 0
-        or state.listings.count_under(seat) > 0)
-  })
-}
-
-// Returns how long it is from the seat's last turn until one of its echoes is overdue.
-pub fn time_left(state: State, seat: Seat) -> Duration? {
-  [key] = state.awaited.all().under(seat).limit(1).keys() else return none
-  expires = try try state.awaited.read(key, awaited => awaited.expires)
-  expires - state.clock(seat)
-}
-
-// Gives up on the echoes that are overdue. Those are always the earliest orders'.
-pub fn expire(edit state: State, seat: Seat) {
-  claim every key: Key {
-    if key.0 != seat or not is_overdue(old state, key, old state.clock(seat)) {
-      identical(state.awaited.row(key), old state.awaited.row(key))
-    }
-  }
-
-  clock = state.clock(seat)
-  while state.awaited.all().under(seat).limit(1).to_list() is [(key, awaited)] {
-    if not (awaited.expires is some(expires) and expires <= clock) { return }
-    end(edit state, key, awaited)
-  }
-}
-
-// Returns whether a post is awaited under the line's id, and if so counts the line, so that the
-// rest of a split echo can follow it.
-pub fn absorb_by_id(edit state: State, seat: Seat, line: Line) -> Bool {
-  claim state.spares_others(old state, seat)
-  claim result == expects_id(old state, seat, line.id)
-  claim if not result { identical(state, old state) }
-
-  posts = state.awaited.all_with_key(it => it.given_id, (seat, line.id)).to_list()
-  if posts.is_empty() { return false }
-
-  sighting = Sighting.of(line.speaker, line.text)
-  for (key, awaited) in posts {
-    spans = awaited.expectation.spans_of(sighting)
-    if spans.is_empty() {
-      state.awaited.remove(key)
-    } else {
-      absorb(edit state, key, line, sighting)
-    }
-  }
-
-  true
 }
 
 // Whether `done` gave this id for a post whose echo is yet to begin.
@@ -202,209 +242,4 @@ pub spec fn is_linked_to(before: State, after: State, key: Key, id: Str, speaker
     and marks.is_form_of(speaker, awaited.expectation.post.poster)
     and after.links.row((key.0, id)) is some(link)
     and (link.place == awaited.place or link.role is :original)
-}
-
-// Returns whether the line's text makes it an echo, and if so counts it and links its id.
-//
-// Posts mostly return in order, so a line that fits several as well counts for the oldest. Then no
-// post is used up by the echo of an earlier one. But an older post may have been rewritten or lost,
-// so its start doesn't take a line that's all of another, until its rest follows.
-pub fn absorb_by_text(edit state: State, seat: Seat, line: Line) -> Bool {
-  claim state.spares_others(old state, seat)
-  spec seen = Sighting.of(line.speaker, line.text)
-  claim if rules_out(old state, seat, seen) { not result }
-  claim every key: Key {
-    every start: Size {
-      if key.0 == seat and expects_text(old state, key, start, seen) { result }
-    }
-  }
-
-  claim if not result { identical(state, old state) }
-
-  // Its id then stands for a post that this bridge was to echo under that name.
-  claim if result {
-    any key: Key {
-      key.0 == seat and is_linked_to(old state, state, key, line.id, seen.speaker)
-    }
-  }
-
-  sighting = Sighting.of(line.speaker, line.text)
-  fits = find_fits(state, seat, sighting)
-  if fits.is_empty() {
-    return corrections.pass_to_later(edit state, seat, line, sighting)
-  }
-
-  likeliest = best_fit(fits)
-  chosen = preferred_to(likeliest, fits) else likeliest
-  if chosen.key != likeliest.key and chosen.share is :whole {
-    _ = state.awaited.update(chosen.key, awaited => { awaited.disputed = line.id })
-  } else if chosen.likeness.has_words() {
-    settle_disputes(edit state, seat, fits, chosen.key, sighting)
-  }
-
-  absorb(edit state, chosen.key, line, sighting)
-  for other in fits {
-    if other.key == chosen.key or not other.adds_starts { continue }
-    _ = state.awaited.update(other.key, awaited => {
-      awaited.expectation.add_starts_after(awaited.expectation.spans_of(sighting))
-    })
-  }
-
-  true
-}
-
-// An awaited post that a line could be the echo of. There may be tens of thousands, so this leaves
-// out its spans.
-data Fit {
-  key: Key,
-  likeness: Likeness,
-  share: Share,
-  hidden_size: Int?,
-  label: Text,
-  has_begun: Bool,
-  adds_starts: Bool,
-}
-
-fn best_fit(fits: [Fit]) -> Fit {
-  require not fits.is_empty()
-  claim any fit in fits { fit.key == result.key }
-
-  best = fits.min_by(fit => Int(fit.likeness)) else panic("there's a fit")
-
-  // A blank line belongs to the post that's returning now.
-  if best.likeness is :blank_line {
-    return fits.last_where(fit => fit.likeness is :blank_line) else panic("there's one")
-  }
-
-  // So does a later line with no label, if the labels show that someone else's post has begun
-  // since.
-  most = best.hidden_size else {
-    newest = fits.last_where(fit => fit.has_begun and fit.likeness == best.likeness) else best
-    return if newest.label == best.label { best } else { newest }
-  }
-
-  fits.min_by(fit => (Int(fit.likeness), fit.hidden_size else most)) else panic("there's a fit")
-}
-
-// Returns the post that takes a line that's all of one and just the start of the likeliest. If the
-// line could end a post that hasn't begun, no rest would follow to show that, so there's none.
-fn preferred_to(likeliest: Fit, fits: [Fit]) -> Fit? {
-  claim if result is some(chosen) {
-    any fit in fits { fit.key == chosen.key }
-  }
-
-  if likeliest.share is not :opening or not fits.any(fit => fit.share is :whole) { return none }
-  other = best_fit(fits.filter(fit => fit.share is not :opening))
-  if other.share is :whole or other.has_begun { other } else { none }
-}
-
-fn find_fits(state: State, seat: Seat, sighting: Sighting) -> List<Fit> {
-  claim if rules_out(state, seat, sighting) { result.is_empty() }
-  claim every fit in result {
-    fit.key.0 == seat
-      and state.awaited.row(fit.key) is some(awaited)
-      and marks.is_form_of(sighting.speaker, awaited.expectation.post.poster)
-  }
-
-  claim every key: Key {
-    every start: Size {
-      if key.0 == seat and expects_text(state, key, start, sighting) { not result.is_empty() }
-    }
-  }
-
-  var fits = List<Fit>()
-  keys = awaited_by_text(state, seat).keys()
-  for at, key in keys {
-    invariant every i in 0..at {
-      every start: Size {
-        if expects_text(state, keys[i], start, sighting) { not fits.is_empty() }
-      }
-    }
-
-    fit: Fit? = state.awaited.read(key, awaited => {
-      spans = awaited.expectation.spans_of(sighting)
-      if spans.is_empty() { return none }
-      Fit {
-        key,
-        likeness: awaited.expectation.likeness(sighting, spans),
-        share: awaited.expectation.share(sighting, spans),
-        hidden_size: awaited.expectation.hidden_size(sighting, spans),
-        label: awaited.expectation.post.label,
-        has_begun: awaited.expectation.has_begun(),
-        adds_starts: awaited.expectation.would_gain_starts(spans),
-      }
-    }) else panic("the key was just found")
-
-    if fit is some(found) { fits.push(found) }
-  }
-
-  fits
-}
-
-// The rest of a post may follow though it's counted for an older one, so this tries each that fits.
-fn settle_disputes(edit state: State, seat: Seat, fits: [Fit], chosen: Key, next: Sighting) {
-  proved require every fit in fits { fit.key.0 == seat }
-  claim state.spares_others(old state, seat) and corrections.keeps_places(old state, state)
-
-  for fit in fits {
-    if not fit.has_begun {
-      corrections.return_to_older(edit state, fit.key, next, fit.key == chosen)
-    }
-  }
-}
-
-// The echoes that can only be known by their text, from the oldest.
-pub fn awaited_by_text(
-  state: State,
-  seat: Seat,
-) -> store.Iter<Key, Awaited, store.InMemory, store.ByIndex<Key>> {
-  state.awaited.all_with_key(it => it.given_id, (seat, ""))
-}
-
-// Counts a line for an awaited post, and links its id to that.
-pub fn absorb(edit state: State, key: Key, line: Line, sighting: Sighting) {
-  claim state.spares_others(old state, key.0)
-  claim state.links.row((key.0, line.id)) is some(link)
-    and (link.place == (old state).awaited.row(key)?.place or link.role is :original)
-
-  var awaited = state.awaited.get(key) else panic("the key was just found")
-  state.link_copy(key.0, line.id, awaited.place)
-  awaited.expectation.absorb(sighting, awaited.expectation.spans_of(sighting))
-  awaited.lines.push(line)
-  awaited.given_id = none
-  if awaited.expectation.has_begun() { stop_awaiting_blanks(edit state, key) }
-  save(edit state, key, awaited)
-}
-
-// Most pieces end with a space, which a service seldom returns by itself. To await them all for the
-// whole window would slow down every line, so that ends when the next post's words arrive.
-fn stop_awaiting_blanks(edit state: State, next: Key) {
-  [key] = state.awaited.all().under(next.0).before(next).reversed().limit(1).keys() else return
-  is_over = state.awaited.read(key, awaited => {
-    awaited.expectation.has_all_words()
-      and not awaited.expectation.post.blank_end.has_line_break
-      and awaited.disputed_line() is none
-  })
-
-  if is_over == true and state.awaited.get(key) is some(awaited) { end(edit state, key, awaited) }
-}
-
-// An echo that has all returned is kept until its order is answered, and while its line is
-// disputed, in case it wasn't the echo.
-pub fn save(edit state: State, key: Key, awaited: Awaited) {
-  is_over = awaited.expectation.is_complete()
-    and awaited.expires is not none
-    and awaited.given_id is none
-    and awaited.disputed_line() is none
-  if is_over { end(edit state, key, awaited) } else { state.awaited.put(key, awaited) }
-}
-
-fn end(edit state: State, key: Key, awaited: Awaited) {
-  state.awaited.remove(key)
-  if state.orders.has(key.0) { state.ended.put(key, awaited) }
-}
-
-// Drops the echoes that were only kept for the answer to the bridge's last order.
-pub fn clear_ended(edit state: State, seat: Seat) {
-  for key in state.ended.all().under(seat).keys() { state.ended.remove(key) }
 }

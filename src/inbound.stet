@@ -2,6 +2,7 @@
 import ./awaiting
 import ./echo { Sighting }
 import ./holding
+import ./matching
 import ./message { Edit, Id, Line, Message, MessageNumber }
 import ./room { Seat }
 import ./state { Link, Place, State }
@@ -59,9 +60,9 @@ pub fn hear(edit state: State, seat: Seat, line: Line) -> Verdict {
   if role == :original or state.deferred.has((seat, line.id)) { return :duplicate }
 
   // An id that's awaited has no link if its message has been forgotten since.
-  if awaiting.absorb_by_id(edit state, seat, line) or role is not none { return :echo }
+  if matching.absorb_by_id(edit state, seat, line) or role is not none { return :echo }
   if state.listings.has((seat, line.id)) { return :echo }
-  if awaiting.absorb_by_text(edit state, seat, line) { return :echo }
+  if matching.absorb_by_text(edit state, seat, line) { return :echo }
 
   // However the service has changed this post, to relay it could start a loop.
   if state.profile(seat).owns(line.speaker) { return :echo }
