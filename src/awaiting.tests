@@ -1,13 +1,13 @@
 // Follows one message from its orders, through their answers, to its echoes.
 import unicode
+import ./answers
 import ./fates { Chars, Fate }
 import ./hubs { PostOrder, bot, hub_with, mirror, next_post, say, say_and_order, say_and_post }
 import ./inbound
 import ./letters { Letters, spell }
-import ./message { Content, Edit, Speaker }
-import ./outbound
-import ./profile { Profile }
 import ./marks
+import ./message { Content, Edit, Speaker }
+import ./profile { Profile }
 import ./requests { Answer }
 import ./state { Place }
 import ./turn
@@ -65,12 +65,12 @@ fn after_trip(text: Content, trip: Trip) -> State {
     ids = List.filled_by(texts.size, index => "{order.number}.{index}")
     given: Id? = if trip.gives_id { ids[0] } else { none }
     for index, id in ids {
-      if index == trip.done_after { outbound.confirm(edit state, mirror, order.number, given) }
+      if index == trip.done_after { answers.confirm(edit state, mirror, order.number, given) }
       line = Line { id, speaker: order.poster, text: texts[index] }
       expect inbound.hear(edit state, mirror, line) == :echo
     }
 
-    outbound.confirm(edit state, mirror, order.number, given)
+    answers.confirm(edit state, mirror, order.number, given)
   }
 }
 
@@ -184,11 +184,11 @@ test "an id in `done` tells the echo from a person's lines, however late it come
   late = numbered("late", after.first_items(3).map(spell).filter(text => not text.is_blank()))
   lines = early + echo + late
   for index, line in lines {
-    if index == done_after % 12 { outbound.confirm(edit state, mirror, 1, echo[0].id) }
+    if index == done_after % 12 { answers.confirm(edit state, mirror, 1, echo[0].id) }
     _ = inbound.hear(edit state, mirror, line)
   }
 
-  outbound.confirm(edit state, mirror, 1, echo[0].id)
+  answers.confirm(edit state, mirror, 1, echo[0].id)
   expect state.heard_from_mirror() == (early + late).map(line => (copy line.id, line.text))
   expect state.ids_at(mirror, Place { message: 1, piece: 0 }) == echo.map(line => line.id)
 }
@@ -419,7 +419,7 @@ fn order_answer(
   is_echoed: Bool,
 ) -> PostOrder {
   order = say_and_order(edit state, question)
-  outbound.confirm(edit state, mirror, order.number, none)
+  answers.confirm(edit state, mirror, order.number, none)
   if is_echoed {
     expect_echoes(edit state, order.poster, numbered("copy", [order.piece.text()]))
   }
@@ -447,7 +447,7 @@ test "the echo of a post with a quote is stopped, and stands for the reply and n
     is_question_echoed,
   )
   expect piece.quote.starts_with("(re ann: ")
-  outbound.confirm(edit state, mirror, 2, none)
+  answers.confirm(edit state, mirror, 2, none)
 
   label = frame?.label.replace(`{name}`, person.name) else piece.label
   lines = numbered("echo", fate.lines(label, piece.quote + piece.body))
@@ -462,7 +462,7 @@ test "the echo of a post with a quote is stopped, and stands for the reply and n
 test "a person who says a reply's words without its quote is heard, and so is one who repeats it" {
   var state = hub_with(Style.puppet.profile(400))
   piece = order_answer(edit state, "tea?", " ok", "bob", true).piece
-  outbound.confirm(edit state, mirror, 2, none)
+  answers.confirm(edit state, mirror, 2, none)
   texts: List<Text> = [" ok", "ask (bob)", piece.text(), piece.text()]
   verdicts = numbered("line", texts)
     .map(line => inbound.hear(edit state, mirror, Line { ..line, speaker: "bob" }))
@@ -561,11 +561,11 @@ test "once a post is answered and has returned unchanged, it takes nobody's line
   ]
 
   for at, line in lines {
-    if at == done_after % 3 { outbound.confirm(edit state, mirror, 1, given) }
+    if at == done_after % 3 { answers.confirm(edit state, mirror, 1, given) }
     _ = inbound.hear(edit state, mirror, line)
   }
 
-  outbound.confirm(edit state, mirror, 1, given)
+  answers.confirm(edit state, mirror, 1, given)
   expect state.heard_from_mirror() == [("hers", join(said))]
 }
 
@@ -591,7 +591,7 @@ test "a line that only mentions the author is heard, however long the label is" 
     label = "{"~".repeat(padding)}<\{name}> "
     var state = hub_with(Profile { ..Style.bot.profile(400), label })
     piece = say_and_order(edit state, "slides{ending.text}").piece
-    outbound.confirm(edit state, mirror, 1, none)
+    answers.confirm(edit state, mirror, 1, none)
     expect_echoes(edit state, "bot", numbered("echo", fate?.lines(piece.label, piece.body) else []))
     expect inbound.hear(edit state, mirror, Line { id: "hers", speaker: "bot", text }) == :relayed
   }

@@ -1,5 +1,6 @@
 // A hub with two bridges, for the tests that call its rules directly. People speak on the source,
 // and the mirror posts what they say.
+import ./answers
 import ./inbound
 import ./message { Content, Id, Line, Speaker }
 import ./outbound
@@ -71,7 +72,7 @@ pub fn post_all(edit state: State) -> List<Text> {
   var posted = List<Text>()
   while next_post(edit state) is some(order) {
     posted.push(order.piece.text())
-    outbound.confirm(edit state, mirror, order.number, none)
+    answers.confirm(edit state, mirror, order.number, none)
   }
 
   posted

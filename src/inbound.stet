@@ -45,7 +45,7 @@ pub fn hear(edit state: State, seat: Seat, line: Line) -> Verdict {
     and not holding.is_posting_as(old state, seat, seen.speaker)
   claim if not is_known and not is_own and is_unexpected { result == :relayed }
 
-  // If it only owes the answer, they're heard at once or wait for that (outbound.stet).
+  // If it only owes the answer, they're heard at once or wait for that (answers.stet).
   claim if not is_known and not is_own and awaiting.rules_out(old state, seat, seen) {
     result == :relayed or holding.is_held(state, seat, line)
   }

@@ -1,10 +1,10 @@
 // These drive the rules directly, with a service whose posts appear under their authors' own names
 // and with no label. That's the hardest kind, since an echo looks just like a person's line.
+import ./answers
 import ./fates { Fate }
 import ./hubs { bot, hub_with, mirror, post_all, puppet, say, say_and_order, say_and_post, source }
 import ./letters { Nonblank, spell }
 import ./message { Content, Speaker }
-import ./outbound
 import ./profile { Profile }
 
 const short_puppet = Profile { ..puppet, limit: 16, unit: :chars }
@@ -139,7 +139,7 @@ test "a line that was moved to an unanswered post is heard after all, if that po
   _ = say_and_order(edit state, "ok")
   for text in ["ok", "ok later"] { expect state.report(mirror, "ann", text) == :echo }
 
-  outbound.give_up(edit state, mirror, 2)
+  answers.give_up(edit state, mirror, 2)
   expect state.messages.get(3)?.text == "ok"
 }
 
@@ -149,7 +149,7 @@ test "a line that's heard after all has the edits that were made meanwhile" {
   expect hear(edit state, mirror, Line { id: "m1", speaker: "ann", text: "+1" }) == :echo
   expect hear_edit(edit state, mirror, Edit { id: "m1", text: "+2" }) == :echo
 
-  outbound.confirm(edit state, mirror, 1, "m2")
+  answers.confirm(edit state, mirror, 1, "m2")
   expect state.messages.get(2)?.text == "+2"
 }
 
@@ -159,7 +159,7 @@ test "a line is heard after all if the post's id is on a line that couldn't be r
   expect hear(edit state, mirror, Line { id: "hers", speaker: "ann", text: "ok" }) == :echo
   _ = hear(edit state, mirror, Line { id: "copy", speaker: "ann", text: "ok :+1:" })
 
-  outbound.confirm(edit state, mirror, 1, "copy")
+  answers.confirm(edit state, mirror, 1, "copy")
   expect state.links.get((mirror, "hers"))?.role == :original
 }
 
@@ -171,7 +171,7 @@ test "a repeat that comes between the echo and `done` is heard, though `done` gi
   }
 
   expect state.report(mirror, "ann", "something else") == :relayed
-  outbound.confirm(edit state, mirror, 1, none)
+  answers.confirm(edit state, mirror, 1, none)
   expect state.last_message == 3 and state.message(3).text == "+1"
   expect state.ids_at(mirror, Place { message: 1, piece: 0 }) == ["copy"]
 }

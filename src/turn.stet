@@ -1,5 +1,6 @@
 // One change to the hub's state, made for one bridge. It's either a hello or a turn.
 import ./agenda
+import ./answers
 import ./awaiting
 import ./echo { Sighting }
 import ./history { Limits }
@@ -206,11 +207,11 @@ fn apply(edit state: State, seat: Seat, request: Request) -> Notice? {
       :heard(Heard { id: change.id, verdict: inbound.hear_edit(edit state, seat, change), room })
     }
     :done(done) => {
-      outbound.confirm(edit state, seat, done.order, done.id, done.ids)
+      answers.confirm(edit state, seat, done.order, done.id, done.ids)
       none
     }
     :failed(failed) => {
-      outbound.give_up(edit state, seat, failed.order)
+      answers.give_up(edit state, seat, failed.order)
       none
     }
   }
