@@ -63,7 +63,7 @@ fn after_trip(text: Content, trip: Trip) -> State {
     label = if is_relabeled { "ann: " } else { order.piece.label }
     texts = trip.fate.lines(label, order.piece.body)
     ids = List.filled_by(texts.size, index => "{order.number}.{index}")
-    given: Id? = if trip.gives_id { ids[0] } else { none }
+    given: answers.GivenIds = if trip.gives_id { :first(ids[0]) } else { :no_id }
     for index, id in ids {
       if index == trip.done_after { answers.confirm(edit state, mirror, order.number, given) }
       line = Line { id, speaker: order.poster, text: texts[index] }
@@ -184,11 +184,11 @@ test "an id in `done` tells the echo from a person's lines, however late it come
   late = numbered("late", after.first_items(3).map(spell).filter(text => not text.is_blank()))
   lines = early + echo + late
   for index, line in lines {
-    if index == done_after % 12 { answers.confirm(edit state, mirror, 1, echo[0].id) }
+    if index == done_after % 12 { answers.confirm(edit state, mirror, 1, :first(echo[0].id)) }
     _ = inbound.hear(edit state, mirror, line)
   }
 
-  answers.confirm(edit state, mirror, 1, echo[0].id)
+  answers.confirm(edit state, mirror, 1, :first(echo[0].id))
   expect state.heard_from_mirror() == (early + late).map(line => (copy line.id, line.text))
   expect state.ids_at(mirror, Place { message: 1, piece: 0 }) == echo.map(line => line.id)
 }
@@ -419,7 +419,7 @@ fn order_answer(
   is_echoed: Bool,
 ) -> PostOrder {
   order = say_and_order(edit state, question)
-  answers.confirm(edit state, mirror, order.number, none)
+  answers.confirm(edit state, mirror, order.number)
   if is_echoed {
     expect_echoes(edit state, order.poster, numbered("copy", [order.piece.text()]))
   }
@@ -447,7 +447,7 @@ test "the echo of a post with a quote is stopped, and stands for the reply and n
     is_question_echoed,
   )
   expect piece.quote.starts_with("(re ann: ")
-  answers.confirm(edit state, mirror, 2, none)
+  answers.confirm(edit state, mirror, 2)
 
   label = frame?.label.replace(`{name}`, person.name) else piece.label
   lines = numbered("echo", fate.lines(label, piece.quote + piece.body))
@@ -462,7 +462,7 @@ test "the echo of a post with a quote is stopped, and stands for the reply and n
 test "a person who says a reply's words without its quote is heard, and so is one who repeats it" {
   var state = hub_with(Style.puppet.profile(400))
   piece = order_answer(edit state, "tea?", " ok", "bob", true).piece
-  answers.confirm(edit state, mirror, 2, none)
+  answers.confirm(edit state, mirror, 2)
   texts: List<Text> = [" ok", "ask (bob)", piece.text(), piece.text()]
   verdicts = numbered("line", texts)
     .map(line => inbound.hear(edit state, mirror, Line { ..line, speaker: "bob" }))
@@ -554,7 +554,7 @@ test "once a post is answered and has returned unchanged, it takes nobody's line
   var state = hub_with(style.profile(400))
   order = say_and_order(edit state, join(post))
 
-  given: Id? = if gives_id { "copy" } else { none }
+  given: answers.GivenIds = if gives_id { :first("copy") } else { :no_id }
   lines = [
     Line { id: "copy", speaker: style.poster(), text: order.piece.text() },
     Line { id: "hers", speaker: style.poster(), text: join(said) },
@@ -591,7 +591,7 @@ test "a line that only mentions the author is heard, however long the label is" 
     label = "{"~".repeat(padding)}<\{name}> "
     var state = hub_with(Profile { ..Style.bot.profile(400), label })
     piece = say_and_order(edit state, "slides{ending.text}").piece
-    answers.confirm(edit state, mirror, 1, none)
+    answers.confirm(edit state, mirror, 1)
     expect_echoes(edit state, "bot", numbered("echo", fate?.lines(piece.label, piece.body) else []))
     expect inbound.hear(edit state, mirror, Line { id: "hers", speaker: "bot", text }) == :relayed
   }

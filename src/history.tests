@@ -22,7 +22,7 @@ test "a forgotten message's order can be answered, its echo is stopped, and noth
   _ = say_and_order(edit state, "one")
   say(edit state, "two")
   trim(edit state, Limits { messages: 1 })
-  answers.confirm(edit state, mirror, 1, none)
+  answers.confirm(edit state, mirror, 1)
   expect inbound.hear(edit state, mirror, Line { id: "i1", speaker: "ann", text: "one" }) == :echo
 
   outbound.advance(edit state, mirror)
@@ -36,7 +36,7 @@ test "an echo is stopped if its message is forgotten after `done` has given its 
   var state = hub_with(puppet)
   _ = say_and_order(edit state, "one")
   say(edit state, "two")
-  answers.confirm(edit state, mirror, 1, "i1")
+  answers.confirm(edit state, mirror, 1, :first("i1"))
   trim(edit state, Limits { messages: 1 })
   line = Line { id: "i1", speaker: "ann", text: each("one", "rewritten") }
   expect inbound.hear(edit state, mirror, line) == :echo
@@ -63,7 +63,7 @@ test "a quiet room keeps its ids and its posts when a busy one loses a newer mes
   quiet = Seat { ..mirror, room: "infra" }
   say(edit state, "hi", room: "infra")
   outbound.advance(edit state, quiet)
-  answers.confirm(edit state, quiet, 1, none, ["i1"])
+  answers.confirm(edit state, quiet, 1, :all(["i1"]))
   for _ in 0..2 { say(edit state, "hi", room: "general") }
   trim(edit state, each(Limits { messages: 2 }, Limits { text_size: 4 }))
   expect state.messages.all().keys() == [1, 3]

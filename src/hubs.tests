@@ -72,7 +72,7 @@ pub fn post_all(edit state: State) -> List<Text> {
   var posted = List<Text>()
   while next_post(edit state) is some(order) {
     posted.push(order.piece.text())
-    answers.confirm(edit state, mirror, order.number, none)
+    answers.confirm(edit state, mirror, order.number)
   }
 
   posted

@@ -85,19 +85,36 @@ pub spec fn is_deferred(before: State, after: State, seat: Seat, line: Line) -> 
     and (before.orders.row(seat) is not none or before.deferred.row((seat, parent)) is not none)
 }
 
-// Relays the replies that waited for the order that has just been answered, or just those that came
-// before a line. They're people's, even if the answer has listed them.
-pub fn relay_deferred(edit state: State, seat: Seat, next: Line? = none) {
+// Relays the replies that waited for the order that has just been answered. They're people's, even
+// if the answer has listed them.
+pub fn relay_all_deferred(edit state: State, seat: Seat) {
   claim if (old state).keeps_audiences() { state.keeps_audiences() }
   claim state.has_audiences_of(old state)
   claim state.spares_others(old state, seat)
   claim identical(state.awaited, old state.awaited)
 
-  while state.deferred.all_by(it => it.arrival).under(seat).limit(1).to_list() is [(key, reply)] {
-    if next is some(line) and line.arrival <= reply.arrival { return }
-    state.deferred.remove(key)
-    relay(edit state, seat, reply)
+  while oldest_deferred(state, seat) is some(reply) { relay_deferred(edit state, seat, reply) }
+}
+
+// The same for just those that came before a line.
+pub fn relay_deferred_before(edit state: State, seat: Seat, line: Line) {
+  claim if (old state).keeps_audiences() { state.keeps_audiences() }
+  claim state.has_audiences_of(old state)
+  claim state.spares_others(old state, seat)
+  claim identical(state.awaited, old state.awaited)
+
+  while oldest_deferred(state, seat) is some(reply) and reply.arrival < line.arrival {
+    relay_deferred(edit state, seat, reply)
   }
+}
+
+fn oldest_deferred(state: State, seat: Seat) -> Line? {
+  state.deferred.all_by(it => it.arrival).under(seat).limit(1).values().first()
+}
+
+fn relay_deferred(edit state: State, seat: Seat, reply: Line) {
+  state.deferred.remove((seat, reply.id))
+  relay(edit state, seat, reply)
 }
 
 // Whether the line has become the newest message. That's for just the other bridges that were in

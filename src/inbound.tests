@@ -149,7 +149,7 @@ test "a line that's heard after all has the edits that were made meanwhile" {
   expect hear(edit state, mirror, Line { id: "m1", speaker: "ann", text: "+1" }) == :echo
   expect hear_edit(edit state, mirror, Edit { id: "m1", text: "+2" }) == :echo
 
-  answers.confirm(edit state, mirror, 1, "m2")
+  answers.confirm(edit state, mirror, 1, :first("m2"))
   expect state.messages.get(2)?.text == "+2"
 }
 
@@ -159,7 +159,7 @@ test "a line is heard after all if the post's id is on a line that couldn't be r
   expect hear(edit state, mirror, Line { id: "hers", speaker: "ann", text: "ok" }) == :echo
   _ = hear(edit state, mirror, Line { id: "copy", speaker: "ann", text: "ok :+1:" })
 
-  answers.confirm(edit state, mirror, 1, "copy")
+  answers.confirm(edit state, mirror, 1, :first("copy"))
   expect state.links.get((mirror, "hers"))?.role == :original
 }
 
@@ -171,7 +171,7 @@ test "a repeat that comes between the echo and `done` is heard, though `done` gi
   }
 
   expect state.report(mirror, "ann", "something else") == :relayed
-  answers.confirm(edit state, mirror, 1, none)
+  answers.confirm(edit state, mirror, 1)
   expect state.last_message == 3 and state.message(3).text == "+1"
   expect state.ids_at(mirror, Place { message: 1, piece: 0 }) == ["copy"]
 }

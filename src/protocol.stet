@@ -2,6 +2,7 @@
 // is.
 import format { Flat }
 import json { Json }
+import ./answers { GivenIds }
 import ./inbound { Verdict }
 import ./length { Limit, Unit }
 import ./message { Edit, Id, Ids, Line }
@@ -50,6 +51,10 @@ pub type Request = hello(Hello) | message(Said) | revise(Revised) | done(Done) |
 pub Request is Json {
   tag = :member("type")
   revise as "edit"
+}
+
+pub fn Done.given(self) -> GivenIds {
+  if @ids is some(all) { :all(all) } else if @id is some(first) { :first(first) } else { :no_id }
 }
 
 pub fn Hello.profile(self) -> Profile {

@@ -207,7 +207,7 @@ fn apply(edit state: State, seat: Seat, request: Request) -> Notice? {
       :heard(Heard { id: change.id, verdict: inbound.hear_edit(edit state, seat, change), room })
     }
     :done(done) => {
-      answers.confirm(edit state, seat, done.order, done.id, done.ids)
+      answers.confirm(edit state, seat, done.order, done.given())
       none
     }
     :failed(failed) => {
