@@ -5,7 +5,9 @@
 //
 //   The line "ok" was     So it went to   The line that shows it       Corrected by
 //   unchanged             the later post  "later", the older's rest    return_to_older
-//   relabeled, or unsure  the older post  "ok later", which fits none  pass_to_later
+//   relabeled             the older post  "ok later", which fits none  pass_to_later
+//
+// An unchanged line goes to the older post too if it could end an earlier one (matching.stet).
 //
 // The third correction, `uncount`, comes from the `ids` in an order's answer and not from a line.
 import ./awaiting { Key }
@@ -15,8 +17,8 @@ import ./room { Seat }
 import ./state { Awaited, State }
 
 // The next line fits a post that hasn't begun. If it goes on from lines that later posts took,
-// those were this one's, and those posts are yet to return. If it begins the post afresh, they
-// weren't.
+// those were this one's, and those posts are yet to return. If it's counted for this post and
+// begins it afresh, they weren't, which ends their disputes too.
 pub fn return_to_older(edit state: State, key: Key, next: Sighting, is_counted: Bool) {
   claim state.spares_others(old state, key.0)
   claim keeps_places(old state, state)
@@ -46,7 +48,7 @@ pub fn return_to_older(edit state: State, key: Key, next: Sighting, is_counted: 
 
   if older.lines.size == lines_before { return }
 
-  // Any blank lines of its own may have come among those.
+  // It may have had blank lines of its own among those.
   older.lines.sort_by(line => line.arrival)
   state.link_all(key.0, older.lines.map(line => line.id), older.place)
   state.awaited.put(key, older)
