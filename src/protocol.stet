@@ -54,6 +54,12 @@ pub Request is Json {
 }
 
 pub fn Done.given(self) -> GivenIds {
+  claim match result {
+    :no_id => @id is none and @ids is none
+    :first(id) => @id == id and @ids is none
+    :all(ids) => @ids == ids
+  }
+
   if @ids is some(all) { :all(all) } else if @id is some(first) { :first(first) } else { :no_id }
 }
 

@@ -74,6 +74,15 @@ test "an echo is stopped when it returns shortened, split or relabeled" {
   })
 }
 
+test "a split that's marked where the text has dots of its own lets a line through (README.md)" {
+  with_hub(() => {
+    relay_to_irc("嗯……好啊我來")
+    echo("irc", "i1", "<ann> 嗯……")
+    echo("irc", "i2", "<ann> …好啊…")
+    say("irc", "i3", "bot", "<ann> 我來")
+  })
+}
+
 test "a person who repeats a relayed sentence is heard, before its echo and after" {
   with_hub(() => {
     relay_to_irc("+1")
