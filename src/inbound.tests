@@ -9,8 +9,10 @@ import ./profile { Profile }
 
 const short_puppet = Profile { ..puppet, limit: 16, unit: :chars }
 
+// As a turn does, this numbers the lines as they arrive, since disputes are settled in that order.
 fn State.report(edit self, seat: Seat, speaker: Speaker, text: Content) -> Verdict {
-  hear(edit self, seat, Line { id: "{@links.size()}", speaker, text })
+  @last_arrival += 1
+  hear(edit self, seat, Line { id: "{@links.size()}", speaker, text, arrival: @last_arrival })
 }
 
 // Returns what becomes of ann's lines on the mirror, after she has said `said` on the source.
@@ -27,6 +29,13 @@ expect verdicts(["+1\n"], ["+1", " ", "+1"]) == [:echo, :echo, :relayed]
 // One post is the start of another, and they return out of order, or split at just that point.
 expect verdicts(["ok later", "ok"], ["ok", "ok later", "ok"]) == [:echo, :echo, :relayed]
 expect verdicts(["ok later", "ok"], ["ok", "later", "ok", "ok"]) == [:echo, :echo, :echo, :relayed]
+
+// An unmarked cut leaves just a later post's words, and two lines are in dispute at once.
+expect verdicts(["bba", "b", "a", "bb"], ["bb", "b", "a", "bb"]).all(verdict => verdict == :echo)
+
+// But such a cut and the next echo can pass for a third post, split in two (README.md, Limits).
+expect verdicts(["ok then", "yes", "ok yes", "ok"], ["ok", "yes", "ok yes"])
+  == [:echo, :echo, :relayed]
 
 // What was cut from one post is the start of the next.
 expect verdicts(["abab", "abc"], ["ab", "ab", "c"]) == [:echo, :echo, :echo]
@@ -70,8 +79,12 @@ test "every echo is stopped, and everyone else is heard" (
   posted = post_all(edit state)
   for index, text in posted {
     expect state.report(mirror, "bob", text) == :relayed
-    fate = fates.get(index) else :whole
-    if fate is :shortened(_, _) { is_all_back = false }
+    var fate = fates.get(index) else :whole
+    if fate is :shortened(size, _) {
+      is_all_back = false
+      fate = :shortened(size, true)  // A cut with no mark can mislead the hub, as shown above.
+    }
+
     for line in fate.lines("", text) { expect state.report(mirror, "ann", line) == :echo }
   }
 
